@@ -1,0 +1,20 @@
+# Notes
+
+## Open questions
+The spec is a short brief, so these were decided without the owner.
+
+- **Is an "item" a style, or a style in one size?** The stricter reading is used: no store both sends and receives the same style.
+- **Does giving up a style mean all of it?** Yes, apart from reservations. A store with a presentable range never sends that style, even if it has plenty.
+- **What is a gain?** Full price less clearance price, on the extra garments that are expected to sell before the season ends.
+- **How much does a broken run hurt?** The brief has no figure. It's taken to halve sales, and an option changes that.
+- **Whose gain is it when two parcels complete one run?** They share it, and each has to cover its own cost from its share. So a pair that pays only as a pair isn't proposed.
+- **Can a parcel be too big?** No. There's one parcel for a pair of stores, and it has a fixed cost and a cost for each garment.
+
+## Rules that must always hold
+1. The chain's count of every style and size stays exactly the same.
+2. A garment that a customer has reserved never moves, and nobody is asked to pick what they don't have.
+3. No store both sends and receives the same style.
+4. A parcel is proposed only when its expected gain exceeds its cost.
+5. No gain is counted twice: the parcels never promise more than the whole plan is expected to bring.
+6. Every store that receives a style ends with a presentable range of it, and no store loses one.
+7. A plan is written whole or not at all, and never over anything else.

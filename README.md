@@ -1,0 +1,3 @@
+# Size Packs for Stores
+
+A command that repairs broken size runs by proposing a few parcels between stores. See SPEC.md.

@@ -1,0 +1,31 @@
+// These tests run the real main on a simulated machine.
+import server/scenarios { CommandResult, run_command, write_file }
+
+const styles = "style,price,clearance_price,sizes,core_sizes\nTee,30,10,S|L,S|L\n"
+const stock = "store,style,size,on_hand,reserved\nLeeds,Tee,S,5,1\nYork,Tee,L,4,0\n"
+
+fn with_tool(scene: fn()) {
+  files: List<(Str, [u8])> = [("in/styles.csv", styles), ("in/stock.csv", stock)]
+  scenarios.run(main, autostart: false, files: files, scene)
+}
+
+test "counts the broken runs" with scenarios {
+  with_tool(() => {
+    expect run_command("in") == CommandResult { stdout: "Broken runs: 2\n" }
+  })
+}
+
+test "a mistake in a file exits with 1, and a missing file with 2" with scenarios {
+  with_tool(() => {
+    write_file("in/stock.csv", "{stock}Hull,Tee,S,1,2\n")
+    expect run_command("in") == CommandResult {
+      exit_code: 1,
+      stderr: "size-packs: stock.csv: more is reserved than is on hand, on line 4\n",
+    }
+
+    expect run_command("x") == CommandResult {
+      exit_code: 2,
+      stderr: "size-packs: \"x/styles.csv\": no such file or folder\n",
+    }
+  })
+}

@@ -14,13 +14,19 @@ pub data Stock { on_hand: Count = 0, reserved: Count = 0 } where reserved <= on_
 // Returns how many garments may be sold or moved.
 pub fn Stock.free(self) -> Count { @on_hand - @reserved }
 
-// One size of a style, with an entry in `stock` for each store.
-pub data Item { size: Text, is_core: Bool, stock: List<Stock> }
+// One size of a style, with its stock and its recent sales at each store.
+pub data Item { size: Text, is_core: Bool, stock: List<Stock>, sold: List<Count> }
 
 // `markdown` is what's lost on a garment that is left for the clearance sale.
 pub data Style { name: Text, markdown: Price, items: List<Item> }
 
-pub data Chain { stores: List<Text>, styles: List<Style> }
+// The way from one store to another.
+pub data Lane { from: Int, to: Int }
+
+pub data Rate { per_parcel: Price, per_garment: Price }
+
+// Parcels can go only along the lanes that have a rate.
+pub data Chain { stores: List<Text>, styles: List<Style>, rates: Map<Lane, Rate> }
 
 // Returns the store's unreserved garments in each size.
 pub fn Style.free_at(self, store: Int) -> List<Int> {

@@ -1,10 +1,10 @@
 // Turns the merchandisers' CSV files into a Chain. A row that can't be trusted is refused, since a
 // plan that's built on a typo would send real garments to the wrong place.
 import csv
-import ./chain { Chain, Count, Item, Price, Stock, Style, max_garments }
+import ./chain { Chain, Count, Item, Lane, Price, Rate, Stock, Style, max_garments }
 
 // The text of each input file.
-pub data Files { styles: Text, stock: Text }
+pub data Files { styles: Text, stock: Text, sales: Text, costs: Text }
 
 pub data Invalid { file: Text, message: Text }
 
@@ -12,9 +12,19 @@ type Name = Text where not it.is_blank(), "can't be blank"
 
 data StyleRow { style: Name, price: Price, clearance_price: Price, sizes: Name, core_sizes: Name }
 data StockRow { store: Name, style: Name, size: Name, on_hand: Count, reserved: Count }
+data SaleRow { store: Name, style: Name, size: Name, sold: NetSales }
+data CostRow { from: Name, to: Name, per_parcel: Price?, per_garment: Price? }
+
+// Returns are negative.
+type NetSales = Int where -100_000 <= it <= 100_000
+
+// In costs.csv, this stands for every store.
+const any_store = "*"
 
 StyleRow is csv.Csv
 StockRow is csv.Csv
+SaleRow is csv.Csv
+CostRow is csv.Csv
 
 // What's wrong with the row that is being read.
 type BadRow { message: Text }
@@ -71,13 +81,13 @@ fn parse_style(row: StyleRow) -> Style {
     fail BadRow { message: "core size \"{stray}\" isn't one of the style's sizes" }
   }
 
-  items = sizes.map(size => Item { size, is_core: core_sizes.has(size), stock: [] })
+  items = sizes.map(size => Item { size, is_core: core_sizes.has(size), stock: [], sold: [] })
   Style { name: row.style, markdown, items }
 }
 
 // A chain that is being read, with the position of each name in it.
 type Builder {
-  chain: Chain = Chain { stores: [], styles: [] },
+  chain: Chain = Chain { stores: [], styles: [], rates: Map() },
   store_positions: Map<Text, Int> = Map(),
   style_positions: Map<Text, Int> = Map(),
 }
@@ -90,13 +100,24 @@ fn Builder.find_item(self, style_name: Str, size_name: Str) -> (Int, Int) {
   (style, size)
 }
 
+fn Builder.find_store(self, name: Str) -> Int {
+  @store_positions.get(name) else fail BadRow { message: "store \"{name}\" isn't in stock.csv" }
+}
+
 fn Builder.find_or_add_store(edit self, name: Str) -> Int {
   if @store_positions.get(name) is some(known) { return known }
+  if name == any_store {
+    fail BadRow { message: "a store can't be named {any_store}" }
+  }
+
   store = @chain.stores.size
   @store_positions[name] = store
   @chain.stores.push(name)
   for edit style in @chain.styles {
-    for edit item in style.items { item.stock.push(Stock {}) }
+    for edit item in style.items {
+      item.stock.push(Stock {})
+      item.sold.push(0)
+    }
   }
 
   store
@@ -136,9 +157,79 @@ fn Builder.read_stock(edit self, text: Str) {
   })
 }
 
+// Rows for the same store, style and size are added up, so the file may have one for each day.
+fn Builder.read_sales(edit self, text: Str) {
+  var totals = Map<(Int, Int, Int), NetSales>()
+  each_row<SaleRow>("sales.csv", text, row => {
+    (style, size) = @find_item(row.style, row.size)
+    edit total = totals.get_or_insert((@find_store(row.store), style, size), 0)
+    total = NetSales.of(total + row.sold)
+      else fail BadRow { message: "this store's sales or returns of this size pass 100,000" }
+  })
+
+  for (store, style, size), total in totals {
+    // More returns than sales show no demand, rather than a negative one.
+    @chain.styles[style].items[size].sold[store] = max(total, 0)
+  }
+}
+
+// A row of costs.csv either gives a rate or says that no parcel may go that way.
+type Tariff = open(Rate) | closed
+
+fn parse_tariff(row: CostRow) -> Tariff {
+  match (row.per_parcel, row.per_garment) {
+    (some(per_parcel), some(per_garment)) => :open(Rate { per_parcel, per_garment })
+    (none, none) => :closed
+    else => fail BadRow { message: "give both costs, or neither to forbid these parcels" }
+  }
+}
+
+fn dearer(a: Tariff, b: Tariff) -> Tariff {
+  (:open(first), :open(second)) = (a, b) else return :closed
+  :open(Rate {
+    per_parcel: max(first.per_parcel, second.per_parcel),
+    per_garment: max(first.per_garment, second.per_garment),
+  })
+}
+
+// The most exact row applies. A key of none stands for every store.
+fn tariff_for(tariffs: Map<(Int?, Int?), Tariff>, lane: Lane) -> Tariff {
+  if tariffs.get((lane.from, lane.to)) is some(exact) { return exact }
+  match (tariffs.get((lane.from, none)), tariffs.get((none, lane.to))) {
+    (some(outward), some(inward)) => dearer(outward, inward)
+    (some(only), none) | (none, some(only)) => only
+    (none, none) => tariffs.get((none, none)) else :closed
+  }
+}
+
+fn Builder.find_lane_end(self, name: Str) -> Int? {
+  if name == any_store { none } else { @find_store(name) }
+}
+
+fn Builder.read_costs(edit self, text: Str) {
+  var tariffs = Map<(Int?, Int?), Tariff>()
+  each_row<CostRow>("costs.csv", text, row => {
+    ends = (@find_lane_end(row.from), @find_lane_end(row.to))
+    if tariffs.has(ends) {
+      fail BadRow { message: "this pair of stores is listed twice" }
+    }
+
+    tariffs[ends] = parse_tariff(row)
+  })
+
+  for from in 0..@chain.stores.size {
+    for to in 0..@chain.stores.size {
+      lane = Lane { from, to }
+      if from != to and tariff_for(tariffs, lane) is :open(rate) { @chain.rates[lane] = rate }
+    }
+  }
+}
+
 pub fn parse(files: Files) -> Chain {
   var builder = Builder {}
   builder.read_styles(files.styles)
   builder.read_stock(files.stock)
+  builder.read_sales(files.sales)
+  builder.read_costs(files.costs)
   builder.chain
 }

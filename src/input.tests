@@ -1,11 +1,12 @@
-const styles_header = "style,price,clearance_price,sizes,core_sizes\n"
-const stock_header = "store,style,size,on_hand,reserved\n"
+import ./helpers
 
 fn files(
   styles: Str = "Tee,30,10,S|M|L,S|M",
   stock: Str = "Leeds,Tee,S,3,1\nYork,Tee,M,2,0",
+  sales: Str = "",
+  costs: Str = "",
 ) -> Files {
-  Files { styles: "{styles_header}{styles}", stock: "{stock_header}{stock}" }
+  helpers.files(styles, stock, sales, costs)
 }
 
 fn refusal(given: Files) -> Text {
@@ -71,4 +72,47 @@ test "refuses more garments than the totals can hold" {
   expect refusal(files(stock: rows[..1000].join("\n"))) == "accepted"
   expect refusal(files(stock: rows.join("\n")))
     == "stock.csv: the chain has more than 100,000,000 garments, on line 1002"
+}
+
+test "adds up sales and returns" {
+  chain = parse(files(sales: "Leeds,Tee,S,-1\nLeeds,Tee,S,4\nYork,Tee,S,-2\nYork,Tee,L,1"))
+  expect chain.styles[0].items.map(item => item.sold) == [[3, 0], [0, 0], [0, 1]]
+}
+
+test "refuses bad sales" {
+  expect refusal(files(sales: "Leds,Tee,S,1"))
+    == `sales.csv: store "Leds" isn't in stock.csv, on line 2`
+  expect refusal(files(sales: "Leeds,Tee,S,100000\nLeeds,Tee,S,1"))
+    == "sales.csv: this store's sales or returns of this size pass 100,000, on line 3"
+}
+
+fn leeds_to_york(costs: Str) -> Rate? {
+  parse(files(costs: costs)).rates.get(Lane { from: 0, to: 1 })
+}
+
+test "the most exact cost applies" {
+  expect leeds_to_york("*,*,5,1") == Rate { per_parcel: 5, per_garment: 1 }
+  expect leeds_to_york("*,York,4,0\n*,*,5,1") == Rate { per_parcel: 4, per_garment: 0 }
+  expect leeds_to_york("Leeds,*,3,0\n*,*,5,1") == Rate { per_parcel: 3, per_garment: 0 }
+  expect leeds_to_york("Leeds,York,2,0\n*,York,,") == Rate { per_parcel: 2, per_garment: 0 }
+}
+
+test "the dearer applies when both stores have a row of their own" {
+  expect leeds_to_york("Leeds,*,3,2\n*,York,4,0") == Rate { per_parcel: 4, per_garment: 2 }
+  expect leeds_to_york("Leeds,*,3,2\n*,York,,") is none
+}
+
+test "a lane with no cost can't be used" {
+  expect leeds_to_york("York,Leeds,5,0") is none
+  expect leeds_to_york("*,*,5,0\nLeeds,York,,") is none
+}
+
+test "refuses bad costs" {
+  expect refusal(files(costs: "*,Yrok,5,0"))
+    == `costs.csv: store "Yrok" isn't in stock.csv, on line 2`
+  expect refusal(files(costs: "*,*,5,0\n*,*,6,0"))
+    == "costs.csv: this pair of stores is listed twice, on line 3"
+  expect refusal(files(costs: "*,*,5,"))
+    == "costs.csv: give both costs, or neither to forbid these parcels, on line 2"
+  expect refusal(files(stock: "*,Tee,S,1,0")) == "stock.csv: a store can't be named *, on line 2"
 }

@@ -6,7 +6,7 @@ import ./input
 
 // Proposes parcels between stores that repair broken size runs.
 data Options {
-  folder: cli.File,  // the folder with styles.csv and stock.csv
+  folder: cli.File,  // the folder with styles.csv, stock.csv, sales.csv and costs.csv
 }
 
 Options is cli.Cli { folder as "FOLDER" }
@@ -15,6 +15,8 @@ fn read_files(folder: Path) -> input.Files {
   input.Files {
     styles: io.read_text("{folder}/styles.csv"),
     stock: io.read_text("{folder}/stock.csv"),
+    sales: io.read_text("{folder}/sales.csv"),
+    costs: io.read_text("{folder}/costs.csv"),
   }
 }
 

@@ -3,9 +3,16 @@ import server/scenarios { CommandResult, run_command, write_file }
 
 const styles = "style,price,clearance_price,sizes,core_sizes\nTee,30,10,S|L,S|L\n"
 const stock = "store,style,size,on_hand,reserved\nLeeds,Tee,S,5,1\nYork,Tee,L,4,0\n"
+const sales = "store,style,size,sold\nLeeds,Tee,S,1\nYork,Tee,L,3\n"
+const costs = "from,to,per_parcel,per_garment\n*,*,6.50,0.25\n"
 
 fn with_tool(scene: fn()) {
-  files: List<(Str, [u8])> = [("in/styles.csv", styles), ("in/stock.csv", stock)]
+  files: List<(Str, [u8])> = [
+    ("in/styles.csv", styles),
+    ("in/stock.csv", stock),
+    ("in/sales.csv", sales),
+    ("in/costs.csv", costs),
+  ]
   scenarios.run(main, autostart: false, files: files, scene)
 }
 

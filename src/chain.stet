@@ -33,6 +33,8 @@ pub fn Style.free_at(self, store: Int) -> List<Int> {
   @items.map(item => Int(item.stock[store].free()))
 }
 
+pub fn Style.sold_at(self, store: Int) -> Int { @items.sum(item => Int(item.sold[store])) }
+
 // A range is presentable if it has a garment in every core size.
 pub fn Style.is_presentable(self, counts: [Int]) -> Bool {
   for size, item in @items {

@@ -1,3 +1,4 @@
+import ./chain { Chain }
 import ./input
 
 // Puts a header above each file's rows.
@@ -8,4 +9,20 @@ pub fn files(styles: Str, stock: Str, sales: Str, costs: Str) -> input.Files {
     sales: "store,style,size,sold\n{sales}",
     costs: "from,to,per_parcel,per_garment\n{costs}",
   }
+}
+
+// Builds a chain from a line for each store and style, such as "Leeds Tee 3,0,0 1,2,0", which gives
+// its stock and then its sales in S, M and L. Every size is a core size, and the markdown is 20.
+pub fn chain_of(lines: [Str], costs: Str = "*,*,5,0") -> Chain {
+  var styles = Set<Text>(), stock = "", sales = ""
+  for line in lines {
+    [store, style, on_hand, sold] = line.words().list() else panic("a line has four words")
+    styles.add("{style},30,10,S|M|L,S|M|L")
+    for at, size in ["S", "M", "L"] {
+      stock.add("{store},{style},{size},{on_hand.split(',').list()[at]},0\n")
+      sales.add("{store},{style},{size},{sold.split(',').list()[at]}\n")
+    }
+  }
+
+  input.parse(files(styles.keys().join("\n"), stock, sales, costs)) catch e { panic("{e.message}") }
 }

@@ -1,0 +1,100 @@
+// The bookkeeping for one style's transfers. The search proposes packs, but a plan can only hold
+// them as an Allocation, whose claims are the rules about stock.
+import ./chain { Count, Lane, Stock, Style }
+
+// Garments of one style that travel together, with a count for each size.
+pub data Pack { lane: Lane, counts: List<Count> }
+
+pub fn Pack.garments(self) -> Int { @counts.sum(count => Int(count)) }
+
+spec fn sent(packs: [Pack], store: Int, size: Int) -> Int {
+  packs.sum(pack => if pack.lane.from == store { Int(pack.counts.get(size) else 0) } else { 0 })
+}
+
+spec fn received(packs: [Pack], store: Int, size: Int) -> Int {
+  packs.sum(pack => if pack.lane.to == store { Int(pack.counts.get(size) else 0) } else { 0 })
+}
+
+// Says that `closing` is what each store has of this size once the packs have arrived.
+spec fn is_balanced(stock: [Stock], packs: [Pack], size: Int, closing: [Int]) -> Bool {
+  closing.size == stock.size
+    and closing.sum() == stock.sum(each => Int(each.on_hand))
+    and every store in 0..stock.size {
+      closing[store]
+        == stock[store].on_hand - sent(packs, store, size) + received(packs, store, size)
+    }
+}
+
+spec fn leaves_reserved(stock: [Stock], packs: [Pack], size: Int) -> Bool {
+  every store in 0..stock.size {
+    sent(packs, store, size) <= stock[store].on_hand - stock[store].reserved
+  }
+}
+
+spec fn is_one_way(packs: [Pack]) -> Bool {
+  every a in packs {
+    every b in packs { a.lane.from != b.lane.to }
+  }
+}
+
+// `closing` is what's on hand afterward, by size and then by store.
+pub type Allocation {
+  pub readonly style: Style,
+  pub readonly packs: List<Pack>,
+  pub readonly closing: List<List<Int>>,
+}
+  // The chain's count of every size stays exactly the same.
+  claim @closing.size == @style.items.size
+    and every size, item in @style.items { is_balanced(item.stock, @packs, size, @closing[size]) }
+  // A store sends only what it has and hasn't reserved.
+  claim every size, item in @style.items { leaves_reserved(item.stock, @packs, size) }
+  // No store both sends and receives the style.
+  claim is_one_way(@packs)
+
+pub type Refusal = no_such_place | not_free | sends_and_receives
+
+// Moves one size's garments, and returns what each store has on hand afterward.
+fn move_size(stock: [Stock], packs: [Pack], size: Int) -> List<Int> {
+  claim if succeeds {
+    is_balanced(stock, packs, size, result) and leaves_reserved(stock, packs, size)
+  }
+
+  var closing = stock.map(each => Int(each.on_hand)), left = stock.map(each => Int(each.free()))
+  for at, pack in packs {
+    invariant is_balanced(stock, packs[..at], size, closing)
+    invariant left.size == stock.size
+    invariant every store in 0..stock.size {
+      0
+        <= left[store]
+        == stock[store].on_hand - stock[store].reserved - sent(packs[..at], store, size)
+    }
+
+    Lane { from, to } = pack.lane
+    if not (0 <= from < stock.size and 0 <= to < stock.size) { fail Refusal.no_such_place }
+    count = pack.counts.get(size) else fail Refusal.no_such_place
+    if count > left[from] { fail Refusal.not_free }
+    left[from] -= count
+    closing[from] -= count
+    closing[to] += count
+  }
+
+  closing
+}
+
+pub fn Allocation.new(style: Style, packs: [Pack]) -> Allocation {
+  claim if succeeds { result.style == style and result.packs == packs }
+
+  if packs.any(pack => pack.counts.size != style.items.size) { fail Refusal.no_such_place }
+  if packs.any(a => packs.any(b => a.lane.from == b.lane.to)) { fail Refusal.sends_and_receives }
+  var closing = List<List<Int>>()
+  for size, item in style.items { closing.push(move_size(item.stock, packs, size)) }
+  Allocation { style, packs, closing }
+}
+
+// Returns the store's unreserved garments in each size, once the packs have arrived.
+pub fn Allocation.free_at(self, store: Int) -> List<Int> {
+  List.filled_by(
+    @closing.size,
+    size => @closing[size][store] - @style.items[size].stock[store].reserved,
+  )
+}

@@ -1,6 +1,4 @@
-import ./helpers { chain_of }
-
-const month = Season { sales_weeks: 4, weeks_left: 4, broken_pace: 50 }
+import ./helpers { chain_of, month }
 
 // Returns the demand for the first style.
 fn shoppers(lines: [Str], season: Season = month) -> List<List<F64>> {

@@ -1,6 +1,4 @@
-import ./helpers { chain_of }
-
-const month = Season { sales_weeks: 4, weeks_left: 4, broken_pace: 50 }
+import ./helpers { chain_of, month }
 
 test "each further garment earns the markdown times its chance of selling" {
   // With 2 shoppers expected, at least 1, 2 and 3 come with chances 0.8647, 0.5940 and 0.3233.

@@ -1,5 +1,8 @@
 import ./chain { Chain }
+import ./demand { Season }
 import ./input
+
+pub const month = Season { sales_weeks: 4, weeks_left: 4, broken_pace: 50 }
 
 // Puts a header above each file's rows.
 pub fn files(styles: Str, stock: Str, sales: Str, costs: Str) -> input.Files {

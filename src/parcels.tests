@@ -1,8 +1,5 @@
-import ./demand { Season }
 import ./forecast
-import ./helpers { chain_of }
-
-const month = Season { sales_weeks: 4, weeks_left: 4, broken_pace: 50 }
+import ./helpers { chain_of, month }
 
 // Sends all that each giver has, of every style, to store 0.
 fn send_to_first(chain: Chain, givers: [Int]) -> List<Parcel> {

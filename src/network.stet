@@ -1,0 +1,29 @@
+// The lanes that the search may use, and which of them already carry a parcel.
+import ./chain { Chain, Lane, Money, Rate }
+import ./draft { Source }
+
+// A lane as its receiver sees it. Once it's open, more styles can join its parcel for no fixed
+// cost.
+pub data Route { from: Int, rate: Rate, is_open: Bool = false }
+
+pub fn Route.source(self) -> Source { Source { store: @from, handling: @rate.per_garment } }
+
+// Returns what it costs to start using the route.
+pub fn Route.toll(self) -> Money {
+  if @is_open { 0 } else { @rate.per_parcel }
+}
+
+// `inbound` has the routes to each store.
+pub type Network { pub readonly inbound: List<List<Route>> }
+
+pub fn Network.new(chain: Chain) -> Network {
+  var inbound = List.filled(chain.stores.size, List<Route>())
+  for lane, rate in chain.rates { inbound[lane.to].push(Route { from: lane.from, rate }) }
+  Network { inbound }
+}
+
+pub fn Network.open(edit self, lane: Lane) {
+  edit route = @inbound[lane.to].first_where(each => each.from == lane.from)
+    else panic("the search uses only the network's lanes")
+  route.is_open = true
+}

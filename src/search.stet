@@ -1,0 +1,91 @@
+// A greedy search over parcels rather than styles, so that styles that couldn't pay for a parcel
+// alone can pay for one together.
+//
+// Each round collects the offers that look profitable, and then accepts them, best first. Every one
+// that's accepted adds to the plan's profit, so the rounds come to an end.
+import parallel
+import ./chain { Lane, Money }
+import ./draft { Draft, Move }
+import ./forecast { Forecast }
+import ./network { Network, Route }
+
+// A proposal to send `keeper` whatever is worth sending along some of its routes, which are given
+// by their positions. `profit` is for each parcel, and may be out of date.
+data Offer { keeper: Int, routes: List<Int>, profit: Money }
+
+fn is_better(a: Offer, b: Offer) -> Bool {
+  (-a.profit, a.keeper, a.routes) < (-b.profit, b.keeper, b.routes)
+}
+
+// Returns an offer for each route to `keeper` that would pay.
+fn offers_to(drafts: [Draft], forecasts: [Forecast], keeper: Int, routes: [Route]) -> List<Offer> {
+  var profits = routes.map(route => -route.toll())
+  for style, draft in drafts {
+    if not draft.can_receive(keeper) { continue }
+    for at, route in routes {
+      if not draft.can_give(route.from) { continue }
+      move = draft.trial(forecasts[style], keeper, [route.source()])
+      if move.completes_range and move.profit > 0 { profits[at] += move.profit }
+    }
+  }
+
+  List
+    .filled_by(routes.size, at => Offer { keeper, routes: [at], profit: profits[at] })
+    .filter(offer => offer.profit > 0)
+}
+
+// What an offer comes to now: a move for each style that gains, and the routes that those use.
+data Deal { moves: List<(Int, Move)>, routes: List<Route>, profit: Money }
+
+fn profitable_deal(
+  drafts: [Draft],
+  forecasts: [Forecast],
+  network: Network,
+  offer: Offer,
+) -> Deal? {
+  offered = offer.routes.map(at => network.inbound[offer.keeper][at])
+  sources = offered.map(route => route.source())
+  var moves = List<(Int, Move)>()
+  for style, draft in drafts {
+    if draft.best_move(forecasts[style], offer.keeper, sources) is some(move) {
+      moves.push((style, move))
+    }
+  }
+
+  routes = offered.filter(route => moves.any(((_, move)) => move.givers.has(route.source())))
+  profit = moves.sum(((_, move)) => move.profit) - routes.sum(route => route.toll())
+  if profit <= 0 { return none }
+  Deal { moves, routes, profit: profit.div(routes.size, :up) }
+}
+
+// Returns whether any offer was accepted.
+fn run_round(edit drafts: [Draft], forecasts: [Forecast], edit network: Network) -> Bool {
+  offers = parallel.filled_by(network.inbound.size, keeper => {
+    offers_to(drafts, forecasts, keeper, network.inbound[keeper])
+  })
+
+  var queue = Heap.of(offers.flat_map(each => each), is_better), has_accepted = false
+  while queue.pop(is_better) is some(offer) {
+    deal = profitable_deal(drafts, forecasts, network, offer) else continue
+
+    // Earlier deals may have taken some of what this one counted on.
+    if queue.peek() is some(rival) and deal.profit < rival.profit {
+      queue.push(Offer { ..offer, profit: deal.profit }, is_better)
+      continue
+    }
+
+    for (style, move) in deal.moves { drafts[style].apply(forecasts[style], move) }
+    for route in deal.routes { network.open(Lane { from: route.from, to: offer.keeper }) }
+    has_accepted = true
+  }
+
+  has_accepted
+}
+
+// Adds moves to the drafts until no more would pay, and returns whether there were any. Both lists
+// are by style.
+pub fn improve(edit drafts: [Draft], forecasts: [Forecast], edit network: Network) -> Bool {
+  var has_improved = false
+  while run_round(edit drafts, forecasts, edit network) { has_improved = true }
+  has_improved
+}

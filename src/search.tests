@@ -1,0 +1,49 @@
+import ./forecast
+import ./helpers { chain_of, month }
+
+// Returns a line for each pack that the search proposes.
+fn proposals(lines: [Str], costs: Str = "*,*,5,0") -> List<Text> {
+  chain = chain_of(lines, costs)
+  forecasts = forecast.for_chain(chain, month)
+  var drafts = forecasts.map(each => Draft(each, chain.stores.size)), network = Network(chain)
+  _ = improve(edit drafts, forecasts, edit network)
+
+  var found = List<Text>()
+  for style, draft in drafts {
+    for pack in draft.packs() {
+      from = chain.stores[pack.lane.from]
+      found.push("{chain.styles[style].name} {from} > {chain.stores[pack.lane.to]} {pack.counts}")
+    }
+  }
+
+  found
+}
+
+test "the store that sells faster keeps the style" {
+  expect proposals(["Leeds Tee 2,2,0 1,0,0", "York Tee 0,0,2 0,0,4"])
+    == ["Tee Leeds > York [2, 2, 0]"]
+}
+
+test "the slower store keeps it if parcels can go only that way" {
+  expect proposals(["Leeds Tee 2,2,0 1,1,0", "York Tee 0,0,2 0,0,2"], "York,Leeds,5,0")
+    == ["Tee York > Leeds [0, 0, 2]"]
+}
+
+test "two styles pay for a parcel that neither could alone" {
+  // Each repair gains 13.95.
+  lines: List<Str> = [
+    "Leeds Tee 1,1,0 1,1,0",
+    "York Tee 0,0,1 0,0,1",
+    "Leeds Hat 1,1,0 1,1,0",
+    "York Hat 0,0,1 0,0,1",
+  ]
+  expect proposals(lines[..2], "*,*,20,0.01") == []
+  expect proposals(lines, "*,*,20,0.01")
+    == ["Tee York > Leeds [0, 0, 1]", "Hat York > Leeds [0, 0, 1]"]
+}
+
+test "a parcel that would only break even isn't proposed" {
+  lines: List<Str> = ["Leeds Tee 1,1,0 1,1,0", "York Tee 0,0,1 0,0,1"]
+  expect proposals(lines, "*,*,13.95,0") == []
+  expect proposals(lines, "*,*,13.94,0").size == 1
+}

@@ -4,7 +4,7 @@
 // Each round collects the offers that look profitable, and then accepts them, best first. Every one
 // that's accepted adds to the plan's profit, so the rounds come to an end.
 import parallel
-import ./chain { Lane, Money }
+import ./chain { Lane, Money, Style }
 import ./draft { Draft, Move }
 import ./forecast { Forecast }
 import ./network { Network, Route }
@@ -17,21 +17,59 @@ fn is_better(a: Offer, b: Offer) -> Bool {
   (-a.profit, a.keeper, a.routes) < (-b.profit, b.keeper, b.routes)
 }
 
-// Returns an offer for each route to `keeper` that would pay.
-fn offers_to(drafts: [Draft], forecasts: [Forecast], keeper: Int, routes: [Route]) -> List<Offer> {
-  var profits = routes.map(route => -route.toll())
-  for style, draft in drafts {
-    if not draft.can_receive(keeper) { continue }
-    for at, route in routes {
-      if not draft.can_give(route.from) { continue }
-      move = draft.trial(forecasts[style], keeper, [route.source()])
-      if move.completes_range and move.profit > 0 { profits[at] += move.profit }
-    }
+// A route whose giver has only part of what a keeper lacks. A higher score is more promising.
+data Partial { route: Int, giver: Int, score: Money }
+
+// Picks a giver for each core size that `keeper` lacks, and returns their routes in order.
+fn cover(draft: Draft, style: Style, keeper: Int, partials: [Partial]) -> List<Int>? {
+  var chosen = List<Partial>()
+  for size, item in style.items {
+    if not item.is_core or draft.has_size(keeper, size) { continue }
+    if chosen.any(partial => draft.has_size(partial.giver, size)) { continue }
+    suppliers = partials.filter(partial => draft.has_size(partial.giver, size))
+    chosen.push(try suppliers.max_by(partial => partial.score))
   }
 
-  List
-    .filled_by(routes.size, at => Offer { keeper, routes: [at], profit: profits[at] })
-    .filter(offer => offer.profit > 0)
+  chosen.map(partial => partial.route).sorted()
+}
+
+// Each style may suggest its own set of routes, and trying one takes a pass over every style. So a
+// round tries only a keeper's most promising sets, and leaves the rest to later rounds.
+const joint_offers_per_round = 8
+
+// Returns an offer for each route to `keeper` that would pay by itself, and for the best sets of
+// routes that complete runs only together.
+fn offers_to(drafts: [Draft], forecasts: [Forecast], keeper: Int, routes: [Route]) -> List<Offer> {
+  var profits = routes.map(route => -route.toll()), joint_profits = Map<List<Int>, Money>()
+  for style, draft in drafts {
+    if not draft.can_receive(keeper) { continue }
+    forecast = forecasts[style]
+    var partials = List<Partial>()
+    for at, route in routes {
+      if not draft.can_give(route.from) { continue }
+      move = draft.trial(forecast, keeper, [route.source()])
+      if not move.completes_range {
+        partials.push(Partial { route: at, giver: route.from, score: move.profit - route.toll() })
+      } else if move.profit > 0 {
+        profits[at] += move.profit
+      }
+    }
+
+    if partials.is_empty() { continue }
+    together = cover(draft, forecast.style, keeper, partials) else continue
+    move = draft.best_move(forecast, keeper, together.map(at => routes[at].source())) else continue
+    joint_profits.get_or_insert(together, 0) += move.profit
+  }
+
+  singles = List.filled_by(routes.size, at => Offer { keeper, routes: [at], profit: profits[at] })
+  var joint = joint_profits.map((together, profit) => {
+    total = profit + together.sum(at => profits[at])
+    Offer { keeper, routes: together, profit: total.div(together.size, :up) }
+  })
+
+  joint.sort_with(is_better)
+  joint.truncate(joint_offers_per_round)
+  (singles + joint).filter(offer => offer.profit > 0)
 }
 
 // What an offer comes to now: a move for each style that gains, and the routes that those use.

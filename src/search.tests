@@ -47,3 +47,27 @@ test "a parcel that would only break even isn't proposed" {
   expect proposals(lines, "*,*,13.95,0") == []
   expect proposals(lines, "*,*,13.94,0").size == 1
 }
+
+test "two parcels complete a run that neither could alone" {
+  expect proposals(["Leeds Tee 2,0,0 1,0,0", "York Tee 0,2,0 0,3,0", "Hull Tee 0,0,2 0,0,1"])
+    == ["Tee Leeds > York [2, 0, 0]", "Tee Hull > York [0, 0, 2]"]
+}
+
+test "two styles pay for a pair of parcels that neither could alone" {
+  // Each repair gains 13.95.
+  lines: List<Str> = [
+    "Leeds Tee 1,0,0 1,0,0",
+    "York Tee 0,1,0 0,1,0",
+    "Hull Tee 0,0,1 0,0,1",
+    "Leeds Hat 0,1,0 0,1,0",
+    "York Hat 0,0,1 0,0,1",
+    "Hull Hat 1,0,0 1,0,0",
+  ]
+
+  expect proposals(lines[..3], "*,*,10,0") == []
+  expect proposals(lines, "*,*,10,0").size == 4
+}
+
+test "nothing moves if the chain has run out of a core size" {
+  expect proposals(["Leeds Tee 4,0,0 0,0,0", "York Tee 0,2,0 9,9,9"], "*,*,0,0") == []
+}

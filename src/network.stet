@@ -27,3 +27,18 @@ pub fn Network.open(edit self, lane: Lane) {
     else panic("the search uses only the network's lanes")
   route.is_open = true
 }
+
+// Marks these lanes as open, and all others as not.
+pub fn Network.open_only(edit self, lanes: Set<Lane>) {
+  for to, edit routes in @inbound {
+    for edit route in routes { route.is_open = lanes.has(Lane { from: route.from, to }) }
+  }
+}
+
+pub fn Network.ban(edit self, lane: Lane) {
+  @inbound[lane.to].retain(route => route.from != lane.from)
+}
+
+pub fn Network.open_part(self) -> Network {
+  Network { inbound: @inbound.map(routes => routes.filter(route => route.is_open)) }
+}

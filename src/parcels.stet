@@ -16,6 +16,8 @@ pub fn Parcel.cost(self) -> Money { @rate.per_parcel + @rate.per_garment * @garm
 
 pub fn Parcel.profit(self) -> Money { @gain() - @cost() }
 
+pub fn Parcel.is_worth_sending(self) -> Bool { @gain() > @cost() }
+
 // Packs that complete a run together would each claim the same sales. This cuts their claims, in
 // proportion, until they come to no more than the packs bring together.
 fn share_out(claimed: [Money], together: Money) -> List<Money> {

@@ -1,0 +1,73 @@
+// Turns the search's drafts into a plan in which every parcel pays for itself.
+import parallel
+import ./allocation { Allocation }
+import ./chain { Chain }
+import ./demand { Season }
+import ./draft { Draft }
+import ./forecast { Forecast }
+import ./network { Network }
+import ./parcels { Parcel }
+import ./search
+
+spec fn pays(parcel: Parcel) -> Bool {
+  garments = parcel.lines.sum(line => line.pack.counts.sum(count => Int(count)))
+  parcel.lines.sum(line => line.gain.units)
+    > parcel.rate.per_parcel.units + parcel.rate.per_garment.units * garments
+}
+
+// There's an allocation for each style. The most profitable parcel is first.
+pub type Plan { pub readonly allocations: List<Allocation>, pub readonly parcels: List<Parcel> }
+  // A parcel is proposed only when its expected gain exceeds its cost.
+  claim every parcel in @parcels { pays(parcel) }
+
+fn allocate(forecast: Forecast, draft: Draft) -> Allocation {
+  Allocation(forecast.style, draft.packs()) catch e {
+    panic("the search proposed a transfer that breaks a rule: {e}")
+  }
+}
+
+// Plans one style from the start, using only the parcels that are already going.
+fn redraft(forecasts: [Forecast], style: Int, network: Network) -> Draft {
+  var open = network.open_part(), drafts = [Draft(forecasts[style], network.inbound.size)]
+  _ = search.improve(edit drafts, forecasts[style..style + 1], edit open)
+  drafts[0]
+}
+
+// A parcel that paid when the search accepted it may not any more, or may pay only as one of a
+// pair. This bans such parcels' lanes, and plans their styles again, until every parcel pays. Each
+// turn bans a lane and opens none, so it ends.
+fn settle(
+  chain: Chain,
+  forecasts: [Forecast],
+  edit drafts: [Draft],
+  edit network: Network,
+) -> Plan {
+  loop {
+    allocations =
+      parallel.filled_by(drafts.size, style => allocate(forecasts[style], drafts[style]))
+    var proposed = parcels.assemble(chain, forecasts, allocations)
+    proposed.sort_by(parcel => (-parcel.profit(), parcel.lane.from, parcel.lane.to))
+    network.open_only(Set.of(proposed.map(parcel => parcel.lane)))
+    losers = proposed.filter(parcel => not parcel.is_worth_sending())
+    if losers.is_empty() { return Plan { allocations, parcels: proposed } }
+
+    // Parcels to one store can undercut each other, so the rest may pay once its worst has gone.
+    var affected = Set<Int>()
+    for _, rivals in losers.group_by(parcel => parcel.lane.to) {
+      worst = rivals.last() else panic("a group isn't empty")
+      network.ban(worst.lane)
+      affected.extend(worst.lines.map(line => line.style))
+    }
+
+    drafts.parallel_each((style, edit draft) => {
+      if affected.has(style) { draft = redraft(forecasts, style, network) }
+    })
+  }
+}
+
+pub fn propose(chain: Chain, season: Season) -> Plan {
+  forecasts = forecast.for_chain(chain, season)
+  var drafts = forecasts.map(each => Draft(each, chain.stores.size)), network = Network(chain)
+  _ = search.improve(edit drafts, forecasts, edit network)
+  settle(chain, forecasts, edit drafts, edit network)
+}

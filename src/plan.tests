@@ -1,0 +1,115 @@
+import random
+import ./chain { Count, Item, Lane, Money, Rate, Stock, Style }
+import ./helpers { chain_of, month }
+
+test "a parcel that would ride on its partner's gain isn't proposed" {
+  // The run gains 13.95 in all, which would cover both parcels, but Hull's share is 6.98.
+  lines: List<Str> = ["Leeds Tee 1,0,0 1,0,0", "York Tee 0,1,0 0,1,0", "Hull Tee 0,0,1 0,0,1"]
+  expect propose(chain_of(lines, "York,Leeds,1,0\nHull,Leeds,6.98,0"), month).parcels == []
+  expect propose(chain_of(lines, "York,Leeds,1,0\nHull,Leeds,6.97,0"), month).parcels.size == 2
+}
+
+test "an empty chain has an empty plan" { expect propose(chain_of([]), month).parcels == [] }
+
+// A small chain late in its season, in which most runs are broken and many repairs only just pay.
+fn random_chain(seed: Int, max_stores: Int = 7, max_styles: Int = 4) -> Chain {
+  var rng = random.new(seed)
+  stores = List.filled_by(rng.between(2, max_stores), store => "store {store}")
+  styles = List.filled_by(rng.between(1, max_styles), style => {
+    items = List.filled_by(rng.between(2, 5), size => {
+      stock = stores.map(_ => {
+        on_hand = if rng.chance(0.5) { 0 } else { rng.between(1, 5) }
+        Stock { on_hand, reserved: if rng.chance(0.8) { 0 } else { rng.between(0, on_hand) } }
+      })
+
+      sold: List<Count> = stores.map(_ => if rng.chance(0.6) { 0 } else { rng.between(1, 4) })
+      Item { size: "size {size}", is_core: size == 0 or rng.chance(0.7), stock, sold }
+    })
+
+    Style { name: "style {style}", markdown: Money(rng.below(40)), items }
+  })
+
+  var rates = Map<Lane, Rate>()
+  for from in 0..stores.size {
+    for to in 0..stores.size {
+      if from == to or rng.chance(0.1) { continue }
+      rates[Lane { from, to }] = Rate {
+        per_parcel: Money(rng.below(25)),
+        per_garment: Money.units(rng.below(3) * 50),
+      }
+    }
+  }
+
+  Chain { stores, styles, rates }
+}
+
+// The unreserved garments, by style, store and size, once the pickers have sent these parcels.
+fn free_after(chain: Chain, sent: [Parcel]) -> List<List<List<Int>>> {
+  var free = chain.styles.map(style => List.filled_by(chain.stores.size, store => {
+    style.items.map(item => Int(item.stock[store].on_hand - item.stock[store].reserved))
+  }))
+
+  for parcel in sent {
+    for line in parcel.lines {
+      for size, count in line.pack.counts {
+        free[line.style][parcel.lane.from][size] -= count
+        free[line.style][parcel.lane.to][size] += count
+      }
+    }
+  }
+
+  free
+}
+
+fn has_core_sizes(style: Style, counts: [Int]) -> Bool {
+  List
+    .filled_by(counts.size, size => counts[size] > 0 or not style.items[size].is_core)
+    .all(ok => ok)
+}
+
+test "the parcels keep the rules about stock" (seed: Int) {
+  chain = random_chain(seed)
+  plan = propose(chain, month)
+  before = free_after(chain, [])
+  after = free_after(chain, plan.parcels)
+  for at, style in chain.styles {
+    carrying = plan.parcels.filter(parcel => parcel.lines.any(line => line.style == at))
+    for store, counts in after[at] {
+      sends = carrying.any(parcel => parcel.lane.from == store)
+      receives = carrying.any(parcel => parcel.lane.to == store)
+      expect not (sends and receives)
+      expect counts.all(count => count >= 0)
+      expect counts == plan.allocations[at].free_at(store)
+      if sends { expect counts.sum() == 0 }
+      if receives or has_core_sizes(style, before[at][store]) {
+        expect has_core_sizes(style, counts)
+      }
+    }
+  }
+}
+
+fn chain_worth(chain: Chain, forecasts: [Forecast], sent: [Parcel]) -> Money {
+  var total: Money = 0
+  for style, by_store in free_after(chain, sent) {
+    for store, counts in by_store { total += forecasts[style].worth(store, counts) }
+  }
+
+  total
+}
+
+test "each parcel pays its lane's cost, and no gain is overstated" (seed: Int) {
+  chain = random_chain(seed)
+  forecasts = forecast.for_chain(chain, month)
+  proposed = propose(chain, month).parcels
+  with_all = chain_worth(chain, forecasts, proposed)
+  expect proposed.sum(parcel => parcel.gain()) <= with_all - chain_worth(chain, forecasts, [])
+  for parcel in proposed {
+    rate = chain.rates.get(parcel.lane) else panic("a parcel went where none may go")
+    garments = parcel.lines.sum(line => line.pack.counts.sum(count => Int(count)))
+    expect parcel.gain() > rate.per_parcel + rate.per_garment * garments
+    expect parcel.lines.all(line => line.pack.garments() > 0)
+
+    others = proposed.filter(other => other.lane != parcel.lane)
+    expect parcel.gain() <= with_all - chain_worth(chain, forecasts, others)
+  }
+}

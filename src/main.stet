@@ -2,11 +2,17 @@
 import cli
 import io
 import system
+import ./demand { Percent, Season, Weeks }
 import ./input
+import ./plan
+import ./report
 
 // Proposes parcels between stores that repair broken size runs.
 data Options {
-  folder: cli.File,  // the folder with styles.csv, stock.csv, sales.csv and costs.csv
+  folder: cli.File,           // the folder with styles.csv, stock.csv, sales.csv and costs.csv
+  sales_weeks: Weeks,         // how many weeks sales.csv covers
+  weeks_left: Weeks,          // how many weeks remain until the clearance sale
+  broken_pace: Percent = 50,  // how fast a broken run sells, as a percentage of a presentable one
 }
 
 Options is cli.Cli { folder as "FOLDER" }
@@ -28,6 +34,16 @@ fn main() -> u8 {
   options = cli.read<Options>("size-packs") catch e { return cli.report(e) }
   files = read_files(options.folder.path()) catch e { return report_error(2, "{e}") }
   chain = input.parse(files) catch e { return report_error(1, "{e.file}: {e.message}") }
-  Console.print("Broken runs: {chain.broken_runs()}")
+  season = Season {
+    sales_weeks: options.sales_weeks,
+    weeks_left: options.weeks_left,
+    broken_pace: options.broken_pace,
+  }
+
+  proposed = plan.propose(chain, season)
+  io.write_stdout(report.summary(chain, proposed)) catch e {
+    return report_error(3, "the summary is incomplete: {e}")
+  }
+
   0
 }

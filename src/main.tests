@@ -16,21 +16,47 @@ fn with_tool(scene: fn()) {
   scenarios.run(main, autostart: false, files: files, scene)
 }
 
-test "counts the broken runs" with scenarios {
+const weeks = "--sales-weeks 4 --weeks-left 4"
+
+const summary = """
+  Parcel  From   To    Styles  Garments   Gain  Cost  Profit
+       1  Leeds  York       1         4  58.45  7.50   50.95
+   Total                              4  58.45  7.50   50.95
+
+  Broken runs: 2 before, 0 after
+
+  """
+
+test "prints the parcels" with scenarios {
   with_tool(() => {
-    expect run_command("in") == CommandResult { stdout: "Broken runs: 2\n" }
+    expect run_command("in {weeks}") == CommandResult { stdout: summary }
+  })
+}
+
+test "says so when no parcel would pay" with scenarios {
+  with_tool(() => {
+    write_file("in/costs.csv", "from,to,per_parcel,per_garment\n*,*,500,0\n")
+    expect run_command("in {weeks}")
+      == CommandResult { stdout: "Found no parcel that would pay for itself.\nBroken runs: 2\n" }
+  })
+}
+
+test "refuses a season that makes no sense" with scenarios {
+  with_tool(() => {
+    options = each("--weeks-left 4", "--sales-weeks 0 --weeks-left 4", "{weeks} --broken-pace 101")
+    expect run_command("in {options}").exit_code == 2
   })
 }
 
 test "a mistake in a file exits with 1, and a missing file with 2" with scenarios {
   with_tool(() => {
     write_file("in/stock.csv", "{stock}Hull,Tee,S,1,2\n")
-    expect run_command("in") == CommandResult {
+    expect run_command("in {weeks}") == CommandResult {
       exit_code: 1,
       stderr: "size-packs: stock.csv: more is reserved than is on hand, on line 4\n",
     }
 
-    expect run_command("x") == CommandResult {
+    expect run_command("x {weeks}") == CommandResult {
       exit_code: 2,
       stderr: "size-packs: \"x/styles.csv\": no such file or folder\n",
     }

@@ -1,8 +1,10 @@
 // The size-packs command. This is the only module that reads or writes anything.
 import cli
+import file_trees
 import io
 import system
 import ./demand { Percent, Season, Weeks }
+import ./documents { Document }
 import ./input
 import ./plan
 import ./report
@@ -12,10 +14,11 @@ data Options {
   folder: cli.File,           // the folder with styles.csv, stock.csv, sales.csv and costs.csv
   sales_weeks: Weeks,         // how many weeks sales.csv covers
   weeks_left: Weeks,          // how many weeks remain until the clearance sale
+  out: cli.File?,             // a new folder for the pick lists. Without it, nothing is written
   broken_pace: Percent = 50,  // how fast a broken run sells, as a percentage of a presentable one
 }
 
-Options is cli.Cli { folder as "FOLDER" }
+Options is cli.Cli { folder as "FOLDER", out as "--out PLAN" }
 
 fn read_files(folder: Path) -> input.Files {
   input.Files {
@@ -24,6 +27,24 @@ fn read_files(folder: Path) -> input.Files {
     sales: io.read_text("{folder}/sales.csv"),
     costs: io.read_text("{folder}/costs.csv"),
   }
+}
+
+// The folder appears whole or not at all. It never replaces one, since stores may be working from
+// an earlier plan.
+fn save(folder: Path, contents: [Document]) {
+  options = system.TreeOptions {
+    max_total_bytes: Size.largest(),
+    max_entries: Size.largest(),
+    mode: 0o666,
+    allow_empty_target: true,
+  }
+
+  file_trees.save_tree_with(folder, options, (edit tree) => {
+    tree.add_folder(documents.pick_list_folder)
+    for document in contents {
+      tree.add_file(document.name, fill: add => add(document.text))
+    }
+  })
 }
 
 fn report_error(exit_code: u8, message: Str) -> u8 {
@@ -41,6 +62,12 @@ fn main() -> u8 {
   }
 
   proposed = plan.propose(chain, season)
+  if options.out is some(out) {
+    save(out.path(), documents.for_plan(chain, proposed)) catch e {
+      return report_error(3, "can't write the plan: {e}")
+    }
+  }
+
   io.write_stdout(report.summary(chain, proposed)) catch e {
     return report_error(3, "the summary is incomplete: {e}")
   }

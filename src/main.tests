@@ -1,5 +1,5 @@
 // These tests run the real main on a simulated machine.
-import server/scenarios { CommandResult, run_command, write_file }
+import server/scenarios { CommandResult, check_all_or_nothing, read_file, run_command, write_file }
 
 const styles = "style,price,clearance_price,sizes,core_sizes\nTee,30,10,S|L,S|L\n"
 const stock = "store,style,size,on_hand,reserved\nLeeds,Tee,S,5,1\nYork,Tee,L,4,0\n"
@@ -61,4 +61,63 @@ test "a mistake in a file exits with 1, and a missing file with 2" with scenario
       stderr: "size-packs: \"x/styles.csv\": no such file or folder\n",
     }
   })
+}
+
+const pick_list = """
+  Parcel 1
+  From: Leeds
+  To:   York
+
+       Style  Size  Pick
+  [ ]  Tee    S        4  leave the 1 reserved
+
+  4 garments. Never send one that a customer has reserved.
+  Expected gain 58.45, cost 7.50
+
+  """
+
+test "writes the plan's folder" with scenarios {
+  with_tool(() => {
+    expect run_command("in {weeks} --out plan") == CommandResult { stdout: summary }
+    expect read_file("plan/pick-lists/Leeds_to_York_1.txt") == pick_list
+    expect read_file("plan/picks.csv")
+      == "parcel,from,to,style,size,quantity\n1,Leeds,York,Tee,S,4\n"
+    expect read_file("plan/parcels.csv")
+      == "\u{feff}parcel,from,to,styles,garments,expected_gain,cost,profit\r\n"
+        + "1,Leeds,York,1,4,58.45,7.50,50.95\r\n"
+    expect read_file("plan/decisions.csv")
+      == "\u{feff}style,store,decision,before,after\r\n"
+        + "Tee,Leeds,give up,S:4,\r\nTee,York,keep,L:4,S:4 L:4\r\n"
+    expect read_file("plan/stock-after.csv")
+      == "store,style,size,on_hand,reserved\nLeeds,Tee,S,1,1\nYork,Tee,S,4,0\nYork,Tee,L,4,0\n"
+  })
+}
+
+test "a store's name can't choose a file or run as a formula" with scenarios {
+  with_tool(() => {
+    write_file("in/stock.csv", stock.replace("Leeds", "=../Málaga"))
+    write_file("in/sales.csv", sales.replace("Leeds", "=../Málaga"))
+    expect run_command("in {weeks} --out plan").exit_code == 0
+    expect read_file("plan/pick-lists/----Málaga_to_York_1.txt") is not none
+    expect read_file("plan/parcels.csv")?.contains("'=../Málaga") == true
+  })
+}
+
+test "never writes over the input or an earlier plan" with scenarios {
+  with_tool(() => {
+    expect run_command("in {weeks} --out in").exit_code == 3
+    expect read_file("in/stock.csv") == stock
+
+    expect run_command("in {weeks} --out plan").exit_code == 0
+    expect run_command("in {weeks} --broken-pace 20 --out plan") == CommandResult {
+      exit_code: 3,
+      stderr: "size-packs: can't write the plan: it already exists\n",
+    }
+
+    expect read_file("plan/pick-lists/Leeds_to_York_1.txt") == pick_list
+  })
+}
+
+test "whatever fails, the plan is written whole or not at all" with scenarios {
+  with_tool(() => check_all_or_nothing("in {weeks} --out plan"))
 }

@@ -1,7 +1,7 @@
-// Writes a plan out for the people and the systems that will act on it. Parcels are numbered from
-// 1, in the plan's order.
+// The summary of a plan that is shown in the terminal.
 import unicode
 import ./chain { Chain }
+import ./parcels { Parcel }
 import ./plan { Plan }
 
 fn broken_runs_after(chain: Chain, plan: Plan) -> Int {
@@ -12,23 +12,25 @@ fn broken_runs_after(chain: Chain, plan: Plan) -> Int {
   })
 }
 
+// Returns a parcel's row, for the summary and for parcels.csv.
+pub fn parcel_cells(chain: Chain, number: Int, parcel: Parcel) -> List<Text> {
+  [
+    "{number}",
+    chain.stores[parcel.lane.from],
+    chain.stores[parcel.lane.to],
+    "{parcel.lines.size}",
+    "{parcel.garments()}",
+    "{parcel.gain()}",
+    "{parcel.cost()}",
+    "{parcel.profit()}",
+  ]
+}
+
 fn parcel_table(chain: Chain, plan: Plan) -> Text {
   var rows: List<List<Text>> = [
     ["Parcel", "From", "To", "Styles", "Garments", "Gain", "Cost", "Profit"],
   ]
-  for at, parcel in plan.parcels {
-    rows.push([
-      "{at + 1}",
-      chain.stores[parcel.lane.from],
-      chain.stores[parcel.lane.to],
-      "{parcel.lines.size}",
-      "{parcel.garments()}",
-      "{parcel.gain()}",
-      "{parcel.cost()}",
-      "{parcel.profit()}",
-    ])
-  }
-
+  for at, parcel in plan.parcels { rows.push(parcel_cells(chain, at + 1, parcel)) }
   rows.push([
     "Total",
     "",

@@ -12,19 +12,29 @@ type Role =
   | sold_out  // It has nothing to give, but it could be sent a range.
   | broken    // It could give up the style or be sent what it lacks.
   | keeps     // It has a presentable range, and will never lose it.
-  | gave_up
+  | gave_up   // All of its garments are going to keepers, though which ones may still change.
 
 // Where some of a giver's garments are going.
-type Delivery { keeper: Int, counts: List<Int> }
+type Delivery { keeper: Int, handling: Money, counts: List<Int> }
 
 // `counts` is the store's unreserved garments in each size, after the moves so far.
 type Holding { role: Role, counts: List<Int>, worth: Money, deliveries: List<Delivery> = [] }
 
 pub type Draft { holdings: List<Holding> }
 
-// Sends `keeper` all that the givers have. `profit` is before any parcel's fixed cost. If the range
-// would still be incomplete, it's only a guide, which supposes that others will supply the rest.
-pub data Move { keeper: Int, givers: List<Source>, profit: Money, completes_range: Bool }
+// Garments that `giver` was to send to `holder`, and sends to a move's keeper instead.
+pub data Diversion { giver: Source, holder: Int, size: Int, count: Int }
+
+// Sends garments from the givers to `keeper`. `profit` is before any parcel's fixed cost. If the
+// range would still be incomplete, it's only a guide, which supposes that others will supply the
+// rest.
+pub data Move {
+  keeper: Int,
+  givers: List<Source>,
+  diversions: List<Diversion>,
+  profit: Money,
+  completes_range: Bool,
+}
 
 fn opening_holding(forecast: Forecast, store: Int) -> Holding {
   style = forecast.style
@@ -50,14 +60,65 @@ pub fn Draft.can_receive(self, store: Int) -> Bool {
   @holdings[store].role is :sold_out | :broken | :keeps
 }
 
-pub fn Draft.can_give(self, store: Int) -> Bool { @holdings[store].role is :broken }
+pub fn Draft.can_give(self, store: Int) -> Bool { @holdings[store].role is :broken | :gave_up }
 
 // Returns whether the store has this size, either to keep or to give.
-pub fn Draft.has_size(self, store: Int, size: Int) -> Bool { @holdings[store].counts[size] > 0 }
+pub fn Draft.has_size(self, store: Int, size: Int) -> Bool {
+  holding = @holdings[store]
+  holding.counts[size] > 0 or holding.deliveries.any(delivery => {
+    delivery.counts[size] > 0 and @holdings[delivery.keeper].counts[size] > 1
+  })
+}
 
-// Works out what it would earn if all of these givers sent the style to `keeper`.
+// A garment that could go to another keeper, with what that would lose.
+data Spare { diversion: Diversion, loss: Money }
+
+// Finds the garment of this size that its present keeper would miss least, apart from those that
+// are already `taken`. A keeper's last garment in a core size is never spare.
+fn Draft.cheapest_spare(
+  self,
+  forecast: Forecast,
+  givers: [Source],
+  keeper: Int,
+  size: Int,
+  taken: [Diversion],
+) -> Spare? {
+  var cheapest: Spare? = none
+  for giver in givers {
+    for delivery in @holdings[giver.store].deliveries {
+      holder = delivery.keeper
+      if holder == keeper or delivery.counts[size] == 0 { continue }
+      var held = @holdings[holder].counts[size], left = delivery.counts[size]
+      for earlier in taken {
+        if earlier.size != size or earlier.holder != holder { continue }
+        held -= earlier.count
+        if earlier.giver == giver { left -= earlier.count }
+      }
+
+      if left == 0 or (held == 1 and forecast.style.items[size].is_core) { continue }
+      loss = forecast.worth_of_last(holder, size, held) + giver.handling - delivery.handling
+      if cheapest is some(rival) and rival.loss <= loss { continue }
+      cheapest = Spare { diversion: Diversion { giver, holder, size, count: 1 }, loss }
+    }
+  }
+
+  cheapest
+}
+
+fn add_diversion(edit diversions: List<Diversion>, more: Diversion) {
+  if edit diversions.first_where(each => Diversion { ..each, count: more.count } == more)
+      is some(same) {
+    same.count += more.count
+  } else {
+    diversions.push(more)
+  }
+}
+
+// Works out what it would earn if all of these givers sent the style to `keeper`. One that still
+// has the style sends all of it. One that has given it up redirects the garments that `keeper`
+// needs for its range, or would earn more with.
 pub fn Draft.trial(self, forecast: Forecast, keeper: Int, givers: [Source]) -> Move {
-  var profit = -@holdings[keeper].worth, completes_range = true
+  var profit = -@holdings[keeper].worth, completes_range = true, diversions = List<Diversion>()
   for giver in givers { profit -= @holdings[giver.store].worth }
   for size, item in forecast.style.items {
     var count = @holdings[keeper].counts[size]
@@ -67,11 +128,19 @@ pub fn Draft.trial(self, forecast: Forecast, keeper: Int, givers: [Source]) -> M
       profit -= giver.handling * given
     }
 
+    while @cheapest_spare(forecast, givers, keeper, size, diversions) is some(spare) {
+      is_needed = item.is_core and count == 0
+      if not is_needed and forecast.worth_of_last(keeper, size, count + 1) <= spare.loss { break }
+      add_diversion(edit diversions, spare.diversion)
+      count += 1
+      profit -= spare.loss
+    }
+
     profit += forecast.worth_in_range(keeper, size, count)
     if item.is_core and count == 0 { completes_range = false }
   }
 
-  Move { keeper, givers, profit, completes_range }
+  Move { keeper, givers, diversions, profit, completes_range }
 }
 
 // Returns a profitable move that leaves `keeper` with a presentable range, using the sources that
@@ -91,21 +160,53 @@ pub fn Draft.best_move(self, forecast: Forecast, keeper: Int, sources: [Source])
   if best.profit > 0 { best } else { none }
 }
 
+// Adds garments to what `giver` sends to `keeper`.
+fn Draft.deliver(edit self, giver: Source, keeper: Int, size: Int, count: Int) {
+  @holdings[keeper].counts[size] += count
+  edit holding = @holdings[giver.store]
+  if edit holding.deliveries.first_where(each => each.keeper == keeper) is some(delivery) {
+    delivery.counts[size] += count
+  } else {
+    counts = List.filled_by(holding.counts.size, each => if each == size { count } else { 0 })
+    holding.deliveries.push(Delivery { keeper, handling: giver.handling, counts })
+  }
+}
+
+// Takes a diversion's garments away from the keeper that was to have them.
+fn Draft.recall(edit self, diversion: Diversion) {
+  @holdings[diversion.holder].counts[diversion.size] -= diversion.count
+  edit deliveries = @holdings[diversion.giver.store].deliveries
+  edit delivery = deliveries.first_where(each => each.keeper == diversion.holder)
+    else panic("a move is applied to the draft that it was tried on")
+  delivery.counts[diversion.size] -= diversion.count
+  deliveries.retain(each => each.counts.any(count => count > 0))
+}
+
+fn Draft.revalue(edit self, forecast: Forecast, store: Int) {
+  @holdings[store].worth = forecast.worth(store, @holdings[store].counts)
+}
+
 pub fn Draft.apply(edit self, forecast: Forecast, move: Move) {
   require move.completes_range
 
   for giver in move.givers {
-    edit holding = @holdings[giver.store]
-    counts = replace(edit holding.counts, List.filled(forecast.style.items.size, 0))
-    holding.role = :gave_up
-    holding.worth = 0
-    holding.deliveries.push(Delivery { keeper: move.keeper, counts })
-    for size, count in counts { @holdings[move.keeper].counts[size] += count }
+    for size in 0..forecast.style.items.size {
+      count = replace(edit @holdings[giver.store].counts[size], 0)
+      if count > 0 { @deliver(giver, move.keeper, size, count) }
+    }
+
+    @holdings[giver.store].role = :gave_up
+    @revalue(forecast, giver.store)
   }
 
-  edit receiver = @holdings[move.keeper]
-  receiver.role = :keeps
-  receiver.worth = forecast.worth(move.keeper, receiver.counts)
+  for diversion in move.diversions {
+    @recall(diversion)
+    @deliver(diversion.giver, move.keeper, diversion.size, diversion.count)
+    @revalue(forecast, diversion.holder)
+  }
+
+  @holdings[move.keeper].role = :keeps
+  @revalue(forecast, move.keeper)
 }
 
 pub fn Draft.packs(self) -> List<Pack> {

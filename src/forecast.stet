@@ -51,6 +51,11 @@ pub fn Forecast.worth_in_range(self, store: Int, size: Int, count: Int) -> Money
   @presentable[store][size].at(count)
 }
 
+// Returns what the last of this many garments adds to that.
+pub fn Forecast.worth_of_last(self, store: Int, size: Int, count: Int) -> Money {
+  @worth_in_range(store, size, count) - @worth_in_range(store, size, count - 1)
+}
+
 // Returns what a store earns with these unreserved garments in each size.
 pub fn Forecast.worth(self, store: Int, counts: [Int]) -> Money {
   is_presentable = @style.is_presentable(counts)

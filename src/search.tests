@@ -71,3 +71,32 @@ test "two styles pay for a pair of parcels that neither could alone" {
 test "nothing moves if the chain has run out of a core size" {
   expect proposals(["Leeds Tee 4,0,0 0,0,0", "York Tee 0,2,0 9,9,9"], "*,*,0,0") == []
 }
+
+test "a pile of one size is split between the stores that lack it" {
+  expect proposals(
+    ["Leeds Tee 8,0,0 0,0,0", "York Tee 0,4,4 0,2,2", "Hull Tee 0,4,4 0,2,2"],
+    "Leeds,*,5,0",
+  ) == ["Tee Leeds > York [4, 0, 0]", "Tee Leeds > Hull [4, 0, 0]"]
+}
+
+test "two piles are both split to complete a second range" {
+  lines: List<Str> = [
+    "Leeds Tee 8,0,0 0,0,0",
+    "Bath Tee 0,8,0 0,0,0",
+    "York Tee 0,0,4 0,0,3",
+    "Hull Tee 0,0,4 0,0,3",
+  ]
+  expect proposals(lines, "*,York,5,0\n*,Hull,5,0") == [
+    "Tee Leeds > York [4, 0, 0]",
+    "Tee Leeds > Hull [4, 0, 0]",
+    "Tee Bath > York [0, 4, 0]",
+    "Tee Bath > Hull [0, 4, 0]",
+  ]
+}
+
+test "the last garment of a core size isn't taken from one keeper for another" {
+  expect proposals(
+    ["Leeds Tee 1,0,0 0,0,0", "York Tee 0,4,4 0,2,2", "Hull Tee 0,4,4 0,2,2"],
+    "Leeds,*,5,0",
+  ) == ["Tee Leeds > York [1, 0, 0]"]
+}

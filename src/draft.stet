@@ -220,3 +220,10 @@ pub fn Draft.packs(self) -> List<Pack> {
 
   packs
 }
+
+// Returns what the chain earns from the style under this draft, less the cost of handling.
+pub fn Draft.net_worth(self) -> Money {
+  @holdings.sum(holding => {
+    holding.worth - holding.deliveries.sum(delivery => delivery.handling * delivery.counts.sum())
+  })
+}

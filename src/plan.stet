@@ -1,7 +1,7 @@
 // Turns the search's drafts into a plan in which every parcel pays for itself.
 import parallel
 import ./allocation { Allocation }
-import ./chain { Chain }
+import ./chain { Chain, Money }
 import ./demand { Season }
 import ./draft { Draft }
 import ./forecast { Forecast }
@@ -65,9 +65,30 @@ fn settle(
   }
 }
 
+// The search commits each style to the first parcel that suits it, before it knows which others
+// will go. Now that it does, a fresh start often finds a style better keepers.
+fn reconsider(forecasts: [Forecast], edit drafts: [Draft], network: Network) {
+  drafts.parallel_each((style, edit draft) => {
+    fresh = redraft(forecasts, style, network)
+    if fresh.net_worth() > draft.net_worth() { draft = fresh }
+  })
+}
+
+pub fn Plan.profit(self) -> Money { @parcels.sum(parcel => parcel.profit()) }
+
+// A ban may make other parcels worthwhile, so the search runs again. Few gains are left after this.
+const max_passes = 4
+
 pub fn propose(chain: Chain, season: Season) -> Plan {
   forecasts = forecast.for_chain(chain, season)
   var drafts = forecasts.map(each => Draft(each, chain.stores.size)), network = Network(chain)
-  _ = search.improve(edit drafts, forecasts, edit network)
-  settle(chain, forecasts, edit drafts, edit network)
+  var best = settle(chain, forecasts, edit drafts, edit network)  // This moves nothing.
+  for _ in 0..max_passes {
+    if not search.improve(edit drafts, forecasts, edit network) { break }
+    reconsider(forecasts, edit drafts, network)
+    plan = settle(chain, forecasts, edit drafts, edit network)
+    if plan.profit() > best.profit() { best = plan }
+  }
+
+  best
 }

@@ -113,3 +113,10 @@ test "each parcel pays its lane's cost, and no gain is overstated" (seed: Int) {
     expect parcel.gain() <= with_all - chain_worth(chain, forecasts, others)
   }
 }
+
+test "when a lane is banned, the run is completed at another store" {
+  // Leeds is the cheapest keeper, but Hull's parcel to it costs more than its share of the gain.
+  lines: List<Str> = ["Leeds Tee 1,0,0 1,0,0", "York Tee 0,1,0 0,1,0", "Hull Tee 0,0,1 0,0,1"]
+  plan = propose(chain_of(lines, "York,Leeds,1,0\nHull,Leeds,8,0\n*,York,5,0"), month)
+  expect plan.parcels.map(parcel => parcel.lane.to) == [1, 1]
+}

@@ -33,12 +33,12 @@ fn cover(draft: Draft, style: Style, keeper: Int, partials: [Partial]) -> List<I
   chosen.map(partial => partial.route).sorted()
 }
 
-// Each style may suggest its own set of routes, and trying one takes a pass over every style. So a
-// round tries only a keeper's most promising sets, and leaves the rest to later rounds.
-const joint_offers_per_round = 8
+// Trying an offer takes a pass over every style, on one core, and each deal makes the other offers
+// out of date. So a round tries only a keeper's best few, and the next round ranks them afresh.
+const offers_per_round = 8
 
-// Returns an offer for each route to `keeper` that would pay by itself, and for the best sets of
-// routes that complete runs only together.
+// Returns the best offers to `keeper`, from among its single routes and the sets of routes that
+// complete a run only together.
 fn offers_to(drafts: [Draft], forecasts: [Forecast], keeper: Int, routes: [Route]) -> List<Offer> {
   var profits = routes.map(route => -route.toll()), joint_profits = Map<List<Int>, Money>()
   for style, draft in drafts {
@@ -62,14 +62,15 @@ fn offers_to(drafts: [Draft], forecasts: [Forecast], keeper: Int, routes: [Route
   }
 
   singles = List.filled_by(routes.size, at => Offer { keeper, routes: [at], profit: profits[at] })
-  var joint = joint_profits.map((together, profit) => {
+  joint = joint_profits.map((together, profit) => {
     total = profit + together.sum(at => profits[at])
     Offer { keeper, routes: together, profit: total.div(together.size, :up) }
   })
 
-  joint.sort_with(is_better)
-  joint.truncate(joint_offers_per_round)
-  (singles + joint).filter(offer => offer.profit > 0)
+  var offers = (singles + joint).filter(offer => offer.profit > 0)
+  offers.sort_with(is_better)
+  offers.truncate(offers_per_round)
+  offers
 }
 
 // What an offer comes to now: a move for each style that gains, and the routes that those use.

@@ -94,37 +94,41 @@ fn profitable_deal(
   routes = offered.filter(route => moves.any(((_, move)) => move.givers.has(route.source())))
   profit = moves.sum(((_, move)) => move.profit) - routes.sum(route => route.toll())
   if profit <= 0 { return none }
-  Deal { moves, routes, profit: profit.div(routes.size, :up) }
+  Deal { moves, routes, profit }
 }
 
-// Returns whether any offer was accepted.
-fn run_round(edit drafts: [Draft], forecasts: [Forecast], edit network: Network) -> Bool {
+// Returns the profit that the round added.
+fn run_round(edit drafts: [Draft], forecasts: [Forecast], edit network: Network) -> Money {
   offers = parallel.filled_by(network.inbound.size, keeper => {
     offers_to(drafts, forecasts, keeper, network.inbound[keeper])
   })
 
-  var queue = Heap.of(offers.flat_map(each => each), is_better), has_accepted = false
+  var queue = Heap.of(offers.flat_map(each => each), is_better), added: Money = 0
   while queue.pop(is_better) is some(offer) {
     deal = profitable_deal(drafts, forecasts, network, offer) else continue
 
     // Earlier deals may have taken some of what this one counted on.
-    if queue.peek() is some(rival) and deal.profit < rival.profit {
-      queue.push(Offer { ..offer, profit: deal.profit }, is_better)
+    profit = deal.profit.div(deal.routes.size, :up)
+    if queue.peek() is some(rival) and profit < rival.profit {
+      queue.push(Offer { ..offer, profit }, is_better)
       continue
     }
 
     for (style, move) in deal.moves { drafts[style].apply(forecasts[style], move) }
     for route in deal.routes { network.open(Lane { from: route.from, to: offer.keeper }) }
-    has_accepted = true
+    added += deal.profit
   }
 
-  has_accepted
+  added
 }
 
-// Adds moves to the drafts until no more would pay, and returns whether there were any. Both lists
-// are by style.
+// Adds moves to the drafts, and returns whether there were any. Both lists are by style. The last
+// rounds take as long as the first and add very little, so it stops once one adds 2% or less.
 pub fn improve(edit drafts: [Draft], forecasts: [Forecast], edit network: Network) -> Bool {
-  var has_improved = false
-  while run_round(edit drafts, forecasts, edit network) { has_improved = true }
-  has_improved
+  var total: Money = 0
+  loop {
+    added = run_round(edit drafts, forecasts, edit network)
+    total += added
+    if added <= total.div(50, :down) { return total > 0 }
+  }
 }

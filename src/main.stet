@@ -9,12 +9,15 @@ import ./input
 import ./plan
 import ./report
 
+type ParcelLimit = Int where it >= 1
+
 // Proposes parcels between stores that repair broken size runs.
 data Options {
   folder: cli.File,           // the folder with styles.csv, stock.csv, sales.csv and costs.csv
   sales_weeks: Weeks,         // how many weeks sales.csv covers
   weeks_left: Weeks,          // how many weeks remain until the clearance sale
   out: cli.File?,             // a new folder for the pick lists. Without it, nothing is written
+  max_parcels: ParcelLimit?,  // propose no more parcels than this
   broken_pace: Percent = 50,  // how fast a broken run sells, as a percentage of a presentable one
 }
 
@@ -61,7 +64,7 @@ fn main() -> u8 {
     broken_pace: options.broken_pace,
   }
 
-  proposed = plan.propose(chain, season)
+  proposed = plan.propose(chain, season, options.max_parcels)
   if options.out is some(out) {
     save(out.path(), documents.for_plan(chain, proposed)) catch e {
       return report_error(3, "can't write the plan: {e}")

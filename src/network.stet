@@ -13,32 +13,41 @@ pub fn Route.toll(self) -> Money {
   if @is_open { 0 } else { @rate.per_parcel }
 }
 
-// `inbound` has the routes to each store.
-pub type Network { pub readonly inbound: List<List<Route>> }
+// `inbound` has the routes to each store. No more than `max_open` of them may be open.
+pub type Network { pub readonly inbound: List<List<Route>>, open_count: Int = 0, max_open: Int? }
 
-pub fn Network.new(chain: Chain) -> Network {
+pub fn Network.new(chain: Chain, max_open: Int? = none) -> Network {
   var inbound = List.filled(chain.stores.size, List<Route>())
   for lane, rate in chain.rates { inbound[lane.to].push(Route { from: lane.from, rate }) }
-  Network { inbound }
+  Network { inbound, max_open }
+}
+
+// Returns whether these routes to `keeper`, given by their positions, could all be open at once.
+pub fn Network.has_room_for(self, keeper: Int, routes: [Int]) -> Bool {
+  limit = @max_open else return true
+  @open_count + routes.count(at => not @inbound[keeper][at].is_open) <= limit
 }
 
 pub fn Network.open(edit self, lane: Lane) {
   edit route = @inbound[lane.to].first_where(each => each.from == lane.from)
     else panic("the search uses only the network's lanes")
+  if not route.is_open { @open_count += 1 }
   route.is_open = true
 }
 
 // Marks these lanes as open, and all others as not.
 pub fn Network.open_only(edit self, lanes: Set<Lane>) {
+  @open_count = lanes.size
   for to, edit routes in @inbound {
     for edit route in routes { route.is_open = lanes.has(Lane { from: route.from, to }) }
   }
 }
 
 pub fn Network.ban(edit self, lane: Lane) {
+  @open_count -= @inbound[lane.to].count(route => route.from == lane.from and route.is_open)
   @inbound[lane.to].retain(route => route.from != lane.from)
 }
 
 pub fn Network.open_part(self) -> Network {
-  Network { inbound: @inbound.map(routes => routes.filter(route => route.is_open)) }
+  Network { ..self, inbound: @inbound.map(routes => routes.filter(route => route.is_open)) }
 }

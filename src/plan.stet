@@ -79,9 +79,10 @@ pub fn Plan.profit(self) -> Money { @parcels.sum(parcel => parcel.profit()) }
 // A ban may make other parcels worthwhile, so the search runs again. Few gains are left after this.
 const max_passes = 4
 
-pub fn propose(chain: Chain, season: Season) -> Plan {
+pub fn propose(chain: Chain, season: Season, max_parcels: Int? = none) -> Plan {
   forecasts = forecast.for_chain(chain, season)
-  var drafts = forecasts.map(each => Draft(each, chain.stores.size)), network = Network(chain)
+  var drafts = forecasts.map(each => Draft(each, chain.stores.size))
+  var network = Network(chain, max_parcels)
   var best = settle(chain, forecasts, edit drafts, edit network)  // This moves nothing.
   for _ in 0..max_passes {
     if not search.improve(edit drafts, forecasts, edit network) { break }

@@ -120,3 +120,21 @@ test "when a lane is banned, the run is completed at another store" {
   plan = propose(chain_of(lines, "York,Leeds,1,0\nHull,Leeds,8,0\n*,York,5,0"), month)
   expect plan.parcels.map(parcel => parcel.lane.to) == [1, 1]
 }
+
+test "a limit on parcels keeps the best one" {
+  lines: List<Str> = [
+    "Leeds Tee 1,1,0 1,1,0",
+    "York Tee 0,0,1 0,0,1",
+    "Hull Hat 3,3,0 3,3,0",
+    "Bath Hat 0,0,3 0,0,3",
+  ]
+  chain = chain_of(lines)
+  unlimited = propose(chain, month).parcels
+  expect unlimited.map(parcel => parcel.lines[0].style) == [1, 0]
+  expect propose(chain, month, max_parcels: 1).parcels == unlimited[..1]
+}
+
+test "a limit on parcels is never passed" (seed: Int) {
+  limit = each(1..4)
+  expect propose(random_chain(seed), month, max_parcels: limit).parcels.size <= limit
+}

@@ -39,7 +39,8 @@ const offers_per_round = 8
 
 // Returns the best offers to `keeper`, from among its single routes and the sets of routes that
 // complete a run only together.
-fn offers_to(drafts: [Draft], forecasts: [Forecast], keeper: Int, routes: [Route]) -> List<Offer> {
+fn offers_to(drafts: [Draft], forecasts: [Forecast], network: Network, keeper: Int) -> List<Offer> {
+  routes = network.inbound[keeper]
   var profits = routes.map(route => -route.toll()), joint_profits = Map<List<Int>, Money>()
   for style, draft in drafts {
     if not draft.can_receive(keeper) { continue }
@@ -67,7 +68,9 @@ fn offers_to(drafts: [Draft], forecasts: [Forecast], keeper: Int, routes: [Route
     Offer { keeper, routes: together, profit: total.div(together.size, :up) }
   })
 
-  var offers = (singles + joint).filter(offer => offer.profit > 0)
+  var offers = (singles + joint).filter(
+    offer => offer.profit > 0 and network.has_room_for(keeper, offer.routes)
+  )
   offers.sort_with(is_better)
   offers.truncate(offers_per_round)
   offers
@@ -82,6 +85,7 @@ fn profitable_deal(
   network: Network,
   offer: Offer,
 ) -> Deal? {
+  if not network.has_room_for(offer.keeper, offer.routes) { return none }
   offered = offer.routes.map(at => network.inbound[offer.keeper][at])
   sources = offered.map(route => route.source())
   var moves = List<(Int, Move)>()
@@ -100,7 +104,7 @@ fn profitable_deal(
 // Returns the profit that the round added.
 fn run_round(edit drafts: [Draft], forecasts: [Forecast], edit network: Network) -> Money {
   offers = parallel.filled_by(network.inbound.size, keeper => {
-    offers_to(drafts, forecasts, keeper, network.inbound[keeper])
+    offers_to(drafts, forecasts, network, keeper)
   })
 
   var queue = Heap.of(offers.flat_map(each => each), is_better), added: Money = 0

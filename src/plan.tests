@@ -138,3 +138,69 @@ test "a limit on parcels is never passed" (seed: Int) {
   limit = each(1..4)
   expect propose(random_chain(seed), month, max_parcels: limit).parcels.size <= limit
 }
+
+// One way to plan a style: the lanes that it uses, and its gain less handling.
+data Choice { lanes: List<Lane>, profit: Money }
+
+// Tries every way for each store to keep the style or to send all of it to one other store.
+fn every_choice(chain: Chain, forecast: Forecast, opening: [List<Int>]) -> List<Choice> {
+  style = forecast.style
+  stores = chain.stores.size
+  var choices = List<Choice>()
+  for code in 0..stores.pow(stores) {
+    targets = List.filled_by(stores, store => code / stores.pow(store) % stores)
+    lanes = List
+      .filled_by(stores, from => Lane { from, to: targets[from] })
+      .filter(lane => lane.from != lane.to)
+    if not lanes.all(lane => chain.rates.has(lane)) { continue }
+
+    var closing = copy opening, profit: Money = 0
+    for lane in lanes {
+      for size, count in opening[lane.from] {
+        closing[lane.from][size] -= count
+        closing[lane.to][size] += count
+        profit -= chain.rates[lane].per_garment * count
+      }
+    }
+
+    is_allowed = lanes.all(
+      lane => targets[lane.to] == lane.to
+        and not has_core_sizes(style, opening[lane.from])
+        and has_core_sizes(style, closing[lane.to])
+        and opening[lane.to].sum() + style.items.sum(item => Int(item.sold[lane.to])) > 0
+    )
+    if not is_allowed { continue }
+    for store in 0..stores {
+      profit += forecast.worth(store, closing[store]) - forecast.worth(store, opening[store])
+    }
+
+    choices.push(Choice { lanes, profit })
+  }
+
+  choices
+}
+
+// This can't split a style as the search can, but nor does it ask each parcel to pay for itself.
+fn exhaustive_profit(chain: Chain) -> Money {
+  opening = free_after(chain, [])
+  var plans: List<Choice> = [Choice { lanes: [], profit: 0 }]
+  for style, each_forecast in forecast.for_chain(chain, month) {
+    choices = every_choice(chain, each_forecast, opening[style])
+    plans = plans.flat_map(so_far => choices.map(choice => {
+      Choice { lanes: so_far.lanes + choice.lanes, profit: so_far.profit + choice.profit }
+    }))
+  }
+
+  profits = plans.map(
+    plan => plan.profit - Set.of(plan.lanes).keys().sum(lane => chain.rates[lane].per_parcel)
+  )
+  profits.max() else panic("moving nothing is always allowed")
+}
+
+test "over many small chains, the search earns nearly what an exhaustive one does" {
+  chains = List.filled_by(300, seed => random_chain(seed, max_stores: 4, max_styles: 3))
+  found = chains.sum(chain => propose(chain, month).profit())
+  possible = chains.sum(chain => exhaustive_profit(chain))
+  expect possible > 1000
+  expect found * 100 >= possible * 98
+}

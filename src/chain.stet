@@ -3,7 +3,8 @@
 
 pub type Money = Decimal(2)
 
-// These limits are far above any real chain's, and keep every total of money from overflowing.
+// These limits are far above any real chain's, and keep the value of its stock within Money's
+// range.
 pub type Price = Money where 0 <= it <= 100_000_000
 pub type Count = Int where 0 <= it <= 100_000
 pub const max_garments = 100_000_000

@@ -21,14 +21,14 @@ fn parcel_sheet(chain: Chain, plan: Plan) -> Text {
   "{byte_order_mark}{sheet.take_text()}"
 }
 
-// Returns a run such as "S:2 L:1".
+// Returns a run such as "size S: 2, L: 1". Without the word, a spreadsheet may take it for a time.
 fn describe_run(style: Style, counts: [Int]) -> Text {
   var held = List<Text>()
   for size, count in counts {
-    if count > 0 { held.push("{style.items[size].size}:{count}") }
+    if count > 0 { held.push("{style.items[size].size}: {count}") }
   }
 
-  held.join(" ")
+  if held.is_empty() { "" } else { "size {held.join(", ")}" }
 }
 
 fn decision_sheet(chain: Chain, plan: Plan) -> Text {

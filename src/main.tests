@@ -87,7 +87,7 @@ test "writes the plan's folder" with scenarios {
         + "1,Leeds,York,1,4,58.45,7.50,50.95\r\n"
     expect read_file("plan/decisions.csv")
       == "\u{feff}style,store,decision,before,after\r\n"
-        + "Tee,Leeds,give up,S:4,\r\nTee,York,keep,L:4,S:4 L:4\r\n"
+        + "Tee,Leeds,give up,size S: 4,\r\nTee,York,keep,size L: 4,\"size S: 4, L: 4\"\r\n"
     expect read_file("plan/stock-after.csv")
       == "store,style,size,on_hand,reserved\nLeeds,Tee,S,1,1\nYork,Tee,S,4,0\nYork,Tee,L,4,0\n"
   })

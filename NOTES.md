@@ -18,3 +18,18 @@ The spec is a short brief, so these were decided without the owner.
 5. No gain is counted twice: the parcels never promise more than the whole plan is expected to bring.
 6. Every store that receives a style ends with a presentable range of it, and no store loses one.
 7. A plan is written whole or not at all, and never over anything else.
+
+## Other rules that a user would notice
+- A reserved garment doesn't count toward a presentable range, and isn't expected to earn anything.
+- A store is sent a style only if it has unreserved garments of it, or sold some recently.
+- A store that has a presentable range may still be sent stray garments, if they'd sell better there.
+- A store may split the style that it gives up between several keepers.
+- A style that sold nowhere, or has a core size that no broken run can supply, isn't repaired.
+- A range that is presentable after the transfers is valued as if it stayed so, and parcels as if they arrived at once.
+- A size that a store has sold out of, but sold during the period, counts as having been there throughout.
+- If a store's returns of a size exceed its sales, it counts as having sold none.
+- If both `Leeds,*` and `*,York` match a parcel, the higher of each cost applies, and a ban in either forbids it.
+- An unknown store, style or size is refused, and so is a repeated row anywhere but in sales.csv.
+- Prices and costs go up to 100,000,000, a store's count of one size up to 100,000, and the chain's garments up to 100,000,000.
+- picks.csv and stock-after.csv are for other programs, and keep names exactly. The other two sheets put a `'` before a name that a spreadsheet would run or alter.
+- The same input always gives the same plan.

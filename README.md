@@ -1,3 +1,68 @@
 # Size Packs for Stores
 
-A command that repairs broken size runs by proposing a few parcels between stores. See SPEC.md.
+By midseason one shop has only smalls and another only larges, and neither sells well. `size-packs` chooses which stores should keep each style and which should give it up, combines the styles into shared parcels, and writes pick lists with each parcel's expected gain.
+
+## Running it
+
+    stet build -o tmp/size-packs
+    tmp/size-packs example --sales-weeks 4 --weeks-left 8 --out tmp/plan
+
+```text
+Parcel  From   To    Styles  Garments    Gain   Cost  Profit
+     1  Leeds  York       3        11  258.30   8.40  249.90
+     2  Bath   York       2         8   91.04  12.70   78.34
+ Total                             19  349.34  21.10  328.24
+
+Broken runs: 9 before, 1 after
+```
+
+| Option | Meaning |
+|-|-|
+| `--sales-weeks N` | How many weeks sales.csv covers. Required. |
+| `--weeks-left N` | How many weeks remain until the clearance sale. Required. |
+| `--out PLAN` | A new or empty folder for the plan. Without it, the summary is only printed. |
+| `--max-parcels N` | Propose at most N parcels. Use this rather than striking parcels out, since one may need another to complete a run. |
+| `--broken-pace N` | How fast a broken run sells, as a percentage of a presentable one. The default is 50. |
+
+It exits with 1 for a mistake in a file, 2 for a wrong option or a file that can't be read, and 3 if the plan can't be written.
+
+## What you supply
+A folder with four UTF-8 CSV files, like [example/](example). Columns may be in any order, and extra ones are ignored.
+
+| File | Columns | Notes |
+|-|-|-|
+| styles.csv | `style,price,clearance_price,sizes,core_sizes` | Sizes are written `S\|M\|L`. A range is presentable if it has every core size, and is otherwise broken. |
+| stock.csv | `store,style,size,on_hand,reserved` | `on_hand` includes the reserved garments. Every store needs at least one row, even of zeros. |
+| sales.csv | `store,style,size,sold` | Rows are added up, and returns are negative. |
+| costs.csv | `from,to,per_parcel,per_garment` | `*` is any store, and the most exact row applies. With no row, or with both costs blank, no parcel goes that way. |
+
+## What you get
+| File | Contents |
+|-|-|
+| pick-lists/ | A printable list for each parcel, which says what to leave for reservations. |
+| parcels.csv | Each parcel's expected gain, cost and profit, best first. |
+| decisions.csv | For each style, which stores keep it, give it up or stay broken, with their unreserved sizes before and after. |
+| picks.csv | Every transfer, for the stock system. |
+| stock-after.csv | The stock once every parcel has arrived. |
+
+## How gains are estimated
+Demand for each store, style and size comes from recent sales, allowing for the sizes that the store lacked. A garment is worth its chance of selling before the clearance, times the markdown that the sale avoids. A parcel's gain is at most what the chain would lose if that parcel alone stayed at home. Where parcels complete a run together, they share its gain, so none is counted twice.
+
+The search is greedy, so its plan is good but not always the best. On four cores, 60 stores with 300 styles take about 3 seconds, and 200 stores with 1,000 styles take a little over 2 minutes and 500 MB.
+
+## What's proved, and what isn't
+**Proved:**
+- Booking a style's transfers leaves the chain's count of every size exactly the same. Each store's new count is its old one, less what it sends, plus what it receives.
+- Every parcel in a plan has an expected gain above its cost.
+- Sharing a run's gain never gives the parcels more than that gain in all, nor any of them more than it claimed.
+
+**Checked on every run,** by a check that's proved to let no breach through. If the search broke one of these, the program would stop before it wrote anything:
+- A store sends only garments that it has and that aren't reserved.
+- No store both sends and receives the same style.
+
+**Only tested:**
+- Reading the files, the forecast, the gains that it leads to, and finding each parcel's rate.
+- That the parcels and the written files hold exactly the transfers that were booked.
+- That every receiver ends with a presentable range, that no store loses one, and that `--max-parcels` is kept.
+- That the search finds good plans. Over 300 small chains it earns at least 98% of what an exhaustive search of unsplit transfers does.
+- That the plan's folder appears whole or not at all, even after a power cut, and replaces nothing.

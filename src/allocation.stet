@@ -61,12 +61,10 @@ fn move_size(stock: [Stock], packs: [Pack], size: Int) -> List<Int> {
 
   var closing = stock.map(each => Int(each.on_hand)), left = stock.map(each => Int(each.free()))
   for at, pack in packs {
+    // The books balance after each pack, and `left` is what each store may still send.
     invariant is_balanced(stock, packs[..at], size, closing)
-    invariant left.size == stock.size
     invariant every store in 0..stock.size {
-      0
-        <= left[store]
-        == stock[store].on_hand - stock[store].reserved - sent(packs[..at], store, size)
+      left[store] >= 0 and left[store] + sent(packs[..at], store, size) == stock[store].free()
     }
 
     Lane { from, to } = pack.lane

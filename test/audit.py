@@ -5,6 +5,7 @@ import collections
 import csv
 import os
 import random
+import re
 import subprocess
 from decimal import Decimal
 
@@ -47,6 +48,32 @@ def column(path, name):
         {(row["store"], row["style"], row["size"]): int(row[name]) for row in read(path)})
 
 
+def table_cells(line):
+    return re.split(r"  +", line.strip())
+
+
+# A shop works from the printed list, so it has to say just what picks.csv and parcels.csv do.
+def audit_pick_list(plan, parcel, picks, reserved):
+    name = f"{parcel['from']}_to_{parcel['to']}_{parcel['parcel']}.txt".replace(" ", "-")
+    with open(f"{plan}/pick-lists/{name}", encoding="utf-8") as file:
+        heading, table, footing = [part.splitlines() for part in file.read().split("\n\n")]
+
+    assert heading == [
+        f"Parcel {parcel['parcel']}", f"From: {parcel['from']}", f"To:   {parcel['to']}"], name
+
+    rows = [["Style", "Size", "Pick"]]
+    for pick in picks:
+        held = reserved[pick["from"], pick["style"], pick["size"]]
+        note = [f"leave the {held} reserved"] if held else []
+        rows.append(["[ ]", pick["style"], pick["size"], pick["quantity"], *note])
+    assert [table_cells(line) for line in table] == rows, name
+
+    garments = "1 garment" if parcel["garments"] == "1" else f"{int(parcel['garments']):,} garments"
+    assert footing == [
+        f"{garments}. Never send one that a customer has reserved.",
+        f"Expected gain {parcel['expected_gain']}, cost {parcel['cost']}"], name
+
+
 def audit(folder, rate, options):
     plan = f"{folder}-plan"
     command = [os.environ["PROGRAM"], folder, "--out", plan, *options.split()]
@@ -54,7 +81,7 @@ def audit(folder, rate, options):
 
     on_hand = column(f"{folder}/stock.csv", "on_hand")
     reserved = column(f"{folder}/stock.csv", "reserved")
-    senders, receivers, garments = set(), set(), collections.Counter()
+    senders, receivers, picks = set(), set(), collections.defaultdict(list)
     for pick in read(f"{plan}/picks.csv"):
         quantity = int(pick["quantity"])
         assert quantity > 0, pick
@@ -62,7 +89,7 @@ def audit(folder, rate, options):
         on_hand[pick["to"], pick["style"], pick["size"]] += quantity
         senders.add((pick["from"], pick["style"]))
         receivers.add((pick["to"], pick["style"]))
-        garments[pick["parcel"], pick["from"], pick["to"]] += quantity
+        picks[pick["parcel"], pick["from"], pick["to"]].append(pick)
 
     assert all(on_hand[key] >= reserved[key] for key in on_hand), "a reservation moved"
     assert +on_hand == +column(f"{plan}/stock-after.csv", "on_hand"), "the counts don't add up"
@@ -72,10 +99,15 @@ def audit(folder, rate, options):
         assert all(on_hand[store, style, size] > reserved[store, style, size] for size in CORE_SIZES)
 
     parcels = read(f"{plan}/parcels.csv")
-    assert 0 < len(parcels) == len(garments) == len(os.listdir(f"{plan}/pick-lists"))
+    assert 0 < len(parcels) == len(picks) == len(os.listdir(f"{plan}/pick-lists"))
     for parcel in parcels:
-        cost = rate[0] + rate[1] * garments[parcel["parcel"], parcel["from"], parcel["to"]]
+        contents = picks[parcel["parcel"], parcel["from"], parcel["to"]]
+        garments = sum(int(pick["quantity"]) for pick in contents)
+        assert int(parcel["garments"]) == garments, parcel
+        assert int(parcel["styles"]) == len({pick["style"] for pick in contents}), parcel
+        cost = rate[0] + rate[1] * garments
         assert Decimal(parcel["expected_gain"]) > cost == Decimal(parcel["cost"]), parcel
+        audit_pick_list(plan, parcel, contents, reserved)
 
 
 usual_rate = (Decimal("12"), Decimal("0.50"))

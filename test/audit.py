@@ -1,12 +1,14 @@
 #!/usr/bin/env python3
-# Runs the built program on a large chain and on the largest numbers that it accepts, and audits the
-# files that it writes against the ones that it was given, as a merchandiser would.
+# Runs the built program on a large chain, a varied one and the largest numbers that it accepts, and
+# audits what it writes against the files that it was given, as a merchandiser would.
 import collections
 import csv
+import itertools
 import os
 import random
 import re
 import subprocess
+import tempfile
 from decimal import Decimal
 
 SIZES = ["XS", "S", "M", "L", "XL", "XXL"]
@@ -14,13 +16,21 @@ CORE_SIZES = ["S", "M", "L"]
 
 
 def write(path, header, rows):
-    with open(path, "w", newline="") as file:
+    with open(path, "w", newline="", encoding="utf-8") as file:
         csv.writer(file).writerows([header.split(","), *rows])
 
 
 def read(path):
     with open(path, newline="", encoding="utf-8-sig") as file:
         return list(csv.DictReader(file))
+
+
+def write_chain(folder, styles, stock, sales, costs):
+    os.mkdir(folder)
+    write(f"{folder}/styles.csv", "style,price,clearance_price,sizes,core_sizes", styles)
+    write(f"{folder}/stock.csv", "store,style,size,on_hand,reserved", stock)
+    write(f"{folder}/sales.csv", "store,style,size,sold", sales)
+    write(f"{folder}/costs.csv", "from,to,per_parcel,per_garment", costs)
 
 
 def make_chain(folder, stores, styles, price, counts, rate):
@@ -35,12 +45,32 @@ def make_chain(folder, stores, styles, price, counts, rate):
                 stock.append([*key, on_hand, int(on_hand > 0 and rng.random() < 0.1)])
                 sales.append([*key, rng.choice(counts)])
 
-    os.mkdir(folder)
-    write(f"{folder}/styles.csv", "style,price,clearance_price,sizes,core_sizes",
-          [[name, price, 0, "|".join(SIZES), "|".join(CORE_SIZES)] for name in names])
-    write(f"{folder}/stock.csv", "store,style,size,on_hand,reserved", stock)
-    write(f"{folder}/sales.csv", "store,style,size,sold", sales)
-    write(f"{folder}/costs.csv", "from,to,per_parcel,per_garment", [["*", "*", *rate]])
+    rows = [[name, price, 0, "|".join(SIZES), "|".join(CORE_SIZES)] for name in names]
+    write_chain(folder, rows, stock, sales, [["*", "*", *rate]])
+
+
+# Here no two styles, lanes or reservations need be alike, so a mix-up between two of them shows.
+def make_varied_chain(folder):
+    rng = random.Random(2)
+    stores = [f"store {n}" for n in range(15)]
+    styles, stock, sales = [], [], []
+    for n in range(60):
+        sizes = rng.sample(SIZES, rng.randint(2, 6))
+        core_sizes = rng.sample(sizes, rng.randint(1, len(sizes)))
+        style = f'Robe "{n}", écrue'
+        styles.append([style, rng.randint(20, 90), "9.99", "|".join(sizes), "|".join(core_sizes)])
+        for key in itertools.product(stores, [style], sizes):
+            on_hand = rng.choice([0, 0, 1, 3, 7])
+            stock.append([*key, on_hand, rng.choice([0, 0, rng.randint(0, on_hand)])])
+            sales.append([*key, rng.choice([0, 0, 1, 4])])
+
+    costs = [["*", "*", "15", "0.75"]]
+    for ends in itertools.permutations([*stores, "*"], 2):
+        rate = [rng.randint(0, 30), Decimal(rng.randint(0, 150)) / 100]
+        costs += rng.choices([[], [[*ends, *rate]], [[*ends, "", ""]]], [6, 3, 1])[0]
+
+    rng.shuffle(stock)
+    write_chain(folder, styles, stock, sales, costs)
 
 
 def column(path, name):
@@ -74,13 +104,63 @@ def audit_pick_list(plan, parcel, picks, reserved):
         f"Expected gain {parcel['expected_gain']}, cost {parcel['cost']}"], name
 
 
-def audit(folder, rate, options):
-    plan = f"{folder}-plan"
+# Returns the cost of a parcel by the most exact rows of costs.csv, which mustn't forbid it.
+def cost_of(costs, sender, receiver, garments):
+    levels = [[(sender, receiver)], [(sender, "*"), ("*", receiver)], [("*", "*")]]
+    matches = [[costs[ends] for ends in level if ends in costs] for level in levels]
+    rows = next(filter(None, matches))
+    assert all(row["per_parcel"] for row in rows), f"no parcel may go from {sender} to {receiver}"
+    return (max(Decimal(row["per_parcel"]) for row in rows)
+            + max(Decimal(row["per_garment"]) for row in rows) * garments)
+
+
+def describe_run(run):
+    held = ", ".join(f"{size}: {count}" for size, count in run.items() if count)
+    return held and f"size {held}"
+
+
+# `before` and `after` count unreserved garments. Returns how many runs were broken at each time.
+def audit_ranges(folder, plan, before, after, senders, receivers):
+    stores = dict.fromkeys(row["store"] for row in read(f"{folder}/stock.csv"))
+    decisions, broken = [], [0, 0]
+    for row, store in itertools.product(read(f"{folder}/styles.csv"), stores):
+        key = (store, row["style"])
+        runs = [{size: free[(*key, size)] for size in row["sizes"].split("|")}
+                for free in (before, after)]
+        whole = [all(run[size] for size in row["core_sizes"].split("|")) for run in runs]
+        for time, run in enumerate(runs):
+            broken[time] += any(run.values()) and not whole[time]
+
+        assert whole[1] or not whole[0], f"{key} loses its range"
+        assert whole[1] or key not in receivers, f"{key} is sent garments, but stays broken"
+        assert key not in senders or not any(runs[1].values()), f"{key} gives up only a part"
+        if any(runs[0].values()) or whole[1]:
+            decision = "give up" if key in senders else "keep" if whole[1] else "stays broken"
+            decisions.append([row["style"], store, decision, *map(describe_run, runs)])
+
+    assert [list(row.values()) for row in read(f"{plan}/decisions.csv")] == decisions
+    return broken
+
+
+def audit_summary(summary, parcels, broken):
+    def total(name):
+        return str(sum(Decimal(parcel[name]) for parcel in parcels))
+
+    *rows, totals, _, runs = [table_cells(line) for line in summary.splitlines()[1:]]
+    assert rows == [list(parcel.values()) for parcel in parcels]
+    assert totals == ["Total", *map(total, ["garments", "expected_gain", "cost", "profit"])]
+    assert runs == [f"Broken runs: {broken[0]} before, {broken[1]} after"]
+
+
+# Returns how many parcels the plan has.
+def audit(folder, options):
+    plan = f"{tempfile.mkdtemp(dir='.')}/plan"
     command = [os.environ["PROGRAM"], folder, "--out", plan, *options.split()]
-    subprocess.run(command, check=True, stdout=subprocess.DEVNULL)
+    summary = subprocess.check_output(command, encoding="utf-8")
 
     on_hand = column(f"{folder}/stock.csv", "on_hand")
     reserved = column(f"{folder}/stock.csv", "reserved")
+    free_before = on_hand - reserved
     senders, receivers, picks = set(), set(), collections.defaultdict(list)
     for pick in read(f"{plan}/picks.csv"):
         quantity = int(pick["quantity"])
@@ -95,25 +175,36 @@ def audit(folder, rate, options):
     assert +on_hand == +column(f"{plan}/stock-after.csv", "on_hand"), "the counts don't add up"
     assert +reserved == +column(f"{plan}/stock-after.csv", "reserved"), "a reservation changed"
     assert not senders & receivers, "a store sends and receives a style"
-    for store, style in receivers:
-        assert all(on_hand[store, style, size] > reserved[store, style, size] for size in CORE_SIZES)
+    broken = audit_ranges(folder, plan, free_before, on_hand - reserved, senders, receivers)
 
+    costs = {(row["from"], row["to"]): row for row in read(f"{folder}/costs.csv")}
     parcels = read(f"{plan}/parcels.csv")
     assert 0 < len(parcels) == len(picks) == len(os.listdir(f"{plan}/pick-lists"))
+    assert len({(parcel["from"], parcel["to"]) for parcel in parcels}) == len(parcels)
     for parcel in parcels:
         contents = picks[parcel["parcel"], parcel["from"], parcel["to"]]
         garments = sum(int(pick["quantity"]) for pick in contents)
         assert int(parcel["garments"]) == garments, parcel
         assert int(parcel["styles"]) == len({pick["style"] for pick in contents}), parcel
-        cost = rate[0] + rate[1] * garments
+        cost = cost_of(costs, parcel["from"], parcel["to"], garments)
         assert Decimal(parcel["expected_gain"]) > cost == Decimal(parcel["cost"]), parcel
+        assert Decimal(parcel["profit"]) == Decimal(parcel["expected_gain"]) - cost, parcel
         audit_pick_list(plan, parcel, contents, reserved)
+
+    profits = [Decimal(parcel["profit"]) for parcel in parcels]
+    assert profits == sorted(profits, reverse=True), "the best parcel isn't first"
+    audit_summary(summary, parcels, broken)
+    return len(parcels)
 
 
 usual_rate = (Decimal("12"), Decimal("0.50"))
 make_chain("large", stores=60, styles=300, price=30, counts=[0, 0, 1, 2], rate=usual_rate)
-audit("large", usual_rate, "--sales-weeks 4 --weeks-left 8")
+audit("large", "--sales-weeks 4 --weeks-left 8")
 
 extreme_rate = (100_000_000, 1_000_000)
 make_chain("extreme", stores=6, styles=2, price=100_000_000, counts=[0, 100_000], rate=extreme_rate)
-audit("extreme", extreme_rate, "--sales-weeks 1 --weeks-left 52 --broken-pace 1")
+audit("extreme", "--sales-weeks 1 --weeks-left 52 --broken-pace 1")
+
+make_varied_chain("varied")
+assert audit("varied", "--sales-weeks 6 --weeks-left 9 --broken-pace 30") > 10
+assert audit("varied", "--sales-weeks 6 --weeks-left 9 --max-parcels 10") <= 10

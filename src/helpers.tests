@@ -1,4 +1,5 @@
-import ./chain { Chain }
+import random
+import ./chain { Chain, Count, Item, Lane, Money, Rate, Stock, Style }
 import ./demand { Season }
 import ./input
 
@@ -28,4 +29,36 @@ pub fn chain_of(lines: [Str], costs: Str = "*,*,5,0") -> Chain {
   }
 
   input.parse(files(styles.keys().join("\n"), stock, sales, costs)) catch e { panic("{e.message}") }
+}
+
+// A small chain late in its season, in which most runs are broken and many repairs only just pay.
+pub fn random_chain(seed: Int, max_stores: Int = 7, max_styles: Int = 4) -> Chain {
+  var rng = random.new(seed)
+  stores = List.filled_by(rng.between(2, max_stores), store => "store {store}")
+  styles = List.filled_by(rng.between(1, max_styles), style => {
+    items = List.filled_by(rng.between(2, 5), size => {
+      stock = stores.map(_ => {
+        on_hand = if rng.chance(0.5) { 0 } else { rng.between(1, 5) }
+        Stock { on_hand, reserved: if rng.chance(0.8) { 0 } else { rng.between(0, on_hand) } }
+      })
+
+      sold: List<Count> = stores.map(_ => if rng.chance(0.6) { 0 } else { rng.between(1, 4) })
+      Item { size: "size {size}", is_core: size == 0 or rng.chance(0.7), stock, sold }
+    })
+
+    Style { name: "style {style}", markdown: Money(rng.below(40)), items }
+  })
+
+  var rates = Map<Lane, Rate>()
+  for from in 0..stores.size {
+    for to in 0..stores.size {
+      if from == to or rng.chance(0.1) { continue }
+      rates[Lane { from, to }] = Rate {
+        per_parcel: Money(rng.below(25)),
+        per_garment: Money.units(rng.below(3) * 50),
+      }
+    }
+  }
+
+  Chain { stores, styles, rates }
 }

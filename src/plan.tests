@@ -1,6 +1,6 @@
-import random
-import ./chain { Count, Item, Lane, Money, Rate, Stock, Style }
-import ./helpers { chain_of, month }
+import ./chain { Lane, Money, Style }
+import ./helpers { chain_of, month, random_chain }
+import ./model { has_core_sizes }
 
 test "a parcel that would ride on its partner's gain isn't proposed" {
   // The run gains 13.95 in all, which would cover both parcels, but Hull's share is 6.98.
@@ -10,38 +10,6 @@ test "a parcel that would ride on its partner's gain isn't proposed" {
 }
 
 test "an empty chain has an empty plan" { expect propose(chain_of([]), month).parcels == [] }
-
-// A small chain late in its season, in which most runs are broken and many repairs only just pay.
-fn random_chain(seed: Int, max_stores: Int = 7, max_styles: Int = 4) -> Chain {
-  var rng = random.new(seed)
-  stores = List.filled_by(rng.between(2, max_stores), store => "store {store}")
-  styles = List.filled_by(rng.between(1, max_styles), style => {
-    items = List.filled_by(rng.between(2, 5), size => {
-      stock = stores.map(_ => {
-        on_hand = if rng.chance(0.5) { 0 } else { rng.between(1, 5) }
-        Stock { on_hand, reserved: if rng.chance(0.8) { 0 } else { rng.between(0, on_hand) } }
-      })
-
-      sold: List<Count> = stores.map(_ => if rng.chance(0.6) { 0 } else { rng.between(1, 4) })
-      Item { size: "size {size}", is_core: size == 0 or rng.chance(0.7), stock, sold }
-    })
-
-    Style { name: "style {style}", markdown: Money(rng.below(40)), items }
-  })
-
-  var rates = Map<Lane, Rate>()
-  for from in 0..stores.size {
-    for to in 0..stores.size {
-      if from == to or rng.chance(0.1) { continue }
-      rates[Lane { from, to }] = Rate {
-        per_parcel: Money(rng.below(25)),
-        per_garment: Money.units(rng.below(3) * 50),
-      }
-    }
-  }
-
-  Chain { stores, styles, rates }
-}
 
 // The unreserved garments, by style, store and size, once the pickers have sent these parcels.
 fn free_after(chain: Chain, sent: [Parcel]) -> List<List<List<Int>>> {
@@ -59,12 +27,6 @@ fn free_after(chain: Chain, sent: [Parcel]) -> List<List<List<Int>>> {
   }
 
   free
-}
-
-fn has_core_sizes(style: Style, counts: [Int]) -> Bool {
-  List
-    .filled_by(counts.size, size => counts[size] > 0 or not style.items[size].is_core)
-    .all(ok => ok)
 }
 
 test "the parcels keep the rules about stock" (seed: Int) {

@@ -1,4 +1,5 @@
-import ./helpers { chain_of, month }
+import ./helpers { chain_of, month, random_chain }
+import ./model { Market }
 
 test "each further garment earns the markdown times its chance of selling" {
   // With 2 shoppers expected, at least 1, 2 and 3 come with chances 0.8647, 0.5940 and 0.3233.
@@ -21,4 +22,20 @@ test "a broken run sells at the slower pace" {
   // One garment sells with chance 1 - exp(-2) in a range, and 1 - exp(-1) in a broken run.
   expect forecast.worth(0, [1, 1, 1]) == Money(17.29) * 3
   expect forecast.worth(0, [1, 0, 1]) == Money(12.64) * 2
+}
+
+test "a store's own stock, or all of the chain's, is worth what a plain version says" (
+  seed: Int,
+  season: Season,
+) {
+  chain = random_chain(seed)
+  market = Market(chain, season)
+  for at, forecast in for_chain(chain, season) {
+    in_chain = forecast.style.items.map(item => item.stock.sum(stock => Int(stock.free())))
+    for store in 0..chain.stores.size {
+      for counts in [forecast.style.free_at(store), in_chain] {
+        expect forecast.worth(store, counts) == market.worth(at, store, counts)
+      }
+    }
+  }
 }

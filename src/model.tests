@@ -1,6 +1,6 @@
 // A slow, plain version of the forecast, for tests to compare with. It calls none of the program's
 // own functions, so that a slip in one of those can't be in both.
-import ./chain { Chain, Style }
+import ./chain { Chain, Money, Style }
 import ./demand { Season }
 
 pub fn has_core_sizes(style: Style, counts: [Int]) -> Bool {
@@ -59,4 +59,35 @@ pub fn shoppers(chain: Chain, season: Season) -> List<List<List<F64>>> {
       weekly * F64(season.weeks_left)
     })
   }))
+}
+
+// Returns the chance that exactly this many shoppers come, when `mean` are expected.
+fn chance_of(mean: F64, shoppers: Int) -> F64 {
+  var chance = (-mean).exp()
+  for n in 1..=shoppers { chance *= mean / F64(n) }
+  chance
+}
+
+// `shoppers` is by style, store and size.
+pub data Market { chain: Chain, season: Season, shoppers: List<List<List<F64>>> }
+
+pub fn Market.new(chain: Chain, season: Season) -> Market {
+  Market { chain, season, shoppers: shoppers(chain, season) }
+}
+
+// Each garment earns the markdown times its chance of selling, to the nearest cent.
+pub fn Market.worth(self, style: Int, store: Int, counts: [Int]) -> Money {
+  is_whole = has_core_sizes(@chain.styles[style], counts)
+  pace = if is_whole { 1.0 } else { F64(@season.broken_pace) / 100.0 }
+  var total: Money = 0
+  for size, count in counts {
+    mean = @shoppers[style][store][size] * pace
+    for place in 1..=count {
+      unsold = List.filled_by(place, came => chance_of(mean, came)).sum()
+      cents = (1.0 - unsold) * F64(@chain.styles[style].markdown.units)
+      total += Money.units(cents.round().to_int() else panic("a chance is at most 1"))
+    }
+  }
+
+  total
 }

@@ -1,6 +1,7 @@
 import ./chain { Lane, Money, Style }
 import ./helpers { chain_of, month, random_chain }
-import ./model { has_core_sizes }
+import ./model { Market, has_core_sizes }
+import ./parcels { Line }
 
 test "a parcel that would ride on its partner's gain isn't proposed" {
   // The run gains 13.95 in all, which would cover both parcels, but Hull's share is 6.98.
@@ -50,21 +51,21 @@ test "the parcels keep the rules about stock" (seed: Int) {
   }
 }
 
-fn chain_worth(chain: Chain, forecasts: [Forecast], sent: [Parcel]) -> Money {
+fn chain_worth(market: Market, sent: [Parcel]) -> Money {
   var total: Money = 0
-  for style, by_store in free_after(chain, sent) {
-    for store, counts in by_store { total += forecasts[style].worth(store, counts) }
+  for style, by_store in free_after(market.chain, sent) {
+    for store, counts in by_store { total += market.worth(style, store, counts) }
   }
 
   total
 }
 
-test "each parcel pays its lane's cost, and no gain is overstated" (seed: Int) {
+test "each parcel pays its lane's cost, and no gain is overstated" (seed: Int, season: Season) {
   chain = random_chain(seed)
-  forecasts = forecast.for_chain(chain, month)
-  proposed = propose(chain, month).parcels
-  with_all = chain_worth(chain, forecasts, proposed)
-  expect proposed.sum(parcel => parcel.gain()) <= with_all - chain_worth(chain, forecasts, [])
+  market = Market(chain, season)
+  proposed = propose(chain, season).parcels
+  with_all = chain_worth(market, proposed)
+  expect proposed.sum(parcel => parcel.gain()) <= with_all - chain_worth(market, [])
   for parcel in proposed {
     rate = chain.rates.get(parcel.lane) else panic("a parcel went where none may go")
     garments = parcel.lines.sum(line => line.pack.counts.sum(count => Int(count)))
@@ -72,8 +73,53 @@ test "each parcel pays its lane's cost, and no gain is overstated" (seed: Int) {
     expect parcel.lines.all(line => line.pack.garments() > 0)
 
     others = proposed.filter(other => other.lane != parcel.lane)
-    expect parcel.gain() <= with_all - chain_worth(chain, forecasts, others)
+    expect parcel.gain() <= with_all - chain_worth(market, others)
   }
+}
+
+// Returns what the chain would lose if this parcel went without this style.
+fn loss_without(market: Market, sent: [Parcel], lane: Lane, style: Int) -> Money {
+  lighter = sent.map(parcel => Parcel {
+    ..parcel,
+    lines: parcel.lines.filter(line => parcel.lane != lane or line.style != style),
+  })
+
+  chain_worth(market, sent) - chain_worth(market, lighter)
+}
+
+// Checks the gains of the lines that bring one style to one keeper.
+fn expect_fair_shares(market: Market, sent: [Parcel], lines: [Line]) {
+  (style, keeper) = (lines[0].style, lines[0].pack.lane.to)
+  losses = lines.map(line => loss_without(market, sent, line.pack.lane, style))
+  together = market.worth(style, keeper, free_after(market.chain, sent)[style][keeper])
+    - market.worth(style, keeper, free_after(market.chain, [])[style][keeper])
+    - lines.sum(line => market.worth(style, line.pack.lane.from, line.pack.counts.map(n => Int(n))))
+  expect lines.sum(line => line.gain) == min(losses.sum(), together)
+
+  // Each bears its part of any cut, to within a cent.
+  cut = max(losses.sum() - together, 0).units
+  weights = losses.map(loss => max(loss.units, 1))
+  for at, line in lines {
+    expect ((losses[at] - line.gain).units * weights.sum() - cut * weights[at]).abs()
+      < weights.sum()
+  }
+}
+
+test "a pack gains all that would be lost without it, less its part of what's counted twice" {
+  var alone = 0, shared = 0
+  for seed in 0..100 {
+    chain = random_chain(seed)
+    season = Season { sales_weeks: 4, weeks_left: 1 + seed % 9, broken_pace: 20 + seed % 7 * 10 }
+    market = Market(chain, season)
+    sent = propose(chain, season).parcels
+    lines = sent.flat_map(parcel => parcel.lines)
+    for _, rivals in lines.group_by(line => (line.style, line.pack.lane.to)) {
+      expect_fair_shares(market, sent, rivals)
+      if rivals.size == 1 { alone += 1 } else { shared += 1 }
+    }
+  }
+
+  expect alone > 50 and shared > 20
 }
 
 test "when a lane is banned, the run is completed at another store" {

@@ -26,15 +26,25 @@ fn share_out(claimed: [Money], together: Money) -> List<Money> {
   claim every at, share in result { share <= claimed[at] }
   claim result.sum() == min(claimed.sum(), together)
 
-  excess = claimed.sum() - together
-  if excess <= 0 { return copy claimed }
-  cuts = excess.split_by_weights(claimed.map(amount => max(amount.units, 1)))
-    else panic("every weight is positive")
-  var shares = List<Money>()
-  for at, amount in claimed {
-    invariant shares.size == at and shares.sum() == claimed[..at].sum() - cuts[..at].sum()
+  // Each of many packs may claim a whole run, so the claims' total needn't fit in a Money.
+  if claimed.sum(amount => i128(amount.units)) <= together.units { return copy claimed }
 
-    shares.push(amount - cuts[at])
+  // A loss stays with its pack, and the rest is split by weight. An odd cent goes to a later pack.
+  weights = claimed.map(amount => max(amount.units, 1))
+  losses = claimed.map(amount => amount - Money.units(max(amount.units, 1)))
+  pool = together - losses.sum()
+  prove losses.sum().units + weights.sum() == claimed.sum().units
+  prove weights.reversed().sum() == weights.sum()
+  prove pool.units < weights.sum()
+  parts = pool.split_by_weights(weights.reversed()) else panic("every weight is positive")
+  prove every at, part in parts { part.units <= weights.reversed()[at] }
+  var shares = parts.reversed()
+  for at, loss in losses {
+    invariant every i, share in shares {
+      share.units <= if i < at { claimed[i].units } else { weights[i] }
+    }
+
+    shares[at] += loss
   }
 
   shares

@@ -208,3 +208,13 @@ audit("extreme", "--sales-weeks 1 --weeks-left 52 --broken-pace 1")
 make_varied_chain("varied")
 assert audit("varied", "--sales-weeks 6 --weeks-left 9 --broken-pace 30") > 10
 assert audit("varied", "--sales-weeks 6 --weeks-left 9 --max-parcels 10") <= 10
+
+# Each of 99 parcels is needed for one very valuable run, so each would claim nearly all of it.
+many_sizes = [f"size {n}" for n in range(100)]
+write_chain(
+    "scattered",
+    styles=[["gown", 100_000_000, 0, "|".join(many_sizes), "|".join(many_sizes)]],
+    stock=[[f"store {n}", "gown", size, 100_000, 0] for n, size in enumerate(many_sizes)],
+    sales=[["store 0", "gown", size, 100_000] for size in many_sizes],
+    costs=[["*", "store 0", 1, 0]])
+assert audit("scattered", "--sales-weeks 1 --weeks-left 1 --broken-pace 1") == 99

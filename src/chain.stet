@@ -29,17 +29,33 @@ pub data Rate { per_parcel: Price, per_garment: Price }
 // Parcels can go only along the lanes that have a rate.
 pub data Chain { stores: List<Text>, styles: List<Style>, rates: Map<Lane, Rate> }
 
-// Returns the store's unreserved garments in each size.
+// The store's unreserved garments in each size.
+pub spec fn Style.unreserved(self, store: Int) -> [Int] {
+  @items.map(item => if item.stock.get(store) is some(stock) {
+    stock.on_hand - stock.reserved
+  } else {
+    0
+  })
+}
+
 pub fn Style.free_at(self, store: Int) -> List<Int> {
+  claim result == @unreserved(store)
+
   @items.map(item => Int(item.stock[store].free()))
 }
 
 pub fn Style.sold_at(self, store: Int) -> Int { @items.sum(item => Int(item.sold[store])) }
 
 // A range is presentable if it has a garment in every core size.
+pub spec fn Style.has_range(self, counts: [Int]) -> Bool {
+  every size, item in @items { not item.is_core or (counts.get(size) else 0) > 0 }
+}
+
 pub fn Style.is_presentable(self, counts: [Int]) -> Bool {
+  claim result == @has_range(counts)
+
   for size, item in @items {
-    if item.is_core and counts[size] == 0 { return false }
+    if item.is_core and counts[size] <= 0 { return false }
   }
 
   true

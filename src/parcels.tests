@@ -9,7 +9,7 @@ fn send_to_first(chain: Chain, givers: [Int]) -> List<Parcel> {
       counts: style.items.map(item => item.stock[from].free()),
     })
 
-    Allocation(style, packs)
+    Allocation(style, chain.stores.size, packs)
   })
 
   assemble(chain, forecast.for_chain(chain, month), allocations)

@@ -20,8 +20,8 @@ pub type Plan { pub readonly allocations: List<Allocation>, pub readonly parcels
   // A parcel is proposed only when its expected gain exceeds its cost.
   claim every parcel in @parcels { pays(parcel) }
 
-fn allocate(forecast: Forecast, draft: Draft) -> Allocation {
-  Allocation(forecast.style, draft.packs()) catch e {
+fn allocate(chain: Chain, style: Int, draft: Draft) -> Allocation {
+  Allocation(chain.styles[style], chain.stores.size, draft.packs()) catch e {
     panic("the search proposed a transfer that breaks a rule: {e}")
   }
 }
@@ -43,8 +43,7 @@ fn settle(
   edit network: Network,
 ) -> Plan {
   loop {
-    allocations =
-      parallel.filled_by(drafts.size, style => allocate(forecasts[style], drafts[style]))
+    allocations = parallel.filled_by(drafts.size, style => allocate(chain, style, drafts[style]))
     var proposed = parcels.assemble(chain, forecasts, allocations)
     proposed.sort_by(parcel => (-parcel.profit(), parcel.lane.from, parcel.lane.to))
     network.open_only(Set.of(proposed.map(parcel => parcel.lane)))

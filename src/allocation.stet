@@ -1,6 +1,6 @@
 // The bookkeeping for one style's transfers. The search proposes packs, but a plan can only hold
 // them as an Allocation, whose claims are the rules about stock.
-import ./chain { Count, Lane, Stock, Style }
+import ./chain { Chain, Count, Lane, Stock, Style }
 
 // Garments of one style that travel together, with a count for each size.
 pub data Pack { lane: Lane, counts: List<Count> }
@@ -80,6 +80,13 @@ pub type Allocation {
   }
   // A store that has a presentable range sends none of it.
   claim every pack in @packs { not @style.has_range(@style.unreserved(pack.lane.from)) }
+
+// Says that these are the allocations of the chain's styles, in order.
+pub spec fn allocates(chain: Chain, allocations: [Allocation]) -> Bool {
+  allocations.size == chain.styles.size and every style, allocation in allocations {
+    identical(allocation.style, chain.styles[style]) and allocation.store_count == chain.stores.size
+  }
+}
 
 // No store loses a presentable range.
 pub proof fn no_range_is_lost(allocation: Allocation, store: Int) {

@@ -144,6 +144,8 @@ fn pick_list(chain: Chain, number: Int, parcel: Parcel) -> Document {
 }
 
 pub fn for_plan(chain: Chain, plan: Plan) -> List<Document> {
+  proved require identical(plan.chain, chain)
+
   var documents: List<Document> = [
     Document { name: "parcels.csv", text: parcel_sheet(chain, plan) },
     Document { name: "decisions.csv", text: decision_sheet(chain, plan) },

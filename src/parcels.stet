@@ -70,6 +70,8 @@ fn gains_at(forecast: Forecast, allocation: Allocation, keeper: Int, packs: [Pac
 
 // Returns a parcel for each lane that has a pack, whether or not it pays. Both lists are by style.
 pub fn assemble(chain: Chain, forecasts: [Forecast], allocations: [Allocation]) -> List<Parcel> {
+  claim every parcel in result { chain.rates.get(parcel.lane) == parcel.rate }
+
   var by_lane = Map<Lane, Parcel>()
   for style, allocation in allocations {
     for keeper, packs in allocation.packs.group_by(pack => pack.lane.to) {

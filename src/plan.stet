@@ -1,6 +1,6 @@
 // Turns the search's drafts into a plan in which every parcel pays for itself.
 import parallel
-import ./allocation { Allocation }
+import ./allocation { Allocation, allocates }
 import ./chain { Chain, Money }
 import ./demand { Season }
 import ./draft { Draft }
@@ -15,8 +15,16 @@ spec fn pays(parcel: Parcel) -> Bool {
     > parcel.rate.per_parcel.units + parcel.rate.per_garment.units * garments
 }
 
-// There's an allocation for each style. The most profitable parcel is first.
-pub type Plan { pub readonly allocations: List<Allocation>, pub readonly parcels: List<Parcel> }
+// The most profitable parcel is first.
+pub type Plan {
+  pub readonly chain: ProofOnly<Chain>,
+  pub readonly allocations: List<Allocation>,
+  pub readonly parcels: List<Parcel>,
+}
+  // There's one allocation for each of the chain's styles, and it starts from that style's stock.
+  claim allocates(@chain, @allocations)
+  // A parcel goes only along a lane that has a rate, and is charged that rate.
+  claim every parcel in @parcels { @chain.rates.get(parcel.lane) == parcel.rate }
   // A parcel is proposed only when its expected gain exceeds its cost.
   claim every parcel in @parcels { pays(parcel) }
 
@@ -42,13 +50,18 @@ fn settle(
   edit drafts: [Draft],
   edit network: Network,
 ) -> Plan {
+  claim identical(result.chain, chain)
+
   loop {
-    allocations = parallel.filled_by(drafts.size, style => allocate(chain, style, drafts[style]))
+    allocations =
+      parallel.filled_by(chain.styles.size, style => allocate(chain, style, drafts[style]))
     var proposed = parcels.assemble(chain, forecasts, allocations)
     proposed.sort_by(parcel => (-parcel.profit(), parcel.lane.from, parcel.lane.to))
     network.open_only(Set.of(proposed.map(parcel => parcel.lane)))
     losers = proposed.filter(parcel => not parcel.is_worth_sending())
-    if losers.is_empty() { return Plan { allocations, parcels: proposed } }
+    if losers.is_empty() {
+      return Plan { chain: proof_only(chain), allocations, parcels: proposed }
+    }
 
     // Parcels to one store can undercut each other, so the rest may pay once its worst has gone.
     var affected = Set<Int>()
@@ -79,6 +92,8 @@ pub fn Plan.profit(self) -> Money { @parcels.sum(parcel => parcel.profit()) }
 const max_passes = 4
 
 pub fn propose(chain: Chain, season: Season, max_parcels: Int? = none) -> Plan {
+  claim identical(result.chain, chain)
+
   forecasts = forecast.for_chain(chain, season)
   var drafts = forecasts.map(each => Draft(each, chain.stores.size))
   var network = Network(chain, max_parcels)

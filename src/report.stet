@@ -47,6 +47,8 @@ fn parcel_table(chain: Chain, plan: Plan) -> Text {
 
 // Returns what the command prints.
 pub fn summary(chain: Chain, plan: Plan) -> Text {
+  proved require identical(plan.chain, chain)
+
   before = chain.broken_runs()
   if plan.parcels.is_empty() {
     return "Found no parcel that would pay for itself.\nBroken runs: {before}\n"

@@ -68,21 +68,113 @@ fn gains_at(forecast: Forecast, allocation: Allocation, keeper: Int, packs: [Pac
   share_out(claimed, together)
 }
 
-// Returns a parcel for each lane that has a pack, whether or not it pays. Both lists are by style.
-pub fn assemble(chain: Chain, forecasts: [Forecast], allocations: [Allocation]) -> List<Parcel> {
-  claim every parcel in result { chain.rates.get(parcel.lane) == parcel.rate }
+// Returns a line for each of the allocation's packs.
+fn lines_for(style: Int, forecast: Forecast, allocation: Allocation) -> List<Line> {
+  claim every line in result { line.style == style }
+  claim every pack: Pack {
+    result.count(line => line.pack == pack) == allocation.packs.count_of(pack)
+  }
 
-  var by_lane = Map<Lane, Parcel>()
-  for style, allocation in allocations {
-    for keeper, packs in allocation.packs.group_by(pack => pack.lane.to) {
-      gains = gains_at(forecasts[style], allocation, keeper, packs)
-      for at, pack in packs {
-        rate = chain.rates.get(pack.lane) else panic("packs go only along lanes that have a rate")
-        edit parcel = by_lane.get_or_insert(pack.lane, Parcel { lane: pack.lane, rate, lines: [] })
-        parcel.lines.push(Line { style, pack, gain: gains[at] })
+  var lines = List<Line>()
+  for keeper in 0..allocation.store_count {
+    invariant every line in lines { line.style == style }
+    invariant every pack: Pack {
+      lines.count(line => line.pack == pack)
+        == if pack.lane.to < keeper { allocation.packs.count_of(pack) } else { 0 }
+    }
+
+    packs = allocation.packs.filter(pack => pack.lane.to == keeper)
+    if packs.is_empty() { continue }
+    gains = gains_at(forecast, allocation, keeper, packs)
+    more = List.filled_by(packs.size, at => Line { style, pack: packs[at], gain: gains[at] })
+    prove more.map(line => line.pack) == packs
+    prove every pack: Pack {
+      more.count(line => line.pack == pack) == packs.count_of(pack)
+    }
+
+    prove every pack: Pack {
+      packs.count_of(pack)
+        == if pack.lane.to == keeper { allocation.packs.count_of(pack) } else { 0 }
+    }
+
+    lines.append(more)
+  }
+
+  lines
+}
+
+// How many of these lines carry this pack as this style.
+spec fn copies(lines: [Line], style: Int, pack: Pack) -> Int {
+  lines.count(line => line.style == style and line.pack == pack)
+}
+
+// Says that the parcels hold the allocations' packs and no others, once each, under the right style
+// and on the right lane.
+pub spec fn holds_exactly(parcels: [Parcel], allocations: [Allocation]) -> Bool {
+  (every parcel in parcels {
+    every line in parcel.lines {
+      line.pack.lane == parcel.lane and 0 <= line.style < allocations.size
+    }
+  })
+    and every style, allocation in allocations {
+      every pack: Pack {
+        parcels.sum(parcel => copies(parcel.lines, style, pack)) == allocation.packs.count_of(pack)
       }
+    }
+}
+
+fn group_by_lane(chain: Chain, lines: [Line]) -> List<Parcel> {
+  claim every parcel in result { chain.rates.get(parcel.lane) == parcel.rate }
+  claim result.all_distinct(parcel => parcel.lane)
+  claim every parcel in result {
+    every line in parcel.lines { line.pack.lane == parcel.lane and lines.has(line) }
+  }
+
+  claim every style: Int {
+    every pack: Pack {
+      result.sum(parcel => copies(parcel.lines, style, pack)) == copies(lines, style, pack)
     }
   }
 
-  by_lane.values()
+  by_lane = lines.group_by(line => line.pack.lane)
+  parcels = by_lane.map((lane, contents) => {
+    rate = chain.rates.get(lane) else panic("packs go only along lanes that have a rate")
+    Parcel { lane, rate, lines: contents }
+  })
+
+  prove every style: Int {
+    every pack: Pack {
+      parcels.sum(parcel => copies(parcel.lines, style, pack)) == copies(lines, style, pack)
+    }
+  } by {
+    sum_by_groups(
+      lines,
+      line => line.pack.lane,
+      by_lane,
+      line => if line.style == style and line.pack == pack { 1 } else { 0 },
+    )
+  }
+
+  parcels
+}
+
+// Returns a parcel for each lane that has a pack, whether or not it pays. Both lists are by style.
+pub fn assemble(chain: Chain, forecasts: [Forecast], allocations: [Allocation]) -> List<Parcel> {
+  claim every parcel in result { chain.rates.get(parcel.lane) == parcel.rate }
+  claim result.all_distinct(parcel => parcel.lane)
+  claim holds_exactly(result, allocations)
+
+  var lines = List<Line>()
+  for at, allocation in allocations {
+    invariant every line in lines { 0 <= line.style < at }
+    invariant every style in 0..at {
+      every pack: Pack {
+        copies(lines, style, pack) == allocations[style].packs.count_of(pack)
+      }
+    }
+
+    lines.append(lines_for(at, forecasts[at], allocation))
+  }
+
+  group_by_lane(chain, lines)
 }

@@ -6,7 +6,7 @@ import ./demand { Season }
 import ./draft { Draft }
 import ./forecast { Forecast }
 import ./network { Network }
-import ./parcels { Parcel }
+import ./parcels { Parcel, holds_exactly }
 import ./search
 
 spec fn pays(parcel: Parcel) -> Bool {
@@ -23,6 +23,9 @@ pub type Plan {
 }
   // There's one allocation for each of the chain's styles, and it starts from that style's stock.
   claim allocates(@chain, @allocations)
+  // The parcels hold just what was booked, and there's only one for a pair of stores.
+  claim holds_exactly(@parcels, @allocations)
+  claim @parcels.all_distinct(parcel => parcel.lane)
   // A parcel goes only along a lane that has a rate, and is charged that rate.
   claim every parcel in @parcels { @chain.rates.get(parcel.lane) == parcel.rate }
   // A parcel is proposed only when its expected gain exceeds its cost.

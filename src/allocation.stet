@@ -11,11 +11,11 @@ fn Pack.fits(self, store_count: Int, size_count: Int) -> Bool {
   0 <= @lane.from < store_count and 0 <= @lane.to < store_count and @counts.size == size_count
 }
 
-spec fn sent(packs: [Pack], store: Int, size: Int) -> Int {
+pub spec fn sent(packs: [Pack], store: Int, size: Int) -> Int {
   packs.sum(pack => if pack.lane.from == store { Int(pack.counts.get(size) else 0) } else { 0 })
 }
 
-spec fn received(packs: [Pack], store: Int, size: Int) -> Int {
+pub spec fn received(packs: [Pack], store: Int, size: Int) -> Int {
   packs.sum(pack => if pack.lane.to == store { Int(pack.counts.get(size) else 0) } else { 0 })
 }
 

@@ -104,7 +104,7 @@ fn lines_for(style: Int, forecast: Forecast, allocation: Allocation) -> List<Lin
 }
 
 // How many of these lines carry this pack as this style.
-spec fn copies(lines: [Line], style: Int, pack: Pack) -> Int {
+pub spec fn copies(lines: [Line], style: Int, pack: Pack) -> Int {
   lines.count(line => line.style == style and line.pack == pack)
 }
 

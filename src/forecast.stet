@@ -74,6 +74,8 @@ pub type Forecast {
 }
 
 pub fn Forecast.new(style: Style, demand: Demand, season: Season) -> Forecast {
+  claim identical(result.style, style)
+
   in_chain = style.items.map(item => item.stock.sum(stock => Int(stock.free())))
   Forecast {
     style,
@@ -158,8 +160,15 @@ pub proof fn parts_are_worth_the_whole(
   }
 }
 
+pub spec fn is_for(forecasts: [Forecast], chain: Chain) -> Bool {
+  forecasts.size == chain.styles.size
+    and every at, forecast in forecasts { identical(forecast.style, chain.styles[at]) }
+}
+
 // Returns a forecast for each style.
 pub fn for_chain(chain: Chain, season: Season) -> List<Forecast> {
+  claim is_for(result, chain)
+
   demands = demand.estimate(chain, season)
   parallel.filled_by(
     chain.styles.size,

@@ -1,7 +1,9 @@
 // Combines the styles' packs into parcels, and says what each parcel is expected to gain.
-import ./allocation { Allocation, Pack }
+part proofs/parcels
+
+import ./allocation { Allocation, Pack, allocates, received, sent, unreserved_after }
 import ./chain { Chain, Lane, Money, Rate }
-import ./forecast { Forecast }
+import ./forecast { Forecast, is_for, parts_are_worth_the_whole }
 
 // One style's part of a parcel.
 pub data Line { style: Int, pack: Pack, gain: Money }
@@ -50,17 +52,78 @@ fn share_out(claimed: [Money], together: Money) -> List<Money> {
   shares
 }
 
+// These amounts are in cents. This is how much more the store should earn from the style once the
+// packs have arrived, which is negative for a sender.
+spec fn change_at(forecast: Forecast, allocation: Allocation, store: Int) -> Int {
+  forecast.value(store, unreserved_after(allocation.style, allocation.packs, store))
+    - forecast.value(store, allocation.style.unreserved(store))
+}
+
+// How much more the whole chain should earn from the style.
+spec fn style_gain(forecast: Forecast, allocation: Allocation) -> Int {
+  range_list(0, allocation.store_count).sum(store => change_at(forecast, allocation, store))
+}
+
+// And from all of its styles.
+pub spec fn chain_gain(forecasts: [Forecast], allocations: [Allocation]) -> Int {
+  range_list(0, min(forecasts.size, allocations.size))
+    .sum(style => style_gain(forecasts[style], allocations[style]))
+}
+
+// What the parcels say that they gain.
+pub spec fn promised(parcels: [Parcel]) -> Int {
+  parcels.sum(parcel => parcel.lines.sum(line => line.gain.units))
+}
+
+spec fn value_at_home(forecast: Forecast, pack: Pack) -> Int {
+  forecast.value(pack.lane.from, pack.counts.map(count => Int(count)))
+}
+
+// What the pack adds to its keeper's earnings when all the others arrive, less what it would have
+// earned at home.
+spec fn marginal_gain(forecast: Forecast, allocation: Allocation, keeper: Int, pack: Pack) -> Int {
+  closing = unreserved_after(allocation.style, allocation.packs, keeper)
+  without = range_list(0, closing.size).map(size => closing[size] - (pack.counts.get(size) else 0))
+  forecast.value(keeper, closing) - forecast.value(keeper, without) - value_at_home(forecast, pack)
+}
+
+// What all of a keeper's packs bring.
+spec fn joint_gain(forecast: Forecast, allocation: Allocation, keeper: Int, packs: [Pack]) -> Int {
+  change_at(forecast, allocation, keeper) - packs.sum(pack => value_at_home(forecast, pack))
+}
+
 // Returns the gain of each of `packs`, which are all that `keeper` receives of the style. A pack
 // claims what the chain would lose if it alone stayed at home.
 fn gains_at(forecast: Forecast, allocation: Allocation, keeper: Int, packs: [Pack]) -> List<Money> {
+  claim result.size == packs.size
+  claim every at, gain in result {
+    gain.units <= marginal_gain(forecast, allocation, keeper, packs[at])
+  }
+
+  claim result.sum().units == min(
+    packs.sum(pack => marginal_gain(forecast, allocation, keeper, pack)),
+    joint_gain(forecast, allocation, keeper, packs),
+  )
+
   closing = allocation.free_at(keeper)
   closing_worth = forecast.worth(keeper, closing)
   var together = closing_worth - forecast.worth(keeper, allocation.style.free_at(keeper))
   var claimed = List<Money>()
-  for pack in packs {
+  for at, pack in packs {
+    invariant claimed.size == at
+    invariant every i in 0..at {
+      claimed[i].units == marginal_gain(forecast, allocation, keeper, packs[i])
+    }
+
+    invariant claimed.sum().units
+      == packs[..at].sum(each => marginal_gain(forecast, allocation, keeper, each))
+    invariant together.units == joint_gain(forecast, allocation, keeper, packs[..at])
+
     // The sender gives up the whole style, so at home the pack would be all that it has.
     at_home = forecast.worth(pack.lane.from, pack.counts.map(count => Int(count)))
     without = List.filled_by(closing.size, size => closing[size] - pack.counts[size])
+    prove without
+      == range_list(0, closing.size).map(size => closing[size] - (pack.counts.get(size) else 0))
     claimed.push(closing_worth - forecast.worth(keeper, without) - at_home)
     together -= at_home
   }
@@ -70,6 +133,8 @@ fn gains_at(forecast: Forecast, allocation: Allocation, keeper: Int, packs: [Pac
 
 // Returns a line for each of the allocation's packs.
 fn lines_for(style: Int, forecast: Forecast, allocation: Allocation) -> List<Line> {
+  proved require identical(forecast.style, allocation.style)
+  claim result.sum(line => line.gain.units) <= style_gain(forecast, allocation)
   claim every line in result { line.style == style }
   claim every pack: Pack {
     result.count(line => line.pack == pack) == allocation.packs.count_of(pack)
@@ -77,6 +142,8 @@ fn lines_for(style: Int, forecast: Forecast, allocation: Allocation) -> List<Lin
 
   var lines = List<Line>()
   for keeper in 0..allocation.store_count {
+    invariant lines.sum(line => line.gain.units)
+      <= range_list(0, keeper).sum(store => brought_to(forecast, allocation, store))
     invariant every line in lines { line.style == style }
     invariant every pack: Pack {
       lines.count(line => line.pack == pack)
@@ -97,9 +164,11 @@ fn lines_for(style: Int, forecast: Forecast, allocation: Allocation) -> List<Lin
         == if pack.lane.to == keeper { allocation.packs.count_of(pack) } else { 0 }
     }
 
+    prove more.sum(line => line.gain.units) == gains.sum().units
     lines.append(more)
   }
 
+  proof keepers_bring_no_more(forecast, allocation)
   lines
 }
 
@@ -124,6 +193,7 @@ pub spec fn holds_exactly(parcels: [Parcel], allocations: [Allocation]) -> Bool 
 }
 
 fn group_by_lane(chain: Chain, lines: [Line]) -> List<Parcel> {
+  claim promised(result) == lines.sum(line => line.gain.units)
   claim every parcel in result { chain.rates.get(parcel.lane) == parcel.rate }
   claim result.all_distinct(parcel => parcel.lane)
   claim every parcel in result {
@@ -155,17 +225,22 @@ fn group_by_lane(chain: Chain, lines: [Line]) -> List<Parcel> {
     )
   }
 
+  proof sum_by_groups(lines, line => line.pack.lane, by_lane, line => line.gain.units)
   parcels
 }
 
 // Returns a parcel for each lane that has a pack, whether or not it pays. Both lists are by style.
 pub fn assemble(chain: Chain, forecasts: [Forecast], allocations: [Allocation]) -> List<Parcel> {
+  proved require is_for(forecasts, chain), allocates(chain, allocations)
   claim every parcel in result { chain.rates.get(parcel.lane) == parcel.rate }
   claim result.all_distinct(parcel => parcel.lane)
   claim holds_exactly(result, allocations)
+  claim promised(result) <= chain_gain(forecasts, allocations)
 
   var lines = List<Line>()
   for at, allocation in allocations {
+    invariant lines.sum(line => line.gain.units)
+      <= range_list(0, at).sum(style => style_gain(forecasts[style], allocations[style]))
     invariant every line in lines { 0 <= line.style < at }
     invariant every style in 0..at {
       every pack: Pack {

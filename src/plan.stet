@@ -4,9 +4,9 @@ import ./allocation { Allocation, allocates }
 import ./chain { Chain, Money }
 import ./demand { Season }
 import ./draft { Draft }
-import ./forecast { Forecast }
+import ./forecast { Forecast, is_for }
 import ./network { Network }
-import ./parcels { Parcel, holds_exactly }
+import ./parcels { Parcel, chain_gain, holds_exactly, promised }
 import ./search
 
 spec fn pays(parcel: Parcel) -> Bool {
@@ -18,6 +18,7 @@ spec fn pays(parcel: Parcel) -> Bool {
 // The most profitable parcel is first.
 pub type Plan {
   pub readonly chain: ProofOnly<Chain>,
+  pub readonly forecasts: ProofOnly<List<Forecast>>,
   pub readonly allocations: List<Allocation>,
   pub readonly parcels: List<Parcel>,
 }
@@ -30,6 +31,8 @@ pub type Plan {
   claim every parcel in @parcels { @chain.rates.get(parcel.lane) == parcel.rate }
   // A parcel is proposed only when its expected gain exceeds its cost.
   claim every parcel in @parcels { pays(parcel) }
+  // No gain is counted twice: the parcels promise no more than the whole plan is forecast to bring.
+  claim is_for(@forecasts, @chain) and promised(@parcels) <= chain_gain(@forecasts, @allocations)
 
 fn allocate(chain: Chain, style: Int, draft: Draft) -> Allocation {
   Allocation(chain.styles[style], chain.stores.size, draft.packs()) catch e {
@@ -53,7 +56,8 @@ fn settle(
   edit drafts: [Draft],
   edit network: Network,
 ) -> Plan {
-  claim identical(result.chain, chain)
+  proved require is_for(forecasts, chain)
+  claim identical(result.chain, chain) and identical(result.forecasts, forecasts)
 
   loop {
     allocations =
@@ -63,7 +67,12 @@ fn settle(
     network.open_only(Set.of(proposed.map(parcel => parcel.lane)))
     losers = proposed.filter(parcel => not parcel.is_worth_sending())
     if losers.is_empty() {
-      return Plan { chain: proof_only(chain), allocations, parcels: proposed }
+      return Plan {
+        chain: proof_only(chain),
+        forecasts: proof_only(forecasts),
+        allocations,
+        parcels: proposed,
+      }
     }
 
     // Parcels to one store can undercut each other, so the rest may pay once its worst has gone.
@@ -96,6 +105,7 @@ const max_passes = 4
 
 pub fn propose(chain: Chain, season: Season, max_parcels: Int? = none) -> Plan {
   claim identical(result.chain, chain)
+  claim identical(result.forecasts, forecast.for_chain(chain, season))
 
   forecasts = forecast.for_chain(chain, season)
   var drafts = forecasts.map(each => Draft(each, chain.stores.size))

@@ -1,9 +1,8 @@
 // Combines the styles' packs into parcels, and says what each parcel is expected to gain.
-part proofs/parcels
-
-import ./allocation { Allocation, Pack, allocates, received, sent, unreserved_after }
+import ./allocation { Allocation, Pack, allocates }
 import ./chain { Chain, Lane, Money, Rate }
-import ./forecast { Forecast, is_for, parts_are_worth_the_whole }
+import ./forecast { Forecast, is_for }
+import ./gains { brought_to, chain_gain, gains_at, keepers_bring_no_more, style_gain }
 
 // One style's part of a parcel.
 pub data Line { style: Int, pack: Pack, gain: Money }
@@ -19,117 +18,6 @@ pub fn Parcel.cost(self) -> Money { @rate.per_parcel + @rate.per_garment * @garm
 pub fn Parcel.profit(self) -> Money { @gain() - @cost() }
 
 pub fn Parcel.is_worth_sending(self) -> Bool { @gain() > @cost() }
-
-// Packs that complete a run together would each claim the same sales. This cuts their claims, in
-// proportion, until they come to no more than the packs bring together.
-fn share_out(claimed: [Money], together: Money) -> List<Money> {
-  require not claimed.is_empty()
-  claim result.size == claimed.size
-  claim every at, share in result { share <= claimed[at] }
-  claim result.sum() == min(claimed.sum(), together)
-
-  // Each of many packs may claim a whole run, so the claims' total needn't fit in a Money.
-  if claimed.sum(amount => i128(amount.units)) <= together.units { return copy claimed }
-
-  // A loss stays with its pack, and the rest is split by weight. An odd cent goes to a later pack.
-  weights = claimed.map(amount => max(amount.units, 1))
-  losses = claimed.map(amount => amount - Money.units(max(amount.units, 1)))
-  pool = together - losses.sum()
-  prove losses.sum().units + weights.sum() == claimed.sum().units
-  prove weights.reversed().sum() == weights.sum()
-  prove pool.units < weights.sum()
-  parts = pool.split_by_weights(weights.reversed()) else panic("every weight is positive")
-  prove every at, part in parts { part.units <= weights.reversed()[at] }
-  var shares = parts.reversed()
-  for at, loss in losses {
-    invariant every i, share in shares {
-      share.units <= if i < at { claimed[i].units } else { weights[i] }
-    }
-
-    shares[at] += loss
-  }
-
-  shares
-}
-
-// These amounts are in cents. This is how much more the store should earn from the style once the
-// packs have arrived, which is negative for a sender.
-spec fn change_at(forecast: Forecast, allocation: Allocation, store: Int) -> Int {
-  forecast.value(store, unreserved_after(allocation.style, allocation.packs, store))
-    - forecast.value(store, allocation.style.unreserved(store))
-}
-
-// How much more the whole chain should earn from the style.
-spec fn style_gain(forecast: Forecast, allocation: Allocation) -> Int {
-  range_list(0, allocation.store_count).sum(store => change_at(forecast, allocation, store))
-}
-
-// And from all of its styles.
-pub spec fn chain_gain(forecasts: [Forecast], allocations: [Allocation]) -> Int {
-  range_list(0, min(forecasts.size, allocations.size))
-    .sum(style => style_gain(forecasts[style], allocations[style]))
-}
-
-// What the parcels say that they gain.
-pub spec fn promised(parcels: [Parcel]) -> Int {
-  parcels.sum(parcel => parcel.lines.sum(line => line.gain.units))
-}
-
-spec fn value_at_home(forecast: Forecast, pack: Pack) -> Int {
-  forecast.value(pack.lane.from, pack.counts.map(count => Int(count)))
-}
-
-// What the pack adds to its keeper's earnings when all the others arrive, less what it would have
-// earned at home.
-spec fn marginal_gain(forecast: Forecast, allocation: Allocation, keeper: Int, pack: Pack) -> Int {
-  closing = unreserved_after(allocation.style, allocation.packs, keeper)
-  without = range_list(0, closing.size).map(size => closing[size] - (pack.counts.get(size) else 0))
-  forecast.value(keeper, closing) - forecast.value(keeper, without) - value_at_home(forecast, pack)
-}
-
-// What all of a keeper's packs bring.
-spec fn joint_gain(forecast: Forecast, allocation: Allocation, keeper: Int, packs: [Pack]) -> Int {
-  change_at(forecast, allocation, keeper) - packs.sum(pack => value_at_home(forecast, pack))
-}
-
-// Returns the gain of each of `packs`, which are all that `keeper` receives of the style. A pack
-// claims what the chain would lose if it alone stayed at home.
-fn gains_at(forecast: Forecast, allocation: Allocation, keeper: Int, packs: [Pack]) -> List<Money> {
-  claim result.size == packs.size
-  claim every at, gain in result {
-    gain.units <= marginal_gain(forecast, allocation, keeper, packs[at])
-  }
-
-  claim result.sum().units == min(
-    packs.sum(pack => marginal_gain(forecast, allocation, keeper, pack)),
-    joint_gain(forecast, allocation, keeper, packs),
-  )
-
-  closing = allocation.free_at(keeper)
-  closing_worth = forecast.worth(keeper, closing)
-  var together = closing_worth - forecast.worth(keeper, allocation.style.free_at(keeper))
-  var claimed = List<Money>()
-  for at, pack in packs {
-    invariant claimed.size == at
-    invariant every i in 0..at {
-      claimed[i].units == marginal_gain(forecast, allocation, keeper, packs[i])
-    }
-
-    invariant claimed.sum().units
-      == packs[..at].sum(each => marginal_gain(forecast, allocation, keeper, each))
-    invariant together.units == joint_gain(forecast, allocation, keeper, packs[..at])
-
-    // The sender gives up the whole style, so at home the pack would be all that it has.
-    at_home = forecast.worth(pack.lane.from, pack.counts.map(count => Int(count)))
-    without = List.filled_by(closing.size, size => closing[size] - pack.counts[size])
-    prove without
-      == range_list(0, closing.size).map(size => closing[size] - (pack.counts.get(size) else 0))
-    claimed.push(closing_worth - forecast.worth(keeper, without) - at_home)
-    together -= at_home
-  }
-
-  share_out(claimed, together)
-}
 
 // Returns a line for each of the allocation's packs.
 fn lines_for(style: Int, forecast: Forecast, allocation: Allocation) -> List<Line> {
@@ -152,8 +40,8 @@ fn lines_for(style: Int, forecast: Forecast, allocation: Allocation) -> List<Lin
 
     packs = allocation.packs.filter(pack => pack.lane.to == keeper)
     if packs.is_empty() { continue }
-    gains = gains_at(forecast, allocation, keeper, packs)
-    more = List.filled_by(packs.size, at => Line { style, pack: packs[at], gain: gains[at] })
+    shares = gains_at(forecast, allocation, keeper, packs)
+    more = List.filled_by(packs.size, at => Line { style, pack: packs[at], gain: shares[at] })
     prove more.map(line => line.pack) == packs
     prove every pack: Pack {
       more.count(line => line.pack == pack) == packs.count_of(pack)
@@ -164,7 +52,7 @@ fn lines_for(style: Int, forecast: Forecast, allocation: Allocation) -> List<Lin
         == if pack.lane.to == keeper { allocation.packs.count_of(pack) } else { 0 }
     }
 
-    prove more.sum(line => line.gain.units) == gains.sum().units
+    prove more.sum(line => line.gain.units) == shares.sum().units
     lines.append(more)
   }
 
@@ -190,6 +78,11 @@ pub spec fn holds_exactly(parcels: [Parcel], allocations: [Allocation]) -> Bool 
         parcels.sum(parcel => copies(parcel.lines, style, pack)) == allocation.packs.count_of(pack)
       }
     }
+}
+
+// What the parcels say that they gain, in cents.
+pub spec fn promised(parcels: [Parcel]) -> Int {
+  parcels.sum(parcel => parcel.lines.sum(line => line.gain.units))
 }
 
 fn group_by_lane(chain: Chain, lines: [Line]) -> List<Parcel> {

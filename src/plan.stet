@@ -5,8 +5,9 @@ import ./chain { Chain, Money }
 import ./demand { Season }
 import ./draft { Draft }
 import ./forecast { Forecast, is_for }
+import ./gains { chain_gain }
 import ./network { Network }
-import ./parcels { Parcel, chain_gain, holds_exactly, promised }
+import ./parcels { Parcel, holds_exactly, promised }
 import ./search
 
 spec fn pays(parcel: Parcel) -> Bool {

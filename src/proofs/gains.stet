@@ -1,7 +1,7 @@
-part of parcels
+part of gains
 
 // What the packs that go to this store bring together, or 0 if there are none.
-spec fn brought_to(forecast: Forecast, allocation: Allocation, store: Int) -> Int {
+pub spec fn brought_to(forecast: Forecast, allocation: Allocation, store: Int) -> Int {
   packs = allocation.packs.filter(pack => pack.lane.to == store)
   if packs.is_empty() { 0 } else { joint_gain(forecast, allocation, store, packs) }
 }
@@ -16,7 +16,7 @@ spec fn value_to(forecast: Forecast, packs: [Pack], store: Int) -> Int {
 
 // Each pack's value at home is counted once at its keeper, and covers its part of its sender's
 // loss.
-proof fn keepers_bring_no_more(forecast: Forecast, allocation: Allocation) {
+pub proof fn keepers_bring_no_more(forecast: Forecast, allocation: Allocation) {
   require identical(forecast.style, allocation.style)
 
   spec stores = range_list(0, allocation.store_count)

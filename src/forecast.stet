@@ -48,6 +48,7 @@ fn Curve.new(shoppers: F64, markdown: Price, max_count: Int) -> Curve {
 
   var earnings: List<Money> = [0], garment = Garment.zeroth(shoppers, markdown)
   for n in 0..max_count {
+    // The list has what the first n garments earn, and `garment` is the last of those.
     invariant earnings.size == n + 1 and earnings[n].units == earned(shoppers, markdown, n)
     invariant identical(garment, nth_garment(shoppers, markdown, n))
 
@@ -148,7 +149,6 @@ pub proof fn parts_are_worth_the_whole(
 
   claim forecast.value(store, whole) <= forecast.value(store, a) + forecast.value(store, b)
 
-  prove not forecast.style.has_range(a) and not forecast.style.has_range(b)
   prove every size in 0..whole.size {
     forecast.size_value(store, size, whole[size], false)
       <= forecast.size_value(store, size, a[size], false)

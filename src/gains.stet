@@ -100,15 +100,11 @@ pub fn gains_at(
       claimed[i].units == marginal_gain(forecast, allocation, keeper, packs[i])
     }
 
-    invariant claimed.sum().units
-      == packs[..at].sum(each => marginal_gain(forecast, allocation, keeper, each))
     invariant together.units == joint_gain(forecast, allocation, keeper, packs[..at])
 
     // The sender gives up the whole style, so at home the pack would be all that it has.
     at_home = forecast.worth(pack.lane.from, pack.counts.map(count => Int(count)))
     without = List.filled_by(closing.size, size => closing[size] - pack.counts[size])
-    prove without
-      == range_list(0, closing.size).map(size => closing[size] - (pack.counts.get(size) else 0))
     claimed.push(closing_worth - forecast.worth(keeper, without) - at_home)
     together -= at_home
   }

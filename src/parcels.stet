@@ -30,9 +30,9 @@ fn lines_for(style: Int, forecast: Forecast, allocation: Allocation) -> List<Lin
 
   var lines = List<Line>()
   for keeper in 0..allocation.store_count {
+    // The lines so far are those of the packs that go to earlier stores.
     invariant lines.sum(line => line.gain.units)
       <= range_list(0, keeper).sum(store => brought_to(forecast, allocation, store))
-    invariant every line in lines { line.style == style }
     invariant every pack: Pack {
       lines.count(line => line.pack == pack)
         == if pack.lane.to < keeper { allocation.packs.count_of(pack) } else { 0 }
@@ -42,14 +42,8 @@ fn lines_for(style: Int, forecast: Forecast, allocation: Allocation) -> List<Lin
     if packs.is_empty() { continue }
     shares = gains_at(forecast, allocation, keeper, packs)
     more = List.filled_by(packs.size, at => Line { style, pack: packs[at], gain: shares[at] })
-    prove more.map(line => line.pack) == packs
     prove every pack: Pack {
       more.count(line => line.pack == pack) == packs.count_of(pack)
-    }
-
-    prove every pack: Pack {
-      packs.count_of(pack)
-        == if pack.lane.to == keeper { allocation.packs.count_of(pack) } else { 0 }
     }
 
     prove more.sum(line => line.gain.units) == shares.sum().units

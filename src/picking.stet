@@ -85,6 +85,7 @@ pub proof fn no_style_goes_both_ways(plan: Plan, outgoing: Parcel, incoming: Par
     every b in incoming.lines { a.style != b.style }
   }
 
+  // Both parcels' packs were booked, and an Allocation has no store at both ends.
   prove every line in outgoing.lines { plan.allocations[line.style].packs.has(line.pack) } by {
     is_booked(plan, outgoing, line)
   }

@@ -73,17 +73,9 @@ proof fn store_brings_no_more(forecast: Forecast, allocation: Allocation, store:
   claim brought_to(forecast, allocation, store) + value_to(forecast, packs, store)
     <= change_at(forecast, allocation, store) + value_from(forecast, packs, store)
 
-  filter_sum(packs, pack => pack.lane.to == store, pack => value_at_home(forecast, pack))
-  if packs.any(pack => pack.lane.to == store) {
-    prove every pack in packs { pack.lane.from != store }
-    prove value_from(forecast, packs, store) == 0
-    prove not packs.filter(pack => pack.lane.to == store).is_empty()
-  } else {
+  // A keeper sends nothing, so both sides are its change in earnings. That leaves the other stores.
+  if not packs.any(pack => pack.lane.to == store) {
     prove packs.filter(pack => pack.lane.to == store).is_empty()
-    prove every size in 0..forecast.style.items.size {
-      sent(packs, store, size) <= forecast.style.unreserved(store)[size]
-    }
-
     packs_cover_the_loss(forecast, packs, store)
   }
 }
@@ -110,11 +102,6 @@ proof fn packs_cover_the_loss(forecast: Forecast, packs: [Pack], store: Int) {
   if packs.last() is some(last) {
     spec others = packs[..packs.size - 1]
     spec before = unreserved_after(style, others, store)
-    prove every size in 0..style.items.size {
-      sent(packs, store, size)
-        == sent(others, store, size)
-          + if last.lane.from == store { Int(last.counts[size]) } else { 0 }
-    }
 
     prove every size in 0..style.items.size {
       received(packs, store, size) == 0
@@ -129,7 +116,5 @@ proof fn packs_cover_the_loss(forecast: Forecast, packs: [Pack], store: Int) {
     } else {
       prove left == before
     }
-  } else {
-    prove left == style.unreserved(store)
   }
 }

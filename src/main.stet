@@ -9,6 +9,14 @@ import ./input
 import ./plan
 import ./report
 
+// Nothing is written but by the call that saves a whole folder, and the writer that it lends.
+claim never uses files except [
+  files.read,
+  file_trees.save_tree_with,
+  file_trees.TreeWriter.add_folder,
+  file_trees.TreeWriter.add_file,
+]
+
 type ParcelLimit = Int where it >= 1
 
 // Proposes parcels between stores that repair broken size runs.

@@ -103,6 +103,18 @@ test "a store's name can't choose a file or run as a formula" with scenarios {
   })
 }
 
+test "a name with a line break can't add a line to a pick list" with scenarios {
+  with_tool(() => {
+    for (file, text) in [("styles", styles), ("stock", stock), ("sales", sales)] {
+      write_file("in/{file}.csv", text.replace("Tee", "\"T\ne\"").replace("Leeds", "\"Le\nds\""))
+    }
+
+    expect run_command("in {weeks} --out plan").exit_code == 0
+    expect read_file("plan/pick-lists/Le-ds_to_York_1.txt")
+      == pick_list.replace("Tee", "T\u{fffd}e").replace("Leeds", "Le\u{fffd}ds")
+  })
+}
+
 test "never writes over the input or an earlier plan" with scenarios {
   with_tool(() => {
     expect run_command("in {weeks} --out in").exit_code == 3

@@ -24,6 +24,7 @@ The spec is a short brief, so these were decided without the owner.
 - A store is sent a style only if it has unreserved garments of it, or sold some recently.
 - A store that has a presentable range may still be sent stray garments, if they'd sell better there.
 - A store may split the style that it gives up between several keepers.
+- When a store splits a style, each part is charged what it would have earned there alone. So those parcels' gains may be understated.
 - A style that sold nowhere, or has a core size that no broken run can supply, isn't repaired.
 - A range that is presentable after the transfers is valued as if it stayed so, and parcels as if they arrived at once.
 - A size that a store has sold out of, but sold during the period, counts as having been there throughout.

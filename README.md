@@ -51,18 +51,27 @@ Demand for each store, style and size comes from recent sales, allowing for the 
 The search is greedy, so its plan is good but not always the best. On four cores, 60 stores with 300 styles take about 3 seconds, and 200 stores with 1,000 styles take a little over 2 minutes and 500 MB.
 
 ## What's proved, and what isn't
+The proofs start from the chain as it was read, and end at the plan, before it's written out. They cover the runs that finish, and don't say that a plan has any parcels.
+
 **Proved:**
-- Booking a style's transfers leaves the chain's count of every size exactly the same. Each store's new count is its old one, less what it sends, plus what it receives.
-- Every parcel in a plan has an expected gain above its cost.
-- Sharing a run's gain never gives the parcels more than that gain in all, nor any of them more than it claimed.
+- A plan books every style of the chain once, from that style's own stock. The chain's count of every size stays exactly the same.
+- The parcels hold exactly the transfers that were booked, once each, under the right style and between the right stores. At most one parcel goes from one store to another. Each store's new count is its old one, less what its parcels take away, plus what they bring.
+- Every parcel's expected gain is above its cost, at the chain's rate for that pair of stores. No parcel goes where there's no rate.
+- Given the rows that were read from costs.csv, the table of rates follows the most exact ones, and has no rate where those forbid a parcel.
+- No gain is counted twice. The parcels' gains add up to no more than the forecast for the chain's stock after the plan, less the forecast before it. That takes the forecast as it is, and doesn't say that it's right.
+- The function that shares a style's gain among a keeper's parcels gives none more than it adds. In all they get the sum of what each adds, or what they bring together if that's less. That each share then reaches its own parcel is only tested.
 
 **Checked on every run,** by a check that's proved to let no breach through. If the search broke one of these, the program would stop before it wrote anything:
-- A store sends only garments that it has and that aren't reserved.
+- A store's parcels take only garments that it has and that aren't reserved.
 - No store both sends and receives the same style.
+- Every store that receives a style ends with a presentable range of it.
+- A store with a presentable range sends none of that style, so no store loses one.
 
 **Only tested:**
-- Reading the files, the forecast, the gains that it leads to, and finding each parcel's rate.
-- That the parcels and the written files hold exactly the transfers that were booked.
-- That every receiver ends with a presentable range, that no store loses one, and that `--max-parcels` is kept.
-- That the search finds good plans. Over 300 small chains it earns at least 98% of what an exhaustive search of unsplit transfers does.
-- That the plan's folder appears whole or not at all, even after a power cut, and replaces nothing.
+- Reading the files, and handing what was read to the planner.
+- The estimate of demand and what a garment is worth. They match figures worked out by hand and a separate plain version, but haven't been compared with real sales.
+- That each parcel gets its fair share of a gain, to the cent, and never more than the chain would lose without it. These tests value stock by the plain version.
+- That a store which gives up a style sends all that isn't reserved, and that `--max-parcels` is kept.
+- That the summary and the written files say what the plan does. test/audit.py works the stock, decisions and costs out again from the input and picks.csv, and sets every line of every pick list beside them.
+- That the search finds good plans, and passes the checks above. Over 300 small chains it earns at least 98% of what an exhaustive search of unsplit transfers does.
+- That the plan's folder appears whole or not at all, even after a power cut, and replaces nothing. The compiler checks that the program has no other way to write a file.

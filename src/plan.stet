@@ -25,7 +25,7 @@ pub type Plan {
 }
   // There's one allocation for each of the chain's styles, and it starts from that style's stock.
   claim allocates(@chain, @allocations)
-  // The parcels hold just what was booked, and there's only one for a pair of stores.
+  // The parcels hold just what was booked, and no two go along the same lane.
   claim holds_exactly(@parcels, @allocations)
   claim @parcels.all_distinct(parcel => parcel.lane)
   // A parcel goes only along a lane that has a rate, and is charged that rate.

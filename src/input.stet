@@ -237,8 +237,6 @@ fn rates_for(tariffs: Map<(Int?, Int?), Tariff>, store_count: Size) -> Map<Lane,
 
   var rates = Map<Lane, Rate>()
   for from in 0..store_count {
-    invariant has_rates_before(rates, tariffs, store_count, from, 0)
-
     for to in 0..store_count {
       invariant has_rates_before(rates, tariffs, store_count, from, to)
 

@@ -129,6 +129,13 @@ test "when a lane is banned, the run is completed at another store" {
   expect plan.parcels.map(parcel => parcel.lane.to) == [1, 1]
 }
 
+test "a parcel that pays by itself is proposed, even if it didn't as part of a split" {
+  lines: List<Str> = ["Leeds Tee 0,6,0 0,0,0", "York Tee 2,4,0 1,0,1", "Hull Tee 6,0,2 0,1,0"]
+  plan = propose(chain_of(lines, "*,*,15,0"), month)
+  expect plan.parcels.map(parcel => (parcel.lane, parcel.profit()))
+    == [(Lane { from: 2, to: 1 }, Money(0.91))]
+}
+
 test "a limit on parcels keeps the best one" {
   lines: List<Str> = [
     "Leeds Tee 1,1,0 1,1,0",

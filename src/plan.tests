@@ -136,6 +136,47 @@ test "a parcel that pays by itself is proposed, even if it didn't as part of a s
     == [(Lane { from: 2, to: 1 }, Money(0.91))]
 }
 
+// Returns what a store's broken runs would earn in another's ranges, less handling. It counts only
+// the styles that the plan leaves alone at both stores, so no other parcel's gain would change.
+fn left_to_earn(market: Market, sent: [Parcel], lane: Lane) -> Money {
+  (before, after) = (free_after(market.chain, []), free_after(market.chain, sent))
+  var total: Money = 0
+  for at, style in market.chain.styles {
+    (given, held) = (before[at][lane.from], before[at][lane.to])
+    if given != after[at][lane.from] or held != after[at][lane.to] { continue }
+    if held.sum() == 0 and style.items.all(item => item.sold[lane.to] == 0) { continue }
+    joined = List.filled_by(held.size, size => held[size] + given[size])
+    if has_core_sizes(style, given) or not has_core_sizes(style, joined) { continue }
+    gain = market.worth(at, lane.to, joined)
+      - market.worth(at, lane.to, held)
+      - market.worth(at, lane.from, given)
+    total += max(gain - market.chain.rates[lane].per_garment * given.sum(), 0)
+  }
+
+  total
+}
+
+fn expect_nothing_left(chain: Chain, season: Season, max_parcels: Int?) {
+  market = Market(chain, season)
+  sent = propose(chain, season, max_parcels).parcels
+  for lane, rate in chain.rates {
+    if sent.any(parcel => parcel.lane == lane) {
+      expect left_to_earn(market, sent, lane) == 0
+    } else if sent.size != max_parcels {
+      expect left_to_earn(market, sent, lane) <= rate.per_parcel
+    }
+  }
+}
+
+test "what a plan leaves alone wouldn't pay to send" (seed: Int, season: Season) {
+  limit: Int? = each(none, 3)
+  expect_nothing_left(random_chain(seed), season, limit)
+}
+
+test "nor would it in these chains, since a miss is too rare to leave to chance" {
+  for seed in 0..300 { expect_nothing_left(random_chain(seed), month, none) }
+}
+
 test "a limit on parcels keeps the best one" {
   lines: List<Str> = [
     "Leeds Tee 1,1,0 1,1,0",

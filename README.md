@@ -74,4 +74,5 @@ The proofs start from the chain as it was read, and end at the plan, before it's
 - That a store which gives up a style sends all that isn't reserved, and that `--max-parcels` is kept.
 - That the summary and the written files say what the plan does. test/audit.py works the stock, decisions and costs out again from the input and picks.csv, and sets every line of every pick list beside them.
 - That the search finds good plans, and passes the checks above. Over 300 small chains it earns at least 98% of what an exhaustive search of unsplit transfers does.
+- That no parcel is left out which would pay by itself, with whole broken runs of styles that the plan leaves alone at both of its stores, unless `--max-parcels` has been reached.
 - That the plan's folder appears whole or not at all, even after a power cut, and replaces nothing. The compiler checks that the program has no other way to write a file.

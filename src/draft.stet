@@ -160,6 +160,14 @@ pub fn Draft.best_move(self, forecast: Forecast, keeper: Int, sources: [Source])
   if best.profit > 0 { best } else { none }
 }
 
+// Returns a profitable move between two stores that no other move involves. It can't change what
+// any other pack gains.
+pub fn Draft.lone_move(self, forecast: Forecast, keeper: Int, source: Source) -> Move? {
+  if @holdings[source.store].role is not :broken { return none }
+  if @holdings[keeper].counts != forecast.style.free_at(keeper) { return none }
+  @best_move(forecast, keeper, [source])
+}
+
 // Adds garments to what `giver` sends to `keeper`.
 fn Draft.deliver(edit self, giver: Source, keeper: Int, size: Int, count: Int) {
   @holdings[keeper].counts[size] += count

@@ -112,12 +112,18 @@ pub fn propose(chain: Chain, season: Season, max_parcels: Int? = none) -> Plan {
   var drafts = forecasts.map(each => Draft(each, chain.stores.size))
   var network = Network(chain, max_parcels)
   var best = settle(chain, forecasts, edit drafts, edit network)  // This moves nothing.
+  var best_drafts = copy drafts
   for _ in 0..max_passes {
     if not search.improve(edit drafts, forecasts, edit network) { break }
     reconsider(forecasts, edit drafts, network)
     plan = settle(chain, forecasts, edit drafts, edit network)
-    if plan.profit() > best.profit() { best = plan }
+    if plan.profit() > best.profit() { (best, best_drafts) = (plan, copy drafts) }
   }
 
-  best
+  // A banned lane may pay with other contents, and the search stops early. So this lifts the bans,
+  // and adds what can't make any parcel stop paying.
+  network = Network(chain, max_parcels)
+  network.open_only(Set.of(best.parcels.map(parcel => parcel.lane)))
+  search.add_leftovers(edit best_drafts, forecasts, edit network)
+  settle(chain, forecasts, edit best_drafts, edit network)
 }

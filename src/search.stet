@@ -5,7 +5,7 @@
 // that's accepted adds to the plan's profit, so the rounds come to an end.
 import parallel
 import ./chain { Lane, Money, Style }
-import ./draft { Draft, Move }
+import ./draft { Draft, Move, Source }
 import ./forecast { Forecast }
 import ./network { Network, Route }
 
@@ -79,26 +79,49 @@ fn offers_to(drafts: [Draft], forecasts: [Forecast], network: Network, keeper: I
 // What an offer comes to now: a move for each style that gains, and the routes that those use.
 data Deal { moves: List<(Int, Move)>, routes: List<Route>, profit: Money }
 
+// `find_move` is asked for each style's move from the offer's sources.
 fn profitable_deal(
-  drafts: [Draft],
-  forecasts: [Forecast],
+  style_count: Size,
   network: Network,
   offer: Offer,
+  find_move: fn(Int, [Source]) -> Move?,
 ) -> Deal? {
   if not network.has_room_for(offer.keeper, offer.routes) { return none }
   offered = offer.routes.map(at => network.inbound[offer.keeper][at])
   sources = offered.map(route => route.source())
   var moves = List<(Int, Move)>()
-  for style, draft in drafts {
-    if draft.best_move(forecasts[style], offer.keeper, sources) is some(move) {
-      moves.push((style, move))
-    }
+  for style in 0..style_count {
+    if find_move(style, sources) is some(move) { moves.push((style, move)) }
   }
 
   routes = offered.filter(route => moves.any(((_, move)) => move.givers.has(route.source())))
   profit = moves.sum(((_, move)) => move.profit) - routes.sum(route => route.toll())
   if profit <= 0 { return none }
   Deal { moves, routes, profit }
+}
+
+fn best_deal(drafts: [Draft], forecasts: [Forecast], network: Network, offer: Offer) -> Deal? {
+  profitable_deal(drafts.size, network, offer, (style, sources) => {
+    drafts[style].best_move(forecasts[style], offer.keeper, sources)
+  })
+}
+
+// The offer has a single route.
+fn lone_deal(drafts: [Draft], forecasts: [Forecast], network: Network, offer: Offer) -> Deal? {
+  profitable_deal(drafts.size, network, offer, (style, sources) => {
+    drafts[style].lone_move(forecasts[style], offer.keeper, sources[0])
+  })
+}
+
+fn accept(
+  edit drafts: [Draft],
+  forecasts: [Forecast],
+  edit network: Network,
+  keeper: Int,
+  deal: Deal,
+) {
+  for (style, move) in deal.moves { drafts[style].apply(forecasts[style], move) }
+  for route in deal.routes { network.open(Lane { from: route.from, to: keeper }) }
 }
 
 // Returns the profit that the round added.
@@ -109,7 +132,7 @@ fn run_round(edit drafts: [Draft], forecasts: [Forecast], edit network: Network)
 
   var queue = Heap.of(offers.flat_map(each => each), is_better), added: Money = 0
   while queue.pop(is_better) is some(offer) {
-    deal = profitable_deal(drafts, forecasts, network, offer) else continue
+    deal = best_deal(drafts, forecasts, network, offer) else continue
 
     // Earlier deals may have taken some of what this one counted on.
     profit = deal.profit.div(deal.routes.size, :up)
@@ -118,8 +141,7 @@ fn run_round(edit drafts: [Draft], forecasts: [Forecast], edit network: Network)
       continue
     }
 
-    for (style, move) in deal.moves { drafts[style].apply(forecasts[style], move) }
-    for route in deal.routes { network.open(Lane { from: route.from, to: offer.keeper }) }
+    accept(edit drafts, forecasts, edit network, offer.keeper, deal)
     added += deal.profit
   }
 
@@ -134,5 +156,27 @@ pub fn improve(edit drafts: [Draft], forecasts: [Forecast], edit network: Networ
     added = run_round(edit drafts, forecasts, edit network)
     total += added
     if added <= total.div(50, :down) { return total > 0 }
+  }
+}
+
+// Adds every parcel that pays by itself out of what the drafts leave alone, best first. A deal only
+// takes moves away from the others, so one look at each route is enough.
+pub fn add_leftovers(edit drafts: [Draft], forecasts: [Forecast], edit network: Network) {
+  by_keeper = parallel.filled_by(network.inbound.size, keeper => {
+    var found = List<Offer>()
+    for at in 0..network.inbound[keeper].size {
+      offer = Offer { keeper, routes: [at], profit: 0 }
+      deal = lone_deal(drafts, forecasts, network, offer) else continue
+      found.push(Offer { ..offer, profit: deal.profit })
+    }
+
+    found
+  })
+
+  var offers = by_keeper.flat_map(each => each)
+  offers.sort_with(is_better)
+  for offer in offers {
+    deal = lone_deal(drafts, forecasts, network, offer) else continue
+    accept(edit drafts, forecasts, edit network, offer.keeper, deal)
   }
 }

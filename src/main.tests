@@ -93,6 +93,18 @@ test "writes the plan's folder" with scenarios {
   })
 }
 
+test "stock-after.csv can be the next run's stock.csv, even if a store has nothing" with scenarios {
+  with_tool(() => {
+    write_file("in/stock.csv", "{stock}Hull,Tee,L,0,0\n")
+    write_file("in/costs.csv", "{costs}*,Hull,9,0\n")
+    expect run_command("in {weeks} --out plan").exit_code == 0
+
+    write_file("in/stock.csv", read_file("plan/stock-after.csv") else panic("it was written"))
+    expect run_command("in {weeks}")
+      == CommandResult { stdout: "Found no parcel that would pay for itself.\nBroken runs: 0\n" }
+  })
+}
+
 test "a store's name can't choose a file or run as a formula" with scenarios {
   with_tool(() => {
     write_file("in/stock.csv", stock.replace("Leeds", "=../Málaga"))

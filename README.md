@@ -43,7 +43,7 @@ A folder with four UTF-8 CSV files, like [example/](example). Columns may be in 
 | parcels.csv | Each parcel's expected gain, cost and profit, best first. |
 | decisions.csv | For each style, which stores keep it, give it up or stay broken, with their unreserved sizes before and after. |
 | picks.csv | Every transfer, for the stock system. |
-| stock-after.csv | The stock once every parcel has arrived. |
+| stock-after.csv | The stock once every parcel has arrived, in the form of stock.csv. A store that has nothing gets one row of zeros. |
 
 ## How gains are estimated
 Demand for each store, style and size comes from recent sales, allowing for the sizes that the store lacked. A garment is worth its chance of selling before the clearance, times the markdown that the sale avoids. A parcel's gain is at most what the chain would lose if that parcel alone stayed at home. Where parcels complete a run together, they share its gain, so none is counted twice.

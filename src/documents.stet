@@ -99,13 +99,20 @@ fn closing_stock_table(chain: Chain, plan: Plan) -> Text {
   var sheet = csv.Writer.for_programs(',', line_ending: :lf)
   sheet.write_row(["store", "style", "size", "on_hand", "reserved"])
   for store, name in chain.stores {
+    var has_row = false
     for allocation in plan.allocations {
       for size, item in allocation.style.items {
         on_hand = allocation.closing[size][store]
         stock = item.stock[store]
         if on_hand == 0 and stock.on_hand == 0 { continue }
         sheet.write_row([name, allocation.style.name, item.size, "{on_hand}", "{stock.reserved}"])
+        has_row = true
       }
+    }
+
+    // A store is known only by its rows in stock.csv.
+    if not has_row {
+      sheet.write_row([name, chain.styles[0].name, chain.styles[0].items[0].size, "0", "0"])
     }
   }
 

@@ -67,6 +67,12 @@ test "refuses bad stock" {
     == "stock.csv: reserved: is empty, but must be a whole number, on line 2"
 }
 
+test "refuses a store that is written in two ways" {
+  york = each("york", "York\u{a0}")
+  expect refusal(files(stock: "York,Tee,S,3,0\n{york},Tee,M,2,0"))
+    == "stock.csv: store \"{york}\" looks like \"York\", but isn't typed the same, on line 3"
+}
+
 test "refuses more garments than the totals can hold" {
   rows = List.filled_by(1001, store => "store {store},Tee,S,100000,0")
   expect refusal(files(stock: rows[..1000].join("\n"))) == "accepted"

@@ -73,6 +73,28 @@ test "refuses a store that is written in two ways" {
     == "stock.csv: store \"{york}\" looks like \"York\", but isn't typed the same, on line 3"
 }
 
+// Those with the same number are ways to type one name.
+const spellings: List<(Int, Text)> = [
+  (1, "Málaga"),
+  (1, "MÁLAGA"),
+  (1, "Ma\u{301}laga"),
+  (1, "Málaga\u{a0}"),
+  (1, "\u{3000}málaga"),
+  (2, "Malaga"),
+  (3, "Málaga 2"),
+]
+
+test "two stores, styles or sizes are accepted just if they aren't one name typed in two ways" {
+  ((first_group, a), (second_group, b)) = (each(spellings), each(spellings))
+  if a == b { return }
+  given = each(
+    files(stock: "{a},Tee,S,1,0\n{b},Tee,M,1,0"),
+    files(styles: "{a},30,10,S,S\n{b},30,10,S,S", stock: ""),
+    files(styles: "Tee,30,10,{a}|{b},{a}", stock: ""),
+  )
+  expect (refusal(given) == "accepted") == (first_group != second_group)
+}
+
 test "refuses more garments than the totals can hold" {
   rows = List.filled_by(1001, store => "store {store},Tee,S,100000,0")
   expect refusal(files(stock: rows[..1000].join("\n"))) == "accepted"

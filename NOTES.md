@@ -31,6 +31,7 @@ The spec is a short brief, so these were decided without the owner.
 - If a store's returns of a size exceed its sales, it counts as having sold none.
 - If both `Leeds,*` and `*,York` match a parcel, the higher of each cost applies, and a ban in either forbids it.
 - An unknown store, style or size is refused, and so is a repeated row anywhere but in sales.csv.
+- Two stores, two styles or two sizes of a style are refused if their names differ only in case, in spaces at either end, or in how an accent was typed.
 - Prices and costs go up to 100,000,000, a store's count of one size up to 100,000, and the chain's garments up to 100,000,000.
 - picks.csv and stock-after.csv are for other programs, and keep names exactly. The other two sheets put a `'` before a name that a spreadsheet would run or alter.
 - The same input always gives the same plan.

@@ -1,6 +1,7 @@
 // Turns the merchandisers' CSV files into a Chain. A row that can't be trusted is refused, since a
 // plan that's built on a typo would send real garments to the wrong place.
 import csv
+import unicode
 import ./chain { Chain, Count, Item, Lane, Price, Rate, Stock, Style, max_garments }
 
 // The text of each input file.
@@ -56,9 +57,19 @@ fn each_row<Row: csv.Csv + Owned>(file: Str, text: Str, handle: fn(Row) fails Ba
   }
 }
 
+// How each name of one kind was first typed. Another way to type it mustn't count as a new name.
+type Spellings { kind: Text, by_key: Map<Text, Text> = Map() }
+
+fn Spellings.add(edit self, name: Str) {
+  first = @by_key.get_or_insert(unicode.name_key(name), name)
+  if first != name {
+    fail BadRow { message: "{@kind} \"{name}\" looks like \"{first}\", but isn't typed the same" }
+  }
+}
+
 // Reads a list such as "S|M|L".
 fn parse_sizes(cell: Str) -> List<Text> {
-  var sizes = List<Text>()
+  var sizes = List<Text>(), spellings = Spellings { kind: "size" }
   for written in cell.split('|') {
     size = written.trim()
     if size.is_empty() { fail BadRow { message: "\"{cell}\" has a blank size" } }
@@ -66,6 +77,7 @@ fn parse_sizes(cell: Str) -> List<Text> {
       fail BadRow { message: "\"{cell}\" has size \"{size}\" twice" }
     }
 
+    spellings.add(size)
     sizes.push(size)
   }
 
@@ -89,6 +101,7 @@ fn parse_style(row: StyleRow) -> Style {
 type Builder {
   chain: Chain = Chain { stores: [], styles: [], rates: Map() },
   store_positions: Map<Text, Int> = Map(),
+  store_spellings: Spellings = Spellings { kind: "store" },
   style_positions: Map<Text, Int> = Map(),
 }
 
@@ -110,6 +123,7 @@ fn Builder.find_or_add_store(edit self, name: Str) -> Int {
     fail BadRow { message: "a store can't be named {any_store}" }
   }
 
+  @store_spellings.add(name)
   store = @chain.stores.size
   @store_positions[name] = store
   @chain.stores.push(name)
@@ -124,7 +138,9 @@ fn Builder.find_or_add_store(edit self, name: Str) -> Int {
 }
 
 fn Builder.read_styles(edit self, text: Str) {
+  var spellings = Spellings { kind: "style" }
   each_row<StyleRow>("styles.csv", text, row => {
+    spellings.add(row.style)
     if @style_positions.has(row.style) {
       fail BadRow { message: "style \"{row.style}\" is listed twice" }
     }

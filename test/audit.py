@@ -218,3 +218,23 @@ write_chain(
     sales=[["store 0", "gown", size, 100_000] for size in many_sizes],
     costs=[["*", "store 0", 1, 0]])
 assert audit("scattered", "--sales-weeks 1 --weeks-left 1 --broken-pace 1") == 99
+
+
+# Store 0 sells every size of each style, and has 100,000 of a hundred sizes at the highest price.
+# `gaps` says how many more sizes each style has. The 120 other stores have one of those each, so
+# with few gaps they're rivals, and with many they're partners.
+def audit_valuable_runs(gaps):
+    styles, stock, sales = [], [], []
+    for style, gap_count in enumerate(gaps):
+        sizes = [f"size {n}" for n in range(gap_count + 100)]
+        styles.append([style, 100_000_000, 0, "|".join(sizes), "|".join(sizes)])
+        stock += [["store 0", style, size, 100_000, 0] for size in sizes[gap_count:]]
+        stock += [[f"store {n + 1}", style, sizes[n % gap_count], 1, 0] for n in range(120)]
+        sales += [["store 0", style, size, 100_000] for size in sizes]
+
+    folder = f"{tempfile.mkdtemp(dir='.')}/valuable"
+    write_chain(folder, styles, stock, sales, costs=[["*", "store 0", 1, 0]])
+    assert audit(folder, "--sales-weeks 1 --weeks-left 1 --broken-pace 1") >= max(gaps)
+
+
+audit_valuable_runs([1, 120])

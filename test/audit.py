@@ -237,4 +237,6 @@ def audit_valuable_runs(gaps):
     assert audit(folder, "--sales-weeks 1 --weeks-left 1 --broken-pace 1") >= max(gaps)
 
 
-audit_valuable_runs([1, 120])
+# Whatever the mix, every sum has to fit, though each store's parcel may claim a whole run.
+for gaps in itertools.combinations_with_replacement([1, 7, 120], 2):
+    audit_valuable_runs(gaps)

@@ -64,8 +64,10 @@ fn offers_to(drafts: [Draft], forecasts: [Forecast], network: Network, keeper: I
 
   singles = List.filled_by(routes.size, at => Offer { keeper, routes: [at], profit: profits[at] })
   joint = joint_profits.map((together, profit) => {
-    total = profit + together.sum(at => profits[at])
-    Offer { keeper, routes: together, profit: total.div(together.size, :up) }
+    // Each route may count the same run, so only the average is sure to fit in a Money.
+    total = profit.units + together.sum(at => i128(profits[at].units))
+    average = total.div_round(together.size, :up) else panic("a move has a giver")
+    Offer { keeper, routes: together, profit: Money.units(Int(average)) }
   })
 
   var offers = (singles + joint).filter(

@@ -61,7 +61,12 @@ spec fn value_at_home(forecast: Forecast, pack: Pack) -> Int {
 
 // What the pack adds to its keeper's earnings when all the others arrive, less what it would have
 // earned at home.
-spec fn marginal_gain(forecast: Forecast, allocation: Allocation, keeper: Int, pack: Pack) -> Int {
+pub spec fn marginal_gain(
+  forecast: Forecast,
+  allocation: Allocation,
+  keeper: Int,
+  pack: Pack,
+) -> Int {
   closing = unreserved_after(allocation.style, allocation.packs, keeper)
   without = range_list(0, closing.size).map(size => closing[size] - (pack.counts.get(size) else 0))
   forecast.value(keeper, closing) - forecast.value(keeper, without) - value_at_home(forecast, pack)

@@ -2,7 +2,9 @@
 import ./allocation { Allocation, Pack, allocates }
 import ./chain { Chain, Lane, Money, Rate }
 import ./forecast { Forecast, is_for }
-import ./gains { brought_to, chain_gain, gains_at, keepers_bring_no_more, style_gain }
+import ./gains {
+  brought_to, chain_gain, gains_at, keepers_bring_no_more, marginal_gain, style_gain,
+}
 
 // One style's part of a parcel.
 pub data Line { style: Int, pack: Pack, gain: Money }
@@ -19,11 +21,33 @@ pub fn Parcel.profit(self) -> Money { @gain() - @cost() }
 
 pub fn Parcel.is_worth_sending(self) -> Bool { @gain() > @cost() }
 
+// Says that the line is credited with no more than its own pack adds.
+spec fn is_earned(line: Line, forecast: Forecast, allocation: Allocation) -> Bool {
+  line.gain.units <= marginal_gain(forecast, allocation, line.pack.lane.to, line.pack)
+}
+
+// Says that no parcel is credited with another's gain.
+pub spec fn earn_their_gains(
+  parcels: [Parcel],
+  forecasts: [Forecast],
+  allocations: [Allocation],
+) -> Bool {
+  every parcel in parcels {
+    every line in parcel.lines {
+      0 <= line.style < min(forecasts.size, allocations.size)
+        and is_earned(line, forecasts[line.style], allocations[line.style])
+    }
+  }
+}
+
 // Returns a line for each of the allocation's packs.
 fn lines_for(style: Int, forecast: Forecast, allocation: Allocation) -> List<Line> {
   proved require identical(forecast.style, allocation.style)
   claim result.sum(line => line.gain.units) <= style_gain(forecast, allocation)
-  claim every line in result { line.style == style }
+  claim every line in result {
+    line.style == style and is_earned(line, forecast, allocation)
+  }
+
   claim every pack: Pack {
     result.count(line => line.pack == pack) == allocation.packs.count_of(pack)
   }
@@ -123,12 +147,16 @@ pub fn assemble(chain: Chain, forecasts: [Forecast], allocations: [Allocation]) 
   claim result.all_distinct(parcel => parcel.lane)
   claim holds_exactly(result, allocations)
   claim promised(result) <= chain_gain(forecasts, allocations)
+  claim earn_their_gains(result, forecasts, allocations)
 
   var lines = List<Line>()
   for at, allocation in allocations {
     invariant lines.sum(line => line.gain.units)
       <= range_list(0, at).sum(style => style_gain(forecasts[style], allocations[style]))
-    invariant every line in lines { 0 <= line.style < at }
+    invariant every line in lines {
+      0 <= line.style < at and is_earned(line, forecasts[line.style], allocations[line.style])
+    }
+
     invariant every style in 0..at {
       every pack: Pack {
         copies(lines, style, pack) == allocations[style].packs.count_of(pack)

@@ -7,7 +7,7 @@ import ./draft { Draft }
 import ./forecast { Forecast, is_for }
 import ./gains { chain_gain }
 import ./network { Network }
-import ./parcels { Parcel, holds_exactly, promised }
+import ./parcels { Parcel, earn_their_gains, holds_exactly, promised }
 import ./search
 
 spec fn pays(parcel: Parcel) -> Bool {
@@ -34,6 +34,8 @@ pub type Plan {
   claim every parcel in @parcels { pays(parcel) }
   // No gain is counted twice: the parcels promise no more than the whole plan is forecast to bring.
   claim is_for(@forecasts, @chain) and promised(@parcels) <= chain_gain(@forecasts, @allocations)
+  // A parcel can't cover its cost with another's gain.
+  claim earn_their_gains(@parcels, @forecasts, @allocations)
 
 fn allocate(chain: Chain, style: Int, draft: Draft) -> Allocation {
   Allocation(chain.styles[style], chain.stores.size, draft.packs()) catch e {

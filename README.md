@@ -67,12 +67,13 @@ The proofs start from the chain as it was read, and end at the plan, before it's
 - No store both sends and receives the same style.
 - Every store that receives a style ends with a presentable range of it.
 - A store with a presentable range sends none of that style, so no store loses one.
+- There are no more parcels than `--max-parcels` allows.
 
 **Only tested:**
-- Reading the files, and handing what was read to the planner.
+- Reading the files and options, and handing what was read to the planner.
 - The estimate of demand and what a garment is worth. They match figures worked out by hand and a separate plain version, but haven't been compared with real sales.
 - That each parcel gets its fair share of a gain, to the cent, and never more than the chain would lose without it. These tests value stock by the plain version.
-- That a store which gives up a style sends all that isn't reserved, and that `--max-parcels` is kept.
+- That a store which gives up a style sends all that isn't reserved.
 - That the summary and the written files say what the plan does. test/audit.py works the stock, decisions and costs out again from the input and picks.csv, and sets every line of every pick list beside them.
 - That the search finds good plans, and passes the checks above. Over 300 small chains it earns at least 98% of what an exhaustive search of unsplit transfers does.
 - That no parcel is left out which would pay by itself, with whole broken runs of styles that the plan leaves alone at both of its stores, unless `--max-parcels` has been reached.

@@ -109,6 +109,7 @@ const max_passes = 4
 pub fn propose(chain: Chain, season: Season, max_parcels: Int? = none) -> Plan {
   claim identical(result.chain, chain)
   claim identical(result.forecasts, forecast.for_chain(chain, season))
+  claim if max_parcels is some(limit) { result.parcels.size <= limit }
 
   forecasts = forecast.for_chain(chain, season)
   var drafts = forecasts.map(each => Draft(each, chain.stores.size))
@@ -127,5 +128,10 @@ pub fn propose(chain: Chain, season: Season, max_parcels: Int? = none) -> Plan {
   network = Network(chain, max_parcels)
   network.open_only(Set.of(best.parcels.map(parcel => parcel.lane)))
   search.add_leftovers(edit best_drafts, forecasts, edit network)
-  settle(chain, forecasts, edit best_drafts, edit network)
+  best = settle(chain, forecasts, edit best_drafts, edit network)
+  if max_parcels is some(limit) and best.parcels.size > limit {
+    panic("the search opens no more lanes than the network allows")
+  }
+
+  best
 }

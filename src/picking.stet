@@ -91,7 +91,7 @@ pub proof fn no_style_goes_both_ways(plan: Plan, outgoing: Parcel, incoming: Par
   }
 
   prove every line in incoming.lines { plan.allocations[line.style].packs.has(line.pack) } by {
-    is_booked(plan, incoming, line)
+    is_booked(plan, incoming, line)  // This is the same reason as for the outgoing parcel.
   }
 }
 
@@ -100,6 +100,5 @@ proof fn is_booked(plan: Plan, parcel: Parcel, line: Line) {
   claim 0 <= line.style < plan.allocations.size
     and plan.allocations[line.style].packs.has(line.pack)
 
-  prove copies(parcel.lines, line.style, line.pack) > 0
   prove plan.parcels.sum(each => copies(each.lines, line.style, line.pack)) > 0
 }

@@ -8,6 +8,9 @@ The spec is a short brief, so these were decided without the owner.
 - **What is a gain?** Full price less clearance price, on the extra garments that are expected to sell before the season ends.
 - **How much does a broken run hurt?** The brief has no figure. It's taken to halve sales, and an option changes that.
 - **Whose gain is it when two parcels complete one run?** They share it, and each has to cover its own cost from its share. So a pair that pays only as a pair isn't proposed.
+- **Should the summary also show the whole plan's forecast gain?** It shows only the sum of the parcels' gains, which can be a third less. The alternative is a second total, which is the one to compare plans by.
+- **How many is "a few transfers"?** Every parcel that pays is proposed, even by a cent, which can be over 1,000 for 60 stores. The alternatives are a least profit for a parcel, or a default for `--max-parcels`.
+- **Should there be a list of stores?** There's none, so "Yrok" in stock.csv is a new store, and may be given parcels under a `*` rate. A list would let that be refused.
 - **Can a parcel be too big?** No. There's one parcel for a pair of stores, and it has a fixed cost and a cost for each garment.
 
 ## Rules that must always hold
@@ -25,6 +28,7 @@ The spec is a short brief, so these were decided without the owner.
 - A store that has a presentable range may still be sent stray garments, if they'd sell better there.
 - A store may split the style that it gives up between several keepers.
 - When a store splits a style, each part is charged what it would have earned there alone. So those parcels' gains may be understated.
+- When either of two parcels would complete a run, neither is credited with completing it.
 - A style that sold nowhere, or has a core size that no broken run can supply, isn't repaired.
 - A range that is presentable after the transfers is valued as if it stayed so, and parcels as if they arrived at once.
 - A size that a store has sold out of, but sold during the period, counts as having been there throughout.
@@ -34,4 +38,5 @@ The spec is a short brief, so these were decided without the owner.
 - Two stores, two styles or two sizes of a style are refused if their names differ only in case, in spaces at either end, or in how an accent was typed.
 - Prices and costs go up to 100,000,000, a store's count of one size up to 100,000, and the chain's garments up to 100,000,000.
 - picks.csv and stock-after.csv are for other programs, and keep names exactly. The other two sheets put a `'` before a name that a spreadsheet would run or alter.
+- A run that's killed while it writes may leave a folder `.partial-tree-of-PLAN`, which the next run to that plan removes.
 - The same input always gives the same plan.

@@ -20,14 +20,14 @@ Broken runs: 9 before, 1 after
 |-|-|
 | `--sales-weeks N` | How many weeks sales.csv covers. Required. |
 | `--weeks-left N` | How many weeks remain until the clearance sale. Required. |
-| `--out PLAN` | A new or empty folder for the plan. Without it, the summary is only printed. |
+| `--out PLAN` | A new or empty folder for the plan, given by its name and not as `.`. Its parent has to exist. Without it, the summary is only printed. |
 | `--max-parcels N` | Propose at most N parcels. Use this rather than striking parcels out, since one may need another to complete a run. |
 | `--broken-pace N` | How fast a broken run sells, as a percentage of a presentable one. The default is 50. |
 
-It exits with 1 for a mistake in a file, 2 for a wrong option or a file that can't be read, and 3 if the plan can't be written.
+It exits with 1 for a mistake in a file, 2 for a wrong option or a file that can't be read, and 3 if the plan can't be written or the summary can't be printed. In that last case the plan's folder is already complete.
 
 ## What you supply
-A folder with four UTF-8 CSV files, like [example/](example). Columns may be in any order, and extra ones are ignored.
+A folder with four UTF-8 CSV files, like [example/](example). Columns may be in any order, and extra ones are ignored, but no two may have the same heading. A file can't be a link that leads out of the folder.
 
 | File | Columns | Notes |
 |-|-|-|
@@ -48,7 +48,9 @@ A folder with four UTF-8 CSV files, like [example/](example). Columns may be in 
 ## How gains are estimated
 Demand for each store, style and size comes from recent sales, allowing for the sizes that the store lacked. A garment is worth its chance of selling before the clearance, times the markdown that the sale avoids. A parcel's gain is at most what the chain would lose if that parcel alone stayed at home. Where parcels complete a run together, they share its gain, so none is counted twice.
 
-The search is greedy, so its plan is good but not always the best. On four cores, 60 stores with 300 styles take about 3 seconds, and 200 stores with 1,000 styles take a little over 2 minutes and 500 MB.
+So the total is a cautious figure. Where either of two parcels would complete a run, neither is credited with it, and on generated chains the total was 22% to 33% below the forecast for the whole plan. Don't choose between two plans by their totals: one with `--max-parcels` may show more and earn less.
+
+The search is greedy, so its plan is good but not always the best. On four cores, 60 stores with 300 styles take about 3 seconds, and 200 stores with 1,000 styles take about 2 minutes and 600 MB.
 
 ## What's proved, and what isn't
 The proofs start from the chain as it was read, and end at the plan, before it's written out. They cover the runs that finish, and don't say that a plan has any parcels.

@@ -61,8 +61,8 @@ The proofs start from the chain as it was read, and end at the plan, before it's
 - Every parcel's expected gain is above its cost, at the chain's rate for that pair of stores. No parcel goes where there's no rate.
 - Given the rows that were read from costs.csv, the table of rates follows the most exact ones, and has no rate where those forbid a parcel.
 - No gain is counted twice. The parcels' gains add up to no more than the forecast for the chain's stock after the plan, less the forecast before it. That takes the forecast as it is, and doesn't say that it's right.
-- No parcel is credited with another's gain. Each transfer in it is credited with at most what it adds to its keeper's forecast when all the others arrive, less what it would earn alone at home.
-- The function that shares a style's gain among a keeper's parcels hands out the sum of what each adds, or what they bring together if that's less. That the parcels then get no less than their shares is only tested.
+- Each transfer in a parcel is credited with at most what it adds to its keeper's forecast when all the others arrive, less what it would earn alone at home.
+- The function that shares a style's gain among a keeper's parcels hands out the sum of what each adds, or what they bring together if that's less. How it divides that within those limits, and that each share reaches its own parcel, is only tested.
 
 **Checked on every run,** by a check that's proved to let no breach through. If the search broke one of these, the program would stop before it wrote anything:
 - A store's parcels take only garments that it has and that aren't reserved.

@@ -26,7 +26,7 @@ spec fn is_earned(line: Line, forecast: Forecast, allocation: Allocation) -> Boo
   line.gain.units <= marginal_gain(forecast, allocation, line.pack.lane.to, line.pack)
 }
 
-// Says that no parcel is credited with another's gain.
+// Says that of every line of these parcels.
 pub spec fn earn_their_gains(
   parcels: [Parcel],
   forecasts: [Forecast],

@@ -34,7 +34,7 @@ pub type Plan {
   claim every parcel in @parcels { pays(parcel) }
   // No gain is counted twice: the parcels promise no more than the whole plan is forecast to bring.
   claim is_for(@forecasts, @chain) and promised(@parcels) <= chain_gain(@forecasts, @allocations)
-  // A parcel can't cover its cost with another's gain.
+  // No line of a parcel is credited with more than its own pack adds.
   claim earn_their_gains(@parcels, @forecasts, @allocations)
 
 fn allocate(chain: Chain, style: Int, draft: Draft) -> Allocation {

@@ -1,17 +1,7 @@
 # Notes
 
 ## Open questions
-The spec is a short brief, so these were decided without the owner.
-
-- **Is an "item" a style, or a style in one size?** The stricter reading is used: no store both sends and receives the same style.
-- **Does giving up a style mean all of it?** Yes, apart from reservations. A store with a presentable range never sends that style, even if it has plenty.
-- **What is a gain?** Full price less clearance price, on the extra garments that are expected to sell before the season ends.
-- **How much does a broken run hurt?** The brief has no figure. It's taken to halve sales, and an option changes that.
-- **Whose gain is it when two parcels complete one run?** They share it, and each has to cover its own cost from its share. So a pair that pays only as a pair isn't proposed.
-- **Should the summary also show the whole plan's forecast gain?** It shows only the sum of the parcels' gains, which can be a third less. The alternative is a second total, which is the one to compare plans by.
-- **How many is "a few transfers"?** Every parcel that pays is proposed, even by a cent, which can be over 1,000 for 60 stores. The alternatives are a least profit for a parcel, or a default for `--max-parcels`.
-- **Should there be a list of stores?** There's none, so "Yrok" in stock.csv is a new store, and may be given parcels under a `*` rate. A list would let that be refused.
-- **Can a parcel be too big?** No. There's one parcel for a pair of stores, and it has a fixed cost and a cost for each garment.
+There are none.
 
 ## Rules that must always hold
 1. The chain's count of every style and size stays exactly the same.
@@ -19,10 +9,15 @@ The spec is a short brief, so these were decided without the owner.
 3. No store both sends and receives the same style.
 4. A parcel is proposed only when its expected gain exceeds its cost.
 5. No gain is counted twice: the parcels never promise more than the whole plan is expected to bring.
-6. Every store that receives a style ends with a presentable range of it, and no store loses one.
+6. Whatever the least profit, every store that receives a style ends with a presentable range of it, and no store loses one.
 7. A plan is written whole or not at all, and never over anything else.
+8. The whole plan's gain is exactly what the plan adds to the chain's forecast, and is never below the Total's gain.
+9. No proposed parcel makes less than the least profit.
 
 ## Other rules that a user would notice
+- A store that gives up a style sends all of it, apart from reservations. A store with a presentable range never sends that style, even if it has plenty.
+- Parcels that complete a run together each have to cover their own cost, and reach the least profit, from their own share. So a pair that pays only as a pair isn't proposed.
+- A parcel can't be too big. There's one for a pair of stores, however much it holds.
 - A reserved garment doesn't count toward a presentable range, and isn't expected to earn anything.
 - A store is sent a style only if it has unreserved garments of it, or sold some recently.
 - A store that has a presentable range may still be sent stray garments, if they'd sell better there.
@@ -33,6 +28,8 @@ The spec is a short brief, so these were decided without the owner.
 - A range that is presentable after the transfers is valued as if it stayed so, and parcels as if they arrived at once.
 - A size that a store has sold out of, but sold during the period, counts as having been there throughout.
 - If a store's returns of a size exceed its sales, it counts as having sold none.
+- The least profit isn't a cost, and no printed figure includes it. With 0, every parcel that pays is proposed, even by a cent.
+- The "Whole plan" line is printed whenever there's a parcel, even if it equals the Total, and never when there's none.
 - If both `Leeds,*` and `*,York` match a parcel, the higher of each cost applies, and a ban in either forbids it.
 - An unknown store, style or size is refused, and so is a repeated row anywhere but in sales.csv.
 - Two stores, two styles or two sizes of a style are refused if their names differ only in case, in spaces at either end, or in how an accent was typed.

@@ -35,5 +35,6 @@ There are none.
 - Two stores, two styles or two sizes of a style are refused if their names differ only in case, in spaces at either end, or in how an accent was typed.
 - Prices and costs go up to 100,000,000, a store's count of one size up to 100,000, and the chain's garments up to 100,000,000.
 - picks.csv and stock-after.csv are for other programs, and keep names exactly. The other two sheets put a `'` before a name that a spreadsheet would run or alter.
-- A run that's killed while it writes may leave a folder `.partial-tree-of-PLAN`, which the next run to that plan removes.
+- `--out` is tried once the four files have been accepted, by beginning a save and calling it off. A folder that's filled during the search is refused at the end.
+- A run that's killed during that trial, or while it writes, may leave a folder `.partial-tree-of-PLAN`, which the next run to that plan removes.
 - The same input always gives the same plan.

@@ -20,7 +20,7 @@ Broken runs: 9 before, 1 after
 |-|-|
 | `--sales-weeks N` | How many weeks sales.csv covers. Required. |
 | `--weeks-left N` | How many weeks remain until the clearance sale. Required. |
-| `--out PLAN` | A new or empty folder for the plan, given by its name and not as `.`. Its parent has to exist. Without it, the summary is only printed. |
+| `--out PLAN` | A new or empty folder for the plan, given by its name and not as `.`. Its parent has to exist. A place that won't do is refused before the search. Without it, the summary is only printed. |
 | `--max-parcels N` | Propose at most N parcels. Use this rather than striking parcels out, since one may need another to complete a run. |
 | `--broken-pace N` | How fast a broken run sells, as a percentage of a presentable one. The default is 50. |
 
@@ -79,4 +79,5 @@ The proofs start from the chain as it was read, and end at the plan, before it's
 - That the summary and the written files say what the plan does. test/audit.py works the stock, decisions and costs out again from the input and picks.csv, and sets every line of every pick list beside them.
 - That the search finds good plans, and passes the checks above. Over 300 small chains it earns at least 98% of what an exhaustive search of unsplit transfers does.
 - That no parcel is left out which would pay by itself, with whole broken runs of styles that the plan leaves alone at both of its stores, unless `--max-parcels` has been reached.
+- That a bad `--out` is refused before the search, and that nothing is left there until there's a plan.
 - That the plan's folder appears whole or not at all, even after a power cut, and replaces nothing. The compiler checks that the program has no other way to write a file.

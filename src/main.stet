@@ -42,20 +42,32 @@ fn read_files(folder: Path) -> input.Files {
 
 // The folder appears whole or not at all. It never replaces one, since stores may be working from
 // an earlier plan.
-fn save(folder: Path, contents: [Document]) {
-  options = system.TreeOptions {
+fn tree_options() -> system.TreeOptions {
+  system.TreeOptions {
     max_total_bytes: Size.largest(),
     max_entries: Size.largest(),
     mode: 0o666,
     allow_empty_target: true,
   }
+}
 
-  file_trees.save_tree_with(folder, options, (edit tree) => {
+fn save(folder: Path, contents: [Document]) {
+  file_trees.save_tree_with(folder, tree_options(), (edit tree) => {
     tree.add_folder(documents.pick_list_folder)
     for document in contents {
       tree.add_file(document.name, fill: add => add(document.text))
     }
   })
+}
+
+type CalledOff {}
+
+// Fails as `save` would if it couldn't use this place. It begins a save and calls it off, which
+// leaves nothing behind.
+fn check_place(folder: Path) {
+  file_trees.save_tree_with(folder, tree_options(), (edit _tree) => {
+    fail CalledOff {}
+  }) catch CalledOff(_) {}
 }
 
 fn report_error(exit_code: u8, message: Str) -> u8 {
@@ -66,6 +78,10 @@ fn main() -> u8 {
   options = cli.read<Options>("size-packs") catch e { return cli.report(e) }
   files = read_files(options.folder.path()) catch e { return report_error(2, "{e}") }
   chain = input.parse(files) catch e { return report_error(1, "{e.file}: {e.message}") }
+  if options.out is some(out) {
+    check_place(out.path()) catch e { return report_error(3, "can't write the plan: {e}") }
+  }
+
   season = Season {
     sales_weeks: options.sales_weeks,
     weeks_left: options.weeks_left,

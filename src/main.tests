@@ -1,5 +1,8 @@
 // These tests run the real main on a simulated machine.
-import server/scenarios { CommandResult, check_all_or_nothing, read_file, run_command, write_file }
+import server/scenarios {
+  CommandResult, check_all_or_nothing, check_concurrent, read_file, run_command, write_file,
+}
+import sim
 
 const styles = "style,price,clearance_price,sizes,core_sizes\nTee,30,10,S|L,S|L\n"
 const stock = "store,style,size,on_hand,reserved\nLeeds,Tee,S,5,1\nYork,Tee,L,4,0\n"
@@ -139,6 +142,48 @@ test "never writes over the input or an earlier plan" with scenarios {
     }
 
     expect read_file("plan/pick-lists/Leeds_to_York_1.txt") == pick_list
+  })
+}
+
+test "a mistake in a file is reported before a bad --out" with scenarios {
+  with_tool(() => {
+    expect run_command("x {weeks} --out in").exit_code == 2
+    write_file("in/costs.csv", "{costs}*,Yrok,5,0\n")
+    expect run_command("in {weeks} --out in").exit_code == 1
+  })
+}
+
+test "a folder that's filled at any point of a run is refused, and left untouched" with scenarios {
+  with_tool(() => {
+    operation = each(1..=200)
+    (result, was_first) = sim.pause_at_file_operation(
+      operation,
+      1m,
+      () => run_command("in {weeks} --out plan"),
+      _ => {
+        is_first = read_file("plan/picks.csv") is none
+        write_file("plan/note.txt", "mine")
+        is_first
+      },
+    )
+
+    if operation == 200 { expect was_first is none }  // So no operation was left out.
+    if was_first == true {
+      expect result == CommandResult {
+        exit_code: 3,
+        stderr: "size-packs: can't write the plan: it already exists\n",
+      }
+
+      expect read_file("plan/note.txt") == "mine" and read_file("plan/picks.csv") is none
+    } else {
+      expect result == CommandResult { stdout: summary }
+    }
+  })
+}
+
+test "of two runs that race for one folder, just one writes its plan" with scenarios {
+  with_tool(() => {
+    check_concurrent("in {weeks} --out plan", "in {weeks} --broken-pace 20 --out plan")
   })
 }
 

@@ -13,6 +13,7 @@ Parcel  From   To    Styles  Garments    Gain   Cost  Profit
      2  Bath   York       2         8   91.04  12.70   78.34
  Total                             19  349.34  21.10  328.24
 
+Whole plan: gain 349.34, cost 21.10, profit 328.24
 Broken runs: 9 before, 1 after
 ```
 
@@ -48,7 +49,9 @@ A folder with four UTF-8 CSV files, like [example/](example). Columns may be in 
 ## How gains are estimated
 Demand for each store, style and size comes from recent sales, allowing for the sizes that the store lacked. A garment is worth its chance of selling before the clearance, times the markdown that the sale avoids. A parcel's gain is at most what the chain would lose if that parcel alone stayed at home. Where parcels complete a run together, they share its gain, so none is counted twice.
 
-So the total is a cautious figure. Where either of two parcels would complete a run, neither is credited with it, and on generated chains the total was 22% to 33% below the forecast for the whole plan. Don't choose between two plans by their totals: one with `--max-parcels` may show more and earn less.
+So the Total row is a cautious figure. Where either of two parcels would complete a run, neither is credited with it, and on generated chains its profit was a fifth to a third below the whole plan's. A plan with fewer parcels may show a higher Total and earn less.
+
+**Compare plans by the profit on the "Whole plan" line.** Its gain is the forecast for the chain's stock once every parcel has arrived, less the forecast for its stock today, and its cost is that of all the parcels.
 
 The search is greedy, so its plan is good but not always the best. On four cores, 60 stores with 300 styles take about 3 seconds, and 200 stores with 1,000 styles take about 2 minutes and 600 MB.
 
@@ -60,7 +63,8 @@ The proofs start from the chain as it was read, and end at the plan, before it's
 - The parcels hold exactly the transfers that were booked, once each, under the right style and between the right stores. At most one parcel goes from one store to another. Each store's new count is its old one, less what its parcels take away, plus what they bring.
 - Every parcel's expected gain is above its cost, at the chain's rate for that pair of stores. No parcel goes where there's no rate.
 - Given the rows that were read from costs.csv, the table of rates follows the most exact ones, and has no rate where those forbid a parcel.
-- No gain is counted twice. The parcels' gains add up to no more than the forecast for the chain's stock after the plan, less the forecast before it. That takes the forecast as it is, and doesn't say that it's right.
+- The whole plan's gain is exactly the forecast for the chain's stock after the plan, less the forecast before it. That takes the forecast as it is, and doesn't say that it's right.
+- No gain is counted twice. The parcels' gains add up to no more than the whole plan's.
 - Each transfer in a parcel is credited with at most what it adds to its keeper's forecast when all the others arrive, less what it would earn alone at home.
 - The function that shares a style's gain among a keeper's parcels hands out the sum of what each adds, or what they bring together if that's less. How it divides that within those limits, and that each share reaches its own parcel, is only tested.
 

@@ -1,6 +1,7 @@
 // Says what each pack is expected to gain, so that no sale is counted twice.
 part proofs/gains
 
+import parallel
 import ./allocation { Allocation, Pack, received, sent, unreserved_after }
 import ./chain { Money }
 import ./forecast { Forecast, parts_are_worth_the_whole }
@@ -53,6 +54,33 @@ pub spec fn style_gain(forecast: Forecast, allocation: Allocation) -> Int {
 pub spec fn chain_gain(forecasts: [Forecast], allocations: [Allocation]) -> Int {
   range_list(0, min(forecasts.size, allocations.size))
     .sum(style => style_gain(forecasts[style], allocations[style]))
+}
+
+// Returns how much more the chain should earn from the style once all of its packs have arrived.
+fn whole_gain_from(forecast: Forecast, allocation: Allocation) -> Money {
+  claim result.units == style_gain(forecast, allocation)
+
+  var total: Money = 0
+  for store in 0..allocation.store_count {
+    invariant total.units == range_list(0, store).sum(each => change_at(forecast, allocation, each))
+
+    (before, after) = (allocation.style.free_at(store), allocation.free_at(store))
+    if after != before {
+      total += forecast.worth(store, after) - forecast.worth(store, before)
+    }
+  }
+
+  total
+}
+
+// Returns that for all of the styles together. Both lists are by style.
+pub fn whole_gain(forecasts: [Forecast], allocations: [Allocation]) -> Money {
+  proved require forecasts.size == allocations.size
+  claim result.units == chain_gain(forecasts, allocations)
+
+  parallel
+    .filled_by(allocations.size, style => whole_gain_from(forecasts[style], allocations[style]))
+    .sum()
 }
 
 spec fn value_at_home(forecast: Forecast, pack: Pack) -> Int {

@@ -3,6 +3,7 @@ import server/scenarios {
   CommandResult, check_all_or_nothing, check_concurrent, read_file, run_command, write_file,
 }
 import sim
+import ./helpers
 
 const styles = "style,price,clearance_price,sizes,core_sizes\nTee,30,10,S|L,S|L\n"
 const stock = "store,style,size,on_hand,reserved\nLeeds,Tee,S,5,1\nYork,Tee,L,4,0\n"
@@ -26,6 +27,7 @@ const summary = """
        1  Leeds  York       1         4  58.45  7.50   50.95
    Total                              4  58.45  7.50   50.95
 
+  Whole plan: gain 58.45, cost 7.50, profit 50.95
   Broken runs: 2 before, 0 after
 
   """
@@ -33,6 +35,55 @@ const summary = """
 test "prints the parcels" with scenarios {
   with_tool(() => {
     expect run_command("in {weeks}") == CommandResult { stdout: summary }
+  })
+}
+
+const coat = "Coat,120,60,S|M|L,S|M|L\n"
+const to_york = "*,York,9.50,0.40\n"
+
+// Runs the command on another chain.
+fn run_on(files: input.Files, options: Str) -> CommandResult {
+  write_file("in/styles.csv", files.styles)
+  write_file("in/stock.csv", files.stock)
+  write_file("in/sales.csv", files.sales)
+  write_file("in/costs.csv", files.costs)
+  run_command("in --sales-weeks 4 --weeks-left 8 {options}".trim())
+}
+
+// Either Leeds or Hull could complete York's run.
+fn rivals() -> input.Files {
+  helpers.files(
+    coat,
+    "York,Coat,M,6,0\nYork,Coat,L,6,0\nLeeds,Coat,S,2,0\nHull,Coat,S,1,0\n",
+    "York,Coat,S,3\nYork,Coat,M,3\nYork,Coat,L,3\n",
+    to_york,
+  )
+}
+
+const from_leeds_alone = """
+  Parcel  From   To    Styles  Garments    Gain   Cost  Profit
+       1  Leeds  York       1         2  310.16  10.30  299.86
+   Total                              2  310.16  10.30  299.86
+
+  Whole plan: gain 310.16, cost 10.30, profit 299.86
+  Broken runs: 3 before, 1 after
+
+  """
+
+test "the whole plan's profit shows the better plan where the Total doesn't" with scenarios {
+  with_tool(() => {
+    from_both = """
+      Parcel  From   To    Styles  Garments   Gain   Cost  Profit
+           1  Leeds  York       1         2  54.31  10.30   44.01
+           2  Hull   York       1         1  12.57   9.90    2.67
+       Total                              3  66.88  20.20   46.68
+
+      Whole plan: gain 322.73, cost 20.20, profit 302.53
+      Broken runs: 3 before, 0 after
+
+      """
+    expect run_on(rivals(), "") == CommandResult { stdout: from_both }
+    expect run_on(rivals(), "--max-parcels 1") == CommandResult { stdout: from_leeds_alone }
   })
 }
 

@@ -5,7 +5,7 @@ import ./chain { Chain, Money }
 import ./demand { Season }
 import ./draft { Draft }
 import ./forecast { Forecast, is_for }
-import ./gains { chain_gain }
+import ./gains { chain_gain, whole_gain }
 import ./network { Network }
 import ./parcels { Parcel, earn_their_gains, holds_exactly, promised }
 import ./search
@@ -16,12 +16,13 @@ spec fn pays(parcel: Parcel) -> Bool {
     > parcel.rate.per_parcel.units + parcel.rate.per_garment.units * garments
 }
 
-// The most profitable parcel is first.
+// The most profitable parcel is first. `gain` is the whole plan's.
 pub type Plan {
   pub readonly chain: ProofOnly<Chain>,
   pub readonly forecasts: ProofOnly<List<Forecast>>,
   pub readonly allocations: List<Allocation>,
   pub readonly parcels: List<Parcel>,
+  pub readonly gain: Money,
 }
   // There's one allocation for each of the chain's styles, and it starts from that style's stock.
   claim allocates(@chain, @allocations)
@@ -32,8 +33,10 @@ pub type Plan {
   claim every parcel in @parcels { @chain.rates.get(parcel.lane) == parcel.rate }
   // A parcel is proposed only when its expected gain exceeds its cost.
   claim every parcel in @parcels { pays(parcel) }
+  // The whole plan's gain is exactly what it adds to the chain's forecast.
+  claim is_for(@forecasts, @chain) and @gain.units == chain_gain(@forecasts, @allocations)
   // No gain is counted twice: the parcels promise no more than the whole plan is forecast to bring.
-  claim is_for(@forecasts, @chain) and promised(@parcels) <= chain_gain(@forecasts, @allocations)
+  claim promised(@parcels) <= @gain.units
   // No line of a parcel is credited with more than its own pack adds.
   claim earn_their_gains(@parcels, @forecasts, @allocations)
 
@@ -70,11 +73,13 @@ fn settle(
     network.open_only(Set.of(proposed.map(parcel => parcel.lane)))
     losers = proposed.filter(parcel => not parcel.is_worth_sending())
     if losers.is_empty() {
+      gain = whole_gain(forecasts, allocations)
       return Plan {
         chain: proof_only(chain),
         forecasts: proof_only(forecasts),
         allocations,
         parcels: proposed,
+        gain,
       }
     }
 

@@ -77,6 +77,13 @@ test "each parcel pays its lane's cost, and no gain is overstated" (seed: Int, s
   }
 }
 
+test "the whole plan's gain is what it adds to the chain's forecast" (seed: Int, season: Season) {
+  chain = random_chain(seed)
+  market = Market(chain, season)
+  plan = propose(chain, season)
+  expect plan.gain == chain_worth(market, plan.parcels) - chain_worth(market, [])
+}
+
 // Returns what the chain would lose if this parcel went without this style.
 fn loss_without(market: Market, sent: [Parcel], lane: Lane, style: Int) -> Money {
   lighter = sent.map(parcel => Parcel {

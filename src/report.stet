@@ -45,6 +45,11 @@ fn parcel_table(chain: Chain, plan: Plan) -> Text {
   unicode.format_table(rows, [:right, :left, :left, :right, :right, :right, :right, :right])
 }
 
+fn whole_plan_line(plan: Plan) -> Text {
+  cost = plan.parcels.sum(parcel => parcel.cost())
+  "Whole plan: gain {plan.gain}, cost {cost}, profit {plan.gain - cost}"
+}
+
 // Returns what the command prints.
 pub fn summary(chain: Chain, plan: Plan) -> Text {
   proved require identical(plan.chain, chain)
@@ -54,5 +59,10 @@ pub fn summary(chain: Chain, plan: Plan) -> Text {
     return "Found no parcel that would pay for itself.\nBroken runs: {before}\n"
   }
 
-  "{parcel_table(chain, plan)}\nBroken runs: {before} before, {broken_runs_after(chain, plan)} after\n"
+  """
+    {parcel_table(chain, plan)}
+    {whole_plan_line(plan)}
+    Broken runs: {before} before, {broken_runs_after(chain, plan)} after
+
+    """
 }

@@ -146,9 +146,13 @@ def audit_summary(summary, parcels, broken):
     def total(name):
         return str(sum(Decimal(parcel[name]) for parcel in parcels))
 
-    *rows, totals, _, runs = [table_cells(line) for line in summary.splitlines()[1:]]
+    *rows, totals, _, whole, runs = [table_cells(line) for line in summary.splitlines()[1:]]
     assert rows == [list(parcel.values()) for parcel in parcels]
     assert totals == ["Total", *map(total, ["garments", "expected_gain", "cost", "profit"])]
+    figures = re.fullmatch(r"Whole plan: gain (\S+), cost (\S+), profit (\S+)", *whole).groups()
+    gain, cost, profit = map(Decimal, figures)
+    assert gain >= Decimal(total("expected_gain")), whole
+    assert (cost, profit) == (Decimal(total("cost")), gain - cost), whole
     assert runs == [f"Broken runs: {broken[0]} before, {broken[1]} after"]
 
 

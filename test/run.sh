@@ -26,6 +26,7 @@ Parcel  From   To    Styles  Garments    Gain   Cost  Profit
      2  Bath   York       2         8   91.04  12.70   78.34
  Total                             19  349.34  21.10  328.24
 
+Whole plan: gain 349.34, cost 21.10, profit 328.24
 Broken runs: 9 before, 1 after
 END
 expect_exit 0 "$PROGRAM" "$example" --sales-weeks 4 --weeks-left 8 --out plan

@@ -22,7 +22,8 @@ Broken runs: 9 before, 1 after
 | `--sales-weeks N` | How many weeks sales.csv covers. Required. |
 | `--weeks-left N` | How many weeks remain until the clearance sale. Required. |
 | `--out PLAN` | A new or empty folder for the plan, given by its name and not as `.`. Its parent has to exist. A place that won't do is refused before the search. Without it, the summary is only printed. |
-| `--max-parcels N` | Propose at most N parcels. Use this rather than striking parcels out, since one may need another to complete a run. |
+| `--max-parcels N` | Propose at most N parcels. Use this or `--min-profit` rather than striking parcels out, since one may need another to complete a run. |
+| `--min-profit AMOUNT` | Propose no parcel whose own profit, as shown in its row, is below AMOUNT, which is written like a cost in costs.csv. The plan is made for that amount, so styles go by the parcels that remain where that pays. The default is 0. |
 | `--broken-pace N` | How fast a broken run sells, as a percentage of a presentable one. The default is 50. |
 
 It exits with 1 for a mistake in a file, 2 for a wrong option or a file that can't be read, and 3 if the plan can't be written or the summary can't be printed. In that last case the plan's folder is already complete.
@@ -61,7 +62,7 @@ The proofs start from the chain as it was read, and end at the plan, before it's
 **Proved:**
 - A plan books every style of the chain once, from that style's own stock. The chain's count of every size stays exactly the same.
 - The parcels hold exactly the transfers that were booked, once each, under the right style and between the right stores. At most one parcel goes from one store to another. Each store's new count is its old one, less what its parcels take away, plus what they bring.
-- Every parcel's expected gain is above its cost, at the chain's rate for that pair of stores. No parcel goes where there's no rate.
+- Every parcel's expected gain is above its cost, at the chain's rate for that pair of stores, and its profit is at least `--min-profit`. No parcel goes where there's no rate.
 - Given the rows that were read from costs.csv, the table of rates follows the most exact ones, and has no rate where those forbid a parcel.
 - The whole plan's gain is exactly the forecast for the chain's stock after the plan, less the forecast before it. That takes the forecast as it is, and doesn't say that it's right.
 - No gain is counted twice. The parcels' gains add up to no more than the whole plan's.
@@ -71,7 +72,7 @@ The proofs start from the chain as it was read, and end at the plan, before it's
 **Checked on every run,** by a check that's proved to let no breach through. If the search broke one of these, the program would stop before it wrote anything:
 - A store's parcels take only garments that it has and that aren't reserved.
 - No store both sends and receives the same style.
-- Every store that receives a style ends with a presentable range of it.
+- Whatever the least profit, every store that receives a style ends with a presentable range of it.
 - A store with a presentable range sends none of that style, so no store loses one.
 - There are no more parcels than `--max-parcels` allows.
 
@@ -82,6 +83,6 @@ The proofs start from the chain as it was read, and end at the plan, before it's
 - That a store which gives up a style sends all that isn't reserved.
 - That the summary and the written files say what the plan does. test/audit.py works the stock, decisions and costs out again from the input and picks.csv, and sets every line of every pick list beside them.
 - That the search finds good plans, and passes the checks above. Over 300 small chains it earns at least 98% of what an exhaustive search of unsplit transfers does.
-- That no parcel is left out which would pay by itself, with whole broken runs of styles that the plan leaves alone at both of its stores, unless `--max-parcels` has been reached.
+- That no parcel is left out which would pay and make the least profit by itself, with whole broken runs of styles that the plan leaves alone at both of its stores, unless `--max-parcels` has been reached.
 - That a bad `--out` is refused before the search, and that nothing is left there until there's a plan.
 - That the plan's folder appears whole or not at all, even after a power cut, and replaces nothing. The compiler checks that the program has no other way to write a file.

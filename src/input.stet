@@ -27,6 +27,31 @@ StockRow is csv.Csv
 SaleRow is csv.Csv
 CostRow is csv.Csv
 
+const cell_options = csv.RecordOptions { trim_cells: true }
+
+// An option's amount, which has the form and limits of a cost in costs.csv. It's read as a cell,
+// since the command line would take forms that a cell doesn't, such as 1e2.
+pub data Amount { price: Price }
+data AmountRow { price: Price }
+
+AmountRow is csv.Csv
+
+pub Amount is Shown {
+  fn text(self) -> Text { @price.text() }
+}
+
+pub Amount is FromText {
+  misfit = "must be a number from 0 to 100,000,000, with at most 2 decimal places"
+
+  fn read(text: Str) -> Amount? {
+    var sheet = csv.Writer.for_programs(',')
+    sheet.write_row(["price"])
+    sheet.write_row([text])
+    rows = csv.decode<AmountRow>(sheet.take_text(), ',', cell_options) catch _ { return none }
+    rows.first().map(row => Amount { price: row.price })
+  }
+}
+
 // What's wrong with the row that is being read.
 type BadRow { message: Text }
 
@@ -44,7 +69,7 @@ fn each_row<Row: csv.Csv + Owned>(file: Str, text: Str, handle: fn(Row) fails Ba
 
       // Spreadsheets often export rows of empty cells below the data.
       if reader.row.all(cell => cell.is_blank()) { continue }
-      handle(reader.decode<Row>(csv.RecordOptions { trim_cells: true }))
+      handle(reader.decode<Row>(cell_options))
     }
   } catch e {
     message = match e {

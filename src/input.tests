@@ -144,3 +144,12 @@ test "refuses bad costs" {
     == "costs.csv: give both costs, or neither to forbid these parcels, on line 2"
   expect refusal(files(stock: "*,Tee,S,1,0")) == "stock.csv: a store can't be named *, on line 2"
 }
+
+type NumberPart = Int where 0 <= it < 12
+
+test "an option's amount is read just as a cost is" (parts: List<NumberPart>) {
+  pieces: List<Str> = ["0", "5", "25", "100000000", ".", ".", "+", "-", "e", "E", ",", " "]
+  text = parts.first_items(4).map(part => pieces[part]).join("")
+  cost: Price? = (leeds_to_york("*,*,\"{text}\",0")?.per_parcel) catch _ { none }
+  expect Amount.read(text)?.price == cost
+}

@@ -5,7 +5,7 @@ import io
 import system
 import ./demand { Percent, Season, Weeks }
 import ./documents { Document }
-import ./input
+import ./input { Amount }
 import ./plan
 import ./report
 
@@ -26,10 +26,13 @@ data Options {
   weeks_left: Weeks,          // how many weeks remain until the clearance sale
   out: cli.File?,             // a new folder for the pick lists. Without it, nothing is written
   max_parcels: ParcelLimit?,  // propose no more parcels than this
+  min_profit: Amount?,        // propose no parcel that makes less than this
   broken_pace: Percent = 50,  // how fast a broken run sells, as a percentage of a presentable one
 }
 
-Options is cli.Cli { folder as "FOLDER", out as "--out PLAN" }
+Options is cli.Cli {
+  folder as "FOLDER", out as "--out PLAN", min_profit as "--min-profit AMOUNT"
+}
 
 fn read_files(folder: Path) -> input.Files {
   input.Files {
@@ -88,7 +91,7 @@ fn main() -> u8 {
     broken_pace: options.broken_pace,
   }
 
-  proposed = plan.propose(chain, season, options.max_parcels)
+  proposed = plan.propose(chain, season, options.max_parcels, options.min_profit?.price else 0)
   if options.out is some(out) {
     save(out.path(), documents.for_plan(chain, proposed)) catch e {
       return report_error(3, "can't write the plan: {e}")

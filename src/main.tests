@@ -87,10 +87,95 @@ test "the whole plan's profit shows the better plan where the Total doesn't" wit
   })
 }
 
+test "for a least profit, two parcels that each show little become one" with scenarios {
+  with_tool(() => {
+    options = each("--min-profit 100", "--min-profit 2.68", "--min-profit 100 --max-parcels 2")
+    expect run_on(rivals(), options) == CommandResult { stdout: from_leeds_alone }
+  })
+}
+
+test "exactly the least profit is enough, and it's in no printed figure" with scenarios {
+  with_tool(() => {
+    files = helpers.files(
+      "{coat}Shirt,40,20,S|M|L,S|M|L\n",
+      "York,Coat,M,6,0\nYork,Coat,L,6,0\nLeeds,Coat,S,2,0\n"
+        + "Hull,Shirt,S,2,0\nBath,Shirt,M,2,0\nBath,Shirt,L,2,0\n",
+      "York,Coat,M,2\nYork,Coat,L,2\nBath,Shirt,M,1\nBath,Shirt,L,2\n",
+      "Leeds,York,9.50,0.40\nHull,Bath,9.50,0.40\n",
+    )
+    both = """
+      Parcel  From   To    Styles  Garments    Gain   Cost  Profit
+           1  Leeds  York       1         2  290.53  10.30  280.23
+           2  Hull   Bath       1         2   31.54  10.30   21.24
+       Total                              4  322.07  20.60  301.47
+
+      Whole plan: gain 322.07, cost 20.60, profit 301.47
+      Broken runs: 4 before, 0 after
+
+      """
+    best = """
+      Parcel  From   To    Styles  Garments    Gain   Cost  Profit
+           1  Leeds  York       1         2  290.53  10.30  280.23
+       Total                              2  290.53  10.30  280.23
+
+      Whole plan: gain 290.53, cost 10.30, profit 280.23
+      Broken runs: 4 before, 2 after
+
+      """
+    expect run_on(files, "--min-profit 21.24") == CommandResult { stdout: both }
+    expect run_on(files, "--min-profit 21.25") == CommandResult { stdout: best }
+    expect run_on(files, "--min-profit 21.24 --max-parcels 1") == CommandResult { stdout: best }
+  })
+}
+
+test "a parcel isn't sent without the partner that misses the least profit" with scenarios {
+  with_tool(() => {
+    files = helpers.files(
+      coat,
+      "York,Coat,M,6,0\nLeeds,Coat,S,4,0\nHull,Coat,L,1,0\n",
+      "York,Coat,M,3\n",
+      to_york,
+    )
+    expect run_on(files, "--min-profit 100") == CommandResult {
+      stdout: "Found no parcel that would make a profit of 100.00 or more.\nBroken runs: 3\n",
+    }
+  })
+}
+
+test "a least profit has the form and limits of a cost" with scenarios {
+  with_tool(() => {
+    (amount, is_valid) = each([
+      ("0", true),
+      ("2.5", true),
+      ("2.500", true),
+      (".5", true),
+      ("+3", true),
+      ("1e2", false),
+      ("1e-2", true),
+      ("100000000", true),
+      ("100000000.01", false),
+      ("-0.01", false),
+      ("2.505", false),
+      ("1,000", false),
+      ("$5", false),
+      ("nan", false),
+      ("1e30", false),
+      ("", false),
+    ])
+
+    result = run_command("in {weeks} --min-profit={amount}")
+    expect result.exit_code == if is_valid { 0 } else { 2 }
+    expect is_valid or (result.stdout == "" and result.stderr.contains("--min-profit"))
+
+    write_file("in/costs.csv", "{costs}York,Leeds,\"{amount}\",0\n")
+    expect run_command("in {weeks}").exit_code == if is_valid { 0 } else { 1 }
+  })
+}
+
 test "says so when no parcel would pay" with scenarios {
   with_tool(() => {
     write_file("in/costs.csv", "from,to,per_parcel,per_garment\n*,*,500,0\n")
-    expect run_command("in {weeks}")
+    expect run_command(each("in {weeks}", "in {weeks} --min-profit 0"))
       == CommandResult { stdout: "Found no parcel that would pay for itself.\nBroken runs: 2\n" }
   })
 }

@@ -3,22 +3,25 @@ import ./chain { Chain, Lane, Money, Rate }
 import ./draft { Source }
 
 // A lane as its receiver sees it. Once it's open, more styles can join its parcel for no fixed
-// cost.
-pub data Route { from: Int, rate: Rate, is_open: Bool = false }
+// cost. A new parcel has to make more than `margin`.
+pub data Route { from: Int, rate: Rate, margin: Money, is_open: Bool = false }
 
 pub fn Route.source(self) -> Source { Source { store: @from, handling: @rate.per_garment } }
 
-// Returns what it costs to start using the route.
+// Returns what has to be exceeded to start using the route.
 pub fn Route.toll(self) -> Money {
-  if @is_open { 0 } else { @rate.per_parcel }
+  if @is_open { 0 } else { @rate.per_parcel + @margin }
 }
 
 // `inbound` has the routes to each store. No more than `max_open` of them may be open.
 pub type Network { pub readonly inbound: List<List<Route>>, open_count: Int = 0, max_open: Int? }
 
-pub fn Network.new(chain: Chain, max_open: Int? = none) -> Network {
+pub fn Network.new(chain: Chain, max_open: Int? = none, margin: Money = 0) -> Network {
   var inbound = List.filled(chain.stores.size, List<Route>())
-  for lane, rate in chain.rates { inbound[lane.to].push(Route { from: lane.from, rate }) }
+  for lane, rate in chain.rates {
+    inbound[lane.to].push(Route { from: lane.from, rate, margin })
+  }
+
   Network { inbound, max_open }
 }
 

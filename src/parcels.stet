@@ -1,6 +1,6 @@
 // Combines the styles' packs into parcels, and says what each parcel is expected to gain.
 import ./allocation { Allocation, Pack, allocates }
-import ./chain { Chain, Lane, Money, Rate }
+import ./chain { Chain, Lane, Money, Price, Rate }
 import ./forecast { Forecast, is_for }
 import ./gains {
   brought_to, chain_gain, gains_at, keepers_bring_no_more, marginal_gain, style_gain,
@@ -19,7 +19,9 @@ pub fn Parcel.cost(self) -> Money { @rate.per_parcel + @rate.per_garment * @garm
 
 pub fn Parcel.profit(self) -> Money { @gain() - @cost() }
 
-pub fn Parcel.is_worth_sending(self) -> Bool { @gain() > @cost() }
+pub fn Parcel.is_worth_sending(self, min_profit: Price) -> Bool {
+  @gain() > @cost() and @profit() >= min_profit
+}
 
 // Says that the line is credited with no more than its own pack adds.
 spec fn is_earned(line: Line, forecast: Forecast, allocation: Allocation) -> Bool {

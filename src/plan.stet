@@ -1,7 +1,7 @@
 // Turns the search's drafts into a plan in which every parcel pays for itself.
 import parallel
 import ./allocation { Allocation, allocates }
-import ./chain { Chain, Money }
+import ./chain { Chain, Money, Price }
 import ./demand { Season }
 import ./draft { Draft }
 import ./forecast { Forecast, is_for }
@@ -10,16 +10,18 @@ import ./network { Network }
 import ./parcels { Parcel, earn_their_gains, holds_exactly, promised }
 import ./search
 
-spec fn pays(parcel: Parcel) -> Bool {
+// The parcel's gain less its cost, in cents.
+spec fn makes(parcel: Parcel) -> Int {
   garments = parcel.lines.sum(line => line.pack.counts.sum(count => Int(count)))
   parcel.lines.sum(line => line.gain.units)
-    > parcel.rate.per_parcel.units + parcel.rate.per_garment.units * garments
+    - (parcel.rate.per_parcel.units + parcel.rate.per_garment.units * garments)
 }
 
 // The most profitable parcel is first. `gain` is the whole plan's.
 pub type Plan {
   pub readonly chain: ProofOnly<Chain>,
   pub readonly forecasts: ProofOnly<List<Forecast>>,
+  pub readonly min_profit: Price,
   pub readonly allocations: List<Allocation>,
   pub readonly parcels: List<Parcel>,
   pub readonly gain: Money,
@@ -32,7 +34,9 @@ pub type Plan {
   // A parcel goes only along a lane that has a rate, and is charged that rate.
   claim every parcel in @parcels { @chain.rates.get(parcel.lane) == parcel.rate }
   // A parcel is proposed only when its expected gain exceeds its cost.
-  claim every parcel in @parcels { pays(parcel) }
+  claim every parcel in @parcels { makes(parcel) > 0 }
+  // No parcel makes less than the least profit.
+  claim every parcel in @parcels { makes(parcel) >= @min_profit.units }
   // The whole plan's gain is exactly what it adds to the chain's forecast.
   claim is_for(@forecasts, @chain) and @gain.units == chain_gain(@forecasts, @allocations)
   // No gain is counted twice: the parcels promise no more than the whole plan is forecast to bring.
@@ -54,16 +58,18 @@ fn redraft(forecasts: [Forecast], style: Int, network: Network) -> Draft {
 }
 
 // A parcel that paid when the search accepted it may not any more, or may pay only as one of a
-// pair. This bans such parcels' lanes, and plans their styles again, until every parcel pays. Each
-// turn bans a lane and opens none, so it ends.
+// pair. This bans such parcels' lanes, and plans their styles again, until every parcel pays and
+// makes the least profit. Each turn bans a lane and opens none, so it ends.
 fn settle(
   chain: Chain,
   forecasts: [Forecast],
+  min_profit: Price,
   edit drafts: [Draft],
   edit network: Network,
 ) -> Plan {
   proved require is_for(forecasts, chain)
   claim identical(result.chain, chain) and identical(result.forecasts, forecasts)
+  claim result.min_profit == min_profit
 
   loop {
     allocations =
@@ -71,12 +77,13 @@ fn settle(
     var proposed = parcels.assemble(chain, forecasts, allocations)
     proposed.sort_by(parcel => (-parcel.profit(), parcel.lane.from, parcel.lane.to))
     network.open_only(Set.of(proposed.map(parcel => parcel.lane)))
-    losers = proposed.filter(parcel => not parcel.is_worth_sending())
+    losers = proposed.filter(parcel => not parcel.is_worth_sending(min_profit))
     if losers.is_empty() {
       gain = whole_gain(forecasts, allocations)
       return Plan {
         chain: proof_only(chain),
         forecasts: proof_only(forecasts),
+        min_profit,
         allocations,
         parcels: proposed,
         gain,
@@ -111,29 +118,36 @@ pub fn Plan.profit(self) -> Money { @parcels.sum(parcel => parcel.profit()) }
 // A ban may make other parcels worthwhile, so the search runs again. Few gains are left after this.
 const max_passes = 4
 
-pub fn propose(chain: Chain, season: Season, max_parcels: Int? = none) -> Plan {
+pub fn propose(
+  chain: Chain,
+  season: Season,
+  max_parcels: Int? = none,
+  min_profit: Price = 0,
+) -> Plan {
   claim identical(result.chain, chain)
   claim identical(result.forecasts, forecast.for_chain(chain, season))
   claim if max_parcels is some(limit) { result.parcels.size <= limit }
+  claim result.min_profit == min_profit
 
+  margin = max(min_profit - Money(0.01), 0)  // Exactly the least profit is enough.
   forecasts = forecast.for_chain(chain, season)
   var drafts = forecasts.map(each => Draft(each, chain.stores.size))
-  var network = Network(chain, max_parcels)
-  var best = settle(chain, forecasts, edit drafts, edit network)  // This moves nothing.
+  var network = Network(chain, max_parcels, margin)
+  var best = settle(chain, forecasts, min_profit, edit drafts, edit network)  // This moves nothing.
   var best_drafts = copy drafts
   for _ in 0..max_passes {
     if not search.improve(edit drafts, forecasts, edit network) { break }
     reconsider(forecasts, edit drafts, network)
-    plan = settle(chain, forecasts, edit drafts, edit network)
+    plan = settle(chain, forecasts, min_profit, edit drafts, edit network)
     if plan.profit() > best.profit() { (best, best_drafts) = (plan, copy drafts) }
   }
 
   // A banned lane may pay with other contents, and the search stops early. So this lifts the bans,
   // and adds what can't make any parcel stop paying.
-  network = Network(chain, max_parcels)
+  network = Network(chain, max_parcels, margin)
   network.open_only(Set.of(best.parcels.map(parcel => parcel.lane)))
   search.add_leftovers(edit best_drafts, forecasts, edit network)
-  best = settle(chain, forecasts, edit best_drafts, edit network)
+  best = settle(chain, forecasts, min_profit, edit best_drafts, edit network)
   if max_parcels is some(limit) and best.parcels.size > limit {
     panic("the search opens no more lanes than the network allows")
   }

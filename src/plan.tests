@@ -30,9 +30,12 @@ fn free_after(chain: Chain, sent: [Parcel]) -> List<List<List<Int>>> {
   free
 }
 
-test "the parcels keep the rules about stock" (seed: Int) {
+// This is small enough that a random chain's plan usually keeps some of its parcels.
+type LeastProfit = Price where it <= 60
+
+test "the parcels keep the rules about stock" (seed: Int, least: LeastProfit) {
   chain = random_chain(seed)
-  plan = propose(chain, month)
+  plan = propose(chain, month, min_profit: each(0, least))
   before = free_after(chain, [])
   after = free_after(chain, plan.parcels)
   for at, style in chain.styles {
@@ -60,16 +63,22 @@ fn chain_worth(market: Market, sent: [Parcel]) -> Money {
   total
 }
 
-test "each parcel pays its lane's cost, and no gain is overstated" (seed: Int, season: Season) {
+test "each parcel pays its lane's cost, and no gain is overstated" (
+  seed: Int,
+  season: Season,
+  least: LeastProfit,
+) {
   chain = random_chain(seed)
   market = Market(chain, season)
-  proposed = propose(chain, season).parcels
+  min_profit: Price = each(0, least)
+  proposed = propose(chain, season, min_profit: min_profit).parcels
   with_all = chain_worth(market, proposed)
   expect proposed.sum(parcel => parcel.gain()) <= with_all - chain_worth(market, [])
   for parcel in proposed {
     rate = chain.rates.get(parcel.lane) else panic("a parcel went where none may go")
     garments = parcel.lines.sum(line => line.pack.counts.sum(count => Int(count)))
     expect parcel.gain() > rate.per_parcel + rate.per_garment * garments
+    expect parcel.gain() >= rate.per_parcel + rate.per_garment * garments + min_profit
     expect parcel.lines.all(line => line.pack.garments() > 0)
 
     others = proposed.filter(other => other.lane != parcel.lane)
@@ -77,10 +86,14 @@ test "each parcel pays its lane's cost, and no gain is overstated" (seed: Int, s
   }
 }
 
-test "the whole plan's gain is what it adds to the chain's forecast" (seed: Int, season: Season) {
+test "the whole plan's gain is what it adds to the chain's forecast" (
+  seed: Int,
+  season: Season,
+  least: LeastProfit,
+) {
   chain = random_chain(seed)
   market = Market(chain, season)
-  plan = propose(chain, season)
+  plan = propose(chain, season, min_profit: each(0, least))
   expect plan.gain == chain_worth(market, plan.parcels) - chain_worth(market, [])
 }
 
@@ -163,14 +176,15 @@ fn left_to_earn(market: Market, sent: [Parcel], lane: Lane) -> Money {
   total
 }
 
-fn expect_nothing_left(chain: Chain, season: Season, max_parcels: Int?) {
+fn expect_nothing_left(chain: Chain, season: Season, max_parcels: Int?, min_profit: Price = 0) {
   market = Market(chain, season)
-  sent = propose(chain, season, max_parcels).parcels
+  sent = propose(chain, season, max_parcels, min_profit).parcels
   for lane, rate in chain.rates {
     if sent.any(parcel => parcel.lane == lane) {
       expect left_to_earn(market, sent, lane) == 0
     } else if sent.size != max_parcels {
-      expect left_to_earn(market, sent, lane) <= rate.per_parcel
+      profit = left_to_earn(market, sent, lane) - rate.per_parcel
+      expect profit <= 0 or profit < min_profit
     }
   }
 }
@@ -182,6 +196,32 @@ test "what a plan leaves alone wouldn't pay to send" (seed: Int, season: Season)
 
 test "nor would it in these chains, since a miss is too rare to leave to chance" {
   for seed in 0..300 { expect_nothing_left(random_chain(seed), month, none) }
+}
+
+test "nor would it make the least profit" (seed: Int, season: Season, least: LeastProfit) {
+  limit: Int? = each(none, 3)
+  expect_nothing_left(random_chain(seed), season, limit, least)
+}
+
+test "nor would it make the least profit in these chains" {
+  for seed in 0..300 {
+    expect_nothing_left(random_chain(seed), month, none, Money(seed % 60))
+  }
+}
+
+test "a style goes by a parcel that remains, when its own misses the least profit" {
+  lines: List<Str> = [
+    "York Tee 0,0,2 0,0,2",
+    "Leeds Tee 1,1,0 1,1,0",
+    "Hull Tee 2,2,0 2,2,0",
+    "York Hat 0,0,6 0,0,0",
+    "Leeds Hat 6,6,0 6,6,0",
+  ]
+  chain = chain_of(lines, "York,Leeds,5,0\nYork,Hull,5,0")
+  expect propose(chain, month).parcels.map(parcel => parcel.lane.to) == [1, 2]
+
+  [parcel] = propose(chain, month, min_profit: 50).parcels else panic("only Leeds makes 50")
+  expect parcel.lines.map(line => line.pack.counts) == [[0, 0, 2], [0, 0, 6]]
 }
 
 test "a limit on parcels keeps the best one" {
@@ -197,9 +237,9 @@ test "a limit on parcels keeps the best one" {
   expect propose(chain, month, max_parcels: 1).parcels == unlimited[..1]
 }
 
-test "a limit on parcels is never passed" (seed: Int) {
+test "a limit on parcels is never passed" (seed: Int, least: LeastProfit) {
   limit = each(1..4)
-  expect propose(random_chain(seed), month, max_parcels: limit).parcels.size <= limit
+  expect propose(random_chain(seed), month, limit, each(0, least)).parcels.size <= limit
 }
 
 // One way to plan a style: the lanes that it uses, and its gain less handling.

@@ -56,7 +56,13 @@ pub fn summary(chain: Chain, plan: Plan) -> Text {
 
   before = chain.broken_runs()
   if plan.parcels.is_empty() {
-    return "Found no parcel that would pay for itself.\nBroken runs: {before}\n"
+    aim = if plan.min_profit > 0 {
+      "make a profit of {plan.min_profit} or more"
+    } else {
+      "pay for itself"
+    }
+
+    return "Found no parcel that would {aim}.\nBroken runs: {before}\n"
   }
 
   """

@@ -196,6 +196,8 @@ def audit(folder, options):
         audit_pick_list(plan, parcel, contents, reserved)
 
     profits = [Decimal(parcel["profit"]) for parcel in parcels]
+    least = re.search(r"--min-profit (\S+)", options)
+    assert not least or min(profits) >= Decimal(least[1]), "a parcel makes too little"
     assert profits == sorted(profits, reverse=True), "the best parcel isn't first"
     audit_summary(summary, parcels, broken)
     return len(parcels)
@@ -204,14 +206,17 @@ def audit(folder, options):
 usual_rate = (Decimal("12"), Decimal("0.50"))
 make_chain("large", stores=60, styles=300, price=30, counts=[0, 0, 1, 2], rate=usual_rate)
 audit("large", "--sales-weeks 4 --weeks-left 8")
+audit("large", "--sales-weeks 4 --weeks-left 8 --min-profit 300")
 
 extreme_rate = (100_000_000, 1_000_000)
 make_chain("extreme", stores=6, styles=2, price=100_000_000, counts=[0, 100_000], rate=extreme_rate)
 audit("extreme", "--sales-weeks 1 --weeks-left 52 --broken-pace 1")
+audit("extreme", "--sales-weeks 1 --weeks-left 52 --broken-pace 1 --min-profit 100000000")
 
 make_varied_chain("varied")
 assert audit("varied", "--sales-weeks 6 --weeks-left 9 --broken-pace 30") > 10
 assert audit("varied", "--sales-weeks 6 --weeks-left 9 --max-parcels 10") <= 10
+assert audit("varied", "--sales-weeks 6 --weeks-left 9 --max-parcels 10 --min-profit 750.50") <= 10
 
 # Each of 99 parcels is needed for one very valuable run, so each would claim nearly all of it.
 many_sizes = [f"size {n}" for n in range(100)]

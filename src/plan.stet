@@ -132,8 +132,18 @@ pub fn propose(
   margin = max(min_profit - Money(0.01), 0)  // Exactly the least profit is enough.
   forecasts = forecast.for_chain(chain, season)
   var drafts = forecasts.map(each => Draft(each, chain.stores.size))
+
+  // To the search a margin is one more cost, and it would settle for fewer parcels than could clear
+  // it. So it starts from a pass without one, which `settle` thins out.
+  if margin > 0 {
+    var unhindered = Network(chain, max_parcels)
+    _ = search.improve(edit drafts, forecasts, edit unhindered)
+    reconsider(forecasts, edit drafts, unhindered)
+    _ = settle(chain, forecasts, min_profit, edit drafts, edit unhindered)
+  }
+
   var network = Network(chain, max_parcels, margin)
-  var best = settle(chain, forecasts, min_profit, edit drafts, edit network)  // This moves nothing.
+  var best = settle(chain, forecasts, min_profit, edit drafts, edit network)  // This bans nothing.
   var best_drafts = copy drafts
   for _ in 0..max_passes {
     if not search.improve(edit drafts, forecasts, edit network) { break }

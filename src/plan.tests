@@ -224,6 +224,22 @@ test "a style goes by a parcel that remains, when its own misses the least profi
   expect parcel.lines.map(line => line.pack.counts) == [[0, 0, 2], [0, 0, 6]]
 }
 
+fn whole_profit(plan: Plan) -> Money { plan.gain - plan.parcels.sum(parcel => parcel.cost()) }
+
+test "over many small chains, a least profit that a plan already meets costs almost nothing" {
+  var without: Money = 0, with_least: Money = 0
+  for seed in 0..300 {
+    chain = random_chain(seed)
+    plan = propose(chain, month)
+    worst = plan.parcels.last() else continue
+    without += whole_profit(plan)
+    with_least += whole_profit(propose(chain, month, min_profit: worst.profit()))
+  }
+
+  expect without > 1000
+  expect with_least * 1000 >= without * 995
+}
+
 test "a limit on parcels keeps the best one" {
   lines: List<Str> = [
     "Leeds Tee 1,1,0 1,1,0",

@@ -19,7 +19,16 @@ pub fn Parcel.cost(self) -> Money { @rate.per_parcel + @rate.per_garment * @garm
 
 pub fn Parcel.profit(self) -> Money { @gain() - @cost() }
 
+// The parcel's gain less its cost, in cents.
+pub spec fn makes(parcel: Parcel) -> Int {
+  garments = parcel.lines.sum(line => line.pack.counts.sum(count => Int(count)))
+  parcel.lines.sum(line => line.gain.units)
+    - (parcel.rate.per_parcel.units + parcel.rate.per_garment.units * garments)
+}
+
 pub fn Parcel.is_worth_sending(self, min_profit: Price) -> Bool {
+  claim result == (makes(self) > 0 and makes(self) >= min_profit.units)
+
   @gain() > @cost() and @profit() >= min_profit
 }
 

@@ -7,15 +7,8 @@ import ./draft { Draft }
 import ./forecast { Forecast, is_for }
 import ./gains { chain_gain, whole_gain }
 import ./network { Network }
-import ./parcels { Parcel, earn_their_gains, holds_exactly, promised }
+import ./parcels { Parcel, earn_their_gains, holds_exactly, makes, promised }
 import ./search
-
-// The parcel's gain less its cost, in cents.
-spec fn makes(parcel: Parcel) -> Int {
-  garments = parcel.lines.sum(line => line.pack.counts.sum(count => Int(count)))
-  parcel.lines.sum(line => line.gain.units)
-    - (parcel.rate.per_parcel.units + parcel.rate.per_garment.units * garments)
-}
 
 // The most profitable parcel is first. `gain` is the whole plan's.
 pub type Plan {

@@ -38,6 +38,8 @@ A folder with four UTF-8 CSV files, like [example/](example). Columns may be in 
 | sales.csv | `store,style,size,sold` | Rows are added up, and returns are negative. |
 | costs.csv | `from,to,per_parcel,per_garment` | `*` is any store, and the most exact row applies. With no row, or with both costs blank, no parcel goes that way. |
 
+stock.csv is the only list of stores. So check its spelling: a misspelt name there, such as "Yrok", is a new store, and may be given parcels under a `*` rate.
+
 ## What you get
 | File | Contents |
 |-|-|
@@ -54,7 +56,7 @@ So the Total row is a cautious figure. Where either of two parcels would complet
 
 **Compare plans by the profit on the "Whole plan" line.** Its gain is the forecast for the chain's stock once every parcel has arrived, less the forecast for its stock today, and its cost is that of all the parcels.
 
-The search is greedy, so its plan is good but not always the best. On four cores, 60 stores with 300 styles take about 3 seconds, and 200 stores with 1,000 styles take about 2 minutes and 600 MB.
+The search is greedy, so its plan is good but not always the best. On four cores, 60 stores with 300 styles take about 3 seconds, and 200 stores with 1,000 styles take about 2 minutes and 600 MB. With `--min-profit` it can take twice as long.
 
 ## What's proved, and what isn't
 The proofs start from the chain as it was read, and end at the plan, before it's written out. They cover the runs that finish, and don't say that a plan has any parcels.
@@ -82,7 +84,7 @@ The proofs start from the chain as it was read, and end at the plan, before it's
 - That each parcel gets its fair share of a gain, to the cent, and never more than the chain would lose without it. These tests value stock by the plain version.
 - That a store which gives up a style sends all that isn't reserved.
 - That the summary and the written files say what the plan does. test/audit.py works the stock, decisions and costs out again from the input and picks.csv, and sets every line of every pick list beside them.
-- That the search finds good plans, and passes the checks above. Over 300 small chains it earns at least 98% of what an exhaustive search of unsplit transfers does.
+- That the search finds good plans, and passes the checks above. Over 300 small chains it earns at least 98% of what an exhaustive search of unsplit transfers does. A least profit that those plans already meet costs them under 0.5% in all.
 - That no parcel is left out which would pay and make the least profit by itself, with whole broken runs of styles that the plan leaves alone at both of its stores, unless `--max-parcels` has been reached.
 - That a bad `--out` is refused before the search, and that nothing is left there until there's a plan.
 - That the plan's folder appears whole or not at all, even after a power cut, and replaces nothing. The compiler checks that the program has no other way to write a file.

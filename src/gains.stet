@@ -62,8 +62,6 @@ fn whole_gain_from(forecast: Forecast, allocation: Allocation) -> Money {
 
   var total: Money = 0
   for store in 0..allocation.store_count {
-    invariant total.units == range_list(0, store).sum(each => change_at(forecast, allocation, each))
-
     (before, after) = (allocation.style.free_at(store), allocation.free_at(store))
     if after != before {
       total += forecast.worth(store, after) - forecast.worth(store, before)

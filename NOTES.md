@@ -9,15 +9,19 @@ There are none.
 3. No store both sends and receives the same style.
 4. A parcel is proposed only when its expected gain exceeds its cost.
 5. No gain is counted twice: the parcels never promise more than the whole plan is expected to bring.
-6. Whatever the least profit, every store that receives a style ends with a presentable range of it, and no store loses one.
+6. Whatever the least profit and the limits, every store that receives a style ends with a presentable range of it, and no store loses one.
 7. A plan is written whole or not at all, and never over anything else.
 8. The whole plan's gain is exactly what the plan adds to the chain's forecast, and is never below the Total's gain.
-9. No proposed parcel makes less than the least profit.
+9. No proposed parcel makes less than the least profit, whatever the limits.
+10. No store sends more parcels or garments than its limits allow, or grows by more than its room.
+11. Limits that the plan already keeps don't change it.
 
 ## Other rules that a user would notice
 - A store that gives up a style sends all of it, apart from reservations. A store with a presentable range never sends that style, even if it has plenty.
 - Parcels that complete a run together each have to cover their own cost, and reach the least profit, from their own share. So a pair that pays only as a pair isn't proposed.
-- A parcel can't be too big. There's one for a pair of stores, however much it holds.
+- There's one parcel for a pair of stores, however much it holds. Only its two stores' limits bound its size.
+- A parcel that would make room at its sender still has to pay for itself.
+- The search is greedy, so a plan within limits can earn more than the "Without limits" line says.
 - A reserved garment doesn't count toward a presentable range, and isn't expected to earn anything.
 - A store is sent a style only if it has unreserved garments of it, or sold some recently.
 - A store that has a presentable range may still be sent stray garments, if they'd sell better there.
@@ -32,9 +36,10 @@ There are none.
 - The "Whole plan" line is printed whenever there's a parcel, even if it equals the Total, and never when there's none.
 - If both `Leeds,*` and `*,York` match a parcel, the higher of each cost applies, and a ban in either forbids it.
 - An unknown store, style or size is refused, and so is a repeated row anywhere but in sales.csv.
+- A mistake in the limits file is reported under its name without its folder. A file that can't be read is reported before a mistake in any other.
 - Two stores, two styles or two sizes of a style are refused if their names differ only in case, in spaces at either end, or in how an accent was typed.
 - Prices and costs go up to 100,000,000, a store's count of one size up to 100,000, and the chain's garments up to 100,000,000.
-- picks.csv and stock-after.csv are for other programs, and keep names exactly. The other two sheets put a `'` before a name that a spreadsheet would run or alter.
-- `--out` is tried once the four files have been accepted, by beginning a save and calling it off. A folder that's filled during the search is refused at the end.
+- picks.csv and stock-after.csv are for other programs, and keep names exactly. The other three sheets put a `'` before a name that a spreadsheet would run or alter.
+- `--out` is tried once the input files have been accepted, by beginning a save and calling it off. A folder that's filled during the search is refused at the end.
 - A run that's killed during that trial, or while it writes, may leave a folder `.partial-tree-of-PLAN`, which the next run to that plan removes.
 - The same input always gives the same plan.

@@ -46,6 +46,7 @@ stock.csv is the only list of stores. So check its spelling: a misspelt name the
 | pick-lists/ | A printable list for each parcel, which says what to leave for reservations. |
 | parcels.csv | Each parcel's expected gain, cost and profit, best first. |
 | decisions.csv | For each style, which stores keep it, give it up or stay broken, with their unreserved sizes before and after. |
+| workload.csv | For each store, the parcels and garments that it sends and receives, the change in its stock, and its limits. |
 | picks.csv | Every transfer, for the stock system. |
 | stock-after.csv | The stock once every parcel has arrived, in the form of stock.csv. A store that has nothing gets one row of zeros. |
 

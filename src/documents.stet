@@ -3,6 +3,7 @@ import csv
 import printf
 import unicode
 import ./chain { Chain, Style }
+import ./limits { Limit, Limits, workload_of }
 import ./parcels { Parcel }
 import ./plan { Plan }
 import ./report
@@ -19,6 +20,31 @@ fn parcel_sheet(chain: Chain, plan: Plan) -> Text {
   sheet.write_row(["parcel", "from", "to", "styles", "garments", "expected_gain", "cost", "profit"])
   for at, parcel in plan.parcels { sheet.write_row(report.parcel_cells(chain, at + 1, parcel)) }
   "{byte_order_mark}{sheet.take_text()}"
+}
+
+// The writer would quote every cell of a row that has a negative change, so it's given only names.
+fn name_cell(name: Str) -> Text {
+  var sheet = csv.Writer.for_people(',', [:words])
+  sheet.write_row([name])
+  sheet.take_text().trim_suffix("\r\n")
+}
+
+fn limit_cell(limit: Limit?) -> Text {
+  if limit is some(number) { "{number}" } else { "" }
+}
+
+fn workload_sheet(chain: Chain, plan: Plan, limits: [Limits]) -> Text {
+  var sheet = "store,parcels_out,garments_out,parcels_in,garments_in,change,"
+    + "max_parcels,max_garments,room\r\n"
+  for store, name in chain.stores {
+    work = workload_of(plan.parcels, store)
+    Limits { max_parcels, max_garments, room } = limits[store]
+    sheet.add("{name_cell(name)},{work.parcels_out},{work.garments_out},")
+    sheet.add("{work.parcels_in},{work.garments_in},{work.change()},")
+    sheet.add("{limit_cell(max_parcels)},{limit_cell(max_garments)},{limit_cell(room)}\r\n")
+  }
+
+  "{byte_order_mark}{sheet}"
 }
 
 // Returns a run such as "size S: 2, L: 1". Without the word, a spreadsheet may take it for a time.
@@ -150,12 +176,14 @@ fn pick_list(chain: Chain, number: Int, parcel: Parcel) -> Document {
   Document { name: "{pick_list_folder}/{slug(from)}_to_{slug(to)}_{number}.txt", text }
 }
 
-pub fn for_plan(chain: Chain, plan: Plan) -> List<Document> {
+// `limits` is by store.
+pub fn for_plan(chain: Chain, plan: Plan, limits: [Limits]) -> List<Document> {
   proved require identical(plan.chain, chain)
 
   var documents: List<Document> = [
     Document { name: "parcels.csv", text: parcel_sheet(chain, plan) },
     Document { name: "decisions.csv", text: decision_sheet(chain, plan) },
+    Document { name: "workload.csv", text: workload_sheet(chain, plan, limits) },
     Document { name: "picks.csv", text: pick_table(chain, plan) },
     Document { name: "stock-after.csv", text: closing_stock_table(chain, plan) },
   ]

@@ -6,6 +6,7 @@ import system
 import ./demand { Percent, Season, Weeks }
 import ./documents { Document }
 import ./input { Amount }
+import ./limits { Limits }
 import ./plan
 import ./report
 
@@ -93,7 +94,10 @@ fn main() -> u8 {
 
   proposed = plan.propose(chain, season, options.max_parcels, options.min_profit?.price else 0)
   if options.out is some(out) {
-    save(out.path(), documents.for_plan(chain, proposed)) catch e {
+    save(
+      out.path(),
+      documents.for_plan(chain, proposed, chain.stores.map(_ => Limits {})),
+    ) catch e {
       return report_error(3, "can't write the plan: {e}")
     }
   }

@@ -215,6 +215,9 @@ const pick_list = """
 
   """
 
+const workload_heading = "\u{feff}store,parcels_out,garments_out,parcels_in,garments_in,change,"
+  + "max_parcels,max_garments,room\r\n"
+
 test "writes the plan's folder" with scenarios {
   with_tool(() => {
     expect run_command("in {weeks} --out plan") == CommandResult { stdout: summary }
@@ -227,6 +230,8 @@ test "writes the plan's folder" with scenarios {
     expect read_file("plan/decisions.csv")
       == "\u{feff}style,store,decision,before,after\r\n"
         + "Tee,Leeds,give up,size S: 4,\r\nTee,York,keep,size L: 4,\"size S: 4, L: 4\"\r\n"
+    expect read_file("plan/workload.csv")
+      == "{workload_heading}Leeds,1,4,0,0,-4,,,\r\nYork,0,0,1,4,4,,,\r\n"
     expect read_file("plan/stock-after.csv")
       == "store,style,size,on_hand,reserved\nLeeds,Tee,S,1,1\nYork,Tee,S,4,0\nYork,Tee,L,4,0\n"
   })
@@ -251,6 +256,7 @@ test "a store's name can't choose a file or run as a formula" with scenarios {
     expect run_command("in {weeks} --out plan").exit_code == 0
     expect read_file("plan/pick-lists/----Málaga_to_York_1.txt") is not none
     expect read_file("plan/parcels.csv")?.contains("'=../Málaga") == true
+    expect read_file("plan/workload.csv")?.contains("'=../Málaga") == true
   })
 }
 

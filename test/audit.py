@@ -142,6 +142,17 @@ def audit_ranges(folder, plan, before, after, senders, receivers):
     return broken
 
 
+def audit_workload(folder, plan, parcels):
+    rows = []
+    for store in dict.fromkeys(row["store"] for row in read(f"{folder}/stock.csv")):
+        sent, received = ([int(parcel["garments"]) for parcel in parcels if parcel[end] == store]
+                          for end in ("from", "to"))
+        figures = [len(sent), sum(sent), len(received), sum(received), sum(received) - sum(sent)]
+        rows.append([store, *map(str, figures), "", "", ""])
+
+    assert [list(row.values()) for row in read(f"{plan}/workload.csv")] == rows
+
+
 def audit_summary(summary, parcels, broken):
     def total(name):
         return str(sum(Decimal(parcel[name]) for parcel in parcels))
@@ -199,6 +210,7 @@ def audit(folder, options):
     least = re.search(r"--min-profit (\S+)", options)
     assert not least or min(profits) >= Decimal(least[1]), "a parcel makes too little"
     assert profits == sorted(profits, reverse=True), "the best parcel isn't first"
+    audit_workload(folder, plan, parcels)
     audit_summary(summary, parcels, broken)
     return len(parcels)
 

@@ -1,8 +1,9 @@
-// Turns the merchandisers' CSV files into a Chain. A row that can't be trusted is refused, since a
-// plan that's built on a typo would send real garments to the wrong place.
+// Turns the merchandisers' CSV files into a Chain and its limits. A row that can't be trusted is
+// refused, since a plan that's built on a typo would send real garments to the wrong place.
 import csv
 import unicode
 import ./chain { Chain, Count, Item, Lane, Price, Rate, Stock, Style, max_garments }
+import ./limits { Limit, Limits }
 
 // The text of each input file.
 pub data Files { styles: Text, stock: Text, sales: Text, costs: Text }
@@ -15,17 +16,19 @@ data StyleRow { style: Name, price: Price, clearance_price: Price, sizes: Name, 
 data StockRow { store: Name, style: Name, size: Name, on_hand: Count, reserved: Count }
 data SaleRow { store: Name, style: Name, size: Name, sold: NetSales }
 data CostRow { from: Name, to: Name, per_parcel: Price?, per_garment: Price? }
+data LimitRow { store: Name, max_parcels: Limit?, max_garments: Limit?, room: Limit? }
 
 // Returns are negative.
 type NetSales = Int where -100_000 <= it <= 100_000
 
-// In costs.csv, this stands for every store.
+// In costs.csv and the limits, this stands for every store.
 const any_store = "*"
 
 StyleRow is csv.Csv
 StockRow is csv.Csv
 SaleRow is csv.Csv
 CostRow is csv.Csv
+LimitRow is csv.Csv
 
 const cell_options = csv.RecordOptions { trim_cells: true }
 
@@ -138,8 +141,10 @@ fn Builder.find_item(self, style_name: Str, size_name: Str) -> (Int, Int) {
   (style, size)
 }
 
+fn unknown_store(name: Str) -> BadRow { BadRow { message: "store \"{name}\" isn't in stock.csv" } }
+
 fn Builder.find_store(self, name: Str) -> Int {
-  @store_positions.get(name) else fail BadRow { message: "store \"{name}\" isn't in stock.csv" }
+  @store_positions.get(name) else fail unknown_store(name)
 }
 
 fn Builder.find_or_add_store(edit self, name: Str) -> Int {
@@ -334,4 +339,25 @@ pub fn parse(files: Files) -> Chain {
   builder.read_sales(files.sales)
   builder.read_costs(files.costs)
   builder.chain
+}
+
+// Returns each store's limits. `file` is the name to report a mistake under.
+pub fn parse_limits(chain: Chain, file: Str, text: Str) -> List<Limits> {
+  claim if succeeds { result.size == chain.stores.size }
+
+  var rows = Map<Text, Limits>()
+  each_row<LimitRow>(file, text, row => {
+    if row.store != any_store and not chain.stores.has(row.store) { fail unknown_store(row.store) }
+    if rows.has(row.store) {
+      fail BadRow { message: "store \"{row.store}\" is listed twice" }
+    }
+
+    rows[row.store] = Limits {
+      max_parcels: row.max_parcels,
+      max_garments: row.max_garments,
+      room: row.room,
+    }
+  })
+
+  chain.stores.map(store => rows.get(store) else rows.get(any_store) else Limits {})
 }

@@ -153,3 +153,48 @@ test "an option's amount is read just as a cost is" (parts: List<NumberPart>) {
   cost: Price? = (leeds_to_york("*,*,\"{text}\",0")?.per_parcel) catch _ { none }
   expect Amount.read(text)?.price == cost
 }
+
+const limits_heading = "store,max_parcels,max_garments,room\n"
+
+// Returns the limits of Leeds and York.
+fn limits_of(rows: Str) -> List<Limits> {
+  parse_limits(parse(files()), "caps.csv", "{limits_heading}{rows}")
+}
+
+test "a store's own limits replace those for every store, blanks included" {
+  usual = Limits { max_parcels: 1, max_garments: 100_000_000, room: 0 }
+  expect limits_of("*,1,100000000,0") == [usual, usual]
+  expect limits_of("*,1,100000000,0\nYork,,7,") == [usual, Limits { max_garments: 7 }]
+  expect limits_of("Leeds,,,\n*,1,100000000,0") == [Limits {}, usual]
+}
+
+test "a store with no row has no limits" {
+  expect limits_of("") == [Limits {}, Limits {}]
+  expect limits_of("York,0,,") == [Limits {}, Limits { max_parcels: 0 }]
+}
+
+test "reads limits from a spreadsheet's export" {
+  text = "\u{feff}Room, Store ,Note,Max_Garments,Max_Parcels\r\n 3 , York,new, ,1\r\n,,,,\r\n"
+  expect parse_limits(parse(files()), "caps.csv", text) == limits_of("York,1,,3")
+}
+
+test "refuses bad limits" {
+  (rows, message) = each([
+    ("Yrok,,,10", `store "Yrok" isn't in stock.csv, on line 2`),
+    ("York,1,,\nYork,1,,", `store "York" is listed twice, on line 3`),
+    ("*,1,,\n*,,,", `store "*" is listed twice, on line 3`),
+    (",1,,", "store: can't be blank, on line 2"),
+    ("York,-1,,", "max_parcels: must be 0 to 100000000, on line 2"),
+    ("York,,100000001,", "max_garments: must be 0 to 100000000, on line 2"),
+    ("York,,,1.5", "room: must be a whole number, on line 2"),
+  ])
+  expect limits_of(rows) fails Invalid { file: "caps.csv", message }
+}
+
+test "refuses limits that lack a column, though its cells could all be blank" {
+  expect parse_limits(
+    parse(files()),
+    "caps.csv",
+    "store,max_parcels,max_garments\n",
+  ) fails Invalid { file: "caps.csv", message: `there's no column "room", on line 1` }
+}

@@ -3,6 +3,7 @@
 import ./allocation { Pack }
 import ./chain { Count, Lane, Money }
 import ./forecast { Forecast }
+import ./ledger { Flow }
 
 // A store that could send garments to a keeper, with the cost for each one.
 pub data Source { store: Int, handling: Money }
@@ -166,6 +167,24 @@ pub fn Draft.lone_move(self, forecast: Forecast, keeper: Int, source: Source) ->
   if @holdings[source.store].role is not :broken { return none }
   if @holdings[keeper].counts != forecast.style.free_at(keeper) { return none }
   @best_move(forecast, keeper, [source])
+}
+
+// Returns what the move would change in each parcel.
+pub fn Draft.flows(self, move: Move) -> List<Flow> {
+  var flows = move.givers.map(giver => {
+    diverted = move.diversions.sum(each => if each.giver == giver { each.count } else { 0 })
+    garments = @holdings[giver.store].counts.sum() + diverted
+    Flow { lane: Lane { from: giver.store, to: move.keeper }, garments }
+  })
+
+  for each in move.diversions {
+    flows.push(Flow {
+      lane: Lane { from: each.giver.store, to: each.holder },
+      garments: -each.count,
+    })
+  }
+
+  flows
 }
 
 // Adds garments to what `giver` sends to `keeper`.

@@ -1,6 +1,7 @@
 // The lanes that the search may use, and which of them already carry a parcel.
 import ./chain { Chain, Lane, Money, Rate }
-import ./draft { Source }
+import ./draft { Draft, Move, Source }
+import ./ledger { Ledger }
 
 // A lane as its receiver sees it. Once it's open, more styles can join its parcel for no fixed
 // cost. A new parcel has to make more than `margin`.
@@ -13,44 +14,80 @@ pub fn Route.toll(self) -> Money {
   if @is_open { 0 } else { @rate.per_parcel + @margin }
 }
 
-// `inbound` has the routes to each store. No more than `max_open` of them may be open.
-pub type Network { pub readonly inbound: List<List<Route>>, open_count: Int = 0, max_open: Int? }
+// `inbound` has the routes to each store. No more than `max_open` of them may be open. There's a
+// ledger if the stores have limits, and it counts a parcel for each open route.
+pub type Network {
+  pub readonly inbound: List<List<Route>>,
+  open_count: Int = 0,
+  max_open: Int?,
+  pub ledger: Ledger?,
+}
 
-pub fn Network.new(chain: Chain, max_open: Int? = none, margin: Money = 0) -> Network {
+pub fn Network.new(
+  chain: Chain,
+  max_open: Int? = none,
+  margin: Money = 0,
+  take ledger: Ledger? = none,
+) -> Network {
   var inbound = List.filled(chain.stores.size, List<Route>())
   for lane, rate in chain.rates {
     inbound[lane.to].push(Route { from: lane.from, rate, margin })
   }
 
-  Network { inbound, max_open }
+  Network { inbound, max_open, ledger }
+}
+
+// Returns whether the route is open, or its sender may send another parcel.
+pub fn Network.can_use(self, route: Route) -> Bool {
+  route.is_open or (@ledger?.can_send_another(route.from) else true)
 }
 
 // Returns whether these routes to `keeper`, given by their positions, could all be open at once.
 pub fn Network.has_room_for(self, keeper: Int, routes: [Int]) -> Bool {
+  if not routes.all(at => @can_use(@inbound[keeper][at])) { return false }
   limit = @max_open else return true
   @open_count + routes.count(at => not @inbound[keeper][at].is_open) <= limit
 }
 
-pub fn Network.open(edit self, lane: Lane) {
-  edit route = @inbound[lane.to].first_where(each => each.from == lane.from)
-    else panic("the search uses only the network's lanes")
-  if not route.is_open { @open_count += 1 }
-  route.is_open = true
+// Returns whether the stores' limits leave space for the move's garments.
+pub fn Network.fits(self, draft: Draft, move: Move) -> Bool {
+  ledger = @ledger else return true
+  ledger.added_excess(draft.flows(move)) <= 0
 }
+
+fn Network.mark(edit self, to: Int, at: Int, is_open: Bool) {
+  edit route = @inbound[to][at]
+  if route.is_open == is_open { return }
+  route.is_open = is_open
+  more = if is_open { 1 } else { -1 }
+  @open_count += more
+  if edit @ledger is some(ledger) { ledger.add_parcels(Lane { from: route.from, to }, more) }
+}
+
+fn Network.position(self, lane: Lane) -> Int {
+  @inbound[lane.to].find_where(route => route.from == lane.from)
+    else panic("the search uses only the network's lanes")
+}
+
+pub fn Network.open(edit self, lane: Lane) { @mark(lane.to, @position(lane), true) }
 
 // Marks these lanes as open, and all others as not.
 pub fn Network.open_only(edit self, lanes: Set<Lane>) {
-  @open_count = lanes.size
-  for to, edit routes in @inbound {
-    for edit route in routes { route.is_open = lanes.has(Lane { from: route.from, to }) }
+  for to in 0..@inbound.size {
+    for at in 0..@inbound[to].size {
+      @mark(to, at, lanes.has(Lane { from: @inbound[to][at].from, to }))
+    }
   }
 }
 
 pub fn Network.ban(edit self, lane: Lane) {
-  @open_count -= @inbound[lane.to].count(route => route.from == lane.from and route.is_open)
-  @inbound[lane.to].retain(route => route.from != lane.from)
+  at = @position(lane)
+  @mark(lane.to, at, false)
+  @inbound[lane.to].remove(at)
 }
 
+// Returns the open routes, with no limits on what they carry.
 pub fn Network.open_part(self) -> Network {
-  Network { ..self, inbound: @inbound.map(routes => routes.filter(route => route.is_open)) }
+  inbound = @inbound.map(routes => routes.filter(route => route.is_open))
+  Network { inbound, open_count: @open_count, max_open: @max_open, ledger: none }
 }

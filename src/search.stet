@@ -7,6 +7,7 @@ import parallel
 import ./chain { Lane, Money, Style }
 import ./draft { Draft, Move, Source }
 import ./forecast { Forecast }
+import ./ledger { Ledger }
 import ./network { Network, Route }
 
 // A proposal to send `keeper` whatever is worth sending along some of its routes, which are given
@@ -47,11 +48,12 @@ fn offers_to(drafts: [Draft], forecasts: [Forecast], network: Network, keeper: I
     forecast = forecasts[style]
     var partials = List<Partial>()
     for at, route in routes {
-      if not draft.can_give(route.from) { continue }
+      if not draft.can_give(route.from) or not network.can_use(route) { continue }
       move = draft.trial(forecast, keeper, [route.source()])
       if not move.completes_range {
+        if not network.fits(draft, move) { continue }
         partials.push(Partial { route: at, giver: route.from, score: move.profit - route.toll() })
-      } else if move.profit > 0 {
+      } else if move.profit > 0 and network.fits(draft, move) {
         profits[at] += move.profit
       }
     }
@@ -59,7 +61,7 @@ fn offers_to(drafts: [Draft], forecasts: [Forecast], network: Network, keeper: I
     if partials.is_empty() { continue }
     together = cover(draft, forecast.style, keeper, partials) else continue
     move = draft.best_move(forecast, keeper, together.map(at => routes[at].source())) else continue
-    joint_profits.get_or_insert(together, 0) += move.profit
+    if network.fits(draft, move) { joint_profits.get_or_insert(together, 0) += move.profit }
   }
 
   singles = List.filled_by(routes.size, at => Offer { keeper, routes: [at], profit: profits[at] })
@@ -81,9 +83,30 @@ fn offers_to(drafts: [Draft], forecasts: [Forecast], network: Network, keeper: I
 // What an offer comes to now: a move for each style that gains, and the routes that those use.
 data Deal { moves: List<(Int, Move)>, routes: List<Route>, profit: Money }
 
+// Keeps the moves that fit together, taking first those that earn most for each garment.
+fn those_that_fit(
+  drafts: [Draft],
+  take ledger: Ledger,
+  take moves: List<(Int, Move)>,
+) -> List<(Int, Move)> {
+  moves.sort_by(((style, move)) => {
+    garments = drafts[style].flows(move).sum(flow => max(flow.garments, 0))
+    -F64(move.profit.units) / F64(garments)
+  })
+
+  moves.retain(((style, move)) => {
+    flows = drafts[style].flows(move)
+    fits = ledger.added_excess(flows) <= 0
+    if fits { ledger.add(flows) }
+    fits
+  })
+
+  moves
+}
+
 // `find_move` is asked for each style's move from the offer's sources.
 fn profitable_deal(
-  style_count: Size,
+  drafts: [Draft],
   network: Network,
   offer: Offer,
   find_move: fn(Int, [Source]) -> Move?,
@@ -92,10 +115,11 @@ fn profitable_deal(
   offered = offer.routes.map(at => network.inbound[offer.keeper][at])
   sources = offered.map(route => route.source())
   var moves = List<(Int, Move)>()
-  for style in 0..style_count {
+  for style in 0..drafts.size {
     if find_move(style, sources) is some(move) { moves.push((style, move)) }
   }
 
+  if network.ledger is some(ledger) { moves = those_that_fit(drafts, ledger, moves) }
   routes = offered.filter(route => moves.any(((_, move)) => move.givers.has(route.source())))
   profit = moves.sum(((_, move)) => move.profit) - routes.sum(route => route.toll())
   if profit <= 0 { return none }
@@ -103,14 +127,14 @@ fn profitable_deal(
 }
 
 fn best_deal(drafts: [Draft], forecasts: [Forecast], network: Network, offer: Offer) -> Deal? {
-  profitable_deal(drafts.size, network, offer, (style, sources) => {
+  profitable_deal(drafts, network, offer, (style, sources) => {
     drafts[style].best_move(forecasts[style], offer.keeper, sources)
   })
 }
 
 // The offer has a single route.
 fn lone_deal(drafts: [Draft], forecasts: [Forecast], network: Network, offer: Offer) -> Deal? {
-  profitable_deal(drafts.size, network, offer, (style, sources) => {
+  profitable_deal(drafts, network, offer, (style, sources) => {
     drafts[style].lone_move(forecasts[style], offer.keeper, sources[0])
   })
 }
@@ -122,7 +146,11 @@ fn accept(
   keeper: Int,
   deal: Deal,
 ) {
-  for (style, move) in deal.moves { drafts[style].apply(forecasts[style], move) }
+  for (style, move) in deal.moves {
+    if edit network.ledger is some(ledger) { ledger.add(drafts[style].flows(move)) }
+    drafts[style].apply(forecasts[style], move)
+  }
+
   for route in deal.routes { network.open(Lane { from: route.from, to: keeper }) }
 }
 

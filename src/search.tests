@@ -1,11 +1,13 @@
 import ./forecast
 import ./helpers { chain_of, month }
+import ./limits { Limits }
 
 // Returns a line for each pack that the search proposes.
-fn proposals(lines: [Str], costs: Str = "*,*,5,0") -> List<Text> {
+fn proposals(lines: [Str], costs: Str = "*,*,5,0", limits: [Limits] = []) -> List<Text> {
   chain = chain_of(lines, costs)
   forecasts = forecast.for_chain(chain, month)
-  var drafts = forecasts.map(each => Draft(each, chain.stores.size)), network = Network(chain)
+  var drafts = forecasts.map(each => Draft(each, chain.stores.size))
+  var network = Network(chain, ledger: if limits.is_empty() { none } else { Ledger(limits) })
   _ = improve(edit drafts, forecasts, edit network)
 
   var found = List<Text>()
@@ -99,4 +101,28 @@ test "the last garment of a core size isn't taken from one keeper for another" {
     ["Leeds Tee 1,0,0 0,0,0", "York Tee 0,4,4 0,2,2", "Hull Tee 0,4,4 0,2,2"],
     "Leeds,*,5,0",
   ) == ["Tee Leeds > York [1, 0, 0]"]
+}
+
+test "the slower store keeps the style if the other's run wouldn't fit a limit" {
+  limits: List<Limits> = each(
+    [Limits { max_parcels: 0 }, Limits {}],
+    [Limits { max_garments: 3 }, Limits {}],
+    [Limits {}, Limits { room: 3 }],
+  )
+  expect proposals(["Leeds Tee 2,2,0 1,1,0", "York Tee 0,0,2 0,0,4"], limits: limits)
+    == ["Tee York > Leeds [0, 0, 2]"]
+}
+
+test "exactly the limit is allowed" {
+  limits: List<Limits> = [Limits { max_parcels: 1, max_garments: 4 }, Limits { room: 4 }]
+  expect proposals(["Leeds Tee 2,2,0 1,1,0", "York Tee 0,0,2 0,0,4"], limits: limits)
+    == ["Tee Leeds > York [2, 2, 0]"]
+}
+
+test "a pile isn't split between more stores than its sender may send to" {
+  expect proposals(
+    ["Leeds Tee 8,0,0 0,0,0", "York Tee 0,4,4 0,2,2", "Hull Tee 0,4,4 0,2,2"],
+    "Leeds,*,5,0",
+    [Limits { max_parcels: 1 }, Limits {}, Limits {}],
+  ) == ["Tee Leeds > York [8, 0, 0]"]
 }

@@ -1,0 +1,61 @@
+// The search's running account of what each store is asked to do, against its limits.
+import ./chain { Lane }
+import ./limits { Limits, Workload }
+
+// Garments that are put in a lane's parcel, or taken out of it if the number is negative.
+pub data Flow { lane: Lane, garments: Int }
+
+// Both lists are by store.
+pub type Ledger { pub readonly limits: List<Limits>, pub readonly workloads: List<Workload> }
+
+pub fn Ledger.new(limits: [Limits]) -> Ledger {
+  Ledger { limits, workloads: limits.map(_ => Workload {}) }
+}
+
+pub fn Ledger.add(edit self, flows: [Flow]) {
+  for flow in flows {
+    @workloads[flow.lane.from].garments_out += flow.garments
+    @workloads[flow.lane.to].garments_in += flow.garments
+  }
+}
+
+// Counts `more` parcels along the lane, which may be negative.
+pub fn Ledger.add_parcels(edit self, lane: Lane, more: Int) {
+  @workloads[lane.from].parcels_out += more
+  @workloads[lane.to].parcels_in += more
+}
+
+pub fn Ledger.can_send_another(self, store: Int) -> Bool {
+  limit = @limits[store].max_parcels else return true
+  @workloads[store].parcels_out < limit
+}
+
+fn over(limit: Limits, work: Workload) -> Int {
+  max(work.garments_out - (limit.max_garments else work.garments_out), 0)
+    + max(work.change() - (limit.room else work.change()), 0)
+}
+
+// Returns by how many garments the store is over its limit on them and its room, together.
+pub fn Ledger.excess(self, store: Int) -> Int { over(@limits[store], @workloads[store]) }
+
+// Returns how much these flows would add to the chain's excess.
+pub fn Ledger.added_excess(self, flows: [Flow]) -> Int {
+  var added = 0
+  for at, flow in flows {
+    for store in [flow.lane.from, flow.lane.to] {
+      if flows[..at].any(earlier => earlier.lane.from == store or earlier.lane.to == store) {
+        continue
+      }
+
+      var work = @workloads[store]
+      for each in flows[at..] {
+        if each.lane.from == store { work.garments_out += each.garments }
+        if each.lane.to == store { work.garments_in += each.garments }
+      }
+
+      added += over(@limits[store], work) - @excess(store)
+    }
+  }
+
+  added
+}

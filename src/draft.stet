@@ -1,7 +1,9 @@
 // One style's plan while the search is working on it: who keeps the style, who gives it up, and
 // what would be earned by sending a keeper some more.
+part revisions
+
 import ./allocation { Pack }
-import ./chain { Count, Lane, Money }
+import ./chain { Count, Lane, Money, Style }
 import ./forecast { Forecast }
 import ./ledger { Flow }
 
@@ -12,7 +14,7 @@ type Role =
   | absent    // It neither has nor has sold the style, so it isn't sent any.
   | sold_out  // It has nothing to give, but it could be sent a range.
   | broken    // It could give up the style or be sent what it lacks.
-  | keeps     // It has a presentable range, and will never lose it.
+  | keeps     // It has a presentable range, which no move takes away.
   | gave_up   // All of its garments are going to keepers, though which ones may still change.
 
 // Where some of a giver's garments are going.
@@ -37,10 +39,9 @@ pub data Move {
   completes_range: Bool,
 }
 
-fn opening_holding(forecast: Forecast, store: Int) -> Holding {
-  style = forecast.style
-  counts = style.free_at(store)
-  role: Role = if style.is_presentable(counts) {
+// Returns the role of a store that sends none of the style.
+fn role_with(style: Style, store: Int, counts: [Int]) -> Role {
+  if style.is_presentable(counts) {
     :keeps
   } else if style.is_broken(counts) {
     :broken
@@ -49,7 +50,11 @@ fn opening_holding(forecast: Forecast, store: Int) -> Holding {
   } else {
     :absent
   }
+}
 
+fn opening_holding(forecast: Forecast, store: Int) -> Holding {
+  counts = forecast.style.free_at(store)
+  role = role_with(forecast.style, store, counts)
   Holding { role, counts, worth: forecast.worth(store, counts) }
 }
 

@@ -1,0 +1,153 @@
+// Ways to take back or redirect what a draft sends, even at a loss, so that stores keep their
+// limits. Each leaves every receiver with a presentable range, and every giver with all or nothing.
+part of draft
+
+pub type Revision =
+  | withdraw(giver: Int)  // The giver keeps its run after all.
+  | drop(Lane)  // The pack goes with another of its giver's, or stays at home.
+  | redirect(Lane, to: Int, handling: Money)  // The pack goes to another keeper.
+  | send(Source, to: Int)  // A broken run goes to a keeper.
+
+// Garments of the giver's that go to `to` in place of `from`. Either may be the giver itself.
+data Shift { giver: Source, from: Int, to: Int, counts: List<Int> }
+
+// What a revision comes to. `profit` is before any parcel's fixed cost.
+pub type Effect { shifts: List<Shift>, pub readonly flows: List<Flow>, pub readonly profit: Money }
+
+fn Draft.delivery(self, lane: Lane) -> read Delivery? {
+  @holdings[lane.from].deliveries.first_where(each => each.keeper == lane.to)
+}
+
+// Sends a delivery along with one that its giver makes to a store that isn't `barred`, or else
+// home.
+fn Draft.fall_back(self, store: Int, delivery: Delivery, barred: [Int]) -> Shift {
+  other = @holdings[store].deliveries.first_where(each => not barred.has(each.keeper))
+  Shift {
+    giver: Source { store, handling: other?.handling else 0 },
+    from: delivery.keeper,
+    to: other?.keeper else store,
+    counts: delivery.counts,
+  }
+}
+
+// Returns none if the draft has changed so that the revision makes no sense.
+fn Draft.first_shifts(self, revision: Revision) -> List<Shift>? {
+  match revision {
+    :withdraw(giver) => {
+      deliveries = @holdings[giver].deliveries
+      if deliveries.is_empty() { return none }
+      keepers = deliveries.map(delivery => delivery.keeper)
+      deliveries.map(delivery => @fall_back(giver, delivery, keepers))
+    }
+    :drop(lane) => [@fall_back(lane.from, try @delivery(lane), [lane.to])]
+    :redirect(lane, to, handling) => {
+      if to == lane.to or not @can_receive(to) { return none }
+      counts = (try @delivery(lane)).counts
+      [Shift { giver: Source { store: lane.from, handling }, from: lane.to, to, counts }]
+    }
+    :send(giver, to) => {
+      if @holdings[giver.store].role is not :broken or not @can_receive(to) { return none }
+      [Shift { giver, from: giver.store, to, counts: @holdings[giver.store].counts }]
+    }
+  }
+}
+
+fn Draft.counts_after(self, shifts: [Shift], store: Int) -> List<Int> {
+  var counts = copy @holdings[store].counts
+  for shift in shifts {
+    for size, count in shift.counts {
+      if shift.from == store { counts[size] -= count }
+      if shift.to == store { counts[size] += count }
+    }
+  }
+
+  counts
+}
+
+// Returns none if a store would be sent garments that leave it broken.
+fn Draft.shifts_for(self, style: Style, revision: Revision) -> List<Shift>? {
+  var shifts = try @first_shifts(revision), spoiled = List<Int>()
+  for shift in shifts {
+    home = shift.giver.store
+    if shift.to != home and not style.is_presentable(@counts_after(shifts, shift.to)) {
+      return none
+    }
+
+    if shift.from != home and not style.is_presentable(@counts_after(shifts, shift.from)) {
+      spoiled.push(shift.from)
+    }
+  }
+
+  // A keeper whose range has been spoiled can't be sent the rest of it either.
+  if spoiled.is_empty() { return shifts }
+  first_giver = shifts[0].giver.store
+  for giver, holding in @holdings {
+    for delivery in holding.deliveries {
+      if giver != first_giver and spoiled.has(delivery.keeper) {
+        shifts.push(@fall_back(giver, delivery, spoiled))
+      }
+    }
+  }
+
+  shifts
+}
+
+fn stores_in(shifts: [Shift]) -> List<Int> {
+  var stores = List<Int>()
+  for shift in shifts {
+    stores.push_unique(shift.from)
+    stores.push_unique(shift.to)
+  }
+
+  stores
+}
+
+// Returns none if the revision can't be made.
+pub fn Draft.effect_of(self, forecast: Forecast, revision: Revision) -> Effect? {
+  shifts = try @shifts_for(forecast.style, revision)
+  var flows = List<Flow>()
+  var profit = stores_in(shifts)
+    .sum(store => forecast.worth(store, @counts_after(shifts, store)) - @holdings[store].worth)
+  for shift in shifts {
+    (from, garments) = (shift.giver.store, shift.counts.sum())
+    former = Lane { from, to: shift.from }
+    if @delivery(former) is some(delivery) {
+      flows.push(Flow { lane: former, garments: -garments })
+      profit += delivery.handling * garments
+    }
+
+    if shift.to != from {
+      flows.push(Flow { lane: Lane { from, to: shift.to }, garments })
+      profit -= shift.giver.handling * garments
+    }
+  }
+
+  Effect { shifts, flows, profit }
+}
+
+// The effect has to be one that was worked out for the draft as it is now.
+pub fn Draft.revise(edit self, forecast: Forecast, effect: Effect) {
+  for shift in effect.shifts {
+    home = shift.giver.store
+    @holdings[home].deliveries.retain(delivery => delivery.keeper != shift.from)
+    for size, count in shift.counts {
+      @holdings[shift.from].counts[size] -= count
+      if shift.to == home {
+        @holdings[home].counts[size] += count
+      } else {
+        @deliver(shift.giver, shift.to, size, count)
+      }
+    }
+  }
+
+  for store in stores_in(effect.shifts) {
+    edit holding = @holdings[store]
+    holding.role = if holding.deliveries.is_empty() {
+      role_with(forecast.style, store, holding.counts)
+    } else {
+      :gave_up
+    }
+
+    @revalue(forecast, store)
+  }
+}

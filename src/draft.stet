@@ -68,6 +68,10 @@ pub fn Draft.can_receive(self, store: Int) -> Bool {
 
 pub fn Draft.can_give(self, store: Int) -> Bool { @holdings[store].role is :broken | :gave_up }
 
+pub fn Draft.keepers_of(self, giver: Int) -> List<Int> {
+  @holdings[giver].deliveries.map(delivery => delivery.keeper)
+}
+
 // Returns whether the store has this size, either to keep or to give.
 pub fn Draft.has_size(self, store: Int, size: Int) -> Bool {
   holding = @holdings[store]

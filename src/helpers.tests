@@ -2,6 +2,7 @@ import random
 import ./chain { Chain, Count, Item, Lane, Money, Rate, Stock, Style }
 import ./demand { Season }
 import ./input
+import ./limits { Limit, Limits }
 
 pub const month = Season { sales_weeks: 4, weeks_left: 4, broken_pace: 50 }
 
@@ -61,4 +62,26 @@ pub fn random_chain(seed: Int, max_stores: Int = 7, max_styles: Int = 4) -> Chai
   }
 
   Chain { stores, styles, rates }
+}
+
+fn random_limit(edit rng: random.Rng, chance: F64, most: Int) -> Limit? {
+  if rng.chance(chance) { Limit(rng.between(0, most)) } else { none }
+}
+
+// Limits that are tight for a random chain. The seed picks which kinds there are, and some chains
+// have no room anywhere, so that only exchanges can go.
+pub fn random_limits(seed: Int, chain: Chain) -> List<Limits> {
+  var rng = random.stream(seed, 1)
+  garments = 4 * chain.styles.size
+  chain.stores.map(_ => match seed.floor_mod(6) {
+    0 => Limits { max_parcels: random_limit(edit rng, 0.8, 2) }
+    1 => Limits { max_garments: random_limit(edit rng, 0.8, garments) }
+    2 => Limits { room: random_limit(edit rng, 0.8, 6) }
+    3 => Limits { room: 0 }
+    else => Limits {
+      max_parcels: random_limit(edit rng, 0.4, 2),
+      max_garments: random_limit(edit rng, 0.5, garments),
+      room: random_limit(edit rng, 0.5, 6),
+    }
+  })
 }

@@ -5,11 +5,25 @@ import ./limits { Limits, Workload }
 // Garments that are put in a lane's parcel, or taken out of it if the number is negative.
 pub data Flow { lane: Lane, garments: Int }
 
-// Both lists are by store.
-pub type Ledger { pub readonly limits: List<Limits>, pub readonly workloads: List<Workload> }
+// Both lists are by store. `can_overflow` is false if no store has a limit on garments or room,
+// which saves the search from asking what fits.
+pub type Ledger {
+  pub readonly limits: List<Limits>,
+  pub readonly workloads: List<Workload>,
+  pub readonly can_overflow: Bool = false,
+}
 
-pub fn Ledger.new(limits: [Limits]) -> Ledger {
-  Ledger { limits, workloads: limits.map(_ => Workload {}) }
+// Returns a ledger with no work and no limits.
+pub fn Ledger.new(store_count: Size) -> Ledger {
+  Ledger {
+    limits: List.filled(store_count, Limits {}),
+    workloads: List.filled(store_count, Workload {}),
+  }
+}
+
+pub fn Ledger.set_limits(edit self, limits: [Limits]) {
+  @limits = limits
+  @can_overflow = limits.any(each => each.max_garments is not none or each.room is not none)
 }
 
 pub fn Ledger.add(edit self, flows: [Flow]) {
@@ -28,6 +42,18 @@ pub fn Ledger.add_parcels(edit self, lane: Lane, more: Int) {
 pub fn Ledger.can_send_another(self, store: Int) -> Bool {
   limit = @limits[store].max_parcels else return true
   @workloads[store].parcels_out < limit
+}
+
+pub fn Ledger.sends_too_much(self, store: Int) -> Bool {
+  @limits[store].max_garments is some(limit) and @workloads[store].garments_out > limit
+}
+
+pub fn Ledger.grows_too_much(self, store: Int) -> Bool {
+  @limits[store].room is some(room) and @workloads[store].change() > room
+}
+
+pub fn Ledger.is_within_limits(self) -> Bool {
+  not List.filled_by(@limits.size, store => @excess(store)).any(excess => excess > 0)
 }
 
 fn over(limit: Limits, work: Workload) -> Int {

@@ -16,7 +16,8 @@ test "the excess that flows would add is what adding them does" (
   earlier: List<(Store, Store, Garments)>,
   later: List<(Store, Store, Garments)>,
 ) {
-  var ledger = Ledger([Limits { max_garments }, Limits { room }, Limits { max_garments, room }])
+  var ledger = Ledger(3)
+  ledger.set_limits([Limits { max_garments }, Limits { room }, Limits { max_garments, room }])
   ledger.add(flows_of(earlier))
   foreseen = ledger.total() + ledger.added_excess(flows_of(later))
   ledger.add(flows_of(later))

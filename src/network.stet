@@ -14,32 +14,27 @@ pub fn Route.toll(self) -> Money {
   if @is_open { 0 } else { @rate.per_parcel + @margin }
 }
 
-// `inbound` has the routes to each store. No more than `max_open` of them may be open. There's a
-// ledger if the stores have limits, and it counts a parcel for each open route.
+// `inbound` has the routes to each store. No more than `max_open` of them may be open. The ledger
+// counts a parcel for each open route.
 pub type Network {
   pub readonly inbound: List<List<Route>>,
   open_count: Int = 0,
   max_open: Int?,
-  pub ledger: Ledger?,
+  pub ledger: Ledger,
 }
 
-pub fn Network.new(
-  chain: Chain,
-  max_open: Int? = none,
-  margin: Money = 0,
-  take ledger: Ledger? = none,
-) -> Network {
+pub fn Network.new(chain: Chain, max_open: Int? = none, margin: Money = 0) -> Network {
   var inbound = List.filled(chain.stores.size, List<Route>())
   for lane, rate in chain.rates {
     inbound[lane.to].push(Route { from: lane.from, rate, margin })
   }
 
-  Network { inbound, max_open, ledger }
+  Network { inbound, max_open, ledger: Ledger(chain.stores.size) }
 }
 
 // Returns whether the route is open, or its sender may send another parcel.
 pub fn Network.can_use(self, route: Route) -> Bool {
-  route.is_open or (@ledger?.can_send_another(route.from) else true)
+  route.is_open or @ledger.can_send_another(route.from)
 }
 
 // Returns whether these routes to `keeper`, given by their positions, could all be open at once.
@@ -51,8 +46,7 @@ pub fn Network.has_room_for(self, keeper: Int, routes: [Int]) -> Bool {
 
 // Returns whether the stores' limits leave space for the move's garments.
 pub fn Network.fits(self, draft: Draft, move: Move) -> Bool {
-  ledger = @ledger else return true
-  ledger.added_excess(draft.flows(move)) <= 0
+  not @ledger.can_overflow or @ledger.added_excess(draft.flows(move)) <= 0
 }
 
 fn Network.mark(edit self, to: Int, at: Int, is_open: Bool) {
@@ -61,7 +55,7 @@ fn Network.mark(edit self, to: Int, at: Int, is_open: Bool) {
   route.is_open = is_open
   more = if is_open { 1 } else { -1 }
   @open_count += more
-  if edit @ledger is some(ledger) { ledger.add_parcels(Lane { from: route.from, to }, more) }
+  @ledger.add_parcels(Lane { from: route.from, to }, more)
 }
 
 fn Network.position(self, lane: Lane) -> Int {
@@ -89,5 +83,5 @@ pub fn Network.ban(edit self, lane: Lane) {
 // Returns the open routes, with no limits on what they carry.
 pub fn Network.open_part(self) -> Network {
   inbound = @inbound.map(routes => routes.filter(route => route.is_open))
-  Network { inbound, open_count: @open_count, max_open: @max_open, ledger: none }
+  Network { inbound, open_count: @open_count, max_open: @max_open, ledger: Ledger(inbound.size) }
 }

@@ -34,10 +34,9 @@ fn Draft.fall_back(self, store: Int, delivery: Delivery, barred: [Int]) -> Shift
 fn Draft.first_shifts(self, revision: Revision) -> List<Shift>? {
   match revision {
     :withdraw(giver) => {
-      deliveries = @holdings[giver].deliveries
-      if deliveries.is_empty() { return none }
-      keepers = deliveries.map(delivery => delivery.keeper)
-      deliveries.map(delivery => @fall_back(giver, delivery, keepers))
+      keepers = @keepers_of(giver)
+      if keepers.is_empty() { return none }
+      @holdings[giver].deliveries.map(delivery => @fall_back(giver, delivery, keepers))
     }
     :drop(lane) => [@fall_back(lane.from, try @delivery(lane), [lane.to])]
     :redirect(lane, to, handling) => {

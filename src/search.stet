@@ -119,7 +119,7 @@ fn profitable_deal(
     if find_move(style, sources) is some(move) { moves.push((style, move)) }
   }
 
-  if network.ledger is some(ledger) { moves = those_that_fit(drafts, ledger, moves) }
+  if network.ledger.can_overflow { moves = those_that_fit(drafts, network.ledger, moves) }
   routes = offered.filter(route => moves.any(((_, move)) => move.givers.has(route.source())))
   profit = moves.sum(((_, move)) => move.profit) - routes.sum(route => route.toll())
   if profit <= 0 { return none }
@@ -147,7 +147,7 @@ fn accept(
   deal: Deal,
 ) {
   for (style, move) in deal.moves {
-    if edit network.ledger is some(ledger) { ledger.add(drafts[style].flows(move)) }
+    network.ledger.add(drafts[style].flows(move))
     drafts[style].apply(forecasts[style], move)
   }
 

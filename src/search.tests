@@ -7,7 +7,8 @@ fn proposals(lines: [Str], costs: Str = "*,*,5,0", limits: [Limits] = []) -> Lis
   chain = chain_of(lines, costs)
   forecasts = forecast.for_chain(chain, month)
   var drafts = forecasts.map(each => Draft(each, chain.stores.size))
-  var network = Network(chain, ledger: if limits.is_empty() { none } else { Ledger(limits) })
+  var network = Network(chain)
+  if not limits.is_empty() { network.ledger.set_limits(limits) }
   _ = improve(edit drafts, forecasts, edit network)
 
   var found = List<Text>()

@@ -28,3 +28,37 @@ pub fn workload_of(parcels: [Parcel], store: Int) -> Workload {
     garments_in: parcels.sum(parcel => if parcel.lane.to == store { parcel.garments() } else { 0 }),
   }
 }
+
+pub fn Limits.allows(self, work: Workload) -> Bool {
+  (@max_parcels is not some(parcels) or work.parcels_out <= parcels)
+    and (@max_garments is not some(garments) or work.garments_out <= garments)
+    and (@room is not some(room) or work.change() <= room)
+}
+
+// `limits` is by store.
+pub fn are_kept(limits: [Limits], parcels: [Parcel]) -> Bool {
+  claim result == keeps_limits(parcels, limits)
+
+  for store, limit in limits {
+    if not limit.allows(workload_of(parcels, store)) { return false }
+  }
+
+  true
+}
+
+spec fn packed(parcel: Parcel) -> Int {
+  parcel.lines.sum(line => line.pack.counts.sum(count => Int(count)))
+}
+
+// No store sends more parcels or garments than its limits allow, or grows by more than its room.
+pub spec fn keeps_limits(parcels: [Parcel], limits: [Limits]) -> Bool {
+  every store, limit in limits {
+    sent = parcels.sum(parcel => if parcel.lane.from == store { packed(parcel) } else { 0 })
+    received = parcels.sum(parcel => if parcel.lane.to == store { packed(parcel) } else { 0 })
+    (if limit.max_parcels is some(most) {
+      parcels.count(parcel => parcel.lane.from == store) <= most
+    })
+      and (if limit.max_garments is some(most) { sent <= most })
+      and (if limit.room is some(most) { received - sent <= most })
+  }
+}

@@ -3,8 +3,10 @@ import cli
 import file_trees
 import io
 import system
+import ./chain { Chain }
 import ./demand { Percent, Season, Weeks }
 import ./documents { Document }
+import ./fitting
 import ./input { Amount }
 import ./limits { Limits }
 import ./plan
@@ -28,11 +30,15 @@ data Options {
   out: cli.File?,             // a new folder for the pick lists. Without it, nothing is written
   max_parcels: ParcelLimit?,  // propose no more parcels than this
   min_profit: Amount?,        // propose no parcel that makes less than this
+  limits: cli.File?,          // a CSV file of what each store can send and hold
   broken_pace: Percent = 50,  // how fast a broken run sells, as a percentage of a presentable one
 }
 
 Options is cli.Cli {
-  folder as "FOLDER", out as "--out PLAN", min_profit as "--min-profit AMOUNT"
+  folder as "FOLDER",
+  out as "--out PLAN",
+  min_profit as "--min-profit AMOUNT",
+  limits as "--limits FILE"
 }
 
 fn read_files(folder: Path) -> input.Files {
@@ -42,6 +48,20 @@ fn read_files(folder: Path) -> input.Files {
     sales: io.read_text("{folder}/sales.csv"),
     costs: io.read_text("{folder}/costs.csv"),
   }
+}
+
+// Like the other files, it's known by its name alone.
+data LimitsFile { name: Text, text: Text }
+
+fn read_limits(given: cli.File?) -> LimitsFile? {
+  file = try given
+  (before, after) = file.text().cut_last('/')
+  LimitsFile { name: after else before, text: io.read_text(file.path()) }
+}
+
+fn parse_limits(chain: Chain, given: LimitsFile?) -> List<Limits> {
+  file = given else return chain.stores.map(_ => Limits {})
+  input.parse_limits(chain, file.name, file.text)
 }
 
 // The folder appears whole or not at all. It never replaces one, since stores may be working from
@@ -78,10 +98,16 @@ fn report_error(exit_code: u8, message: Str) -> u8 {
   io.report(exit_code, "size-packs: {system.unquoted_line(message)}")
 }
 
+fn report_invalid(invalid: input.Invalid) -> u8 {
+  report_error(1, "{invalid.file}: {invalid.message}")
+}
+
 fn main() -> u8 {
   options = cli.read<Options>("size-packs") catch e { return cli.report(e) }
   files = read_files(options.folder.path()) catch e { return report_error(2, "{e}") }
-  chain = input.parse(files) catch e { return report_error(1, "{e.file}: {e.message}") }
+  limits_file = read_limits(options.limits) catch e { return report_error(2, "{e}") }
+  chain = input.parse(files) catch e { return report_invalid(e) }
+  limits = parse_limits(chain, limits_file) catch e { return report_invalid(e) }
   if options.out is some(out) {
     check_place(out.path()) catch e { return report_error(3, "can't write the plan: {e}") }
   }
@@ -92,17 +118,16 @@ fn main() -> u8 {
     broken_pace: options.broken_pace,
   }
 
-  proposed = plan.propose(chain, season, options.max_parcels, options.min_profit?.price else 0)
+  unlimited = plan.propose(chain, season, options.max_parcels, options.min_profit?.price else 0)
+  profit_without_limits = options.limits.map(_ => unlimited.whole_profit())
+  proposed = fitting.within_limits(chain, season, options.max_parcels, limits, unlimited)
   if options.out is some(out) {
-    save(
-      out.path(),
-      documents.for_plan(chain, proposed, chain.stores.map(_ => Limits {})),
-    ) catch e {
+    save(out.path(), documents.for_plan(chain, proposed, limits)) catch e {
       return report_error(3, "can't write the plan: {e}")
     }
   }
 
-  io.write_stdout(report.summary(chain, proposed)) catch e {
+  io.write_stdout(report.summary(chain, proposed, profit_without_limits)) catch e {
     return report_error(3, "the summary is incomplete: {e}")
   }
 

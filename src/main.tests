@@ -237,6 +237,208 @@ test "writes the plan's folder" with scenarios {
   })
 }
 
+fn run_limited(files: input.Files, limits: Str, options: Str = "") -> CommandResult {
+  write_file("limits.csv", "store,max_parcels,max_garments,room\n{limits}\n")
+  run_on(files, "--limits limits.csv {options}")
+}
+
+// Leeds's shirts would sell best at Bath, and its coats at York.
+fn two_keepers() -> input.Files {
+  helpers.files(
+    "Coat,120,60,S|M|L,S|M|L\nShirt,40,20,S|M|L,S|M|L\n",
+    "Leeds,Coat,S,2,0\nLeeds,Shirt,S,2,0\nYork,Coat,M,4,0\nYork,Coat,L,4,0\n"
+      + "York,Shirt,M,2,0\nYork,Shirt,L,2,0\nBath,Shirt,M,4,0\nBath,Shirt,L,4,0\n",
+    "York,Coat,M,2\nYork,Coat,L,2\nYork,Shirt,M,1\nYork,Shirt,L,1\nBath,Shirt,M,3\n"
+      + "Bath,Shirt,L,3\n",
+    "Leeds,*,9.50,0.40\n",
+  )
+}
+
+test "a style gets another keeper when its store may send only one parcel" with scenarios {
+  with_tool(() => {
+    expected = """
+      Parcel  From   To    Styles  Garments    Gain   Cost  Profit
+           1  Leeds  York       2         4  207.33  11.10  196.23
+       Total                              4  207.33  11.10  196.23
+
+      Whole plan: gain 207.33, cost 11.10, profit 196.23
+      Without limits: profit 203.42
+      Broken runs: 5 before, 1 after
+
+      """
+    expect run_limited(two_keepers(), "Leeds,1,,") == CommandResult { stdout: expected }
+  })
+}
+
+// Leeds could complete three of York's runs.
+fn three_styles() -> input.Files {
+  helpers.files(
+    "Tee,20,10,S|M|L,S|M|L\nShirt,40,20,S|M|L,S|M|L\nCoat,120,60,S|M|L,S|M|L\n",
+    "Leeds,Tee,S,2,0\nLeeds,Shirt,S,3,0\nLeeds,Coat,S,3,1\nYork,Tee,M,3,0\n"
+      + "York,Tee,L,3,0\nYork,Shirt,M,4,0\nYork,Shirt,L,4,0\nYork,Coat,M,4,0\n"
+      + "York,Coat,L,4,0\n",
+    "York,Tee,M,2\nYork,Tee,L,2\nYork,Shirt,M,3\nYork,Shirt,L,3\nYork,Coat,M,2\n"
+      + "York,Coat,L,2\n",
+    "Leeds,York,9.50,0.40\n",
+  )
+}
+
+test "a parcel that won't fit whole carries the styles that earn most" with scenarios {
+  with_tool(() => {
+    expected = """
+      Parcel  From   To    Styles  Garments    Gain   Cost  Profit
+           1  Leeds  York       2         5  219.44  11.50  207.94
+       Total                              5  219.44  11.50  207.94
+
+      Whole plan: gain 219.44, cost 11.50, profit 207.94
+      Without limits: profit 227.21
+      Broken runs: 6 before, 2 after
+
+      """
+    expect run_limited(three_styles(), "Leeds,,5,") == CommandResult { stdout: expected }
+  })
+}
+
+// York could receive from Leeds and Hull, and send to Bath.
+fn through_york() -> input.Files {
+  helpers.files(
+    "Coat,120,60,S|M|L,S|M|L\nShirt,40,20,S|M|L,S|M|L\nDress,80,40,S|M|L,S|M|L\n",
+    "Leeds,Coat,S,2,0\nYork,Coat,M,4,0\nYork,Coat,L,4,0\nYork,Shirt,S,3,0\n"
+      + "Bath,Shirt,M,2,0\nBath,Shirt,L,2,0\nHull,Dress,S,4,0\nYork,Dress,M,3,0\n"
+      + "York,Dress,L,3,0\n",
+    "York,Coat,M,2\nYork,Coat,L,2\nBath,Shirt,M,1\nBath,Shirt,L,2\nYork,Dress,M,2\n"
+      + "York,Dress,L,2\n",
+    "Leeds,York,9.50,0.40\nYork,Bath,9.50,0.40\nHull,York,9.50,0.40\n",
+  )
+}
+
+test "sending makes room" with scenarios {
+  with_tool(() => {
+    expected = """
+      Parcel  From   To    Styles  Garments    Gain   Cost  Profit
+           1  Leeds  York       1         2  157.57  10.30  147.27
+           2  York   Bath       1         3   38.19  10.70   27.49
+       Total                              5  195.76  21.00  174.76
+
+      Whole plan: gain 195.76, cost 21.00, profit 174.76
+      Without limits: profit 283.33
+      Broken runs: 6 before, 2 after
+
+      """
+    expect run_limited(through_york(), "York,,,0", "--out plan")
+      == CommandResult { stdout: expected }
+    expect read_file("plan/workload.csv")
+      == workload_heading
+        + "Leeds,1,2,0,0,-2,,,\r\nYork,1,3,1,2,-1,,,0\r\nBath,0,0,1,3,3,,,\r\nHull,0,0,0,0,0,,,\r\n"
+  })
+}
+
+test "a parcel that would make room still has to make the least profit" with scenarios {
+  with_tool(() => {
+    expected = """
+      Found no parcel that would make a profit of 50.00 or more within the limits.
+      Without limits: profit 255.84
+      Broken runs: 6
+
+      """
+    expect run_limited(through_york(), "York,,,0", "--min-profit 50")
+      == CommandResult { stdout: expected }
+  })
+}
+
+// The coat's run needs two parcels, whichever store keeps it.
+fn one_size_each() -> input.Files {
+  helpers.files(
+    "Coat,120,60,S|M|L,S|M|L\n",
+    "Leeds,Coat,S,2,0\nYork,Coat,M,3,0\nHull,Coat,L,2,0\n",
+    "York,Coat,M,4\nHull,Coat,L,1\n",
+    "*,*,9.50,0.40\n",
+  )
+}
+
+test "the only store with room keeps the style" with scenarios {
+  with_tool(() => {
+    expected = """
+      Parcel  From   To    Styles  Garments   Gain   Cost  Profit
+           1  Leeds  Hull       1         2  47.76  10.30   37.46
+           2  York   Hull       1         3  29.25  10.70   18.55
+       Total                              5  77.01  21.00   56.01
+
+      Whole plan: gain 77.01, cost 21.00, profit 56.01
+      Without limits: profit 72.70
+      Broken runs: 3 before, 0 after
+
+      """
+    expect run_limited(one_size_each(), "*,1,3,0\nHull,0,,") == CommandResult { stdout: expected }
+  })
+}
+
+test "says so when no parcel would pay within the limits" with scenarios {
+  with_tool(() => {
+    expected = """
+      Found no parcel that would pay for itself within the limits.
+      Without limits: profit 72.70
+      Broken runs: 3
+
+      """
+    expect run_limited(one_size_each(), "*,,,3") == CommandResult { stdout: expected }
+  })
+}
+
+// Each store has what the next one lacks.
+fn ring() -> input.Files {
+  helpers.files(
+    "Coat,120,60,S|M|L,S|M|L\nShirt,40,20,S|M|L,S|M|L\nDress,80,40,S|M|L,S|M|L\n",
+    "Leeds,Coat,S,2,0\nYork,Coat,M,4,0\nYork,Coat,L,4,0\nYork,Shirt,S,2,0\n"
+      + "Bath,Shirt,M,4,0\nBath,Shirt,L,4,0\nBath,Dress,S,2,0\nLeeds,Dress,M,3,0\n"
+      + "Leeds,Dress,L,3,0\n",
+    "York,Coat,M,2\nYork,Coat,L,2\nBath,Shirt,M,3\nBath,Shirt,L,3\nLeeds,Dress,M,3\n"
+      + "Leeds,Dress,L,3\n",
+    "Leeds,York,9.50,0.40\nYork,Bath,9.50,0.40\nBath,Leeds,9.50,0.40\n",
+  )
+}
+
+test "stores with no room can still exchange garments" with scenarios {
+  with_tool(() => {
+    expected = """
+      Parcel  From   To     Styles  Garments    Gain   Cost  Profit
+           1  Leeds  York        1         2  152.42  10.30  142.12
+           2  Bath   Leeds       1         2   40.30  10.30   30.00
+           3  York   Bath        1         2   27.60  10.30   17.30
+       Total                               6  220.32  30.90  189.42
+
+      Whole plan: gain 220.32, cost 30.90, profit 189.42
+      Without limits: profit 189.42
+      Broken runs: 6 before, 0 after
+
+      """
+    expect run_limited(ring(), "*,1,2,0") == CommandResult { stdout: expected }
+  })
+}
+
+test "the profit without limits is 0.00 if there's no parcel then either" with scenarios {
+  with_tool(() => {
+    expect run_limited(one_size_each(), "", "--min-profit 900").stdout
+      == "Found no parcel that would make a profit of 900.00 or more within the limits.\n"
+        + "Without limits: profit 0.00\nBroken runs: 3\n"
+  })
+}
+
+test "the limits are read like the other files, before --out is tried" with scenarios {
+  with_tool(() => {
+    expect run_limited(two_keepers(), "Leeds,1,,\nYrok,,,10", "--out in") == CommandResult {
+      exit_code: 1,
+      stderr: "size-packs: limits.csv: store \"Yrok\" isn't in stock.csv, on line 3\n",
+    }
+
+    write_file("in/caps.csv", "store\n")
+    expect run_command("in {weeks} --limits in/caps.csv").stderr
+      == "size-packs: caps.csv: there's no column \"max_parcels\", on line 1\n"
+    expect run_command("in {weeks} --limits x.csv --out in")
+      == CommandResult { exit_code: 2, stderr: "size-packs: \"x.csv\": no such file or folder\n" }
+  })
+}
+
 test "stock-after.csv can be the next run's stock.csv, even if a store has nothing" with scenarios {
   with_tool(() => {
     write_file("in/stock.csv", "{stock}Hull,Tee,L,0,0\n")

@@ -50,6 +50,47 @@ fn redraft(forecasts: [Forecast], style: Int, network: Network) -> Draft {
   drafts[0]
 }
 
+// Drafts make a plan only if every parcel pays and makes the least profit. Parcels to one store can
+// undercut each other, and the rest may pay once its worst has gone. So `losing` has only those.
+pub type Booking = paying(Plan) | losing(List<Parcel>)
+
+// Works out the drafts' parcels, and leaves just their lanes open.
+pub fn book(
+  chain: Chain,
+  forecasts: [Forecast],
+  min_profit: Price,
+  drafts: [Draft],
+  edit network: Network,
+) -> Booking {
+  proved require is_for(forecasts, chain)
+  claim if result is :paying(plan) {
+    identical(plan.chain, chain)
+      and identical(plan.forecasts, forecasts)
+      and plan.min_profit == min_profit
+  }
+
+  allocations =
+    parallel.filled_by(chain.styles.size, style => allocate(chain, style, drafts[style]))
+  var proposed = parcels.assemble(chain, forecasts, allocations)
+  proposed.sort_by(parcel => (-parcel.profit(), parcel.lane.from, parcel.lane.to))
+  network.open_only(Set.of(proposed.map(parcel => parcel.lane)))
+  losers = proposed.filter(parcel => not parcel.is_worth_sending(min_profit))
+  if not losers.is_empty() {
+    by_keeper = losers.group_by(parcel => parcel.lane.to)
+    return :losing(by_keeper.map((_, rivals) => rivals.last() else panic("a group isn't empty")))
+  }
+
+  gain = whole_gain(forecasts, allocations)
+  :paying(Plan {
+    chain: proof_only(chain),
+    forecasts: proof_only(forecasts),
+    min_profit,
+    allocations,
+    parcels: proposed,
+    gain,
+  })
+}
+
 // A parcel that paid when the search accepted it may not any more, or may pay only as one of a
 // pair. This bans such parcels' lanes, and plans their styles again, until every parcel pays and
 // makes the least profit. Each turn bans a lane and opens none, so it ends.
@@ -65,30 +106,15 @@ fn settle(
   claim result.min_profit == min_profit
 
   loop {
-    allocations =
-      parallel.filled_by(chain.styles.size, style => allocate(chain, style, drafts[style]))
-    var proposed = parcels.assemble(chain, forecasts, allocations)
-    proposed.sort_by(parcel => (-parcel.profit(), parcel.lane.from, parcel.lane.to))
-    network.open_only(Set.of(proposed.map(parcel => parcel.lane)))
-    losers = proposed.filter(parcel => not parcel.is_worth_sending(min_profit))
-    if losers.is_empty() {
-      gain = whole_gain(forecasts, allocations)
-      return Plan {
-        chain: proof_only(chain),
-        forecasts: proof_only(forecasts),
-        min_profit,
-        allocations,
-        parcels: proposed,
-        gain,
-      }
+    losers = match book(chain, forecasts, min_profit, drafts, edit network) {
+      :paying(plan) => return plan
+      :losing(worst) => worst
     }
 
-    // Parcels to one store can undercut each other, so the rest may pay once its worst has gone.
     var affected = Set<Int>()
-    for _, rivals in losers.group_by(parcel => parcel.lane.to) {
-      worst = rivals.last() else panic("a group isn't empty")
-      network.ban(worst.lane)
-      affected.extend(worst.lines.map(line => line.style))
+    for parcel in losers {
+      network.ban(parcel.lane)
+      affected.extend(parcel.lines.map(line => line.style))
     }
 
     drafts.parallel_each((style, edit draft) => {
@@ -108,6 +134,13 @@ fn reconsider(forecasts: [Forecast], edit drafts: [Draft], network: Network) {
 
 pub fn Plan.profit(self) -> Money { @parcels.sum(parcel => parcel.profit()) }
 
+pub fn Plan.cost(self) -> Money { @parcels.sum(parcel => parcel.cost()) }
+
+pub fn Plan.whole_profit(self) -> Money { @gain - @cost() }
+
+// Returns what a new parcel has to make more than. Exactly the least profit is enough.
+pub fn margin_for(min_profit: Price) -> Money { max(min_profit - Money(0.01), 0) }
+
 // A ban may make other parcels worthwhile, so the search runs again. Few gains are left after this.
 const max_passes = 4
 
@@ -122,7 +155,7 @@ pub fn propose(
   claim if max_parcels is some(limit) { result.parcels.size <= limit }
   claim result.min_profit == min_profit
 
-  margin = max(min_profit - Money(0.01), 0)  // Exactly the least profit is enough.
+  margin = margin_for(min_profit)
   forecasts = forecast.for_chain(chain, season)
   var drafts = forecasts.map(each => Draft(each, chain.stores.size))
 

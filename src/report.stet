@@ -1,6 +1,6 @@
 // The summary of a plan that is shown in the terminal.
 import unicode
-import ./chain { Chain }
+import ./chain { Chain, Money }
 import ./parcels { Parcel }
 import ./plan { Plan }
 
@@ -46,15 +46,20 @@ fn parcel_table(chain: Chain, plan: Plan) -> Text {
 }
 
 fn whole_plan_line(plan: Plan) -> Text {
-  cost = plan.parcels.sum(parcel => parcel.cost())
-  "Whole plan: gain {plan.gain}, cost {cost}, profit {plan.gain - cost}"
+  "Whole plan: gain {plan.gain}, cost {plan.cost()}, profit {plan.whole_profit()}"
 }
 
-// Returns what the command prints.
-pub fn summary(chain: Chain, plan: Plan) -> Text {
+// Returns what the command prints. There's a `profit_without_limits` if it was given limits.
+pub fn summary(chain: Chain, plan: Plan, profit_without_limits: Money?) -> Text {
   proved require identical(plan.chain, chain)
 
   before = chain.broken_runs()
+  (scope, comparison) = if profit_without_limits is some(profit) {
+    (" within the limits", "Without limits: profit {profit}\n")
+  } else {
+    ("", "")
+  }
+
   if plan.parcels.is_empty() {
     aim = if plan.min_profit > 0 {
       "make a profit of {plan.min_profit} or more"
@@ -62,13 +67,13 @@ pub fn summary(chain: Chain, plan: Plan) -> Text {
       "pay for itself"
     }
 
-    return "Found no parcel that would {aim}.\nBroken runs: {before}\n"
+    return "Found no parcel that would {aim}{scope}.\n{comparison}Broken runs: {before}\n"
   }
 
   """
     {parcel_table(chain, plan)}
     {whole_plan_line(plan)}
-    Broken runs: {before} before, {broken_runs_after(chain, plan)} after
+    {comparison}Broken runs: {before} before, {broken_runs_after(chain, plan)} after
 
     """
 }

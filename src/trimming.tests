@@ -1,4 +1,3 @@
-import random
 import ./allocation { Allocation }
 import ./chain { Chain }
 import ./forecast

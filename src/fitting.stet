@@ -1,0 +1,94 @@
+// Makes a plan for the stores' limits, when the plan without them asks too much of some store.
+import ./chain { Chain, Money, Price }
+import ./demand { Season }
+import ./draft { Draft }
+import ./forecast { Forecast, is_for }
+import ./limits { Limits, are_kept, keeps_limits }
+import ./network { Network }
+import ./plan { Plan }
+import ./search
+import ./trimming
+
+// What a plan is to be made for. `forecasts` is by style, and `limits` by store.
+type Brief {
+  chain: read Chain,
+  forecasts: [Forecast],
+  limits: [Limits],
+  max_parcels: Int?,
+  min_profit: Price,
+}
+  claim is_for(@forecasts, @chain)
+
+spec fn Brief.is_met_by(self, made: Plan) -> Bool {
+  identical(made.chain, @chain)
+    and identical(made.forecasts, @forecasts)
+    and made.min_profit == @min_profit
+}
+
+// A plan that's being worked on. The network's ledger has what the drafts send.
+type Sketch { drafts: List<Draft>, network: Network }
+
+fn Brief.blank_sketch(self) -> Sketch {
+  var network = Network(@chain, @max_parcels, plan.margin_for(@min_profit))
+  network.ledger.set_limits(@limits)
+  Sketch { drafts: @forecasts.map(each => Draft(each, @chain.stores.size)), network }
+}
+
+// Takes packs out of the sketch until it keeps the limits and every parcel is worth sending. A
+// parcel that goes may have been making room, so these take turns. Each turn bans a lane.
+fn Brief.settle(self, edit sketch: Sketch) -> Plan {
+  claim @is_met_by(result)
+
+  loop {
+    trimming.trim(edit sketch.drafts, @forecasts, edit sketch.network)
+    losers = match plan.book(@chain, @forecasts, @min_profit, sketch.drafts, edit sketch.network) {
+      :paying(booked) => return booked
+      :losing(worst) => worst
+    }
+
+    for parcel in losers {
+      trimming.empty(edit sketch.drafts, @forecasts, edit sketch.network.ledger, parcel.lane)
+      sketch.network.ban(parcel.lane)
+    }
+  }
+}
+
+fn Brief.best_plan(self) -> Plan {
+  claim @is_met_by(result)
+
+  var sketch = @blank_sketch()
+  _ = search.improve(edit sketch.drafts, @forecasts, edit sketch.network)
+  @settle(edit sketch)
+}
+
+// `unlimited` is the plan that the chain, the season and `max_parcels` give with no limits.
+pub fn within_limits(
+  chain: Chain,
+  season: Season,
+  max_parcels: Int?,
+  limits: [Limits],
+  take unlimited: Plan,
+) -> Plan {
+  proved require identical(unlimited.chain, chain)
+  proved require identical(unlimited.forecasts, forecast.for_chain(chain, season))
+  proved require if max_parcels is some(limit) { unlimited.parcels.size <= limit }
+  claim identical(result.chain, chain) and identical(result.forecasts, unlimited.forecasts)
+  claim result.min_profit == unlimited.min_profit
+  claim if max_parcels is some(limit) { result.parcels.size <= limit }
+  claim keeps_limits(result.parcels, limits)
+
+  // Limits that the plan already keeps don't change it.
+  claim if keeps_limits(unlimited.parcels, limits) { identical(result, unlimited) }
+
+  if are_kept(limits, unlimited.parcels) { return unlimited }
+
+  min_profit = unlimited.min_profit
+  forecasts = forecast.for_chain(chain, season)
+  fitted = Brief { chain, forecasts, limits, max_parcels, min_profit }.best_plan()
+  if not are_kept(limits, fitted.parcels) { panic("the search ends within every store's limits") }
+  if max_parcels is some(limit) and fitted.parcels.size > limit {
+    panic("the search opens no more lanes than the network allows")
+  }
+
+  fitted
+}

@@ -5,6 +5,7 @@ part revisions
 import ./allocation { Pack }
 import ./chain { Count, Lane, Money, Style }
 import ./forecast { Forecast }
+import ./knapsack { Piece }
 import ./ledger { Flow }
 
 // A store that could send garments to a keeper, with the cost for each one.
@@ -176,6 +177,40 @@ pub fn Draft.lone_move(self, forecast: Forecast, keeper: Int, source: Source) ->
   if @holdings[source.store].role is not :broken { return none }
   if @holdings[keeper].counts != forecast.style.free_at(keeper) { return none }
   @best_move(forecast, keeper, [source])
+}
+
+// Returns the whole run that goes or could go between two stores that no other move involves, even
+// at a loss. One that isn't going is left out if it has more than `max_garments`.
+pub fn Draft.lone_pack(
+  self,
+  forecast: Forecast,
+  keeper: Int,
+  source: Source,
+  max_garments: Int?,
+) -> Piece? {
+  giver = @holdings[source.store]
+  if giver.role is :broken {
+    garments = giver.counts.sum()
+    if garments > (max_garments else garments) or not @can_receive(keeper) { return none }
+    if not @has_only(forecast.style, keeper, 0) { return none }
+    move = @trial(forecast, keeper, [source])
+    return if move.completes_range {
+      Piece { garments, profit: move.profit, is_in: false }
+    } else {
+      none
+    }
+  }
+
+  [delivery] = giver.deliveries else return none
+  garments = delivery.counts.sum()
+  if delivery.keeper != keeper or not @has_only(forecast.style, keeper, garments) { return none }
+  effect = try @effect_of(forecast, :withdraw(source.store))
+  Piece { garments, profit: -effect.profit, is_in: true }
+}
+
+// Returns whether a store that sends none of the style is sent just this many garments of it.
+fn Draft.has_only(self, style: Style, store: Int, received: Int) -> Bool {
+  @holdings[store].counts.sum() == style.items.sum(item => Int(item.stock[store].free())) + received
 }
 
 // Returns what the move would change in each parcel.

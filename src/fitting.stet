@@ -5,6 +5,7 @@ import ./draft { Draft }
 import ./forecast { Forecast, is_for }
 import ./limits { Limits, are_kept, keeps_limits }
 import ./network { Network }
+import ./packing
 import ./plan { Plan }
 import ./search
 import ./trimming
@@ -58,6 +59,11 @@ fn Brief.best_plan(self) -> Plan {
 
   var sketch = @blank_sketch()
   _ = search.improve(edit sketch.drafts, @forecasts, edit sketch.network)
+  _ = @settle(edit sketch)
+
+  // A banned lane may pay with other contents, so the last step has them all.
+  sketch.network.lift_bans(@chain, plan.margin_for(@min_profit))
+  packing.repack(edit sketch.drafts, @forecasts, edit sketch.network)
   @settle(edit sketch)
 }
 

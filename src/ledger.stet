@@ -1,5 +1,5 @@
 // The search's running account of what each store is asked to do, against its limits.
-import ./chain { Lane }
+import ./chain { Lane, max_garments }
 import ./limits { Limits, Workload }
 
 // Garments that are put in a lane's parcel, or taken out of it if the number is negative.
@@ -84,4 +84,15 @@ pub fn Ledger.added_excess(self, flows: [Flow]) -> Int {
   }
 
   added
+}
+
+// Returns how many garments could be taken out of the lane's parcel, and how many more it could
+// hold. With no limit, that's all that a chain can have.
+pub fn Ledger.leeway(self, lane: Lane) -> (Int, Int) {
+  to_send = @limits[lane.from].max_garments.map(limit => limit - @workloads[lane.from].garments_out)
+  (@room_left(lane.from), min(to_send else max_garments, @room_left(lane.to)))
+}
+
+fn Ledger.room_left(self, store: Int) -> Int {
+  @limits[store].room.map(room => room - @workloads[store].change()) else max_garments
 }

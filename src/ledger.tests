@@ -11,13 +11,17 @@ fn flows_of(drawn: [(Store, Store, Garments)]) -> List<Flow> {
 fn Ledger.total(self) -> Int { @excess(0) + @excess(1) + @excess(2) }
 
 test "the excess that flows would add is what adding them does" (
-  max_garments: Small,
+  most: Small,
   room: Small,
   earlier: List<(Store, Store, Garments)>,
   later: List<(Store, Store, Garments)>,
 ) {
   var ledger = Ledger(3)
-  ledger.set_limits([Limits { max_garments }, Limits { room }, Limits { max_garments, room }])
+  ledger.set_limits([
+    Limits { max_garments: most },
+    Limits { room },
+    Limits { max_garments: most, room },
+  ])
   ledger.add(flows_of(earlier))
   foreseen = ledger.total() + ledger.added_excess(flows_of(later))
   ledger.add(flows_of(later))

@@ -80,6 +80,18 @@ pub fn Network.ban(edit self, lane: Lane) {
   @inbound[lane.to].remove(at)
 }
 
+// Brings back every lane that was banned, and sets a new margin.
+pub fn Network.lift_bans(edit self, chain: Chain, margin: Money) {
+  before = replace(edit @inbound, Network(chain, none, margin).inbound)
+  for to, routes in before {
+    for route in routes {
+      if route.is_open {
+        @inbound[to][@position(Lane { from: route.from, to })].is_open = true
+      }
+    }
+  }
+}
+
 // Returns the open routes, with no limits on what they carry.
 pub fn Network.open_part(self) -> Network {
   inbound = @inbound.map(routes => routes.filter(route => route.is_open))

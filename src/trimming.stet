@@ -67,7 +67,7 @@ fn revisions_for(
   found
 }
 
-fn make(edit draft: Draft, forecast: Forecast, edit ledger: Ledger, effect: Effect) {
+pub fn make(edit draft: Draft, forecast: Forecast, edit ledger: Ledger, effect: Effect) {
   ledger.add(effect.flows)
   draft.revise(forecast, effect)
 }

@@ -1,0 +1,155 @@
+import ./chain { Lane, Style }
+import ./helpers { chain_of, month, random_chain, random_limits }
+import ./model { Market, has_core_sizes }
+import ./parcels { Parcel }
+
+fn fit(chain: Chain, limits: [Limits], max_parcels: Int? = none, min_profit: Price = 0) -> Plan {
+  within_limits(
+    chain,
+    month,
+    max_parcels,
+    limits,
+    plan.propose(chain, month, max_parcels, min_profit),
+  )
+}
+
+// A parcel, as far as the limits go.
+data Load { lane: Lane, garments: Int }
+
+fn loads_of(parcels: [Parcel]) -> List<Load> {
+  parcels.map(parcel => Load {
+    lane: parcel.lane,
+    garments: parcel.lines.sum(line => line.pack.counts.sum(count => Int(count))),
+  })
+}
+
+// Loads on one lane share a parcel.
+fn is_allowed(loads: [Load], limits: [Limits]) -> Bool {
+  for store, limit in limits {
+    outgoing = loads.filter(load => load.lane.from == store)
+    sent = outgoing.sum(load => load.garments)
+    received = loads.filter(load => load.lane.to == store).sum(load => load.garments)
+    parcels = Set.of(outgoing.map(load => load.lane)).size
+    if limit.max_parcels is some(most) and parcels > most { return false }
+    if limit.max_garments is some(most) and sent > most { return false }
+    if limit.room is some(most) and received - sent > most { return false }
+  }
+
+  true
+}
+
+type LeastProfit = Price where it <= 60
+
+test "a plan keeps the limits, and a store that gives up a style sends all of it" (
+  seed: Int,
+  least: LeastProfit,
+) {
+  chain = random_chain(seed, max_styles: 8)
+  limits = random_limits(seed, chain)
+  (max_parcels, min_profit): (Int?, Price) = each((none, 0), (3, 0), (none, least))
+  fitted = fit(chain, limits, max_parcels, min_profit)
+  expect is_allowed(loads_of(fitted.parcels), limits)
+  expect fitted.parcels.size <= (max_parcels else fitted.parcels.size)
+  for parcel in fitted.parcels {
+    expect parcel.profit() > 0 and parcel.profit() >= min_profit
+    for line in parcel.lines {
+      expect fitted.allocations[line.style].free_at(parcel.lane.from).sum() == 0
+    }
+  }
+}
+
+test "limits that the plan meets exactly don't change it" (seed: Int) {
+  chain = random_chain(seed)
+  unlimited = plan.propose(chain, month).parcels
+  exact = List.filled_by(chain.stores.size, store => {
+    work = limits.workload_of(unlimited, store)
+    Limits {
+      max_parcels: work.parcels_out,
+      max_garments: work.garments_out,
+      room: max(work.change(), 0),
+    }
+  })
+
+  expect fit(chain, exact).parcels == unlimited
+}
+
+test "a parcel carries two styles that fill its space, and not a denser one that wastes it" {
+  lines: List<Str> = [
+    "Leeds Tee 3,0,0 0,0,0",
+    "York Tee 0,5,5 0,4,4",
+    "Leeds Hat 2,0,0 0,0,0",
+    "York Hat 0,3,2 0,3,2",
+    "Leeds Cap 2,0,0 0,0,0",
+    "York Cap 0,3,2 0,3,2",
+  ]
+  chain = chain_of(lines, "Leeds,York,5,0")
+  limits: List<Limits> =
+    each([Limits { max_garments: 4 }, Limits {}], [Limits {}, Limits { room: 4 }])
+  [whole] = plan.propose(chain, month).parcels else panic("there's one lane")
+  expect whole.lines[0].gain * 2 > whole.lines[1].gain * 3
+  expect fit(chain, limits).parcels.map(parcel => parcel.lines) == [whole.lines[1..]]
+}
+
+// What a store's whole broken run would add at another, less handling.
+data Leftover { garments: Int, profit: Money }
+
+// Returns one for each style that the plan leaves alone at both of the lane's stores.
+fn leftovers(market: Market, made: Plan, lane: Lane) -> List<Leftover> {
+  var found = List<Leftover>()
+  for at, style in market.chain.styles {
+    (given, held) = (style.free_at(lane.from), style.free_at(lane.to))
+    allocation = made.allocations[at]
+    if given != allocation.free_at(lane.from) or held != allocation.free_at(lane.to) { continue }
+    if given.sum() == 0 or held.sum() + style.sold_at(lane.to) == 0 { continue }
+    joined = List.filled_by(held.size, size => held[size] + given[size])
+    if has_core_sizes(style, given) or not has_core_sizes(style, joined) { continue }
+    gain = market.worth(at, lane.to, joined)
+      - market.worth(at, lane.to, held)
+      - market.worth(at, lane.from, given)
+    profit = gain - market.chain.rates[lane].per_garment * given.sum()
+    found.push(Leftover { garments: given.sum(), profit })
+  }
+
+  found
+}
+
+fn subsets<T: Copy>(items: [T]) -> List<List<T>> {
+  var all: List<List<T>> = [[]]
+  for item in items { all += all.map(others => others + [item]) }
+  all
+}
+
+fn expect_nothing_left(seed: Int, max_parcels: Int?, min_profit: Price) {
+  chain = random_chain(seed, max_styles: 6)
+  (limits, market) = (random_limits(seed, chain), Market(chain, month))
+  fitted = fit(chain, limits, max_parcels, min_profit)
+  loads = loads_of(fitted.parcels)
+  for lane, rate in chain.rates {
+    for added in subsets(leftovers(market, fitted, lane))[1..] {
+      if not is_allowed(
+        loads + [Load { lane, garments: added.sum(each => each.garments) }],
+        limits,
+      ) {
+        continue
+      }
+
+      profit = added.sum(each => each.profit)
+      if loads.any(load => load.lane == lane) {
+        expect profit <= 0
+      } else if loads.size != max_parcels {
+        expect profit <= rate.per_parcel or profit - rate.per_parcel < min_profit
+      }
+    }
+  }
+}
+
+test "no styles that a plan leaves alone would both fit and pay" (seed: Int, least: LeastProfit) {
+  limit: Int? = each(none, 3)
+  expect_nothing_left(seed, limit, each(0, least))
+}
+
+test "nor would they in these chains, since a miss is too rare to leave to chance" {
+  for seed in 0..200 {
+    expect_nothing_left(seed, none, Money(max(seed % 40 - 20, 0)))
+  }
+}

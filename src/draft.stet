@@ -5,6 +5,7 @@ part revisions
 import ./allocation { Pack }
 import ./chain { Count, Lane, Money, Style }
 import ./forecast { Forecast }
+import ./gains
 import ./knapsack { Piece }
 import ./ledger { Flow }
 
@@ -71,6 +72,16 @@ pub fn Draft.can_give(self, store: Int) -> Bool { @holdings[store].role is :brok
 
 pub fn Draft.keepers_of(self, giver: Int) -> List<Int> {
   @holdings[giver].deliveries.map(delivery => delivery.keeper)
+}
+
+pub fn Draft.givers_to(self, keeper: Int) -> List<Int> {
+  var givers = List<Int>()
+  if @holdings[keeper].role is not :keeps { return givers }
+  for giver, holding in @holdings {
+    if holding.deliveries.any(delivery => delivery.keeper == keeper) { givers.push(giver) }
+  }
+
+  givers
 }
 
 // Returns whether the store has this size, either to keep or to give.
@@ -297,4 +308,24 @@ pub fn Draft.net_worth(self) -> Money {
   @holdings.sum(holding => {
     holding.worth - holding.deliveries.sum(delivery => delivery.handling * delivery.counts.sum())
   })
+}
+
+pub fn Draft.set_handling(edit self, handling: fn(Lane) -> Money) {
+  for from, edit holding in @holdings {
+    for edit delivery in holding.deliveries {
+      delivery.handling = handling(Lane { from, to: delivery.keeper })
+    }
+  }
+}
+
+// Returns the garments in each pack.
+pub fn Draft.sent(self) -> List<Flow> {
+  var flows = List<Flow>()
+  for from, holding in @holdings {
+    for delivery in holding.deliveries {
+      flows.push(Flow { lane: Lane { from, to: delivery.keeper }, garments: delivery.counts.sum() })
+    }
+  }
+
+  flows
 }

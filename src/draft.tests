@@ -89,9 +89,10 @@ test "any mix of moves and revisions keeps the rules, and does what it foresaw" 
         :withdraw(from),
         :drop(lane),
         :redirect(lane, other, Money.units(other)),
+        :divert(lane, rng.below(style.style.items.size), other, Money.units(other)),
         :send(Source { store: from, handling: Money.units(to) }, to),
       ]
-      effect = draft.effect_of(style, revisions[rng.below(4)]) else continue
+      effect = draft.effect_of(style, revisions[rng.below(revisions.size)]) else continue
       (flows, profit) = (effect.flows, effect.profit)
       draft.revise(style, effect)
     }

@@ -7,6 +7,7 @@ import ./limits { Limits, are_kept, keeps_limits }
 import ./network { Network }
 import ./packing
 import ./plan { Plan }
+import ./pricing
 import ./search
 import ./trimming
 
@@ -35,36 +36,31 @@ fn Brief.blank_sketch(self) -> Sketch {
   Sketch { drafts: @forecasts.map(each => Draft(each, @chain.stores.size)), network }
 }
 
-// Takes packs out of the sketch until it keeps the limits and every parcel is worth sending. A
-// parcel that goes may have been making room, so these take turns. Each turn bans a lane.
-fn Brief.settle(self, edit sketch: Sketch) -> Plan {
-  claim @is_met_by(result)
+fn Brief.settle(self, edit sketch: Sketch) {
+  trimming.settle(edit sketch.drafts, @forecasts, edit sketch.network)
+}
 
-  loop {
-    trimming.trim(edit sketch.drafts, @forecasts, edit sketch.network)
-    losers = match plan.book(@chain, @forecasts, @min_profit, sketch.drafts, edit sketch.network) {
-      :paying(booked) => return booked
-      :losing(worst) => worst
-    }
+// Brings the sketch within the limits, and then fills the space that's left.
+fn Brief.finish(self, edit sketch: Sketch) {
+  @settle(edit sketch)
 
-    for parcel in losers {
-      trimming.empty(edit sketch.drafts, @forecasts, edit sketch.network.ledger, parcel.lane)
-      sketch.network.ban(parcel.lane)
-    }
-  }
+  // A banned lane may pay with other contents.
+  sketch.network.lift_bans(@chain, plan.margin_for(@min_profit))
+  _ = search.improve(edit sketch.drafts, @forecasts, edit sketch.network)
+  @settle(edit sketch)
+  sketch.network.lift_bans(@chain, plan.margin_for(@min_profit))
+  packing.repack(edit sketch.drafts, @forecasts, edit sketch.network)
 }
 
 fn Brief.best_plan(self) -> Plan {
   claim @is_met_by(result)
 
   var sketch = @blank_sketch()
-  _ = search.improve(edit sketch.drafts, @forecasts, edit sketch.network)
-  _ = @settle(edit sketch)
-
-  // A banned lane may pay with other contents, so the last step has them all.
-  sketch.network.lift_bans(@chain, plan.margin_for(@min_profit))
-  packing.repack(edit sketch.drafts, @forecasts, edit sketch.network)
-  @settle(edit sketch)
+  pricing.negotiate(@chain, edit sketch.drafts, @forecasts, edit sketch.network)
+  @finish(edit sketch)
+  :paying(booked) = plan.book(@chain, @forecasts, @min_profit, sketch.drafts, edit sketch.network)
+    else panic("the accounts share out gains as a plan does")
+  booked
 }
 
 // `unlimited` is the plan that the chain, the season and `max_parcels` give with no limits.

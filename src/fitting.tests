@@ -1,5 +1,5 @@
 import ./chain { Lane, Style }
-import ./helpers { chain_of, month, random_chain, random_limits }
+import ./helpers { Load, chain_of, is_allowed, month, random_chain, random_limits }
 import ./model { Market, has_core_sizes }
 import ./parcels { Parcel }
 
@@ -13,29 +13,11 @@ fn fit(chain: Chain, limits: [Limits], max_parcels: Int? = none, min_profit: Pri
   )
 }
 
-// A parcel, as far as the limits go.
-data Load { lane: Lane, garments: Int }
-
 fn loads_of(parcels: [Parcel]) -> List<Load> {
   parcels.map(parcel => Load {
     lane: parcel.lane,
     garments: parcel.lines.sum(line => line.pack.counts.sum(count => Int(count))),
   })
-}
-
-// Loads on one lane share a parcel.
-fn is_allowed(loads: [Load], limits: [Limits]) -> Bool {
-  for store, limit in limits {
-    outgoing = loads.filter(load => load.lane.from == store)
-    sent = outgoing.sum(load => load.garments)
-    received = loads.filter(load => load.lane.to == store).sum(load => load.garments)
-    parcels = Set.of(outgoing.map(load => load.lane)).size
-    if limit.max_parcels is some(most) and parcels > most { return false }
-    if limit.max_garments is some(most) and sent > most { return false }
-    if limit.room is some(most) and received - sent > most { return false }
-  }
-
-  true
 }
 
 type LeastProfit = Price where it <= 60
@@ -152,4 +134,16 @@ test "nor would they in these chains, since a miss is too rare to leave to chanc
   for seed in 0..200 {
     expect_nothing_left(seed, none, Money(max(seed % 40 - 20, 0)))
   }
+}
+
+// Returns the percentage of the profit without limits that's earned within these.
+fn share_kept(chain: Chain, limits: Limits) -> Int {
+  100 * fit(chain, chain.stores.map(_ => limits)).whole_profit().units
+    / plan.propose(chain, month).whole_profit().units
+}
+
+test "with many styles to exchange, stores that have no room lose little" {
+  chain = random_chain(0, max_stores: 8, max_styles: 150)
+  expect chain.stores.size >= 6 and chain.styles.size >= 100
+  expect share_kept(chain, Limits { room: 0 }) >= 90
 }

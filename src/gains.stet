@@ -8,7 +8,7 @@ import ./forecast { Forecast, parts_are_worth_the_whole }
 
 // Packs that complete a run together would each claim the same sales. This cuts their claims, in
 // proportion, until they come to no more than the packs bring together.
-fn share_out(claimed: [Money], together: Money) -> List<Money> {
+pub fn share_out(claimed: [Money], together: Money) -> List<Money> {
   require not claimed.is_empty()
   claim result.size == claimed.size
   claim every at, share in result { share <= claimed[at] }

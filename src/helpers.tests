@@ -85,3 +85,21 @@ pub fn random_limits(seed: Int, chain: Chain) -> List<Limits> {
     }
   })
 }
+
+// A parcel or a part of one, as far as the limits go.
+pub data Load { lane: Lane, garments: Int }
+
+// Loads on one lane share a parcel.
+pub fn is_allowed(loads: [Load], limits: [Limits]) -> Bool {
+  for store, limit in limits {
+    outgoing = loads.filter(load => load.lane.from == store)
+    sent = outgoing.sum(load => load.garments)
+    received = loads.filter(load => load.lane.to == store).sum(load => load.garments)
+    parcels = Set.of(outgoing.map(load => load.lane)).size
+    if limit.max_parcels is some(most) and parcels > most { return false }
+    if limit.max_garments is some(most) and sent > most { return false }
+    if limit.room is some(most) and received - sent > most { return false }
+  }
+
+  true
+}

@@ -33,6 +33,10 @@ pub fn Ledger.add(edit self, flows: [Flow]) {
   }
 }
 
+pub fn Ledger.remove(edit self, flows: [Flow]) {
+  for flow in flows { @add([Flow { ..flow, garments: -flow.garments }]) }
+}
+
 // Counts `more` parcels along the lane, which may be negative.
 pub fn Ledger.add_parcels(edit self, lane: Lane, more: Int) {
   @workloads[lane.from].parcels_out += more
@@ -52,8 +56,8 @@ pub fn Ledger.grows_too_much(self, store: Int) -> Bool {
   @limits[store].room is some(room) and @workloads[store].change() > room
 }
 
-pub fn Ledger.is_within_limits(self) -> Bool {
-  not List.filled_by(@limits.size, store => @excess(store)).any(excess => excess > 0)
+pub fn Ledger.stores_over(self) -> List<Int> {
+  List.filled_by(@limits.size, store => store).filter(store => @excess(store) > 0)
 }
 
 fn over(limit: Limits, work: Workload) -> Int {
@@ -65,8 +69,11 @@ fn over(limit: Limits, work: Workload) -> Int {
 pub fn Ledger.excess(self, store: Int) -> Int { over(@limits[store], @workloads[store]) }
 
 // Returns how much these flows would add to the chain's excess.
-pub fn Ledger.added_excess(self, flows: [Flow]) -> Int {
-  var added = 0
+pub fn Ledger.added_excess(self, flows: [Flow]) -> Int { @impact(flows).0 }
+
+// Also returns the store whose excess they would raise most, if there is one.
+pub fn Ledger.impact(self, flows: [Flow]) -> (Int, Int?) {
+  var added = 0, worst: Int? = none, worst_rise = 0
   for at, flow in flows {
     for store in [flow.lane.from, flow.lane.to] {
       if flows[..at].any(earlier => earlier.lane.from == store or earlier.lane.to == store) {
@@ -79,11 +86,13 @@ pub fn Ledger.added_excess(self, flows: [Flow]) -> Int {
         if each.lane.to == store { work.garments_in += each.garments }
       }
 
-      added += over(@limits[store], work) - @excess(store)
+      rise = over(@limits[store], work) - @excess(store)
+      added += rise
+      if rise > worst_rise { (worst, worst_rise) = (store, rise) }
     }
   }
 
-  added
+  (added, worst)
 }
 
 // Returns how many garments could be taken out of the lane's parcel, and how many more it could
@@ -96,3 +105,6 @@ pub fn Ledger.leeway(self, lane: Lane) -> (Int, Int) {
 fn Ledger.room_left(self, store: Int) -> Int {
   @limits[store].room.map(room => room - @workloads[store].change()) else max_garments
 }
+
+// Returns how many garments are sent in all.
+pub fn Ledger.garments(self) -> Int { @workloads.sum(work => work.garments_out) }

@@ -6,6 +6,14 @@ pub type Limit = Int where 0 <= it <= 100_000_000
 // One store's limits, where none is no limit. `room` is the most that its stock may grow.
 pub data Limits { max_parcels: Limit? = none, max_garments: Limit? = none, room: Limit? = none }
 
+// Allows `slack` more garments and room. A limit beyond Limit's range is none, since no chain has
+// that many garments.
+pub fn Limits.loosened(self, slack: Int) -> Limits {
+  Limits { ..self, max_garments: raised(@max_garments, slack), room: raised(@room, slack) }
+}
+
+fn raised(limit: Limit?, slack: Int) -> Limit? { Limit.of((try limit) + slack) }
+
 pub data Workload {
   parcels_out: Int = 0,
   garments_out: Int = 0,

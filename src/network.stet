@@ -4,14 +4,19 @@ import ./draft { Draft, Move, Source }
 import ./ledger { Ledger }
 
 // A lane as its receiver sees it. Once it's open, more styles can join its parcel for no fixed
-// cost. A new parcel has to make more than `margin`.
-pub data Route { from: Int, rate: Rate, margin: Money, is_open: Bool = false }
+// cost. A new parcel has to make more than `margin`. `surcharge` is what the search pretends that
+// each garment costs besides, for the space that it takes up.
+pub data Route { from: Int, rate: Rate, margin: Money, is_open: Bool = false, surcharge: Money = 0 }
 
-pub fn Route.source(self) -> Source { Source { store: @from, handling: @rate.per_garment } }
+pub fn Route.source(self) -> Source {
+  Source { store: @from, handling: @rate.per_garment + @surcharge }
+}
+
+pub fn Route.fixed_cost(self) -> Money { @rate.per_parcel + @margin }
 
 // Returns what has to be exceeded to start using the route.
 pub fn Route.toll(self) -> Money {
-  if @is_open { 0 } else { @rate.per_parcel + @margin }
+  if @is_open { 0 } else { @fixed_cost() }
 }
 
 // `inbound` has the routes to each store. No more than `max_open` of them may be open. The ledger
@@ -65,6 +70,21 @@ fn Network.position(self, lane: Lane) -> Int {
 
 pub fn Network.open(edit self, lane: Lane) { @mark(lane.to, @position(lane), true) }
 
+pub fn Network.close(edit self, lane: Lane) { @mark(lane.to, @position(lane), false) }
+
+pub fn Network.route(self, lane: Lane) -> Route { @inbound[lane.to][@position(lane)] }
+
+pub fn Network.open_lanes(self) -> List<Lane> {
+  var lanes = List<Lane>()
+  for to, routes in @inbound {
+    for route in routes {
+      if route.is_open { lanes.push(Lane { from: route.from, to }) }
+    }
+  }
+
+  lanes
+}
+
 // Marks these lanes as open, and all others as not.
 pub fn Network.open_only(edit self, lanes: Set<Lane>) {
   for to in 0..@inbound.size {
@@ -96,4 +116,10 @@ pub fn Network.lift_bans(edit self, chain: Chain, margin: Money) {
 pub fn Network.open_part(self) -> Network {
   inbound = @inbound.map(routes => routes.filter(route => route.is_open))
   Network { inbound, open_count: @open_count, max_open: @max_open, ledger: Ledger(inbound.size) }
+}
+
+pub fn Network.set_surcharges(edit self, surcharge: fn(Lane) -> Money) {
+  for to, edit routes in @inbound {
+    for edit route in routes { route.surcharge = surcharge(Lane { from: route.from, to }) }
+  }
 }

@@ -125,7 +125,7 @@ fn settle(
 
 // The search commits each style to the first parcel that suits it, before it knows which others
 // will go. Now that it does, a fresh start often finds a style better keepers.
-fn reconsider(forecasts: [Forecast], edit drafts: [Draft], network: Network) {
+pub fn reconsider(forecasts: [Forecast], edit drafts: [Draft], network: Network) {
   drafts.parallel_each((style, edit draft) => {
     fresh = redraft(forecasts, style, network)
     if fresh.net_worth() > draft.net_worth() { draft = fresh }

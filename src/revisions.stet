@@ -6,6 +6,7 @@ pub type Revision =
   | withdraw(giver: Int)  // The giver keeps its run after all.
   | drop(Lane)  // The pack goes with another of its giver's, or stays at home.
   | redirect(Lane, to: Int, handling: Money)  // The pack goes to another keeper.
+  | divert(Lane, size: Int, to: Int, handling: Money)  // One garment of it does.
   | send(Source, to: Int)  // A broken run goes to a keeper.
 
 // Garments of the giver's that go to `to` in place of `from`. Either may be the giver itself.
@@ -42,6 +43,13 @@ fn Draft.first_shifts(self, revision: Revision) -> List<Shift>? {
     :redirect(lane, to, handling) => {
       if to == lane.to or not @can_receive(to) { return none }
       counts = (try @delivery(lane)).counts
+      [Shift { giver: Source { store: lane.from, handling }, from: lane.to, to, counts }]
+    }
+    :divert(lane, size, to, handling) => {
+      if to == lane.to or @holdings[to].role is not :keeps { return none }
+      pack = (try @delivery(lane)).counts
+      if pack[size] == 0 or @holdings[lane.to].counts[size] == 1 { return none }
+      counts = List.filled_by(pack.size, each => if each == size { 1 } else { 0 })
       [Shift { giver: Source { store: lane.from, handling }, from: lane.to, to, counts }]
     }
     :send(giver, to) => {
@@ -128,9 +136,14 @@ pub fn Draft.effect_of(self, forecast: Forecast, revision: Revision) -> Effect? 
 pub fn Draft.revise(edit self, forecast: Forecast, effect: Effect) {
   for shift in effect.shifts {
     home = shift.giver.store
-    @holdings[home].deliveries.retain(delivery => delivery.keeper != shift.from)
     for size, count in shift.counts {
-      @holdings[shift.from].counts[size] -= count
+      if count == 0 { continue }
+      if shift.from == home {
+        @holdings[home].counts[size] -= count
+      } else {
+        @recall(Diversion { giver: shift.giver, holder: shift.from, size, count })
+      }
+
       if shift.to == home {
         @holdings[home].counts[size] += count
       } else {
@@ -149,4 +162,65 @@ pub fn Draft.revise(edit self, forecast: Forecast, effect: Effect) {
 
     @revalue(forecast, store)
   }
+}
+
+// Returns the size in which a keeper would least miss one of a pack's garments, if it can spare
+// one.
+pub fn Draft.spare_size(self, forecast: Forecast, lane: Lane) -> Int? {
+  (pack, held) = ((try @delivery(lane)).counts, @holdings[lane.to].counts)
+  List
+    .filled_by(pack.size, size => size)
+    .filter(size => pack[size] > 0 and held[size] > 1)
+    .min_by(size => forecast.worth_of_last(lane.to, size, held[size]))
+}
+
+// A pack's garments and its share of the gain. Both are negative for one that's taken back.
+pub data Credit { lane: Lane, garments: Int, gain: Money }
+
+// This follows `gains_at`, which needs the packs to have been booked.
+fn Draft.credits_at(self, forecast: Forecast, keeper: Int) -> List<Credit> {
+  lanes = @givers_to(keeper).map(from => Lane { from, to: keeper })
+  if lanes.is_empty() { return [] }
+  closing = @holdings[keeper]
+  var together = closing.worth - forecast.worth(keeper, forecast.style.free_at(keeper))
+  var claimed = List<Money>(), garments = List<Int>()
+  for lane in lanes {
+    counts = @delivery(lane)?.counts else panic("a giver has a delivery")
+    at_home = forecast.worth(lane.from, counts)
+    without = List.filled_by(counts.size, size => closing.counts[size] - counts[size])
+    claimed.push(closing.worth - forecast.worth(keeper, without) - at_home)
+    garments.push(counts.sum())
+    together -= at_home
+  }
+
+  shares = gains.share_out(claimed, together)
+  List.filled_by(lanes.size, at => Credit {
+    lane: lanes[at],
+    garments: garments[at],
+    gain: shares[at],
+  })
+}
+
+// Returns a credit for each pack.
+pub fn Draft.credits(self, forecast: Forecast) -> List<Credit> {
+  List.filled_by(@holdings.size, keeper => @credits_at(forecast, keeper)).flat_map(each => each)
+}
+
+// Returns how the effect would change the credits.
+pub fn Draft.credits_for(self, forecast: Forecast, effect: Effect) -> List<Credit> {
+  var revised = copy self
+  revised.revise(forecast, effect)
+  stores_in(effect.shifts).flat_map(store => {
+    former = @credits_at(forecast, store)
+    revised.credits_at(forecast, store)
+      + former.map(each => Credit { ..each, garments: -each.garments, gain: -each.gain })
+  })
+}
+
+// Returns the cheaper way to take the draft's pack off the lane, if it has one.
+pub fn Draft.removal(self, forecast: Forecast, lane: Lane) -> Effect? {
+  dropped = try @effect_of(forecast, :drop(lane))
+  if @holdings[lane.from].deliveries.size == 1 { return dropped }
+  withdrawn = try @effect_of(forecast, :withdraw(lane.from))
+  if dropped.profit >= withdrawn.profit { dropped } else { withdrawn }
 }

@@ -155,7 +155,7 @@ fn accept(
 }
 
 // Returns the profit that the round added.
-fn run_round(edit drafts: [Draft], forecasts: [Forecast], edit network: Network) -> Money {
+pub fn run_round(edit drafts: [Draft], forecasts: [Forecast], edit network: Network) -> Money {
   offers = parallel.filled_by(network.inbound.size, keeper => {
     offers_to(drafts, forecasts, network, keeper)
   })

@@ -1,11 +1,41 @@
-// Brings drafts that ask too much of some stores within their limits, giving up as little as it
-// can.
+// Takes packs out of drafts until the stores keep their limits and every parcel is worth sending,
+// giving up as little as it can.
+part relays
+
 import parallel
+import ./accounts { Accounts }
 import ./chain { Lane, Money }
 import ./draft { Draft, Effect, Revision, Source }
 import ./forecast { Forecast }
-import ./ledger { Ledger }
+import ./ledger { Flow, Ledger }
 import ./network { Network }
+
+pub fn make(edit draft: Draft, forecast: Forecast, edit ledger: Ledger, effect: Effect) {
+  ledger.add(effect.flows)
+  draft.revise(forecast, effect)
+}
+
+// Takes every pack off the lane. That may put a store over its room.
+pub fn empty(edit drafts: [Draft], forecasts: [Forecast], edit ledger: Ledger, lane: Lane) {
+  for style, edit draft in drafts {
+    effect = draft.removal(forecasts[style], lane) else continue
+    make(edit draft, forecasts[style], edit ledger, effect)
+  }
+}
+
+// Empties and bans lanes until every parcel is worth sending, and closes the empty ones.
+pub fn drop_losers(edit drafts: [Draft], forecasts: [Forecast], edit network: Network) -> Accounts {
+  loop {
+    accounts = Accounts(drafts, forecasts, network)
+    network.open_only(accounts.lanes_in_use())
+    losers = accounts.worst_losers()
+    if losers.is_empty() { return accounts }
+    for lane in losers {
+      empty(edit drafts, forecasts, edit network.ledger, lane)
+      network.ban(lane)
+    }
+  }
+}
 
 // An open lane as its sender sees it.
 data Outlet { to: Int, handling: Money }
@@ -23,133 +53,168 @@ fn outlets_by_store(network: Network) -> List<List<Outlet>> {
   outlets
 }
 
-// A revision that might help `store`. `relief` is how much it takes off the whole chain's excess.
-data Remedy { store: Int, style: Int, revision: Revision, relief: Int, loss: Money }
+// A revision that might help a store which is over a limit.
+data Remedy { store: Int, style: Int, revision: Revision, flows: List<Flow>, loss: Money }
 
-fn Remedy.unit_loss(self) -> F64 { F64(@loss.units) / F64(@relief) }
+// `homebound` has each style and store whose run was forced to stay at home.
+type Trimmer {
+  forecasts: [Forecast],
+  outlets: List<List<Outlet>>,
+  accounts: Accounts,
+  homebound: Set<(Int, Int)> = Set(),
+}
 
-fn is_cheaper(a: Remedy, b: Remedy) -> Bool { a.unit_loss() < b.unit_loss() }
+// Returns the ways for the store to send less of the style if it sends too much, or else to hold
+// less.
+fn Trimmer.revisions(self, draft: Draft, ledger: Ledger, store: Int, style: Int) -> List<Revision> {
+  if ledger.sends_too_much(store) { return [:withdraw(store)] }
+  var found = List<Revision>()
+  if draft.can_give(store) and not @homebound.has((style, store)) {
+    found =
+      @outlets[store].map(outlet => :send(Source { store, handling: outlet.handling }, outlet.to))
+  }
 
-fn Remedy.removes_a_pack(self) -> Bool { @revision is :withdraw(_) | :drop(_) }
-
-// Returns the revisions of one style that might help a store which is over a limit, with that
-// store. Only the stores that aren't `settled` may start to send it.
-fn revisions_for(
-  draft: Draft,
-  ledger: Ledger,
-  outlets: [List<Outlet>],
-  settled: Set<Int>,
-) -> List<(Int, Revision)> {
-  var found = List<(Int, Revision)>()
-  for store in 0..outlets.size {
-    if not draft.can_give(store) { continue }
-    if ledger.sends_too_much(store) { found.push((store, :withdraw(store))) }
-    keepers = draft.keepers_of(store)
-    if keepers.is_empty() and ledger.grows_too_much(store) and not settled.has(store) {
-      for outlet in outlets[store] {
-        found.push((store, :send(Source { store, handling: outlet.handling }, outlet.to)))
-      }
-    }
-
-    for keeper in keepers {
-      if not ledger.grows_too_much(keeper) { continue }
-      lane = Lane { from: store, to: keeper }
-      found.push((keeper, :drop(lane)))
-      if keepers.size > 1 { found.push((keeper, :withdraw(store))) }
-      for outlet in outlets[store] {
-        if not ledger.grows_too_much(outlet.to) {
-          found.push((keeper, :redirect(lane, outlet.to, outlet.handling)))
-        }
-      }
+  for giver in draft.givers_to(store) {
+    lane = Lane { from: giver, to: store }
+    found.push(:withdraw(giver))
+    if draft.keepers_of(giver).size > 1 { found.push(:drop(lane)) }
+    spare = draft.spare_size(@forecasts[style], lane)
+    for outlet in @outlets[giver] {
+      if ledger.grows_too_much(outlet.to) or not draft.can_receive(outlet.to) { continue }
+      found.push(:redirect(lane, outlet.to, outlet.handling))
+      if spare is some(size) { found.push(:divert(lane, size, outlet.to, outlet.handling)) }
     }
   }
 
   found
 }
 
-pub fn make(edit draft: Draft, forecast: Forecast, edit ledger: Ledger, effect: Effect) {
-  ledger.add(effect.flows)
-  draft.revise(forecast, effect)
+fn Trimmer.remedy(self, draft: Draft, store: Int, style: Int, revision: Revision) -> Remedy? {
+  effect = try draft.effect_of(@forecasts[style], revision)
+  Remedy { store, style, revision, flows: effect.flows, loss: -effect.profit }
 }
 
-// Makes the remedies that still bring relief, cheapest first.
-fn relieve(
-  edit drafts: [Draft],
-  forecasts: [Forecast],
-  edit ledger: Ledger,
-  edit settled: [Set<Int>],
-  remedies: [Remedy],
-) {
-  var queue = Heap.of(remedies, is_cheaper)
-  while queue.pop(is_cheaper) is some(remedy) {
-    if ledger.excess(remedy.store) == 0 { continue }
-    style = remedy.style
-    effect = drafts[style].effect_of(forecasts[style], remedy.revision) else continue
+fn Trimmer.remedies(self, draft: Draft, ledger: Ledger, store: Int, style: Int) -> List<Remedy> {
+  @revisions(draft, ledger, store, style)
+    .filter_map(revision => @remedy(draft, store, style, revision))
+}
+
+// Returns whether the remedy still does what it says, and leaves every parcel worth sending.
+fn Trimmer.can_apply(self, drafts: [Draft], remedy: Remedy) -> Bool {
+  (draft, forecast) = (drafts[remedy.style], @forecasts[remedy.style])
+  effect = draft.effect_of(forecast, remedy.revision) else return false
+  effect.flows == remedy.flows and @accounts.can_bear(draft.credits_for(forecast, effect))
+}
+
+fn Trimmer.apply(edit self, edit drafts: [Draft], edit ledger: Ledger, remedy: Remedy) {
+  edit draft = drafts[remedy.style]
+  forecast = @forecasts[remedy.style]
+  effect = draft.effect_of(forecast, remedy.revision) else panic("a remedy is checked first")
+  @accounts.enter(draft.credits_for(forecast, effect))
+  make(edit draft, forecast, edit ledger, effect)
+}
+
+// A remedy that lowers the chain's excess, with what it loses for each garment of that.
+data Relief { store: Int, style: Int, revision: Revision, unit_loss: F64 }
+
+fn is_cheaper(a: Relief, b: Relief) -> Bool { a.unit_loss < b.unit_loss }
+
+fn Remedy.relief(self, ledger: Ledger) -> Relief? {
+  garments = -ledger.added_excess(@flows)
+  if garments <= 0 { return none }
+  Relief {
+    store: @store,
+    style: @style,
+    revision: @revision,
+    unit_loss: F64(@loss.units) / F64(garments),
+  }
+}
+
+// Applies the remedies that lower the chain's excess, cheapest first. Returns whether there were
+// any.
+fn Trimmer.relieve(edit self, edit drafts: [Draft], edit ledger: Ledger) -> Bool {
+  over = ledger.stores_over()
+  by_style = parallel.filled_by(drafts.size, style => over.flat_map(store => {
+    @remedies(drafts[style], ledger, store, style).filter_map(remedy => remedy.relief(ledger))
+  }))
+
+  var queue = Heap.of(by_style.flat_map(each => each), is_cheaper), any_applied = false
+  while queue.pop(is_cheaper) is some(stale) {
+    if ledger.excess(stale.store) == 0 { continue }
 
     // Earlier remedies may have changed what this one brings.
-    fresh = Remedy { ..remedy, relief: -ledger.added_excess(effect.flows), loss: -effect.profit }
-    if fresh.relief <= 0 { continue }
-    if queue.peek() is some(rival) and is_cheaper(rival, fresh) {
-      queue.push(fresh, is_cheaper)
-      continue
+    remedy = @remedy(drafts[stale.style], stale.store, stale.style, stale.revision) else continue
+    relief = remedy.relief(ledger) else continue
+    if queue.peek() is some(rival) and is_cheaper(rival, relief) {
+      queue.push(relief, is_cheaper)
+    } else if @can_apply(drafts, remedy) {
+      @apply(edit drafts, edit ledger, remedy)
+      any_applied = true
+    }
+  }
+
+  any_applied
+}
+
+// The last resort, which keeps a run at home even if that puts its store over, or spoils a parcel.
+// `hemmed_in` has the stores that the excess can be passed to, so it tries a run from outside them.
+fn Trimmer.force(
+  edit self,
+  edit drafts: [Draft],
+  edit ledger: Ledger,
+  store: Int,
+  hemmed_in: Set<Int>,
+) -> Remedy {
+  by_style = parallel.filled_by(drafts.size, style => {
+    draft = drafts[style]
+    givers: List<Int> = if ledger.sends_too_much(store) {
+      [store]
+    } else {
+      hemmed_in.keys().flat_map(keeper => draft.givers_to(keeper))
     }
 
-    settled[style].extend(effect.flows.map(flow => flow.lane.from))
-    make(edit drafts[style], forecasts[style], edit ledger, effect)
+    givers.filter_map(giver => @remedy(draft, giver, style, :withdraw(giver)))
+  })
+
+  best = by_style
+      .flat_map(each => each)
+      .min_by(
+        remedy => (hemmed_in.has(remedy.store), ledger.added_excess(remedy.flows), remedy.loss)
+      )
+    else panic("a store that's over a limit sends or receives a pack")
+  @homebound.add((best.style, best.store))
+  @apply(edit drafts, edit ledger, best)
+  best
+}
+
+// Revises the drafts until no store sends too many garments or grows too much. It ends because each
+// step either lowers the excess or keeps a run at home for good.
+fn Trimmer.trim(edit self, edit drafts: [Draft], edit ledger: Ledger, edit effort: Int) {
+  while @relieve(edit drafts, edit ledger) {}
+  var known = Known()
+  while ledger.stores_over().first() is some(store) {
+    applied: List<Remedy> = match @find_relay(drafts, ledger, store, edit known, edit effort) {
+      :found(relay) => {
+        for remedy in relay { @apply(edit drafts, edit ledger, remedy) }
+        relay
+      }
+      :hemmed_in(stores) => [@force(edit drafts, edit ledger, store, stores)]
+    }
+
+    lanes = applied.flat_map(remedy => remedy.flows).map(flow => flow.lane)
+    known.retain(((each, _), _) => not lanes.any(lane => lane.from == each or lane.to == each))
   }
 }
 
-// Revises the drafts until no store sends too many garments or grows too much. It opens no lane.
-//
-// It ends because each round either lowers the excess or removes a pack, and a store that has been
-// part of a revision never starts to send that style again.
-pub fn trim(edit drafts: [Draft], forecasts: [Forecast], edit network: Network) {
-  outlets = outlets_by_store(network)
-  edit ledger = network.ledger
-  var settled = drafts.map(_ => Set<Int>())
-  while not ledger.is_within_limits() {
-    by_style = parallel.filled_by(drafts.size, style => {
-      revisions_for(drafts[style], ledger, outlets, settled[style])
-        .filter_map(((store, revision)) => {
-          effect = try drafts[style].effect_of(forecasts[style], revision)
-          relief = -ledger.added_excess(effect.flows)
-          Remedy { store, style, revision, relief, loss: -effect.profit }
-        })
-    })
-
-    remedies = by_style.flat_map(each => each)
-    helpful = remedies.filter(remedy => remedy.relief > 0)
-    if not helpful.is_empty() {
-      relieve(edit drafts, forecasts, edit ledger, edit settled, helpful)
-      continue
-    }
-
-    // Every remedy would put another store over, since a sender counted on the room that it made.
-    // So the excess is passed back to a sender, which may have a remedy of its own.
-    for _, choices in remedies
-        .filter(remedy => remedy.removes_a_pack())
-        .group_by(remedy => remedy.store) {
-      best =
-        choices.min_by(remedy => (-remedy.relief, remedy.loss)) else panic("a group isn't empty")
-      if ledger.excess(best.store) == 0 { continue }
-      effect = drafts[best.style].effect_of(forecasts[best.style], best.revision) else continue
-      settled[best.style].extend(effect.flows.map(flow => flow.lane.from))
-      make(edit drafts[best.style], forecasts[best.style], edit ledger, effect)
-    }
-  }
-}
-
-// Takes every pack off the lane. That may put a store over its room.
-pub fn empty(edit drafts: [Draft], forecasts: [Forecast], edit ledger: Ledger, lane: Lane) {
-  for style, edit draft in drafts {
-    dropped = draft.effect_of(forecasts[style], :drop(lane)) else continue
-    withdrawn =
-      draft.effect_of(forecasts[style], :withdraw(lane.from)) else panic("it sends a pack")
-    make(
-      edit draft,
-      forecasts[style],
-      edit ledger,
-      if dropped.profit >= withdrawn.profit { dropped } else { withdrawn },
-    )
+// Leaves the drafts within the limits, with every parcel worth sending. It opens no lane. A parcel
+// that goes may have been making room, so the two jobs take turns, and each further turn bans a
+// lane.
+pub fn settle(edit drafts: [Draft], forecasts: [Forecast], edit network: Network) {
+  var effort = relay_effort(drafts.size, network.inbound.size)
+  loop {
+    accounts = drop_losers(edit drafts, forecasts, edit network)
+    if network.ledger.stores_over().is_empty() { return }
+    var trimmer = Trimmer { forecasts, outlets: outlets_by_store(network), accounts }
+    trimmer.trim(edit drafts, edit network.ledger, edit effort)
   }
 }

@@ -11,7 +11,7 @@ fn trimmed(chain: Chain, limits: [Limits]) -> List<Draft> {
   var drafts = forecasts.map(each => Draft(each, chain.stores.size)), network = Network(chain)
   _ = search.improve(edit drafts, forecasts, edit network)
   network.ledger.set_limits(limits)
-  trim(edit drafts, forecasts, edit network)
+  settle(edit drafts, forecasts, edit network)
   drafts
 }
 
@@ -64,4 +64,24 @@ test "whatever the limits, trimming ends within them and keeps the rules" (seed:
     if limit.max_garments is some(most) { expect sent <= most }
     if limit.room is some(most) { expect received - sent <= most }
   }
+}
+
+test "stores with no room keep a ring of parcels that balances, and lose the pack that doesn't" {
+  lines: List<Str> = [
+    "Leeds Tee 2,0,0 0,0,0",
+    "York Tee 0,4,4 0,3,3",
+    "York Hat 2,0,0 0,0,0",
+    "Hull Hat 0,4,4 0,3,3",
+    "Hull Cap 2,0,0 0,0,0",
+    "Leeds Cap 0,4,4 0,3,3",
+    "Leeds Top 1,0,0 0,0,0",
+    "York Top 0,4,4 0,3,3",
+    "York Bag 1,0,0 0,0,0",
+    "Hull Bag 0,4,4 0,3,3",
+  ]
+  chain = chain_of(lines, "Leeds,York,1,0\nYork,Hull,1,0\nHull,Leeds,1,0")
+
+  // Hull is over. Keeping the bags at York only moves that, until the tops stay at Leeds too.
+  expect routes_of(trimmed(chain, List.filled(3, Limits { room: 0 })))
+    == [[(0, 1)], [(1, 2)], [(2, 0)], [], []]
 }

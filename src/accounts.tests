@@ -1,0 +1,38 @@
+import ./allocation { Allocation }
+import ./chain { Chain }
+import ./forecast
+import ./helpers { month, random_chain }
+import ./parcels
+import ./search
+
+// Returns each parcel's garments and profit, as a plan would book them.
+fn booked(chain: Chain, drafts: [Draft]) -> Map<Lane, (Int, Money)> {
+  allocations = List.filled_by(
+    drafts.size,
+    at => Allocation(chain.styles[at], chain.stores.size, drafts[at].packs()),
+  )
+  proposed = parcels.assemble(chain, forecast.for_chain(chain, month), allocations)
+  Map.of(proposed, parcel => (parcel.lane, (parcel.garments(), parcel.profit())))
+}
+
+fn Accounts.figures(self) -> Map<Lane, (Int, Money)> {
+  Map.of(@lanes_in_use().keys(), lane => (lane, (@by_lane[lane].garments, @by_lane[lane].surplus)))
+}
+
+test "the accounts agree with the booked parcels, to the cent, as packs are taken out" (seed: Int) {
+  chain = random_chain(seed)
+  forecasts = forecast.for_chain(chain, month)
+  var drafts = forecasts.map(each => Draft(each, chain.stores.size)), network = Network(chain)
+  _ = search.improve(edit drafts, forecasts, edit network)
+  var accounts = Accounts(drafts, forecasts, network)
+  for lane in network.open_lanes() {
+    expect accounts.figures() == booked(chain, drafts)
+    for style, edit draft in drafts {
+      effect = draft.removal(forecasts[style], lane) else continue
+      accounts.enter(draft.credits_for(forecasts[style], effect))
+      draft.revise(forecasts[style], effect)
+    }
+  }
+
+  expect accounts.figures().is_empty()
+}

@@ -1,0 +1,151 @@
+// Puts a price on each store's scarce space, so that the search spends it where it earns most. A
+// store may be over its limits meanwhile, which lets it find parcels that make room for each other.
+import parallel
+import ./chain { Chain, Lane, Money, Price, max_garments }
+import ./draft { Draft }
+import ./forecast { Forecast }
+import ./ledger { Ledger }
+import ./limits { Limit }
+import ./network { Network }
+import ./plan
+import ./search
+import ./trimming
+
+// A price for each garment, in cents. `base` follows the strain slowly, and the price runs ahead of
+// it while there is some, which keeps it from swinging.
+data Charge { base: F64 = 0.0, price: Price = 0 }
+
+fn Charge.adjust(edit self, strain: F64) {
+  @base = max(@base + 0.15 * strain, 0.0)
+
+  // It's a guide for the search, and is held to the range of a real cost so that sums of it fit.
+  @price = Money.units((@base + 0.3 * strain).to_int_clamped(0, 10_000_000_000))
+}
+
+// What it costs each store to send a garment, and to hold one more. `scale` is what a garment
+// earns.
+type Charges { sending: List<Charge>, holding: List<Charge>, scale: F64 }
+
+// Returns how far `used` is over or under a limit, from -1 to 1. `volume` is all that counts toward
+// it.
+fn strain(used: Int, limit: Limit, volume: Int) -> F64 {
+  F64(used - limit) / F64(volume + limit + 4)
+}
+
+fn Charges.adjust(edit self, ledger: Ledger) {
+  for store, limits in ledger.limits {
+    work = ledger.workloads[store]
+    if limits.max_garments is some(limit) {
+      @sending[store].adjust(@scale * strain(work.garments_out, limit, work.garments_out))
+    }
+
+    if limits.room is some(room) {
+      @holding[store].adjust(
+        @scale * strain(work.change(), room, work.garments_out + work.garments_in)
+      )
+    }
+  }
+}
+
+// This is negative where the sender needs the room more than the receiver does.
+fn Charges.surcharge(self, lane: Lane) -> Money {
+  @sending[lane.from].price + @holding[lane.to].price - @holding[lane.from].price
+}
+
+fn reprice(chain: Chain, edit drafts: [Draft], surcharge: fn(Lane) -> Money) {
+  for edit draft in drafts {
+    draft.set_handling(lane => chain.rates[lane].per_garment + surcharge(lane))
+  }
+}
+
+// If every style answered the same prices, they'd all crowd into the same stores.
+const batches = 4
+
+// Plans each style again with the parcels that are going, and adjusts the charges as it goes.
+fn redraft_all(
+  chain: Chain,
+  edit drafts: [Draft],
+  forecasts: [Forecast],
+  edit network: Network,
+  edit charges: Charges,
+) {
+  var open = network.open_part()
+  for batch in 0..batches {
+    (first, end) = (batch * drafts.size / batches, (batch + 1) * drafts.size / batches)
+    charges.adjust(network.ledger)
+    open.set_surcharges(lane => charges.surcharge(lane))
+    reprice(chain, edit drafts[first..end], lane => charges.surcharge(lane))
+    for draft in drafts[first..end] { network.ledger.remove(draft.sent()) }
+    plan.reconsider(forecasts[first..end], edit drafts[first..end], open)
+    for draft in drafts[first..end] { network.ledger.add(draft.sent()) }
+  }
+}
+
+// Returns what the lane's parcel adds at today's prices, beyond its fixed cost.
+fn worth_of(drafts: [Draft], forecasts: [Forecast], network: Network, lane: Lane) -> Money {
+  var worth = -network.route(lane).fixed_cost()
+  for style, draft in drafts {
+    if draft.removal(forecasts[style], lane) is some(effect) { worth -= effect.profit }
+  }
+
+  worth
+}
+
+// Closes the lanes that aren't worth their space, and the worst of each store that has no parcel to
+// spare. The search may open those again, unless it finds better.
+fn close_weak_lanes(edit drafts: [Draft], forecasts: [Forecast], edit network: Network) {
+  ranked =
+    parallel.map(network.open_lanes(), lane => (worth_of(drafts, forecasts, network, lane), lane))
+  for (worth, lane) in ranked.sorted_by(((worth, _)) => worth) {
+    // A lane that was weak may have taken over from one that has just closed.
+    is_weak = worth <= 0 and worth_of(drafts, forecasts, network, lane) <= 0
+    if is_weak or not network.ledger.can_send_another(lane.from) {
+      trimming.empty(edit drafts, forecasts, edit network.ledger, lane)
+      network.close(lane)
+    }
+  }
+}
+
+// Runs a round of the search in which each store may pass its garments and its room by `slack`.
+pub fn overshoot(
+  edit drafts: [Draft],
+  forecasts: [Forecast],
+  edit network: Network,
+  slack: Int,
+) -> Money {
+  limits = copy network.ledger.limits
+  network.ledger.set_limits(limits.map(each => each.loosened(slack)))
+  added = search.run_round(edit drafts, forecasts, edit network)
+  network.ledger.set_limits(limits)
+  added
+}
+
+// The prices have nearly settled by then, and each turn takes as long as a few rounds of the
+// search.
+const turns = 6
+
+// Fills blank drafts so that they come close to the limits, though some stores will still be over.
+pub fn negotiate(chain: Chain, edit drafts: [Draft], forecasts: [Forecast], edit network: Network) {
+  earned = overshoot(edit drafts, forecasts, edit network, max_garments + 1)
+  if earned == 0 { return }
+  free = chain.stores.map(_ => Charge {})
+  scale = F64(earned.units) / F64(network.ledger.garments())
+  var charges = Charges { sending: free, holding: free, scale }
+  for turn in 0..turns {
+    for _ in 0..2 {
+      redraft_all(chain, edit drafts, forecasts, edit network, edit charges)
+    }
+
+    network.set_surcharges(lane => charges.surcharge(lane))
+    reprice(chain, edit drafts, lane => charges.surcharge(lane))
+    _ = trimming.drop_losers(edit drafts, forecasts, edit network)
+    if turn < turns - 1 { close_weak_lanes(edit drafts, forecasts, edit network) }
+
+    // This leaves space for a new parcel, but not for every sender to choose the same store.
+    slack = network.ledger.garments() / chain.stores.size / 8 + 3
+    _ = overshoot(edit drafts, forecasts, edit network, slack)
+  }
+
+  network.set_surcharges(_ => 0)
+  reprice(chain, edit drafts, _ => 0)
+}

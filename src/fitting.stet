@@ -1,4 +1,5 @@
 // Makes a plan for the stores' limits, when the plan without them asks too much of some store.
+import random
 import ./chain { Chain, Money, Price }
 import ./demand { Season }
 import ./draft { Draft }
@@ -9,6 +10,7 @@ import ./packing
 import ./plan { Plan }
 import ./pricing
 import ./search
+import ./shaking
 import ./trimming
 
 // What a plan is to be made for. `forecasts` is by style, and `limits` by store.
@@ -52,12 +54,35 @@ fn Brief.finish(self, edit sketch: Sketch) {
   packing.repack(edit sketch.drafts, @forecasts, edit sketch.network)
 }
 
+// Returns the whole plan's profit, plus what the chain would earn with no plan.
+fn Brief.net_worth(self, sketch: Sketch) -> Money {
+  sketch.drafts.sum(draft => draft.net_worth())
+    - sketch.network.open_lanes().sum(lane => @chain.rates[lane].per_parcel)
+}
+
+// Shaking is given a few hundredths of a second, so a large chain gets none.
+fn Brief.shake_count(self) -> Int {
+  min(100, 20_000 / (@forecasts.size * @limits.size * @limits.size))
+}
+
+// Shakes a finished sketch again and again, and keeps what's no worse.
+fn Brief.refine(self, edit sketch: Sketch) {
+  var rng = random.new(1)  // The same input always gives the same plan.
+  for _ in 0..@shake_count() {
+    var shaken = copy sketch
+    shaking.shake(edit shaken.drafts, @forecasts, edit shaken.network, edit rng)
+    @finish(edit shaken)
+    if @net_worth(shaken) >= @net_worth(sketch) { sketch = shaken }
+  }
+}
+
 fn Brief.best_plan(self) -> Plan {
   claim @is_met_by(result)
 
   var sketch = @blank_sketch()
   pricing.negotiate(@chain, edit sketch.drafts, @forecasts, edit sketch.network)
   @finish(edit sketch)
+  @refine(edit sketch)
   :paying(booked) = plan.book(@chain, @forecasts, @min_profit, sketch.drafts, edit sketch.network)
     else panic("the accounts share out gains as a plan does")
   booked

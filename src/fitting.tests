@@ -1,4 +1,5 @@
 import ./chain { Lane, Style }
+import ./exhaustive
 import ./helpers { Load, chain_of, is_allowed, month, random_chain, random_limits }
 import ./model { Market, has_core_sizes }
 import ./parcels { Parcel }
@@ -146,4 +147,41 @@ test "with many styles to exchange, stores that have no room lose little" {
   chain = random_chain(0, max_stores: 8, max_styles: 150)
   expect chain.stores.size >= 6 and chain.styles.size >= 100
   expect share_kept(chain, Limits { room: 0 }) >= 90
+}
+
+test "stores with no room keep the ring that balances, where dropping one pack would unravel it" {
+  lines: List<Str> = [
+    "Leeds Tee 2,0,0 0,0,0",
+    "York Tee 0,4,4 0,3,3",
+    "York Hat 2,0,0 0,0,0",
+    "Hull Hat 0,4,4 0,3,3",
+    "Hull Cap 2,0,0 0,0,0",
+    "Leeds Cap 0,4,4 0,3,3",
+    "Leeds Top 3,0,0 0,0,0",
+    "York Top 0,4,4 0,3,3",
+    "York Bag 3,0,0 0,0,0",
+    "Hull Bag 0,4,4 0,3,3",
+  ]
+  chain = chain_of(lines, "Leeds,York,1,0\nYork,Hull,1,0\nHull,Leeds,1,0")
+  expect fit(chain, List.filled(3, Limits { room: 0 })).parcels.map(parcel => parcel.garments())
+    == [2, 2, 2]
+}
+
+// Only the chains whose limits change the plan count, and none counts for more than the exhaustive
+// search earns, though a split may. So neither an easy chain nor a lucky one hides a miss.
+test "over many small chains, a plan earns nearly what an exhaustive search does within the limits" {
+  set_time_limit(120s)
+  var found: Money = 0, possible: Money = 0, chains = 0
+  for seed in 0..2400 {
+    chain = random_chain(seed, max_stores: 4, max_styles: 5)
+    limits = random_limits(seed, chain)
+    if is_allowed(loads_of(plan.propose(chain, month).parcels), limits) { continue }
+    best = exhaustive.best_profit(chain, limits)
+    found += min(fit(chain, limits).whole_profit(), best)
+    possible += best
+    chains += 1
+  }
+
+  expect chains >= 800 and possible > 1000
+  expect found * 100 >= possible * 99
 }

@@ -11,6 +11,7 @@ import ./plan { Plan }
 import ./pricing
 import ./search
 import ./shaking
+import ./swaps
 import ./trimming
 
 // What a plan is to be made for. `forecasts` is by style, and `limits` by store.
@@ -38,19 +39,23 @@ fn Brief.blank_sketch(self) -> Sketch {
   Sketch { drafts: @forecasts.map(each => Draft(each, @chain.stores.size)), network }
 }
 
+// Leaves the sketch within the limits, with every parcel worth sending. A lane that was banned may
+// pay with other contents, so it's then allowed again.
 fn Brief.settle(self, edit sketch: Sketch) {
   trimming.settle(edit sketch.drafts, @forecasts, edit sketch.network)
+  sketch.network.lift_bans(@chain, plan.margin_for(@min_profit))
 }
 
-// Brings the sketch within the limits, and then fills the space that's left.
+// Settles the sketch, and then fills the space that's left. Repacking has to be last, since it's
+// what makes sure that nothing which fits and pays is left out.
 fn Brief.finish(self, edit sketch: Sketch) {
   @settle(edit sketch)
+  swaps.add_swaps(edit sketch.drafts, @forecasts, edit sketch.network)
+  for _ in 0..2 {
+    if search.run_round(edit sketch.drafts, @forecasts, edit sketch.network) == 0 { break }
+  }
 
-  // A banned lane may pay with other contents.
-  sketch.network.lift_bans(@chain, plan.margin_for(@min_profit))
-  _ = search.improve(edit sketch.drafts, @forecasts, edit sketch.network)
   @settle(edit sketch)
-  sketch.network.lift_bans(@chain, plan.margin_for(@min_profit))
   packing.repack(edit sketch.drafts, @forecasts, edit sketch.network)
 }
 
@@ -60,15 +65,25 @@ fn Brief.net_worth(self, sketch: Sketch) -> Money {
     - sketch.network.open_lanes().sum(lane => @chain.rates[lane].per_parcel)
 }
 
-// Shaking is given a few hundredths of a second, so a large chain gets none.
-fn Brief.shake_count(self) -> Int {
-  min(100, 20_000 / (@forecasts.size * @limits.size * @limits.size))
+// Returns a finished sketch that's guided by prices. If it lost a third of its profit on the way
+// into the limits, one that never left them may do better.
+fn Brief.first_sketch(self, turns: Int) -> Sketch {
+  var plain = @blank_sketch(), priced = copy plain
+  opening = @net_worth(plain)
+  pricing.negotiate(@chain, edit priced.drafts, @forecasts, edit priced.network, turns)
+  hoped = @net_worth(priced) - opening
+  @finish(edit priced)
+  if @net_worth(priced) - opening >= hoped - hoped.div(3, :down) { return priced }
+
+  @finish(edit plain)
+  if @net_worth(plain) > @net_worth(priced) { plain } else { priced }
 }
 
-// Shakes a finished sketch again and again, and keeps what's no worse.
+// Shakes a finished sketch again and again, and keeps what's no worse. It's given about a hundredth
+// of a second, so a large chain isn't shaken at all.
 fn Brief.refine(self, edit sketch: Sketch) {
   var rng = random.new(1)  // The same input always gives the same plan.
-  for _ in 0..@shake_count() {
+  for _ in 0..min(100, 8_000 / (@forecasts.size * @limits.size * @limits.size)) {
     var shaken = copy sketch
     shaking.shake(edit shaken.drafts, @forecasts, edit shaken.network, edit rng)
     @finish(edit shaken)
@@ -76,16 +91,20 @@ fn Brief.refine(self, edit sketch: Sketch) {
   }
 }
 
-fn Brief.best_plan(self) -> Plan {
+fn Brief.best_plan(self, turns: Int) -> Plan {
   claim @is_met_by(result)
 
-  var sketch = @blank_sketch()
-  pricing.negotiate(@chain, edit sketch.drafts, @forecasts, edit sketch.network)
-  @finish(edit sketch)
+  var sketch = @first_sketch(turns)
   @refine(edit sketch)
   :paying(booked) = plan.book(@chain, @forecasts, @min_profit, sketch.drafts, edit sketch.network)
     else panic("the accounts share out gains as a plan does")
   booked
+}
+
+// A run with limits may take three times as long as one without. That one is quick where there are
+// few stores or each has few parcels, so the prices get fewer turns to settle then.
+fn affordable_turns(store_count: Int, parcel_count: Int) -> Int {
+  2 + min(min(store_count / 5, parcel_count / store_count / 2), 4)
 }
 
 // `unlimited` is the plan that the chain, the season and `max_parcels` give with no limits.
@@ -111,7 +130,8 @@ pub fn within_limits(
 
   min_profit = unlimited.min_profit
   forecasts = forecast.for_chain(chain, season)
-  fitted = Brief { chain, forecasts, limits, max_parcels, min_profit }.best_plan()
+  brief = Brief { chain, forecasts, limits, max_parcels, min_profit }
+  fitted = brief.best_plan(affordable_turns(chain.stores.size, unlimited.parcels.size))
   if not are_kept(limits, fitted.parcels) { panic("the search ends within every store's limits") }
   if max_parcels is some(limit) and fitted.parcels.size > limit {
     panic("the search opens no more lanes than the network allows")

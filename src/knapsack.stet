@@ -4,7 +4,7 @@ import ./chain { Money }
 // A pack that could be in the parcel, and whether it is.
 pub data Piece { garments: Int where it > 0, profit: Money, is_in: Bool }
 
-fn Piece.density(self) -> F64 { F64(@profit.units) / F64(@garments) }
+pub fn Piece.density(self) -> F64 { F64(@profit.units) / F64(@garments) }
 
 pub fn garments_in(pieces: [Piece]) -> Int {
   pieces.sum(piece => if piece.is_in { Int(piece.garments) } else { 0 })

@@ -98,8 +98,11 @@ pub fn Ledger.impact(self, flows: [Flow]) -> (Int, Int?) {
 // Returns how many garments could be taken out of the lane's parcel, and how many more it could
 // hold. With no limit, that's all that a chain can have.
 pub fn Ledger.leeway(self, lane: Lane) -> (Int, Int) {
-  to_send = @limits[lane.from].max_garments.map(limit => limit - @workloads[lane.from].garments_out)
-  (@room_left(lane.from), min(to_send else max_garments, @room_left(lane.to)))
+  (@room_left(lane.from), min(@garments_left(lane.from), @room_left(lane.to)))
+}
+
+pub fn Ledger.garments_left(self, store: Int) -> Int {
+  @limits[store].max_garments.map(limit => limit - @workloads[store].garments_out) else max_garments
 }
 
 fn Ledger.room_left(self, store: Int) -> Int {

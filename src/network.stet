@@ -37,9 +37,11 @@ pub fn Network.new(chain: Chain, max_open: Int? = none, margin: Money = 0) -> Ne
   Network { inbound, max_open, ledger: Ledger(chain.stores.size) }
 }
 
-// Returns whether the route is open, or its sender may send another parcel.
+// Returns whether the route is open, or its sender may send another parcel. Under limits the search
+// runs many rounds on a full network, so it's spared the closed routes then too.
 pub fn Network.can_use(self, route: Route) -> Bool {
-  route.is_open or @ledger.can_send_another(route.from)
+  route.is_open
+    or (@ledger.can_send_another(route.from) and not (@ledger.can_overflow and @is_full()))
 }
 
 // Returns whether these routes to `keeper`, given by their positions, could all be open at once.
@@ -48,6 +50,14 @@ pub fn Network.has_room_for(self, keeper: Int, routes: [Int]) -> Bool {
   limit = @max_open else return true
   @open_count + routes.count(at => not @inbound[keeper][at].is_open) <= limit
 }
+
+// Returns whether these routes are all closed, and could be opened. Each has its own sender.
+pub fn Network.can_open(self, routes: [Route]) -> Bool {
+  routes.all(route => not route.is_open and @can_use(route))
+    and (@max_open is not some(limit) or @open_count + routes.size <= limit)
+}
+
+pub fn Network.is_full(self) -> Bool { @open_count == @max_open }
 
 // Returns whether the stores' limits leave space for the move's garments.
 pub fn Network.fits(self, draft: Draft, move: Move) -> Bool {
@@ -71,6 +81,10 @@ fn Network.position(self, lane: Lane) -> Int {
 pub fn Network.open(edit self, lane: Lane) { @mark(lane.to, @position(lane), true) }
 
 pub fn Network.close(edit self, lane: Lane) { @mark(lane.to, @position(lane), false) }
+
+pub fn Network.find_route(self, lane: Lane) -> Route? {
+  @inbound[lane.to].first_where(route => route.from == lane.from)
+}
 
 pub fn Network.route(self, lane: Lane) -> Route { @inbound[lane.to][@position(lane)] }
 

@@ -27,7 +27,7 @@ fn Charge.adjust(edit self, strain: F64) {
 type Charges { sending: List<Charge>, holding: List<Charge>, scale: F64 }
 
 // Returns how far `used` is over or under a limit, from -1 to 1. `volume` is all that counts toward
-// it.
+// it, and the 4 keeps a garment or two from swinging a quiet store's price.
 fn strain(used: Int, limit: Limit, volume: Int) -> F64 {
   F64(used - limit) / F64(volume + limit + 4)
 }
@@ -91,15 +91,16 @@ fn worth_of(drafts: [Draft], forecasts: [Forecast], network: Network, lane: Lane
   worth
 }
 
-// Closes the lanes that aren't worth their space, and the worst of each store that has no parcel to
-// spare. The search may open those again, unless it finds better.
+// Closes the lanes that aren't worth their space. If a store has no parcel to spare, it closes its
+// worst too, and if the chain has none, its worst quarter. The search may then find better ones.
 fn close_weak_lanes(edit drafts: [Draft], forecasts: [Forecast], edit network: Network) {
   ranked =
     parallel.map(network.open_lanes(), lane => (worth_of(drafts, forecasts, network, lane), lane))
-  for (worth, lane) in ranked.sorted_by(((worth, _)) => worth) {
+  to_replace = if network.is_full() { ranked.size.ceil_div(4) } else { 0 }
+  for rank, (worth, lane) in ranked.sorted_by(((worth, _)) => worth) {
     // A lane that was weak may have taken over from one that has just closed.
     is_weak = worth <= 0 and worth_of(drafts, forecasts, network, lane) <= 0
-    if is_weak or not network.ledger.can_send_another(lane.from) {
+    if is_weak or rank < to_replace or not network.ledger.can_send_another(lane.from) {
       trimming.empty(edit drafts, forecasts, edit network.ledger, lane)
       network.close(lane)
     }
@@ -107,7 +108,7 @@ fn close_weak_lanes(edit drafts: [Draft], forecasts: [Forecast], edit network: N
 }
 
 // Runs a round of the search in which each store may pass its garments and its room by `slack`.
-pub fn overshoot(
+fn overshoot(
   edit drafts: [Draft],
   forecasts: [Forecast],
   edit network: Network,
@@ -120,12 +121,14 @@ pub fn overshoot(
   added
 }
 
-// The prices have nearly settled by then, and each turn takes as long as a few rounds of the
-// search.
-const turns = 6
-
 // Fills blank drafts so that they come close to the limits, though some stores will still be over.
-pub fn negotiate(chain: Chain, edit drafts: [Draft], forecasts: [Forecast], edit network: Network) {
+pub fn negotiate(
+  chain: Chain,
+  edit drafts: [Draft],
+  forecasts: [Forecast],
+  edit network: Network,
+  turns: Int,
+) {
   earned = overshoot(edit drafts, forecasts, edit network, max_garments + 1)
   if earned == 0 { return }
   free = chain.stores.map(_ => Charge {})

@@ -16,16 +16,32 @@ data Stage { store: Int, added_excess: Int }
 // A relay that has been followed, and the key of the remedies that could go on from it.
 data Lead { relay: List<Remedy>, key: (Int, Bool) }
 
-// One more remedy for a lead. Both are given by position, and `loss` is for the whole relay.
-data Step { lead: Int, remedy: Int, stage: Stage, loss: Money }
+// One more remedy for a lead. Both are given by position, and the rest are for the whole relay.
+data Step { lead: Int, remedy: Int, stage: Stage, length: Int, loss: Money }
 
 fn is_closer(a: Step, b: Step) -> Bool {
-  (a.stage.added_excess, a.loss) < (b.stage.added_excess, b.loss)
+  (a.stage.added_excess, a.length, a.loss) < (b.stage.added_excess, b.length, b.loss)
 }
 
 // Returns how many remedies may be looked at in all, which takes about as long as a whole search.
 fn relay_effort(style_count: Int, store_count: Int) -> Int {
-  200_000 + 5 * style_count * store_count * store_count
+  50_000 + 5 * style_count * store_count * store_count
+}
+
+// Many remedies pass the same excess to the same store, so this keeps the cheapest few of each
+// kind.
+fn Trimmer.shortlist(self, drafts: [Draft], ledger: Ledger, store: Int) -> List<Remedy> {
+  by_style = parallel.filled_by(drafts.size, style => {
+    @remedies(drafts[style], ledger, store, style)
+      .map(remedy => (ledger.impact(remedy.flows), remedy))
+  })
+
+  var kinds = Map<(Int, Int?), List<Remedy>>()
+  for remedies in take by_style {
+    for (impact, remedy) in take remedies { kinds.get_or_insert(impact, []).push(remedy) }
+  }
+
+  kinds.values().flat_map(kind => copy kind.sorted_by(remedy => remedy.loss).first_items(3))
 }
 
 // Looks for a relay from `start` that lowers the chain's excess.
@@ -42,26 +58,30 @@ fn Trimmer.find_relay(
   while stage.added_excess >= 0 {
     seen.add(stage)
 
-    // Past the first few stages at each store, the excess has grown too much to be placed.
-    if effort <= 0 or leads.size > 2 * @outlets.size + 10 { break }
+    // Past about one lead for each store, the excess has usually grown too much to be placed.
+    if effort <= 0 or leads.size > @outlets.size + 20 { break }
     flows = relay.flat_map(remedy => remedy.flows)
     ledger.add(flows)
     key = (stage.store, ledger.sends_too_much(stage.store))
-    next = known.get_or_insert_by(key, () => {
-      parallel
-        .filled_by(drafts.size, style => @remedies(drafts[style], ledger, stage.store, style))
-        .flat_map(each => each)
-    })
 
-    // A gain counts as nothing, or a relay would wander in search of more.
-    loss = relay.sum(remedy => max(remedy.loss, 0.01))
-    effort -= next.size + drafts.size
+    // Making a shortlist means a look at every store in every style.
+    if not known.has(key) { effort -= drafts.size * @outlets.size / 4 }
+    next = known.get_or_insert_by(key, () => @shortlist(drafts, ledger, stage.store))
+
+    loss = relay.sum(remedy => remedy.loss)
+    effort -= next.size
     for at, remedy in next {
       (added, worst) = ledger.impact(remedy.flows)
       reached = Stage { store: worst else stage.store, added_excess: stage.added_excess + added }
       if seen.has(reached) or relay.any(earlier => earlier.style == remedy.style) { continue }
       queue.push(
-        Step { lead: leads.size, remedy: at, stage: reached, loss: loss + remedy.loss },
+        Step {
+          lead: leads.size,
+          remedy: at,
+          stage: reached,
+          length: relay.size + 1,
+          loss: loss + remedy.loss,
+        },
         is_closer,
       )
     }

@@ -84,24 +84,20 @@ fn offers_to(drafts: [Draft], forecasts: [Forecast], network: Network, keeper: I
 data Deal { moves: List<(Int, Move)>, routes: List<Route>, profit: Money }
 
 // Keeps the moves that fit together, taking first those that earn most for each garment.
-fn those_that_fit(
-  drafts: [Draft],
-  take ledger: Ledger,
-  take moves: List<(Int, Move)>,
-) -> List<(Int, Move)> {
-  moves.sort_by(((style, move)) => {
-    garments = drafts[style].flows(move).sum(flow => max(flow.garments, 0))
-    -F64(move.profit.units) / F64(garments)
+fn those_that_fit(drafts: [Draft], take ledger: Ledger, moves: [(Int, Move)]) -> List<(Int, Move)> {
+  flows = moves.map(((style, move)) => drafts[style].flows(move))
+  densities = List.filled_by(moves.size, at => {
+    F64(moves[at].1.profit.units) / F64(flows[at].sum(flow => max(flow.garments, 0)))
   })
 
-  moves.retain(((style, move)) => {
-    flows = drafts[style].flows(move)
-    fits = ledger.added_excess(flows) <= 0
-    if fits { ledger.add(flows) }
-    fits
-  })
+  var kept = List<(Int, Move)>()
+  for at in List.filled_by(moves.size, each => each).sorted_by(each => -densities[each]) {
+    if ledger.added_excess(flows[at]) > 0 { continue }
+    ledger.add(flows[at])
+    kept.push(moves[at])
+  }
 
-  moves
+  kept
 }
 
 // `find_move` is asked for each style's move from the offer's sources.
@@ -154,7 +150,7 @@ fn accept(
   for route in deal.routes { network.open(Lane { from: route.from, to: keeper }) }
 }
 
-// Returns the profit that the round added.
+// Runs one round, and returns the profit that it added.
 pub fn run_round(edit drafts: [Draft], forecasts: [Forecast], edit network: Network) -> Money {
   offers = parallel.filled_by(network.inbound.size, keeper => {
     offers_to(drafts, forecasts, network, keeper)

@@ -1,0 +1,89 @@
+// Adds pairs of parcels that go opposite ways between two stores, where neither would fit alone.
+// Prices find longer rings, but where stores have few parcels to balance, trimming may unravel
+// them. Like repacking, this moves only lone packs.
+import parallel
+import ./chain { Lane, Money }
+import ./draft { Draft }
+import ./forecast { Forecast }
+import ./knapsack { Piece }
+import ./ledger { Flow }
+import ./network { Network, Route }
+import ./trimming
+
+// A run that could go along a lane.
+data Run { style: Int, lane: Lane, piece: Piece }
+
+data Swap { lanes: [Lane; 2], runs: List<Run>, profit: Money }
+
+// Returns the runs that would pay along the lane, with the densest last.
+fn runs_along(
+  drafts: [Draft],
+  forecasts: [Forecast],
+  lane: Lane,
+  route: Route,
+  max_garments: Int,
+) -> List<Run> {
+  var runs = List<Run>()
+  for style, draft in drafts {
+    piece = draft.lone_pack(forecasts[style], lane.to, route.source(), max_garments) else continue
+    if piece.profit > 0 { runs.push(Run { style, lane, piece }) }
+  }
+
+  runs.sorted_by(run => run.piece.density())
+}
+
+// Picks the parcel that has fewer garments, or else the denser run to add.
+fn next_way(waiting: [List<Run>], flows: [Flow]) -> Int? {
+  [0, 1]
+    .filter(way => not waiting[way].is_empty())
+    .min_by(way => (flows[way].garments, -waiting[way][waiting[way].size - 1].piece.density()))
+}
+
+// Fills the two parcels in step, and keeps them as they were the last time that they fitted and
+// both paid.
+fn best_swap(drafts: [Draft], forecasts: [Forecast], network: Network, a: Int, b: Int) -> Swap? {
+  lanes = [Lane { from: a, to: b }, Lane { from: b, to: a }]
+  routes = [try network.find_route(lanes[0]), try network.find_route(lanes[1])]
+  if not network.can_open(routes) { return none }
+  spaces = lanes.map(lane => network.ledger.garments_left(lane.from))
+  var waiting =
+    List.filled_by(2, way => runs_along(drafts, forecasts, lanes[way], routes[way], spaces[way]))
+  var flows = lanes.map(lane => Flow { lane, garments: 0 })
+  var profits = routes.map(route => -route.toll())
+  var runs = List<Run>(), styles = Set<Int>(), kept = 0, profit: Money = 0
+  while next_way(waiting, flows) is some(way) {
+    run = waiting[way].pop() else panic("this way has a run")
+    if styles.has(run.style) or flows[way].garments + run.piece.garments > spaces[way] { continue }
+    flows[way].garments += run.piece.garments
+    profits[way] += run.piece.profit
+    styles.add(run.style)
+    runs.push(run)
+    if profits.all(each => each > 0) and network.ledger.added_excess(flows) == 0 {
+      (kept, profit) = (runs.size, profits.sum())
+    }
+  }
+
+  if kept == 0 { none } else { Swap { lanes, runs: runs[..kept], profit } }
+}
+
+// Adds swaps, best first. The drafts have to be within the limits, and stay so.
+pub fn add_swaps(edit drafts: [Draft], forecasts: [Forecast], edit network: Network) {
+  limits = network.ledger.limits
+  by_store = parallel.filled_by(limits.size, a => List.filled_by(a, b => b).filter_map(b => {
+    if limits[a].room is none and limits[b].room is none { return none }
+    ((try best_swap(drafts, forecasts, network, a, b)).profit, a, b)
+  }))
+
+  for (_, a, b) in by_store.flat_map(each => each).sorted_by(((profit, _, _)) => -profit) {
+    swap = best_swap(drafts, forecasts, network, a, b) else continue
+    for Run { style, lane, .. } in swap.runs {
+      effect = drafts[style].effect_of(
+        forecasts[style],
+        :send(network.route(lane).source(), lane.to),
+      ) else panic("a lone pack can go")
+      trimming.make(edit drafts[style], forecasts[style], edit network.ledger, effect)
+    }
+
+    for lane in swap.lanes { network.open(lane) }
+  }
+}

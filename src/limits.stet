@@ -25,6 +25,10 @@ pub data Workload {
 pub fn Workload.change(self) -> Int { @garments_in - @garments_out }
 
 pub fn workload_of(parcels: [Parcel], store: Int) -> Workload {
+  claim result.parcels_out == parcels.count(parcel => parcel.lane.from == store)
+  claim result.garments_out == sent_by(parcels, store)
+  claim result.garments_in == received_by(parcels, store)
+
   Workload {
     parcels_out: parcels.count(parcel => parcel.lane.from == store),
     garments_out: parcels.sum(parcel => if parcel.lane.from == store {
@@ -58,11 +62,18 @@ spec fn packed(parcel: Parcel) -> Int {
   parcel.lines.sum(line => line.pack.counts.sum(count => Int(count)))
 }
 
+spec fn sent_by(parcels: [Parcel], store: Int) -> Int {
+  parcels.sum(parcel => if parcel.lane.from == store { packed(parcel) } else { 0 })
+}
+
+spec fn received_by(parcels: [Parcel], store: Int) -> Int {
+  parcels.sum(parcel => if parcel.lane.to == store { packed(parcel) } else { 0 })
+}
+
 // No store sends more parcels or garments than its limits allow, or grows by more than its room.
 pub spec fn keeps_limits(parcels: [Parcel], limits: [Limits]) -> Bool {
   every store, limit in limits {
-    sent = parcels.sum(parcel => if parcel.lane.from == store { packed(parcel) } else { 0 })
-    received = parcels.sum(parcel => if parcel.lane.to == store { packed(parcel) } else { 0 })
+    (sent, received) = (sent_by(parcels, store), received_by(parcels, store))
     (if limit.max_parcels is some(most) {
       parcels.count(parcel => parcel.lane.from == store) <= most
     })

@@ -23,7 +23,14 @@ type Role =
 type Delivery { keeper: Int, handling: Money, counts: List<Int> }
 
 // `counts` is the store's unreserved garments in each size, after the moves so far.
-type Holding { role: Role, counts: List<Int>, worth: Money, deliveries: List<Delivery> = [] }
+// `opening_worth` is what they were worth before any.
+type Holding {
+  role: Role,
+  counts: List<Int>,
+  worth: Money,
+  opening_worth: Money,
+  deliveries: List<Delivery> = [],
+}
 
 pub type Draft { holdings: List<Holding> }
 
@@ -57,7 +64,8 @@ fn role_with(style: Style, store: Int, counts: [Int]) -> Role {
 fn opening_holding(forecast: Forecast, store: Int) -> Holding {
   counts = forecast.style.free_at(store)
   role = role_with(forecast.style, store, counts)
-  Holding { role, counts, worth: forecast.worth(store, counts) }
+  worth = forecast.worth(store, counts)
+  Holding { role, counts, worth, opening_worth: worth }
 }
 
 pub fn Draft.new(forecast: Forecast, store_count: Int) -> Draft {
@@ -264,8 +272,17 @@ fn Draft.recall(edit self, diversion: Diversion) {
   deliveries.retain(each => each.counts.any(count => count > 0))
 }
 
+// A broken run is slow to value, and the one that's asked about is usually the store's own.
+fn Draft.worth_with(self, forecast: Forecast, store: Int, counts: [Int]) -> Money {
+  for size, item in forecast.style.items {
+    if counts[size] != item.stock[store].free() { return forecast.worth(store, counts) }
+  }
+
+  @holdings[store].opening_worth
+}
+
 fn Draft.revalue(edit self, forecast: Forecast, store: Int) {
-  @holdings[store].worth = forecast.worth(store, @holdings[store].counts)
+  @holdings[store].worth = @worth_with(forecast, store, @holdings[store].counts)
 }
 
 pub fn Draft.apply(edit self, forecast: Forecast, move: Move) {

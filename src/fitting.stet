@@ -79,11 +79,20 @@ fn Brief.first_sketch(self, turns: Int) -> Sketch {
   if @net_worth(plain) > @net_worth(priced) { plain } else { priced }
 }
 
-// Shakes a finished sketch again and again, and keeps what's no worse. It's given about a hundredth
-// of a second, so a large chain isn't shaken at all.
+// Each store weighs each other's sizes, and valuing a size takes a step for each garment.
+fn effort_to_search(chain: Chain) -> Int {
+  chain.stores.size * chain.styles.sum(
+    style => style.items.sum(item => item.stock.sum(stock => 1 + Int(stock.free())))
+  )
+}
+
+// This is about a hundredth of a second, so a large chain isn't shaken at all.
+const shake_effort = 70_000
+
+// Shakes a finished sketch again and again, and keeps what's no worse.
 fn Brief.refine(self, edit sketch: Sketch) {
   var rng = random.new(1)  // The same input always gives the same plan.
-  for _ in 0..min(100, 8_000 / (@forecasts.size * @limits.size * @limits.size)) {
+  for _ in 0..min(100, shake_effort / effort_to_search(@chain)) {
     var shaken = copy sketch
     shaking.shake(edit shaken.drafts, @forecasts, edit shaken.network, edit rng)
     @finish(edit shaken)

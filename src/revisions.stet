@@ -113,8 +113,9 @@ fn stores_in(shifts: [Shift]) -> List<Int> {
 pub fn Draft.effect_of(self, forecast: Forecast, revision: Revision) -> Effect? {
   shifts = try @shifts_for(forecast.style, revision)
   var flows = List<Flow>()
-  var profit = stores_in(shifts)
-    .sum(store => forecast.worth(store, @counts_after(shifts, store)) - @holdings[store].worth)
+  var profit = stores_in(shifts).sum(
+    store => @worth_with(forecast, store, @counts_after(shifts, store)) - @holdings[store].worth
+  )
   for shift in shifts {
     (from, garments) = (shift.giver.store, shift.counts.sum())
     former = Lane { from, to: shift.from }
@@ -182,13 +183,13 @@ fn Draft.credits_at(self, forecast: Forecast, keeper: Int) -> List<Credit> {
   lanes = @givers_to(keeper).map(from => Lane { from, to: keeper })
   if lanes.is_empty() { return [] }
   closing = @holdings[keeper]
-  var together = closing.worth - forecast.worth(keeper, forecast.style.free_at(keeper))
+  var together = closing.worth - closing.opening_worth
   var claimed = List<Money>(), garments = List<Int>()
   for lane in lanes {
     counts = @delivery(lane)?.counts else panic("a giver has a delivery")
-    at_home = forecast.worth(lane.from, counts)
+    at_home = @worth_with(forecast, lane.from, counts)
     without = List.filled_by(counts.size, size => closing.counts[size] - counts[size])
-    claimed.push(closing.worth - forecast.worth(keeper, without) - at_home)
+    claimed.push(closing.worth - @worth_with(forecast, keeper, without) - at_home)
     garments.push(counts.sum())
     together -= at_home
   }

@@ -1,0 +1,20 @@
+#!/usr/bin/env python3
+# Audits a large chain under each kind of limit, and checks the time and the share of the profit that
+# is kept. Run it in an empty folder, with the built program's path in PROGRAM.
+import os
+import sys
+
+sys.path.insert(0, os.path.join(os.path.dirname(__file__), "..", "test"))
+from auditor import audit, make_chain
+
+make_chain("large", stores=60, styles=300, price=30, counts=[0, 0, 1, 2], rate=(12, "0.50"))
+for options, row, least_share in [
+    ("", [5, "", ""], 0.8),
+    ("", ["", 200, ""], 0.6),
+    ("", ["", "", 0], 0.95),
+    ("", [1, "", 0], 0.2),
+    ("--max-parcels 300", ["", "", 20], 0.95),
+    ("--max-parcels 10", ["", "", 0], 0.5),
+    ("--min-profit 300", [5, 200, 20], 0.45),
+]:
+    audit("large", f"--sales-weeks 4 --weeks-left 8 {options}", {"*": row}, least_share)

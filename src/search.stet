@@ -42,13 +42,14 @@ const offers_per_round = 8
 // complete a run only together.
 fn offers_to(drafts: [Draft], forecasts: [Forecast], network: Network, keeper: Int) -> List<Offer> {
   routes = network.inbound[keeper]
+  is_usable = routes.map(route => network.can_use(route))
   var profits = routes.map(route => -route.toll()), joint_profits = Map<List<Int>, Money>()
   for style, draft in drafts {
     if not draft.can_receive(keeper) { continue }
     forecast = forecasts[style]
     var partials = List<Partial>()
     for at, route in routes {
-      if not draft.can_give(route.from) or not network.can_use(route) { continue }
+      if not is_usable[at] or not draft.can_give(route.from) { continue }
       move = draft.trial(forecast, keeper, [route.source()])
       if not move.completes_range {
         if not network.fits(draft, move) { continue }

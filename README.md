@@ -24,6 +24,7 @@ Broken runs: 9 before, 1 after
 | `--out PLAN` | A new or empty folder for the plan, given by its name and not as `.`. Its parent has to exist. A place that won't do is refused before the search. Without it, the summary is only printed. |
 | `--max-parcels N` | Propose at most N parcels. Use this or `--min-profit` rather than striking parcels out, since one may need another to complete a run. |
 | `--min-profit AMOUNT` | Propose no parcel whose own profit, as shown in its row, is below AMOUNT, which is written like a cost in costs.csv. The plan is made for that amount, so styles go by the parcels that remain where that pays. The default is 0. |
+| `--limits FILE` | Plan within what each store can pack and hold. See [Stores' limits](#stores-limits). |
 | `--broken-pace N` | How fast a broken run sells, as a percentage of a presentable one. The default is 50. |
 
 It exits with 1 for a mistake in a file, 2 for a wrong option or a file that can't be read, and 3 if the plan can't be written or the summary can't be printed. In that last case the plan's folder is already complete.
@@ -39,6 +40,27 @@ A folder with four UTF-8 CSV files, like [example/](example). Columns may be in 
 | costs.csv | `from,to,per_parcel,per_garment` | `*` is any store, and the most exact row applies. With no row, or with both costs blank, no parcel goes that way. |
 
 stock.csv is the only list of stores. So check its spelling: a misspelt name there, such as "Yrok", is a new store, and may be given parcels under a `*` rate.
+
+## Stores' limits
+`--limits` names a CSV file, which is read like the other four.
+
+```text
+store,max_parcels,max_garments,room
+*,5,200,20
+York,,,0
+```
+
+| Column | The most that the store may |
+|-|-|
+| `max_parcels` | send in parcels. Those that it receives don't count. |
+| `max_garments` | send in garments, in all its parcels together. |
+| `room` | grow: garments received less garments sent, once every parcel has arrived. So sending makes room. |
+
+Each is a whole number from 0 to 100,000,000, or blank for no limit. The row `*` is for every store without its own. A store's own row replaces it whole, blanks included, so York above may send any amount.
+
+If the plan without limits already keeps them, that is the plan. Otherwise it's made for the limits: a parcel that won't fit whole carries the styles that earn most in the space, and styles go by other parcels, or get another keeper, where that pays. The summary then shows what the limits cost, in a line such as `Without limits: profit 283.33`, to set beside the whole plan's profit.
+
+On 845 small chains whose limits changed the plan, it earned **99.3%** of what an exhaustive search of unsplit transfers does within the same limits. Those had up to 4 stores and 5 styles, and none was counted for more than the exhaustive search earned. Large chains have no such measure, and get less searching for their size. It does worst where no store has any room and few parcels may go, since they then have to balance to the garment. There it may fall back on swaps between pairs of stores, and a little room can earn much more.
 
 ## What you get
 | File | Contents |
@@ -57,7 +79,7 @@ So the Total row is a cautious figure. Where either of two parcels would complet
 
 **Compare plans by the profit on the "Whole plan" line.** Its gain is the forecast for the chain's stock once every parcel has arrived, less the forecast for its stock today, and its cost is that of all the parcels.
 
-The search is greedy, so its plan is good but not always the best. On four cores, 60 stores with 300 styles take about 3 seconds, and 200 stores with 1,000 styles take about 2 minutes and 600 MB. With `--min-profit` it can take twice as long.
+The search is greedy, so its plan is good but not always the best. On four cores, 60 stores with 300 styles take about 3 seconds, and 200 stores with 1,000 styles take about 2 minutes and 600 MB. With `--min-profit` it can take twice as long. With `--limits` it usually takes about twice as long, and up to three times, plus a hundredth of a second on a small chain.
 
 ## What's proved, and what isn't
 The proofs start from the chain as it was read, and end at the plan, before it's written out. They cover the runs that finish, and don't say that a plan has any parcels.
@@ -66,6 +88,7 @@ The proofs start from the chain as it was read, and end at the plan, before it's
 - A plan books every style of the chain once, from that style's own stock. The chain's count of every size stays exactly the same.
 - The parcels hold exactly the transfers that were booked, once each, under the right style and between the right stores. At most one parcel goes from one store to another. Each store's new count is its old one, less what its parcels take away, plus what they bring.
 - Every parcel's expected gain is above its cost, at the chain's rate for that pair of stores, and its profit is at least `--min-profit`. No parcel goes where there's no rate.
+- Limits that the plan already keeps don't change it. Whatever the limits, the other rules in this list hold.
 - Given the rows that were read from costs.csv, the table of rates follows the most exact ones, and has no rate where those forbid a parcel.
 - The whole plan's gain is exactly the forecast for the chain's stock after the plan, less the forecast before it. That takes the forecast as it is, and doesn't say that it's right.
 - No gain is counted twice. The parcels' gains add up to no more than the whole plan's.
@@ -75,17 +98,20 @@ The proofs start from the chain as it was read, and end at the plan, before it's
 **Checked on every run,** by a check that's proved to let no breach through. If the search broke one of these, the program would stop before it wrote anything:
 - A store's parcels take only garments that it has and that aren't reserved.
 - No store both sends and receives the same style.
-- Whatever the least profit, every store that receives a style ends with a presentable range of it.
+- Whatever the least profit and the limits, every store that receives a style ends with a presentable range of it.
 - A store with a presentable range sends none of that style, so no store loses one.
 - There are no more parcels than `--max-parcels` allows.
+- No store sends more parcels or garments than its limits allow, or grows by more than its room.
 
 **Only tested:**
-- Reading the files and options, and handing what was read to the planner.
+- Reading the files and options, choosing which row of limits applies to a store, and handing what was read to the planner.
 - The estimate of demand and what a garment is worth. They match figures worked out by hand and a separate plain version, but haven't been compared with real sales.
 - That each parcel gets its fair share of a gain, to the cent, and never more than the chain would lose without it. These tests value stock by the plain version.
 - That a store which gives up a style sends all that isn't reserved.
-- That the summary and the written files say what the plan does. test/audit.py works the stock, decisions and costs out again from the input and picks.csv, and sets every line of every pick list beside them.
+- That the summary and the written files say what the plan does. test/auditor.py works the stock, decisions, costs and workloads out again from the input and picks.csv, and sets every line of every pick list beside them.
 - That the search finds good plans, and passes the checks above. Over 300 small chains it earns at least 98% of what an exhaustive search of unsplit transfers does. Setting a least profit that its plan already meets loses at most 0.5%, over 300 such chains together.
-- That no parcel is left out which would pay and make the least profit by itself, with whole broken runs of styles that the plan leaves alone at both of its stores, unless `--max-parcels` has been reached.
+- That no parcel is left out which would pay and make the least profit by itself, with whole broken runs of styles that the plan leaves alone at both of its stores, unless `--max-parcels` has been reached. With `--limits`, that covers each single style, and any set of them, that would still fit the limits. Nor is such a style left out of a parcel that's going, if it would pay there.
+- That a parcel's space goes to the styles that earn most. Among whole runs between two stores that no other transfer of the style involves, the choice is exact, unless there are over 200,000 close combinations to weigh. Styles that are split, or that need another parcel, are chosen greedily.
+- That plans within limits are good and quick. Over the small chains above they earn at least 99% of the exhaustive search's profit. test/limits.py and slow/limits.py check the time, and the profit that's kept on 60 stores with 300 styles.
 - That a bad `--out` is refused before the search, and that nothing is left there until there's a plan.
 - That the plan's folder appears whole or not at all, even after a power cut, and replaces nothing. The compiler checks that the program has no other way to write a file.

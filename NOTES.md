@@ -1,7 +1,7 @@
 # Notes
 
 ## Open questions
-There are none.
+- `--strike` has to disturb a plan "as little as possible", but in what? For now it's in the parcels that change, then the garments that stay at home, and only then the profit. So it may hold back two coats where three T-shirts would have lost less.
 
 ## Rules that must always hold
 1. The chain's count of every style and size stays exactly the same.
@@ -9,19 +9,25 @@ There are none.
 3. No store both sends and receives the same style.
 4. A parcel is proposed only when its expected gain exceeds its cost.
 5. No gain is counted twice: the parcels never promise more than the whole plan is expected to bring.
-6. Whatever the least profit and the limits, every store that receives a style ends with a presentable range of it, and no store loses one.
+6. Whatever the least profit, the limits and the strikes, every store that receives a style ends with a presentable range of it, and no store loses one.
 7. A plan is written whole or not at all, and never over anything else.
 8. The whole plan's gain is exactly what the plan adds to the chain's forecast, and is never below the Total's gain.
-9. No proposed parcel makes less than the least profit, whatever the limits.
-10. No store sends more parcels or garments than its limits allow, or grows by more than its room.
+9. No proposed parcel makes less than the least profit, whatever the limits and the strikes.
+10. No store sends more parcels or garments than its limits allow, or grows by more than its room, whatever is struck.
 11. Limits that the plan already keeps don't change it.
+12. A struck parcel never goes.
+13. Striking never adds a parcel, or a garment to one.
 
 ## Other rules that a user would notice
-- A store that gives up a style sends all of it, apart from reservations. A store with a presentable range never sends that style, even if it has plenty.
+- A store that gives up a style sends all of it, apart from reservations and what a strike keeps at home. A store with a presentable range never sends that style, even if it has plenty.
 - Parcels that complete a run together each have to cover their own cost, and reach the least profit, from their own share. So a pair that pays only as a pair isn't proposed.
 - There's one parcel for a pair of stores, however much it holds. Only its two stores' limits bound its size.
 - A parcel that would make room at its sender still has to pay for itself.
 - The search is greedy, so a plan within limits can earn more than the "Without limits" line says.
+- The rules above outrank leaving a plan undisturbed. So a strike also holds back what would arrive at a broken run, a parcel that no longer pays or makes the least profit, and what a store no longer has room for.
+- A parcel's garments of one style are held back together or not at all. A parcel that no longer goes counts as two that change.
+- A store that sends part of a style after a strike is still said to "give up" the style in decisions.csv, whose `after` column shows what stays. Its parcels' gains may be understated, as with any split.
+- `--strike` takes only digits and commas. If it's given twice, both lists are struck.
 - A reserved garment doesn't count toward a presentable range, and isn't expected to earn anything.
 - A store is sent a style only if it has unreserved garments of it, or sold some recently.
 - A store that has a presentable range may still be sent stray garments, if they'd sell better there.

@@ -1,4 +1,4 @@
-// The files of a plan's folder. Parcels are numbered from 1, in the plan's order.
+// The files of a plan's folder.
 import csv
 import printf
 import unicode
@@ -18,7 +18,10 @@ const byte_order_mark = "\u{feff}"
 fn parcel_sheet(chain: Chain, plan: Plan) -> Text {
   var sheet = csv.Writer.for_people(',', [:general, :words, :words])
   sheet.write_row(["parcel", "from", "to", "styles", "garments", "expected_gain", "cost", "profit"])
-  for at, parcel in plan.parcels { sheet.write_row(report.parcel_cells(chain, at + 1, parcel)) }
+  for parcel in plan.parcels {
+    sheet.write_row(report.parcel_cells(chain, plan.number_of(parcel), parcel))
+  }
+
   "{byte_order_mark}{sheet.take_text()}"
 }
 
@@ -110,10 +113,11 @@ fn picks_for(chain: Chain, parcel: Parcel) -> List<Pick> {
 fn pick_table(chain: Chain, plan: Plan) -> Text {
   var sheet = csv.Writer.for_programs(',', line_ending: :lf)
   sheet.write_row(["parcel", "from", "to", "style", "size", "quantity"])
-  for at, parcel in plan.parcels {
+  for parcel in plan.parcels {
+    number = plan.number_of(parcel)
     (from, to) = (chain.stores[parcel.lane.from], chain.stores[parcel.lane.to])
     for pick in picks_for(chain, parcel) {
-      sheet.write_row(["{at + 1}", from, to, pick.style, pick.size, "{pick.quantity}"])
+      sheet.write_row(["{number}", from, to, pick.style, pick.size, "{pick.quantity}"])
     }
   }
 
@@ -188,6 +192,9 @@ pub fn for_plan(chain: Chain, plan: Plan, limits: [Limits]) -> List<Document> {
     Document { name: "stock-after.csv", text: closing_stock_table(chain, plan) },
   ]
 
-  for at, parcel in plan.parcels { documents.push(pick_list(chain, at + 1, parcel)) }
+  for parcel in plan.parcels {
+    documents.push(pick_list(chain, plan.number_of(parcel), parcel))
+  }
+
   documents
 }

@@ -1,7 +1,7 @@
 // Turns the search's drafts into a plan in which every parcel pays for itself.
 import parallel
 import ./allocation { Allocation, allocates }
-import ./chain { Chain, Money, Price }
+import ./chain { Chain, Lane, Money, Price }
 import ./demand { Season }
 import ./draft { Draft }
 import ./forecast { Forecast, is_for }
@@ -10,13 +10,15 @@ import ./network { Network }
 import ./parcels { Parcel, earn_their_gains, holds_exactly, makes, promised }
 import ./search
 
-// The most profitable parcel is first. `gain` is the whole plan's.
+// The parcels are in the order of their `numbers`, which they're given best first when the plan is
+// made. `gain` is the whole plan's.
 pub type Plan {
   pub readonly chain: ProofOnly<Chain>,
   pub readonly forecasts: ProofOnly<List<Forecast>>,
   pub readonly min_profit: Price,
   pub readonly allocations: List<Allocation>,
   pub readonly parcels: List<Parcel>,
+  pub readonly numbers: Map<Lane, Int>,
   pub readonly gain: Money,
 }
   // There's one allocation for each of the chain's styles, and it starts from that style's stock.
@@ -81,12 +83,14 @@ pub fn book(
   }
 
   gain = whole_gain(forecasts, allocations)
+  numbers = Map.of_pairs(List.filled_by(proposed.size, at => (proposed[at].lane, at + 1)))
   :paying(Plan {
     chain: proof_only(chain),
     forecasts: proof_only(forecasts),
     min_profit,
     allocations,
     parcels: proposed,
+    numbers,
     gain,
   })
 }
@@ -131,6 +135,8 @@ pub fn reconsider(forecasts: [Forecast], edit drafts: [Draft], network: Network)
     if fresh.net_worth() > draft.net_worth() { draft = fresh }
   })
 }
+
+pub fn Plan.number_of(self, parcel: Parcel) -> Int { @numbers[parcel.lane] }
 
 pub fn Plan.profit(self) -> Money { @parcels.sum(parcel => parcel.profit()) }
 

@@ -12,6 +12,11 @@ test "a parcel that would ride on its partner's gain isn't proposed" {
 
 test "an empty chain has an empty plan" { expect propose(chain_of([]), month).parcels == [] }
 
+test "a new plan's parcels are numbered from 1" (seed: Int) {
+  plan = propose(random_chain(seed), month)
+  for at, parcel in plan.parcels { expect plan.number_of(parcel) == at + 1 }
+}
+
 // The unreserved garments, by style, store and size, once the pickers have sent these parcels.
 fn free_after(chain: Chain, sent: [Parcel]) -> List<List<List<Int>>> {
   var free = chain.styles.map(style => List.filled_by(chain.stores.size, store => {

@@ -30,7 +30,10 @@ fn parcel_table(chain: Chain, plan: Plan) -> Text {
   var rows: List<List<Text>> = [
     ["Parcel", "From", "To", "Styles", "Garments", "Gain", "Cost", "Profit"],
   ]
-  for at, parcel in plan.parcels { rows.push(parcel_cells(chain, at + 1, parcel)) }
+  for parcel in plan.parcels {
+    rows.push(parcel_cells(chain, plan.number_of(parcel), parcel))
+  }
+
   rows.push([
     "Total",
     "",

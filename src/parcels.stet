@@ -52,7 +52,7 @@ pub spec fn earn_their_gains(
 }
 
 // Returns a line for each of the allocation's packs.
-fn lines_for(style: Int, forecast: Forecast, allocation: Allocation) -> List<Line> {
+pub fn lines_for(style: Int, forecast: Forecast, allocation: Allocation) -> List<Line> {
   proved require identical(forecast.style, allocation.style)
   claim result.sum(line => line.gain.units) <= style_gain(forecast, allocation)
   claim every line in result {

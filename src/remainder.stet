@@ -1,0 +1,115 @@
+// What's left of an agreed plan while lines are being held back from its parcels. A line's gain
+// depends only on what its own store is sent, so a change is worked out for that store alone.
+import ./allocation { Allocation }
+import ./chain { Lane, Money, Price }
+import ./forecast { Forecast }
+import ./parcels { Line, Parcel, lines_for }
+import ./plan { Plan }
+
+// How far a remainder is from the agreed plan. Less is better, and an earlier field counts first.
+// `parcels` counts one for each that changes, and two for each that no longer goes.
+pub data Disturbance { parcels: Int = 0, garments: Int = 0, lost_profit: Money = 0 }
+
+pub Disturbance is Ordered
+
+// A parcel as it was agreed, and what's left of it, which has no lines if it doesn't go.
+data Versions { agreed: Frozen<Parcel>, left: Parcel }
+
+fn Versions.disturbance(self) -> Disturbance {
+  garments = @agreed.garments() - @left.garments()
+  if @left.lines.is_empty() {
+    return Disturbance { parcels: 2, garments, lost_profit: @agreed.profit() }
+  }
+
+  Disturbance { parcels: garments.sign(), garments, lost_profit: @agreed.profit() - @left.profit() }
+}
+
+// `inbound` has the parcels to each store, and a copy shares those that it doesn't change. `losers`
+// has the parcels that would still go, but aren't worth sending.
+pub type Remainder {
+  min_profit: Price,
+  inbound: List<Frozen<List<Versions>>>,
+  pub readonly losers: Set<Lane> = Set(),
+  pub readonly disturbance: Disturbance = Disturbance {},
+}
+
+// Returns the whole of the plan.
+pub fn Remainder.new(agreed: Plan, store_count: Size) -> Remainder {
+  var inbound = List.filled(store_count, List<Versions>())
+  for parcel in agreed.parcels {
+    inbound[parcel.lane.to].push(Versions { agreed: Frozen.of(parcel), left: parcel })
+  }
+
+  Remainder { min_profit: agreed.min_profit, inbound: inbound.map(each => Frozen.of(each)) }
+}
+
+// Returns the parcels that still go to the store.
+pub fn Remainder.parcels_to(self, store: Int) -> List<Parcel> {
+  @inbound[store].filter_map(each => if each.left.lines.is_empty() { none } else { each.left })
+}
+
+// Returns the agreed lines that no longer go to the store.
+pub fn Remainder.held_from(self, store: Int) -> List<Line> {
+  @inbound[store].flat_map(each => {
+    going = Set.of(each.left.lines.map(line => line.style))
+    each.agreed.lines.filter(line => not going.has(line.style))
+  })
+}
+
+// Returns the lines that take one style to one store, with the gains that they have by themselves.
+// If they'd leave its run broken, none of them can go.
+fn rebooked(forecast: Forecast, store_count: Size, lines: [Line]) -> List<Line> {
+  allocation = Allocation(forecast.style, store_count, lines.map(line => line.pack)) catch e {
+    if e is :stays_broken { return [] }
+    panic("taking packs out of a plan breaks no other rule: {e}")
+  }
+
+  lines_for(lines[0].style, forecast, allocation)
+}
+
+fn Remainder.record(edit self, before: Versions, after: Versions) {
+  (was, now) = (before.disturbance(), after.disturbance())
+  @disturbance.parcels += now.parcels - was.parcels
+  @disturbance.garments += now.garments - was.garments
+  @disturbance.lost_profit += now.lost_profit - was.lost_profit
+  if after.left.lines.is_empty() or after.left.is_worth_sending(@min_profit) {
+    _ = @losers.swap_remove(after.left.lane)
+  } else {
+    _ = @losers.add(after.left.lane)
+  }
+}
+
+// Of these styles, sends the store just the `wanted` lines that leave it a presentable range.
+fn Remainder.resend(
+  edit self,
+  forecasts: [Forecast],
+  store: Int,
+  styles: Set<Int>,
+  wanted: [Line],
+) {
+  fresh = wanted
+    .group_by(line => line.style)
+    .map((style, lines) => rebooked(forecasts[style], @inbound.size, lines))
+    .flat_map(lines => lines)
+  var revised = List<Versions>()
+  for before in copy @inbound[store].value {
+    lines = before.left.lines.filter(line => not styles.has(line.style))
+      + fresh.filter(line => line.pack.lane == before.left.lane)
+    after = Versions { ..before, left: Parcel { ..before.left, lines } }
+    @record(before, after)
+    revised.push(after)
+  }
+
+  @inbound[store] = Frozen.of(revised)
+}
+
+fn Remainder.lines_to(self, store: Int, styles: Set<Int>) -> List<Line> {
+  @inbound[store].flat_map(each => each.left.lines.filter(line => styles.has(line.style)))
+}
+
+// Holds back these lines of the lane's parcel, and any others that needed them to complete a run.
+pub fn Remainder.hold(edit self, forecasts: [Forecast], lane: Lane, lines: [Line]) {
+  styles = Set.of(lines.map(line => line.style))
+  others = @lines_to(lane.to, styles).filter(line => line.pack.lane != lane)
+  @resend(forecasts, lane.to, styles, others)
+}

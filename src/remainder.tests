@@ -1,0 +1,40 @@
+import ./forecast
+import ./plan
+import ./helpers { chain_of, month }
+
+// Leeds's T-shirts need both parcels, and its hats need only York's.
+const lines: List<Str> = [
+  "Leeds Tee 3,0,0 3,0,0",
+  "York Tee 0,2,0 0,0,0",
+  "Hull Tee 0,0,3 0,0,0",
+  "Leeds Hat 3,3,0 3,3,0",
+  "York Hat 0,0,1 0,0,0",
+]
+
+const from_york = Lane { from: 1, to: 0 }
+
+// Returns the plan, and what's left without Hull's parcel.
+fn without_hull(york_cost: Str) -> (Plan, Remainder) {
+  chain = chain_of(lines, "York,Leeds,{york_cost},0\nHull,Leeds,1,0")
+  agreed = plan.propose(chain, month)
+  hull = agreed.parcels.first_where(parcel => parcel.lane.from == 2) else panic("Hull sends one")
+  var left = Remainder(agreed, 3)
+  left.hold(forecast.for_chain(chain, month), hull.lane, hull.lines)
+  (agreed, left)
+}
+
+test "a line is held back with the one that it needed to complete a run" {
+  (agreed, left) = without_hull("1")
+  [parcel] = left.parcels_to(0) else panic("York's parcel still goes")
+  expect parcel.lane == from_york and parcel.lines.map(line => line.style) == [1]
+  expect left.held_from(0).map(line => line.style) == [0, 0]
+  expect left.losers.is_empty()
+  expect left.disturbance
+    == Disturbance { parcels: 3, garments: 5, lost_profit: agreed.profit() - parcel.profit() }
+}
+
+test "a parcel is a loser once what's left of it only covers its cost" {
+  hats = without_hull("1").1.parcels_to(0)[0].gain()
+  expect without_hull("{hats}").1.losers == Set.of([from_york])
+  expect without_hull("{hats - Money(0.01)}").1.losers.is_empty()
+}

@@ -1,6 +1,6 @@
 // Turns the search's drafts into a plan in which every parcel pays for itself.
 import parallel
-import ./allocation { Allocation, allocates }
+import ./allocation { Allocation, Pack, allocates }
 import ./chain { Chain, Lane, Money, Price }
 import ./demand { Season }
 import ./draft { Draft }
@@ -39,8 +39,8 @@ pub type Plan {
   // No line of a parcel is credited with more than its own pack adds.
   claim earn_their_gains(@parcels, @forecasts, @allocations)
 
-fn allocate(chain: Chain, style: Int, draft: Draft) -> Allocation {
-  Allocation(chain.styles[style], chain.stores.size, draft.packs()) catch e {
+fn allocate(chain: Chain, style: Int, packs: [Pack]) -> Allocation {
+  Allocation(chain.styles[style], chain.stores.size, packs) catch e {
     panic("the search proposed a transfer that breaks a rule: {e}")
   }
 }
@@ -72,7 +72,7 @@ pub fn book(
   }
 
   allocations =
-    parallel.filled_by(chain.styles.size, style => allocate(chain, style, drafts[style]))
+    parallel.filled_by(chain.styles.size, style => allocate(chain, style, drafts[style].packs()))
   var proposed = parcels.assemble(chain, forecasts, allocations)
   proposed.sort_by(parcel => (-parcel.profit(), parcel.lane.from, parcel.lane.to))
   network.open_only(Set.of(proposed.map(parcel => parcel.lane)))
@@ -134,6 +134,34 @@ pub fn reconsider(forecasts: [Forecast], edit drafts: [Draft], network: Network)
     fresh = redraft(forecasts, style, network)
     if fresh.net_worth() > draft.net_worth() { draft = fresh }
   })
+}
+
+// Returns the plan without the parcels along these lanes, or these styles' lines in the others. The
+// caller has to have held back enough to leave every range presentable and every parcel worth
+// sending.
+pub fn Plan.without(
+  self,
+  chain: Chain,
+  forecasts: [Forecast],
+  lanes: Set<Lane>,
+  held: Set<(Lane, Int)>,
+) -> Plan {
+  proved require identical(@chain, chain), identical(@forecasts, forecasts)
+
+  allocations = parallel.filled_by(chain.styles.size, style => {
+    packs = @allocations[style].packs.filter(
+      pack => not lanes.has(pack.lane) and not held.has((pack.lane, style))
+    )
+    allocate(chain, style, packs)
+  })
+
+  var left = parcels.assemble(chain, forecasts, allocations)
+  left.sort_by(parcel => @number_of(parcel))
+  if not left.all(parcel => parcel.is_worth_sending(@min_profit)) {
+    panic("a parcel that isn't worth sending is held back")
+  }
+
+  Plan { ..self, allocations, parcels: left, gain: whole_gain(forecasts, allocations) }
 }
 
 pub fn Plan.number_of(self, parcel: Parcel) -> Int { @numbers[parcel.lane] }

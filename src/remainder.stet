@@ -103,6 +103,9 @@ fn Remainder.resend(
   @inbound[store] = Frozen.of(revised)
 }
 
+// Returns whether the remainder keeps every rule, and so can be a plan.
+pub fn Remainder.is_sound(self) -> Bool { @losers.is_empty() }
+
 fn Remainder.lines_to(self, store: Int, styles: Set<Int>) -> List<Line> {
   @inbound[store].flat_map(each => each.left.lines.filter(line => styles.has(line.style)))
 }

@@ -105,7 +105,7 @@ pub fn Ledger.garments_left(self, store: Int) -> Int {
   @limits[store].max_garments.map(limit => limit - @workloads[store].garments_out) else max_garments
 }
 
-fn Ledger.room_left(self, store: Int) -> Int {
+pub fn Ledger.room_left(self, store: Int) -> Int {
   @limits[store].room.map(room => room - @workloads[store].change()) else max_garments
 }
 

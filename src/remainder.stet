@@ -3,6 +3,8 @@
 import ./allocation { Allocation }
 import ./chain { Lane, Money, Price }
 import ./forecast { Forecast }
+import ./ledger { Flow, Ledger }
+import ./limits { Limits }
 import ./parcels { Line, Parcel, lines_for }
 import ./plan { Plan }
 
@@ -25,22 +27,25 @@ fn Versions.disturbance(self) -> Disturbance {
 }
 
 // `inbound` has the parcels to each store, and a copy shares those that it doesn't change. `losers`
-// has the parcels that would still go, but aren't worth sending.
+// has the parcels that would still go, but aren't worth sending. The ledger counts only garments.
 pub type Remainder {
   min_profit: Price,
   inbound: List<Frozen<List<Versions>>>,
+  pub readonly ledger: Ledger,
   pub readonly losers: Set<Lane> = Set(),
   pub readonly disturbance: Disturbance = Disturbance {},
 }
 
-// Returns the whole of the plan.
-pub fn Remainder.new(agreed: Plan, store_count: Size) -> Remainder {
-  var inbound = List.filled(store_count, List<Versions>())
+// Returns the whole of the plan. `limits` is by store.
+pub fn Remainder.new(agreed: Plan, limits: [Limits]) -> Remainder {
+  var inbound = limits.map(_ => List<Versions>()), ledger = Ledger(limits.size)
+  ledger.set_limits(limits)
   for parcel in agreed.parcels {
+    ledger.add([Flow { lane: parcel.lane, garments: parcel.garments() }])
     inbound[parcel.lane.to].push(Versions { agreed: Frozen.of(parcel), left: parcel })
   }
 
-  Remainder { min_profit: agreed.min_profit, inbound: inbound.map(each => Frozen.of(each)) }
+  Remainder { min_profit: agreed.min_profit, inbound: inbound.map(each => Frozen.of(each)), ledger }
 }
 
 // Returns the parcels that still go to the store.
@@ -69,6 +74,7 @@ fn rebooked(forecast: Forecast, store_count: Size, lines: [Line]) -> List<Line> 
 
 fn Remainder.record(edit self, before: Versions, after: Versions) {
   (was, now) = (before.disturbance(), after.disturbance())
+  @ledger.add([Flow { lane: after.left.lane, garments: was.garments - now.garments }])
   @disturbance.parcels += now.parcels - was.parcels
   @disturbance.garments += now.garments - was.garments
   @disturbance.lost_profit += now.lost_profit - was.lost_profit
@@ -104,7 +110,7 @@ fn Remainder.resend(
 }
 
 // Returns whether the remainder keeps every rule, and so can be a plan.
-pub fn Remainder.is_sound(self) -> Bool { @losers.is_empty() }
+pub fn Remainder.is_sound(self) -> Bool { @losers.is_empty() and @ledger.stores_over().is_empty() }
 
 fn Remainder.lines_to(self, store: Int, styles: Set<Int>) -> List<Line> {
   @inbound[store].flat_map(each => each.left.lines.filter(line => styles.has(line.style)))

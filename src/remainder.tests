@@ -18,7 +18,7 @@ fn without_hull(york_cost: Str) -> (Plan, Remainder) {
   chain = chain_of(lines, "York,Leeds,{york_cost},0\nHull,Leeds,1,0")
   agreed = plan.propose(chain, month)
   hull = agreed.parcels.first_where(parcel => parcel.lane.from == 2) else panic("Hull sends one")
-  var left = Remainder(agreed, 3)
+  var left = Remainder(agreed, List.filled(3, Limits {}))
   left.hold(forecast.for_chain(chain, month), hull.lane, hull.lines)
   (agreed, left)
 }

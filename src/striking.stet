@@ -1,31 +1,13 @@
-// Takes parcels out of an agreed plan. The others may have relied on them, to complete a run or to
-// pay, so this looks for the least that has to be held back as well.
+// Takes parcels out of an agreed plan. The others may have relied on them, to complete a run, to
+// pay or to make room, so this looks for the least that has to be held back as well.
 import parallel
-import ./chain { Chain, Lane }
+import ./chain { Chain }
+import ./cuts { Cut, next_cuts }
 import ./demand { Season }
 import ./forecast { Forecast }
-import ./parcels { Line, Parcel }
+import ./limits { Limits, are_kept }
 import ./plan { Plan }
 import ./remainder { Disturbance, Remainder }
-
-// Some lines of the lane's parcel, which might be held back.
-data Cut { lane: Lane, lines: List<Line> }
-
-// A parcel that isn't worth sending stays at home, or sheds a line that loses money.
-fn cuts_for_loser(parcel: Parcel) -> List<Cut> {
-  losing = parcel.lines.filter(line => line.gain < parcel.rate.per_garment * line.pack.garments())
-  [Cut { lane: parcel.lane, lines: parcel.lines }]
-    + losing.map(line => Cut { lane: parcel.lane, lines: [line] })
-}
-
-// Returns the ways to go on with one store's faults. Its losers may be undercutting each other, so
-// any of them could be the one to cut.
-fn next_cuts(left: Remainder) -> List<Cut> {
-  loser = left.losers.keys().first() else panic("a remainder that isn't sound has a fault")
-  left.parcels_to(loser.to)
-    .filter(parcel => left.losers.has(parcel.lane))
-    .flat_map(parcel => cuts_for_loser(parcel))
-}
 
 fn after_cut(forecasts: [Forecast], take left: Remainder, cut: Cut) -> Remainder {
   left.hold(forecasts, cut.lane, cut.lines)
@@ -33,8 +15,13 @@ fn after_cut(forecasts: [Forecast], take left: Remainder, cut: Cut) -> Remainder
 }
 
 // Guesses how a remainder will compare once its faults have been mended.
-fn outlook(left: Remainder) -> (Int, Disturbance) {
-  (left.disturbance.parcels + left.losers.size, left.disturbance)
+fn outlook(left: Remainder) -> (Int, Int, Disturbance) {
+  over = left.ledger.stores_over()
+  (
+    left.disturbance.parcels + left.losers.size + over.size,
+    over.sum(store => left.ledger.excess(store)),
+    left.disturbance,
+  )
 }
 
 const breadth = 20
@@ -50,7 +37,7 @@ fn mend(forecasts: [Forecast], take start: Remainder) -> Remainder {
 
     unsound.retain(left => is_better(left, best))
     trials = List
-      .filled_by(unsound.size, at => next_cuts(unsound[at]).map(cut => (at, cut)))
+      .filled_by(unsound.size, at => next_cuts(forecasts, unsound[at]).map(cut => (at, cut)))
       .flat_map(each => each)
     var next = parallel.filled_by(
       trials.size,
@@ -69,22 +56,31 @@ fn is_better(left: Remainder, best: Remainder?) -> Bool {
   best is not some(rival) or left.disturbance < rival.disturbance
 }
 
-// Returns what's left of the plan without the parcels that have these numbers.
-pub fn strike(chain: Chain, season: Season, agreed: Plan, numbers: Set<Int>) -> Plan {
+// Returns what's left of the plan without the parcels that have these numbers. The plan has to
+// keep the limits, which are by store.
+pub fn strike(
+  chain: Chain,
+  season: Season,
+  limits: [Limits],
+  agreed: Plan,
+  numbers: Set<Int>,
+) -> Plan {
   proved require identical(agreed.chain, chain)
   proved require identical(agreed.forecasts, forecast.for_chain(chain, season))
 
   forecasts = forecast.for_chain(chain, season)
   struck = agreed.parcels.filter(parcel => numbers.has(agreed.number_of(parcel)))
-  var left = Remainder(agreed, chain.stores.size)
+  var left = Remainder(agreed, limits)
   for parcel in struck { left.hold(forecasts, parcel.lane, parcel.lines) }
   left = mend(forecasts, left)
 
   held = List.filled_by(chain.stores.size, store => left.held_from(store)).flat_map(each => each)
-  agreed.without(
+  reduced = agreed.without(
     chain,
     forecasts,
     Set.of(struck.map(parcel => parcel.lane)),
     Set.of(held.map(line => (line.pack.lane, line.style))),
   )
+  if not are_kept(limits, reduced.parcels) { panic("what a store has no room for is held back") }
+  reduced
 }

@@ -3,14 +3,15 @@ import cli
 import file_trees
 import io
 import system
-import ./chain { Chain }
+import ./chain { Chain, Money }
 import ./demand { Percent, Season, Weeks }
 import ./documents { Document }
 import ./fitting
-import ./input { Amount }
+import ./input { Amount, ParcelNumbers }
 import ./limits { Limits }
 import ./plan
 import ./report
+import ./striking
 
 // Nothing is written but by the call that saves a whole folder, and the writer that it lends.
 claim never uses files except [
@@ -24,21 +25,23 @@ type ParcelLimit = Int where it >= 1
 
 // Proposes parcels between stores that repair broken size runs.
 data Options {
-  folder: cli.File,           // the folder with styles.csv, stock.csv, sales.csv and costs.csv
-  sales_weeks: Weeks,         // how many weeks sales.csv covers
-  weeks_left: Weeks,          // how many weeks remain until the clearance sale
-  out: cli.File?,             // a new folder for the pick lists. Without it, nothing is written
-  max_parcels: ParcelLimit?,  // propose no more parcels than this
-  min_profit: Amount?,        // propose no parcel that makes less than this
-  limits: cli.File?,          // a CSV file of what each store can send and hold
-  broken_pace: Percent = 50,  // how fast a broken run sells, as a percentage of a presentable one
+  folder: cli.File,             // the folder with styles.csv, stock.csv, sales.csv and costs.csv
+  sales_weeks: Weeks,           // how many weeks sales.csv covers
+  weeks_left: Weeks,            // how many weeks remain until the clearance sale
+  out: cli.File?,               // a new folder for the pick lists. Without it, nothing is written
+  max_parcels: ParcelLimit?,    // propose no more parcels than this
+  min_profit: Amount?,          // propose no parcel that makes less than this
+  limits: cli.File?,            // a CSV file of what each store can send and hold
+  strike: List<ParcelNumbers>,  // take these parcels out of the plan, as in 2,5
+  broken_pace: Percent = 50,    // how fast a broken run sells, as a percentage of a presentable one
 }
 
 Options is cli.Cli {
   folder as "FOLDER",
   out as "--out PLAN",
   min_profit as "--min-profit AMOUNT",
-  limits as "--limits FILE"
+  limits as "--limits FILE",
+  strike as "--strike NUMBERS"
 }
 
 fn read_files(folder: Path) -> input.Files {
@@ -120,16 +123,25 @@ fn main() -> u8 {
 
   unlimited = plan.propose(chain, season, options.max_parcels, options.min_profit?.price else 0)
   profit_without_limits = options.limits.map(_ => unlimited.whole_profit())
-  proposed = fitting.within_limits(chain, season, options.max_parcels, limits, unlimited)
+  var proposed = fitting.within_limits(chain, season, options.max_parcels, limits, unlimited)
+  var profit_before_striking: Money? = none
+  if not options.strike.is_empty() {
+    numbers = input.parcel_numbers(options.strike, proposed.parcels.size) catch e {
+      return report_error(2, "the plan has no parcel {e.numeral}")
+    }
+
+    profit_before_striking = proposed.whole_profit()
+    proposed = striking.strike(chain, season, limits, proposed, numbers)
+  }
+
   if options.out is some(out) {
     save(out.path(), documents.for_plan(chain, proposed, limits)) catch e {
       return report_error(3, "can't write the plan: {e}")
     }
   }
 
-  io.write_stdout(report.summary(chain, proposed, profit_without_limits)) catch e {
-    return report_error(3, "the summary is incomplete: {e}")
-  }
+  summary = report.summary(chain, proposed, profit_before_striking, profit_without_limits)
+  io.write_stdout(summary) catch e { return report_error(3, "the summary is incomplete: {e}") }
 
   0
 }

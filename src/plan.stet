@@ -161,7 +161,7 @@ pub fn Plan.without(
     panic("a parcel that isn't worth sending is held back")
   }
 
-  Plan { ..self, allocations, parcels: left, gain: whole_gain(forecasts, allocations) }
+  Plan { ..copy self, allocations, parcels: left, gain: whole_gain(forecasts, allocations) }
 }
 
 pub fn Plan.number_of(self, parcel: Parcel) -> Int { @numbers[parcel.lane] }

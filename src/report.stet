@@ -52,18 +52,30 @@ fn whole_plan_line(plan: Plan) -> Text {
   "Whole plan: gain {plan.gain}, cost {plan.cost()}, profit {plan.whole_profit()}"
 }
 
-// Returns what the command prints. There's a `profit_without_limits` if it was given limits.
-pub fn summary(chain: Chain, plan: Plan, profit_without_limits: Money?) -> Text {
+fn comparison_line(label: Str, profit: Money?) -> Text {
+  if profit is some(amount) { "{label}: profit {amount}\n" } else { "" }
+}
+
+// Returns what the command prints. There's a `profit_before_striking` if it was given parcels to
+// strike, and a `profit_without_limits` if it was given limits.
+pub fn summary(
+  chain: Chain,
+  plan: Plan,
+  profit_before_striking: Money?,
+  profit_without_limits: Money?,
+) -> Text {
   proved require identical(plan.chain, chain)
 
   before = chain.broken_runs()
-  (scope, comparison) = if profit_without_limits is some(profit) {
-    (" within the limits", "Without limits: profit {profit}\n")
-  } else {
-    ("", "")
-  }
+  comparison = comparison_line("Before striking", profit_before_striking)
+    + comparison_line("Without limits", profit_without_limits)
 
   if plan.parcels.is_empty() {
+    if profit_before_striking is not none {
+      return "No parcel is left.\n{comparison}Broken runs: {before}\n"
+    }
+
+    scope = if profit_without_limits is none { "" } else { " within the limits" }
     aim = if plan.min_profit > 0 {
       "make a profit of {plan.min_profit} or more"
     } else {

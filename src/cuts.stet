@@ -24,7 +24,7 @@ fn is_relied_on(style: Style, line: Line, arriving: [Line]) -> Bool {
 }
 
 // Takes the lines in order for as long as they fit in this many garments. If those fall short, it
-// also offers them with the smallest line that makes up the rest.
+// also offers ways to make up the rest, exactly if it can, since one too many has to be passed on.
 fn selections(lines: [Line], garments: Int) -> List<List<Line>> {
   var taken = List<Line>(), passed_over = List<Line>(), short = garments
   for line in lines {
@@ -36,11 +36,15 @@ fn selections(lines: [Line], garments: Int) -> List<List<Line>> {
     }
   }
 
-  if short > 0 and passed_over.min_by(line => line.pack.garments()) is some(smallest) {
-    return [taken, taken + [smallest], [smallest]]
+  if short == 0 { return [taken] }
+  smallest = passed_over.min_by(line => line.pack.garments()) else return [taken]
+  by_garments = passed_over.group_by(line => line.pack.garments())
+  for at, line in reverse taken {
+    larger = by_garments.get(line.pack.garments() + short) else continue
+    return [taken, taken[..at] + taken[at + 1..] + [larger[0]]]
   }
 
-  [taken]
+  [taken, taken + [smallest], [smallest]]
 }
 
 // What's held back takes up its sender's room, so a cut is for all of the store's excess, or for as

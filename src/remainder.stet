@@ -53,6 +53,14 @@ pub fn Remainder.parcels_to(self, store: Int) -> List<Parcel> {
   @inbound[store].filter_map(each => if each.left.lines.is_empty() { none } else { each.left })
 }
 
+pub fn Remainder.senders_to(self, store: Int) -> List<Int> {
+  @inbound[store].filter_map(each => if each.left.lines.is_empty() {
+    none
+  } else {
+    each.left.lane.from
+  })
+}
+
 // Returns the agreed lines that no longer go to the store.
 pub fn Remainder.held_from(self, store: Int) -> List<Line> {
   @inbound[store].flat_map(each => {
@@ -109,8 +117,11 @@ fn Remainder.resend(
   @inbound[store] = Frozen.of(revised)
 }
 
+// Counts the parcels that aren't worth sending, and the stores that are over their room.
+pub fn Remainder.faults(self) -> Int { @losers.size + @ledger.stores_over().size }
+
 // Returns whether the remainder keeps every rule, and so can be a plan.
-pub fn Remainder.is_sound(self) -> Bool { @losers.is_empty() and @ledger.stores_over().is_empty() }
+pub fn Remainder.is_sound(self) -> Bool { @faults() == 0 }
 
 fn Remainder.lines_to(self, store: Int, styles: Set<Int>) -> List<Line> {
   @inbound[store].flat_map(each => each.left.lines.filter(line => styles.has(line.style)))

@@ -2,58 +2,80 @@
 // pay or to make room, so this looks for the least that has to be held back as well.
 import parallel
 import ./chain { Chain }
-import ./cuts { Cut, next_cuts }
+import ./cuts { next_cuts }
 import ./demand { Season }
 import ./forecast { Forecast }
 import ./limits { Limits, are_kept }
 import ./plan { Plan }
 import ./remainder { Disturbance, Remainder }
 
-fn after_cut(forecasts: [Forecast], take left: Remainder, cut: Cut) -> Remainder {
-  left.hold(forecasts, cut.lane, cut.lines)
-  left
-}
-
-// Guesses how a remainder will compare once its faults have been mended.
-fn outlook(left: Remainder) -> (Int, Int, Disturbance) {
-  over = left.ledger.stores_over()
-  (
-    left.disturbance.parcels + left.losers.size + over.size,
-    over.sum(store => left.ledger.excess(store)),
-    left.disturbance,
-  )
-}
-
-const breadth = 20
-
-// Makes a cut at a time, and follows several of the most promising remainders, since one cut can
-// call for others. Each holds back a line, and a plan with none is sound, so this ends.
-fn mend(forecasts: [Forecast], take start: Remainder) -> Remainder {
-  var unsound: List<Remainder> = [start], best: Remainder? = none
-  while not unsound.is_empty() {
-    for left in unsound {
-      if left.is_sound() and is_better(left, best) { best = left }
+// An excess is passed back from sender to sender until it comes to one with room. This guesses how
+// many more garments that will hold back, by giving each store the nearest room that's left.
+fn garments_to_pass_back(left: Remainder) -> Int {
+  var room = List.filled_by(left.ledger.limits.size, store => max(left.ledger.room_left(store), 0))
+  var total = 0
+  for store in left.ledger.stores_over() {
+    var excess = left.ledger.excess(store), holders: List<Int> = [store], seen = Set.of([store])
+    while excess > 0 and not holders.is_empty() {
+      total += excess
+      holders =
+        holders.flat_map(holder => left.senders_to(holder)).filter(sender => seen.add(sender))
+      for holder in holders {
+        kept = min(excess, room[holder])
+        room[holder] -= kept
+        excess -= kept
+      }
     }
-
-    unsound.retain(left => is_better(left, best))
-    trials = List
-      .filled_by(unsound.size, at => next_cuts(forecasts, unsound[at]).map(cut => (at, cut)))
-      .flat_map(each => each)
-    var next = parallel.filled_by(
-      trials.size,
-      at => after_cut(forecasts, unsound[trials[at].0], trials[at].1),
-    )
-    next.sort_by(left => outlook(left))
-    next.dedup_by(left => outlook(left))  // The same cuts can be made in several orders.
-    next.truncate(breadth)
-    unsound = next
   }
 
-  best else panic("a plan with no parcels is sound")
+  total
+}
+
+// Guesses how a remainder will compare once its faults have been mended. Each fault is likely to
+// change another parcel, and by trial, so are every four garments that are passed back.
+fn outlook(left: Remainder) -> (Int, Disturbance) {
+  (4 * (left.disturbance.parcels + left.faults()) + garments_to_pass_back(left), left.disturbance)
+}
+
+// The last few faults are the hardest to mend, and following many remainders through many faults
+// would be slow.
+fn breadth(faults: Int) -> Int { max(500 / max(faults, 10), 1) }
+
+// Returns the most promising remainders that one more cut leads to.
+fn next_remainders(forecasts: [Forecast], unsound: [Remainder]) -> List<Remainder> {
+  trials = parallel
+    .filled_by(unsound.size, at => next_cuts(forecasts, unsound[at]).map(cut => (at, cut)))
+    .flat_map(each => each)
+  var ranked = parallel.filled_by(trials.size, trial => {
+    (at, cut) = trials[trial]
+    var left = copy unsound[at]
+    left.hold(forecasts, cut.lane, cut.lines)
+    (outlook(left), left)
+  })
+
+  ranked.sort_by(each => each.0)
+  ranked.dedup_by(each => each.0)  // The same cuts can be made in several orders.
+  (_, first) = ranked.first() else return []
+  ranked.first_items(breadth(first.faults())).map(each => each.1)
 }
 
 fn is_better(left: Remainder, best: Remainder?) -> Bool {
   best is not some(rival) or left.disturbance < rival.disturbance
+}
+
+// Makes a cut at a time, and follows several remainders, since one cut can call for others. Each
+// holds back a line, and a plan with none is sound, so this ends.
+fn mend(forecasts: [Forecast], take start: Remainder) -> Remainder {
+  var candidates: List<Remainder> = [start], best: Remainder? = none
+  while not candidates.is_empty() {
+    for left in candidates {
+      if left.is_sound() and is_better(left, best) { best = left }
+    }
+
+    candidates = next_remainders(forecasts, candidates.filter(left => is_better(left, best)))
+  }
+
+  best else panic("a plan with no parcels is sound")
 }
 
 // Returns what's left of the plan without the parcels that have these numbers. The plan has to

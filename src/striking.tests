@@ -181,3 +181,20 @@ test "without limits, a store that no struck parcel was going to is sent just wh
     expect left.parcels.has(parcel) or struck.any(each => each.lane.to == parcel.lane.to)
   }
 }
+
+test "where no store has room and few parcels go, a strike doesn't unravel the plan" {
+  set_time_limit(120s)
+  chain = random_chain(1, max_stores: 30, max_styles: 150)
+  limits = chain.stores.map(_ => Limits { max_parcels: 3, room: 0 })
+  agreed = fitting.within_limits(chain, month, none, limits, plan.propose(chain, month))
+  expect agreed.parcels.size >= 50
+  var trials = 0, untouched = 0
+  for number in 1..=agreed.parcels.size by 5 {
+    left = strike(chain, month, limits, agreed, Set.of([number]))
+    expect left.parcels.size * 10 >= agreed.parcels.size * 9
+    trials += 1
+    untouched += left.parcels.count(parcel => agreed.parcels.has(parcel))
+  }
+
+  expect untouched * 10 >= trials * agreed.parcels.size * 6
+}

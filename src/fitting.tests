@@ -1,6 +1,6 @@
 import ./chain { Lane, Style }
 import ./exhaustive
-import ./helpers { Load, chain_of, is_allowed, month, random_chain, random_limits }
+import ./helpers { Load, chain_of, is_allowed, month, random_chain, random_limits, subsets }
 import ./model { Market, has_core_sizes }
 import ./parcels { Parcel }
 
@@ -94,12 +94,6 @@ fn leftovers(market: Market, made: Plan, lane: Lane) -> List<Leftover> {
   }
 
   found
-}
-
-fn subsets<T: Copy>(items: [T]) -> List<List<T>> {
-  var all: List<List<T>> = [[]]
-  for item in items { all += all.map(others => others + [item]) }
-  all
 }
 
 fn expect_nothing_left(seed: Int, max_parcels: Int?, min_profit: Price) {

@@ -103,3 +103,9 @@ pub fn is_allowed(loads: [Load], limits: [Limits]) -> Bool {
 
   true
 }
+
+pub fn subsets<T: Copy>(items: [T]) -> List<List<T>> {
+  var all: List<List<T>> = [[]]
+  for item in items { all += all.map(others => others + [item]) }
+  all
+}

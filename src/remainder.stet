@@ -133,3 +133,9 @@ pub fn Remainder.hold(edit self, forecasts: [Forecast], lane: Lane, lines: [Line
   others = @lines_to(lane.to, styles).filter(line => line.pack.lane != lane)
   @resend(forecasts, lane.to, styles, others)
 }
+
+// Sends these held lines, which are all for one store, if they'd leave it a presentable range.
+pub fn Remainder.restore(edit self, forecasts: [Forecast], lines: [Line]) {
+  (store, styles) = (lines[0].pack.lane.to, Set.of(lines.map(line => line.style)))
+  @resend(forecasts, store, styles, @lines_to(store, styles) + lines)
+}

@@ -1,7 +1,7 @@
 // Takes parcels out of an agreed plan. The others may have relied on them, to complete a run, to
 // pay or to make room, so this looks for the least that has to be held back as well.
 import parallel
-import ./chain { Chain }
+import ./chain { Chain, Lane }
 import ./cuts { next_cuts }
 import ./demand { Season }
 import ./forecast { Forecast }
@@ -78,6 +78,33 @@ fn mend(forecasts: [Forecast], take start: Remainder) -> Remainder {
   best else panic("a plan with no parcels is sound")
 }
 
+// Returns the remainder with some of the store's held lines restored, if any can be. They're tried
+// by the parcel, by the style and singly, since they may pay or complete a run only together.
+fn with_more(forecasts: [Forecast], struck: Set<Lane>, left: Remainder, store: Int) -> Remainder? {
+  held = left.held_from(store).filter(line => not struck.has(line.pack.lane))
+  by_parcel = held.group_by(line => line.pack.lane).values()
+  by_style = held.group_by(line => line.style).values()
+  for lines in (by_parcel + by_style).filter(group => group.size > 1) + held.map(line => [line]) {
+    var fuller = copy left
+    fuller.restore(forecasts, lines)
+    if fuller.is_sound() and fuller.disturbance < left.disturbance { return fuller }
+  }
+
+  none
+}
+
+// A later cut can make an earlier one needless, so this puts back whatever breaks no rule.
+fn restore(forecasts: [Forecast], struck: Set<Lane>, edit left: Remainder) {
+  loop {
+    before = left.disturbance
+    for store in 0..left.ledger.limits.size {
+      while with_more(forecasts, struck, left, store) is some(fuller) { left = fuller }
+    }
+
+    if left.disturbance == before { return }
+  }
+}
+
 // Returns what's left of the plan without the parcels that have these numbers. The plan has to
 // keep the limits, which are by store.
 pub fn strike(
@@ -92,17 +119,15 @@ pub fn strike(
 
   forecasts = forecast.for_chain(chain, season)
   struck = agreed.parcels.filter(parcel => numbers.has(agreed.number_of(parcel)))
+  lanes = Set.of(struck.map(parcel => parcel.lane))
   var left = Remainder(agreed, limits)
   for parcel in struck { left.hold(forecasts, parcel.lane, parcel.lines) }
   left = mend(forecasts, left)
+  restore(forecasts, lanes, edit left)
 
   held = List.filled_by(chain.stores.size, store => left.held_from(store)).flat_map(each => each)
-  reduced = agreed.without(
-    chain,
-    forecasts,
-    Set.of(struck.map(parcel => parcel.lane)),
-    Set.of(held.map(line => (line.pack.lane, line.style))),
-  )
+  reduced =
+    agreed.without(chain, forecasts, lanes, Set.of(held.map(line => (line.pack.lane, line.style))))
   if not are_kept(limits, reduced.parcels) { panic("what a store has no room for is held back") }
   reduced
 }

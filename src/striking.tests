@@ -1,11 +1,13 @@
 import random
-import ./chain { Money, Price }
-import ./chain { Lane }
+import ./allocation { Allocation }
+import ./chain { Lane, Money, Price }
+import ./draft { Draft, Source }
 import ./fitting
-import ./helpers { Load, chain_of, is_allowed, month, random_chain, random_limits }
-import ./parcels { Line }
+import ./helpers { Load, chain_of, is_allowed, month, random_chain, random_limits, subsets }
 import ./limits { Limit }
 import ./model { Market, has_core_sizes }
+import ./network { Network }
+import ./parcels { Line, Parcel }
 
 fn no_limits(chain: Chain) -> List<Limits> { chain.stores.map(_ => Limits {}) }
 
@@ -40,6 +42,33 @@ test "a parcel stays at home if what's left of it misses the least profit" {
   york = plan.propose(dearer, month).numbers[Lane { from: 1, to: 0 }]
   expect left_of(dearer, [3 - york], 10) == [(york, [1])]
   expect left_of(dearer, [3 - york], Money(10.01)) == []
+}
+
+test "a parcel that no longer pays goes without the style that loses, if that saves it" {
+  // York's T-shirts are worth their carriage only because they let Hull's sell.
+  lines: List<Str> = [
+    "Leeds Tee 0,1,1 0,9,0",
+    "York Tee 20,0,0 0,0,0",
+    "Hull Tee 0,12,0 0,0,0",
+    "Leeds Hat 1,1,0 1,1,0",
+    "York Hat 0,0,1 0,0,0",
+    "Leeds Cap 1,1,0 1,1,0",
+    "York Cap 0,0,1 0,0,0",
+  ]
+  chain = chain_of(lines, "York,Leeds,20,5\nHull,Leeds,1,0")
+  forecasts = forecast.for_chain(chain, month)
+  var drafts = forecasts.map(each => Draft(each, 3)), network = Network(chain)
+  givers: List<Source> = [Source { store: 1, handling: 5 }, Source { store: 2, handling: 0 }]
+  drafts[0].apply(forecasts[0], drafts[0].trial(forecasts[0], 0, givers))
+  for style in 1..=2 {
+    drafts[style].apply(forecasts[style], drafts[style].trial(forecasts[style], 0, givers[..1]))
+  }
+
+  :paying(agreed) = plan.book(chain, forecasts, 0, drafts, edit network) else panic("both pay")
+  expect agreed.parcels.map(parcel => parcel.lines.size) == [1, 3]
+
+  left = strike(chain, month, no_limits(chain), agreed, Set.of([1]))
+  expect lines_of(left).map(line => line.style) == [1, 2]
 }
 
 // Returns each parcel's lane and garments once York's parcel has been struck. York has this room.
@@ -197,4 +226,86 @@ test "where no store has room and few parcels go, a strike doesn't unravel the p
   }
 
   expect untouched * 10 >= trials * agreed.parcels.size * 6
+}
+
+// Returns whether just these lines could go. It books them afresh, as a new plan would be.
+fn is_possible(trial: Trial, forecasts: [Forecast], sent: [Line]) -> Bool {
+  chain = trial.market.chain
+  loads = sent.map(line => Load { lane: line.pack.lane, garments: line.pack.garments() })
+  if not is_allowed(loads, trial.limits) { return false }
+  var allocations = List<Allocation>()
+  for at, style in chain.styles {
+    packs = sent.filter(line => line.style == at).map(line => line.pack)
+    allocations.push(Allocation(style, chain.stores.size, packs) catch _ { return false })
+  }
+
+  parcels.assemble(chain, forecasts, allocations)
+    .all(parcel => parcel.profit() > 0 and parcel.profit() >= trial.agreed.min_profit)
+}
+
+fn unstruck(trial: Trial) -> List<Parcel> {
+  trial.agreed.parcels.filter(parcel => not trial.numbers.has(trial.agreed.number_of(parcel)))
+}
+
+fn is_among(line: Line, lines: [Line]) -> Bool {
+  lines.any(each => each.style == line.style and each.pack == line.pack)
+}
+
+fn expect_nothing_needless(trial: Trial) {
+  forecasts = forecast.for_chain(trial.market.chain, month)
+  sent = lines_of(trial.left)
+  held = unstruck(trial).flat_map(parcel => parcel.lines).filter(line => not is_among(line, sent))
+  for line in held {
+    parcel = held.filter(each => each.pack.lane == line.pack.lane)
+    run = held.filter(each => each.style == line.style and each.pack.lane.to == line.pack.lane.to)
+    for more in [[line], parcel, run] { expect not is_possible(trial, forecasts, sent + more) }
+  }
+}
+
+test "nothing else that's held back could go, singly, by the parcel or by the run" (
+  seed: Int,
+  least: LeastProfit,
+) {
+  trial = random_trial(seed, each(0, least), each(false, true))
+  expect is_possible(trial, forecast.for_chain(trial.market.chain, month), lines_of(trial.left))
+  expect_nothing_needless(trial)
+}
+
+test "nor could it when many parcels are struck, which is when cuts overlap" {
+  set_time_limit(120s)
+  chain = random_chain(5, max_stores: 30, max_styles: 150)
+  limits = chain.stores.map(_ => Limits { room: 2 })
+  agreed = fitting.within_limits(chain, month, none, limits, plan.propose(chain, month))
+  step = each(4, 6)
+  numbers = Set.of(List.filled_by(agreed.parcels.size.ceil_div(step), at => 1 + step * at))
+  left = strike(chain, month, limits, agreed, numbers)
+  expect_nothing_needless(Trial { market: Market(chain, month), limits, agreed, numbers, left })
+}
+
+// Returns the parcels that change, counting twice any that doesn't go, and the garments held back.
+fn upset(agreed: [Parcel], sent: [Line]) -> (Int, Int) {
+  held = agreed.map(parcel => parcel.lines.filter(line => not is_among(line, sent)))
+  changed = held.count(lines => not lines.is_empty())
+  lost = agreed.count(parcel => not parcel.lines.any(line => is_among(line, sent)))
+  (changed + lost, held.sum(lines => lines.sum(line => line.pack.garments())))
+}
+
+// Only the strikes that force something else to change count.
+test "over many small plans, a strike nearly always disturbs as little as an exhaustive search" {
+  set_time_limit(120s)
+  var forced = 0, matched = 0
+  for seed in 0..3000 {
+    trial = random_trial(seed, Money(max(seed % 7 * 5 - 15, 0)), seed % 5 > 0)
+    (others, forecasts) = (unstruck(trial), forecast.for_chain(trial.market.chain, month))
+    lines = others.flat_map(parcel => parcel.lines)
+    if lines.size > 10 or is_possible(trial, forecasts, lines) { continue }
+    found = upset(others, lines_of(trial.left))
+    forced += 1
+    if not subsets(lines)
+        .any(sent => upset(others, sent) < found and is_possible(trial, forecasts, sent)) {
+      matched += 1
+    }
+  }
+
+  expect forced >= 500 and matched * 100 >= forced * 99
 }

@@ -134,8 +134,9 @@ def describe_run(run):
     return held and f"size {held}"
 
 
-# `before` and `after` count unreserved garments. Returns how many runs were broken at each time.
-def audit_ranges(folder, plan, before, after, senders, receivers):
+# `before` and `after` count unreserved garments, and `held` those that a strike keeps at home.
+# Returns how many runs were broken at each time.
+def audit_ranges(folder, plan, before, after, senders, receivers, held):
     stores = dict.fromkeys(row["store"] for row in read(f"{folder}/stock.csv"))
     decisions, broken = [], [0, 0]
     for row, store in itertools.product(read(f"{folder}/styles.csv"), stores):
@@ -148,7 +149,7 @@ def audit_ranges(folder, plan, before, after, senders, receivers):
 
         assert whole[1] or not whole[0], f"{key} loses its range"
         assert whole[1] or key not in receivers, f"{key} is sent garments, but stays broken"
-        assert key not in senders or not any(runs[1].values()), f"{key} gives up only a part"
+        assert key not in senders or sum(runs[1].values()) == held[key], f"{key} keeps a part"
         if any(runs[0].values()) or whole[1]:
             decision = "give up" if key in senders else "keep" if whole[1] else "stays broken"
             decisions.append([row["style"], store, decision, *map(describe_run, runs)])
@@ -196,11 +197,15 @@ def whole_profit(summary):
     return re.search(r"Whole plan: .* profit (\S+)", summary)[1]
 
 
+def write_limits(limits):
+    write("limits.csv", "store,max_parcels,max_garments,room",
+          [[store, *row] for store, row in limits.items()])
+
+
 # Checks the time, and that the plan keeps `least_share` of the profit without limits. Returns the
 # summary, less the line about that profit.
 def run_with_limits(args, plan, limits, least_share):
-    write("limits.csv", "store,max_parcels,max_garments,room",
-          [[store, *row] for store, row in limits.items()])
+    write_limits(limits)
     unlimited, usual_time = run(*args)
     summary, time = run(*args, "--out", plan, "--limits", "limits.csv")
     if time > 3 * usual_time + 0.5:  # The machine may have slowed down between the two runs.
@@ -223,6 +228,15 @@ def audit(folder, options, limits=None, least_share=0):
     else:
         summary, _ = run(*args, "--out", plan)
 
+    parcels = audit_plan(folder, plan, summary, options, limits or {}, collections.Counter())
+    profits = [Decimal(parcel["profit"]) for parcel in parcels]
+    assert profits == sorted(profits, reverse=True), "the best parcel isn't first"
+    return len(parcels)
+
+
+# Returns the rows of parcels.csv. `held` has the garments that a strike keeps at home, by store and
+# style.
+def audit_plan(folder, plan, summary, options, limits, held):
     on_hand = column(f"{folder}/stock.csv", "on_hand")
     reserved = column(f"{folder}/stock.csv", "reserved")
     free_before = on_hand - reserved
@@ -240,7 +254,7 @@ def audit(folder, options, limits=None, least_share=0):
     assert +on_hand == +column(f"{plan}/stock-after.csv", "on_hand"), "the counts don't add up"
     assert +reserved == +column(f"{plan}/stock-after.csv", "reserved"), "a reservation changed"
     assert not senders & receivers, "a store sends and receives a style"
-    broken = audit_ranges(folder, plan, free_before, on_hand - reserved, senders, receivers)
+    broken = audit_ranges(folder, plan, free_before, on_hand - reserved, senders, receivers, held)
 
     costs = {(row["from"], row["to"]): row for row in read(f"{folder}/costs.csv")}
     parcels = read(f"{plan}/parcels.csv")
@@ -259,7 +273,6 @@ def audit(folder, options, limits=None, least_share=0):
     profits = [Decimal(parcel["profit"]) for parcel in parcels]
     least = re.search(r"--min-profit (\S+)", options)
     assert not least or min(profits) >= Decimal(least[1]), "a parcel makes too little"
-    assert profits == sorted(profits, reverse=True), "the best parcel isn't first"
-    audit_workload(folder, plan, parcels, limits or {})
+    audit_workload(folder, plan, parcels, limits)
     audit_summary(summary, parcels, broken)
-    return len(parcels)
+    return parcels

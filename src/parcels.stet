@@ -1,4 +1,6 @@
 // Combines the styles' packs into parcels, and says what each parcel is expected to gain.
+part proofs/parcels
+
 import ./allocation { Allocation, Pack, allocates }
 import ./chain { Chain, Lane, Money, Price, Rate }
 import ./forecast { Forecast, is_for }
@@ -107,6 +109,19 @@ pub spec fn holds_exactly(parcels: [Parcel], allocations: [Allocation]) -> Bool 
         parcels.sum(parcel => copies(parcel.lines, style, pack)) == allocation.packs.count_of(pack)
       }
     }
+}
+
+// Says that the parcel goes where the original did, and carries nothing that it didn't.
+pub spec fn is_part_of(parcel: Parcel, original: Parcel) -> Bool {
+  original.lane == parcel.lane and every line in parcel.lines {
+    copies(parcel.lines, line.style, line.pack) <= copies(original.lines, line.style, line.pack)
+  }
+}
+
+pub spec fn are_parts_of(parcels: [Parcel], agreed: [Parcel]) -> Bool {
+  every parcel in parcels {
+    any original in agreed { is_part_of(parcel, original) }
+  }
 }
 
 // What the parcels say that they gain, in cents.

@@ -7,7 +7,7 @@ import ./draft { Draft }
 import ./forecast { Forecast, is_for }
 import ./gains { chain_gain, whole_gain }
 import ./network { Network }
-import ./parcels { Parcel, earn_their_gains, holds_exactly, makes, promised }
+import ./parcels { Parcel, are_parts_of, earn_their_gains, holds_exactly, makes, promised }
 import ./search
 
 // The parcels are in the order of their `numbers`, which they're given best first when the plan is
@@ -147,6 +147,10 @@ pub fn Plan.without(
   held: Set<(Lane, Int)>,
 ) -> Plan {
   proved require identical(@chain, chain), identical(@forecasts, forecasts)
+  claim identical(result.chain, chain) and identical(result.forecasts, forecasts)
+  claim result.min_profit == @min_profit and identical(result.numbers, @numbers)
+  claim every parcel in result.parcels { not lanes.has(parcel.lane) }
+  claim are_parts_of(result.parcels, @parcels)
 
   allocations = parallel.filled_by(chain.styles.size, style => {
     packs = @allocations[style].packs.filter(
@@ -159,6 +163,27 @@ pub fn Plan.without(
   left.sort_by(parcel => @number_of(parcel))
   if not left.all(parcel => parcel.is_worth_sending(@min_profit)) {
     panic("a parcel that isn't worth sending is held back")
+  }
+
+  prove every parcel in left { parcel.lines.size > 0 }
+  prove every style in 0..allocations.size {
+    every pack in allocations[style].packs { not lanes.has(pack.lane) }
+  }
+
+  prove every style in 0..allocations.size {
+    every pack: Pack {
+      allocations[style].packs.count_of(pack) <= @allocations[style].packs.count_of(pack)
+    }
+  }
+
+  prove every parcel in left { not lanes.has(parcel.lane) } by {
+    parcels.line_is_booked(left, allocations, parcel, parcel.lines[0])
+  }
+
+  prove every parcel in left {
+    any original in @parcels { parcels.is_part_of(parcel, original) }
+  } by {
+    parcels.is_part_of_agreed(left, allocations, @parcels, @allocations, parcel)
   }
 
   Plan { ..copy self, allocations, parcels: left, gain: whole_gain(forecasts, allocations) }

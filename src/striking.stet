@@ -5,7 +5,8 @@ import ./chain { Chain, Lane }
 import ./cuts { next_cuts }
 import ./demand { Season }
 import ./forecast { Forecast }
-import ./limits { Limits, are_kept }
+import ./limits { Limits, are_kept, keeps_limits }
+import ./parcels { are_parts_of }
 import ./plan { Plan }
 import ./remainder { Disturbance, Remainder }
 
@@ -116,6 +117,17 @@ pub fn strike(
 ) -> Plan {
   proved require identical(agreed.chain, chain)
   proved require identical(agreed.forecasts, forecast.for_chain(chain, season))
+  claim identical(result.chain, chain) and identical(result.forecasts, agreed.forecasts)
+  claim result.min_profit == agreed.min_profit and identical(result.numbers, agreed.numbers)
+  claim keeps_limits(result.parcels, limits)
+
+  // A struck parcel never goes.
+  claim every parcel in result.parcels {
+    agreed.numbers.get(parcel.lane) is some(number) and not numbers.has(number)
+  }
+
+  // Striking never adds a parcel, or a garment to one.
+  claim are_parts_of(result.parcels, agreed.parcels)
 
   forecasts = forecast.for_chain(chain, season)
   struck = agreed.parcels.filter(parcel => numbers.has(agreed.number_of(parcel)))

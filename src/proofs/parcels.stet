@@ -11,14 +11,7 @@ proof fn has_every_copy(parcels: [Parcel], parcel: Parcel, style: Int, pack: Pac
 
   if parcels.last() is some(last) {
     spec others = parcels[..parcels.size - 1]
-    if last == parcel {
-      prove every each in others { each.lane != pack.lane }
-      prove every each in others { copies(each.lines, style, pack) == 0 }
-    } else {
-      prove last.lane != pack.lane
-      prove copies(last.lines, style, pack) == 0
-      has_every_copy(others, parcel, style, pack)
-    }
+    if last != parcel { has_every_copy(others, parcel, style, pack) }
   }
 }
 
@@ -33,10 +26,6 @@ pub proof fn line_is_booked(
   claim 0
     < copies(parcel.lines, line.style, line.pack)
     <= allocations[line.style].packs.count_of(line.pack)
-
-  prove copies(parcel.lines, line.style, line.pack) > 0
-  prove parcels.sum(each => copies(each.lines, line.style, line.pack))
-    >= copies(parcel.lines, line.style, line.pack)
 }
 
 // A parcel that's made from some of a plan's packs is part of that plan's parcel along its lane.
@@ -57,11 +46,9 @@ pub proof fn is_part_of_agreed(
 
   claim any original in agreed { is_part_of(parcel, original) }
 
+  // Some agreed parcel carries this one's first pack, so there's one along its lane.
   spec first = parcel.lines[0]
-  line_is_booked(left, kept, parcel, first)
   prove agreed.sum(each => copies(each.lines, first.style, first.pack)) > 0
-  prove any each in agreed { copies(each.lines, first.style, first.pack) > 0 }
-  prove any each in agreed { each.lane == parcel.lane }
   if agreed.find_where(each => each.lane == parcel.lane) is some(at) {
     spec original = agreed[at]
     prove every line in parcel.lines {
@@ -70,7 +57,5 @@ pub proof fn is_part_of_agreed(
       line_is_booked(left, kept, parcel, line)
       has_every_copy(agreed, original, line.style, line.pack)
     }
-
-    prove is_part_of(parcel, original)
   }
 }

@@ -22,12 +22,13 @@ Broken runs: 9 before, 1 after
 | `--sales-weeks N` | How many weeks sales.csv covers. Required. |
 | `--weeks-left N` | How many weeks remain until the clearance sale. Required. |
 | `--out PLAN` | A new or empty folder for the plan, given by its name and not as `.`. Its parent has to exist. A place that won't do is refused before the search. Without it, the summary is only printed. |
-| `--max-parcels N` | Propose at most N parcels. Use this or `--min-profit` rather than striking parcels out, since one may need another to complete a run. |
+| `--max-parcels N` | Propose at most N parcels. Until a plan is agreed, use this or `--min-profit` rather than `--strike`, since the plan is then made for the parcels that remain. |
 | `--min-profit AMOUNT` | Propose no parcel whose own profit, as shown in its row, is below AMOUNT, which is written like a cost in costs.csv. The plan is made for that amount, so styles go by the parcels that remain where that pays. The default is 0. |
 | `--limits FILE` | Plan within what each store can pack and hold. See [Stores' limits](#stores-limits). |
+| `--strike NUMBERS` | Take these parcels, such as `2,5`, out of the plan. See [Striking a parcel](#striking-a-parcel). |
 | `--broken-pace N` | How fast a broken run sells, as a percentage of a presentable one. The default is 50. |
 
-It exits with 1 for a mistake in a file, 2 for a wrong option or a file that can't be read, and 3 if the plan can't be written or the summary can't be printed. In that last case the plan's folder is already complete.
+It exits with 1 for a mistake in a file, 2 for a wrong option, a file that can't be read or a parcel to strike that the plan doesn't have, and 3 if the plan can't be written or the summary can't be printed. In that last case the plan's folder is already complete.
 
 ## What you supply
 A folder with four UTF-8 CSV files, like [example/](example). Columns may be in any order, and extra ones are ignored, but no two may have the same heading. A file can't be a link that leads out of the folder.
@@ -62,11 +63,26 @@ If the plan without limits already keeps them, that is the plan. Otherwise it's 
 
 On 845 small chains whose limits changed the plan, it earned **99.3%** of what an exhaustive search of unsplit transfers does within the same limits. Those had up to 4 stores and 5 styles, and none was counted for more than the exhaustive search earned. Large chains have no such measure, and get less searching for their size. It does worst where no store has any room and few parcels may go, since they then have to balance to the garment. There it may fall back on swaps between pairs of stores, and a little room can earn much more.
 
+## Striking a parcel
+If a store can't send a parcel of an agreed plan, run the same command on the same files with `--strike`, and a new `--out`. Don't drop the parcel by hand, since others may rely on it.
+
+Its garments stay at home, and the plan isn't made again. The other parcels keep their numbers and their order, and none gains a garment. But the rules still hold, so these stay at home as well:
+
+- A style that needed a struck parcel to complete its run.
+- A parcel that no longer pays or makes the least profit, or just its losing styles if that saves it.
+- What a store no longer has room for, if it was making room by sending. That can pass on to the stores that were sending to it.
+
+**So other pick lists may change.** Compare the two plans' picks.csv to see which. Where there's a choice, it looks for the one that changes fewest parcels, then holds back fewest garments, and then loses least profit.
+
+Every figure and file describes what's left, apart from "Without limits" and a line such as `Before striking: profit 262.97`, which has the whole plan's profit without `--strike`.
+
+On 30 stores with about 350 parcels, striking the best one changed 9 others, or 23 with no room anywhere. Where no store has room and each sends only two or three parcels, they have to balance to the garment. A strike may then change a large part of the plan, or leave nothing even though something could have gone.
+
 ## What you get
 | File | Contents |
 |-|-|
 | pick-lists/ | A printable list for each parcel, which says what to leave for reservations. |
-| parcels.csv | Each parcel's expected gain, cost and profit, best first. |
+| parcels.csv | Each parcel's expected gain, cost and profit, best first. A strike leaves them in that order. |
 | decisions.csv | For each style, which stores keep it, give it up or stay broken, with their unreserved sizes before and after. |
 | workload.csv | For each store, the parcels and garments that it sends and receives, the change in its stock, and its limits. |
 | picks.csv | Every transfer, for the stock system. |
@@ -79,7 +95,7 @@ So the Total row is a cautious figure. Where either of two parcels would complet
 
 **Compare plans by the profit on the "Whole plan" line.** Its gain is the forecast for the chain's stock once every parcel has arrived, less the forecast for its stock today, and its cost is that of all the parcels.
 
-The search is greedy, so its plan is good but not always the best. On four cores, 60 stores with 300 styles take about 3 seconds, and 200 stores with 1,000 styles take about 2 minutes and 600 MB. With `--min-profit` it can take twice as long. With `--limits` it usually takes about twice as long, and up to three times, plus a hundredth of a second on a small chain.
+The search is greedy, so its plan is good but not always the best. On four cores, 60 stores with 300 styles take about 3 seconds, and 200 stores with 1,000 styles take about 2 minutes and 600 MB. With `--min-profit` it can take twice as long. With `--limits` it usually takes about twice as long, and up to three times, plus a hundredth of a second on a small chain. `--strike` adds next to nothing unless stores are short of room. With no room anywhere, a run on those 200 stores took 1.4 times as long to strike one parcel, and 2.3 times to strike 750.
 
 ## What's proved, and what isn't
 The proofs start from the chain as it was read, and end at the plan, before it's written out. They cover the runs that finish, and don't say that a plan has any parcels.
@@ -89,6 +105,7 @@ The proofs start from the chain as it was read, and end at the plan, before it's
 - The parcels hold exactly the transfers that were booked, once each, under the right style and between the right stores. At most one parcel goes from one store to another. Each store's new count is its old one, less what its parcels take away, plus what they bring.
 - Every parcel's expected gain is above its cost, at the chain's rate for that pair of stores, and its profit is at least `--min-profit`. No parcel goes where there's no rate.
 - Limits that the plan already keeps don't change it. Whatever the limits, the other rules in this list hold.
+- A struck parcel never goes, and striking never adds a parcel, or a garment to one. The plan's numbers stay with their pairs of stores. The rules in this list about stock and gains hold for what's left.
 - Given the rows that were read from costs.csv, the table of rates follows the most exact ones, and has no rate where those forbid a parcel.
 - The whole plan's gain is exactly the forecast for the chain's stock after the plan, less the forecast before it. That takes the forecast as it is, and doesn't say that it's right.
 - No gain is counted twice. The parcels' gains add up to no more than the whole plan's.
@@ -100,18 +117,20 @@ The proofs start from the chain as it was read, and end at the plan, before it's
 - No store both sends and receives the same style.
 - Whatever the least profit and the limits, every store that receives a style ends with a presentable range of it.
 - A store with a presentable range sends none of that style, so no store loses one.
+- After a strike, every parcel still pays and makes the least profit.
 - There are no more parcels than `--max-parcels` allows.
-- No store sends more parcels or garments than its limits allow, or grows by more than its room.
+- No store sends more parcels or garments than its limits allow, or grows by more than its room, with or without a strike.
 
 **Only tested:**
 - Reading the files and options, choosing which row of limits applies to a store, and handing what was read to the planner.
 - The estimate of demand and what a garment is worth. They match figures worked out by hand and a separate plain version, but haven't been compared with real sales.
 - That each parcel gets its fair share of a gain, to the cent, and never more than the chain would lose without it. These tests value stock by the plain version.
-- That a store which gives up a style sends all that isn't reserved.
+- That a store which gives up a style sends all that isn't reserved, apart from what a strike keeps at home.
 - That the summary and the written files say what the plan does. test/auditor.py works the stock, decisions, costs and workloads out again from the input and picks.csv, and sets every line of every pick list beside them.
 - That the search finds good plans, and passes the checks above. Over 300 small chains it earns at least 98% of what an exhaustive search of unsplit transfers does. Setting a least profit that its plan already meets loses at most 0.5%, over 300 such chains together.
-- That no parcel is left out which would pay and make the least profit by itself, with whole broken runs of styles that the plan leaves alone at both of its stores, unless `--max-parcels` has been reached. With `--limits`, that covers each single style, and any set of them, that would still fit the limits. Nor is such a style left out of a parcel that's going, if it would pay there.
+- That no parcel is left out which would pay and make the least profit by itself, with whole broken runs of styles that the plan leaves alone at both of its stores, unless `--max-parcels` has been reached. With `--limits`, that covers each single style, and any set of them, that would still fit the limits. Nor is such a style left out of a parcel that's going, if it would pay there. None of this covers `--strike`.
 - That a parcel's space goes to the styles that earn most. Among whole runs between two stores that no other transfer of the style involves, the choice is exact, unless there are over 200,000 close combinations to weigh. Styles that are split, or that need another parcel, are chosen greedily.
 - That plans within limits are good and quick. Over the small chains above they earn at least 99% of the exhaustive search's profit. test/limits.py and slow/limits.py check the time, and the profit that's kept on 60 stores with 300 styles.
+- That a strike disturbs little, and that the numbers which are struck and printed are those of the agreed plan, in its order. Nothing else that's held back could go, whether it's one style of a parcel, all that a parcel lost, or all of a style for one store. Of over 500 strikes on small plans that forced a change, at least 99% changed as few parcels and garments as an exhaustive search. Large plans have no such measure, but test/strike.py audits some and limits how many parcels change.
 - That a bad `--out` is refused before the search, and that nothing is left there until there's a plan.
 - That the plan's folder appears whole or not at all, even after a power cut, and replaces nothing. The compiler checks that the program has no other way to write a file.

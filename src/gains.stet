@@ -133,7 +133,8 @@ pub fn gains_at(
 
     invariant together.units == joint_gain(forecast, allocation, keeper, packs[..at])
 
-    // The sender gives up the whole style, so at home the pack would be all that it has.
+    // At home the pack would be all that its sender has, unless a strike has left some there. Then
+    // it would earn no more than this.
     at_home = forecast.worth(pack.lane.from, pack.counts.map(count => Int(count)))
     without = List.filled_by(closing.size, size => closing[size] - pack.counts[size])
     claimed.push(closing_worth - forecast.worth(keeper, without) - at_home)

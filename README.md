@@ -98,19 +98,19 @@ So the Total row is a cautious figure. Where either of two parcels would complet
 The search is greedy, so its plan is good but not always the best. On four cores, 60 stores with 300 styles take about 3 seconds, and 200 stores with 1,000 styles take about 2 minutes and 600 MB. With `--min-profit` it can take twice as long. With `--limits` it usually takes about twice as long, and up to three times, plus a hundredth of a second on a small chain. `--strike` adds next to nothing unless stores are short of room. With no room anywhere, a run on those 200 stores took 1.4 times as long to strike one parcel, and 2.3 times to strike 750.
 
 ## What's proved, and what isn't
-The proofs start from the chain as it was read, and end at the plan, before it's written out. They cover the runs that finish, and don't say that a plan has any parcels.
+The proofs start from the chain as it was read, and end at the plan, before it's written out. They cover the runs that finish. They don't say that a plan is good or has any parcels, or that a strike leaves any.
 
-**Proved:**
-- A plan books every style of the chain once, from that style's own stock. The chain's count of every size stays exactly the same.
-- The parcels hold exactly the transfers that were booked, once each, under the right style and between the right stores. At most one parcel goes from one store to another. Each store's new count is its old one, less what its parcels take away, plus what they bring.
-- Every parcel's expected gain is above its cost, at the chain's rate for that pair of stores, and its profit is at least `--min-profit`. No parcel goes where there's no rate.
-- Limits that the plan already keeps don't change it. Whatever the limits, the other rules in this list hold.
-- A struck parcel never goes, and striking never adds a parcel, or a garment to one. The plan's numbers stay with their pairs of stores. The rules in this list about stock and gains hold for what's left.
-- Given the rows that were read from costs.csv, the table of rates follows the most exact ones, and has no rate where those forbid a parcel.
+**Proved,** whatever the limits and the strikes:
+- The chain's count of every style and size stays exactly the same.
+- The parcels hold exactly the plan's transfers, once each, under the right style and between the right stores. At most one parcel goes from one store to another. Each store's new count is its old one, less what its parcels take away, plus what they bring.
+- Every parcel's expected gain is above its cost, and its profit is at least `--min-profit`. After a strike, this one is checked on every run instead.
+- A parcel is charged by the most exact rows that were read from costs.csv. None goes where those forbid it, or where no row applies.
+- Limits that the plan already keeps don't change it.
+- A struck parcel never goes, and striking never adds a parcel, or a garment to one. Each number stays with its pair of stores. This is about the plan that the same run has just made. Nothing checks that it's the one you agreed, and any change to the files, even to the order of their rows, can give the numbers to other parcels.
 - The whole plan's gain is exactly the forecast for the chain's stock after the plan, less the forecast before it. That takes the forecast as it is, and doesn't say that it's right.
 - No gain is counted twice. The parcels' gains add up to no more than the whole plan's.
-- Each transfer in a parcel is credited with at most what it adds to its keeper's forecast when all the others arrive, less what it would earn alone at home.
-- The function that shares a style's gain among a keeper's parcels hands out the sum of what each adds, or what they bring together if that's less. How it divides that within those limits, and that each share reaches its own parcel, is only tested.
+- Each style in a parcel is credited with at most what it adds to the receiving store's forecast when all the other parcels arrive, less what it would earn alone at home.
+- Where several parcels bring a store the same style, the gain that's shared among them is the sum of what each adds, or what they bring together if that's less. That each parcel gets its fair share is only tested.
 
 **Checked on every run,** by a check that's proved to let no breach through. If the search broke one of these, the program would stop before it wrote anything:
 - A store's parcels take only garments that it has and that aren't reserved.
@@ -130,7 +130,7 @@ The proofs start from the chain as it was read, and end at the plan, before it's
 - That the search finds good plans, and passes the checks above. Over 300 small chains it earns at least 98% of what an exhaustive search of unsplit transfers does. Setting a least profit that its plan already meets loses at most 0.5%, over 300 such chains together.
 - That no parcel is left out which would pay and make the least profit by itself, with whole broken runs of styles that the plan leaves alone at both of its stores, unless `--max-parcels` has been reached. With `--limits`, that covers each single style, and any set of them, that would still fit the limits. Nor is such a style left out of a parcel that's going, if it would pay there. None of this covers `--strike`.
 - That a parcel's space goes to the styles that earn most. Among whole runs between two stores that no other transfer of the style involves, the choice is exact, unless there are over 200,000 close combinations to weigh. Styles that are split, or that need another parcel, are chosen greedily.
-- That plans within limits are good and quick. Over the small chains above they earn at least 99% of the exhaustive search's profit. test/limits.py and slow/limits.py check the time, and the profit that's kept on 60 stores with 300 styles.
-- That a strike disturbs little, and that the numbers which are struck and printed are those of the agreed plan, in its order. Nothing else that's held back could go, whether it's one style of a parcel, all that a parcel lost, or all of a style for one store. Of over 500 strikes on small plans that forced a change, at least 99% changed as few parcels and garments as an exhaustive search. Large plans have no such measure, but test/strike.py audits some and limits how many parcels change.
+- That plans within limits are good and quick. Over the small chains above they earn at least 99% of the exhaustive search's profit. test/limits.py and slow/limits.py check the time, and the profit that's kept on 60 stores with 300 styles. The chains whose profit is checked hold at most five garments of a size in a store. With more, and little room, plans can be far worse and slower: see [REVIEWS.md](REVIEWS.md).
+- That a strike disturbs little, and that the numbers which are struck and printed are those of the agreed plan, in its order. Nothing else that's held back could go, whether it's one style of a parcel, all that a parcel lost, or all of a style for one store. Of over 500 strikes on small plans that forced a change, at least 99% changed as few parcels and garments as an exhaustive search. Large plans have no such measure, but test/strike.py audits some and limits how many parcels change. Where stores have no room and hold a dozen or more of a size, one strike can needlessly cancel the whole plan: see [REVIEWS.md](REVIEWS.md).
 - That a bad `--out` is refused before the search, and that nothing is left there until there's a plan.
 - That the plan's folder appears whole or not at all, even after a power cut, and replaces nothing. The compiler checks that the program has no other way to write a file.

@@ -66,3 +66,84 @@ These follow README.md or NOTES.md, but could hurt a user. "The 30 stores" are `
 5. **A second `--limits` silently replaces the first,** though a second `--strike` adds to the first. Someone who gives a file for each region gets a plan that ignores all but the last.
 6. **A pair of parcels that pays only as a pair is left out.** Two that gain 129.87 together, and cost 1 and 70, give "Found no parcel that would pay for itself."
 7. **A name with an invisible character is a new store.** "York" with a zero-width space after it is accepted in stock.csv, and checking the spelling, as README.md advises, won't show it.
+
+## 2027-01-09, second review, of eec73dd
+
+### What was tried
+This one looked at whether plans are good, with and without each option, since the first had tried the rules, strikes and room.
+
+- Simulated seasons of up to 400 stores or 40 sizes, shops that hold one size each, and a depot that supplies shops. Each time, one cost, option or limit was changed, to see whether a stricter request earned more. The bugs came from this.
+- 6,000 small chains with identical stores, free parcels, rings and hubs of lanes, and the extremes of prices, weeks and `--broken-pace`. The 1,509 that had a plan went through test/auditor.py, and so did what a strike left of each. Nothing failed or panicked.
+- The time of `--min-profit`, of free parcels, and of striking half of a plan of 7,000 parcels. The least profit took about twice as long at worst, as README.md says.
+- Spreadsheets' forms of numbers and line ends, names in other scripts, planning again from stock-after.csv, and the plan folder's permissions.
+
+None of the rules that must always hold was seen to break.
+
+### Bugs
+Each ends in "Found no parcel", with exit 0, where the program's own plan for a nearby input shows dozens that qualify. README.md allows a plan that's "good but not always the best", but these lose all of the profit. Run this in bash, with `REPO`, `limits` and `plan` as in the first review.
+
+```sh
+costs() { printf 'from,to,per_parcel,per_garment\n%s\n' "$2" > $1/costs.csv; }
+# depot FOLDER COUNT: a depot has COUNT mediums, and 40 shops have sold out of them.
+depot() {
+  mkdir $1; costs $1 'Depot,*,8,0.50'
+  printf '%s\n' style,price,clearance_price,sizes,core_sizes 'Tee,30,15,S|M|L,S|M|L' > $1/styles.csv
+  printf '%s\n' store,style,size,on_hand,reserved Depot,Tee,M,$2,0 shop{1..40},Tee,{S,L},4,0 > $1/stock.csv
+  printf '%s\n' store,style,size,sold shop{1..40},Tee,{S,M,L},3 > $1/sales.csv
+}
+# thin FOLDER MARKDOWN: 60 stores and 300 styles, with one garment in a tenth of the sizes.
+thin() { PYTHONPATH=$REPO/test python3 -B -c "import auditor; auditor.make_chain('$1', 60, 300, $2, [0]*9 + [1], (12, '0.50'))"; }
+```
+
+**1. A large broken run isn't shared out at all, though every shop needs it.** No option is needed.
+
+```sh
+depot e 160; plan e              # 40 parcels, profit 3136.09
+depot f 200; plan f              # Found no parcel that would pay for itself.
+costs f 'Depot,*,8,0'; plan f    # 40 parcels of 5 garments, each gaining 81.58
+```
+
+- Right answer: the third plan. At the real rate each of its parcels costs 10.50, so it makes 3540.89 and repairs every run. NOTES.md lets a store split a style between keepers.
+- What it did: proposed nothing, and left 41 runs broken. At 1.00 a garment, 100 mediums are enough to bring this on. It happens with 20 such styles too.
+
+**2. One store's limit, passed by one garment, cancels a whole plan that has a least profit.**
+
+```sh
+thin g 30
+plan g --min-profit 150              # 75 parcels, profit 22081.45. Store 0 sends 76 garments.
+limits 'store 0,,75,'
+plan g --min-profit 150 --limits limits.csv  # Found no parcel that would make a profit of 150.00 or more within the limits.
+plan g --min-profit 150 --strike 64  # 73 parcels, profit 21400.61. Store 0 sends 48.
+```
+
+- Right answer: about 21400.61 or more, since the last plan keeps both the limit and the least profit. The other 59 stores have no limits, and room plays no part.
+- What it did: proposed nothing, and so reported that the limit costs all of 22081.45. With `--min-profit 120`, the same limit takes 34218.62 down to 1147.11.
+
+**3. Where stock is scattered and runs take several parcels, a slightly dearer parcel ends the plan.** This is the case that SPEC.md describes, and no option is needed.
+
+```sh
+thin h 5
+costs h '*,*,22,0.50'; plan h                    # Found no parcel that would pay for itself.
+costs h '*,*,0,0.50'; plan h --min-profit 22.01  # 45 parcels, profit 2003.43
+```
+
+- Right answer: about 1013.43 or more. Each parcel of the second plan makes over 22, so each still pays by its own share at the real rate, which adds 45 × 22 to the cost.
+- What it did: proposed nothing. At 15 a parcel it earns 1415.70, where the same method shows 2526.14. At 18 it earns 22.69 against 1621.54, and at 20 it earns 0.52 against 1479.12.
+
+**4. `--min-profit` finds no parcel, where fewer and fuller ones would all reach it.**
+
+```sh
+depot i 120; plan i                       # 40 parcels that each make 49.41, profit 2649.69
+plan i --min-profit 50                    # Found no parcel that would make a profit of 50.00 or more.
+plan i --min-profit 50 --max-parcels 30   # 30 parcels that each make 61.07, profit 2347.59
+```
+
+- Right answer: at least the last plan, which only has one more restriction. README.md says that the plan is made for the least profit, "so styles go by the parcels that remain where that pays".
+- What it did: proposed nothing, for each amount that was tried from 50 to 80.
+- With the limits `*,5,200,30` it finds nothing either, though five parcels of 24 would fit, and each gain 103.80 at a cost of 20.
+
+### For the owner to decide
+1. **A shop may be sent far more than it can sell,** since a store that gives up a style sends all of it. `plan i --max-parcels 5` sends 56 mediums to a shop that sold 3 in four weeks. They gain no more than 16 would, and cost 20 more to send.
+2. **An empty `--out` folder loses its group.** One that was set up for a team, with mode 2770, came back with mode 750 and the user's own group. So the team can't read the pick lists.
+3. **A sales.csv or costs.csv that has only its heading gives "Found no parcel that would pay for itself",** with exit 0. A failed export then looks like a real answer.
+4. **Spaces inside a name make a new store,** like the first review's invisible character. One row of "New York" with a no-break space, or two spaces, was accepted as another store, and changed the plan.

@@ -600,6 +600,47 @@ test "anything but a list of whole numbers from 1 is a wrong option" with scenar
   })
 }
 
+// Here a space separates two rows.
+fn packed_files(style_rows: Str, stock_rows: Str, sales_rows: Str, cost_rows: Str) -> input.Files {
+  unpacked = [style_rows, stock_rows, sales_rows, cost_rows].map(rows => rows.replace(" ", "\n"))
+  helpers.files(unpacked[0], unpacked[1], unpacked[2], unpacked[3])
+}
+
+// Each run takes two parcels, and only two styles together can pay for them.
+fn scattered(per_parcel: Int) -> input.Files {
+  packed_files(
+    "Coat,120,60,S|M|L,S|M|L Shirt,40,20,S|M|L,S|M|L",
+    """
+      Leeds,Shirt,L,1,0 York,Coat,S,1,0 York,Shirt,L,1,0 Bath,Coat,L,1,0 Bath,Shirt,M,1,0
+      Hull,Coat,M,1,0 Hull,Shirt,S,1,0 Ely,Coat,S,1,0 Ely,Shirt,L,1,0
+      """,
+    """
+      Leeds,Coat,S,2 Leeds,Shirt,S,2 Leeds,Shirt,L,1 York,Shirt,S,1 York,Shirt,M,2
+      York,Shirt,L,2 Bath,Coat,S,2 Bath,Coat,M,1 Hull,Coat,M,1 Hull,Coat,L,2 Hull,Shirt,S,2
+      Hull,Shirt,M,2 Hull,Shirt,L,2 Ely,Coat,S,1 Ely,Coat,L,2 Ely,Shirt,S,1
+      """,
+    "*,*,{per_parcel},0.50",
+  )
+}
+
+test "scattered stock is gathered for as long as the parcels pay" with scenarios {
+  with_tool(() => {
+    expected = """
+      Parcel  From  To    Styles  Garments   Gain   Cost  Profit
+           1  Bath  Hull       2         2  30.88  26.00    4.88
+           2  York  Hull       2         2  26.93  26.00    0.93
+       Total                             4  57.81  52.00    5.81
+
+      Whole plan: gain 57.81, cost 52.00, profit 5.81
+      Broken runs: 9 before, 3 after
+
+      """
+    expect run_on(scattered(25), "") == CommandResult { stdout: expected }
+    expect run_on(scattered(26), "")
+      == CommandResult { stdout: "Found no parcel that would pay for itself.\nBroken runs: 9\n" }
+  })
+}
+
 test "stock-after.csv can be the next run's stock.csv, even if a store has nothing" with scenarios {
   with_tool(() => {
     write_file("in/stock.csv", "{stock}Hull,Tee,L,0,0\n")

@@ -31,8 +31,8 @@ def write_chain(folder, styles, stock, sales, costs):
     write(f"{folder}/costs.csv", "from,to,per_parcel,per_garment", costs)
 
 
-def make_chain(folder, stores, styles, price, counts, rate):
-    rng = random.Random(1)
+def make_chain(folder, stores, styles, price, counts, rate, seed=1):
+    rng = random.Random(seed)
     names = [f"style {n}" for n in range(styles)]
     stock, sales = [], []
     for store in range(stores):
@@ -195,6 +195,24 @@ def run(*args):
 
 def whole_profit(summary):
     return re.search(r"Whole plan: .* profit (\S+)", summary)[1]
+
+
+# Returns the number of parcels and the whole plan's profit, which is 0 if there's no plan.
+def outcome(folder, options="", limits=None):
+    args = [folder, *f"--sales-weeks 4 --weeks-left 8 {options}".split()]
+    if limits:
+        write_limits(limits)
+        args += ["--limits", "limits.csv"]
+
+    summary, _ = run(*args)
+    parcels = len(re.findall(r"^ *\d+  ", summary, re.MULTILINE))
+    return parcels, float(whole_profit(summary)) if parcels else 0
+
+
+# `possible` is the profit of a plan that's known to keep every rule.
+def expect_near(possible, folder, options="", limits=None):
+    _, profit = outcome(folder, options, limits)
+    assert profit >= 0.9 * possible, f"{folder} {options} {limits}: {profit}, against {possible}"
 
 
 def write_limits(limits):

@@ -109,3 +109,18 @@ pub fn subsets<T: Copy>(items: [T]) -> List<List<T>> {
   for item in items { all += all.map(others => others + [item]) }
   all
 }
+
+// A chain in which each store has one garment of each style, so that every run takes two parcels.
+// They cost about as much as they could gain.
+pub fn scattered_chain(seed: Int) -> Chain {
+  var rng = random.new(seed), lines = List<Text>()
+  (stores, styles) = (rng.between(4, 5), rng.between(2, 3))
+  for store in 0..stores {
+    for style in 0..styles {
+      on_hand = ["1,0,0", "0,1,0", "0,0,1"][rng.below(3)]
+      lines.push("store{store} style{style} {on_hand} {rng.below(3)},{rng.below(3)},{rng.below(3)}")
+    }
+  }
+
+  chain_of(lines.map(line => line[..]), "*,*,{styles * rng.between(2, 6)},0.50")
+}

@@ -1,5 +1,7 @@
 import ./chain { Lane, Money, Style }
-import ./helpers { chain_of, month, random_chain }
+import ./exhaustive
+import ./helpers { chain_of, month, random_chain, scattered_chain }
+import ./limits { Limits }
 import ./model { Market, has_core_sizes }
 import ./parcels { Line }
 
@@ -327,4 +329,20 @@ test "over many small chains, the search earns nearly what an exhaustive one doe
   possible = chains.sum(chain => exhaustive_profit(chain))
   expect possible > 1000
   expect found * 100 >= possible * 98
+}
+
+// A total would let a few rich chains hide the poor ones, so this counts chains.
+test "where stock is scattered, nearly every chain earns 90% of what's possible" {
+  set_time_limit(120s)
+  var possible = 0, poor = 0
+  for seed in 0..300 {
+    chain = scattered_chain(seed)
+    best = exhaustive.best_profit(chain, chain.stores.map(_ => Limits {}))
+    if best == 0 { continue }
+    possible += 1
+    if propose(chain, month).whole_profit() * 10 < best * 9 { poor += 1 }
+  }
+
+  expect possible >= 100
+  expect poor * 20 <= possible
 }

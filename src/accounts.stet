@@ -62,3 +62,10 @@ pub fn Accounts.worst_losers(self) -> List<Lane> {
     .group_by(lane => lane.to)
     .filter_map((_, rivals) => rivals.min_by(lane => @by_lane[lane].surplus))
 }
+
+pub fn Accounts.loser_count(self) -> Int { @by_lane.count((_, account) => account.is_losing()) }
+
+// Returns the lanes that are in use, starting with the one that has least to spare.
+pub fn Accounts.weakest_first(self) -> List<Lane> {
+  @lanes_in_use().keys().sorted_by(lane => @by_lane[lane].surplus)
+}

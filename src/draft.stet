@@ -100,6 +100,17 @@ pub fn Draft.has_size(self, store: Int, size: Int) -> Bool {
   })
 }
 
+// Returns what `keeper` would have in each size, with all that these stores could still give up.
+pub fn Draft.pooled(self, keeper: Int, sources: [Source]) -> List<Int> {
+  var counts = copy @holdings[keeper].counts
+  for source in sources {
+    if not @can_give(source.store) { continue }
+    for size, count in @holdings[source.store].counts { counts[size] += count }
+  }
+
+  counts
+}
+
 // A garment that could go to another keeper, with what that would lose.
 data Spare { diversion: Diversion, loss: Money }
 

@@ -24,7 +24,7 @@ pub fn Route.toll(self) -> Money {
 pub type Network {
   pub readonly inbound: List<List<Route>>,
   open_count: Int = 0,
-  max_open: Int?,
+  pub readonly max_open: Int?,
   pub ledger: Ledger,
 }
 
@@ -130,6 +130,18 @@ pub fn Network.lift_bans(edit self, chain: Chain, margin: Money) {
 pub fn Network.open_part(self) -> Network {
   inbound = @inbound.map(routes => routes.filter(route => route.is_open))
   Network { inbound, open_count: @open_count, max_open: @max_open, ledger: Ledger(inbound.size) }
+}
+
+// Returns just the wanted lanes, all open, even if that's more than may be.
+pub fn Network.with_only(self, is_wanted: fn(Lane) -> Bool) -> Network {
+  var network = copy self
+  for to, routes in @inbound {
+    for at, route in routes {
+      network.mark(to, at, is_wanted(Lane { from: route.from, to }))
+    }
+  }
+
+  network.open_part()
 }
 
 pub fn Network.set_surcharges(edit self, surcharge: fn(Lane) -> Money) {

@@ -6,6 +6,7 @@ import ./demand { Season }
 import ./draft { Draft }
 import ./forecast { Forecast, is_for }
 import ./gains { chain_gain, whole_gain }
+import ./gathering
 import ./network { Network }
 import ./parcels { Parcel, are_parts_of, earn_their_gains, holds_exactly, makes, promised }
 import ./search
@@ -43,13 +44,6 @@ fn allocate(chain: Chain, style: Int, packs: [Pack]) -> Allocation {
   Allocation(chain.styles[style], chain.stores.size, packs) catch e {
     panic("the search proposed a transfer that breaks a rule: {e}")
   }
-}
-
-// Plans one style from the start, using only the parcels that are already going.
-fn redraft(forecasts: [Forecast], style: Int, network: Network) -> Draft {
-  var open = network.open_part(), drafts = [Draft(forecasts[style], network.inbound.size)]
-  _ = search.improve(edit drafts, forecasts[style..style + 1], edit open)
-  drafts[0]
 }
 
 // Drafts make a plan only if every parcel pays and makes the least profit. Parcels to one store can
@@ -122,7 +116,7 @@ fn settle(
     }
 
     drafts.parallel_each((style, edit draft) => {
-      if affected.has(style) { draft = redraft(forecasts, style, network) }
+      if affected.has(style) { draft = search.redraft(forecasts, style, network) }
     })
   }
 }
@@ -131,7 +125,7 @@ fn settle(
 // will go. Now that it does, a fresh start often finds a style better keepers.
 pub fn reconsider(forecasts: [Forecast], edit drafts: [Draft], network: Network) {
   drafts.parallel_each((style, edit draft) => {
-    fresh = redraft(forecasts, style, network)
+    fresh = search.redraft(forecasts, style, network)
     if fresh.net_worth() > draft.net_worth() { draft = fresh }
   })
 }
@@ -203,6 +197,45 @@ pub fn margin_for(min_profit: Price) -> Money { max(min_profit - Money(0.01), 0)
 // A ban may make other parcels worthwhile, so the search runs again. Few gains are left after this.
 const max_passes = 4
 
+// Searches on from drafts in which every parcel is worth sending, and returns the best plan found.
+fn complete(
+  chain: Chain,
+  forecasts: [Forecast],
+  max_parcels: Int?,
+  min_profit: Price,
+  take drafts: List<Draft>,
+) -> Plan {
+  proved require is_for(forecasts, chain)
+  claim identical(result.chain, chain) and identical(result.forecasts, forecasts)
+  claim result.min_profit == min_profit
+
+  margin = margin_for(min_profit)
+  var network = Network(chain, max_parcels, margin)
+  var best = settle(chain, forecasts, min_profit, edit drafts, edit network)  // This bans nothing.
+  var best_drafts = copy drafts
+  for _ in 0..max_passes {
+    if not search.improve(edit drafts, forecasts, edit network) { break }
+    reconsider(forecasts, edit drafts, network)
+    plan = settle(chain, forecasts, min_profit, edit drafts, edit network)
+    if plan.whole_profit() > best.whole_profit() { (best, best_drafts) = (plan, copy drafts) }
+  }
+
+  // A banned lane may pay with other contents, and the search stops early. So this lifts the bans,
+  // and adds what can't make any parcel stop paying.
+  network = Network(chain, max_parcels, margin)
+  network.open_only(Set.of(best.parcels.map(parcel => parcel.lane)))
+  search.add_leftovers(edit best_drafts, forecasts, edit network)
+  settle(chain, forecasts, min_profit, edit best_drafts, edit network)
+}
+
+// The search adds a few parcels at a time, so it can't get going where runs take several, and those
+// are dear for what they bring.
+fn may_have_stalled(chain: Chain, found: Plan) -> Bool {
+  tolls = found.parcels.sum(parcel => parcel.rate.per_parcel + found.min_profit)
+  found.parcels.is_empty()
+    or (tolls >= found.whole_profit().div(3, :down) and gathering.is_scattered(chain))
+}
+
 pub fn propose(
   chain: Chain,
   season: Season,
@@ -227,22 +260,18 @@ pub fn propose(
     _ = settle(chain, forecasts, min_profit, edit drafts, edit unhindered)
   }
 
-  var network = Network(chain, max_parcels, margin)
-  var best = settle(chain, forecasts, min_profit, edit drafts, edit network)  // This bans nothing.
-  var best_drafts = copy drafts
-  for _ in 0..max_passes {
-    if not search.improve(edit drafts, forecasts, edit network) { break }
-    reconsider(forecasts, edit drafts, network)
-    plan = settle(chain, forecasts, min_profit, edit drafts, edit network)
-    if plan.profit() > best.profit() { (best, best_drafts) = (plan, copy drafts) }
+  var best = complete(chain, forecasts, max_parcels, min_profit, drafts)
+
+  if may_have_stalled(chain, best) {
+    gathered = gathering.gather(forecasts, Network(chain, max_parcels, margin), best.whole_profit())
+
+    // Completing it takes as long as the first search, and seldom adds more than a quarter.
+    if gathered.profit > best.whole_profit() - best.whole_profit().div(5, :down) {
+      rival = complete(chain, forecasts, max_parcels, min_profit, gathered.drafts)
+      if rival.whole_profit() > best.whole_profit() { best = rival }
+    }
   }
 
-  // A banned lane may pay with other contents, and the search stops early. So this lifts the bans,
-  // and adds what can't make any parcel stop paying.
-  network = Network(chain, max_parcels, margin)
-  network.open_only(Set.of(best.parcels.map(parcel => parcel.lane)))
-  search.add_leftovers(edit best_drafts, forecasts, edit network)
-  best = settle(chain, forecasts, min_profit, edit best_drafts, edit network)
   if max_parcels is some(limit) and best.parcels.size > limit {
     panic("the search opens no more lanes than the network allows")
   }

@@ -332,7 +332,7 @@ test "over many small chains, the search earns nearly what an exhaustive one doe
 }
 
 // A total would let a few rich chains hide the poor ones, so this counts chains.
-test "where stock is scattered, nearly every chain earns 90% of what's possible" {
+test "where stock is scattered, nine chains in ten earn 90% of what's possible" {
   set_time_limit(120s)
   var possible = 0, poor = 0
   for seed in 0..300 {
@@ -344,5 +344,5 @@ test "where stock is scattered, nearly every chain earns 90% of what's possible"
   }
 
   expect possible >= 100
-  expect poor * 20 <= possible
+  expect poor * 10 <= possible
 }

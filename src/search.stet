@@ -186,6 +186,13 @@ pub fn improve(edit drafts: [Draft], forecasts: [Forecast], edit network: Networ
   }
 }
 
+// Plans one style from the start, using only the parcels that are already going.
+pub fn redraft(forecasts: [Forecast], style: Int, network: Network) -> Draft {
+  var open = network.open_part(), drafts = [Draft(forecasts[style], network.inbound.size)]
+  _ = improve(edit drafts, forecasts[style..style + 1], edit open)
+  drafts[0]
+}
+
 // Adds every parcel that pays by itself out of what the drafts leave alone, best first. A deal only
 // takes moves away from the others, so one look at each route is enough.
 pub fn add_leftovers(edit drafts: [Draft], forecasts: [Forecast], edit network: Network) {

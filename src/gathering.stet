@@ -1,0 +1,98 @@
+// A search from the other end. Where stock is scattered, a run takes several parcels, and a parcel
+// pays only among dozens to the same keeper, so no first few would. This starts with every parcel
+// going to a few hubs, and takes away the weakest until the rest pay.
+import parallel
+import ./accounts { Accounts }
+import ./chain { Chain, Lane, Money }
+import ./draft { Draft }
+import ./forecast { Forecast }
+import ./network { Network }
+import ./search
+
+// Drafts in which every parcel is worth sending, with their lanes and the whole plan's profit.
+pub data Gathering { drafts: List<Draft>, lanes: Set<Lane>, profit: Money }
+
+// Returns whether two broken runs of a style would seldom make a range, by trying each with the
+// next.
+pub fn is_scattered(chain: Chain) -> Bool {
+  var pairs = 0, ranges = 0
+  for style in chain.styles {
+    runs = List
+      .filled_by(chain.stores.size, store => style.free_at(store))
+      .filter(counts => style.is_broken(counts))
+    for at in 1..runs.size {
+      joined = List.filled_by(style.items.size, size => runs[at - 1][size] + runs[at][size])
+      pairs += 1
+      if style.is_presentable(joined) { ranges += 1 }
+    }
+  }
+
+  ranges * 5 < pairs
+}
+
+// Returns what the store would earn from the ranges that it could make of all the broken runs
+// within its reach.
+fn appetite(blank: [Draft], forecasts: [Forecast], network: Network, store: Int) -> Money {
+  var total: Money = 0
+  for style, draft in blank {
+    if not draft.can_receive(store) { continue }
+    sources = network.inbound[store].map(route => route.source())
+    counts = draft.pooled(store, sources)
+    if forecasts[style].style.is_presentable(counts) {
+      total += forecasts[style].worth(store, counts)
+    }
+  }
+
+  total
+}
+
+// Plans every style with all of the network's lanes open. Those that are left take over some of
+// what a closed one held, so only a sixth of the parcels that don't pay are closed at a time.
+fn thin_out(blank: [Draft], forecasts: [Forecast], take open: Network) -> Gathering {
+  var drafts = parallel.filled_by(forecasts.size, style => search.redraft(forecasts, style, open))
+  loop {
+    accounts = Accounts(drafts, forecasts, open)
+    lanes = accounts.weakest_first()
+    too_many = max(accounts.loser_count(), lanes.size - (open.max_open else lanes.size))
+    if too_many == 0 {
+      gain = drafts.sum(draft => draft.net_worth()) - blank.sum(draft => draft.net_worth())
+      profit = gain - lanes.sum(lane => open.route(lane).rate.per_parcel)
+      return Gathering { drafts, lanes: Set.of(lanes), profit }
+    }
+
+    closing = Set.of(lanes[..too_many.ceil_div(6)])
+    for lane in closing { open.ban(lane) }
+    drafts.parallel_each((style, edit draft) => {
+      if draft.sent().any(flow => closing.has(flow.lane)) {
+        draft = search.redraft(forecasts, style, open)
+      }
+    })
+  }
+}
+
+// Tries the likeliest hubs one at a time. It then doubles their number for as long as that adds a
+// fifth to the profit, or anything at all once that's above `to_beat`.
+pub fn gather(forecasts: [Forecast], network: Network, to_beat: Money) -> Gathering {
+  blank = forecasts.map(each => Draft(each, network.inbound.size))
+  appetites =
+    parallel.filled_by(network.inbound.size, store => appetite(blank, forecasts, network, store))
+  hubs = List.filled_by(appetites.size, store => store).sorted_by(store => -appetites[store])
+  var best = Gathering { drafts: blank, lanes: Set(), profit: 0 }
+  for hub in hubs.first_items(4) {
+    single = thin_out(blank, forecasts, network.with_only(lane => lane.to == hub))
+    if single.profit > best.profit { best = single }
+  }
+
+  var count = 1
+  while count < hubs.size {
+    count *= 2
+    added = hubs.first_items(count).filter(hub => not best.lanes.any(lane => lane.to == hub))
+    open = network.with_only(lane => best.lanes.has(lane) or added.has(lane.to))
+    (before, wider) = (best.profit, thin_out(blank, forecasts, open))
+    if wider.profit > before { best = wider }
+    needed = if best.profit > to_beat { 0 } else { before.div(5, :down) }
+    if best.profit - before <= needed { break }
+  }
+
+  best
+}

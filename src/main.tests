@@ -641,6 +641,35 @@ test "scattered stock is gathered for as long as the parcels pay" with scenarios
   })
 }
 
+test "a run that's too large for any one store is shared out" with scenarios {
+  with_tool(() => {
+    files = packed_files(
+      "Tee,10,5,S|M|L,S|M|L",
+      """
+        Depot,Tee,M,24,0 Leeds,Tee,S,2,0 Leeds,Tee,L,2,0 York,Tee,S,2,0 York,Tee,L,2,0
+        Bath,Tee,S,2,0 Bath,Tee,L,2,0
+        """,
+      """
+        Leeds,Tee,S,1 Leeds,Tee,M,1 Leeds,Tee,L,1 York,Tee,S,2 York,Tee,M,2 York,Tee,L,2
+        Bath,Tee,S,3 Bath,Tee,M,3 Bath,Tee,L,3
+        """,
+      "Depot,*,3,1.00",
+    )
+    expected = """
+      Parcel  From   To     Styles  Garments   Gain   Cost  Profit
+           1  Depot  Bath        1        11  24.67  14.00   10.67
+           2  Depot  York        1         8  17.80  11.00    6.80
+           3  Depot  Leeds       1         5  10.87   8.00    2.87
+       Total                              24  53.34  33.00   20.34
+
+      Whole plan: gain 62.68, cost 33.00, profit 29.68
+      Broken runs: 4 before, 0 after
+
+      """
+    expect run_on(files, "") == CommandResult { stdout: expected }
+  })
+}
+
 test "stock-after.csv can be the next run's stock.csv, even if a store has nothing" with scenarios {
   with_tool(() => {
     write_file("in/stock.csv", "{stock}Hull,Tee,L,0,0\n")

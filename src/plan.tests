@@ -1,4 +1,5 @@
-import ./chain { Lane, Money, Style }
+import random
+import ./chain { Count, Lane, Money, Style }
 import ./exhaustive
 import ./helpers { chain_of, month, random_chain, scattered_chain }
 import ./limits { Limits }
@@ -345,4 +346,56 @@ test "where stock is scattered, nine chains in ten earn 90% of what's possible" 
 
   expect possible >= 100
   expect poor * 10 <= possible
+}
+
+// One or two depots have a pile of the sizes that every shop has sold out of. The depots come
+// first, and each pile divides evenly among the shops.
+fn depot_chain(seed: Int) -> (Chain, Int) {
+  var rng = random.new(seed), lines = List<Text>()
+  (depots, shops) = (rng.between(1, 2), rng.between(3, 12))
+  for style in 0..rng.between(1, 3) {
+    pile = shops * rng.between(2, 20)
+    lines.push("depot0 style{style} {pile},0,0 0,0,0")
+    if depots == 2 { lines.push("depot1 style{style} 0,{pile},0 0,0,0") }
+    for shop in 0..shops {
+      (held, sold) = (rng.between(2, 5), rng.between(3, 6))
+      lines.push("shop{shop} style{style} 0,{held * (2 - depots)},{held} {sold},{sold},{sold}")
+    }
+  }
+
+  rate = "{rng.between(0, 12)},{Money.units(rng.between(50, 400))}"
+  costs = if rng.chance(0.5) { "*,*,{rate}" } else { "*,*,{rate}\nshop0,*,,\ndepot0,shop0,5,0.40" }
+  (chain_of(lines.map(line => line[..]), costs), depots)
+}
+
+// Returns the whole profit of sending each shop an equal part of each pile, if every parcel pays.
+fn profit_of_equal_parts(chain: Chain, depots: Int) -> Money? {
+  shops = List.filled_by(chain.stores.size - depots, at => depots + at)
+  allocations = chain.styles.map(style => {
+    packs = shops.flat_map(to => List.filled_by(depots, from => Pack {
+      lane: Lane { from, to },
+      counts: style.free_at(from).map(count => Count(count / shops.size)),
+    }))
+
+    Allocation(style, chain.stores.size, packs)
+  })
+
+  forecasts = forecast.for_chain(chain, month)
+  sent = parcels.assemble(chain, forecasts, allocations)
+  if sent.any(parcel => parcel.profit() <= 0) { return none }
+  whole_gain(forecasts, allocations) - sent.sum(parcel => parcel.cost())
+}
+
+test "depots' piles earn at least 90% of what equal parts would" {
+  set_time_limit(120s)
+  var possible = 0, poor = List<Int>()
+  for seed in 0..200 {
+    (chain, depots) = depot_chain(seed)
+    equal = profit_of_equal_parts(chain, depots) else continue
+    possible += 1
+    if propose(chain, month).whole_profit() * 10 < equal * 9 { poor.push(seed) }
+  }
+
+  expect possible >= 80
+  expect poor == []
 }

@@ -1,9 +1,9 @@
 // One style's plan while the search is working on it: who keeps the style, who gives it up, and
 // what would be earned by sending a keeper some more.
-part revisions
+part revisions, sharing
 
 import ./allocation { Pack }
-import ./chain { Count, Lane, Money, Style }
+import ./chain { Chain, Count, Lane, Money, Style }
 import ./forecast { Forecast }
 import ./gains
 import ./knapsack { Piece }
@@ -11,6 +11,9 @@ import ./ledger { Flow }
 
 // A store that could send garments to a keeper, with the cost for each one.
 pub data Source { store: Int, handling: Money }
+
+// A lane as its sender sees it.
+pub data Outlet { to: Int, handling: Money, fixed_cost: Money }
 
 type Role =
   | absent    // It neither has nor has sold the style, so it isn't sent any.
@@ -319,6 +322,20 @@ pub fn Draft.apply(edit self, forecast: Forecast, move: Move) {
   @revalue(forecast, move.keeper)
 }
 
+// Returns the draft that has these packs, which have to be all of a plan's for the style.
+pub fn Draft.with_packs(forecast: Forecast, chain: Chain, packs: [Pack]) -> Draft {
+  var draft = Draft(forecast, chain.stores.size)
+  shifts = packs.map(pack => Shift {
+    giver: Source { store: pack.lane.from, handling: chain.rates[pack.lane].per_garment },
+    from: pack.lane.from,
+    to: pack.lane.to,
+    counts: pack.counts.map(count => Int(count)),
+  })
+
+  draft.shift(forecast, shifts)
+  draft
+}
+
 pub fn Draft.packs(self) -> List<Pack> {
   var packs = List<Pack>()
   for from, holding in @holdings {
@@ -336,6 +353,11 @@ pub fn Draft.net_worth(self) -> Money {
   @holdings.sum(holding => {
     holding.worth - holding.deliveries.sum(delivery => delivery.handling * delivery.counts.sum())
   })
+}
+
+// Returns what the draft adds to that.
+pub fn Draft.profit(self) -> Money {
+  @net_worth() - @holdings.sum(holding => holding.opening_worth)
 }
 
 pub fn Draft.set_handling(edit self, handling: fn(Lane) -> Money) {

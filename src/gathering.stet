@@ -1,6 +1,6 @@
-// A search from the other end. Where stock is scattered, a run takes several parcels, and a parcel
-// pays only among dozens to the same keeper, so no first few would. This starts with every parcel
-// going to a few hubs, and takes away the weakest until the rest pay.
+// Searches from the other end, where many parcels would pay though no first few do. Scattered stock
+// takes dozens to one hub, and a glut takes dozens from one store. These start with all such
+// parcels going, and take away the weakest until the rest pay.
 import parallel
 import ./accounts { Accounts }
 import ./chain { Chain, Lane, Money }
@@ -27,7 +27,7 @@ pub fn is_scattered(chain: Chain) -> Bool {
     }
   }
 
-  ranges * 5 < pairs
+  ranges * 7 < pairs
 }
 
 // Returns what the store would earn from the ranges that it could make of all the broken runs
@@ -46,16 +46,15 @@ fn appetite(blank: [Draft], forecasts: [Forecast], network: Network, store: Int)
   total
 }
 
-// Plans every style with all of the network's lanes open. Those that are left take over some of
-// what a closed one held, so only a sixth of the parcels that don't pay are closed at a time.
-fn thin_out(blank: [Draft], forecasts: [Forecast], take open: Network) -> Gathering {
-  var drafts = parallel.filled_by(forecasts.size, style => search.redraft(forecasts, style, open))
+// Closes lanes until every parcel is worth sending. Those that are left take over some of what a
+// closed one held, so only a sixth of those that don't pay are closed at a time.
+fn thin_out(take drafts: List<Draft>, forecasts: [Forecast], take open: Network) -> Gathering {
   loop {
     accounts = Accounts(drafts, forecasts, open)
     lanes = accounts.weakest_first()
     too_many = max(accounts.loser_count(), lanes.size - (open.max_open else lanes.size))
     if too_many == 0 {
-      gain = drafts.sum(draft => draft.net_worth()) - blank.sum(draft => draft.net_worth())
+      gain = drafts.sum(draft => draft.profit())
       profit = gain - lanes.sum(lane => open.route(lane).rate.per_parcel)
       return Gathering { drafts, lanes: Set.of(lanes), profit }
     }
@@ -64,10 +63,15 @@ fn thin_out(blank: [Draft], forecasts: [Forecast], take open: Network) -> Gather
     for lane in closing { open.ban(lane) }
     drafts.parallel_each((style, edit draft) => {
       if draft.sent().any(flow => closing.has(flow.lane)) {
-        draft = search.redraft(forecasts, style, open)
+        draft = search.replacement(forecasts, style, open)
       }
     })
   }
+}
+
+fn gather_along(forecasts: [Forecast], open: Network) -> Gathering {
+  drafts = parallel.filled_by(forecasts.size, style => search.redraft(forecasts, style, open))
+  thin_out(drafts, forecasts, open)
 }
 
 // Tries the likeliest hubs one at a time. It then doubles their number for as long as that adds a
@@ -79,7 +83,7 @@ pub fn gather(forecasts: [Forecast], network: Network, to_beat: Money) -> Gather
   hubs = List.filled_by(appetites.size, store => store).sorted_by(store => -appetites[store])
   var best = Gathering { drafts: blank, lanes: Set(), profit: 0 }
   for hub in hubs.first_items(4) {
-    single = thin_out(blank, forecasts, network.with_only(lane => lane.to == hub))
+    single = gather_along(forecasts, network.with_only(lane => lane.to == hub))
     if single.profit > best.profit { best = single }
   }
 
@@ -88,11 +92,28 @@ pub fn gather(forecasts: [Forecast], network: Network, to_beat: Money) -> Gather
     count *= 2
     added = hubs.first_items(count).filter(hub => not best.lanes.any(lane => lane.to == hub))
     open = network.with_only(lane => best.lanes.has(lane) or added.has(lane.to))
-    (before, wider) = (best.profit, thin_out(blank, forecasts, open))
+    (before, wider) = (best.profit, gather_along(forecasts, open))
     if wider.profit > before { best = wider }
     needed = if best.profit > to_beat { 0 } else { before.div(5, :down) }
     if best.profit - before <= needed { break }
   }
 
   best
+}
+
+// Returns the drafts with their gluts shared out along any lanes, if they then earn more than
+// `to_beat`. That calls for another search, which isn't worth its time for 5% or less.
+pub fn spread(
+  take drafts: List<Draft>,
+  forecasts: [Forecast],
+  network: Network,
+  to_beat: Money,
+) -> List<Draft>? {
+  before = drafts.sum(draft => draft.profit())
+  outlets = network.with_only(_ => true).outlets()
+  drafts.parallel_each((style, edit draft) => draft.share_gluts(forecasts[style], outlets))
+  if drafts.sum(draft => draft.profit()) - before <= to_beat.div(20, :down) { return none }
+  lanes = Set.of(drafts.flat_map(draft => draft.sent()).map(flow => flow.lane))
+  thinned = thin_out(drafts, forecasts, network.with_only(lane => lanes.has(lane)))
+  if thinned.profit > to_beat { thinned.drafts } else { none }
 }

@@ -1,6 +1,6 @@
 // The lanes that the search may use, and which of them already carry a parcel.
 import ./chain { Chain, Lane, Money, Rate }
-import ./draft { Draft, Move, Source }
+import ./draft { Draft, Move, Outlet, Source }
 import ./ledger { Ledger }
 
 // A lane as its receiver sees it. Once it's open, more styles can join its parcel for no fixed
@@ -97,6 +97,23 @@ pub fn Network.open_lanes(self) -> List<Lane> {
   }
 
   lanes
+}
+
+// Returns the open lanes from each store.
+pub fn Network.outlets(self) -> List<List<Outlet>> {
+  var outlets = @inbound.map(_ => List<Outlet>())
+  for to, routes in @inbound {
+    for route in routes {
+      if not route.is_open { continue }
+      outlets[route.from].push(Outlet {
+        to,
+        handling: route.source().handling,
+        fixed_cost: route.fixed_cost(),
+      })
+    }
+  }
+
+  outlets
 }
 
 // Marks these lanes as open, and all others as not.

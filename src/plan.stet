@@ -116,7 +116,7 @@ fn settle(
     }
 
     drafts.parallel_each((style, edit draft) => {
-      if affected.has(style) { draft = search.redraft(forecasts, style, network) }
+      if affected.has(style) { draft = search.replacement(forecasts, style, network) }
     })
   }
 }
@@ -181,6 +181,14 @@ pub fn Plan.without(
   }
 
   Plan { ..copy self, allocations, parcels: left, gain: whole_gain(forecasts, allocations) }
+}
+
+// Returns a draft for each style, from which a search can go on.
+pub fn Plan.drafts(self, chain: Chain, forecasts: [Forecast]) -> List<Draft> {
+  parallel.filled_by(
+    forecasts.size,
+    style => Draft.with_packs(forecasts[style], chain, @allocations[style].packs),
+  )
 }
 
 pub fn Plan.number_of(self, parcel: Parcel) -> Int { @numbers[parcel.lane] }
@@ -261,14 +269,21 @@ pub fn propose(
   }
 
   var best = complete(chain, forecasts, max_parcels, min_profit, drafts)
-
+  network = Network(chain, max_parcels, margin)
   if may_have_stalled(chain, best) {
-    gathered = gathering.gather(forecasts, Network(chain, max_parcels, margin), best.whole_profit())
+    gathered = gathering.gather(forecasts, network, best.whole_profit())
 
     // Completing it takes as long as the first search, and seldom adds more than a quarter.
     if gathered.profit > best.whole_profit() - best.whole_profit().div(5, :down) {
       rival = complete(chain, forecasts, max_parcels, min_profit, gathered.drafts)
       if rival.whole_profit() > best.whole_profit() { best = rival }
+    }
+  }
+
+  if best.parcels.size != max_parcels {
+    drafts = best.drafts(chain, forecasts)
+    if gathering.spread(drafts, forecasts, network, best.whole_profit()) is some(better) {
+      best = complete(chain, forecasts, max_parcels, min_profit, better)
     }
   }
 

@@ -135,7 +135,11 @@ pub fn Draft.effect_of(self, forecast: Forecast, revision: Revision) -> Effect? 
 
 // The effect has to be one that was worked out for the draft as it is now.
 pub fn Draft.revise(edit self, forecast: Forecast, effect: Effect) {
-  for shift in effect.shifts {
+  @shift(forecast, effect.shifts)
+}
+
+fn Draft.shift(edit self, forecast: Forecast, shifts: [Shift]) {
+  for shift in shifts {
     home = shift.giver.store
     for size, count in shift.counts {
       if count == 0 { continue }
@@ -153,7 +157,7 @@ pub fn Draft.revise(edit self, forecast: Forecast, effect: Effect) {
     }
   }
 
-  for store in stores_in(effect.shifts) {
+  for store in stores_in(shifts) {
     edit holding = @holdings[store]
     holding.role = if holding.deliveries.is_empty() {
       role_with(forecast.style, store, holding.counts)

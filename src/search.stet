@@ -193,6 +193,13 @@ pub fn redraft(forecasts: [Forecast], style: Int, network: Network) -> Draft {
   drafts[0]
 }
 
+// Does that for a draft that has lost a lane, and so can't be kept. It may have shared out a glut.
+pub fn replacement(forecasts: [Forecast], style: Int, network: Network) -> Draft {
+  var draft = redraft(forecasts, style, network)
+  draft.share_gluts(forecasts[style], network.outlets())
+  draft
+}
+
 // Adds every parcel that pays by itself out of what the drafts leave alone, best first. A deal only
 // takes moves away from the others, so one look at each route is enough.
 pub fn add_leftovers(edit drafts: [Draft], forecasts: [Forecast], edit network: Network) {

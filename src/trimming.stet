@@ -5,7 +5,7 @@ part relays
 import parallel
 import ./accounts { Accounts }
 import ./chain { Lane, Money }
-import ./draft { Draft, Effect, Revision, Source }
+import ./draft { Draft, Effect, Outlet, Revision, Source }
 import ./forecast { Forecast }
 import ./ledger { Flow, Ledger }
 import ./network { Network }
@@ -35,22 +35,6 @@ pub fn drop_losers(edit drafts: [Draft], forecasts: [Forecast], edit network: Ne
       network.ban(lane)
     }
   }
-}
-
-// An open lane as its sender sees it.
-data Outlet { to: Int, handling: Money }
-
-fn outlets_by_store(network: Network) -> List<List<Outlet>> {
-  var outlets = network.inbound.map(_ => List<Outlet>())
-  for to, routes in network.inbound {
-    for route in routes {
-      if route.is_open {
-        outlets[route.from].push(Outlet { to, handling: route.source().handling })
-      }
-    }
-  }
-
-  outlets
 }
 
 // A revision that might help a store which is over a limit.
@@ -214,7 +198,7 @@ pub fn settle(edit drafts: [Draft], forecasts: [Forecast], edit network: Network
   loop {
     accounts = drop_losers(edit drafts, forecasts, edit network)
     if network.ledger.stores_over().is_empty() { return }
-    var trimmer = Trimmer { forecasts, outlets: outlets_by_store(network), accounts }
+    var trimmer = Trimmer { forecasts, outlets: network.outlets(), accounts }
     trimmer.trim(edit drafts, edit network.ledger, edit effort)
   }
 }

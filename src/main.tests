@@ -670,6 +670,40 @@ test "a run that's too large for any one store is shared out" with scenarios {
   })
 }
 
+test "one store's limit doesn't cancel a plan that has a least profit" with scenarios {
+  with_tool(() => {
+    files = packed_files(
+      "Coat,120,60,S|M|L,S|M|L Shirt,40,20,S|M|L,S|M|L Dress,80,40,S|M|L,S|M|L",
+      """
+        Leeds,Coat,S,1,0 Leeds,Shirt,L,1,0 Leeds,Dress,M,1,0 York,Coat,L,1,0 York,Shirt,M,1,0
+        York,Dress,S,1,0 Bath,Coat,M,1,0 Bath,Shirt,S,1,0 Bath,Dress,L,1,0 Hull,Coat,L,1,0
+        Hull,Shirt,L,1,0 Hull,Dress,L,1,0
+        """,
+      """
+        Leeds,Coat,S,3 Leeds,Coat,M,2 Leeds,Shirt,M,2 Leeds,Shirt,L,1 Leeds,Dress,M,2
+        Leeds,Dress,L,1 York,Coat,M,2 York,Coat,L,3 York,Shirt,S,1 York,Shirt,L,2 York,Dress,S,2
+        York,Dress,M,3 York,Dress,L,2 Bath,Coat,S,1 Bath,Coat,M,3 Bath,Coat,L,1 Bath,Shirt,S,1
+        Bath,Shirt,M,3 Bath,Shirt,L,3 Hull,Coat,M,1 Hull,Shirt,S,1 Hull,Shirt,M,1 Hull,Shirt,L,2
+        Hull,Dress,S,3 Hull,Dress,M,1
+        """,
+      "*,*,9.50,0.40",
+    )
+    expected = """
+      Parcel  From  To     Styles  Garments   Gain   Cost  Profit
+           1  Hull  Leeds       3         3  28.69  10.70   17.99
+           2  Bath  Leeds       3         3  22.99  10.70   12.29
+           3  York  Leeds       2         2  21.32  10.30   11.02
+       Total                              8  73.00  31.70   41.30
+
+      Whole plan: gain 73.00, cost 31.70, profit 41.30
+      Without limits: profit 42.49
+      Broken runs: 12 before, 1 after
+
+      """
+    expect run_limited(files, "York,,2,", "--min-profit 10") == CommandResult { stdout: expected }
+  })
+}
+
 test "stock-after.csv can be the next run's stock.csv, even if a store has nothing" with scenarios {
   with_tool(() => {
     write_file("in/stock.csv", "{stock}Hull,Tee,L,0,0\n")

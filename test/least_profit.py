@@ -1,6 +1,32 @@
 #!/usr/bin/env python3
-# Checks the profit where a plan with a least profit only just passes one store's limit.
-from auditor import expect_near, make_chain
+# Checks the profit where a plan with a least profit, or dear parcels, only just passes one store's limit.
+import tempfile
+
+from auditor import expect_near, make_chain, outcome, read
 
 make_chain("thin", 60, 300, price=30, counts=[0] * 9 + [1], rate=(12, "0.50"))
 expect_near(21400.61, "thin", "--min-profit 150", {"store 0": ["", 75, ""]})
+
+# Striking the worst parcel from a store, or to it, leaves a plan that keeps a slightly lower limit.
+for seed, (stores, styles, gaps, per_parcel, least) in enumerate([
+    (30, 150, 9, 12, 60),
+    (20, 60, 9, 12, 30),
+    (12, 40, 4, 12, 60),
+    (30, 100, 2, 12, 400),
+    (30, 150, 9, 90, 0),
+], start=2):
+    folder, options = f"chain-{seed}", f"--min-profit {least}"
+    make_chain(folder, stores, styles, 30, [0] * gaps + [1], (per_parcel, "0.50"), seed)
+    plan = f"{tempfile.mkdtemp(dir='.')}/plan"
+    outcome(folder, f"{options} --out {plan}")
+    parcels = read(f"{plan}/parcels.csv")
+    work = {row["store"]: list(row.values())[1:] for row in read(f"{plan}/workload.csv")}
+    sender, hub = parcels[0]["from"], max(work, key=lambda store: int(work[store][4]))
+    for end, store, row in [
+        ("from", sender, [int(work[sender][0]) - 1, "", ""]),
+        ("from", sender, ["", int(work[sender][1]) - 1, ""]),
+        ("to", hub, ["", "", int(work[hub][4]) - 1]),
+    ]:
+        worst = [parcel["parcel"] for parcel in parcels if parcel[end] == store][-1]
+        _, possible = outcome(folder, f"{options} --strike {worst}")
+        expect_near(possible, folder, options, {store: row})

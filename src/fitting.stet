@@ -4,6 +4,8 @@ import ./chain { Chain, Money, Price }
 import ./demand { Season }
 import ./draft { Draft }
 import ./forecast { Forecast, is_for }
+import ./gathering { Gathering }
+import ./ledger
 import ./limits { Limits, are_kept, keeps_limits }
 import ./network { Network }
 import ./packing
@@ -59,9 +61,9 @@ fn Brief.finish(self, edit sketch: Sketch) {
   packing.repack(edit sketch.drafts, @forecasts, edit sketch.network)
 }
 
-// Returns the whole plan's profit, plus what the chain would earn with no plan.
-fn Brief.net_worth(self, sketch: Sketch) -> Money {
-  sketch.drafts.sum(draft => draft.net_worth())
+// Returns the whole plan's profit.
+fn Brief.profit(self, sketch: Sketch) -> Money {
+  sketch.drafts.sum(draft => draft.profit())
     - sketch.network.open_lanes().sum(lane => @chain.rates[lane].per_parcel)
 }
 
@@ -69,14 +71,44 @@ fn Brief.net_worth(self, sketch: Sketch) -> Money {
 // into the limits, one that never left them may do better.
 fn Brief.first_sketch(self, turns: Int) -> Sketch {
   var plain = @blank_sketch(), priced = copy plain
-  opening = @net_worth(plain)
   pricing.negotiate(@chain, edit priced.drafts, @forecasts, edit priced.network, turns)
-  hoped = @net_worth(priced) - opening
+  hoped = @profit(priced)
   @finish(edit priced)
-  if @net_worth(priced) - opening >= hoped - hoped.div(3, :down) { return priced }
+  if @profit(priced) >= hoped - hoped.div(3, :down) { return priced }
 
   @finish(edit plain)
-  if @net_worth(plain) > @net_worth(priced) { plain } else { priced }
+  if @profit(plain) > @profit(priced) { plain } else { priced }
+}
+
+// Returns a finished sketch that starts from drafts which were made with no heed to garments or
+// room.
+fn Brief.sketch_from(self, start: Gathering) -> Sketch {
+  var sketch = Sketch { ..@blank_sketch(), drafts: start.drafts }
+  sketch.network.open_only(start.lanes)
+  for draft in start.drafts { sketch.network.ledger.add(draft.sent()) }
+  @finish(edit sketch)
+  sketch
+}
+
+// Guesses what would be left of the plan's profit, if it were cut down evenly to the limits.
+fn Brief.likely_profit(self, unlimited: Plan) -> F64 {
+  var parcels = 0, garments = 0, excess = 0
+  for store, limit in @limits {
+    work = limits.workload_of(unlimited.parcels, store)
+    parcels += min(work.parcels_out, limit.max_parcels else work.parcels_out)
+    garments += work.garments_out
+    excess += ledger.over(limit, work)
+  }
+
+  share = F64(parcels) / F64(unlimited.parcels.size) * (1.0 - F64(excess) / F64(garments))
+  share * F64(unlimited.whole_profit().units)
+}
+
+// Returns a finished sketch that's what is left of the plan without limits.
+fn Brief.cut_down(self, unlimited: Plan) -> Sketch {
+  lanes = Set.of(unlimited.parcels.map(parcel => parcel.lane))
+  open = @blank_sketch().network.with_only(lane => lanes.has(lane))
+  @sketch_from(gathering.thin_out(unlimited.drafts(@chain, @forecasts), @forecasts, open))
 }
 
 // Each store weighs each other's sizes, and valuing a size takes a step for each garment.
@@ -96,14 +128,21 @@ fn Brief.refine(self, edit sketch: Sketch) {
     var shaken = copy sketch
     shaking.shake(edit shaken.drafts, @forecasts, edit shaken.network, edit rng)
     @finish(edit shaken)
-    if @net_worth(shaken) >= @net_worth(sketch) { sketch = shaken }
+    if @profit(shaken) >= @profit(sketch) { sketch = shaken }
   }
 }
 
-fn Brief.best_plan(self, turns: Int) -> Plan {
+fn Brief.best_plan(self, unlimited: Plan) -> Plan {
   claim @is_met_by(result)
 
-  var sketch = @first_sketch(turns)
+  var sketch = @first_sketch(affordable_turns(@chain.stores.size, unlimited.parcels.size))
+
+  // A search from nothing may not find its way back to what was found without limits.
+  if F64(@profit(sketch).units) < @likely_profit(unlimited) {
+    rival = @cut_down(unlimited)
+    if @profit(rival) > @profit(sketch) { sketch = rival }
+  }
+
   @refine(edit sketch)
   :paying(booked) = plan.book(@chain, @forecasts, @min_profit, sketch.drafts, edit sketch.network)
     else panic("the accounts share out gains as a plan does")
@@ -140,7 +179,7 @@ pub fn within_limits(
   min_profit = unlimited.min_profit
   forecasts = forecast.for_chain(chain, season)
   brief = Brief { chain, forecasts, limits, max_parcels, min_profit }
-  fitted = brief.best_plan(affordable_turns(chain.stores.size, unlimited.parcels.size))
+  fitted = brief.best_plan(unlimited)
   if not are_kept(limits, fitted.parcels) { panic("the search ends within every store's limits") }
   if max_parcels is some(limit) and fitted.parcels.size > limit {
     panic("the search opens no more lanes than the network allows")

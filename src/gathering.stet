@@ -46,20 +46,34 @@ fn appetite(blank: [Draft], forecasts: [Forecast], network: Network, store: Int)
   total
 }
 
-// Closes lanes until every parcel is worth sending. Those that are left take over some of what a
-// closed one held, so only a sixth of those that don't pay are closed at a time.
-fn thin_out(take drafts: List<Draft>, forecasts: [Forecast], take open: Network) -> Gathering {
+// Returns the next of these lanes to close, which are weakest first. Those that are left take over
+// some of what a closed one held, so it's only a sixth of those that don't pay or are too many, and
+// one from each store that sends too many.
+fn next_to_close(lanes: [Lane], loser_count: Int, network: Network) -> Set<Lane> {
+  too_many = max(loser_count, lanes.size - (network.max_open else lanes.size))
+  var closing = Set.of(lanes[..too_many.ceil_div(6)])
+  for store, sent in lanes.group_by(lane => lane.from) {
+    if network.ledger.limits[store].max_parcels is some(most) and sent.size > most {
+      closing.add(sent[0])
+    }
+  }
+
+  closing
+}
+
+// Closes lanes until every parcel is worth sending, and there are no more than may go. It pays no
+// heed to garments or room.
+pub fn thin_out(take drafts: List<Draft>, forecasts: [Forecast], take open: Network) -> Gathering {
   loop {
     accounts = Accounts(drafts, forecasts, open)
     lanes = accounts.weakest_first()
-    too_many = max(accounts.loser_count(), lanes.size - (open.max_open else lanes.size))
-    if too_many == 0 {
-      gain = drafts.sum(draft => draft.profit())
-      profit = gain - lanes.sum(lane => open.route(lane).rate.per_parcel)
+    closing = next_to_close(lanes, accounts.loser_count(), open)
+    if closing.is_empty() {
+      fixed_costs = lanes.sum(lane => open.route(lane).rate.per_parcel)
+      profit = drafts.sum(draft => draft.profit()) - fixed_costs
       return Gathering { drafts, lanes: Set.of(lanes), profit }
     }
 
-    closing = Set.of(lanes[..too_many.ceil_div(6)])
     for lane in closing { open.ban(lane) }
     drafts.parallel_each((style, edit draft) => {
       if draft.sent().any(flow => closing.has(flow.lane)) {

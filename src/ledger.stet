@@ -60,7 +60,7 @@ pub fn Ledger.stores_over(self) -> List<Int> {
   List.filled_by(@limits.size, store => store).filter(store => @excess(store) > 0)
 }
 
-fn over(limit: Limits, work: Workload) -> Int {
+pub fn over(limit: Limits, work: Workload) -> Int {
   max(work.garments_out - (limit.max_garments else work.garments_out), 0)
     + max(work.change() - (limit.room else work.change()), 0)
 }

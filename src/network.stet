@@ -158,7 +158,7 @@ pub fn Network.with_only(self, is_wanted: fn(Lane) -> Bool) -> Network {
     }
   }
 
-  network.open_part()
+  Network { ..network, inbound: network.open_part().inbound }
 }
 
 pub fn Network.set_surcharges(edit self, surcharge: fn(Lane) -> Money) {

@@ -704,6 +704,39 @@ test "one store's limit doesn't cancel a plan that has a least profit" with scen
   })
 }
 
+test "two stores swap a run each where nothing else has room" with scenarios {
+  with_tool(() => {
+    files = packed_files(
+      "Shirt,40,20,S|M|L,S|M|L Skirt,50,25,S|M|L,S|M|L Jeans,60,30,S|M|L,S|M|L",
+      """
+        Leeds,Shirt,M,5,0 Leeds,Shirt,L,12,0 Leeds,Skirt,M,12,0 Leeds,Skirt,L,12,0
+        Leeds,Jeans,M,5,0 Leeds,Jeans,L,5,0 York,Shirt,S,12,0 York,Skirt,S,5,0 York,Jeans,S,12,0
+        York,Jeans,M,12,0 Hull,Jeans,M,5,0 Hull,Jeans,L,5,0 Ely,Shirt,S,5,0 Ely,Shirt,M,5,0
+        Ely,Jeans,L,5,0
+        """,
+      """
+        Leeds,Shirt,S,5 Leeds,Shirt,M,12 Leeds,Skirt,S,5 Leeds,Skirt,L,5 Leeds,Jeans,S,12
+        Leeds,Jeans,M,5 York,Shirt,L,12 York,Skirt,S,5 York,Skirt,M,5 York,Skirt,L,5
+        York,Jeans,M,12 Hull,Jeans,L,5 Ely,Shirt,S,12 Ely,Jeans,S,12 Ely,Jeans,M,5
+        Ely,Jeans,L,12
+        """,
+      "Leeds,York,9.50,0.40 York,Leeds,9.50,0.40 Hull,York,9.50,0.40 Ely,York,9.50,0.40",
+    )
+    expected = """
+      Parcel  From   To     Styles  Garments    Gain   Cost  Profit
+           1  Leeds  York        1        10  128.99  13.50  115.49
+           2  York   Leeds       1        12  102.04  14.30   87.74
+       Total                              22  231.03  27.80  203.23
+
+      Whole plan: gain 231.03, cost 27.80, profit 203.23
+      Without limits: profit 561.44
+      Broken runs: 9 before, 5 after
+
+      """
+    expect run_limited(files, "*,,,3") == CommandResult { stdout: expected }
+  })
+}
+
 test "stock-after.csv can be the next run's stock.csv, even if a store has nothing" with scenarios {
   with_tool(() => {
     write_file("in/stock.csv", "{stock}Hull,Tee,L,0,0\n")

@@ -1,6 +1,9 @@
 import ./chain { Lane, Style }
 import ./exhaustive
-import ./helpers { Load, chain_of, is_allowed, month, random_chain, random_limits, subsets }
+import ./helpers {
+  Load, chain_of, cramped_limits, deep_chain, is_allowed, month, random_chain, random_limits,
+  subsets,
+}
 import ./model { Market, has_core_sizes }
 import ./parcels { Parcel }
 
@@ -74,7 +77,7 @@ test "a parcel carries two styles that fill its space, and not a denser one that
 }
 
 // What a store's whole broken run would add at another, less handling.
-data Leftover { garments: Int, profit: Money }
+data Leftover { style: Int, garments: Int, profit: Money }
 
 // Returns one for each style that the plan leaves alone at both of the lane's stores.
 fn leftovers(market: Market, made: Plan, lane: Lane) -> List<Leftover> {
@@ -90,7 +93,7 @@ fn leftovers(market: Market, made: Plan, lane: Lane) -> List<Leftover> {
       - market.worth(at, lane.to, held)
       - market.worth(at, lane.from, given)
     profit = gain - market.chain.rates[lane].per_garment * given.sum()
-    found.push(Leftover { garments: given.sum(), profit })
+    found.push(Leftover { style: at, garments: given.sum(), profit })
   }
 
   found
@@ -129,6 +132,38 @@ test "nor would they in these chains, since a miss is too rare to leave to chanc
   for seed in 0..200 {
     expect_nothing_left(seed, none, Money(max(seed % 40 - 20, 0)))
   }
+}
+
+// Returns whether two stores that send nothing yet could swap one whole run each.
+fn could_swap(market: Market, empty: Plan, limits: [Limits]) -> Bool {
+  market.chain.rates.any((lane, _) => {
+    back = Lane { from: lane.to, to: lane.from }
+    [there, home] = [lane, back].map(way => leftovers(market, empty, way).filter(run => {
+      profit = run.profit - market.chain.rates[way].per_parcel
+      profit > 0 and profit >= empty.min_profit
+    })) else panic("there are two ways")
+
+    there.any(a => home.any(b => {
+      loads = [Load { lane, garments: a.garments }, Load { lane: back, garments: b.garments }]
+      a.style != b.style and is_allowed(loads, limits)
+    }))
+  })
+}
+
+test "a plan is never empty where two stores could swap one whole run each" {
+  set_time_limit(120s)
+  var empty_plans = 0, missed = List<Int>()
+  for seed in 0..400 {
+    chain = deep_chain(seed)
+    limits = cramped_limits(seed, chain)
+    fitted = fit(chain, limits, min_profit: Money(seed % 3 * 10))
+    if not fitted.parcels.is_empty() { continue }
+    empty_plans += 1
+    if could_swap(Market(chain, month), fitted, limits) { missed.push(seed) }
+  }
+
+  expect empty_plans >= 50
+  expect missed == []
 }
 
 // Returns the percentage of the profit without limits that's earned within these.

@@ -124,3 +124,29 @@ pub fn scattered_chain(seed: Int) -> Chain {
 
   chain_of(lines.map(line => line[..]), "*,*,{styles * rng.between(2, 6)},0.50")
 }
+
+// A few stores whose runs are too large to balance each other easily.
+pub fn deep_chain(seed: Int) -> Chain {
+  var rng = random.new(seed), lines = List<Text>()
+  (stores, styles) = (rng.between(3, 5), rng.between(4, 8))
+  for store in 0..stores {
+    for style in 0..styles {
+      counts = List.filled_by(6, _ => [0, 0, 5, 12][rng.below(4)]).map(count => "{count}")
+      lines.push("store{store} style{style} {counts[..3].join(",")} {counts[3..].join(",")}")
+    }
+  }
+
+  chain_of(lines.map(line => line[..]), "*,*,9.50,0.40")
+}
+
+// Little or no room, and at times a limit on parcels or garments too.
+pub fn cramped_limits(seed: Int, chain: Chain) -> List<Limits> {
+  var rng = random.stream(seed, 1)
+  limits = Limits {
+    max_parcels: if rng.chance(0.3) { 1 } else { none },
+    max_garments: if rng.chance(0.2) { 12 } else { none },
+    room: Limit(rng.below(4)),
+  }
+
+  chain.stores.map(_ => limits)
+}

@@ -209,10 +209,11 @@ def outcome(folder, options="", limits=None):
     return parcels, float(whole_profit(summary)) if parcels else 0
 
 
-# `possible` is the profit of a plan that's known to keep every rule.
+# `possible` is the profit of a plan that's known to keep every rule. Returns the one found.
 def expect_near(possible, folder, options="", limits=None):
     _, profit = outcome(folder, options, limits)
     assert profit >= 0.9 * possible, f"{folder} {options} {limits}: {profit}, against {possible}"
+    return profit
 
 
 def write_limits(limits):

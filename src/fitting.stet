@@ -58,6 +58,12 @@ fn Brief.finish(self, edit sketch: Sketch) {
   }
 
   @settle(edit sketch)
+
+  // Settling may have unravelled the swaps, and a plan mustn't be empty where one could go.
+  if sketch.network.open_lanes().is_empty() {
+    swaps.add_swaps(edit sketch.drafts, @forecasts, edit sketch.network)
+  }
+
   packing.repack(edit sketch.drafts, @forecasts, edit sketch.network)
 }
 

@@ -6,12 +6,14 @@ import ./chain { Lane, Money }
 import ./draft { Draft }
 import ./forecast { Forecast }
 import ./knapsack { Piece }
-import ./ledger { Flow }
+import ./ledger { Flow, Ledger }
 import ./network { Network, Route }
 import ./trimming
 
 // A run that could go along a lane.
 data Run { style: Int, lane: Lane, piece: Piece }
+
+fn Run.flow(self) -> Flow { Flow { lane: @lane, garments: @piece.garments } }
 
 data Swap { lanes: [Lane; 2], runs: List<Run>, profit: Money }
 
@@ -39,15 +41,32 @@ fn next_way(waiting: [List<Run>], flows: [Flow]) -> Int? {
     .min_by(way => (flows[way].garments, -waiting[way][waiting[way].size - 1].piece.density()))
 }
 
+// Tries every swap of one run each way. `runs` has those for each of the two routes.
+fn best_pair(runs: [List<Run>], routes: [Route], ledger: Ledger) -> Swap? {
+  var best: Swap? = none
+  for there in runs[0].filter(run => run.piece.profit > routes[0].toll()) {
+    for back in runs[1] {
+      if back.style == there.style or back.piece.profit <= routes[1].toll() { continue }
+      profit = there.piece.profit + back.piece.profit - routes.sum(route => route.toll())
+      if profit > (best?.profit else 0) and ledger.added_excess([there.flow(), back.flow()]) == 0 {
+        best = Swap { lanes: [there.lane, back.lane], runs: [there, back], profit }
+      }
+    }
+  }
+
+  best
+}
+
 // Fills the two parcels in step, and keeps them as they were the last time that they fitted and
-// both paid.
+// both paid. If they never did, a single pair of runs still may.
 fn best_swap(drafts: [Draft], forecasts: [Forecast], network: Network, a: Int, b: Int) -> Swap? {
   lanes = [Lane { from: a, to: b }, Lane { from: b, to: a }]
   routes = [try network.find_route(lanes[0]), try network.find_route(lanes[1])]
   if not network.can_open(routes) { return none }
   spaces = lanes.map(lane => network.ledger.garments_left(lane.from))
-  var waiting =
+  candidates =
     List.filled_by(2, way => runs_along(drafts, forecasts, lanes[way], routes[way], spaces[way]))
+  var waiting = copy candidates
   var flows = lanes.map(lane => Flow { lane, garments: 0 })
   var profits = routes.map(route => -route.toll())
   var runs = List<Run>(), styles = Set<Int>(), kept = 0, profit: Money = 0
@@ -63,7 +82,8 @@ fn best_swap(drafts: [Draft], forecasts: [Forecast], network: Network, a: Int, b
     }
   }
 
-  if kept == 0 { none } else { Swap { lanes, runs: runs[..kept], profit } }
+  if kept == 0 { return best_pair(candidates, routes, network.ledger) }
+  Swap { lanes, runs: runs[..kept], profit }
 }
 
 // Adds swaps, best first. The drafts have to be within the limits, and stay so.

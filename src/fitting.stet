@@ -6,7 +6,7 @@ import ./draft { Draft }
 import ./forecast { Forecast, is_for }
 import ./gathering { Gathering }
 import ./ledger
-import ./limits { Limits, are_kept, keeps_limits }
+import ./limits { Limit, Limits, are_kept, keeps_limits }
 import ./network { Network }
 import ./packing
 import ./plan { Plan }
@@ -73,17 +73,17 @@ fn Brief.profit(self, sketch: Sketch) -> Money {
     - sketch.network.open_lanes().sum(lane => @chain.rates[lane].per_parcel)
 }
 
-// Returns a finished sketch that's guided by prices. If it lost a third of its profit on the way
-// into the limits, one that never left them may do better.
-fn Brief.first_sketch(self, turns: Int) -> Sketch {
+// Returns a finished sketch that's guided by prices, and its profit before it was brought within
+// the limits. If it lost a third on the way, one that never left them may do better.
+fn Brief.first_sketch(self, turns: Int) -> (Sketch, Money) {
   var plain = @blank_sketch(), priced = copy plain
   pricing.negotiate(@chain, edit priced.drafts, @forecasts, edit priced.network, turns)
   hoped = @profit(priced)
   @finish(edit priced)
-  if @profit(priced) >= hoped - hoped.div(3, :down) { return priced }
+  if @profit(priced) >= hoped - hoped.div(3, :down) { return (priced, hoped) }
 
   @finish(edit plain)
-  if @profit(plain) > @profit(priced) { plain } else { priced }
+  (if @profit(plain) > @profit(priced) { plain } else { priced }, hoped)
 }
 
 // Returns a finished sketch that starts from drafts which were made with no heed to garments or
@@ -97,7 +97,7 @@ fn Brief.sketch_from(self, start: Gathering) -> Sketch {
 }
 
 // Guesses what would be left of the plan's profit, if it were cut down evenly to the limits.
-fn Brief.likely_profit(self, unlimited: Plan) -> F64 {
+fn Brief.likely_profit(self, unlimited: Plan) -> Money {
   var parcels = 0, garments = 0, excess = 0
   for store, limit in @limits {
     work = limits.workload_of(unlimited.parcels, store)
@@ -106,8 +106,9 @@ fn Brief.likely_profit(self, unlimited: Plan) -> F64 {
     excess += ledger.over(limit, work)
   }
 
-  share = F64(parcels) / F64(unlimited.parcels.size) * (1.0 - F64(excess) / F64(garments))
-  share * F64(unlimited.whole_profit().units)
+  unlimited.whole_profit()
+      .mul_div(parcels * (garments - excess), unlimited.parcels.size * garments, :down)
+    else panic("a share of a profit is no larger than it")
 }
 
 // Returns a finished sketch that's what is left of the plan without limits.
@@ -138,18 +139,60 @@ fn Brief.refine(self, edit sketch: Sketch) {
   }
 }
 
+// Returns the mean number of garments in the plan's packs.
+fn pack_size(made: Plan) -> Int {
+  made.parcels.sum(parcel => parcel.garments()) / made.parcels.sum(parcel => parcel.lines.size)
+}
+
+// Where there's no room for a pack or two, each that's trimmed puts another store over, and much of
+// a plan may be lost that way. Returns whether that seems to have happened.
+fn Brief.has_unravelled(self, sketch: Sketch, unlimited: Plan, hoped: Money) -> Bool {
+  size = pack_size(unlimited)
+
+  // Small packs can be fitted closely, so with those a smaller loss is likely to be the limits'
+  // own.
+  bearable = hoped.div(if size >= 8 { 10 } else { 3 }, :down)
+  @limits.any(each => each.room is some(room) and room < 2 * size)
+    and @profit(sketch) < hoped - bearable
+}
+
+// This is a second or two, and a large chain is still searched once more.
+const retry_effort = 10_000_000
+
+// Whether a plan unravels is largely luck, and one that's made for less room keeps these limits
+// too.
+fn Brief.try_less_room(self, edit sketch: Sketch, unlimited: Plan, hoped: Money, turns: Int) {
+  var tighter = copy @limits
+  for _ in 0..max(retry_effort / effort_to_search(@chain), 1) {
+    if not @has_unravelled(sketch, unlimited, hoped) { return }
+    if tighter.all(each => (each.room else 0) == 0) { return }
+    tighter = tighter.map(each => Limits { ..each, room: each.room.map(room => Limit(room / 2)) })
+    var rival = Brief { ..self, limits: tighter }.first_sketch(turns).0
+    rival.network.ledger.set_limits(@limits)
+    packing.repack(edit rival.drafts, @forecasts, edit rival.network)
+    @keep_better(edit sketch, rival)
+  }
+}
+
+fn Brief.keep_better(self, edit sketch: Sketch, take rival: Sketch) {
+  if @profit(rival) > @profit(sketch) { sketch = rival }
+}
+
+// `unlimited` passes some limit, so it has a parcel.
 fn Brief.best_plan(self, unlimited: Plan) -> Plan {
   claim @is_met_by(result)
 
-  var sketch = @first_sketch(affordable_turns(@chain.stores.size, unlimited.parcels.size))
+  turns = affordable_turns(@chain.stores.size, unlimited.parcels.size)
+  (first, priced_profit) = @first_sketch(turns)
+  var sketch = first
 
   // A search from nothing may not find its way back to what was found without limits.
-  if F64(@profit(sketch).units) < @likely_profit(unlimited) {
-    rival = @cut_down(unlimited)
-    if @profit(rival) > @profit(sketch) { sketch = rival }
-  }
+  likely = @likely_profit(unlimited)
+  if @profit(sketch) < likely { @keep_better(edit sketch, @cut_down(unlimited)) }
 
   @refine(edit sketch)
+  hoped = max(priced_profit, likely)
+  @try_less_room(edit sketch, unlimited, hoped, turns)
   :paying(booked) = plan.book(@chain, @forecasts, @min_profit, sketch.drafts, edit sketch.network)
     else panic("the accounts share out gains as a plan does")
   booked

@@ -59,9 +59,9 @@ fn Brief.finish(self, edit sketch: Sketch) {
 
   @settle(edit sketch)
 
-  // Settling may have unravelled the swaps, and a plan mustn't be empty where one could go.
+  // A plan mustn't be empty where two stores could swap a run each.
   if sketch.network.open_lanes().is_empty() {
-    swaps.add_swaps(edit sketch.drafts, @forecasts, edit sketch.network)
+    swaps.add_swaps(edit sketch.drafts, @forecasts, edit sketch.network, is_thorough: true)
   }
 
   packing.repack(edit sketch.drafts, @forecasts, edit sketch.network)

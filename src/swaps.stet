@@ -59,7 +59,14 @@ fn best_pair(runs: [List<Run>], routes: [Route], ledger: Ledger) -> Swap? {
 
 // Fills the two parcels in step, and keeps them as they were the last time that they fitted and
 // both paid. If they never did, a single pair of runs still may.
-fn best_swap(drafts: [Draft], forecasts: [Forecast], network: Network, a: Int, b: Int) -> Swap? {
+fn best_swap(
+  drafts: [Draft],
+  forecasts: [Forecast],
+  network: Network,
+  a: Int,
+  b: Int,
+  is_thorough: Bool,
+) -> Swap? {
   lanes = [Lane { from: a, to: b }, Lane { from: b, to: a }]
   routes = [try network.find_route(lanes[0]), try network.find_route(lanes[1])]
   if not network.can_open(routes) { return none }
@@ -82,20 +89,29 @@ fn best_swap(drafts: [Draft], forecasts: [Forecast], network: Network, a: Int, b
     }
   }
 
-  if kept == 0 { return best_pair(candidates, routes, network.ledger) }
+  if kept == 0 {
+    return if is_thorough { best_pair(candidates, routes, network.ledger) } else { none }
+  }
+
   Swap { lanes, runs: runs[..kept], profit }
 }
 
-// Adds swaps, best first. The drafts have to be within the limits, and stay so.
-pub fn add_swaps(edit drafts: [Draft], forecasts: [Forecast], edit network: Network) {
+// Adds swaps, best first. The drafts have to be within the limits, and stay so. `is_thorough`
+// misses no swap of one run each, though such thin parcels may take the place of better ones.
+pub fn add_swaps(
+  edit drafts: [Draft],
+  forecasts: [Forecast],
+  edit network: Network,
+  is_thorough: Bool = false,
+) {
   limits = network.ledger.limits
   by_store = parallel.filled_by(limits.size, a => List.filled_by(a, b => b).filter_map(b => {
     if limits[a].room is none and limits[b].room is none { return none }
-    ((try best_swap(drafts, forecasts, network, a, b)).profit, a, b)
+    ((try best_swap(drafts, forecasts, network, a, b, is_thorough)).profit, a, b)
   }))
 
   for (_, a, b) in by_store.flat_map(each => each).sorted_by(((profit, _, _)) => -profit) {
-    swap = best_swap(drafts, forecasts, network, a, b) else continue
+    swap = best_swap(drafts, forecasts, network, a, b, is_thorough) else continue
     for Run { style, lane, .. } in swap.runs {
       effect = drafts[style].effect_of(
         forecasts[style],

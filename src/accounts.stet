@@ -51,6 +51,8 @@ pub fn Accounts.can_bear(self, credits: [Credit]) -> Bool {
   })
 }
 
+pub fn Accounts.garments(self, lane: Lane) -> Int { @by_lane[lane].garments }
+
 pub fn Accounts.lanes_in_use(self) -> Set<Lane> {
   Set.of(@by_lane.filter((_, account) => account.garments > 0).keys())
 }

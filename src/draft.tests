@@ -91,6 +91,12 @@ test "any mix of moves and revisions keeps the rules, and does what it foresaw" 
         :redirect(lane, other, Money.units(other)),
         :divert(lane, rng.below(style.style.items.size), other, Money.units(other)),
         :send(Source { store: from, handling: Money.units(to) }, to),
+        :split(lane, rng.between(1, 4), other, Money.units(other)),
+        :join(
+          Source { store: from, handling: Money.units(to) },
+          Source { store: other, handling: Money.units(to) },
+          to,
+        ),
       ]
       effect = draft.effect_of(style, revisions[rng.below(revisions.size)]) else continue
       (flows, profit) = (effect.flows, effect.profit)

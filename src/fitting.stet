@@ -1,10 +1,11 @@
 // Makes a plan for the stores' limits, when the plan without them asks too much of some store.
 import random
+import ./annealing { Scale }
 import ./chain { Chain, Money, Price }
 import ./demand { Season }
 import ./draft { Draft }
 import ./forecast { Forecast, is_for }
-import ./gathering { Gathering }
+import ./gathering
 import ./ledger
 import ./limits { Limit, Limits, are_kept, keeps_limits }
 import ./network { Network }
@@ -23,6 +24,7 @@ type Brief {
   limits: [Limits],
   max_parcels: Int?,
   min_profit: Price,
+  walk_steps: Int,
 }
   claim is_for(@forecasts, @chain)
 
@@ -86,13 +88,11 @@ fn Brief.first_sketch(self, turns: Int) -> (Sketch, Money) {
   (if @profit(plain) > @profit(priced) { plain } else { priced }, hoped)
 }
 
-// Returns a finished sketch that starts from drafts which were made with no heed to garments or
-// room.
-fn Brief.sketch_from(self, start: Gathering) -> Sketch {
-  var sketch = Sketch { ..@blank_sketch(), drafts: start.drafts }
-  sketch.network.open_only(start.lanes)
-  for draft in start.drafts { sketch.network.ledger.add(draft.sent()) }
-  @finish(edit sketch)
+fn Brief.sketch_of(self, drafts: [Draft]) -> Sketch {
+  var sketch = Sketch { ..@blank_sketch(), drafts }
+  flows = drafts.flat_map(draft => draft.sent())
+  sketch.network.open_only(Set.of(flows.map(flow => flow.lane)))
+  sketch.network.ledger.add(flows)
   sketch
 }
 
@@ -115,7 +115,10 @@ fn Brief.likely_profit(self, unlimited: Plan) -> Money {
 fn Brief.cut_down(self, unlimited: Plan) -> Sketch {
   lanes = Set.of(unlimited.parcels.map(parcel => parcel.lane))
   open = @blank_sketch().network.with_only(lane => lanes.has(lane))
-  @sketch_from(gathering.thin_out(unlimited.drafts(@chain, @forecasts), @forecasts, open))
+  var sketch =
+    @sketch_of(gathering.thin_out(unlimited.drafts(@chain, @forecasts), @forecasts, open).drafts)
+  @finish(edit sketch)
+  sketch
 }
 
 // Each store weighs each other's sizes, and valuing a size takes a step for each garment.
@@ -144,44 +147,77 @@ fn pack_size(made: Plan) -> Int {
   made.parcels.sum(parcel => parcel.garments()) / made.parcels.sum(parcel => parcel.lines.size)
 }
 
-// Where there's no room for a pack or two, each that's trimmed puts another store over, and much of
-// a plan may be lost that way. Returns whether that seems to have happened.
-fn Brief.has_unravelled(self, sketch: Sketch, unlimited: Plan, hoped: Money) -> Bool {
-  size = pack_size(unlimited)
+// Packs with fewer garments than this can be fitted closely by trimming alone.
+const large_pack = 8
 
-  // Small packs can be fitted closely, so with those a smaller loss is likely to be the limits'
-  // own.
-  bearable = hoped.div(if size >= 8 { 10 } else { 3 }, :down)
-  @limits.any(each => each.room is some(room) and room < 2 * size)
-    and @profit(sketch) < hoped - bearable
+// Where there's no room for a pack, each that's trimmed puts another store over, and much of
+// a plan may be lost that way.
+fn Brief.is_cramped(self, unlimited: Plan) -> Bool {
+  size = pack_size(unlimited)
+  @limits.any(each => each.room is some(room) and room < size)
+}
+
+// With small packs, a loss of less than a third is likely to be the limits' own.
+fn Brief.has_unravelled(self, sketch: Sketch, unlimited: Plan, hoped: Money) -> Bool {
+  bearable = hoped.div(if pack_size(unlimited) >= large_pack { 10 } else { 3 }, :down)
+  @profit(sketch) < hoped - bearable
+}
+
+// Returns none if there's no room to halve.
+fn with_half_the_room(limits: [Limits]) -> List<Limits>? {
+  if limits.all(each => (each.room else 0) == 0) { return none }
+  limits.map(each => Limits { ..each, room: each.room.map(room => Limit(room / 2)) })
+}
+
+// Replaces the sketch with its rival, if that earns more. The rival is within these limits or
+// tighter ones, and every parcel of it is worth sending.
+fn Brief.keep_better(self, edit sketch: Sketch, take rival: Sketch) {
+  rival.network.ledger.set_limits(@limits)
+  packing.repack(edit rival.drafts, @forecasts, edit rival.network)
+  if @profit(rival) > @profit(sketch) { sketch = rival }
 }
 
 // This is a second or two, and a large chain is still searched once more.
 const retry_effort = 10_000_000
 
-// Whether a plan unravels is largely luck, and one that's made for less room keeps these limits
-// too.
+// Whether a plan unravels is largely luck, and one for less room keeps these limits too.
 fn Brief.try_less_room(self, edit sketch: Sketch, unlimited: Plan, hoped: Money, turns: Int) {
   var tighter = copy @limits
   for _ in 0..max(retry_effort / effort_to_search(@chain), 1) {
     if not @has_unravelled(sketch, unlimited, hoped) { return }
-    if tighter.all(each => (each.room else 0) == 0) { return }
-    tighter = tighter.map(each => Limits { ..each, room: each.room.map(room => Limit(room / 2)) })
-    var rival = Brief { ..self, limits: tighter }.first_sketch(turns).0
-    rival.network.ledger.set_limits(@limits)
-    packing.repack(edit rival.drafts, @forecasts, edit rival.network)
-    @keep_better(edit sketch, rival)
+    tighter = with_half_the_room(tighter) else return
+    @keep_better(edit sketch, Brief { ..self, limits: tighter }.first_sketch(turns).0)
   }
 }
 
-fn Brief.keep_better(self, edit sketch: Sketch, take rival: Sketch) {
-  if @profit(rival) > @profit(sketch) { sketch = rival }
+// Anneals the sketch until it has stopped growing, and no longer looks unravelled.
+fn Brief.rebalance(self, edit sketch: Sketch, unlimited: Plan, hoped: Money) {
+  garments = unlimited.parcels.sum(parcel => parcel.garments())
+  size = pack_size(unlimited)
+  scale = Scale {
+    garments: F64(size),
+    profit: F64(unlimited.whole_profit().units) * F64(size) / F64(garments),
+  }
+
+  // A step takes longer with more garments to value. A walk needs some hundreds of stages, which a
+  // large chain can't afford. A tiny one has been shaken instead.
+  steps = @walk_steps * 150 / (150 + size)
+  per_stage = annealing.steps_per_stage(@chain)
+  stages = min(min(2 * garments, 1200), steps / per_stage)
+  if stages < 150 { return }
+  rounds = if size >= large_pack { min(2 * steps / (stages * per_stage), 10) } else { 1 }
+  for round in 0..rounds {
+    before = @profit(sketch)
+    drafts =
+      annealing.anneal(@chain, @forecasts, sketch.drafts, sketch.network, scale, stages, round)
+    @keep_better(edit sketch, @sketch_of(drafts))
+    has_grown = @profit(sketch) - before > before.div(50, :down)
+    if not has_grown and not @has_unravelled(sketch, unlimited, hoped) { return }
+  }
 }
 
 // `unlimited` passes some limit, so it has a parcel.
-fn Brief.best_plan(self, unlimited: Plan) -> Plan {
-  claim @is_met_by(result)
-
+fn Brief.best_sketch(self, unlimited: Plan) -> Sketch {
   turns = affordable_turns(@chain.stores.size, unlimited.parcels.size)
   (first, priced_profit) = @first_sketch(turns)
   var sketch = first
@@ -191,8 +227,30 @@ fn Brief.best_plan(self, unlimited: Plan) -> Plan {
   if @profit(sketch) < likely { @keep_better(edit sketch, @cut_down(unlimited)) }
 
   @refine(edit sketch)
+  if not @is_cramped(unlimited) { return sketch }
+
+  // Where a few large packs are much of the plan, prices say little about what's possible. But such
+  // a chain is small, and can afford to be searched much harder.
+  is_lumpy = pack_size(unlimited) >= large_pack
+    and @chain.stores.size * @chain.styles.size <= 120
+    and effort_to_search(@chain) <= retry_effort / 10
   hoped = max(priced_profit, likely)
+  if not is_lumpy and not @has_unravelled(sketch, unlimited, hoped) { return sketch }
   @try_less_room(edit sketch, unlimited, hoped, turns)
+  @rebalance(edit sketch, unlimited, hoped)
+  if is_lumpy
+      and @has_unravelled(sketch, unlimited, hoped)
+      and with_half_the_room(@limits) is some(tighter) {
+    @keep_better(edit sketch, Brief { ..self, limits: tighter }.best_sketch(unlimited))
+  }
+
+  sketch
+}
+
+fn Brief.best_plan(self, unlimited: Plan) -> Plan {
+  claim @is_met_by(result)
+
+  var sketch = @best_sketch(unlimited)
   :paying(booked) = plan.book(@chain, @forecasts, @min_profit, sketch.drafts, edit sketch.network)
     else panic("the accounts share out gains as a plan does")
   booked
@@ -205,12 +263,14 @@ fn affordable_turns(store_count: Int, parcel_count: Int) -> Int {
 }
 
 // `unlimited` is the plan that the chain, the season and `max_parcels` give with no limits.
+// `walk_steps` is the most for one walk of annealing, and the default takes about a second.
 pub fn within_limits(
   chain: Chain,
   season: Season,
   max_parcels: Int?,
   limits: [Limits],
   take unlimited: Plan,
+  walk_steps: Int = 1_000_000,
 ) -> Plan {
   proved require identical(unlimited.chain, chain)
   proved require identical(unlimited.forecasts, forecast.for_chain(chain, season))
@@ -227,7 +287,7 @@ pub fn within_limits(
 
   min_profit = unlimited.min_profit
   forecasts = forecast.for_chain(chain, season)
-  brief = Brief { chain, forecasts, limits, max_parcels, min_profit }
+  brief = Brief { chain, forecasts, limits, max_parcels, min_profit, walk_steps }
   fitted = brief.best_plan(unlimited)
   if not are_kept(limits, fitted.parcels) { panic("the search ends within every store's limits") }
   if max_parcels is some(limit) and fitted.parcels.size > limit {

@@ -24,6 +24,17 @@ fn loads_of(parcels: [Parcel]) -> List<Load> {
   })
 }
 
+fn expect_rules_kept(fitted: Plan, limits: [Limits], max_parcels: Int?, min_profit: Price) {
+  expect is_allowed(loads_of(fitted.parcels), limits)
+  expect fitted.parcels.size <= (max_parcels else fitted.parcels.size)
+  for parcel in fitted.parcels {
+    expect parcel.profit() > 0 and parcel.profit() >= min_profit
+    for line in parcel.lines {
+      expect fitted.allocations[line.style].free_at(parcel.lane.from).sum() == 0
+    }
+  }
+}
+
 type LeastProfit = Price where it <= 60
 
 test "a plan keeps the limits, and a store that gives up a style sends all of it" (
@@ -34,14 +45,7 @@ test "a plan keeps the limits, and a store that gives up a style sends all of it
   limits = random_limits(seed, chain)
   (max_parcels, min_profit): (Int?, Price) = each((none, 0), (3, 0), (none, least))
   fitted = fit(chain, limits, max_parcels, min_profit)
-  expect is_allowed(loads_of(fitted.parcels), limits)
-  expect fitted.parcels.size <= (max_parcels else fitted.parcels.size)
-  for parcel in fitted.parcels {
-    expect parcel.profit() > 0 and parcel.profit() >= min_profit
-    for line in parcel.lines {
-      expect fitted.allocations[line.style].free_at(parcel.lane.from).sum() == 0
-    }
-  }
+  expect_rules_kept(fitted, limits, max_parcels, min_profit)
 }
 
 test "limits that the plan meets exactly don't change it" (seed: Int) {
@@ -156,7 +160,10 @@ test "a plan is never empty where two stores could swap one whole run each" {
   for seed in 0..400 {
     chain = deep_chain(seed)
     limits = cramped_limits(seed, chain)
-    fitted = fit(chain, limits, min_profit: Money(seed % 3 * 10))
+    unlimited = plan.propose(chain, month, min_profit: Money(seed % 3 * 10))
+
+    // The rule mustn't rest on the luck of annealing.
+    fitted = within_limits(chain, month, none, limits, unlimited, walk_steps: 0)
     if not fitted.parcels.is_empty() { continue }
     empty_plans += 1
     if could_swap(Market(chain, month), fitted, limits) { missed.push(seed) }
@@ -213,4 +220,25 @@ test "over many small chains, a plan earns nearly what an exhaustive search does
 
   expect chains >= 800 and possible > 1000
   expect found * 100 >= possible * 99
+}
+
+test "an annealed plan keeps the limits, and a store that gives up a style sends all of it" {
+  set_time_limit(120s)
+  var bettered = 0
+  for seed in 0..24 {
+    chain = deep_chain(seed)
+    limits = cramped_limits(seed, chain)
+    max_parcels: Int? = if seed % 3 == 1 { 5 } else { none }
+    min_profit: Price = if seed % 3 == 2 { 20 } else { 0 }
+    unlimited = plan.propose(chain, month, max_parcels, min_profit)
+    [plain, annealed] = [0, 35_000].map(
+      steps => within_limits(chain, month, max_parcels, limits, unlimited, steps)
+    ) else panic("there are two")
+
+    expect_rules_kept(annealed, limits, max_parcels, min_profit)
+    expect annealed.whole_profit() >= plain.whole_profit()
+    if annealed.whole_profit() > plain.whole_profit() { bettered += 1 }
+  }
+
+  expect bettered >= 4
 }

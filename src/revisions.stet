@@ -7,7 +7,10 @@ pub type Revision =
   | drop(Lane)  // The pack goes with another of its giver's, or stays at home.
   | redirect(Lane, to: Int, handling: Money)  // The pack goes to another keeper.
   | divert(Lane, size: Int, to: Int, handling: Money)  // One garment of it does.
-  | send(Source, to: Int)  // A broken run goes to a keeper.
+  // Some do, or what `to` lacks if that's more.
+  | split(Lane, garments: Int, to: Int, handling: Money)
+  | send(Source, to: Int)          // A broken run goes to a keeper.
+  | join(Source, Source, to: Int)  // Two do.
 
 // Garments of the giver's that go to `to` in place of `from`. Either may be the giver itself.
 data Shift { giver: Source, from: Int, to: Int, counts: List<Int> }
@@ -31,8 +34,40 @@ fn Draft.fall_back(self, store: Int, delivery: Delivery, barred: [Int]) -> Shift
   }
 }
 
+pub fn Draft.garments_along(self, lane: Lane) -> Int { @delivery(lane)?.counts.sum() else 0 }
+
+// Picks garments of the lane's pack for `to`: one in each core size that it lacks, and then those
+// that it would do best with, up to this many. Returns none if the pack's keeper can't spare them.
+fn Draft.portion(self, forecast: Forecast, lane: Lane, to: Int, garments: Int) -> List<Int>? {
+  (pack, held, own) =
+    ((try @delivery(lane)).counts, @holdings[lane.to].counts, @holdings[to].counts)
+  items = forecast.style.items
+  spare = List.filled_by(
+    pack.size,
+    size => min(pack[size], held[size] - (if items[size].is_core { 1 } else { 0 })),
+  )
+  var counts =
+    List.filled_by(pack.size, size => if items[size].is_core and own[size] == 0 { 1 } else { 0 })
+  sizes = List.filled_by(pack.size, size => size)
+  if garments <= 0 or garments > spare.sum() or sizes.any(size => counts[size] > spare[size]) {
+    return none
+  }
+
+  while counts.sum() < garments {
+    size = try sizes.filter(each => counts[each] < spare[each]).max_by(each => {
+      forecast.worth_of_last(to, each, own[each] + counts[each] + 1)
+        - forecast.worth_of_last(lane.to, each, held[each] - counts[each])
+    })
+
+    // One at a time would be slow for deep stock.
+    counts[size] += min(spare[size] - counts[size], (garments - counts.sum()).ceil_div(4))
+  }
+
+  counts
+}
+
 // Returns none if the draft has changed so that the revision makes no sense.
-fn Draft.first_shifts(self, revision: Revision) -> List<Shift>? {
+fn Draft.first_shifts(self, forecast: Forecast, revision: Revision) -> List<Shift>? {
   match revision {
     :withdraw(giver) => {
       keepers = @keepers_of(giver)
@@ -51,6 +86,15 @@ fn Draft.first_shifts(self, revision: Revision) -> List<Shift>? {
       if pack[size] == 0 or @holdings[lane.to].counts[size] == 1 { return none }
       counts = List.filled_by(pack.size, each => if each == size { 1 } else { 0 })
       [Shift { giver: Source { store: lane.from, handling }, from: lane.to, to, counts }]
+    }
+    :split(lane, garments, to, handling) => {
+      if to == lane.to or not @can_receive(to) { return none }
+      counts = try @portion(forecast, lane, to, garments)
+      [Shift { giver: Source { store: lane.from, handling }, from: lane.to, to, counts }]
+    }
+    :join(a, b, to) => {
+      if a.store == b.store { return none }
+      (try @first_shifts(forecast, :send(a, to))) + (try @first_shifts(forecast, :send(b, to)))
     }
     :send(giver, to) => {
       if @holdings[giver.store].role is not :broken or not @can_receive(to) { return none }
@@ -72,8 +116,9 @@ fn Draft.counts_after(self, shifts: [Shift], store: Int) -> List<Int> {
 }
 
 // Returns none if a store would be sent garments that leave it broken.
-fn Draft.shifts_for(self, style: Style, revision: Revision) -> List<Shift>? {
-  var shifts = try @first_shifts(revision), spoiled = List<Int>()
+fn Draft.shifts_for(self, forecast: Forecast, revision: Revision) -> List<Shift>? {
+  style = forecast.style
+  var shifts = try @first_shifts(forecast, revision), spoiled = List<Int>()
   for shift in shifts {
     home = shift.giver.store
     if shift.to != home and not style.is_presentable(@counts_after(shifts, shift.to)) {
@@ -111,7 +156,7 @@ fn stores_in(shifts: [Shift]) -> List<Int> {
 
 // Returns none if the revision can't be made.
 pub fn Draft.effect_of(self, forecast: Forecast, revision: Revision) -> Effect? {
-  shifts = try @shifts_for(forecast.style, revision)
+  shifts = try @shifts_for(forecast, revision)
   var flows = List<Flow>()
   var profit = stores_in(shifts).sum(
     store => @worth_with(forecast, store, @counts_after(shifts, store)) - @holdings[store].worth

@@ -216,6 +216,21 @@ def expect_near(possible, folder, options="", limits=None):
     return profit
 
 
+# A plan for less room keeps the limits of any more, so it shows what's possible.
+def expect_room_to_help(seed):
+    for stores, styles, counts, parcels in [
+        (6, 10, [0, 0, 20, 50], ""),
+        (10, 10, [0, 0, 10, 25], 3),
+        (8, 8, [0, 0, 50, 300], ""),
+        (12, 20, [0, 0, 5, 12], 3),
+    ]:
+        folder, possible = f"chain-{seed}-{stores}", 0
+        make_chain(folder, stores, styles, 30, counts, (12, "0.50"), seed)
+        for room in [0, 1, 3, 10]:
+            limits = {"*": [parcels, "", room]}
+            possible = max(possible, expect_near(possible, folder, limits=limits))
+
+
 def write_limits(limits):
     write("limits.csv", "store,max_parcels,max_garments,room",
           [[store, *row] for store, row in limits.items()])

@@ -737,6 +737,58 @@ test "two stores swap a run each where nothing else has room" with scenarios {
   })
 }
 
+// No store has room, and Leeds exchanges garments with both York and Bath.
+fn exchanges() -> input.Files {
+  packed_files(
+    """
+      Coat,120,60,S|M|L,S|M|L Shirt,40,20,S|M|L,S|M|L Dress,80,40,S|M|L,S|M|L
+      Skirt,50,25,S|M|L,S|M|L Jeans,60,30,S|M|L,S|M|L Jumper,70,35,S|M|L,S|M|L
+      """,
+    """
+      Leeds,Coat,S,7,0 Leeds,Coat,M,3,0 Leeds,Coat,L,3,0 Leeds,Shirt,S,7,0 Leeds,Shirt,M,3,0
+      Leeds,Dress,M,3,0 Leeds,Dress,L,3,0 Leeds,Skirt,M,7,0 Leeds,Skirt,L,3,0
+      Leeds,Jeans,S,7,0 Leeds,Jeans,L,3,0 Leeds,Jumper,S,7,0 York,Coat,S,7,0 York,Coat,L,7,0
+      York,Skirt,S,7,0 York,Jeans,S,3,0 York,Jeans,M,7,0 York,Jumper,L,3,0 Bath,Shirt,L,3,0
+      Bath,Dress,S,3,0 Bath,Jumper,M,7,0
+      """,
+    """
+      York,Coat,M,3 Leeds,Coat,M,7 Leeds,Coat,L,3 Leeds,Shirt,S,3 Bath,Shirt,S,7
+      Bath,Shirt,M,3 Bath,Shirt,L,7 Bath,Dress,L,7 Leeds,Dress,S,1 Leeds,Dress,M,1
+      Leeds,Dress,L,7 Leeds,Skirt,S,3 York,Skirt,S,3 York,Skirt,M,7 York,Jeans,S,7
+      York,Jeans,L,1 Leeds,Jeans,L,3 York,Jumper,M,3 York,Jumper,L,5 Bath,Jumper,S,3
+      Bath,Jumper,M,5
+      """,
+    "*,*,9.50,0.40",
+  )
+}
+
+test "a strike leaves the runs that two stores can still swap, if there are any" with scenarios {
+  with_tool(() => {
+    swapped = """
+      Parcel  From   To     Styles  Garments    Gain   Cost  Profit
+           1  Leeds  York        1        10  206.62  13.50  193.12
+           3  York   Leeds       1        10   63.80  13.50   50.30
+       Total                              20  270.42  27.00  243.42
+
+      Whole plan: gain 270.42, cost 27.00, profit 243.42
+      Before striking: profit 505.98
+      Without limits: profit 637.84
+      Broken runs: 12 before, 8 after
+
+      """
+    expect run_limited(exchanges(), "*,,,0", "--strike 2") == CommandResult { stdout: swapped }
+
+    nothing = """
+      No parcel is left.
+      Before striking: profit 505.98
+      Without limits: profit 637.84
+      Broken runs: 12
+
+      """
+    expect run_limited(exchanges(), "*,,,0", "--strike 1") == CommandResult { stdout: nothing }
+  })
+}
+
 test "stock-after.csv can be the next run's stock.csv, even if a store has nothing" with scenarios {
   with_tool(() => {
     write_file("in/stock.csv", "{stock}Hull,Tee,L,0,0\n")

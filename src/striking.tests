@@ -3,7 +3,10 @@ import ./allocation { Allocation }
 import ./chain { Lane, Money, Price }
 import ./draft { Draft, Source }
 import ./fitting
-import ./helpers { Load, chain_of, is_allowed, month, random_chain, random_limits, subsets }
+import ./helpers {
+  Load, chain_of, cramped_limits, deep_chain, is_allowed, month, random_chain, random_limits,
+  subsets,
+}
 import ./limits { Limit }
 import ./model { Market, has_core_sizes }
 import ./network { Network }
@@ -280,6 +283,34 @@ test "nor could it when many parcels are struck, which is when cuts overlap" {
   numbers = Set.of(List.filled_by(agreed.parcels.size.ceil_div(step), at => 1 + step * at))
   left = strike(chain, month, limits, agreed, numbers)
   expect_nothing_needless(Trial { market: Market(chain, month), limits, agreed, numbers, left })
+}
+
+test "a strike never leaves nothing where two stores could swap one agreed run each" {
+  set_time_limit(120s)
+  var emptied = 0, missed = List<(Int, Int)>()
+  for seed in 0..300 {
+    chain = deep_chain(seed)
+    (limits, forecasts) = (cramped_limits(seed, chain), forecast.for_chain(chain, month))
+    unlimited = plan.propose(chain, month, min_profit: Money(seed % 3 * 10))
+    agreed = fitting.within_limits(chain, month, none, limits, unlimited, walk_steps: 0)
+    for number in 1..=agreed.parcels.size {
+      numbers = Set.of([number])
+      left = strike(chain, month, limits, agreed, numbers)
+      if not left.parcels.is_empty() { continue }
+      emptied += 1
+      trial = Trial { market: Market(chain, month), limits, agreed, numbers, left }
+      lines = unstruck(trial).flat_map(parcel => parcel.lines)
+      could_swap = lines.any(a => lines.any(b => {
+        b.pack.lane == Lane { from: a.pack.lane.to, to: a.pack.lane.from }
+          and is_possible(trial, forecasts, [a, b])
+      }))
+
+      if could_swap { missed.push((seed, number)) }
+    }
+  }
+
+  expect emptied >= 100
+  expect missed == []
 }
 
 // Returns the parcels that change, counting twice any that doesn't go, and the garments held back.

@@ -5,6 +5,7 @@ import ./chain { Chain, Lane }
 import ./cuts { next_cuts }
 import ./demand { Season }
 import ./forecast { Forecast }
+import ./ledger { Flow }
 import ./limits { Limits, are_kept, keeps_limits }
 import ./parcels { are_parts_of }
 import ./plan { Plan }
@@ -94,12 +95,39 @@ fn with_more(forecasts: [Forecast], struck: Set<Lane>, left: Remainder, store: I
   none
 }
 
+// Returns the least disturbed remainder in which the store and another swap one more line each, if
+// there is one. Neither line may have room without the other.
+fn with_swap(forecasts: [Forecast], struck: Set<Lane>, left: Remainder, store: Int) -> Remainder? {
+  var best: Remainder? = none
+  held = left.held_from(store).filter(line => not struck.has(line.pack.lane))
+  for lane, inward in held.group_by(line => line.pack.lane) {
+    back = Lane { from: store, to: lane.from }
+    if struck.has(back) { continue }
+    for there in left.held_from(back.to).filter(line => line.pack.lane == back) {
+      for here in inward {
+        flows =
+          [here, there].map(line => Flow { lane: line.pack.lane, garments: line.pack.garments() })
+        if left.ledger.added_excess(flows) > 0 { continue }
+        var fuller = copy left
+        fuller.restore(forecasts, [here])
+        fuller.restore(forecasts, [there])
+        if fuller.is_sound() and fuller.disturbance < (best?.disturbance else left.disturbance) {
+          best = fuller
+        }
+      }
+    }
+  }
+
+  best
+}
+
 // A later cut can make an earlier one needless, so this puts back whatever breaks no rule.
 fn restore(forecasts: [Forecast], struck: Set<Lane>, edit left: Remainder) {
   loop {
     before = left.disturbance
     for store in 0..left.ledger.limits.size {
       while with_more(forecasts, struck, left, store) is some(fuller) { left = fuller }
+      while with_swap(forecasts, struck, left, store) is some(fuller) { left = fuller }
     }
 
     if left.disturbance == before { return }

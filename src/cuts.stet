@@ -13,14 +13,18 @@ fn cuts_for_loser(parcel: Parcel) -> List<Cut> {
     + losing.map(line => Cut { lane: parcel.lane, lines: [line] })
 }
 
+// Returns whether these lines, which take the style to one store, leave it a presentable range.
+pub fn make_a_range(style: Style, lines: [Line]) -> Bool {
+  own = style.free_at(lines[0].pack.lane.to)
+  style.is_presentable(
+    List.filled_by(own.size, size => own[size] + lines.sum(each => Int(each.pack.counts[size])))
+  )
+}
+
 // `arriving` has all the lines that take the style to this one's store.
-fn is_relied_on(style: Style, line: Line, arriving: [Line]) -> Bool {
+pub fn is_relied_on(style: Style, line: Line, arriving: [Line]) -> Bool {
   others = arriving.filter(each => each.pack.lane != line.pack.lane)
-  own = style.free_at(line.pack.lane.to)
-  not others.is_empty()
-    and not style.is_presentable(
-      List.filled_by(own.size, size => own[size] + others.sum(each => Int(each.pack.counts[size])))
-    )
+  not others.is_empty() and not make_a_range(style, others)
 }
 
 // Takes the lines in order for as long as they fit in this many garments. If those fall short, it

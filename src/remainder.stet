@@ -15,7 +15,7 @@ pub data Disturbance { parcels: Int = 0, garments: Int = 0, lost_profit: Money =
 pub Disturbance is Ordered
 
 // A parcel as it was agreed, and what's left of it, which has no lines if it doesn't go.
-data Versions { agreed: Frozen<Parcel>, left: Parcel }
+pub data Versions { agreed: Frozen<Parcel>, left: Parcel }
 
 fn Versions.disturbance(self) -> Disturbance {
   garments = @agreed.garments() - @left.garments()
@@ -29,8 +29,8 @@ fn Versions.disturbance(self) -> Disturbance {
 // `inbound` has the parcels to each store, and a copy shares those that it doesn't change. `losers`
 // has the parcels that would still go, but aren't worth sending. The ledger counts only garments.
 pub type Remainder {
-  min_profit: Price,
-  inbound: List<Frozen<List<Versions>>>,
+  pub readonly min_profit: Price,
+  pub readonly inbound: List<Frozen<List<Versions>>>,
   pub readonly ledger: Ledger,
   pub readonly losers: Set<Lane> = Set(),
   pub readonly disturbance: Disturbance = Disturbance {},
@@ -122,6 +122,10 @@ pub fn Remainder.faults(self) -> Int { @losers.size + @ledger.stores_over().size
 
 // Returns whether the remainder keeps every rule, and so can be a plan.
 pub fn Remainder.is_sound(self) -> Bool { @faults() == 0 }
+
+pub fn Remainder.is_better(self, best: Remainder?) -> Bool {
+  best is not some(rival) or @disturbance < rival.disturbance
+}
 
 fn Remainder.lines_to(self, store: Int, styles: Set<Int>) -> List<Line> {
   @inbound[store].flat_map(each => each.left.lines.filter(line => styles.has(line.style)))

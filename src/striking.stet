@@ -8,6 +8,7 @@ import ./forecast { Forecast }
 import ./ledger { Flow }
 import ./limits { Limits, are_kept, keeps_limits }
 import ./parcels { are_parts_of }
+import ./paths
 import ./plan { Plan }
 import ./remainder { Disturbance, Remainder }
 
@@ -61,20 +62,20 @@ fn next_remainders(forecasts: [Forecast], unsound: [Remainder]) -> List<Remainde
   ranked.first_items(breadth(first.faults())).map(each => each.1)
 }
 
-fn is_better(left: Remainder, best: Remainder?) -> Bool {
-  best is not some(rival) or left.disturbance < rival.disturbance
-}
-
 // Makes a cut at a time, and follows several remainders, since one cut can call for others. Each
-// holds back a line, and a plan with none is sound, so this ends.
-fn mend(forecasts: [Forecast], take start: Remainder) -> Remainder {
-  var candidates: List<Remainder> = [start], best: Remainder? = none
+// holds back a line, and a plan with none is sound, so this ends. That may be all that it finds, so
+// it has to do better than mending along paths.
+fn mend(forecasts: [Forecast], struck: Set<Lane>, take start: Remainder) -> Remainder {
+  if start.is_sound() { return start }
+  var best = paths.mend(forecasts, struck, start)
+  if edit best is some(mended) { restore(forecasts, struck, edit mended) }
+  var candidates: List<Remainder> = [start]
   while not candidates.is_empty() {
     for left in candidates {
-      if left.is_sound() and is_better(left, best) { best = left }
+      if left.is_sound() and left.is_better(best) { best = left }
     }
 
-    candidates = next_remainders(forecasts, candidates.filter(left => is_better(left, best)))
+    candidates = next_remainders(forecasts, candidates.filter(left => left.is_better(best)))
   }
 
   best else panic("a plan with no parcels is sound")
@@ -162,7 +163,7 @@ pub fn strike(
   lanes = Set.of(struck.map(parcel => parcel.lane))
   var left = Remainder(agreed, limits)
   for parcel in struck { left.hold(forecasts, parcel.lane, parcel.lines) }
-  left = mend(forecasts, left)
+  left = mend(forecasts, lanes, left)
   restore(forecasts, lanes, edit left)
 
   held = List.filled_by(chain.stores.size, store => left.held_from(store)).flat_map(each => each)

@@ -65,3 +65,7 @@ audit_strikes("varied", "--sales-weeks 6 --weeks-left 9", mixed, [([1], 10), ([2
 # Each of the other parcels may claim a whole run again, and every sum still has to fit.
 valuable = make_valuable_chain([1, 7])
 audit_strikes(valuable, "--sales-weeks 1 --weeks-left 1 --broken-pace 1", {}, [([1], 0)])
+
+# Here parcels have to balance to the garment, so an excess is passed along paths.
+make_chain("deep", stores=20, styles=30, price=30, counts=[0, 0, 5, 12], rate=(12, "0.50"))
+audit_strikes("deep", season, {"*": [5, "", 0]}, [([1], 50), ([40], 25)])

@@ -1,5 +1,6 @@
 #!/usr/bin/env python3
 # Checks the profit where a plan with a least profit, or dear parcels, only just passes one store's limit.
+import shutil
 import tempfile
 
 from auditor import expect_near, make_chain, outcome, read
@@ -30,3 +31,10 @@ for seed, (stores, styles, gaps, per_parcel, least) in enumerate([
         worst = [parcel["parcel"] for parcel in parcels if parcel[end] == store][-1]
         _, possible = outcome(folder, f"{options} --strike {worst}")
         expect_near(possible, folder, options, {store: row})
+
+    # Other stores could take the hub's place, as they do when no parcel may go to it.
+    barred = f"{folder}-barred"
+    shutil.copytree(folder, barred)
+    with open(f"{barred}/costs.csv", "a", encoding="utf-8") as file:
+        file.write(f"*,{hub},,\n")
+    expect_near(outcome(barred, options)[1], folder, options, {hub: ["", "", 0]})

@@ -121,6 +121,27 @@ fn Brief.cut_down(self, unlimited: Plan) -> Sketch {
   sketch
 }
 
+// Returns a finished sketch that gathers scattered stock afresh. It shuns the hubs that hadn't
+// room, and a store that sent too many garments may send fewer parcels in proportion.
+fn Brief.regather(self, unlimited: Plan, to_beat: Money) -> Sketch {
+  var stricter = copy @limits, crowded = Set<Int>()
+  for store, edit limit in stricter {
+    work = limits.workload_of(unlimited.parcels, store)
+    if limit.room is some(room) and work.change() > room { crowded.add(store) }
+    if limit.max_garments is some(most) and work.garments_out > most {
+      parcels = max(work.parcels_out * most / work.garments_out, 1)
+      limit.max_parcels = Limit(min(parcels, limit.max_parcels else parcels))
+    }
+  }
+
+  network = Brief { ..self, limits: stricter }.blank_sketch().network
+  gathered =
+    gathering.gather(@forecasts, network.with_only(lane => not crowded.has(lane.to)), to_beat)
+  var sketch = @sketch_of(gathered.drafts)
+  @finish(edit sketch)
+  sketch
+}
+
 // Each store weighs each other's sizes, and valuing a size takes a step for each garment.
 fn effort_to_search(chain: Chain) -> Int {
   chain.stores.size * chain.styles.sum(
@@ -225,6 +246,11 @@ fn Brief.best_sketch(self, unlimited: Plan) -> Sketch {
   // A search from nothing may not find its way back to what was found without limits.
   likely = @likely_profit(unlimited)
   if @profit(sketch) < likely { @keep_better(edit sketch, @cut_down(unlimited)) }
+  has_lost_much =
+    @profit(sketch) < unlimited.whole_profit() - unlimited.whole_profit().div(20, :down)
+  if has_lost_much and plan.may_have_stalled(@chain, unlimited) {
+    @keep_better(edit sketch, @regather(unlimited, @profit(sketch)))
+  }
 
   @refine(edit sketch)
   if not @is_cramped(unlimited) { return sketch }

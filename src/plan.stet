@@ -238,7 +238,7 @@ fn complete(
 
 // The search adds a few parcels at a time, so it can't get going where runs take several, and those
 // are dear for what they bring.
-fn may_have_stalled(chain: Chain, found: Plan) -> Bool {
+pub fn may_have_stalled(chain: Chain, found: Plan) -> Bool {
   tolls = found.parcels.sum(parcel => parcel.rate.per_parcel + found.min_profit)
   found.parcels.is_empty()
     or (tolls >= found.whole_profit().div(3, :down) and gathering.is_scattered(chain))

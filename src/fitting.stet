@@ -1,4 +1,6 @@
 // Makes a plan for the stores' limits, when the plan without them asks too much of some store.
+part recovery
+
 import random
 import ./annealing { Scale }
 import ./chain { Chain, Money, Price }
@@ -163,78 +165,12 @@ fn Brief.refine(self, edit sketch: Sketch) {
   }
 }
 
-// Returns the mean number of garments in the plan's packs.
-fn pack_size(made: Plan) -> Int {
-  made.parcels.sum(parcel => parcel.garments()) / made.parcels.sum(parcel => parcel.lines.size)
-}
-
-// Packs with fewer garments than this can be fitted closely by trimming alone.
-const large_pack = 8
-
-// Where there's no room for a pack, each that's trimmed puts another store over, and much of
-// a plan may be lost that way.
-fn Brief.is_cramped(self, unlimited: Plan) -> Bool {
-  size = pack_size(unlimited)
-  @limits.any(each => each.room is some(room) and room < size)
-}
-
-// With small packs, a loss of less than a third is likely to be the limits' own.
-fn Brief.has_unravelled(self, sketch: Sketch, unlimited: Plan, hoped: Money) -> Bool {
-  bearable = hoped.div(if pack_size(unlimited) >= large_pack { 10 } else { 3 }, :down)
-  @profit(sketch) < hoped - bearable
-}
-
-// Returns none if there's no room to halve.
-fn with_half_the_room(limits: [Limits]) -> List<Limits>? {
-  if limits.all(each => (each.room else 0) == 0) { return none }
-  limits.map(each => Limits { ..each, room: each.room.map(room => Limit(room / 2)) })
-}
-
 // Replaces the sketch with its rival, if that earns more. The rival is within these limits or
 // tighter ones, and every parcel of it is worth sending.
 fn Brief.keep_better(self, edit sketch: Sketch, take rival: Sketch) {
   rival.network.ledger.set_limits(@limits)
   packing.repack(edit rival.drafts, @forecasts, edit rival.network)
   if @profit(rival) > @profit(sketch) { sketch = rival }
-}
-
-// This is a second or two, and a large chain is still searched once more.
-const retry_effort = 10_000_000
-
-// Whether a plan unravels is largely luck, and one for less room keeps these limits too.
-fn Brief.try_less_room(self, edit sketch: Sketch, unlimited: Plan, hoped: Money, turns: Int) {
-  var tighter = copy @limits
-  for _ in 0..max(retry_effort / effort_to_search(@chain), 1) {
-    if not @has_unravelled(sketch, unlimited, hoped) { return }
-    tighter = with_half_the_room(tighter) else return
-    @keep_better(edit sketch, Brief { ..self, limits: tighter }.first_sketch(turns).0)
-  }
-}
-
-// Anneals the sketch until it has stopped growing, and no longer looks unravelled.
-fn Brief.rebalance(self, edit sketch: Sketch, unlimited: Plan, hoped: Money) {
-  garments = unlimited.parcels.sum(parcel => parcel.garments())
-  size = pack_size(unlimited)
-  scale = Scale {
-    garments: F64(size),
-    profit: F64(unlimited.whole_profit().units) * F64(size) / F64(garments),
-  }
-
-  // A step takes longer with more garments to value. A walk needs some hundreds of stages, which a
-  // large chain can't afford. A tiny one has been shaken instead.
-  steps = @walk_steps * 150 / (150 + size)
-  per_stage = annealing.steps_per_stage(@chain)
-  stages = min(min(2 * garments, 1200), steps / per_stage)
-  if stages < 150 { return }
-  rounds = if size >= large_pack { min(2 * steps / (stages * per_stage), 10) } else { 1 }
-  for round in 0..rounds {
-    before = @profit(sketch)
-    drafts =
-      annealing.anneal(@chain, @forecasts, sketch.drafts, sketch.network, scale, stages, round)
-    @keep_better(edit sketch, @sketch_of(drafts))
-    has_grown = @profit(sketch) - before > before.div(50, :down)
-    if not has_grown and not @has_unravelled(sketch, unlimited, hoped) { return }
-  }
 }
 
 // `unlimited` passes some limit, so it has a parcel.
@@ -253,21 +189,8 @@ fn Brief.best_sketch(self, unlimited: Plan) -> Sketch {
   }
 
   @refine(edit sketch)
-  if not @is_cramped(unlimited) { return sketch }
-
-  // Where a few large packs are much of the plan, prices say little about what's possible. But such
-  // a chain is small, and can afford to be searched much harder.
-  is_lumpy = pack_size(unlimited) >= large_pack
-    and @chain.stores.size * @chain.styles.size <= 120
-    and effort_to_search(@chain) <= retry_effort / 10
-  hoped = max(priced_profit, likely)
-  if not is_lumpy and not @has_unravelled(sketch, unlimited, hoped) { return sketch }
-  @try_less_room(edit sketch, unlimited, hoped, turns)
-  @rebalance(edit sketch, unlimited, hoped)
-  if is_lumpy
-      and @has_unravelled(sketch, unlimited, hoped)
-      and with_half_the_room(@limits) is some(tighter) {
-    @keep_better(edit sketch, Brief { ..self, limits: tighter }.best_sketch(unlimited))
+  if @is_cramped(unlimited) {
+    @recover(edit sketch, unlimited, max(priced_profit, likely), turns)
   }
 
   sketch

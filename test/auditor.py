@@ -226,7 +226,7 @@ def expect_room_to_help(seed):
     ]:
         folder, possible = f"chain-{seed}-{stores}", 0
         make_chain(folder, stores, styles, 30, counts, (12, "0.50"), seed)
-        for room in [0, 1, 3, 10]:
+        for room in [0, 1, 3, 10, 60]:
             limits = {"*": [parcels, "", room]}
             possible = max(possible, expect_near(possible, folder, limits=limits))
 

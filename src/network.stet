@@ -143,10 +143,10 @@ pub fn Network.lift_bans(edit self, chain: Chain, margin: Money) {
   }
 }
 
-// Returns the open routes, with no limits on what they carry.
+// Returns the open routes, with no limits on their number or on what they carry.
 pub fn Network.open_part(self) -> Network {
   inbound = @inbound.map(routes => routes.filter(route => route.is_open))
-  Network { inbound, open_count: @open_count, max_open: @max_open, ledger: Ledger(inbound.size) }
+  Network { inbound, open_count: @open_count, max_open: none, ledger: Ledger(inbound.size) }
 }
 
 // Returns just the wanted lanes, all open, even if that's more than may be.

@@ -15,3 +15,6 @@ for styles, count, per_garment in [(1, 200, 0.5), (1, 200, 1), (1, 1000, 0.5), (
         sales=[[shop, name, size, 3] for name in names for shop in shops for size in "SML"],
         costs=[["Depot", "*", 8, per_garment]])
     expect_near(styles * (3960.89 - count * per_garment) - 40 * 8, folder)
+
+# Thirty shops could share the same pile, for three quarters of that gain or more.
+expect_near(0.75 * 3960.89 - 200 - 30 * 8, "1-200-1", "--max-parcels 30")

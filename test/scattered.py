@@ -22,3 +22,9 @@ for seed, (stores, styles, price, gaps, costs) in enumerate([
     for per_parcel in costs:
         parcels, profit = outcome(f"{seed}-0", f"--min-profit {per_parcel}.01")
         expect_near(profit - parcels * per_parcel, f"{seed}-{per_parcel}")
+
+# The same goes for a limit on the number of parcels, which is far below those that a hub starts with.
+parcels, profit = outcome("2-0", "--min-profit 9.01 --max-parcels 15")
+assert parcels > 10
+expect_near(profit - parcels * 9, "2-9", "--max-parcels 15")
+expect_near(500, "thin-20", "--max-parcels 30")

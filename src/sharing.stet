@@ -2,6 +2,9 @@
 // move sends all of a run to one keeper, and for a glut that may be a loss, though many need it.
 part of draft
 
+// Ordinary moves can place fewer garments of a size than this.
+const least_pile = 4
+
 // Returns the garments that would give `keeper` a presentable range, each with its giver and size.
 fn Draft.completion(
   self,
@@ -34,7 +37,7 @@ fn Draft.takers(self, style: Style, givers: [Int], outlets: [List<Outlet>]) -> L
 // Returns whether the last of some size would be unlikely to sell, whichever taker had them all.
 fn Draft.is_glut(self, forecast: Forecast, giver: Int, takers: [Int]) -> Bool {
   for size, count in @holdings[giver].counts {
-    if count > 1 and takers.all(taker => {
+    if count >= least_pile and takers.all(taker => {
       last = forecast.worth_of_last(taker, size, @holdings[taker].counts[size] + count)
       last * 2 < forecast.style.markdown
     }) {
@@ -125,11 +128,14 @@ fn Draft.with_partners(self, style: Style, giver: Int) -> List<Int> {
   givers
 }
 
-// Returns the stores whose broken runs have several of some size, with the largest first.
+// Returns the stores whose broken runs have a pile of some size, with the largest first.
 fn Draft.piles(self) -> List<Int> {
   List
     .filled_by(@holdings.size, store => store)
-    .filter(store => @holdings[store].role is :broken and @holdings[store].counts.any(n => n > 1))
+    .filter(
+      store => @holdings[store].role is :broken
+        and @holdings[store].counts.any(n => n >= least_pile)
+    )
     .sorted_by(store => -@holdings[store].counts.sum())
 }
 

@@ -178,6 +178,7 @@ fn Brief.best_sketch(self, unlimited: Plan) -> Sketch {
   turns = affordable_turns(@chain.stores.size, unlimited.parcels.size)
   (first, priced_profit) = @first_sketch(turns)
   var sketch = first
+  if pack_size(unlimited) > huge_pack and @is_cramped(unlimited) { return sketch }
 
   // A search from nothing may not find its way back to what was found without limits.
   likely = @likely_profit(unlimited)

@@ -9,6 +9,9 @@ fn pack_size(made: Plan) -> Int {
 // Packs with fewer garments than this can be fitted closely by trimming alone.
 const large_pack = 8
 
+// Trimming passes garments on one at a time, so with larger packs than this it can take minutes.
+const huge_pack = 5000
+
 // Where a few large packs are much of the plan, prices say little about what's possible. But such a
 // chain is small, and can afford to be searched much harder.
 fn Brief.is_lumpy(self, unlimited: Plan) -> Bool {

@@ -1,7 +1,7 @@
 # Notes
 
 ## Open questions
-- `--strike` has to disturb a plan "as little as possible", but in what? For now it's in the parcels that change, then the garments that stay at home, and only then the profit. So it may hold back two coats where three T-shirts would have lost less.
+None.
 
 ## Rules that must always hold
 1. The chain's count of every style and size stays exactly the same.
@@ -17,6 +17,7 @@
 11. Limits that the plan already keeps don't change it.
 12. A struck parcel never goes.
 13. Striking never adds a parcel, or a garment to one.
+14. The plan is never empty where two stores could swap one whole run each within every rule and limit. After a strike, that covers the runs which the agreed plan sends between them in parcels that weren't struck.
 
 ## Other rules that a user would notice
 - A store that gives up a style sends all of it, apart from reservations and what a strike keeps at home. A store with a presentable range never sends that style, even if it has plenty.
@@ -24,6 +25,7 @@
 - There's one parcel for a pair of stores, however much it holds. Only its two stores' limits bound its size.
 - A parcel that would make room at its sender still has to pay for itself.
 - The search is greedy, so a plan within limits can earn more than the "Without limits" line says.
+- To disturb a plan "as little as possible" is to change the fewest parcels, then hold back the fewest garments, then lose the least profit. So a strike may hold back two coats where three T-shirts would have lost less.
 - The rules above outrank leaving a plan undisturbed. So a strike also holds back what would arrive at a broken run, a parcel that no longer pays or makes the least profit, and what a store no longer has room for.
 - A parcel's garments of one style are held back together or not at all. A parcel that no longer goes counts as two that change.
 - A store that sends part of a style after a strike is still said to "give up" the style in decisions.csv, whose `after` column shows what stays. Its parcels' gains may be understated, as with any split.
@@ -32,6 +34,7 @@
 - A store is sent a style only if it has unreserved garments of it, or sold some recently.
 - A store that has a presentable range may still be sent stray garments, if they'd sell better there.
 - A store may split the style that it gives up between several keepers.
+- When a pile is shared out, garments that would sell nowhere go by the parcels that can best bear their cost.
 - When a store splits a style, each part is charged what it would have earned there alone. So those parcels' gains may be understated.
 - When either of two parcels would complete a run, neither is credited with completing it.
 - A style that sold nowhere, or has a core size that no broken run can supply, isn't repaired.

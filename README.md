@@ -61,7 +61,7 @@ Each is a whole number from 0 to 100,000,000, or blank for no limit. The row `*`
 
 If the plan without limits already keeps them, that is the plan. Otherwise it's made for the limits: a parcel that won't fit whole carries the styles that earn most in the space, and styles go by other parcels, or get another keeper, where that pays. The summary then shows what the limits cost, in a line such as `Without limits: profit 283.33`, to set beside the whole plan's profit.
 
-On 845 small chains whose limits changed the plan, it earned **99.3%** of what an exhaustive search of unsplit transfers does within the same limits. Those had up to 4 stores and 5 styles, and none was counted for more than the exhaustive search earned. Large chains have no such measure, and get less searching for their size. It does worst where no store has any room and few parcels may go, since they then have to balance to the garment. There it may fall back on swaps between pairs of stores, and a little room can earn much more.
+On 847 small chains whose limits changed the plan, it earned **99.3%** of what an exhaustive search of unsplit transfers does within the same limits. Those had up to 4 stores and 5 styles, and none was counted for more than the exhaustive search earned. Large chains have no such measure, and get less searching for their size.
 
 ## Striking a parcel
 If a store can't send a parcel of an agreed plan, run the same command on the same files with `--strike`, and a new `--out`. Don't drop the parcel by hand, since others may rely on it.
@@ -76,7 +76,7 @@ Its garments stay at home, and the plan isn't made again. The other parcels keep
 
 Every figure and file describes what's left, apart from "Without limits" and a line such as `Before striking: profit 262.97`, which has the whole plan's profit without `--strike`.
 
-On 30 stores with about 350 parcels, striking the best one changed 9 others, or 23 with no room anywhere. Where no store has room and each sends only two or three parcels, they have to balance to the garment. A strike may then change a large part of the plan, or leave nothing even though something could have gone.
+On 30 stores with about 350 parcels, striking the best one changed 9 others, or 23 with no room anywhere. Where no store has room and each sends only a few parcels, they have to balance to the garment. A strike may then change half of them, and cost a fifth of the profit.
 
 ## What you get
 | File | Contents |
@@ -96,6 +96,22 @@ So the Total row is a cautious figure. Where either of two parcels would complet
 **Compare plans by the profit on the "Whole plan" line.** Its gain is the forecast for the chain's stock once every parcel has arrived, less the forecast for its stock today, and its cost is that of all the parcels.
 
 The search is greedy, so its plan is good but not always the best. On four cores, 60 stores with 300 styles take about 3 seconds, and 200 stores with 1,000 styles take about 2 minutes and 600 MB. With `--min-profit` it can take twice as long. With `--limits` it usually takes about twice as long, and up to three times, plus a hundredth of a second on a small chain. `--strike` adds next to nothing unless stores are short of room. With no room anywhere, a run on those 200 stores took 1.4 times as long to strike one parcel, and 2.3 times to strike 750.
+
+## Where a plan can still be poor or slow
+"Found no parcel" means that the search found none, and doesn't prove that none could go. If a plan looks thin, try a nearby request and compare the "Whole plan" lines.
+
+**Poor:**
+- **No room and few parcels.** With no room anywhere and one to three parcels from each store, the plan may fall back on swaps between pairs of stores. Room for a single garment can then earn several times as much.
+- **More room can still earn less.** On small chains with deep stock, about one plan in 25 earned under 90% of one for less room, and the worst earned three quarters. A chain gets less help with this if its stores times its styles come to over about 1,000.
+- **Scattered stock goes to a few hubs,** which need room for hundreds of garments. If no store has that, there may be no plan. With `--max-parcels` and cheap parcels, it may earn a fraction of what hubs would. On a handful of stores, one plan in ten misses the best by over 10%, and a few find nothing where two parcels would just pay.
+- **A store that gives up a style sends all of it.** So a shop can be sent far more than it can sell, and a pile stays at home if the shops haven't room for all of it. Each part of a pile is charged what it would have earned at home alone, so a store that sells the size briskly may keep far too many.
+- **Two parcels that pay only as a pair** aren't proposed.
+- **A strike** can still leave nothing where parcels balance in a long ring, or few combinations of their styles do.
+
+**Slow:**
+- **Deep stock with little room.** With dozens or hundreds of a size, a chain that takes a fraction of a second without limits can take ten seconds. With thousands it can take minutes, and keep under a tenth of the profit.
+- **A strike where stores have no room and few parcels, or deep stock,** can take several times as long as the plan did.
+- **Scattered stock with dear parcels** is searched twice, which takes two or three times as long. So is any chain where the first search finds nothing.
 
 ## What's proved, and what isn't
 The proofs start from the chain as it was read, and end at the plan, before it's written out. They cover the runs that finish. They don't say that a plan is good or has any parcels, or that a strike leaves any.
@@ -130,7 +146,9 @@ The proofs start from the chain as it was read, and end at the plan, before it's
 - That the search finds good plans, and passes the checks above. Over 300 small chains it earns at least 98% of what an exhaustive search of unsplit transfers does. Setting a least profit that its plan already meets loses at most 0.5%, over 300 such chains together.
 - That no parcel is left out which would pay and make the least profit by itself, with whole broken runs of styles that the plan leaves alone at both of its stores, unless `--max-parcels` has been reached. With `--limits`, that covers each single style, and any set of them, that would still fit the limits. Nor is such a style left out of a parcel that's going, if it would pay there. None of this covers `--strike`.
 - That a parcel's space goes to the styles that earn most. Among whole runs between two stores that no other transfer of the style involves, the choice is exact, unless there are over 200,000 close combinations to weigh. Styles that are split, or that need another parcel, are chosen greedily.
-- That plans within limits are good and quick. Over the small chains above they earn at least 99% of the exhaustive search's profit. test/limits.py and slow/limits.py check the time, and the profit that's kept on 60 stores with 300 styles. The chains whose profit is checked hold at most five garments of a size in a store. With more, and little room, plans can be far worse and slower: see [REVIEWS.md](REVIEWS.md).
-- That a strike disturbs little, and that the numbers which are struck and printed are those of the agreed plan, in its order. Nothing else that's held back could go, whether it's one style of a parcel, all that a parcel lost, or all of a style for one store. Of over 500 strikes on small plans that forced a change, at least 99% changed as few parcels and garments as an exhaustive search. Large plans have no such measure, but test/strike.py audits some and limits how many parcels change. Where stores have no room and hold a dozen or more of a size, one strike can needlessly cancel the whole plan: see [REVIEWS.md](REVIEWS.md).
+- That plans within limits are good and quick. Over the small chains above they earn at least 99% of the exhaustive search's profit. test/limits.py and slow/limits.py check the time, and the profit that's kept on 60 stores with 300 styles. On chains of up to 20 stores with deep stock, test/room.py and slow/room.py check that more room earns at least 90% of what less did.
+- That a plan earns at least 90% of one that's known to exist, on drawn chains with scattered stock, with depots' piles, and with one store's limit on top of a least profit.
+- That a plan is never empty where two stores could swap one whole run each, and that a strike never leaves nothing where two could swap one agreed run each. Hundreds of small chains with little room are tried for every such swap.
+- That a strike disturbs little, and that the numbers which are struck and printed are those of the agreed plan, in its order. Nothing else that's held back could go, whether it's one style of a parcel, all that a parcel lost, or all of a style for one store. Of over 500 strikes on small plans that forced a change, at least 99% changed as few parcels and garments as an exhaustive search. Large plans have no such measure, but test/strike.py audits some and limits how many parcels change. Where no store has room, test/cramped_strike.py checks that one strike leaves at least 90% of what two do, and slow/strikes.py that no single strike empties either of two plans.
 - That a bad `--out` is refused before the search, and that nothing is left there until there's a plan.
 - That the plan's folder appears whole or not at all, even after a power cut, and replaces nothing. The compiler checks that the program has no other way to write a file.

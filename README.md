@@ -95,7 +95,7 @@ So the Total row is a cautious figure. Where either of two parcels would complet
 
 **Compare plans by the profit on the "Whole plan" line.** Its gain is the forecast for the chain's stock once every parcel has arrived, less the forecast for its stock today, and its cost is that of all the parcels.
 
-The search is greedy, so its plan is good but not always the best. On four cores, 60 stores with 300 styles take about 3 seconds, and 200 stores with 1,000 styles take about 2 minutes and 600 MB. With `--min-profit` it can take twice as long. With `--limits` it usually takes about twice as long, and up to three times, plus a hundredth of a second on a small chain. `--strike` adds next to nothing unless stores are short of room. With no room anywhere, a run on those 200 stores took 1.4 times as long to strike one parcel, and 2.3 times to strike 750.
+The search is greedy, so its plan is good but not always the best. On four cores, 60 stores with 300 styles take about 3 seconds, and 200 stores with 1,000 styles take about 2 minutes and 600 MB. With `--min-profit` it can take twice as long. With `--limits` it usually takes about twice as long, and up to three times, plus a hundredth of a second on a small chain. The next section has the exceptions. `--strike` adds next to nothing unless stores are short of room. With no room anywhere, a run on those 200 stores took about one and a half times as long to strike 750 parcels.
 
 ## Where a plan can still be poor or slow
 "Found no parcel" means that the search found none, and doesn't prove that none could go. If a plan looks thin, try a nearby request and compare the "Whole plan" lines.

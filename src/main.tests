@@ -5,17 +5,27 @@ import server/scenarios {
 import sim
 import ./helpers
 
-const styles = "style,price,clearance_price,sizes,core_sizes\nTee,30,10,S|L,S|L\n"
-const stock = "store,style,size,on_hand,reserved\nLeeds,Tee,S,5,1\nYork,Tee,L,4,0\n"
-const sales = "store,style,size,sold\nLeeds,Tee,S,1\nYork,Tee,L,3\n"
-const costs = "from,to,per_parcel,per_garment\n*,*,6.50,0.25\n"
+fn rows_in(text: Str) -> Text { text.words().map(row => "{row}\n").join("") }
+
+// Returns a chain's files, given their rows with a space or a line break between each two.
+fn files_of(styles: Str, stock: Str, sales: Str, costs: Str) -> input.Files {
+  helpers.files(rows_in(styles), rows_in(stock), rows_in(sales), rows_in(costs))
+}
+
+// The chain that's in the folder "in" when a test begins.
+const tees = files_of(
+  "Tee,30,10,S|L,S|L",
+  "Leeds,Tee,S,5,1 York,Tee,L,4,0",
+  "Leeds,Tee,S,1 York,Tee,L,3",
+  "*,*,6.50,0.25",
+)
 
 fn with_tool(scene: fn()) {
   files: List<(Str, [u8])> = [
-    ("in/styles.csv", styles),
-    ("in/stock.csv", stock),
-    ("in/sales.csv", sales),
-    ("in/costs.csv", costs),
+    ("in/styles.csv", tees.styles),
+    ("in/stock.csv", tees.stock),
+    ("in/sales.csv", tees.sales),
+    ("in/costs.csv", tees.costs),
   ]
   scenarios.run(main, autostart: false, files: files, scene)
 }
@@ -38,9 +48,6 @@ test "prints the parcels" with scenarios {
   })
 }
 
-const coat = "Coat,120,60,S|M|L,S|M|L\n"
-const to_york = "*,York,9.50,0.40\n"
-
 // Runs the command on another chain.
 fn run_on(files: input.Files, options: Str) -> CommandResult {
   write_file("in/styles.csv", files.styles)
@@ -52,11 +59,11 @@ fn run_on(files: input.Files, options: Str) -> CommandResult {
 
 // Either Leeds or Hull could complete York's run.
 fn rivals() -> input.Files {
-  helpers.files(
-    coat,
-    "York,Coat,M,6,0\nYork,Coat,L,6,0\nLeeds,Coat,S,2,0\nHull,Coat,S,1,0\n",
-    "York,Coat,S,3\nYork,Coat,M,3\nYork,Coat,L,3\n",
-    to_york,
+  files_of(
+    "Coat,120,60,S|M|L,S|M|L",
+    "York,Coat,M,6,0 York,Coat,L,6,0 Leeds,Coat,S,2,0 Hull,Coat,S,1,0",
+    "York,Coat,S,3 York,Coat,M,3 York,Coat,L,3",
+    "*,York,9.50,0.40",
   )
 }
 
@@ -96,12 +103,14 @@ test "for a least profit, two parcels that each show little become one" with sce
 
 test "exactly the least profit is enough, and it's in no printed figure" with scenarios {
   with_tool(() => {
-    files = helpers.files(
-      "{coat}Shirt,40,20,S|M|L,S|M|L\n",
-      "York,Coat,M,6,0\nYork,Coat,L,6,0\nLeeds,Coat,S,2,0\n"
-        + "Hull,Shirt,S,2,0\nBath,Shirt,M,2,0\nBath,Shirt,L,2,0\n",
-      "York,Coat,M,2\nYork,Coat,L,2\nBath,Shirt,M,1\nBath,Shirt,L,2\n",
-      "Leeds,York,9.50,0.40\nHull,Bath,9.50,0.40\n",
+    files = files_of(
+      "Coat,120,60,S|M|L,S|M|L Shirt,40,20,S|M|L,S|M|L",
+      """
+        York,Coat,M,6,0 York,Coat,L,6,0 Leeds,Coat,S,2,0 Hull,Shirt,S,2,0 Bath,Shirt,M,2,0
+        Bath,Shirt,L,2,0
+        """,
+      "York,Coat,M,2 York,Coat,L,2 Bath,Shirt,M,1 Bath,Shirt,L,2",
+      "Leeds,York,9.50,0.40 Hull,Bath,9.50,0.40",
     )
     both = """
       Parcel  From   To    Styles  Garments    Gain   Cost  Profit
@@ -130,11 +139,11 @@ test "exactly the least profit is enough, and it's in no printed figure" with sc
 
 test "a parcel isn't sent without the partner that misses the least profit" with scenarios {
   with_tool(() => {
-    files = helpers.files(
-      coat,
-      "York,Coat,M,6,0\nLeeds,Coat,S,4,0\nHull,Coat,L,1,0\n",
-      "York,Coat,M,3\n",
-      to_york,
+    files = files_of(
+      "Coat,120,60,S|M|L,S|M|L",
+      "York,Coat,M,6,0 Leeds,Coat,S,4,0 Hull,Coat,L,1,0",
+      "York,Coat,M,3",
+      "*,York,9.50,0.40",
     )
     expect run_on(files, "--min-profit 100") == CommandResult {
       stdout: "Found no parcel that would make a profit of 100.00 or more.\nBroken runs: 3\n",
@@ -167,7 +176,7 @@ test "a least profit has the form and limits of a cost" with scenarios {
     expect result.exit_code == if is_valid { 0 } else { 2 }
     expect is_valid or (result.stdout == "" and result.stderr.contains("--min-profit"))
 
-    write_file("in/costs.csv", "{costs}York,Leeds,\"{amount}\",0\n")
+    write_file("in/costs.csv", "{tees.costs}York,Leeds,\"{amount}\",0\n")
     expect run_command("in {weeks}").exit_code == if is_valid { 0 } else { 1 }
   })
 }
@@ -189,7 +198,7 @@ test "refuses a season that makes no sense" with scenarios {
 
 test "a mistake in a file exits with 1, and a missing file with 2" with scenarios {
   with_tool(() => {
-    write_file("in/stock.csv", "{stock}Hull,Tee,S,1,2\n")
+    write_file("in/stock.csv", "{tees.stock}Hull,Tee,S,1,2\n")
     expect run_command("in {weeks}") == CommandResult {
       exit_code: 1,
       stderr: "size-packs: stock.csv: more is reserved than is on hand, on line 4\n",
@@ -244,13 +253,14 @@ fn run_limited(files: input.Files, limits: Str, options: Str = "") -> CommandRes
 
 // Leeds's shirts would sell best at Bath, and its coats at York.
 fn two_keepers() -> input.Files {
-  helpers.files(
-    "Coat,120,60,S|M|L,S|M|L\nShirt,40,20,S|M|L,S|M|L\n",
-    "Leeds,Coat,S,2,0\nLeeds,Shirt,S,2,0\nYork,Coat,M,4,0\nYork,Coat,L,4,0\n"
-      + "York,Shirt,M,2,0\nYork,Shirt,L,2,0\nBath,Shirt,M,4,0\nBath,Shirt,L,4,0\n",
-    "York,Coat,M,2\nYork,Coat,L,2\nYork,Shirt,M,1\nYork,Shirt,L,1\nBath,Shirt,M,3\n"
-      + "Bath,Shirt,L,3\n",
-    "Leeds,*,9.50,0.40\n",
+  files_of(
+    "Coat,120,60,S|M|L,S|M|L Shirt,40,20,S|M|L,S|M|L",
+    """
+      Leeds,Coat,S,2,0 Leeds,Shirt,S,2,0 York,Coat,M,4,0 York,Coat,L,4,0 York,Shirt,M,2,0
+      York,Shirt,L,2,0 Bath,Shirt,M,4,0 Bath,Shirt,L,4,0
+      """,
+    "York,Coat,M,2 York,Coat,L,2 York,Shirt,M,1 York,Shirt,L,1 Bath,Shirt,M,3 Bath,Shirt,L,3",
+    "Leeds,*,9.50,0.40",
   )
 }
 
@@ -272,14 +282,14 @@ test "a style gets another keeper when its store may send only one parcel" with 
 
 // Leeds could complete three of York's runs.
 fn three_styles() -> input.Files {
-  helpers.files(
-    "Tee,20,10,S|M|L,S|M|L\nShirt,40,20,S|M|L,S|M|L\nCoat,120,60,S|M|L,S|M|L\n",
-    "Leeds,Tee,S,2,0\nLeeds,Shirt,S,3,0\nLeeds,Coat,S,3,1\nYork,Tee,M,3,0\n"
-      + "York,Tee,L,3,0\nYork,Shirt,M,4,0\nYork,Shirt,L,4,0\nYork,Coat,M,4,0\n"
-      + "York,Coat,L,4,0\n",
-    "York,Tee,M,2\nYork,Tee,L,2\nYork,Shirt,M,3\nYork,Shirt,L,3\nYork,Coat,M,2\n"
-      + "York,Coat,L,2\n",
-    "Leeds,York,9.50,0.40\n",
+  files_of(
+    "Tee,20,10,S|M|L,S|M|L Shirt,40,20,S|M|L,S|M|L Coat,120,60,S|M|L,S|M|L",
+    """
+      Leeds,Tee,S,2,0 Leeds,Shirt,S,3,0 Leeds,Coat,S,3,1 York,Tee,M,3,0 York,Tee,L,3,0
+      York,Shirt,M,4,0 York,Shirt,L,4,0 York,Coat,M,4,0 York,Coat,L,4,0
+      """,
+    "York,Tee,M,2 York,Tee,L,2 York,Shirt,M,3 York,Shirt,L,3 York,Coat,M,2 York,Coat,L,2",
+    "Leeds,York,9.50,0.40",
   )
 }
 
@@ -301,14 +311,14 @@ test "a parcel that won't fit whole carries the styles that earn most" with scen
 
 // York could receive from Leeds and Hull, and send to Bath.
 fn through_york() -> input.Files {
-  helpers.files(
-    "Coat,120,60,S|M|L,S|M|L\nShirt,40,20,S|M|L,S|M|L\nDress,80,40,S|M|L,S|M|L\n",
-    "Leeds,Coat,S,2,0\nYork,Coat,M,4,0\nYork,Coat,L,4,0\nYork,Shirt,S,3,0\n"
-      + "Bath,Shirt,M,2,0\nBath,Shirt,L,2,0\nHull,Dress,S,4,0\nYork,Dress,M,3,0\n"
-      + "York,Dress,L,3,0\n",
-    "York,Coat,M,2\nYork,Coat,L,2\nBath,Shirt,M,1\nBath,Shirt,L,2\nYork,Dress,M,2\n"
-      + "York,Dress,L,2\n",
-    "Leeds,York,9.50,0.40\nYork,Bath,9.50,0.40\nHull,York,9.50,0.40\n",
+  files_of(
+    "Coat,120,60,S|M|L,S|M|L Shirt,40,20,S|M|L,S|M|L Dress,80,40,S|M|L,S|M|L",
+    """
+      Leeds,Coat,S,2,0 York,Coat,M,4,0 York,Coat,L,4,0 York,Shirt,S,3,0 Bath,Shirt,M,2,0
+      Bath,Shirt,L,2,0 Hull,Dress,S,4,0 York,Dress,M,3,0 York,Dress,L,3,0
+      """,
+    "York,Coat,M,2 York,Coat,L,2 Bath,Shirt,M,1 Bath,Shirt,L,2 York,Dress,M,2 York,Dress,L,2",
+    "Leeds,York,9.50,0.40 York,Bath,9.50,0.40 Hull,York,9.50,0.40",
   )
 }
 
@@ -348,11 +358,11 @@ test "a parcel that would make room still has to make the least profit" with sce
 
 // The coat's run needs two parcels, whichever store keeps it.
 fn one_size_each() -> input.Files {
-  helpers.files(
-    "Coat,120,60,S|M|L,S|M|L\n",
-    "Leeds,Coat,S,2,0\nYork,Coat,M,3,0\nHull,Coat,L,2,0\n",
-    "York,Coat,M,4\nHull,Coat,L,1\n",
-    "*,*,9.50,0.40\n",
+  files_of(
+    "Coat,120,60,S|M|L,S|M|L",
+    "Leeds,Coat,S,2,0 York,Coat,M,3,0 Hull,Coat,L,2,0",
+    "York,Coat,M,4 Hull,Coat,L,1",
+    "*,*,9.50,0.40",
   )
 }
 
@@ -387,14 +397,14 @@ test "says so when no parcel would pay within the limits" with scenarios {
 
 // Each store has what the next one lacks.
 fn ring() -> input.Files {
-  helpers.files(
-    "Coat,120,60,S|M|L,S|M|L\nShirt,40,20,S|M|L,S|M|L\nDress,80,40,S|M|L,S|M|L\n",
-    "Leeds,Coat,S,2,0\nYork,Coat,M,4,0\nYork,Coat,L,4,0\nYork,Shirt,S,2,0\n"
-      + "Bath,Shirt,M,4,0\nBath,Shirt,L,4,0\nBath,Dress,S,2,0\nLeeds,Dress,M,3,0\n"
-      + "Leeds,Dress,L,3,0\n",
-    "York,Coat,M,2\nYork,Coat,L,2\nBath,Shirt,M,3\nBath,Shirt,L,3\nLeeds,Dress,M,3\n"
-      + "Leeds,Dress,L,3\n",
-    "Leeds,York,9.50,0.40\nYork,Bath,9.50,0.40\nBath,Leeds,9.50,0.40\n",
+  files_of(
+    "Coat,120,60,S|M|L,S|M|L Shirt,40,20,S|M|L,S|M|L Dress,80,40,S|M|L,S|M|L",
+    """
+      Leeds,Coat,S,2,0 York,Coat,M,4,0 York,Coat,L,4,0 York,Shirt,S,2,0 Bath,Shirt,M,4,0
+      Bath,Shirt,L,4,0 Bath,Dress,S,2,0 Leeds,Dress,M,3,0 Leeds,Dress,L,3,0
+      """,
+    "York,Coat,M,2 York,Coat,L,2 Bath,Shirt,M,3 Bath,Shirt,L,3 Leeds,Dress,M,3 Leeds,Dress,L,3",
+    "Leeds,York,9.50,0.40 York,Bath,9.50,0.40 Bath,Leeds,9.50,0.40",
   )
 }
 
@@ -441,14 +451,14 @@ test "the limits are read like the other files, before --out is tried" with scen
 
 // Leeds sends parcels 1 and 3, and York sends parcel 2. None relies on another.
 fn three_parcels() -> input.Files {
-  helpers.files(
-    "Coat,120,60,S|M|L,S|M|L\nShirt,40,20,S|M|L,S|M|L\nDress,80,40,S|M|L,S|M|L\n",
-    "Leeds,Coat,S,2,0\nLeeds,Shirt,S,2,0\nYork,Coat,M,4,0\nYork,Coat,L,4,0\n"
-      + "York,Dress,L,3,0\nBath,Shirt,M,4,0\nBath,Shirt,L,4,0\nHull,Dress,S,3,0\n"
-      + "Hull,Dress,M,3,0\n",
-    "York,Coat,M,2\nYork,Coat,L,2\nBath,Shirt,M,3\nBath,Shirt,L,3\nHull,Dress,S,2\n"
-      + "Hull,Dress,M,2\n",
-    "*,*,9.50,0.40\n",
+  files_of(
+    "Coat,120,60,S|M|L,S|M|L Shirt,40,20,S|M|L,S|M|L Dress,80,40,S|M|L,S|M|L",
+    """
+      Leeds,Coat,S,2,0 Leeds,Shirt,S,2,0 York,Coat,M,4,0 York,Coat,L,4,0 York,Dress,L,3,0
+      Bath,Shirt,M,4,0 Bath,Shirt,L,4,0 Hull,Dress,S,3,0 Hull,Dress,M,3,0
+      """,
+    "York,Coat,M,2 York,Coat,L,2 Bath,Shirt,M,3 Bath,Shirt,L,3 Hull,Dress,S,2 Hull,Dress,M,2",
+    "*,*,9.50,0.40",
   )
 }
 
@@ -528,14 +538,15 @@ test "a strike is from the plan within the limits, and nothing takes up the spac
 
 test "a parcel gains more once its rival has been struck" with scenarios {
   with_tool(() => {
-    files = helpers.files(
-      "Coat,120,60,S|M|L,S|M|L\nShirt,40,20,S|M|L,S|M|L\n",
-      "Leeds,Coat,S,1,0\nLeeds,Shirt,S,2,0\nLeeds,Shirt,M,2,0\nLeeds,Shirt,L,2,0\n"
-        + "Bath,Coat,S,2,0\nBath,Shirt,S,2,0\nBath,Shirt,M,2,0\nBath,Shirt,L,2,0\n"
-        + "York,Coat,M,6,0\nYork,Coat,L,6,0\nYork,Shirt,S,2,0\nYork,Shirt,M,2,0\n"
-        + "York,Shirt,L,2,0\n",
-      "York,Coat,M,3\nYork,Coat,L,3\nYork,Shirt,S,2\nYork,Shirt,M,2\nYork,Shirt,L,2\n",
-      "*,*,9.50,0.40\n",
+    files = files_of(
+      "Coat,120,60,S|M|L,S|M|L Shirt,40,20,S|M|L,S|M|L",
+      """
+        Leeds,Coat,S,1,0 Leeds,Shirt,S,2,0 Leeds,Shirt,M,2,0 Leeds,Shirt,L,2,0 Bath,Coat,S,2,0
+        Bath,Shirt,S,2,0 Bath,Shirt,M,2,0 Bath,Shirt,L,2,0 York,Coat,M,6,0 York,Coat,L,6,0
+        York,Shirt,S,2,0 York,Shirt,M,2,0 York,Shirt,L,2,0
+        """,
+      "York,Coat,M,3 York,Coat,L,3 York,Shirt,S,2 York,Shirt,M,2 York,Shirt,L,2",
+      "*,*,9.50,0.40",
     )
     expected = """
       Parcel  From   To    Styles  Garments    Gain  Cost  Profit
@@ -553,11 +564,11 @@ test "a parcel gains more once its rival has been struck" with scenarios {
 
 test "struck garments stay at home, though the rest of their style goes elsewhere" with scenarios {
   with_tool(() => {
-    files = helpers.files(
-      "Coat,120,60,S|M|L,S|M|L\n",
-      "Leeds,Coat,S,4,0\nYork,Coat,M,4,0\nYork,Coat,L,4,0\nBath,Coat,M,3,0\n" + "Bath,Coat,L,3,0\n",
-      "York,Coat,M,3\nYork,Coat,L,3\nBath,Coat,M,2\nBath,Coat,L,2\n",
-      "Leeds,*,9.50,0.40\n",
+    files = files_of(
+      "Coat,120,60,S|M|L,S|M|L",
+      "Leeds,Coat,S,4,0 York,Coat,M,4,0 York,Coat,L,4,0 Bath,Coat,M,3,0 Bath,Coat,L,3,0",
+      "York,Coat,M,3 York,Coat,L,3 Bath,Coat,M,2 Bath,Coat,L,2",
+      "Leeds,*,9.50,0.40",
     )
     expected = """
       Parcel  From   To    Styles  Garments   Gain  Cost  Profit
@@ -600,15 +611,9 @@ test "anything but a list of whole numbers from 1 is a wrong option" with scenar
   })
 }
 
-// Here a space separates two rows.
-fn packed_files(style_rows: Str, stock_rows: Str, sales_rows: Str, cost_rows: Str) -> input.Files {
-  unpacked = [style_rows, stock_rows, sales_rows, cost_rows].map(rows => rows.replace(" ", "\n"))
-  helpers.files(unpacked[0], unpacked[1], unpacked[2], unpacked[3])
-}
-
 // Each run takes two parcels, and only two styles together can pay for them.
 fn scattered(per_parcel: Int) -> input.Files {
-  packed_files(
+  files_of(
     "Coat,120,60,S|M|L,S|M|L Shirt,40,20,S|M|L,S|M|L",
     """
       Leeds,Shirt,L,1,0 York,Coat,S,1,0 York,Shirt,L,1,0 Bath,Coat,L,1,0 Bath,Shirt,M,1,0
@@ -643,7 +648,7 @@ test "scattered stock is gathered for as long as the parcels pay" with scenarios
 
 test "a run that's too large for any one store is shared out" with scenarios {
   with_tool(() => {
-    files = packed_files(
+    files = files_of(
       "Tee,10,5,S|M|L,S|M|L",
       """
         Depot,Tee,M,24,0 Leeds,Tee,S,2,0 Leeds,Tee,L,2,0 York,Tee,S,2,0 York,Tee,L,2,0
@@ -672,7 +677,7 @@ test "a run that's too large for any one store is shared out" with scenarios {
 
 test "one store's limit doesn't cancel a plan that has a least profit" with scenarios {
   with_tool(() => {
-    files = packed_files(
+    files = files_of(
       "Coat,120,60,S|M|L,S|M|L Shirt,40,20,S|M|L,S|M|L Dress,80,40,S|M|L,S|M|L",
       """
         Leeds,Coat,S,1,0 Leeds,Shirt,L,1,0 Leeds,Dress,M,1,0 York,Coat,L,1,0 York,Shirt,M,1,0
@@ -706,7 +711,7 @@ test "one store's limit doesn't cancel a plan that has a least profit" with scen
 
 test "two stores swap a run each where nothing else has room" with scenarios {
   with_tool(() => {
-    files = packed_files(
+    files = files_of(
       "Shirt,40,20,S|M|L,S|M|L Skirt,50,25,S|M|L,S|M|L Jeans,60,30,S|M|L,S|M|L",
       """
         Leeds,Shirt,M,5,0 Leeds,Shirt,L,12,0 Leeds,Skirt,M,12,0 Leeds,Skirt,L,12,0
@@ -739,7 +744,7 @@ test "two stores swap a run each where nothing else has room" with scenarios {
 
 // No store has room, and Leeds exchanges garments with both York and Bath.
 fn exchanges() -> input.Files {
-  packed_files(
+  files_of(
     """
       Coat,120,60,S|M|L,S|M|L Shirt,40,20,S|M|L,S|M|L Dress,80,40,S|M|L,S|M|L
       Skirt,50,25,S|M|L,S|M|L Jeans,60,30,S|M|L,S|M|L Jumper,70,35,S|M|L,S|M|L
@@ -791,8 +796,8 @@ test "a strike leaves the runs that two stores can still swap, if there are any"
 
 test "stock-after.csv can be the next run's stock.csv, even if a store has nothing" with scenarios {
   with_tool(() => {
-    write_file("in/stock.csv", "{stock}Hull,Tee,L,0,0\n")
-    write_file("in/costs.csv", "{costs}*,Hull,9,0\n")
+    write_file("in/stock.csv", "{tees.stock}Hull,Tee,L,0,0\n")
+    write_file("in/costs.csv", "{tees.costs}*,Hull,9,0\n")
     expect run_command("in {weeks} --out plan").exit_code == 0
 
     write_file("in/stock.csv", read_file("plan/stock-after.csv") else panic("it was written"))
@@ -803,8 +808,8 @@ test "stock-after.csv can be the next run's stock.csv, even if a store has nothi
 
 test "a store's name can't choose a file or run as a formula" with scenarios {
   with_tool(() => {
-    write_file("in/stock.csv", stock.replace("Leeds", "=../Málaga"))
-    write_file("in/sales.csv", sales.replace("Leeds", "=../Málaga"))
+    write_file("in/stock.csv", tees.stock.replace("Leeds", "=../Málaga"))
+    write_file("in/sales.csv", tees.sales.replace("Leeds", "=../Málaga"))
     expect run_command("in {weeks} --out plan").exit_code == 0
     expect read_file("plan/pick-lists/----Málaga_to_York_1.txt") is not none
     expect read_file("plan/parcels.csv")?.contains("'=../Málaga") == true
@@ -814,7 +819,7 @@ test "a store's name can't choose a file or run as a formula" with scenarios {
 
 test "a name with a line break can't add a line to a pick list" with scenarios {
   with_tool(() => {
-    for (file, text) in [("styles", styles), ("stock", stock), ("sales", sales)] {
+    for (file, text) in [("styles", tees.styles), ("stock", tees.stock), ("sales", tees.sales)] {
       write_file("in/{file}.csv", text.replace("Tee", "\"T\ne\"").replace("Leeds", "\"Le\nds\""))
     }
 
@@ -827,7 +832,7 @@ test "a name with a line break can't add a line to a pick list" with scenarios {
 test "never writes over the input or an earlier plan" with scenarios {
   with_tool(() => {
     expect run_command("in {weeks} --out in").exit_code == 3
-    expect read_file("in/stock.csv") == stock
+    expect read_file("in/stock.csv") == tees.stock
 
     expect run_command("in {weeks} --out plan").exit_code == 0
     expect run_command("in {weeks} --broken-pace 20 --out plan") == CommandResult {
@@ -842,7 +847,7 @@ test "never writes over the input or an earlier plan" with scenarios {
 test "a mistake in a file is reported before a bad --out" with scenarios {
   with_tool(() => {
     expect run_command("x {weeks} --out in").exit_code == 2
-    write_file("in/costs.csv", "{costs}*,Yrok,5,0\n")
+    write_file("in/costs.csv", "{tees.costs}*,Yrok,5,0\n")
     expect run_command("in {weeks} --out in").exit_code == 1
   })
 }

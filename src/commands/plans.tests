@@ -160,3 +160,28 @@ test "a run that's too large for any one store is shared out" with scenarios {
     expect run_on(files, "") == CommandResult { stdout: expected }
   })
 }
+
+test "a store that has sold out of a style can be its keeper" with scenarios {
+  with_tool(() => {
+    files = files_of(
+      "Coat,120,60,S|M|L,S|M|L Shirt,40,20,S|M|L,S|M|L",
+      """
+        Leeds,Coat,S,2,0 Leeds,Coat,M,2,0 Hull,Coat,L,2,0 Bath,Shirt,S,4,0 Bath,Shirt,M,4,0
+        Bath,Shirt,L,4,0 York,Coat,S,0,0
+        """,
+      "York,Coat,S,3 York,Coat,M,3 York,Coat,L,3 Bath,Shirt,S,9 Bath,Shirt,M,9 Bath,Shirt,L,9",
+      "*,York,9.50,0.40 *,Bath,9.50,0.40",
+    )
+    expected = """
+      Parcel  From   To    Styles  Garments    Gain   Cost  Profit
+           1  Leeds  York       1         4  148.05  11.10  136.95
+           2  Hull   York       1         2   78.60  10.30   68.30
+       Total                              6  226.65  21.40  205.25
+
+      Whole plan: gain 226.65, cost 21.40, profit 205.25
+      Broken runs: 2 before, 0 after
+
+      """
+    expect run_on(files, "") == CommandResult { stdout: expected }
+  })
+}

@@ -216,3 +216,28 @@ test "a strike leaves the runs that two stores can still swap, if there are any"
     expect run_limited(exchanges(), "*,,,0", "--strike 1") == CommandResult { stdout: nothing }
   })
 }
+
+test "a style that needed the struck parcel stays at home too" with scenarios {
+  with_tool(() => {
+    files = files_of(
+      "Coat,120,60,S|M|L,S|M|L Shirt,40,20,S|M|L,S|M|L",
+      """
+        York,Coat,M,3,0 Leeds,Coat,S,2,0 Hull,Coat,L,3,0 York,Shirt,M,4,0 York,Shirt,L,4,0
+        Leeds,Shirt,S,2,0
+        """,
+      "York,Coat,M,4 York,Shirt,M,3 York,Shirt,L,3",
+      "*,York,9.50,0.40",
+    )
+    expected = """
+      Parcel  From   To    Styles  Garments   Gain   Cost  Profit
+           1  Leeds  York       1         2  32.26  10.30   21.96
+       Total                              2  32.26  10.30   21.96
+
+      Whole plan: gain 32.26, cost 10.30, profit 21.96
+      Before striking: profit 205.76
+      Broken runs: 5 before, 3 after
+
+      """
+    expect run_on(files, "--strike 2") == CommandResult { stdout: expected }
+  })
+}

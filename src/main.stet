@@ -6,12 +6,12 @@ import system
 import ./chain { Chain, Money }
 import ./demand { Percent, Season, Weeks }
 import ./documents { Document }
-import ./fitting
 import ./input { Amount, ParcelNumbers }
 import ./limits { Limits }
 import ./plan
 import ./report
-import ./striking
+import ./fitting/fitting
+import ./striking/striking
 
 // Nothing is written but by the call that saves a whole folder, and the writer that it lends.
 claim never uses files except [

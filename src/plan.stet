@@ -3,13 +3,13 @@ import parallel
 import ./allocation { Allocation, Pack, allocates }
 import ./chain { Chain, Lane, Money, Price }
 import ./demand { Season }
-import ./draft { Draft }
 import ./forecast { Forecast, is_for }
 import ./gains { chain_gain, whole_gain }
-import ./gathering
-import ./network { Network }
 import ./parcels { Parcel, are_parts_of, earn_their_gains, holds_exactly, makes, promised }
-import ./search
+import ./search/draft { Draft }
+import ./search/gathering
+import ./search/greedy
+import ./search/network { Network }
 
 // The parcels are in the order of their `numbers`, which they're given best first when the plan is
 // made. `gain` is the whole plan's.
@@ -116,7 +116,7 @@ fn settle(
     }
 
     drafts.parallel_each((style, edit draft) => {
-      if affected.has(style) { draft = search.replacement(forecasts, style, network) }
+      if affected.has(style) { draft = greedy.replacement(forecasts, style, network) }
     })
   }
 }
@@ -125,7 +125,7 @@ fn settle(
 // will go. Now that it does, a fresh start often finds a style better keepers.
 pub fn reconsider(forecasts: [Forecast], edit drafts: [Draft], network: Network) {
   drafts.parallel_each((style, edit draft) => {
-    fresh = search.redraft(forecasts, style, network)
+    fresh = greedy.redraft(forecasts, style, network)
     if fresh.net_worth() > draft.net_worth() { draft = fresh }
   })
 }
@@ -222,7 +222,7 @@ fn complete(
   var best = settle(chain, forecasts, min_profit, edit drafts, edit network)  // This bans nothing.
   var best_drafts = copy drafts
   for _ in 0..max_passes {
-    if not search.improve(edit drafts, forecasts, edit network) { break }
+    if not greedy.improve(edit drafts, forecasts, edit network) { break }
     reconsider(forecasts, edit drafts, network)
     plan = settle(chain, forecasts, min_profit, edit drafts, edit network)
     if plan.whole_profit() > best.whole_profit() { (best, best_drafts) = (plan, copy drafts) }
@@ -232,7 +232,7 @@ fn complete(
   // and adds what can't make any parcel stop paying.
   network = Network(chain, max_parcels, margin)
   network.open_only(Set.of(best.parcels.map(parcel => parcel.lane)))
-  search.add_leftovers(edit best_drafts, forecasts, edit network)
+  greedy.add_leftovers(edit best_drafts, forecasts, edit network)
   settle(chain, forecasts, min_profit, edit best_drafts, edit network)
 }
 
@@ -263,7 +263,7 @@ pub fn propose(
   // it. So it starts from a pass without one, which `settle` thins out.
   if margin > 0 {
     var unhindered = Network(chain, max_parcels)
-    _ = search.improve(edit drafts, forecasts, edit unhindered)
+    _ = greedy.improve(edit drafts, forecasts, edit unhindered)
     reconsider(forecasts, edit drafts, unhindered)
     _ = settle(chain, forecasts, min_profit, edit drafts, edit unhindered)
   }

@@ -3,7 +3,7 @@ import sim
 import server/scenarios {
   CommandResult, check_all_or_nothing, check_concurrent, read_file, run_command, write_file,
 }
-import /src/main { summary, tees, weeks, with_tool, workload_heading }
+import ../main { summary, tees, weeks, with_tool, workload_heading }
 
 const pick_list = """
   Parcel 1

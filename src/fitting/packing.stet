@@ -3,11 +3,11 @@
 // It moves only lone packs: whole runs between two stores that no other pack of the style involves.
 // Those can't change what any other pack gains, so every parcel that paid still does.
 import parallel
-import ./chain { Lane, Money }
-import ./draft { Draft, Revision }
-import ./forecast { Forecast }
-import ./knapsack { Piece, garments_in, profit_in }
-import ./network { Network }
+import ../chain { Lane, Money }
+import ../forecast { Forecast }
+import ../search/draft { Draft, Revision }
+import ../search/knapsack { Piece, garments_in, profit_in }
+import ../search/network { Network }
 import ./trimming
 
 // Better contents for the parcel on one of `keeper`'s routes, which is given by its position.

@@ -1,15 +1,15 @@
-import ./allocation { Allocation }
-import ./chain { Chain }
-import ./forecast
-import ./helpers { chain_of, month, random_chain, random_limits }
-import ./limits { Limits }
-import ./search
+import ../allocation { Allocation }
+import ../chain { Chain }
+import ../forecast
+import ../helpers { chain_of, month, random_chain, random_limits }
+import ../limits { Limits }
+import ../search/greedy
 
 // Searches with no limits, and then trims to these.
 fn trimmed(chain: Chain, limits: [Limits]) -> List<Draft> {
   forecasts = forecast.for_chain(chain, month)
   var drafts = forecasts.map(each => Draft(each, chain.stores.size)), network = Network(chain)
-  _ = search.improve(edit drafts, forecasts, edit network)
+  _ = greedy.improve(edit drafts, forecasts, edit network)
   network.ledger.set_limits(limits)
   settle(edit drafts, forecasts, edit network)
   drafts

@@ -1,12 +1,12 @@
 // What's left of an agreed plan while lines are being held back from its parcels. A line's gain
 // depends only on what its own store is sent, so a change is worked out for that store alone.
-import ./allocation { Allocation }
-import ./chain { Lane, Money, Price }
-import ./forecast { Forecast }
-import ./ledger { Flow, Ledger }
-import ./limits { Limits }
-import ./parcels { Line, Parcel, lines_for }
-import ./plan { Plan }
+import ../allocation { Allocation }
+import ../chain { Lane, Money, Price }
+import ../forecast { Forecast }
+import ../ledger { Flow, Ledger }
+import ../limits { Limits }
+import ../parcels { Line, Parcel, lines_for }
+import ../plan { Plan }
 
 // How far a remainder is from the agreed plan. Less is better, and an earlier field counts first.
 // `parcels` counts one for each that changes, and two for each that no longer goes.

@@ -1,14 +1,14 @@
 // Puts a price on each store's scarce space, so that the search spends it where it earns most. A
 // store may be over its limits meanwhile, which lets it find parcels that make room for each other.
 import parallel
-import ./chain { Chain, Lane, Money, Price, max_garments }
-import ./draft { Draft }
-import ./forecast { Forecast }
-import ./ledger { Ledger }
-import ./limits { Limit }
-import ./network { Network }
-import ./plan
-import ./search
+import ../chain { Chain, Lane, Money, Price, max_garments }
+import ../forecast { Forecast }
+import ../ledger { Ledger }
+import ../limits { Limit }
+import ../plan
+import ../search/draft { Draft }
+import ../search/greedy
+import ../search/network { Network }
 import ./trimming
 
 // A price for each garment, in cents. `base` follows the strain slowly, and the price runs ahead of
@@ -116,7 +116,7 @@ fn overshoot(
 ) -> Money {
   limits = copy network.ledger.limits
   network.ledger.set_limits(limits.map(each => each.loosened(slack)))
-  added = search.run_round(edit drafts, forecasts, edit network)
+  added = greedy.run_round(edit drafts, forecasts, edit network)
   network.ledger.set_limits(limits)
   added
 }

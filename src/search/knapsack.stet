@@ -1,5 +1,5 @@
 // Chooses the packs that earn most in a parcel's space.
-import ./chain { Money }
+import ../chain { Money }
 
 // A pack that could be in the parcel, and whether it is.
 pub data Piece { garments: Int where it > 0, profit: Money, is_in: Bool }

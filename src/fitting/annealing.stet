@@ -3,12 +3,12 @@
 // of balance, and keeps the best drafts that it meets within the limits.
 import parallel
 import random
-import ./accounts { Accounts }
-import ./chain { Chain, Lane, Money, max_garments }
-import ./draft { Draft, Outlet, Revision, Source }
-import ./forecast { Forecast }
-import ./ledger { Flow, Ledger }
-import ./network { Network }
+import ../chain { Chain, Lane, Money, max_garments }
+import ../forecast { Forecast }
+import ../ledger { Flow, Ledger }
+import ../search/accounts { Accounts }
+import ../search/draft { Draft, Outlet, Revision, Source }
+import ../search/network { Network }
 
 // A typical pack's garments, and its profit in cents.
 pub data Scale { garments: F64, profit: F64 }

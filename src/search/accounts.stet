@@ -1,9 +1,9 @@
 // Follows how much each parcel has to spare while drafts are revised, which is far quicker than
 // booking a plan to find out.
 import parallel
-import ./chain { Lane, Money, Price }
+import ../chain { Lane, Money, Price }
+import ../forecast { Forecast }
 import ./draft { Credit, Draft }
-import ./forecast { Forecast }
 import ./network { Network }
 
 // A parcel is worth sending while its `surplus` is above 0.

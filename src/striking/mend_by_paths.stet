@@ -1,15 +1,15 @@
 // Mends what's left of a plan by passing each excess to a store with room, along a path of parcels
 // that each change by exactly that many garments. No store on the way gains or loses any, so this
 // can't unravel a plan as one cut after another can.
-part jolts
+part mend_at_random
 
 import parallel
 import random
-import ./chain { Lane }
+import ../chain { Lane }
+import ../forecast { Forecast }
+import ../parcels { Line }
 import ./cuts { next_cuts }
-import ./forecast { Forecast }
 import ./menus { Menu }
-import ./parcels { Line }
 import ./remainder { Remainder }
 
 // A way to pass garments on to store `to`, by the menu at position `at` of `owner`'s. The `sign` is

@@ -4,10 +4,10 @@
 // Each round collects the offers that look profitable, and then accepts them, best first. Every one
 // that's accepted adds to the plan's profit, so the rounds come to an end.
 import parallel
-import ./chain { Lane, Money, Style }
+import ../chain { Lane, Money, Style }
+import ../forecast { Forecast }
+import ../ledger { Ledger }
 import ./draft { Draft, Move, Source }
-import ./forecast { Forecast }
-import ./ledger { Ledger }
 import ./network { Network, Route }
 
 // A proposal to send `keeper` whatever is worth sending along some of its routes, which are given

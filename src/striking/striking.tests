@@ -1,16 +1,16 @@
 import random
-import ./allocation { Allocation }
-import ./chain { Lane, Money, Price }
-import ./draft { Draft, Source }
-import ./fitting
-import ./helpers {
+import ../allocation { Allocation }
+import ../chain { Lane, Money, Price }
+import ../helpers {
   Load, chain_of, cramped_limits, deep_chain, is_allowed, month, random_chain, random_limits,
   subsets,
 }
-import ./limits { Limit }
-import ./model { Market, has_core_sizes }
-import ./network { Network }
-import ./parcels { Line, Parcel }
+import ../limits { Limit }
+import ../model { Market, has_core_sizes }
+import ../parcels { Line, Parcel }
+import ../fitting/fitting
+import ../search/draft { Draft, Source }
+import ../search/network { Network }
 
 fn no_limits(chain: Chain) -> List<Limits> { chain.stores.map(_ => Limits {}) }
 

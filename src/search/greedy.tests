@@ -1,6 +1,6 @@
-import ./forecast
-import ./helpers { chain_of, month }
-import ./limits { Limits }
+import ../forecast
+import ../helpers { chain_of, month }
+import ../limits { Limits }
 
 // Returns a line for each pack that the search proposes.
 fn proposals(lines: [Str], costs: Str = "*,*,5,0", limits: [Limits] = []) -> List<Text> {

@@ -1,7 +1,7 @@
 // The lanes that the search may use, and which of them already carry a parcel.
-import ./chain { Chain, Lane, Money, Rate }
+import ../chain { Chain, Lane, Money, Rate }
+import ../ledger { Ledger }
 import ./draft { Draft, Move, Outlet, Source }
-import ./ledger { Ledger }
 
 // A lane as its receiver sees it. Once it's open, more styles can join its parcel for no fixed
 // cost. A new parcel has to make more than `margin`. `surcharge` is what the search pretends that

@@ -1,9 +1,9 @@
-import ./allocation { Allocation }
-import ./chain { Chain }
-import ./forecast
-import ./helpers { month, random_chain }
-import ./parcels
-import ./search
+import ../allocation { Allocation }
+import ../chain { Chain }
+import ../forecast
+import ../helpers { month, random_chain }
+import ../parcels
+import ./greedy
 
 // Returns each parcel's garments and profit, as a plan would book them.
 fn booked(chain: Chain, drafts: [Draft]) -> Map<Lane, (Int, Money)> {
@@ -23,7 +23,7 @@ test "the accounts agree with the booked parcels, to the cent, as packs are take
   chain = random_chain(seed)
   forecasts = forecast.for_chain(chain, month)
   var drafts = forecasts.map(each => Draft(each, chain.stores.size)), network = Network(chain)
-  _ = search.improve(edit drafts, forecasts, edit network)
+  _ = greedy.improve(edit drafts, forecasts, edit network)
   var accounts = Accounts(drafts, forecasts, network)
   for lane in network.open_lanes() {
     expect accounts.figures() == booked(chain, drafts)

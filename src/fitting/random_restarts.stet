@@ -1,10 +1,10 @@
 // Disturbs a plan at random, so that the search may settle on a better one. In a small chain, one
 // style or parcel is much of the plan, and prices can't tell which few would fit together.
 import random
-import ./chain { Lane }
-import ./draft { Draft }
-import ./forecast { Forecast }
-import ./network { Network }
+import ../chain { Lane }
+import ../forecast { Forecast }
+import ../search/draft { Draft }
+import ../search/network { Network }
 import ./trimming
 
 // Sends the style to some keeper along some of its routes, whether or not the garments fit.

@@ -1,15 +1,15 @@
 // Takes parcels out of an agreed plan. The others may have relied on them, to complete a run, to
 // pay or to make room, so this looks for the least that has to be held back as well.
 import parallel
-import ./chain { Chain, Lane }
+import ../chain { Chain, Lane }
+import ../demand { Season }
+import ../forecast { Forecast }
+import ../ledger { Flow }
+import ../limits { Limits, are_kept, keeps_limits }
+import ../parcels { are_parts_of }
+import ../plan { Plan }
 import ./cuts { next_cuts }
-import ./demand { Season }
-import ./forecast { Forecast }
-import ./ledger { Flow }
-import ./limits { Limits, are_kept, keeps_limits }
-import ./parcels { are_parts_of }
-import ./paths
-import ./plan { Plan }
+import ./mend_by_paths
 import ./remainder { Disturbance, Remainder }
 
 // An excess is passed back from sender to sender until it comes to one with room. This guesses how
@@ -67,7 +67,7 @@ fn next_remainders(forecasts: [Forecast], unsound: [Remainder]) -> List<Remainde
 // it has to do better than mending along paths.
 fn mend(forecasts: [Forecast], struck: Set<Lane>, take start: Remainder) -> Remainder {
   if start.is_sound() { return start }
-  var best = paths.mend(forecasts, struck, start)
+  var best = mend_by_paths.mend(forecasts, struck, start)
   if edit best is some(mended) { restore(forecasts, struck, edit mended) }
   var candidates: List<Remainder> = [start]
   while not candidates.is_empty() {

@@ -1,6 +1,6 @@
-import ./forecast
-import ./helpers { chain_of, month }
-import ./limits { Limits }
+import ../forecast
+import ../helpers { chain_of, month }
+import ../limits { Limits }
 
 // Returns each style's packs, once swaps have been added to a blank plan.
 fn swapped(limits: Limits, costs: Str = "*,*,5,0", max_parcels: Int? = none) -> List<List<Flow>> {

@@ -1,7 +1,7 @@
 // The ways to mend a fault in what's left of a plan, by holding back some of one parcel's lines.
-import ./chain { Lane, Style }
-import ./forecast { Forecast }
-import ./parcels { Line, Parcel }
+import ../chain { Lane, Style }
+import ../forecast { Forecast }
+import ../parcels { Line, Parcel }
 import ./remainder { Remainder }
 
 pub data Cut { lane: Lane, lines: List<Line> }

@@ -1,14 +1,14 @@
 // Takes packs out of drafts until the stores keep their limits and every parcel is worth sending,
 // giving up as little as it can.
-part relays
+part trim_by_relays
 
 import parallel
-import ./accounts { Accounts }
-import ./chain { Lane, Money }
-import ./draft { Draft, Effect, Outlet, Revision, Source }
-import ./forecast { Forecast }
-import ./ledger { Flow, Ledger }
-import ./network { Network }
+import ../chain { Lane, Money }
+import ../forecast { Forecast }
+import ../ledger { Flow, Ledger }
+import ../search/accounts { Accounts }
+import ../search/draft { Draft, Effect, Outlet, Revision, Source }
+import ../search/network { Network }
 
 pub fn make(edit draft: Draft, forecast: Forecast, edit ledger: Ledger, effect: Effect) {
   ledger.add(effect.flows)

@@ -1,7 +1,7 @@
 import random
-import ./allocation { Allocation }
-import ./forecast
-import ./helpers { chain_of, month, random_chain }
+import ../allocation { Allocation }
+import ../forecast
+import ../helpers { chain_of, month, random_chain }
 
 fn first_forecast(lines: [Str]) -> Forecast { forecast.for_chain(chain_of(lines), month)[0] }
 

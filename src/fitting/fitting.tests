@@ -1,11 +1,11 @@
-import ./chain { Lane, Style }
-import ./exhaustive
-import ./helpers {
+import ../chain { Lane, Style }
+import ../exhaustive
+import ../helpers {
   Load, chain_of, cramped_limits, deep_chain, is_allowed, month, random_chain, random_limits,
   subsets,
 }
-import ./model { Market, has_core_sizes }
-import ./parcels { Parcel }
+import ../model { Market, has_core_sizes }
+import ../parcels { Parcel }
 
 fn fit(chain: Chain, limits: [Limits], max_parcels: Int? = none, min_profit: Price = 0) -> Plan {
   within_limits(

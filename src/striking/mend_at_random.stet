@@ -1,6 +1,6 @@
 // Where no path can carry what's left of an excess, this changes parcels at random until one can,
 // by simulated annealing. It then goes on for a while, to find a way that disturbs less.
-part of paths
+part of mend_by_paths
 
 // Returns by how many garments the store is over its room, or else falls short of what it was to
 // hold. Room that's left unused is a fault only while some other store is over.

@@ -2,12 +2,12 @@
 // Prices find longer rings, but where stores have few parcels to balance, trimming may unravel
 // them. Like repacking, this moves only lone packs.
 import parallel
-import ./chain { Lane, Money }
-import ./draft { Draft }
-import ./forecast { Forecast }
-import ./knapsack { Piece }
-import ./ledger { Flow, Ledger }
-import ./network { Network, Route }
+import ../chain { Lane, Money }
+import ../forecast { Forecast }
+import ../ledger { Flow, Ledger }
+import ../search/draft { Draft }
+import ../search/knapsack { Piece }
+import ../search/network { Network, Route }
 import ./trimming
 
 // A run that could go along a lane.

@@ -2,12 +2,12 @@
 // takes dozens to one hub, and a glut takes dozens from one store. These start with all such
 // parcels going, and take away the weakest until the rest pay.
 import parallel
+import ../chain { Chain, Lane, Money }
+import ../forecast { Forecast }
 import ./accounts { Accounts }
-import ./chain { Chain, Lane, Money }
 import ./draft { Draft }
-import ./forecast { Forecast }
+import ./greedy
 import ./network { Network }
-import ./search
 
 // Drafts in which every parcel is worth sending, with their lanes and the whole plan's profit.
 pub data Gathering { drafts: List<Draft>, lanes: Set<Lane>, profit: Money }
@@ -77,14 +77,14 @@ pub fn thin_out(take drafts: List<Draft>, forecasts: [Forecast], take open: Netw
     for lane in closing { open.ban(lane) }
     drafts.parallel_each((style, edit draft) => {
       if draft.sent().any(flow => closing.has(flow.lane)) {
-        draft = search.replacement(forecasts, style, open)
+        draft = greedy.replacement(forecasts, style, open)
       }
     })
   }
 }
 
 fn gather_along(forecasts: [Forecast], open: Network) -> Gathering {
-  drafts = parallel.filled_by(forecasts.size, style => search.redraft(forecasts, style, open))
+  drafts = parallel.filled_by(forecasts.size, style => greedy.redraft(forecasts, style, open))
   thin_out(drafts, forecasts, open)
 }
 

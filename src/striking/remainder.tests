@@ -1,6 +1,6 @@
-import ./forecast
-import ./plan
-import ./helpers { chain_of, month }
+import ../forecast
+import ../helpers { chain_of, month }
+import ../plan
 
 // Leeds's T-shirts need both parcels, and its hats need only York's.
 const lines: List<Str> = [

@@ -1,9 +1,9 @@
 // The exact numbers of garments by which an agreed parcel could shrink or grow again, without
 // spoiling a run.
-import ./chain { Lane, Money, Price }
+import ../chain { Lane, Money, Price }
+import ../forecast { Forecast }
+import ../parcels { Line }
 import ./cuts { is_relied_on }
-import ./forecast { Forecast }
-import ./parcels { Line }
 import ./remainder { Remainder, Versions }
 
 // Lines to hold back and to restore. Bit n of `flips` is set if the menu's line n is among them.

@@ -2,20 +2,20 @@
 part recovery
 
 import random
+import ../chain { Chain, Money, Price }
+import ../demand { Season }
+import ../forecast { Forecast, is_for }
+import ../ledger
+import ../limits { Limit, Limits, are_kept, keeps_limits }
+import ../plan { Plan }
+import ../search/draft { Draft }
+import ../search/gathering
+import ../search/greedy
+import ../search/network { Network }
 import ./annealing { Scale }
-import ./chain { Chain, Money, Price }
-import ./demand { Season }
-import ./draft { Draft }
-import ./forecast { Forecast, is_for }
-import ./gathering
-import ./ledger
-import ./limits { Limit, Limits, are_kept, keeps_limits }
-import ./network { Network }
 import ./packing
-import ./plan { Plan }
 import ./pricing
-import ./search
-import ./shaking
+import ./random_restarts
 import ./swaps
 import ./trimming
 
@@ -58,7 +58,7 @@ fn Brief.finish(self, edit sketch: Sketch) {
   @settle(edit sketch)
   swaps.add_swaps(edit sketch.drafts, @forecasts, edit sketch.network)
   for _ in 0..2 {
-    if search.run_round(edit sketch.drafts, @forecasts, edit sketch.network) == 0 { break }
+    if greedy.run_round(edit sketch.drafts, @forecasts, edit sketch.network) == 0 { break }
   }
 
   @settle(edit sketch)
@@ -159,7 +159,7 @@ fn Brief.refine(self, edit sketch: Sketch) {
   var rng = random.new(1)  // The same input always gives the same plan.
   for _ in 0..min(100, shake_effort / effort_to_search(@chain)) {
     var shaken = copy sketch
-    shaking.shake(edit shaken.drafts, @forecasts, edit shaken.network, edit rng)
+    random_restarts.shake(edit shaken.drafts, @forecasts, edit shaken.network, edit rng)
     @finish(edit shaken)
     if @profit(shaken) >= @profit(sketch) { sketch = shaken }
   }

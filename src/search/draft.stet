@@ -2,12 +2,12 @@
 // what would be earned by sending a keeper some more.
 part revisions, sharing
 
-import ./allocation { Pack }
-import ./chain { Chain, Count, Lane, Money, Style }
-import ./forecast { Forecast }
-import ./gains
+import ../allocation { Pack }
+import ../chain { Chain, Count, Lane, Money, Style }
+import ../forecast { Forecast }
+import ../gains
+import ../ledger { Flow }
 import ./knapsack { Piece }
-import ./ledger { Flow }
 
 // A store that could send garments to a keeper, with the cost for each one.
 pub data Source { store: Int, handling: Money }

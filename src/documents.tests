@@ -1,6 +1,6 @@
 import ./helpers { month, random_chain }
 import ./input
-import ./plan { propose }
+import ./search/proposal { propose }
 
 fn styles_file(chain: Chain) -> Text {
   var text = "style,price,clearance_price,sizes,core_sizes\n"

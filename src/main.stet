@@ -8,9 +8,9 @@ import ./demand { Percent, Season, Weeks }
 import ./documents { Document }
 import ./input { Amount, ParcelNumbers }
 import ./limits { Limits }
-import ./plan
 import ./report
 import ./fitting/fitting
+import ./search/proposal
 import ./striking/striking
 
 // Nothing is written but by the call that saves a whole folder, and the writer that it lends.
@@ -121,7 +121,7 @@ fn main() -> u8 {
     broken_pace: options.broken_pace,
   }
 
-  unlimited = plan.propose(chain, season, options.max_parcels, options.min_profit?.price else 0)
+  unlimited = proposal.propose(chain, season, options.max_parcels, options.min_profit?.price else 0)
   profit_without_limits = options.limits.map(_ => unlimited.whole_profit())
   var proposed = fitting.within_limits(chain, season, options.max_parcels, limits, unlimited)
   var profit_before_striking: Money? = none

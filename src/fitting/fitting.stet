@@ -12,6 +12,7 @@ import ../search/draft { Draft }
 import ../search/gathering
 import ../search/greedy
 import ../search/network { Network }
+import ../search/proposal
 import ./annealing { Scale }
 import ./packing
 import ./pricing
@@ -40,7 +41,7 @@ spec fn Brief.is_met_by(self, made: Plan) -> Bool {
 type Sketch { drafts: List<Draft>, network: Network }
 
 fn Brief.blank_sketch(self) -> Sketch {
-  var network = Network(@chain, @max_parcels, plan.margin_for(@min_profit))
+  var network = Network(@chain, @max_parcels, proposal.margin_for(@min_profit))
   network.ledger.set_limits(@limits)
   Sketch { drafts: @forecasts.map(each => Draft(each, @chain.stores.size)), network }
 }
@@ -49,7 +50,7 @@ fn Brief.blank_sketch(self) -> Sketch {
 // pay with other contents, so it's then allowed again.
 fn Brief.settle(self, edit sketch: Sketch) {
   trimming.settle(edit sketch.drafts, @forecasts, edit sketch.network)
-  sketch.network.lift_bans(@chain, plan.margin_for(@min_profit))
+  sketch.network.lift_bans(@chain, proposal.margin_for(@min_profit))
 }
 
 // Settles the sketch, and then fills the space that's left. Repacking has to be last, since it's
@@ -185,7 +186,7 @@ fn Brief.best_sketch(self, unlimited: Plan) -> Sketch {
   if @profit(sketch) < likely { @keep_better(edit sketch, @cut_down(unlimited)) }
   has_lost_much =
     @profit(sketch) < unlimited.whole_profit() - unlimited.whole_profit().div(20, :down)
-  if has_lost_much and plan.may_have_stalled(@chain, unlimited) {
+  if has_lost_much and proposal.may_have_stalled(@chain, unlimited) {
     @keep_better(edit sketch, @regather(unlimited, @profit(sketch)))
   }
 

@@ -13,7 +13,7 @@ fn fit(chain: Chain, limits: [Limits], max_parcels: Int? = none, min_profit: Pri
     month,
     max_parcels,
     limits,
-    plan.propose(chain, month, max_parcels, min_profit),
+    proposal.propose(chain, month, max_parcels, min_profit),
   )
 }
 
@@ -50,7 +50,7 @@ test "a plan keeps the limits, and a store that gives up a style sends all of it
 
 test "limits that the plan meets exactly don't change it" (seed: Int) {
   chain = random_chain(seed)
-  unlimited = plan.propose(chain, month).parcels
+  unlimited = proposal.propose(chain, month).parcels
   exact = List.filled_by(chain.stores.size, store => {
     work = limits.workload_of(unlimited, store)
     Limits {
@@ -75,7 +75,7 @@ test "a parcel carries two styles that fill its space, and not a denser one that
   chain = chain_of(lines, "Leeds,York,5,0")
   limits: List<Limits> =
     each([Limits { max_garments: 4 }, Limits {}], [Limits {}, Limits { room: 4 }])
-  [whole] = plan.propose(chain, month).parcels else panic("there's one lane")
+  [whole] = proposal.propose(chain, month).parcels else panic("there's one lane")
   expect whole.lines[0].gain * 2 > whole.lines[1].gain * 3
   expect fit(chain, limits).parcels.map(parcel => parcel.lines) == [whole.lines[1..]]
 }
@@ -160,7 +160,7 @@ test "a plan is never empty where two stores could swap one whole run each" {
   for seed in 0..400 {
     chain = deep_chain(seed)
     limits = cramped_limits(seed, chain)
-    unlimited = plan.propose(chain, month, min_profit: Money(seed % 3 * 10))
+    unlimited = proposal.propose(chain, month, min_profit: Money(seed % 3 * 10))
 
     // The rule mustn't rest on the luck of annealing.
     fitted = within_limits(chain, month, none, limits, unlimited, walk_steps: 0)
@@ -176,7 +176,7 @@ test "a plan is never empty where two stores could swap one whole run each" {
 // Returns the percentage of the profit without limits that's earned within these.
 fn share_kept(chain: Chain, limits: Limits) -> Int {
   100 * fit(chain, chain.stores.map(_ => limits)).whole_profit().units
-    / plan.propose(chain, month).whole_profit().units
+    / proposal.propose(chain, month).whole_profit().units
 }
 
 test "with many styles to exchange, stores that have no room lose little" {
@@ -211,7 +211,7 @@ test "over many small chains, a plan earns nearly what an exhaustive search does
   for seed in 0..2400 {
     chain = random_chain(seed, max_stores: 4, max_styles: 5)
     limits = random_limits(seed, chain)
-    if is_allowed(loads_of(plan.propose(chain, month).parcels), limits) { continue }
+    if is_allowed(loads_of(proposal.propose(chain, month).parcels), limits) { continue }
     best = exhaustive.best_profit(chain, limits)
     found += min(fit(chain, limits).whole_profit(), best)
     possible += best
@@ -230,7 +230,7 @@ test "an annealed plan keeps the limits, and a store that gives up a style sends
     limits = cramped_limits(seed, chain)
     max_parcels: Int? = if seed % 3 == 1 { 5 } else { none }
     min_profit: Price = if seed % 3 == 2 { 20 } else { 0 }
-    unlimited = plan.propose(chain, month, max_parcels, min_profit)
+    unlimited = proposal.propose(chain, month, max_parcels, min_profit)
     [plain, annealed] = [0, 35_000].map(
       steps => within_limits(chain, month, max_parcels, limits, unlimited, steps)
     ) else panic("there are two")

@@ -5,7 +5,6 @@ import ../chain { Chain, Lane, Money, Price, max_garments }
 import ../forecast { Forecast }
 import ../ledger { Ledger }
 import ../limits { Limit }
-import ../plan
 import ../search/draft { Draft }
 import ../search/greedy
 import ../search/network { Network }
@@ -76,7 +75,7 @@ fn redraft_all(
     open.set_surcharges(lane => charges.surcharge(lane))
     reprice(chain, edit drafts[first..end], lane => charges.surcharge(lane))
     for draft in drafts[first..end] { network.ledger.remove(draft.sent()) }
-    plan.reconsider(forecasts[first..end], edit drafts[first..end], open)
+    greedy.reconsider(forecasts[first..end], edit drafts[first..end], open)
     for draft in drafts[first..end] { network.ledger.add(draft.sent()) }
   }
 }

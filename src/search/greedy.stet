@@ -200,6 +200,15 @@ pub fn replacement(forecasts: [Forecast], style: Int, network: Network) -> Draft
   draft
 }
 
+// The search commits each style to the first parcel that suits it, before it knows which others
+// will go. Now that it does, a fresh start often finds a style better keepers.
+pub fn reconsider(forecasts: [Forecast], edit drafts: [Draft], network: Network) {
+  drafts.parallel_each((style, edit draft) => {
+    fresh = redraft(forecasts, style, network)
+    if fresh.net_worth() > draft.net_worth() { draft = fresh }
+  })
+}
+
 // Adds every parcel that pays by itself out of what the drafts leave alone, best first. A deal only
 // takes moves away from the others, so one look at each route is enough.
 pub fn add_leftovers(edit drafts: [Draft], forecasts: [Forecast], edit network: Network) {

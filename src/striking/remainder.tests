@@ -1,6 +1,7 @@
 import ../forecast
 import ../helpers { chain_of, month }
 import ../plan
+import ../search/proposal { propose }
 
 // Leeds's T-shirts need both parcels, and its hats need only York's.
 const lines: List<Str> = [
@@ -16,7 +17,7 @@ const from_york = Lane { from: 1, to: 0 }
 // Returns the plan, and what's left without Hull's parcel.
 fn without_hull(york_cost: Str) -> (Plan, Remainder) {
   chain = chain_of(lines, "York,Leeds,{york_cost},0\nHull,Leeds,1,0")
-  agreed = plan.propose(chain, month)
+  agreed = propose(chain, month)
   hull = agreed.parcels.first_where(parcel => parcel.lane.from == 2) else panic("Hull sends one")
   var left = Remainder(agreed, List.filled(3, Limits {}))
   left.hold(forecast.for_chain(chain, month), hull.lane, hull.lines)

@@ -11,12 +11,13 @@ import ../parcels { Line, Parcel }
 import ../fitting/fitting
 import ../search/draft { Draft, Source }
 import ../search/network { Network }
+import ../search/proposal { propose }
 
 fn no_limits(chain: Chain) -> List<Limits> { chain.stores.map(_ => Limits {}) }
 
 // Returns each parcel's number and styles, once these have been struck.
 fn left_of(chain: Chain, numbers: [Int], min_profit: Price = 0) -> List<(Int, List<Int>)> {
-  agreed = plan.propose(chain, month, min_profit: min_profit)
+  agreed = propose(chain, month, min_profit: min_profit)
   left = strike(chain, month, no_limits(chain), agreed, Set.of(numbers))
   left.parcels.map(parcel => (left.number_of(parcel), parcel.lines.map(line => line.style)))
 }
@@ -39,10 +40,10 @@ test "a parcel goes without the style that needed a struck one" {
 
 test "a parcel stays at home if what's left of it misses the least profit" {
   chain = chain_of(partners, "*,Leeds,1,0")
-  profit = strike(chain, month, no_limits(chain), plan.propose(chain, month), Set.of([2])).profit()
+  profit = strike(chain, month, no_limits(chain), propose(chain, month), Set.of([2])).profit()
   dearer = chain_of(partners, "York,Leeds,{profit - 9},0\nHull,Leeds,1,0")
   expect left_of(dearer, [], 11).size == 2
-  york = plan.propose(dearer, month).numbers[Lane { from: 1, to: 0 }]
+  york = propose(dearer, month).numbers[Lane { from: 1, to: 0 }]
   expect left_of(dearer, [3 - york], 10) == [(york, [1])]
   expect left_of(dearer, [3 - york], Money(10.01)) == []
 }
@@ -78,7 +79,7 @@ test "a parcel that no longer pays goes without the style that loses, if that sa
 fn left_with_room(lines: [Str], costs: Str, room: Limit) -> List<(Int, Int, Int)> {
   chain = chain_of(lines, costs)
   limits = chain.stores.map(name => Limits { room: if name == "York" { room } else { none } })
-  agreed = plan.propose(chain, month)
+  agreed = propose(chain, month)
   expect are_kept(limits, agreed.parcels)
   from_york = agreed.parcels.filter(parcel => chain.stores[parcel.lane.from] == "York")
   left =
@@ -110,7 +111,7 @@ test "where no store has room, a ring of parcels goes whole or not at all" {
     "Leeds Cap 0,4,4 0,3,3",
   ]
   chain = chain_of(lines, "Leeds,York,1,0\nYork,Hull,1,0\nHull,Leeds,1,0")
-  agreed = plan.propose(chain, month)
+  agreed = propose(chain, month)
   expect agreed.parcels.size == 3
   expect strike(chain, month, List.filled(3, Limits { room: 0 }), agreed, Set.of([
     each(1..=3),
@@ -123,7 +124,7 @@ data Trial { market: Market, limits: List<Limits>, agreed: Plan, numbers: Set<In
 fn random_trial(seed: Int, min_profit: Price, has_limits: Bool) -> Trial {
   chain = random_chain(seed, max_styles: 8)
   limits = if has_limits { random_limits(seed, chain) } else { no_limits(chain) }
-  unlimited = plan.propose(chain, month, min_profit: min_profit)
+  unlimited = propose(chain, month, min_profit: min_profit)
   agreed = fitting.within_limits(chain, month, none, limits, unlimited)
   var rng = random.stream(seed, 2)
   numbers =
@@ -218,7 +219,7 @@ test "where no store has room and few parcels go, a strike doesn't unravel the p
   set_time_limit(120s)
   chain = random_chain(1, max_stores: 30, max_styles: 150)
   limits = chain.stores.map(_ => Limits { max_parcels: 3, room: 0 })
-  agreed = fitting.within_limits(chain, month, none, limits, plan.propose(chain, month))
+  agreed = fitting.within_limits(chain, month, none, limits, propose(chain, month))
   expect agreed.parcels.size >= 50
   var trials = 0, untouched = 0
   for number in 1..=agreed.parcels.size by 5 {
@@ -278,7 +279,7 @@ test "nor could it when many parcels are struck, which is when cuts overlap" {
   set_time_limit(120s)
   chain = random_chain(5, max_stores: 30, max_styles: 150)
   limits = chain.stores.map(_ => Limits { room: 2 })
-  agreed = fitting.within_limits(chain, month, none, limits, plan.propose(chain, month))
+  agreed = fitting.within_limits(chain, month, none, limits, propose(chain, month))
   step = each(4, 6)
   numbers = Set.of(List.filled_by(agreed.parcels.size.ceil_div(step), at => 1 + step * at))
   left = strike(chain, month, limits, agreed, numbers)
@@ -291,7 +292,7 @@ test "a strike never leaves nothing where two stores could swap one agreed run e
   for seed in 0..300 {
     chain = deep_chain(seed)
     (limits, forecasts) = (cramped_limits(seed, chain), forecast.for_chain(chain, month))
-    unlimited = plan.propose(chain, month, min_profit: Money(seed % 3 * 10))
+    unlimited = propose(chain, month, min_profit: Money(seed % 3 * 10))
     agreed = fitting.within_limits(chain, month, none, limits, unlimited, walk_steps: 0)
     for number in 1..=agreed.parcels.size {
       numbers = Set.of([number])

@@ -1,10 +1,12 @@
 import random
-import ./chain { Count, Lane, Money, Style }
-import ./exhaustive
-import ./helpers { chain_of, month, random_chain, scattered_chain }
-import ./limits { Limits }
-import ./model { Market, has_core_sizes }
-import ./parcels { Line }
+import ../allocation { Allocation, Pack }
+import ../chain { Count, Lane, Money, Style }
+import ../exhaustive
+import ../gains { whole_gain }
+import ../helpers { chain_of, month, random_chain, scattered_chain }
+import ../limits { Limits }
+import ../model { Market, has_core_sizes }
+import ../parcels { Line, Parcel }
 
 test "a parcel that would ride on its partner's gain isn't proposed" {
   // The run gains 13.95 in all, which would cover both parcels, but Hull's share is 6.98.

@@ -45,17 +45,16 @@ fn allocate(chain: Chain, style: Int, packs: [Pack]) -> Allocation {
   }
 }
 
-// Drafts make a plan only if every parcel pays and makes the least profit. Parcels to one store can
+// Packs make a plan only if every parcel pays and makes the least profit. Parcels to one store can
 // undercut each other, and the rest may pay once its worst has gone. So `losing` has only those.
 pub type Booking = paying(Plan) | losing(List<Parcel>)
 
-// Works out the drafts' parcels, and leaves just their lanes open.
+// Works out the parcels that carry these packs, which are by style.
 pub fn book(
   chain: Chain,
   forecasts: [Forecast],
   min_profit: Price,
-  drafts: [Draft],
-  edit network: Network,
+  packs: [List<Pack>],
 ) -> Booking {
   proved require is_for(forecasts, chain)
   claim if result is :paying(plan) {
@@ -64,11 +63,9 @@ pub fn book(
       and plan.min_profit == min_profit
   }
 
-  allocations =
-    parallel.filled_by(chain.styles.size, style => allocate(chain, style, drafts[style].packs()))
+  allocations = parallel.filled_by(chain.styles.size, style => allocate(chain, style, packs[style]))
   var proposed = parcels.assemble(chain, forecasts, allocations)
   proposed.sort_by(parcel => (-parcel.profit(), parcel.lane.from, parcel.lane.to))
-  network.open_only(Set.of(proposed.map(parcel => parcel.lane)))
   losers = proposed.filter(parcel => not parcel.is_worth_sending(min_profit))
   if not losers.is_empty() {
     by_keeper = losers.group_by(parcel => parcel.lane.to)
@@ -139,14 +136,6 @@ pub fn Plan.without(
   }
 
   Plan { ..copy self, allocations, parcels: left, gain: whole_gain(forecasts, allocations) }
-}
-
-// Returns a draft for each style, from which a search can go on.
-pub fn Plan.drafts(self, chain: Chain, forecasts: [Forecast]) -> List<Draft> {
-  parallel.filled_by(
-    forecasts.size,
-    style => Draft.with_packs(forecasts[style], chain, @allocations[style].packs),
-  )
 }
 
 pub fn Plan.number_of(self, parcel: Parcel) -> Int { @numbers[parcel.lane] }

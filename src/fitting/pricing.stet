@@ -8,6 +8,7 @@ import ../limits { Limit }
 import ../search/draft { Draft }
 import ../search/greedy
 import ../search/network { Network }
+import ../search/sketch { Sketch }
 import ./trimming
 
 // A price for each garment, in cents. `base` follows the strain slowly, and the price runs ahead of
@@ -51,40 +52,31 @@ fn Charges.surcharge(self, lane: Lane) -> Money {
   @sending[lane.from].price + @holding[lane.to].price - @holding[lane.from].price
 }
 
-fn reprice(chain: Chain, edit drafts: [Draft], surcharge: fn(Lane) -> Money) {
-  for edit draft in drafts {
-    draft.set_handling(lane => chain.rates[lane].per_garment + surcharge(lane))
-  }
+fn reprice(chain: Chain, edit sketch: Sketch, styles: [Int], surcharge: fn(Lane) -> Money) {
+  sketch.set_handling(styles, lane => chain.rates[lane].per_garment + surcharge(lane))
 }
 
 // If every style answered the same prices, they'd all crowd into the same stores.
 const batches = 4
 
 // Plans each style again with the parcels that are going, and adjusts the charges as it goes.
-fn redraft_all(
-  chain: Chain,
-  edit drafts: [Draft],
-  forecasts: [Forecast],
-  edit network: Network,
-  edit charges: Charges,
-) {
-  var open = network.open_part()
+fn redraft_all(chain: Chain, edit sketch: Sketch, edit charges: Charges) {
+  var open = sketch.network.open_part()
+  all = sketch.styles()
   for batch in 0..batches {
-    (first, end) = (batch * drafts.size / batches, (batch + 1) * drafts.size / batches)
-    charges.adjust(network.ledger)
+    styles = all[batch * all.size / batches..(batch + 1) * all.size / batches]
+    charges.adjust(sketch.network.ledger)
     open.set_surcharges(lane => charges.surcharge(lane))
-    reprice(chain, edit drafts[first..end], lane => charges.surcharge(lane))
-    for draft in drafts[first..end] { network.ledger.remove(draft.sent()) }
-    greedy.reconsider(forecasts[first..end], edit drafts[first..end], open)
-    for draft in drafts[first..end] { network.ledger.add(draft.sent()) }
+    reprice(chain, edit sketch, styles, lane => charges.surcharge(lane))
+    greedy.reconsider(edit sketch, styles, open)
   }
 }
 
 // Returns what the lane's parcel adds at today's prices, beyond its fixed cost.
-fn worth_of(drafts: [Draft], forecasts: [Forecast], network: Network, lane: Lane) -> Money {
-  var worth = -network.route(lane).fixed_cost()
-  for style, draft in drafts {
-    if draft.removal(forecasts[style], lane) is some(effect) { worth -= effect.profit }
+fn worth_of(sketch: Sketch, lane: Lane) -> Money {
+  var worth = -sketch.network.route(lane).fixed_cost()
+  for style, draft in sketch.drafts {
+    if draft.removal(sketch.forecasts[style], lane) is some(effect) { worth -= effect.profit }
   }
 
   worth
@@ -92,62 +84,47 @@ fn worth_of(drafts: [Draft], forecasts: [Forecast], network: Network, lane: Lane
 
 // Closes the lanes that aren't worth their space. If a store has no parcel to spare, it closes its
 // worst too, and if the chain has none, its worst quarter. The search may then find better ones.
-fn close_weak_lanes(edit drafts: [Draft], forecasts: [Forecast], edit network: Network) {
-  ranked =
-    parallel.map(network.open_lanes(), lane => (worth_of(drafts, forecasts, network, lane), lane))
-  to_replace = if network.is_full() { ranked.size.ceil_div(4) } else { 0 }
+fn close_weak_lanes(edit sketch: Sketch) {
+  ranked = parallel.map(sketch.network.open_lanes(), lane => (worth_of(sketch, lane), lane))
+  to_replace = if sketch.network.is_full() { ranked.size.ceil_div(4) } else { 0 }
   for rank, (worth, lane) in ranked.sorted_by(((worth, _)) => worth) {
     // A lane that was weak may have taken over from one that has just closed.
-    is_weak = worth <= 0 and worth_of(drafts, forecasts, network, lane) <= 0
-    if is_weak or rank < to_replace or not network.ledger.can_send_another(lane.from) {
-      trimming.empty(edit drafts, forecasts, edit network.ledger, lane)
-      network.close(lane)
+    is_weak = worth <= 0 and worth_of(sketch, lane) <= 0
+    if is_weak or rank < to_replace or not sketch.network.ledger.can_send_another(lane.from) {
+      trimming.empty(edit sketch.drafts, sketch.forecasts, edit sketch.network.ledger, lane)
+      sketch.network.close(lane)
     }
   }
 }
 
 // Runs a round of the search in which each store may pass its garments and its room by `slack`.
-fn overshoot(
-  edit drafts: [Draft],
-  forecasts: [Forecast],
-  edit network: Network,
-  slack: Int,
-) -> Money {
-  limits = copy network.ledger.limits
-  network.ledger.set_limits(limits.map(each => each.loosened(slack)))
-  added = greedy.run_round(edit drafts, forecasts, edit network)
-  network.ledger.set_limits(limits)
+fn overshoot(edit sketch: Sketch, slack: Int) -> Money {
+  limits = copy sketch.network.ledger.limits
+  sketch.network.ledger.set_limits(limits.map(each => each.loosened(slack)))
+  added = greedy.run_round(edit sketch)
+  sketch.network.ledger.set_limits(limits)
   added
 }
 
-// Fills blank drafts so that they come close to the limits, though some stores will still be over.
-pub fn negotiate(
-  chain: Chain,
-  edit drafts: [Draft],
-  forecasts: [Forecast],
-  edit network: Network,
-  turns: Int,
-) {
-  earned = overshoot(edit drafts, forecasts, edit network, max_garments + 1)
+// Fills a blank sketch so that it comes close to the limits, though some stores will still be over.
+pub fn negotiate(chain: Chain, edit sketch: Sketch, turns: Int) {
+  earned = overshoot(edit sketch, max_garments + 1)
   if earned == 0 { return }
   free = chain.stores.map(_ => Charge {})
-  scale = F64(earned.units) / F64(network.ledger.garments())
+  scale = F64(earned.units) / F64(sketch.network.ledger.garments())
   var charges = Charges { sending: free, holding: free, scale }
   for turn in 0..turns {
-    for _ in 0..2 {
-      redraft_all(chain, edit drafts, forecasts, edit network, edit charges)
-    }
-
-    network.set_surcharges(lane => charges.surcharge(lane))
-    reprice(chain, edit drafts, lane => charges.surcharge(lane))
-    _ = trimming.drop_losers(edit drafts, forecasts, edit network)
-    if turn < turns - 1 { close_weak_lanes(edit drafts, forecasts, edit network) }
+    for _ in 0..2 { redraft_all(chain, edit sketch, edit charges) }
+    sketch.network.set_surcharges(lane => charges.surcharge(lane))
+    reprice(chain, edit sketch, sketch.styles(), lane => charges.surcharge(lane))
+    _ = trimming.drop_losers(edit sketch.drafts, sketch.forecasts, edit sketch.network)
+    if turn < turns - 1 { close_weak_lanes(edit sketch) }
 
     // This leaves space for a new parcel, but not for every sender to choose the same store.
-    slack = network.ledger.garments() / chain.stores.size / 8 + 3
-    _ = overshoot(edit drafts, forecasts, edit network, slack)
+    slack = sketch.network.ledger.garments() / chain.stores.size / 8 + 3
+    _ = overshoot(edit sketch, slack)
   }
 
-  network.set_surcharges(_ => 0)
-  reprice(chain, edit drafts, _ => 0)
+  sketch.network.set_surcharges(_ => 0)
+  reprice(chain, edit sketch, sketch.styles(), _ => 0)
 }

@@ -4,15 +4,16 @@ import ../forecast
 import ../helpers { chain_of, month, random_chain, random_limits }
 import ../limits { Limits }
 import ../search/greedy
+import ../search/sketch { Sketch }
 
 // Searches with no limits, and then trims to these.
 fn trimmed(chain: Chain, limits: [Limits]) -> List<Draft> {
   forecasts = forecast.for_chain(chain, month)
-  var drafts = forecasts.map(each => Draft(each, chain.stores.size)), network = Network(chain)
-  _ = greedy.improve(edit drafts, forecasts, edit network)
-  network.ledger.set_limits(limits)
-  settle(edit drafts, forecasts, edit network)
-  drafts
+  var sketch = Sketch.blank(forecasts, Network(chain))
+  _ = greedy.improve(edit sketch)
+  sketch.network.ledger.set_limits(limits)
+  settle(edit sketch.drafts, forecasts, edit sketch.network)
+  sketch.drafts
 }
 
 fn routes_of(drafts: [Draft]) -> List<List<(Int, Int)>> {

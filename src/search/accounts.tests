@@ -4,6 +4,7 @@ import ../forecast
 import ../helpers { month, random_chain }
 import ../parcels
 import ./greedy
+import ./sketch { Sketch }
 
 // Returns each parcel's garments and profit, as a plan would book them.
 fn booked(chain: Chain, drafts: [Draft]) -> Map<Lane, (Int, Money)> {
@@ -22,8 +23,9 @@ fn Accounts.figures(self) -> Map<Lane, (Int, Money)> {
 test "the accounts agree with the booked parcels, to the cent, as packs are taken out" (seed: Int) {
   chain = random_chain(seed)
   forecasts = forecast.for_chain(chain, month)
-  var drafts = forecasts.map(each => Draft(each, chain.stores.size)), network = Network(chain)
-  _ = greedy.improve(edit drafts, forecasts, edit network)
+  var sketch = Sketch.blank(forecasts, Network(chain))
+  _ = greedy.improve(edit sketch)
+  var drafts = copy sketch.drafts, network = copy sketch.network
   var accounts = Accounts(drafts, forecasts, network)
   for lane in network.open_lanes() {
     expect accounts.figures() == booked(chain, drafts)

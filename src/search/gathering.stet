@@ -4,13 +4,13 @@
 import parallel
 import ../chain { Chain, Lane, Money }
 import ../forecast { Forecast }
+import ../plan { Plan }
 import ./accounts { Accounts }
+import ./brief { Brief }
 import ./draft { Draft }
 import ./greedy
 import ./network { Network }
-
-// Drafts in which every parcel is worth sending, with their lanes and the whole plan's profit.
-pub data Gathering { drafts: List<Draft>, lanes: Set<Lane>, profit: Money }
+import ./sketch { Sketch }
 
 // Returns whether two broken runs of a style would seldom make a range, by trying each with the
 // next.
@@ -63,71 +63,68 @@ fn next_to_close(lanes: [Lane], loser_count: Int, network: Network) -> Set<Lane>
 
 // Closes lanes until every parcel is worth sending, and there are no more than may go. It pays no
 // heed to garments or room.
-pub fn thin_out(take drafts: List<Draft>, forecasts: [Forecast], take open: Network) -> Gathering {
+pub fn thin_out(edit sketch: Sketch) {
   loop {
-    accounts = Accounts(drafts, forecasts, open)
-    lanes = accounts.weakest_first()
-    closing = next_to_close(lanes, accounts.loser_count(), open)
-    if closing.is_empty() {
-      fixed_costs = lanes.sum(lane => open.route(lane).rate.per_parcel)
-      profit = drafts.sum(draft => draft.profit()) - fixed_costs
-      return Gathering { drafts, lanes: Set.of(lanes), profit }
-    }
-
-    for lane in closing { open.ban(lane) }
-    drafts.parallel_each((style, edit draft) => {
-      if draft.sent().any(flow => closing.has(flow.lane)) {
-        draft = greedy.replacement(forecasts, style, open)
-      }
-    })
+    accounts = Accounts(sketch.drafts, sketch.forecasts, sketch.network)
+    closing = next_to_close(accounts.weakest_first(), accounts.loser_count(), sketch.network)
+    if closing.is_empty() { break }
+    greedy.do_without(edit sketch, closing)
   }
+
+  sketch.open_lanes_in_use()
 }
 
-fn gather_along(forecasts: [Forecast], open: Network) -> Gathering {
+fn gather_along(forecasts: [Forecast], take open: Network) -> Sketch {
   drafts = parallel.filled_by(forecasts.size, style => greedy.redraft(forecasts, style, open))
-  thin_out(drafts, forecasts, open)
+  var sketch = Sketch(forecasts, drafts, open)
+  thin_out(edit sketch)
+  sketch
 }
 
 // Tries the likeliest hubs one at a time. It then doubles their number for as long as that adds a
-// fifth to the profit, or anything at all once that's above `to_beat`.
-pub fn gather(forecasts: [Forecast], network: Network, to_beat: Money) -> Gathering {
-  blank = forecasts.map(each => Draft(each, network.inbound.size))
-  appetites =
-    parallel.filled_by(network.inbound.size, store => appetite(blank, forecasts, network, store))
+// fifth to the profit, or anything at all once that's above `to_beat`. The sketch has only the
+// lanes that were tried for it, as if the rest had been banned.
+pub fn gather(forecasts: [Forecast], network: Network, to_beat: Money) -> Sketch {
+  from forecasts
+
+  var best = Sketch.blank(forecasts, network.with_only(_ => false))
+  appetites = parallel.filled_by(
+    network.inbound.size,
+    store => appetite(best.drafts, forecasts, network, store),
+  )
   hubs = List.filled_by(appetites.size, store => store).sorted_by(store => -appetites[store])
-  var best = Gathering { drafts: blank, lanes: Set(), profit: 0 }
   for hub in hubs.first_items(4) {
     single = gather_along(forecasts, network.with_only(lane => lane.to == hub))
-    if single.profit > best.profit { best = single }
+    if single.profit() > best.profit() { best = single }
   }
 
   var count = 1
   while count < hubs.size {
     count *= 2
-    added = hubs.first_items(count).filter(hub => not best.lanes.any(lane => lane.to == hub))
-    open = network.with_only(lane => best.lanes.has(lane) or added.has(lane.to))
-    (before, wider) = (best.profit, gather_along(forecasts, open))
-    if wider.profit > before { best = wider }
-    needed = if best.profit > to_beat { 0 } else { before.div(5, :down) }
-    if best.profit - before <= needed { break }
+    lanes = Set.of(best.network.open_lanes())
+    added = hubs.first_items(count).filter(hub => not lanes.any(lane => lane.to == hub))
+    open = network.with_only(lane => lanes.has(lane) or added.has(lane.to))
+    (before, wider) = (best.profit(), gather_along(forecasts, open))
+    after = wider.profit()
+    if after > before { best = wider }
+    needed = if max(before, after) > to_beat { 0 } else { before.div(5, :down) }
+    if after - before <= needed { break }
   }
 
   best
 }
 
-// Returns the drafts with their gluts shared out along any lanes, if they then earn more than
-// `to_beat`. That calls for another search, which isn't worth its time for 5% or less.
-pub fn spread(
-  take drafts: List<Draft>,
-  forecasts: [Forecast],
-  network: Network,
-  to_beat: Money,
-) -> List<Draft>? {
-  before = drafts.sum(draft => draft.profit())
-  outlets = network.with_only(_ => true).outlets()
-  drafts.parallel_each((style, edit draft) => draft.share_gluts(forecasts[style], outlets))
+// Returns the plan with its gluts shared out along any lanes, if it then earns more. That calls for
+// another search, which isn't worth its time for 5% or less.
+pub fn spread(brief: Brief, found: Plan) -> Sketch? {
+  from brief
+
+  var drafts = brief.drafts_of(found)
+  (before, to_beat) = (drafts.sum(draft => draft.profit()), found.whole_profit())
+  outlets = brief.network().with_only(_ => true).outlets()
+  drafts.parallel_each((style, edit draft) => draft.share_gluts(brief.forecasts[style], outlets))
   if drafts.sum(draft => draft.profit()) - before <= to_beat.div(20, :down) { return none }
-  lanes = Set.of(drafts.flat_map(draft => draft.sent()).map(flow => flow.lane))
-  thinned = thin_out(drafts, forecasts, network.with_only(lane => lanes.has(lane)))
-  if thinned.profit > to_beat { thinned.drafts } else { none }
+  var sketch = brief.sketch_of(drafts)
+  thin_out(edit sketch)
+  if sketch.profit() > to_beat { sketch } else { none }
 }

@@ -9,6 +9,7 @@ import ../forecast { Forecast }
 import ../ledger { Ledger }
 import ./draft { Draft, Move, Source }
 import ./network { Network, Route }
+import ./sketch { Sketch }
 
 // A proposal to send `keeper` whatever is worth sending along some of its routes, which are given
 // by their positions. `profit` is for each parcel, and may be out of date.
@@ -40,7 +41,8 @@ const offers_per_round = 8
 
 // Returns the best offers to `keeper`, from among its single routes and the sets of routes that
 // complete a run only together.
-fn offers_to(drafts: [Draft], forecasts: [Forecast], network: Network, keeper: Int) -> List<Offer> {
+fn offers_to(sketch: Sketch, keeper: Int) -> List<Offer> {
+  Sketch { forecasts, drafts, network } = sketch
   routes = network.inbound[keeper]
   is_usable = routes.map(route => network.can_use(route))
   var profits = routes.map(route => -route.toll()), joint_profits = Map<List<Int>, Money>()
@@ -102,12 +104,8 @@ fn those_that_fit(drafts: [Draft], take ledger: Ledger, moves: [(Int, Move)]) ->
 }
 
 // `find_move` is asked for each style's move from the offer's sources.
-fn profitable_deal(
-  drafts: [Draft],
-  network: Network,
-  offer: Offer,
-  find_move: fn(Int, [Source]) -> Move?,
-) -> Deal? {
+fn profitable_deal(sketch: Sketch, offer: Offer, find_move: fn(Int, [Source]) -> Move?) -> Deal? {
+  Sketch { drafts, network, .. } = sketch
   if not network.has_room_for(offer.keeper, offer.routes) { return none }
   offered = offer.routes.map(at => network.inbound[offer.keeper][at])
   sources = offered.map(route => route.source())
@@ -123,43 +121,29 @@ fn profitable_deal(
   Deal { moves, routes, profit }
 }
 
-fn best_deal(drafts: [Draft], forecasts: [Forecast], network: Network, offer: Offer) -> Deal? {
-  profitable_deal(drafts, network, offer, (style, sources) => {
-    drafts[style].best_move(forecasts[style], offer.keeper, sources)
+fn best_deal(sketch: Sketch, offer: Offer) -> Deal? {
+  profitable_deal(sketch, offer, (style, sources) => {
+    sketch.drafts[style].best_move(sketch.forecasts[style], offer.keeper, sources)
   })
 }
 
 // The offer has a single route.
-fn lone_deal(drafts: [Draft], forecasts: [Forecast], network: Network, offer: Offer) -> Deal? {
-  profitable_deal(drafts, network, offer, (style, sources) => {
-    drafts[style].lone_move(forecasts[style], offer.keeper, sources[0])
+fn lone_deal(sketch: Sketch, offer: Offer) -> Deal? {
+  profitable_deal(sketch, offer, (style, sources) => {
+    sketch.drafts[style].lone_move(sketch.forecasts[style], offer.keeper, sources[0])
   })
 }
 
-fn accept(
-  edit drafts: [Draft],
-  forecasts: [Forecast],
-  edit network: Network,
-  keeper: Int,
-  deal: Deal,
-) {
-  for (style, move) in deal.moves {
-    network.ledger.add(drafts[style].flows(move))
-    drafts[style].apply(forecasts[style], move)
-  }
-
-  for route in deal.routes { network.open(Lane { from: route.from, to: keeper }) }
+fn accept(edit sketch: Sketch, deal: Deal) {
+  for (style, move) in deal.moves { sketch.apply(style, move) }
 }
 
 // Runs one round, and returns the profit that it added.
-pub fn run_round(edit drafts: [Draft], forecasts: [Forecast], edit network: Network) -> Money {
-  offers = parallel.filled_by(network.inbound.size, keeper => {
-    offers_to(drafts, forecasts, network, keeper)
-  })
-
+pub fn run_round(edit sketch: Sketch) -> Money {
+  offers = parallel.filled_by(sketch.network.inbound.size, keeper => offers_to(sketch, keeper))
   var queue = Heap.of(offers.flat_map(each => each), is_better), added: Money = 0
   while queue.pop(is_better) is some(offer) {
-    deal = best_deal(drafts, forecasts, network, offer) else continue
+    deal = best_deal(sketch, offer) else continue
 
     // Earlier deals may have taken some of what this one counted on.
     profit = deal.profit.div(deal.routes.size, :up)
@@ -168,19 +152,19 @@ pub fn run_round(edit drafts: [Draft], forecasts: [Forecast], edit network: Netw
       continue
     }
 
-    accept(edit drafts, forecasts, edit network, offer.keeper, deal)
+    accept(edit sketch, deal)
     added += deal.profit
   }
 
   added
 }
 
-// Adds moves to the drafts, and returns whether there were any. Both lists are by style. The last
-// rounds take as long as the first and add very little, so it stops once one adds 2% or less.
-pub fn improve(edit drafts: [Draft], forecasts: [Forecast], edit network: Network) -> Bool {
+// Adds moves to the sketch, and returns whether there were any. The last rounds take as long as the
+// first and add very little, so it stops once one adds 2% or less.
+pub fn improve(edit sketch: Sketch) -> Bool {
   var total: Money = 0
   loop {
-    added = run_round(edit drafts, forecasts, edit network)
+    added = run_round(edit sketch)
     total += added
     if added <= total.div(50, :down) { return total > 0 }
   }
@@ -188,35 +172,42 @@ pub fn improve(edit drafts: [Draft], forecasts: [Forecast], edit network: Networ
 
 // Plans one style from the start, using only the parcels that are already going.
 pub fn redraft(forecasts: [Forecast], style: Int, network: Network) -> Draft {
-  var open = network.open_part(), drafts = [Draft(forecasts[style], network.inbound.size)]
-  _ = improve(edit drafts, forecasts[style..style + 1], edit open)
-  drafts[0]
+  var alone = Sketch.blank(forecasts[style..style + 1], network.open_part())
+  _ = improve(edit alone)
+  alone.drafts[0]
 }
 
-// Does that for a draft that has lost a lane, and so can't be kept. It may have shared out a glut.
-pub fn replacement(forecasts: [Forecast], style: Int, network: Network) -> Draft {
-  var draft = redraft(forecasts, style, network)
-  draft.share_gluts(forecasts[style], network.outlets())
-  draft
+// Bans the lanes, and plans the styles that used them again. Those may have shared out a glut.
+pub fn do_without(edit sketch: Sketch, lanes: Set<Lane>) {
+  for lane in lanes { sketch.network.ban(lane) }
+  (forecasts, open) = (sketch.forecasts, sketch.network.open_part())
+  outlets = open.outlets()
+  sketch.replace_each(sketch.styles(), (style, draft) => {
+    if not draft.sent().any(flow => lanes.has(flow.lane)) { return none }
+    var fresh = redraft(forecasts, style, open)
+    fresh.share_gluts(forecasts[style], outlets)
+    fresh
+  })
 }
 
 // The search commits each style to the first parcel that suits it, before it knows which others
-// will go. Now that it does, a fresh start often finds a style better keepers.
-pub fn reconsider(forecasts: [Forecast], edit drafts: [Draft], network: Network) {
-  drafts.parallel_each((style, edit draft) => {
-    fresh = redraft(forecasts, style, network)
-    if fresh.net_worth() > draft.net_worth() { draft = fresh }
+// will go. Now that it does, a fresh start along the `open` lanes often finds it better keepers.
+pub fn reconsider(edit sketch: Sketch, styles: [Int], open: Network) {
+  forecasts = sketch.forecasts
+  sketch.replace_each(styles, (style, draft) => {
+    fresh = redraft(forecasts, style, open)
+    if fresh.net_worth() > draft.net_worth() { fresh } else { none }
   })
 }
 
 // Adds every parcel that pays by itself out of what the drafts leave alone, best first. A deal only
 // takes moves away from the others, so one look at each route is enough.
-pub fn add_leftovers(edit drafts: [Draft], forecasts: [Forecast], edit network: Network) {
-  by_keeper = parallel.filled_by(network.inbound.size, keeper => {
+pub fn add_leftovers(edit sketch: Sketch) {
+  by_keeper = parallel.filled_by(sketch.network.inbound.size, keeper => {
     var found = List<Offer>()
-    for at in 0..network.inbound[keeper].size {
+    for at in 0..sketch.network.inbound[keeper].size {
       offer = Offer { keeper, routes: [at], profit: 0 }
-      deal = lone_deal(drafts, forecasts, network, offer) else continue
+      deal = lone_deal(sketch, offer) else continue
       found.push(Offer { ..offer, profit: deal.profit })
     }
 
@@ -226,7 +217,7 @@ pub fn add_leftovers(edit drafts: [Draft], forecasts: [Forecast], edit network: 
   var offers = by_keeper.flat_map(each => each)
   offers.sort_with(is_better)
   for offer in offers {
-    deal = lone_deal(drafts, forecasts, network, offer) else continue
-    accept(edit drafts, forecasts, edit network, offer.keeper, deal)
+    deal = lone_deal(sketch, offer) else continue
+    accept(edit sketch, deal)
   }
 }

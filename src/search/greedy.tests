@@ -6,13 +6,12 @@ import ../limits { Limits }
 fn proposals(lines: [Str], costs: Str = "*,*,5,0", limits: [Limits] = []) -> List<Text> {
   chain = chain_of(lines, costs)
   forecasts = forecast.for_chain(chain, month)
-  var drafts = forecasts.map(each => Draft(each, chain.stores.size))
-  var network = Network(chain)
-  if not limits.is_empty() { network.ledger.set_limits(limits) }
-  _ = improve(edit drafts, forecasts, edit network)
+  var sketch = Sketch.blank(forecasts, Network(chain))
+  if not limits.is_empty() { sketch.network.ledger.set_limits(limits) }
+  _ = improve(edit sketch)
 
   var found = List<Text>()
-  for style, draft in drafts {
+  for style, draft in sketch.drafts {
     for pack in draft.packs() {
       from = chain.stores[pack.lane.from]
       found.push("{chain.styles[style].name} {from} > {chain.stores[pack.lane.to]} {pack.counts}")

@@ -99,6 +99,11 @@ pub fn Network.open_lanes(self) -> List<Lane> {
   lanes
 }
 
+// Returns what the open lanes' parcels cost, apart from their garments.
+pub fn Network.cost_of_parcels(self) -> Money {
+  @inbound.sum(routes => routes.sum(route => if route.is_open { route.rate.per_parcel } else { 0 }))
+}
+
 // Returns the open lanes from each store.
 pub fn Network.outlets(self) -> List<List<Outlet>> {
   var outlets = @inbound.map(_ => List<Outlet>())

@@ -2,79 +2,53 @@
 import ../chain { Chain, Money, Price }
 import ../demand { Season }
 import ../forecast { Forecast, is_for }
-import ../plan { Plan, book }
+import ../limits { Limits }
+import ../plan { Plan }
+import ./brief { Brief }
 import ./draft { Draft }
 import ./gathering
 import ./greedy
 import ./network { Network }
+import ./sketch { Sketch }
 
 // A parcel that paid when the search accepted it may not any more, or may pay only as one of a
 // pair. This bans such parcels' lanes, and plans their styles again, until every parcel pays and
 // makes the least profit. Each turn bans a lane and opens none, so it ends.
-fn settle(
-  chain: Chain,
-  forecasts: [Forecast],
-  min_profit: Price,
-  edit drafts: [Draft],
-  edit network: Network,
-) -> Plan {
-  proved require is_for(forecasts, chain)
-  claim identical(result.chain, chain) and identical(result.forecasts, forecasts)
-  claim result.min_profit == min_profit
+fn book_without_losers(brief: Brief, edit sketch: Sketch) -> Plan {
+  claim brief.is_met_by(result)
 
   loop {
-    losers = match book(chain, forecasts, min_profit, drafts, edit network) {
-      :paying(plan) => return plan
-      :losing(worst) => worst
+    sketch.open_lanes_in_use()
+    match brief.book(sketch) {
+      :paying(booked) => return booked
+      :losing(worst) => greedy.do_without(edit sketch, Set.of(worst.map(parcel => parcel.lane)))
     }
-
-    var affected = Set<Int>()
-    for parcel in losers {
-      network.ban(parcel.lane)
-      affected.extend(parcel.lines.map(line => line.style))
-    }
-
-    drafts.parallel_each((style, edit draft) => {
-      if affected.has(style) { draft = greedy.replacement(forecasts, style, network) }
-    })
   }
 }
-
-// Returns what a new parcel has to make more than. Exactly the least profit is enough.
-pub fn margin_for(min_profit: Price) -> Money { max(min_profit - Money(0.01), 0) }
 
 // A ban may make other parcels worthwhile, so the search runs again. Few gains are left after this.
 const max_passes = 4
 
-// Searches on from drafts in which every parcel is worth sending, and returns the best plan found.
-fn complete(
-  chain: Chain,
-  forecasts: [Forecast],
-  max_parcels: Int?,
-  min_profit: Price,
-  take drafts: List<Draft>,
-) -> Plan {
-  proved require is_for(forecasts, chain)
-  claim identical(result.chain, chain) and identical(result.forecasts, forecasts)
-  claim result.min_profit == min_profit
+// Searches on from a sketch in which every parcel is worth sending, and returns the best plan
+// found.
+fn complete(brief: Brief, take sketch: Sketch) -> Plan {
+  claim brief.is_met_by(result)
 
-  margin = margin_for(min_profit)
-  var network = Network(chain, max_parcels, margin)
-  var best = settle(chain, forecasts, min_profit, edit drafts, edit network)  // This bans nothing.
-  var best_drafts = copy drafts
+  brief.lift_bans(edit sketch)
+  var profit = book_without_losers(brief, edit sketch).whole_profit()  // This bans nothing.
+  var best = copy sketch
   for _ in 0..max_passes {
-    if not greedy.improve(edit drafts, forecasts, edit network) { break }
-    greedy.reconsider(forecasts, edit drafts, network)
-    plan = settle(chain, forecasts, min_profit, edit drafts, edit network)
-    if plan.whole_profit() > best.whole_profit() { (best, best_drafts) = (plan, copy drafts) }
+    if not greedy.improve(edit sketch) { break }
+    greedy.reconsider(edit sketch, sketch.styles(), sketch.network.open_part())
+    found = book_without_losers(brief, edit sketch).whole_profit()
+    if found > profit { (best, profit) = (copy sketch, found) }
   }
 
-  // A banned lane may pay with other contents, and the search stops early. So this lifts the bans,
-  // and adds what can't make any parcel stop paying.
-  network = Network(chain, max_parcels, margin)
-  network.open_only(Set.of(best.parcels.map(parcel => parcel.lane)))
-  greedy.add_leftovers(edit best_drafts, forecasts, edit network)
-  settle(chain, forecasts, min_profit, edit best_drafts, edit network)
+  // The search stops early, and has banned some lanes. So this adds what can't make any parcel stop
+  // paying.
+  brief.lift_bans(edit best)
+  greedy.add_leftovers(edit best)
+  book_without_losers(brief, edit best)
 }
 
 // The search adds a few parcels at a time, so it can't get going where runs take several, and those
@@ -96,36 +70,31 @@ pub fn propose(
   claim if max_parcels is some(limit) { result.parcels.size <= limit }
   claim result.min_profit == min_profit
 
-  margin = margin_for(min_profit)
   forecasts = forecast.for_chain(chain, season)
-  var drafts = forecasts.map(each => Draft(each, chain.stores.size))
+  brief = Brief(chain, forecasts, max_parcels, min_profit)
+  var start = Sketch.blank(forecasts, Network(chain, max_parcels))
 
   // To the search a margin is one more cost, and it would settle for fewer parcels than could clear
-  // it. So it starts from a pass without one, which `settle` thins out.
-  if margin > 0 {
-    var unhindered = Network(chain, max_parcels)
-    _ = greedy.improve(edit drafts, forecasts, edit unhindered)
-    greedy.reconsider(forecasts, edit drafts, unhindered)
-    _ = settle(chain, forecasts, min_profit, edit drafts, edit unhindered)
+  // it. So it starts from a pass without one, which is then thinned out.
+  if brief.margin() > 0 {
+    _ = greedy.improve(edit start)
+    greedy.reconsider(edit start, start.styles(), start.network.open_part())
+    _ = book_without_losers(brief, edit start)
   }
 
-  var best = complete(chain, forecasts, max_parcels, min_profit, drafts)
-  network = Network(chain, max_parcels, margin)
+  var best = complete(brief, start)
   if may_have_stalled(chain, best) {
-    gathered = gathering.gather(forecasts, network, best.whole_profit())
+    gathered = gathering.gather(forecasts, brief.network(), best.whole_profit())
 
     // Completing it takes as long as the first search, and seldom adds more than a quarter.
-    if gathered.profit > best.whole_profit() - best.whole_profit().div(5, :down) {
-      rival = complete(chain, forecasts, max_parcels, min_profit, gathered.drafts)
+    if gathered.profit() > best.whole_profit() - best.whole_profit().div(5, :down) {
+      rival = complete(brief, gathered)
       if rival.whole_profit() > best.whole_profit() { best = rival }
     }
   }
 
-  if best.parcels.size != max_parcels {
-    drafts = best.drafts(chain, forecasts)
-    if gathering.spread(drafts, forecasts, network, best.whole_profit()) is some(better) {
-      best = complete(chain, forecasts, max_parcels, min_profit, better)
-    }
+  if best.parcels.size != max_parcels and gathering.spread(brief, best) is some(better) {
+    best = complete(brief, better)
   }
 
   if max_parcels is some(limit) and best.parcels.size > limit {

@@ -10,7 +10,6 @@ import ../model { Market, has_core_sizes }
 import ../parcels { Line, Parcel }
 import ../fitting/fitting
 import ../search/draft { Draft, Source }
-import ../search/network { Network }
 import ../search/proposal { propose }
 
 fn no_limits(chain: Chain) -> List<Limits> { chain.stores.map(_ => Limits {}) }
@@ -61,14 +60,15 @@ test "a parcel that no longer pays goes without the style that loses, if that sa
   ]
   chain = chain_of(lines, "York,Leeds,20,5\nHull,Leeds,1,0")
   forecasts = forecast.for_chain(chain, month)
-  var drafts = forecasts.map(each => Draft(each, 3)), network = Network(chain)
+  var drafts = forecasts.map(each => Draft(each, 3))
   givers: List<Source> = [Source { store: 1, handling: 5 }, Source { store: 2, handling: 0 }]
   drafts[0].apply(forecasts[0], drafts[0].trial(forecasts[0], 0, givers))
   for style in 1..=2 {
     drafts[style].apply(forecasts[style], drafts[style].trial(forecasts[style], 0, givers[..1]))
   }
 
-  :paying(agreed) = plan.book(chain, forecasts, 0, drafts, edit network) else panic("both pay")
+  :paying(agreed) =
+    plan.book(chain, forecasts, 0, drafts.map(draft => draft.packs())) else panic("both pay")
   expect agreed.parcels.map(parcel => parcel.lines.size) == [1, 3]
 
   left = strike(chain, month, no_limits(chain), agreed, Set.of([1]))

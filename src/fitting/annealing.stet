@@ -9,6 +9,7 @@ import ../ledger { Flow, Ledger }
 import ../search/accounts { Accounts }
 import ../search/draft { Draft, Outlet, Revision, Source }
 import ../search/network { Network }
+import ../search/sketch { Sketch }
 
 // A typical pack's garments, and its profit in cents.
 pub data Scale { garments: F64, profit: F64 }
@@ -18,23 +19,22 @@ pub data Scale { garments: F64, profit: F64 }
 // `weights` says how heavily each is fined, and `added` is what the whole plan's profit has grown.
 type Walk {
   chain: read Chain,
-  forecasts: [Forecast],
   scale: Scale,
-  max_parcels: Int?,
   max_slack: Int,
   outlets: List<List<Outlet>>,
   in_use: List<List<Outlet>>,
-  drafts: List<Draft>,
+  sketch: Sketch,
   accounts: Accounts,
-  ledger: Ledger,
   weights: List<F64>,
   added: Money = 0,
 }
 
+fn Walk.ledger(self) -> read Ledger { @sketch.network.ledger }
+
 fn Walk.random_revision(self, draft: Draft, edit rng: random.Rng) -> Revision? {
   giver = rng.below(@outlets.size)
   if not draft.can_give(giver) { return none }
-  may_be_new = rng.chance(if @ledger.can_send_another(giver) { 0.5 } else { 0.2 })
+  may_be_new = rng.chance(if @ledger().can_send_another(giver) { 0.5 } else { 0.2 })
   Outlet { to, handling, .. } =
     try rng.choice(if may_be_new { @outlets[giver] } else { @in_use[giver] })
   keepers = draft.keepers_of(giver)
@@ -52,8 +52,8 @@ fn Walk.random_revision(self, draft: Draft, edit rng: random.Rng) -> Revision? {
     1 | 2 => :redirect(lane, to, handling)
     3 | 4 => :split(lane, 1 + rng.below(draft.garments_along(lane)), to, handling)
     5 => :split(lane, 1 + rng.below(3), to, handling)
-    6 => :split(lane, @ledger.excess(keeper), to, handling)
-    else => :split(lane, @ledger.room_left(to), to, handling)
+    6 => :split(lane, @ledger().excess(keeper), to, handling)
+    else => :split(lane, @ledger().room_left(to), to, handling)
   }
 }
 
@@ -79,15 +79,16 @@ fn Walk.allows(self, changes: [Change]) -> Bool {
     total = @in_use.sum(lanes => lanes.size) + changes.sum(each => each.count)
     own = @in_use[store].size
       + changes.sum(each => if each.lane.from == store { each.count } else { 0 })
-    total <= (@max_parcels else total) and own <= (@ledger.limits[store].max_parcels else own)
+    total <= (@sketch.network.max_open else total)
+      and own <= (@ledger().limits[store].max_parcels else own)
   })
 }
 
 // What one store sends, others have to hold. So one that leaves much of the chain's room unused is
 // as much at fault as one that's over.
 fn Walk.imbalance(self, store: Int) -> Int {
-  unused = if @ledger.limits[store].room is none { 0 } else { @ledger.room_left(store) }
-  @ledger.excess(store) + max(unused - @max_slack, 0)
+  unused = if @ledger().limits[store].room is none { 0 } else { @ledger().room_left(store) }
+  @ledger().excess(store) + max(unused - @max_slack, 0)
 }
 
 // The square root makes the last few garments count most, since only none will do.
@@ -105,32 +106,31 @@ fn Walk.added_fines(edit self, flows: [Flow]) -> F64 {
     stores.push_unique(flow.lane.to)
   }
 
-  @ledger.add(flows)
+  @sketch.network.ledger.add(flows)
   after = @fines(stores)
-  @ledger.remove(flows)
+  @sketch.network.ledger.remove(flows)
   after - @fines(stores)
 }
 
 // Tries a random revision, and returns whether it was made. It may lose about `temperature` cents,
 // fines included.
 fn Walk.step(edit self, temperature: F64, edit rng: random.Rng) -> Bool {
-  style = rng.below(@drafts.size)
-  revision = @random_revision(@drafts[style], edit rng) else return false
-  effect = @drafts[style].effect_of(@forecasts[style], revision) else return false
+  style = rng.below(@sketch.drafts.size)
+  revision = @random_revision(@sketch.drafts[style], edit rng) else return false
+  effect = @sketch.effect_of(style, revision) else return false
   changes = @changes(effect.flows)
   if not @allows(changes) { return false }
   profit = effect.profit - changes.sum(each => @chain.rates[each.lane].per_parcel * each.count)
   loss = @added_fines(effect.flows) - F64(profit.units)
   if loss > 0.0 and not rng.chance((-loss / temperature).exp()) { return false }
-  credits = @drafts[style].credits_for(@forecasts[style], effect)
+  credits = @sketch.credits_for(style, effect)
   if not @accounts.can_bear(credits) { return false }
 
   @accounts.enter(credits)
-  @ledger.add(effect.flows)
-  @drafts[style].revise(@forecasts[style], effect)
+  @sketch.revise(style, effect)
   @added += profit
   for Change { lane, count } in changes {
-    @ledger.add_parcels(lane, count)
+    if count > 0 { @sketch.network.open(lane) } else { @sketch.network.close(lane) }
     @in_use[lane.from] =
       @outlets[lane.from].filter(each => @accounts.garments(Lane { ..lane, to: each.to }) > 0)
   }
@@ -150,17 +150,17 @@ fn Walk.reweigh(edit self, was_within: Bool) {
 
 // Returns the best drafts that were within the limits, and what they add to the profit.
 fn wander(start: Walk, stages: Int, seed: Int) -> (List<Draft>, Money) {
-  var walk = copy start, rng = random.new(seed), best = (copy walk.drafts, walk.added)
+  var walk = copy start, rng = random.new(seed), best = (copy walk.sketch.drafts, walk.added)
   for stage in 0..stages {
     temperature = walk.scale.profit * 0.2 * (0.05).pow(F64(stage) / F64(stages))
     var was_within = false
     for _ in 0..steps_per_stage(walk.chain) {
-      if not walk.step(temperature, edit rng) or not walk.ledger.stores_over().is_empty() {
+      if not walk.step(temperature, edit rng) or not walk.ledger().stores_over().is_empty() {
         continue
       }
 
       was_within = true
-      if walk.added > best.1 { best = (copy walk.drafts, walk.added) }
+      if walk.added > best.1 { best = (copy walk.sketch.drafts, walk.added) }
     }
 
     walk.reweigh(was_within)
@@ -171,29 +171,19 @@ fn wander(start: Walk, stages: Int, seed: Int) -> (List<Draft>, Money) {
 
 pub fn steps_per_stage(chain: Chain) -> Int { 5 * chain.stores.size * chain.styles.size }
 
-// Returns the best drafts of four walks. The given ones have to be within the limits, with every
-// parcel worth sending, and so are those. The same `round` always takes the same walks.
-pub fn anneal(
-  chain: Chain,
-  forecasts: [Forecast],
-  drafts: [Draft],
-  network: Network,
-  scale: Scale,
-  stages: Int,
-  round: Int,
-) -> List<Draft> {
+// Returns the best drafts of four walks. The sketch has to be within the limits, with every parcel
+// worth sending, and so are those. The same `round` always takes the same walks.
+pub fn anneal(chain: Chain, sketch: Sketch, scale: Scale, stages: Int, round: Int) -> List<Draft> {
+  network = sketch.network
   everywhere = network.with_only(_ => true)
   start = Walk {
     chain,
-    forecasts,
     scale,
-    max_parcels: network.max_open,
     max_slack: network.ledger.limits.sum(each => Int(each.room else max_garments)) / 2,
     outlets: everywhere.outlets(),
     in_use: network.outlets(),
-    drafts,
-    accounts: Accounts(drafts, forecasts, everywhere),
-    ledger: network.ledger,
+    sketch,
+    accounts: Accounts.along(sketch, everywhere),
     weights: chain.stores.map(_ => 0.2),
   }
 

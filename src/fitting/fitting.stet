@@ -25,28 +25,26 @@ import ./trimming
 type Fitter { brief: Brief, walk_steps: Int }
 
 // Leaves the sketch within the limits, with every parcel worth sending and no lane banned.
-fn Fitter.settle(self, edit sketch: Sketch) {
-  trimming.settle(edit sketch.drafts, @brief.forecasts, edit sketch.network)
+fn Fitter.trim(self, edit sketch: Sketch) {
+  trimming.trim_to_limits(edit sketch)
   @brief.lift_bans(edit sketch)
 }
 
-// Settles the sketch, and then fills the space that's left. Repacking has to be last, since it's
+// Trims the sketch, and then fills the space that's left. Repacking has to be last, since it's
 // what makes sure that nothing which fits and pays is left out.
 fn Fitter.finish(self, edit sketch: Sketch) {
-  @settle(edit sketch)
-  swaps.add_swaps(edit sketch.drafts, @brief.forecasts, edit sketch.network)
+  @trim(edit sketch)
+  swaps.add_swaps(edit sketch)
   for _ in 0..2 {
     if greedy.run_round(edit sketch) == 0 { break }
   }
 
-  @settle(edit sketch)
+  @trim(edit sketch)
 
   // A plan mustn't be empty where two stores could swap a run each.
-  if sketch.network.open_lanes().is_empty() {
-    swaps.add_swaps(edit sketch.drafts, @brief.forecasts, edit sketch.network, is_thorough: true)
-  }
+  if sketch.network.open_lanes().is_empty() { swaps.add_swaps(edit sketch, is_thorough: true) }
 
-  packing.repack(edit sketch.drafts, @brief.forecasts, edit sketch.network)
+  packing.repack(edit sketch)
 }
 
 // Returns a finished sketch that's guided by prices, and its profit before it was brought within
@@ -121,7 +119,7 @@ fn Fitter.refine(self, edit sketch: Sketch) {
   var rng = random.new(1)  // The same input always gives the same plan.
   for _ in 0..min(100, shake_effort / effort_to_search(@brief.chain)) {
     var shaken = copy sketch
-    random_restarts.shake(edit shaken.drafts, @brief.forecasts, edit shaken.network, edit rng)
+    random_restarts.shake(edit shaken, edit rng)
     @finish(edit shaken)
     if shaken.profit() >= sketch.profit() { sketch = shaken }
   }
@@ -133,7 +131,7 @@ fn Fitter.keep_better(self, edit sketch: Sketch, take drafts: List<Draft>) {
   from self
 
   var rival = @brief.sketch_of(drafts)
-  packing.repack(edit rival.drafts, @brief.forecasts, edit rival.network)
+  packing.repack(edit rival)
   if rival.profit() > sketch.profit() { sketch = rival }
 }
 

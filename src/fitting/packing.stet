@@ -8,18 +8,14 @@ import ../forecast { Forecast }
 import ../search/draft { Draft, Revision }
 import ../search/knapsack { Piece, garments_in, profit_in }
 import ../search/network { Network }
+import ../search/sketch { Sketch }
 import ./trimming
 
 // Better contents for the parcel on one of `keeper`'s routes, which is given by its position.
 data Repacking { keeper: Int, route: Int, revisions: List<(Int, Revision)>, profit: Money }
 
-fn best_repacking(
-  drafts: [Draft],
-  forecasts: [Forecast],
-  network: Network,
-  keeper: Int,
-  at: Int,
-) -> Repacking? {
+fn best_repacking(sketch: Sketch, keeper: Int, at: Int) -> Repacking? {
+  Sketch { forecasts, drafts, network } = sketch
   if not network.has_room_for(keeper, [at]) { return none }
   route = network.inbound[keeper][at]
   (spare, space) = network.ledger.leeway(Lane { from: route.from, to: keeper })
@@ -52,27 +48,26 @@ fn best_repacking(
 }
 
 // Repacks parcels, best first, until none can be bettered. One that grows makes room at its sender,
-// so this may take several rounds. The drafts have to be within the limits, and stay so.
-pub fn repack(edit drafts: [Draft], forecasts: [Forecast], edit network: Network) {
+// so this may take several rounds. The sketch has to be within the limits, and stays so.
+pub fn repack(edit sketch: Sketch) {
   loop {
-    by_keeper = parallel.filled_by(network.inbound.size, keeper => {
+    by_keeper = parallel.filled_by(sketch.network.inbound.size, keeper => {
       List
-        .filled_by(network.inbound[keeper].size, at => at)
-        .filter_map(at => best_repacking(drafts, forecasts, network, keeper, at))
+        .filled_by(sketch.network.inbound[keeper].size, at => at)
+        .filter_map(at => best_repacking(sketch, keeper, at))
     })
 
     found = by_keeper.flat_map(each => each).sorted_by(each => -each.profit)
     if found.is_empty() { return }
     for stale in found {
-      repacking =
-        best_repacking(drafts, forecasts, network, stale.keeper, stale.route) else continue
+      repacking = best_repacking(sketch, stale.keeper, stale.route) else continue
       for (style, revision) in repacking.revisions {
-        effect = drafts[style].effect_of(forecasts[style], revision)
-          else panic("a lone pack can go or stay")
-        trimming.make(edit drafts[style], forecasts[style], edit network.ledger, effect)
+        effect = sketch.effect_of(style, revision) else panic("a lone pack can go or stay")
+        sketch.revise(style, effect)
       }
 
-      network.open(Lane { from: network.inbound[stale.keeper][stale.route].from, to: stale.keeper })
+      from = sketch.network.inbound[stale.keeper][stale.route].from
+      sketch.network.open(Lane { from, to: stale.keeper })
     }
   }
 }

@@ -91,7 +91,7 @@ fn close_weak_lanes(edit sketch: Sketch) {
     // A lane that was weak may have taken over from one that has just closed.
     is_weak = worth <= 0 and worth_of(sketch, lane) <= 0
     if is_weak or rank < to_replace or not sketch.network.ledger.can_send_another(lane.from) {
-      trimming.empty(edit sketch.drafts, sketch.forecasts, edit sketch.network.ledger, lane)
+      sketch.empty(lane)
       sketch.network.close(lane)
     }
   }
@@ -117,7 +117,7 @@ pub fn negotiate(chain: Chain, edit sketch: Sketch, turns: Int) {
     for _ in 0..2 { redraft_all(chain, edit sketch, edit charges) }
     sketch.network.set_surcharges(lane => charges.surcharge(lane))
     reprice(chain, edit sketch, sketch.styles(), lane => charges.surcharge(lane))
-    _ = trimming.drop_losers(edit sketch.drafts, sketch.forecasts, edit sketch.network)
+    _ = trimming.drop_losers(edit sketch)
     if turn < turns - 1 { close_weak_lanes(edit sketch) }
 
     // This leaves space for a new parcel, but not for every sender to choose the same store.

@@ -1,19 +1,15 @@
 // Disturbs a plan at random, so that the search may settle on a better one. In a small chain, one
 // style or parcel is much of the plan, and prices can't tell which few would fit together.
 import random
-import ../chain { Lane }
 import ../forecast { Forecast }
 import ../search/draft { Draft }
 import ../search/network { Network }
+import ../search/sketch { Sketch }
 import ./trimming
 
 // Sends the style to some keeper along some of its routes, whether or not the garments fit.
-fn send_anywhere(
-  edit draft: Draft,
-  forecast: Forecast,
-  edit network: Network,
-  edit rng: random.Rng,
-) {
+fn send_anywhere(edit sketch: Sketch, style: Int, edit rng: random.Rng) {
+  network = sketch.network
   keeper = rng.below(network.inbound.size)
   var routes = List<Int>()
   for at, route in network.inbound[keeper] {
@@ -22,36 +18,26 @@ fn send_anywhere(
 
   if not network.has_room_for(keeper, routes) { return }
   sources = routes.map(at => network.inbound[keeper][at].source())
-  move = draft.best_move(forecast, keeper, sources) else return
-  network.ledger.add(draft.flows(move))
-  draft.apply(forecast, move)
-  for giver in move.givers { network.open(Lane { from: giver.store, to: keeper }) }
+  move = sketch.drafts[style].best_move(sketch.forecasts[style], keeper, sources) else return
+  sketch.apply(style, move)
 }
 
-// Starts some styles afresh, bans some lanes and makes some moves. The drafts then need settling.
-pub fn shake(
-  edit drafts: [Draft],
-  forecasts: [Forecast],
-  edit network: Network,
-  edit rng: random.Rng,
-) {
+// Starts some styles afresh, bans some lanes and makes some moves. The sketch then needs trimming.
+pub fn shake(edit sketch: Sketch, edit rng: random.Rng) {
   share = rng.float()
-  for style, edit draft in drafts {
+  for style in sketch.styles() {
     if not rng.chance(share) { continue }
-    network.ledger.remove(draft.sent())
-    draft = Draft(forecasts[style], network.inbound.size)
+    sketch.replace(style, Draft(sketch.forecasts[style], sketch.network.inbound.size))
   }
 
-  for lane in network.open_lanes() {
+  for lane in sketch.network.open_lanes() {
     if not rng.chance(0.3) { continue }
-    trimming.empty(edit drafts, forecasts, edit network.ledger, lane)
-    network.ban(lane)
+    sketch.empty(lane)
+    sketch.network.ban(lane)
   }
 
-  network.open_only(Set.of(drafts.flat_map(draft => draft.sent()).map(flow => flow.lane)))
-  for style, edit draft in drafts {
-    for _ in 0..2 {
-      send_anywhere(edit draft, forecasts[style], edit network, edit rng)
-    }
+  sketch.open_lanes_in_use()
+  for style in sketch.styles() {
+    for _ in 0..2 { send_anywhere(edit sketch, style, edit rng) }
   }
 }

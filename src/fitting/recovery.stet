@@ -77,9 +77,7 @@ fn Fitter.rebalance(self, edit sketch: Sketch, unlimited: Plan, hoped: Money) {
   rounds = if size >= large_pack { min(2 * steps / (stages * per_stage), 10) } else { 1 }
   for round in 0..rounds {
     before = sketch.profit()
-    drafts = annealing.anneal(
-      @brief.chain, @brief.forecasts, sketch.drafts, sketch.network, scale, stages, round,
-    )
+    drafts = annealing.anneal(@brief.chain, sketch, scale, stages, round)
     @keep_better(edit sketch, drafts)
     has_grown = sketch.profit() - before > before.div(50, :down)
     if not has_grown and not @has_unravelled(sketch, unlimited, hoped) { return }

@@ -8,6 +8,7 @@ import ../ledger { Flow, Ledger }
 import ../search/draft { Draft }
 import ../search/knapsack { Piece }
 import ../search/network { Network, Route }
+import ../search/sketch { Sketch }
 import ./trimming
 
 // A run that could go along a lane.
@@ -18,16 +19,11 @@ fn Run.flow(self) -> Flow { Flow { lane: @lane, garments: @piece.garments } }
 data Swap { lanes: [Lane; 2], runs: List<Run>, profit: Money }
 
 // Returns the runs that would pay along the lane, with the densest last.
-fn runs_along(
-  drafts: [Draft],
-  forecasts: [Forecast],
-  lane: Lane,
-  route: Route,
-  max_garments: Int,
-) -> List<Run> {
+fn runs_along(sketch: Sketch, lane: Lane, route: Route, max_garments: Int) -> List<Run> {
   var runs = List<Run>()
-  for style, draft in drafts {
-    piece = draft.lone_pack(forecasts[style], lane.to, route.source(), max_garments) else continue
+  for style, draft in sketch.drafts {
+    piece =
+      draft.lone_pack(sketch.forecasts[style], lane.to, route.source(), max_garments) else continue
     if piece.profit > 0 { runs.push(Run { style, lane, piece }) }
   }
 
@@ -59,20 +55,13 @@ fn best_pair(runs: [List<Run>], routes: [Route], ledger: Ledger) -> Swap? {
 
 // Fills the two parcels in step, and keeps them as they were the last time that they fitted and
 // both paid. If they never did, a single pair of runs still may.
-fn best_swap(
-  drafts: [Draft],
-  forecasts: [Forecast],
-  network: Network,
-  a: Int,
-  b: Int,
-  is_thorough: Bool,
-) -> Swap? {
+fn best_swap(sketch: Sketch, a: Int, b: Int, is_thorough: Bool) -> Swap? {
+  network = sketch.network
   lanes = [Lane { from: a, to: b }, Lane { from: b, to: a }]
   routes = [try network.find_route(lanes[0]), try network.find_route(lanes[1])]
   if not network.can_open(routes) { return none }
   spaces = lanes.map(lane => network.ledger.garments_left(lane.from))
-  candidates =
-    List.filled_by(2, way => runs_along(drafts, forecasts, lanes[way], routes[way], spaces[way]))
+  candidates = List.filled_by(2, way => runs_along(sketch, lanes[way], routes[way], spaces[way]))
   var waiting = copy candidates
   var flows = lanes.map(lane => Flow { lane, garments: 0 })
   var profits = routes.map(route => -route.toll())
@@ -96,30 +85,23 @@ fn best_swap(
   Swap { lanes, runs: runs[..kept], profit }
 }
 
-// Adds swaps, best first. The drafts have to be within the limits, and stay so. `is_thorough`
+// Adds swaps, best first. The sketch has to be within the limits, and stays so. `is_thorough`
 // misses no swap of one run each, though such thin parcels may take the place of better ones.
-pub fn add_swaps(
-  edit drafts: [Draft],
-  forecasts: [Forecast],
-  edit network: Network,
-  is_thorough: Bool = false,
-) {
-  limits = network.ledger.limits
+pub fn add_swaps(edit sketch: Sketch, is_thorough: Bool = false) {
+  limits = sketch.network.ledger.limits
   by_store = parallel.filled_by(limits.size, a => List.filled_by(a, b => b).filter_map(b => {
     if limits[a].room is none and limits[b].room is none { return none }
-    ((try best_swap(drafts, forecasts, network, a, b, is_thorough)).profit, a, b)
+    ((try best_swap(sketch, a, b, is_thorough)).profit, a, b)
   }))
 
   for (_, a, b) in by_store.flat_map(each => each).sorted_by(((profit, _, _)) => -profit) {
-    swap = best_swap(drafts, forecasts, network, a, b, is_thorough) else continue
+    swap = best_swap(sketch, a, b, is_thorough) else continue
     for Run { style, lane, .. } in swap.runs {
-      effect = drafts[style].effect_of(
-        forecasts[style],
-        :send(network.route(lane).source(), lane.to),
-      ) else panic("a lone pack can go")
-      trimming.make(edit drafts[style], forecasts[style], edit network.ledger, effect)
+      source = sketch.network.route(lane).source()
+      effect = sketch.effect_of(style, :send(source, lane.to)) else panic("a lone pack can go")
+      sketch.revise(style, effect)
     }
 
-    for lane in swap.lanes { network.open(lane) }
+    for lane in swap.lanes { sketch.network.open(lane) }
   }
 }

@@ -1,6 +1,7 @@
 import ../forecast
 import ../helpers { chain_of, month }
 import ../limits { Limits }
+import ../search/network { Network }
 
 // Returns each style's packs, once swaps have been added to a blank plan.
 fn swapped(limits: Limits, costs: Str = "*,*,5,0", max_parcels: Int? = none) -> List<List<Flow>> {
@@ -14,10 +15,10 @@ fn swapped(limits: Limits, costs: Str = "*,*,5,0", max_parcels: Int? = none) -> 
   ]
   chain = chain_of(lines, costs)
   forecasts = forecast.for_chain(chain, month)
-  var drafts = forecasts.map(each => Draft(each, 2)), network = Network(chain, max_parcels)
-  network.ledger.set_limits([limits, limits])
-  add_swaps(edit drafts, forecasts, edit network)
-  drafts.map(draft => draft.sent())
+  var sketch = Sketch.blank(forecasts, Network(chain, max_parcels))
+  sketch.network.ledger.set_limits([limits, limits])
+  add_swaps(edit sketch)
+  sketch.drafts.map(draft => draft.sent())
 }
 
 fn from(store: Int, garments: Int) -> List<Flow> {

@@ -30,10 +30,9 @@ fn relay_effort(style_count: Int, store_count: Int) -> Int {
 
 // Many remedies pass the same excess to the same store, so this keeps the cheapest few of each
 // kind.
-fn Trimmer.shortlist(self, drafts: [Draft], ledger: Ledger, store: Int) -> List<Remedy> {
-  by_style = parallel.filled_by(drafts.size, style => {
-    @remedies(drafts[style], ledger, store, style)
-      .map(remedy => (ledger.impact(remedy.flows), remedy))
+fn Trimmer.shortlist(self, sketch: Sketch, ledger: Ledger, store: Int) -> List<Remedy> {
+  by_style = parallel.filled_by(sketch.drafts.size, style => {
+    @remedies(sketch, ledger, store, style).map(remedy => (ledger.impact(remedy.flows), remedy))
   })
 
   var kinds = Map<(Int, Int?), List<Remedy>>()
@@ -47,12 +46,12 @@ fn Trimmer.shortlist(self, drafts: [Draft], ledger: Ledger, store: Int) -> List<
 // Looks for a relay from `start` that lowers the chain's excess.
 fn Trimmer.find_relay(
   self,
-  drafts: [Draft],
-  take ledger: Ledger,
+  sketch: Sketch,
   start: Int,
   edit known: Known,
   edit effort: Int,
 ) -> Outcome {
+  var ledger = copy sketch.network.ledger
   var leads = List<Lead>(), queue = Heap<Step>(), seen = Set<Stage>()
   var relay = List<Remedy>(), stage = Stage { store: start, added_excess: 0 }
   while stage.added_excess >= 0 {
@@ -65,8 +64,8 @@ fn Trimmer.find_relay(
     key = (stage.store, ledger.sends_too_much(stage.store))
 
     // Making a shortlist means a look at every store in every style.
-    if not known.has(key) { effort -= drafts.size * @outlets.size / 4 }
-    next = known.get_or_insert_by(key, () => @shortlist(drafts, ledger, stage.store))
+    if not known.has(key) { effort -= sketch.drafts.size * @outlets.size / 4 }
+    next = known.get_or_insert_by(key, () => @shortlist(sketch, ledger, stage.store))
 
     loss = relay.sum(remedy => remedy.loss)
     effort -= next.size
@@ -88,7 +87,7 @@ fn Trimmer.find_relay(
 
     ledger.remove(flows)
     leads.push(Lead { relay, key })
-    (relay, stage) = @next_lead(drafts, known, leads, seen, edit queue) else break
+    (relay, stage) = @next_lead(sketch, known, leads, seen, edit queue) else break
   }
 
   if stage.added_excess < 0 { return :found(relay) }
@@ -98,7 +97,7 @@ fn Trimmer.find_relay(
 // Takes the best step that leads somewhere new, and returns the relay that it ends.
 fn Trimmer.next_lead(
   self,
-  drafts: [Draft],
+  sketch: Sketch,
   known: Known,
   leads: [Lead],
   seen: Set<Stage>,
@@ -109,6 +108,6 @@ fn Trimmer.next_lead(
     if seen.has(step.stage) { continue }
     lead = leads[step.lead]
     remedy = known[lead.key][step.remedy]
-    if @can_apply(drafts, remedy) { return (lead.relay + [remedy], step.stage) }
+    if @can_apply(sketch, remedy) { return (lead.relay + [remedy], step.stage) }
   }
 }

@@ -3,8 +3,9 @@ import ../chain { Chain }
 import ../forecast
 import ../helpers { chain_of, month, random_chain, random_limits }
 import ../limits { Limits }
+import ../search/draft { Draft }
 import ../search/greedy
-import ../search/sketch { Sketch }
+import ../search/network { Network }
 
 // Searches with no limits, and then trims to these.
 fn trimmed(chain: Chain, limits: [Limits]) -> List<Draft> {
@@ -12,7 +13,7 @@ fn trimmed(chain: Chain, limits: [Limits]) -> List<Draft> {
   var sketch = Sketch.blank(forecasts, Network(chain))
   _ = greedy.improve(edit sketch)
   sketch.network.ledger.set_limits(limits)
-  settle(edit sketch.drafts, forecasts, edit sketch.network)
+  trim_to_limits(edit sketch)
   sketch.drafts
 }
 

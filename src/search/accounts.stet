@@ -5,6 +5,7 @@ import ../chain { Lane, Money, Price }
 import ../forecast { Forecast }
 import ./draft { Credit, Draft }
 import ./network { Network }
+import ./sketch { Sketch }
 
 // A parcel is worth sending while its `surplus` is above 0.
 data Account { per_garment: Price, surplus: Money, garments: Int = 0 }
@@ -19,7 +20,11 @@ fn Account.is_losing(self) -> Bool { @garments > 0 and @surplus <= 0 }
 // There's an account for each open lane.
 pub type Accounts { by_lane: Map<Lane, Account> }
 
-pub fn Accounts.new(drafts: [Draft], forecasts: [Forecast], network: Network) -> Accounts {
+pub fn Accounts.new(sketch: Sketch) -> Accounts { Accounts.along(sketch, sketch.network) }
+
+// Has an account for each of this network's open lanes, which have to include the sketch's.
+pub fn Accounts.along(sketch: Sketch, network: Network) -> Accounts {
+  Sketch { forecasts, drafts, .. } = sketch
   var accounts = Accounts { by_lane: Map() }
   for to, routes in network.inbound {
     for route in routes {

@@ -3,8 +3,8 @@ import ../chain { Chain }
 import ../forecast
 import ../helpers { month, random_chain }
 import ../parcels
+import ./draft { Draft }
 import ./greedy
-import ./sketch { Sketch }
 
 // Returns each parcel's garments and profit, as a plan would book them.
 fn booked(chain: Chain, drafts: [Draft]) -> Map<Lane, (Int, Money)> {
@@ -25,14 +25,13 @@ test "the accounts agree with the booked parcels, to the cent, as packs are take
   forecasts = forecast.for_chain(chain, month)
   var sketch = Sketch.blank(forecasts, Network(chain))
   _ = greedy.improve(edit sketch)
-  var drafts = copy sketch.drafts, network = copy sketch.network
-  var accounts = Accounts(drafts, forecasts, network)
-  for lane in network.open_lanes() {
-    expect accounts.figures() == booked(chain, drafts)
-    for style, edit draft in drafts {
-      effect = draft.removal(forecasts[style], lane) else continue
-      accounts.enter(draft.credits_for(forecasts[style], effect))
-      draft.revise(forecasts[style], effect)
+  var accounts = Accounts(sketch)
+  for lane in sketch.network.open_lanes() {
+    expect accounts.figures() == booked(chain, sketch.drafts)
+    for style in sketch.styles() {
+      effect = sketch.drafts[style].removal(forecasts[style], lane) else continue
+      accounts.enter(sketch.credits_for(style, effect))
+      sketch.revise(style, effect)
     }
   }
 

@@ -65,7 +65,7 @@ fn next_to_close(lanes: [Lane], loser_count: Int, network: Network) -> Set<Lane>
 // heed to garments or room.
 pub fn thin_out(edit sketch: Sketch) {
   loop {
-    accounts = Accounts(sketch.drafts, sketch.forecasts, sketch.network)
+    accounts = Accounts(sketch)
     closing = next_to_close(accounts.weakest_first(), accounts.loser_count(), sketch.network)
     if closing.is_empty() { break }
     greedy.do_without(edit sketch, closing)

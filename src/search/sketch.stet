@@ -3,13 +3,14 @@ import parallel
 import ../allocation { Pack }
 import ../chain { Lane, Money }
 import ../forecast { Forecast }
-import ./draft { Draft, Move }
+import ./draft { Credit, Draft, Effect, Move, Revision }
 import ./network { Network }
 
-// Both lists are by style. The network's ledger counts the garments that the drafts send.
+// Both lists are by style. The network's ledger counts the garments that the drafts send, and since
+// only this module can change a draft, no search has to keep the two in step.
 pub type Sketch {
   pub readonly forecasts: [Forecast],
-  pub drafts: List<Draft>,
+  pub readonly drafts: List<Draft>,
   pub network: Network,
 }
 
@@ -39,6 +40,16 @@ pub fn Sketch.profit(self) -> Money {
   @drafts.sum(draft => draft.profit()) - @network.cost_of_parcels()
 }
 
+// Returns none if the revision can't be made.
+pub fn Sketch.effect_of(self, style: Int, revision: Revision) -> Effect? {
+  @drafts[style].effect_of(@forecasts[style], revision)
+}
+
+// Returns how the effect would change each parcel's gain.
+pub fn Sketch.credits_for(self, style: Int, effect: Effect) -> List<Credit> {
+  @drafts[style].credits_for(@forecasts[style], effect)
+}
+
 // Leaves open just the lanes that some pack goes along.
 pub fn Sketch.open_lanes_in_use(edit self) {
   var lanes = Set<Lane>()
@@ -54,6 +65,20 @@ pub fn Sketch.apply(edit self, style: Int, move: Move) {
   @network.ledger.add(@drafts[style].flows(move))
   @drafts[style].apply(@forecasts[style], move)
   for giver in move.givers { @network.open(Lane { from: giver.store, to: move.keeper }) }
+}
+
+// The effect has to be one that was worked out for the style's draft as it is now. This opens and
+// closes no lane.
+pub fn Sketch.revise(edit self, style: Int, effect: Effect) {
+  @network.ledger.add(effect.flows)
+  @drafts[style].revise(@forecasts[style], effect)
+}
+
+// Takes every pack off the lane. That may put a store over its room.
+pub fn Sketch.empty(edit self, lane: Lane) {
+  for style in 0..@drafts.size {
+    if @drafts[style].removal(@forecasts[style], lane) is some(effect) { @revise(style, effect) }
+  }
 }
 
 pub fn Sketch.replace(edit self, style: Int, take draft: Draft) {

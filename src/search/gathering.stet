@@ -8,9 +8,14 @@ import ../plan { Plan }
 import ./accounts { Accounts }
 import ./brief { Brief }
 import ./draft { Draft }
+import ./fraction { Fraction }
 import ./greedy
 import ./network { Network }
 import ./sketch { Sketch }
+
+// Stock is scattered if it takes more than this many pairs of broken runs to find one that makes a
+// range.
+const pairs_per_range = 7
 
 // Returns whether two broken runs of a style would seldom make a range, by trying each with the
 // next.
@@ -27,7 +32,7 @@ pub fn is_scattered(chain: Chain) -> Bool {
     }
   }
 
-  ranges * 7 < pairs
+  ranges * pairs_per_range < pairs
 }
 
 // Returns what the store would earn from the ranges that it could make of all the broken runs
@@ -46,12 +51,15 @@ fn appetite(blank: [Draft], forecasts: [Forecast], network: Network, store: Int)
   total
 }
 
-// Returns the next of these lanes to close, which are weakest first. Those that are left take over
-// some of what a closed one held, so it's only a sixth of those that don't pay or are too many, and
-// one from each store that sends too many.
+// The lanes that are left take over some of what a closed one held, so a turn closes only one for
+// each this many that don't pay or are too many.
+const bad_lanes_per_closing = 6
+
+// Returns the next of these lanes to close, which are weakest first. That includes one from each
+// store that sends too many.
 fn next_to_close(lanes: [Lane], loser_count: Int, network: Network) -> Set<Lane> {
   too_many = max(loser_count, lanes.size - (network.max_open else lanes.size))
-  var closing = Set.of(lanes[..too_many.ceil_div(6)])
+  var closing = Set.of(lanes[..too_many.ceil_div(bad_lanes_per_closing)])
   for store, sent in lanes.group_by(lane => lane.from) {
     if network.ledger.limits[store].max_parcels is some(most) and sent.size > most {
       closing.add(sent[0])
@@ -81,9 +89,15 @@ fn gather_along(forecasts: [Forecast], take open: Network) -> Sketch {
   sketch
 }
 
-// Tries the likeliest hubs one at a time. It then doubles their number for as long as that adds a
-// fifth to the profit, or anything at all once that's above `to_beat`. The sketch has only the
-// lanes that were tried for it, as if the rest had been banned.
+// This many of the likeliest hubs are each tried alone.
+const lone_hubs = 4
+
+// While a gathering is behind, it's widened only for as long as its profit grows by this much.
+const promising_growth = Fraction { one_in: 5 }
+
+// Finds the best single hub, and then doubles their number for as long as that's promising, or adds
+// anything at all once the profit is above `to_beat`. The sketch has only the lanes that were tried
+// for it, as if the rest had been banned.
 pub fn gather(forecasts: [Forecast], network: Network, to_beat: Money) -> Sketch {
   from forecasts
 
@@ -93,7 +107,7 @@ pub fn gather(forecasts: [Forecast], network: Network, to_beat: Money) -> Sketch
     store => appetite(best.drafts, forecasts, network, store),
   )
   hubs = List.filled_by(appetites.size, store => store).sorted_by(store => -appetites[store])
-  for hub in hubs.first_items(4) {
+  for hub in hubs.first_items(lone_hubs) {
     single = gather_along(forecasts, network.with_only(lane => lane.to == hub))
     if single.profit() > best.profit() { best = single }
   }
@@ -107,15 +121,17 @@ pub fn gather(forecasts: [Forecast], network: Network, to_beat: Money) -> Sketch
     (before, wider) = (best.profit(), gather_along(forecasts, open))
     after = wider.profit()
     if after > before { best = wider }
-    needed = if max(before, after) > to_beat { 0 } else { before.div(5, :down) }
+    needed = if max(before, after) > to_beat { 0 } else { promising_growth.part_of(before) }
     if after - before <= needed { break }
   }
 
   best
 }
 
-// Returns the plan with its gluts shared out along any lanes, if it then earns more. That calls for
-// another search, which isn't worth its time for 5% or less.
+// Sharing out gluts calls for another search, which isn't worth its time for this much or less.
+const negligible_spread = Fraction { one_in: 20 }
+
+// Returns the plan with its gluts shared out along any lanes, if it then earns more.
 pub fn spread(brief: Brief, found: Plan) -> Sketch? {
   from brief
 
@@ -123,7 +139,8 @@ pub fn spread(brief: Brief, found: Plan) -> Sketch? {
   (before, to_beat) = (drafts.sum(draft => draft.profit()), found.whole_profit())
   outlets = brief.network().with_only(_ => true).outlets()
   drafts.parallel_each((style, edit draft) => draft.share_gluts(brief.forecasts[style], outlets))
-  if drafts.sum(draft => draft.profit()) - before <= to_beat.div(20, :down) { return none }
+  added = drafts.sum(draft => draft.profit()) - before
+  if added <= negligible_spread.part_of(to_beat) { return none }
   var sketch = brief.sketch_of(drafts)
   thin_out(edit sketch)
   if sketch.profit() > to_beat { sketch } else { none }

@@ -8,6 +8,7 @@ import ../chain { Lane, Money, Style }
 import ../forecast { Forecast }
 import ../ledger { Ledger }
 import ./draft { Draft, Move, Source }
+import ./fraction { Fraction }
 import ./network { Network, Route }
 import ./sketch { Sketch }
 
@@ -159,14 +160,17 @@ pub fn run_round(edit sketch: Sketch) -> Money {
   added
 }
 
-// Adds moves to the sketch, and returns whether there were any. The last rounds take as long as the
-// first and add very little, so it stops once one adds 2% or less.
+// The last rounds take as long as the first and add very little, so the search stops once one adds
+// no more than this much of what all have.
+const negligible_round = Fraction { one_in: 50 }
+
+// Adds moves to the sketch, and returns whether there were any.
 pub fn improve(edit sketch: Sketch) -> Bool {
   var total: Money = 0
   loop {
     added = run_round(edit sketch)
     total += added
-    if added <= total.div(50, :down) { return total > 0 }
+    if added <= negligible_round.part_of(total) { return total > 0 }
   }
 }
 

@@ -1,4 +1,8 @@
 // The first search, which makes the best plan that it can with no limits on the stores.
+//
+// It's a greedy search, which `complete` runs from some start. There's always one from nothing.
+// Each `Restart` then gives it a start that it couldn't have reached, where the chain calls for
+// one.
 import ../chain { Chain, Money, Price }
 import ../demand { Season }
 import ../forecast { Forecast, is_for }
@@ -6,6 +10,7 @@ import ../limits { Limits }
 import ../plan { Plan }
 import ./brief { Brief }
 import ./draft { Draft }
+import ./fraction { Fraction }
 import ./gathering
 import ./greedy
 import ./network { Network }
@@ -51,12 +56,52 @@ fn complete(brief: Brief, take sketch: Sketch) -> Plan {
   book_without_losers(brief, edit best)
 }
 
+// To the search a margin is one more cost, and it would settle for fewer parcels than could clear
+// it. So with a least profit, it starts from a pass without one, which is then thinned out.
+fn first_start(brief: Brief) -> Sketch {
+  var sketch = Sketch.blank(brief.forecasts, Network(brief.chain, brief.max_parcels))
+  if brief.margin() == 0 { return sketch }
+  _ = greedy.improve(edit sketch)
+  greedy.reconsider(edit sketch, sketch.styles(), sketch.network.open_part())
+  _ = book_without_losers(brief, edit sketch)
+  sketch
+}
+
+// These are tried in order, each against the best plan so far.
+type Restart =
+  | gather_at_hubs  // for scattered stock, where no first few parcels pay
+  | spread_gluts    // for a pile that's too large for any one keeper
+
+// Parcels are dear if their fixed costs and least profits come to this much of the plan's profit.
+const dear_tolls = Fraction { one_in: 3 }
+
 // The search adds a few parcels at a time, so it can't get going where runs take several, and those
 // are dear for what they bring.
 pub fn may_have_stalled(chain: Chain, found: Plan) -> Bool {
   tolls = found.parcels.sum(parcel => parcel.rate.per_parcel + found.min_profit)
   found.parcels.is_empty()
-    or (tolls >= found.whole_profit().div(3, :down) and gathering.is_scattered(chain))
+    or (tolls >= dear_tolls.part_of(found.whole_profit()) and gathering.is_scattered(chain))
+}
+
+// Completing a start takes as long as the first search, and seldom makes up for being this far
+// behind.
+const hopeless_lag = Fraction { one_in: 5 }
+
+// Returns none if the plan doesn't call for this restart, or its start isn't worth completing.
+fn Restart.start(self, brief: Brief, best: Plan) -> Sketch? {
+  from brief
+
+  match self {
+    :gather_at_hubs => {
+      if not may_have_stalled(brief.chain, best) { return none }
+      gathered = gathering.gather(brief.forecasts, brief.network(), best.whole_profit())
+      if gathered.profit() > hopeless_lag.taken_from(best.whole_profit()) { gathered } else { none }
+    }
+    :spread_gluts => {
+      if best.parcels.size == brief.max_parcels { return none }
+      gathering.spread(brief, best)
+    }
+  }
 }
 
 pub fn propose(
@@ -72,29 +117,12 @@ pub fn propose(
 
   forecasts = forecast.for_chain(chain, season)
   brief = Brief(chain, forecasts, max_parcels, min_profit)
-  var start = Sketch.blank(forecasts, Network(chain, max_parcels))
+  var best = complete(brief, first_start(brief))
+  for restart in Restart.all {
+    invariant brief.is_met_by(best)
 
-  // To the search a margin is one more cost, and it would settle for fewer parcels than could clear
-  // it. So it starts from a pass without one, which is then thinned out.
-  if brief.margin() > 0 {
-    _ = greedy.improve(edit start)
-    greedy.reconsider(edit start, start.styles(), start.network.open_part())
-    _ = book_without_losers(brief, edit start)
-  }
-
-  var best = complete(brief, start)
-  if may_have_stalled(chain, best) {
-    gathered = gathering.gather(forecasts, brief.network(), best.whole_profit())
-
-    // Completing it takes as long as the first search, and seldom adds more than a quarter.
-    if gathered.profit() > best.whole_profit() - best.whole_profit().div(5, :down) {
-      rival = complete(brief, gathered)
-      if rival.whole_profit() > best.whole_profit() { best = rival }
-    }
-  }
-
-  if best.parcels.size != max_parcels and gathering.spread(brief, best) is some(better) {
-    best = complete(brief, better)
+    rival = complete(brief, restart.start(brief, best) else continue)
+    if rival.whole_profit() > best.whole_profit() { best = rival }
   }
 
   if max_parcels is some(limit) and best.parcels.size > limit {

@@ -1,4 +1,4 @@
-import ../chain { Lane, Style }
+import ../chain { Lane, Money, Price }
 import ../exhaustive
 import ../helpers {
   Load, chain_of, cramped_limits, deep_chain, is_allowed, month, random_chain, random_limits,
@@ -6,6 +6,7 @@ import ../helpers {
 }
 import ../model { Market, has_core_sizes }
 import ../parcels { Parcel }
+import ../search/proposal
 
 fn fit(chain: Chain, limits: [Limits], max_parcels: Int? = none, min_profit: Price = 0) -> Plan {
   within_limits(

@@ -75,8 +75,8 @@ pub fn Brief.drafts_of(self, made: Plan) -> List<Draft> {
 // A lane that was banned may pay with other contents, so this allows them all again.
 pub fn Brief.lift_bans(self, edit sketch: Sketch) { sketch.network.lift_bans(@chain, @margin()) }
 
-pub fn Brief.book(self, sketch: Sketch) -> Booking {
+pub fn Brief.book(self, drafts: [Draft]) -> Booking {
   claim if result is :paying(booked) { @is_met_by(booked) }
 
-  plan.book(@chain, @forecasts, @min_profit, sketch.packs())
+  plan.book(@chain, @forecasts, @min_profit, parallel.map(drafts, draft => draft.packs()))
 }

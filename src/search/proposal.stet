@@ -24,7 +24,7 @@ fn book_without_losers(brief: Brief, edit sketch: Sketch) -> Plan {
 
   loop {
     sketch.open_lanes_in_use()
-    match brief.book(sketch) {
+    match brief.book(sketch.drafts) {
       :paying(booked) => return booked
       :losing(worst) => greedy.do_without(edit sketch, Set.of(worst.map(parcel => parcel.lane)))
     }

@@ -32,9 +32,6 @@ pub fn Sketch.blank(forecasts: [Forecast], take network: Network) -> Sketch {
 
 pub fn Sketch.styles(self) -> List<Int> { List.filled_by(@drafts.size, style => style) }
 
-// Returns each style's packs.
-pub fn Sketch.packs(self) -> List<List<Pack>> { parallel.map(@drafts, draft => draft.packs()) }
-
 // Returns the whole plan's profit, with a parcel along each open lane.
 pub fn Sketch.profit(self) -> Money {
   @drafts.sum(draft => draft.profit()) - @network.cost_of_parcels()

@@ -138,21 +138,30 @@ fn Walk.step(edit self, temperature: F64, edit rng: random.Rng) -> Bool {
   true
 }
 
+// The weight of a store's fine at the start, at the least, and when the walk counts as stuck.
+const first_weight = 0.2
+const least_weight = 0.01
+const stuck_weight = 20.0
+
 // A store's fine grows for as long as it's out of balance. If heavy ones haven't brought the plan
 // within the limits, it's stuck, and all are lifted so that it can take another shape.
 fn Walk.reweigh(edit self, was_within: Bool) {
-  relief = if @weights.any(weight => weight > 20.0) { 0.02 } else { 1.0 }
+  relief = if @weights.any(weight => weight > stuck_weight) { 0.02 } else { 1.0 }
   for store in 0..@weights.size {
     trend = if @imbalance(store) > 0 { 1.15 } else if was_within { 0.9 } else { 0.97 }
-    @weights[store] = max(@weights[store] * trend * relief, 0.01)
+    @weights[store] = max(@weights[store] * trend * relief, least_weight)
   }
 }
+
+// The temperature starts at this part of a typical pack's profit, and cools to this part of that.
+const first_heat = 0.2
+const cooling = 0.05
 
 // Returns the best drafts that were within the limits, and what they add to the profit.
 fn wander(start: Walk, stages: Int, seed: Int) -> (List<Draft>, Money) {
   var walk = copy start, rng = random.new(seed), best = (copy walk.sketch.drafts, walk.added)
   for stage in 0..stages {
-    temperature = walk.scale.profit * 0.2 * (0.05).pow(F64(stage) / F64(stages))
+    temperature = walk.scale.profit * first_heat * cooling.pow(F64(stage) / F64(stages))
     var was_within = false
     for _ in 0..steps_per_stage(walk.chain) {
       if not walk.step(temperature, edit rng) or not walk.ledger().stores_over().is_empty() {
@@ -169,9 +178,16 @@ fn wander(start: Walk, stages: Int, seed: Int) -> (List<Draft>, Money) {
   best
 }
 
-pub fn steps_per_stage(chain: Chain) -> Int { 5 * chain.stores.size * chain.styles.size }
+// A stage has this many steps for each store and style.
+const steps_per_run = 5
 
-// Returns the best drafts of four walks. The sketch has to be within the limits, with every parcel
+pub fn steps_per_stage(chain: Chain) -> Int {
+  steps_per_run * chain.stores.size * chain.styles.size
+}
+
+const walks = 4
+
+// Returns the best drafts of some walks. The sketch has to be within the limits, with every parcel
 // worth sending, and so are those. The same `round` always takes the same walks.
 pub fn anneal(chain: Chain, sketch: Sketch, scale: Scale, stages: Int, round: Int) -> List<Draft> {
   network = sketch.network
@@ -184,9 +200,9 @@ pub fn anneal(chain: Chain, sketch: Sketch, scale: Scale, stages: Int, round: In
     in_use: network.outlets(),
     sketch,
     accounts: Accounts.along(sketch, everywhere),
-    weights: chain.stores.map(_ => 0.2),
+    weights: chain.stores.map(_ => first_weight),
   }
 
-  ends = parallel.filled_by(4, walk => wander(start, stages, 4 * round + walk))
-  (ends.max_by(((_, added)) => added) else panic("there are four")).0
+  ends = parallel.filled_by(walks, walk => wander(start, stages, walks * round + walk))
+  (ends.max_by(((_, added)) => added) else panic("there is a walk")).0
 }

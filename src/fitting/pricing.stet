@@ -15,21 +15,29 @@ import ./trimming
 // it while there is some, which keeps it from swinging.
 data Charge { base: F64 = 0.0, price: Price = 0 }
 
-fn Charge.adjust(edit self, strain: F64) {
-  @base = max(@base + 0.15 * strain, 0.0)
+// How much of a strain is added to the base, and how much the price runs ahead by.
+const base_pace = 0.15
+const price_lead = 0.3
 
-  // It's a guide for the search, and is held to the range of a real cost so that sums of it fit.
-  @price = Money.units((@base + 0.3 * strain).to_int_clamped(0, 10_000_000_000))
+// A price is a guide for the search, and is held to the range of a real cost so that its sums fit.
+const max_price_cents = 10_000_000_000
+
+fn Charge.adjust(edit self, strain: F64) {
+  @base = max(@base + base_pace * strain, 0.0)
+  @price = Money.units((@base + price_lead * strain).to_int_clamped(0, max_price_cents))
 }
 
 // What it costs each store to send a garment, and to hold one more. `scale` is what a garment
 // earns.
 type Charges { sending: List<Charge>, holding: List<Charge>, scale: F64 }
 
+// This keeps a garment or two from swinging a quiet store's price.
+const damping_garments = 4
+
 // Returns how far `used` is over or under a limit, from -1 to 1. `volume` is all that counts toward
-// it, and the 4 keeps a garment or two from swinging a quiet store's price.
+// it.
 fn strain(used: Int, limit: Limit, volume: Int) -> F64 {
-  F64(used - limit) / F64(volume + limit + 4)
+  F64(used - limit) / F64(volume + limit + damping_garments)
 }
 
 fn Charges.adjust(edit self, ledger: Ledger) {
@@ -82,11 +90,19 @@ fn worth_of(sketch: Sketch, lane: Lane) -> Money {
   worth
 }
 
-// Closes the lanes that aren't worth their space. If a store has no parcel to spare, it closes its
-// worst too, and if the chain has none, its worst quarter. The search may then find better ones.
+// A chain that has no parcel to spare replaces one in this many at each turn.
+const lanes_per_replacement = 4
+
+// Closes the lanes that aren't worth their space. If a store or the chain has no parcel to spare,
+// it closes its worst too. The search may then find better ones.
 fn close_weak_lanes(edit sketch: Sketch) {
   ranked = parallel.map(sketch.network.open_lanes(), lane => (worth_of(sketch, lane), lane))
-  to_replace = if sketch.network.is_full() { ranked.size.ceil_div(4) } else { 0 }
+  to_replace = if sketch.network.is_full() {
+    ranked.size.ceil_div(lanes_per_replacement)
+  } else {
+    0
+  }
+
   for rank, (worth, lane) in ranked.sorted_by(((worth, _)) => worth) {
     // A lane that was weak may have taken over from one that has just closed.
     is_weak = worth <= 0 and worth_of(sketch, lane) <= 0
@@ -106,6 +122,13 @@ fn overshoot(edit sketch: Sketch, slack: Int) -> Money {
   added
 }
 
+const redrafts_per_turn = 2
+
+// A store may overshoot by a few garments, and by one more for each eight that a typical store
+// sends. That leaves space for a new parcel, but not for every sender to choose the same store.
+const least_slack = 3
+const garments_per_slack = 8
+
 // Fills a blank sketch so that it comes close to the limits, though some stores will still be over.
 pub fn negotiate(chain: Chain, edit sketch: Sketch, turns: Int) {
   earned = overshoot(edit sketch, max_garments + 1)
@@ -114,15 +137,13 @@ pub fn negotiate(chain: Chain, edit sketch: Sketch, turns: Int) {
   scale = F64(earned.units) / F64(sketch.network.ledger.garments())
   var charges = Charges { sending: free, holding: free, scale }
   for turn in 0..turns {
-    for _ in 0..2 { redraft_all(chain, edit sketch, edit charges) }
+    for _ in 0..redrafts_per_turn { redraft_all(chain, edit sketch, edit charges) }
     sketch.network.set_surcharges(lane => charges.surcharge(lane))
     reprice(chain, edit sketch, sketch.styles(), lane => charges.surcharge(lane))
     _ = trimming.drop_losers(edit sketch)
     if turn < turns - 1 { close_weak_lanes(edit sketch) }
-
-    // This leaves space for a new parcel, but not for every sender to choose the same store.
-    slack = sketch.network.ledger.garments() / chain.stores.size / 8 + 3
-    _ = overshoot(edit sketch, slack)
+    typical = sketch.network.ledger.garments() / chain.stores.size
+    _ = overshoot(edit sketch, least_slack + typical / garments_per_slack)
   }
 
   sketch.network.set_surcharges(_ => 0)

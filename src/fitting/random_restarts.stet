@@ -7,13 +7,17 @@ import ../search/network { Network }
 import ../search/sketch { Sketch }
 import ./trimming
 
+const chance_to_use_route = 0.6
+const chance_to_ban_lane = 0.3
+const moves_per_style = 2
+
 // Sends the style to some keeper along some of its routes, whether or not the garments fit.
 fn send_anywhere(edit sketch: Sketch, style: Int, edit rng: random.Rng) {
   network = sketch.network
   keeper = rng.below(network.inbound.size)
   var routes = List<Int>()
   for at, route in network.inbound[keeper] {
-    if network.can_use(route) and rng.chance(0.6) { routes.push(at) }
+    if network.can_use(route) and rng.chance(chance_to_use_route) { routes.push(at) }
   }
 
   if not network.has_room_for(keeper, routes) { return }
@@ -31,13 +35,13 @@ pub fn shake(edit sketch: Sketch, edit rng: random.Rng) {
   }
 
   for lane in sketch.network.open_lanes() {
-    if not rng.chance(0.3) { continue }
+    if not rng.chance(chance_to_ban_lane) { continue }
     sketch.empty(lane)
     sketch.network.ban(lane)
   }
 
   sketch.open_lanes_in_use()
   for style in sketch.styles() {
-    for _ in 0..2 { send_anywhere(edit sketch, style, edit rng) }
+    for _ in 0..moves_per_style { send_anywhere(edit sketch, style, edit rng) }
   }
 }

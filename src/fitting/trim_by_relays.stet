@@ -28,8 +28,10 @@ fn relay_effort(style_count: Int, store_count: Int) -> Int {
   50_000 + 5 * style_count * store_count * store_count
 }
 
-// Many remedies pass the same excess to the same store, so this keeps the cheapest few of each
-// kind.
+// Many remedies pass the same excess to the same store, so only the cheapest few of each kind are
+// followed.
+const remedies_per_kind = 3
+
 fn Trimmer.shortlist(self, sketch: Sketch, ledger: Ledger, store: Int) -> List<Remedy> {
   by_style = parallel.filled_by(sketch.drafts.size, style => {
     @remedies(sketch, ledger, store, style).map(remedy => (ledger.impact(remedy.flows), remedy))
@@ -40,8 +42,13 @@ fn Trimmer.shortlist(self, sketch: Sketch, ledger: Ledger, store: Int) -> List<R
     for (impact, remedy) in take remedies { kinds.get_or_insert(impact, []).push(remedy) }
   }
 
-  kinds.values().flat_map(kind => copy kind.sorted_by(remedy => remedy.loss).first_items(3))
+  kinds.values()
+    .flat_map(kind => copy kind.sorted_by(remedy => remedy.loss).first_items(remedies_per_kind))
 }
+
+// Past one lead for each store and this many more, the excess has usually grown too much to be
+// placed.
+const spare_leads = 20
 
 // Looks for a relay from `start` that lowers the chain's excess.
 fn Trimmer.find_relay(
@@ -56,9 +63,7 @@ fn Trimmer.find_relay(
   var relay = List<Remedy>(), stage = Stage { store: start, added_excess: 0 }
   while stage.added_excess >= 0 {
     seen.add(stage)
-
-    // Past about one lead for each store, the excess has usually grown too much to be placed.
-    if effort <= 0 or leads.size > @outlets.size + 20 { break }
+    if effort <= 0 or leads.size > @outlets.size + spare_leads { break }
     flows = relay.flat_map(remedy => remedy.flows)
     ledger.add(flows)
     key = (stage.store, ledger.sends_too_much(stage.store))

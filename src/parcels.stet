@@ -28,10 +28,13 @@ pub spec fn makes(parcel: Parcel) -> Int {
     - (parcel.rate.per_parcel.units + parcel.rate.per_garment.units * garments)
 }
 
+// A parcel has to pay for itself, and exactly the least profit is enough.
+pub fn is_enough(profit: Money, min_profit: Price) -> Bool { profit > 0 and profit >= min_profit }
+
 pub fn Parcel.is_worth_sending(self, min_profit: Price) -> Bool {
   claim result == (makes(self) > 0 and makes(self) >= min_profit.units)
 
-  @gain() > @cost() and @profit() >= min_profit
+  is_enough(@profit(), min_profit)
 }
 
 // Says that the line is credited with no more than its own pack adds.

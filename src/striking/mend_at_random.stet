@@ -7,7 +7,7 @@ part of mend_by_paths
 fn Mender.imbalance(self, store: Int) -> Int {
   ledger = @left.ledger
   if ledger.limits[store].room is none { return 0 }
-  held_back = @links[store].sum(link => link.sign * @menus[link.owner][link.at].held())
+  held_back = @links[store].sum(link => link.passed(@menu(link).held()))
   ledger.excess(store) + max(min(held_back, ledger.room_left(store)), 0)
 }
 
@@ -22,7 +22,7 @@ fn Mender.hold_any(edit self, lane: Lane, edit rng: random.Rng) -> List<Line> {
 // Restores one or all of the lane's lines, at times with the rest of their runs, which they may
 // need. Returns the lane's lines that it chose.
 fn Mender.restore_any(edit self, lane: Lane, is_all: Bool, edit rng: random.Rng) -> List<Line> {
-  held = @left.held_from(lane.to).filter(line => not @struck.has(line.pack.lane))
+  held = @left.held_from(lane.to)
   own = held.filter(line => line.pack.lane == lane)
   if own.is_empty() { return [] }
   lines: List<Line> = if is_all { own } else { [own[rng.below(own.size)]] }
@@ -43,7 +43,7 @@ fn Mender.change_any(edit self, weights: [F64], edit rng: random.Rng) -> List<Li
   odds = List.filled_by(weights.size, at => weights[at] * F64(@imbalance(at)).sqrt() * rng.float())
   store = odds.find_max_by(each => each) else panic("a store is over")
   link = rng.choice(@links[store]) else return []
-  lane = @menus[link.owner][link.at].lane
+  lane = @menu(link).lane
   if (@left.ledger.excess(store) > 0) == (lane.to == store) {
     @hold_any(lane, edit rng)
   } else {

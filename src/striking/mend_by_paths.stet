@@ -9,47 +9,49 @@ import ../chain { Lane }
 import ../forecast { Forecast }
 import ../parcels { Line }
 import ./cuts { next_cuts }
-import ./menus { Menu }
+import ./menus { Action, Menu }
 import ./remainder { Remainder }
 
-// A way to pass garments on to store `to`, by the menu at position `at` of `owner`'s. The `sign` is
-// 1 if they're held back from that parcel, and -1 if they're restored to it.
-data Link { from: Int, to: Int, owner: Int, at: Int, sign: Int }
+// A way to pass garments on to store `to`, by holding them back from a parcel or restoring them to
+// it. That parcel's menu is at position `at` of `owner`'s.
+data Link { from: Int, to: Int, owner: Int, at: Int, action: Action }
+
+// Returns how many garments are passed along the link, if this many are held back from its parcel.
+fn Link.passed(self, held: Int) -> Int { @action.held(held) }
 
 // `menus` has those for the parcels to each store, and `links` has the ways on from each store.
 type Mender {
   forecasts: [Forecast],
-  struck: read Set<Lane>,
   links: Frozen<List<List<Link>>>,
   left: Remainder,
   menus: List<Frozen<List<Menu>>>,
   pinned: Set<(Lane, Int)> = Set(),
 }
 
-fn Mender.new(forecasts: [Forecast], struck: Set<Lane>, left: Remainder) -> Mender {
-  by_store = parallel.filled_by(
-    left.inbound.size,
-    store => menus.for_store(forecasts, left, store, struck, Set()),
-  )
+fn Mender.new(forecasts: [Forecast], left: Remainder) -> Mender {
+  by_store =
+    parallel.filled_by(left.inbound.size, store => menus.for_store(forecasts, left, store, Set()))
   var links = by_store.map(_ => List<Link>())
   for owner, own in by_store {
     for at, menu in own {
-      links[owner].push(Link { from: owner, to: menu.lane.from, owner, at, sign: 1 })
-      links[menu.lane.from].push(Link { from: menu.lane.from, to: owner, owner, at, sign: -1 })
+      links[owner].push(Link { from: owner, to: menu.lane.from, owner, at, action: :hold_back })
+      links[menu.lane.from].push(Link {
+        from: menu.lane.from,
+        to: owner,
+        owner,
+        at,
+        action: :restore,
+      })
     }
   }
 
-  Mender {
-    forecasts,
-    struck,
-    links: Frozen.of(links),
-    left,
-    menus: by_store.map(each => Frozen.of(each)),
-  }
+  Mender { forecasts, links: Frozen.of(links), left, menus: by_store.map(each => Frozen.of(each)) }
 }
 
+fn Mender.menu(self, link: Link) -> read Menu { @menus[link.owner][link.at] }
+
 fn Mender.refresh(edit self, store: Int) {
-  @menus[store] = Frozen.of(menus.for_store(@forecasts, @left, store, @struck, @pinned))
+  @menus[store] = Frozen.of(menus.for_store(@forecasts, @left, store, @pinned))
 }
 
 // `merit` is how much the chain's excess falls, for what that disturbs.
@@ -70,7 +72,7 @@ fn Mender.best_passage(self, start: Int, garments: Int) -> Passage? {
     }
 
     for link in @links[store] {
-      parcels = @menus[link.owner][link.at].cost(link.sign * garments) else continue
+      parcels = @menu(link).cost(link.action.held(garments)) else continue
       further = cost + 1 + 4 * max(parcels, 0)
       if link.to == start or (reached.get(link.to) is some(known) and known.0 <= further) {
         continue
@@ -97,11 +99,8 @@ fn excess_of(left: Remainder) -> Int {
 // Passes on some of the store's excess, and returns whether it could. A menu only estimates gains,
 // and doesn't know of the others, so a passage is checked before it's taken.
 fn Mender.pass_on(edit self, start: Int) -> Bool {
-  amounts = Set.of(
-    @links[start].flat_map(
-      link => @menus[link.owner][link.at].amounts().map(held => held * link.sign)
-    )
-  )
+  amounts =
+    Set.of(@links[start].flat_map(link => @menu(link).amounts().map(held => link.passed(held))))
   most = @left.ledger.excess(start) + excess_of(@left)
   passages = amounts.keys()
     .filter(garments => 0 < garments <= most)
@@ -109,7 +108,7 @@ fn Mender.pass_on(edit self, start: Int) -> Bool {
   for passage in passages.sorted_by(each => -each.merit) {
     var after = copy @left
     for link in passage.links {
-      @menus[link.owner][link.at].choose(@forecasts, edit after, link.sign * passage.garments)
+      @menu(link).choose(@forecasts, edit after, link.action.held(passage.garments))
     }
 
     if not after.losers.is_empty() or excess_of(after) >= excess_of(@left) { continue }
@@ -133,8 +132,8 @@ fn Mender.descend(edit self) {
 }
 
 // Returns a sound remainder, if it finds one.
-pub fn mend(forecasts: [Forecast], struck: Set<Lane>, start: Remainder) -> Remainder? {
-  var mender = Mender(forecasts, struck, start)
+pub fn mend(forecasts: [Forecast], start: Remainder) -> Remainder? {
+  var mender = Mender(forecasts, start)
   mender.descend()
   if mender.left.is_sound() { return mender.left }
   parallel

@@ -9,21 +9,26 @@ import ../parcels { Line, Parcel, lines_for }
 import ../plan { Plan }
 
 // How far a remainder is from the agreed plan. Less is better, and an earlier field counts first.
-// `parcels` counts one for each that changes, and two for each that no longer goes.
+// `parcels` is counted by `parcels_changed`.
 pub data Disturbance { parcels: Int = 0, garments: Int = 0, lost_profit: Money = 0 }
 
 pub Disturbance is Ordered
 
+// Counts a parcel once if it changes, and twice if it no longer goes. Both numbers are garments.
+pub fn parcels_changed(agreed: Int, going: Int) -> Int {
+  if going == 0 { 2 } else if going < agreed { 1 } else { 0 }
+}
+
 // A parcel as it was agreed, and what's left of it, which has no lines if it doesn't go.
-pub data Versions { agreed: Frozen<Parcel>, left: Parcel }
+pub data Versions { agreed: Frozen<Parcel>, left: Parcel, is_struck: Bool }
 
 fn Versions.disturbance(self) -> Disturbance {
-  garments = @agreed.garments() - @left.garments()
-  if @left.lines.is_empty() {
-    return Disturbance { parcels: 2, garments, lost_profit: @agreed.profit() }
+  (agreed, going) = (@agreed.garments(), @left.garments())
+  Disturbance {
+    parcels: parcels_changed(agreed, going),
+    garments: agreed - going,
+    lost_profit: @agreed.profit() - (if @left.lines.is_empty() { 0 } else { @left.profit() }),
   }
-
-  Disturbance { parcels: garments.sign(), garments, lost_profit: @agreed.profit() - @left.profit() }
 }
 
 // `inbound` has the parcels to each store, and a copy shares those that it doesn't change. `losers`
@@ -36,16 +41,29 @@ pub type Remainder {
   pub readonly disturbance: Disturbance = Disturbance {},
 }
 
-// Returns the whole of the plan. `limits` is by store.
-pub fn Remainder.new(agreed: Plan, limits: [Limits]) -> Remainder {
+// Returns the plan without the parcels along the `struck` lanes, or the lines that needed them to
+// complete a run. `limits` is by store.
+pub fn Remainder.new(
+  forecasts: [Forecast],
+  agreed: Plan,
+  limits: [Limits],
+  struck: Set<Lane>,
+) -> Remainder {
   var inbound = limits.map(_ => List<Versions>()), ledger = Ledger(limits.size)
   ledger.set_limits(limits)
   for parcel in agreed.parcels {
     ledger.add([Flow { lane: parcel.lane, garments: parcel.garments() }])
-    inbound[parcel.lane.to].push(Versions { agreed: Frozen.of(parcel), left: parcel })
+    is_struck = struck.has(parcel.lane)
+    inbound[parcel.lane.to].push(Versions { agreed: Frozen.of(parcel), left: parcel, is_struck })
   }
 
-  Remainder { min_profit: agreed.min_profit, inbound: inbound.map(each => Frozen.of(each)), ledger }
+  shared = inbound.map(each => Frozen.of(each))
+  var left = Remainder { min_profit: agreed.min_profit, inbound: shared, ledger }
+  for parcel in agreed.parcels {
+    if struck.has(parcel.lane) { left.hold(forecasts, parcel.lane, parcel.lines) }
+  }
+
+  left
 }
 
 // Returns the parcels that still go to the store.
@@ -61,9 +79,11 @@ pub fn Remainder.senders_to(self, store: Int) -> List<Int> {
   })
 }
 
-// Returns the agreed lines that no longer go to the store.
+// Returns the agreed lines that are held back from the store. Struck parcels' lines aren't among
+// them, since those can never be restored.
 pub fn Remainder.held_from(self, store: Int) -> List<Line> {
   @inbound[store].flat_map(each => {
+    if each.is_struck { return [] }
     going = Set.of(each.left.lines.map(line => line.style))
     each.agreed.lines.filter(line => not going.has(line.style))
   })

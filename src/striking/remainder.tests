@@ -19,8 +19,9 @@ fn without_hull(york_cost: Str) -> (Plan, Remainder) {
   chain = chain_of(lines, "York,Leeds,{york_cost},0\nHull,Leeds,1,0")
   agreed = propose(chain, month)
   hull = agreed.parcels.first_where(parcel => parcel.lane.from == 2) else panic("Hull sends one")
-  var left = Remainder(agreed, List.filled(3, Limits {}))
-  left.hold(forecast.for_chain(chain, month), hull.lane, hull.lines)
+  forecasts = forecast.for_chain(chain, month)
+  var left = Remainder(forecasts, agreed, List.filled(3, Limits {}), Set())
+  left.hold(forecasts, hull.lane, hull.lines)
   (agreed, left)
 }
 
@@ -38,4 +39,13 @@ test "a parcel is a loser once what's left of it only covers its cost" {
   hats = without_hull("1").1.parcels_to(0)[0].gain()
   expect without_hull("{hats}").1.losers == Set.of([from_york])
   expect without_hull("{hats - Money(0.01)}").1.losers.is_empty()
+}
+
+test "a struck parcel disturbs as one that's held back does, but its lines can't be restored" {
+  chain = chain_of(lines, "York,Leeds,1,0\nHull,Leeds,1,0")
+  (agreed, held) = without_hull("1")
+  struck = Set.of([Lane { from: 2, to: 0 }])
+  left = Remainder(forecast.for_chain(chain, month), agreed, List.filled(3, Limits {}), struck)
+  expect left.disturbance == held.disturbance and left.parcels_to(0) == held.parcels_to(0)
+  expect left.held_from(0).map(line => (line.pack.lane, line.style)) == [(from_york, 0)]
 }

@@ -65,10 +65,10 @@ fn next_remainders(forecasts: [Forecast], unsound: [Remainder]) -> List<Remainde
 // Makes a cut at a time, and follows several remainders, since one cut can call for others. Each
 // holds back a line, and a plan with none is sound, so this ends. That may be all that it finds, so
 // it has to do better than mending along paths.
-fn mend(forecasts: [Forecast], struck: Set<Lane>, take start: Remainder) -> Remainder {
+fn mend(forecasts: [Forecast], take start: Remainder) -> Remainder {
   if start.is_sound() { return start }
-  var best = mend_by_paths.mend(forecasts, struck, start)
-  if edit best is some(mended) { restore(forecasts, struck, edit mended) }
+  var best = mend_by_paths.mend(forecasts, start)
+  if edit best is some(mended) { restore(forecasts, edit mended) }
   var candidates: List<Remainder> = [start]
   while not candidates.is_empty() {
     for left in candidates {
@@ -83,8 +83,8 @@ fn mend(forecasts: [Forecast], struck: Set<Lane>, take start: Remainder) -> Rema
 
 // Returns the remainder with some of the store's held lines restored, if any can be. They're tried
 // by the parcel, by the style and singly, since they may pay or complete a run only together.
-fn with_more(forecasts: [Forecast], struck: Set<Lane>, left: Remainder, store: Int) -> Remainder? {
-  held = left.held_from(store).filter(line => not struck.has(line.pack.lane))
+fn with_more(forecasts: [Forecast], left: Remainder, store: Int) -> Remainder? {
+  held = left.held_from(store)
   by_parcel = held.group_by(line => line.pack.lane).values()
   by_style = held.group_by(line => line.style).values()
   for lines in (by_parcel + by_style).filter(group => group.size > 1) + held.map(line => [line]) {
@@ -98,12 +98,11 @@ fn with_more(forecasts: [Forecast], struck: Set<Lane>, left: Remainder, store: I
 
 // Returns the least disturbed remainder in which the store and another swap one more line each, if
 // there is one. Neither line may have room without the other.
-fn with_swap(forecasts: [Forecast], struck: Set<Lane>, left: Remainder, store: Int) -> Remainder? {
+fn with_swap(forecasts: [Forecast], left: Remainder, store: Int) -> Remainder? {
   var best: Remainder? = none
-  held = left.held_from(store).filter(line => not struck.has(line.pack.lane))
+  held = left.held_from(store)
   for lane, inward in held.group_by(line => line.pack.lane) {
     back = Lane { from: store, to: lane.from }
-    if struck.has(back) { continue }
     for there in left.held_from(back.to).filter(line => line.pack.lane == back) {
       for here in inward {
         flows =
@@ -123,12 +122,12 @@ fn with_swap(forecasts: [Forecast], struck: Set<Lane>, left: Remainder, store: I
 }
 
 // A later cut can make an earlier one needless, so this puts back whatever breaks no rule.
-fn restore(forecasts: [Forecast], struck: Set<Lane>, edit left: Remainder) {
+fn restore(forecasts: [Forecast], edit left: Remainder) {
   loop {
     before = left.disturbance
     for store in 0..left.ledger.limits.size {
-      while with_more(forecasts, struck, left, store) is some(fuller) { left = fuller }
-      while with_swap(forecasts, struck, left, store) is some(fuller) { left = fuller }
+      while with_more(forecasts, left, store) is some(fuller) { left = fuller }
+      while with_swap(forecasts, left, store) is some(fuller) { left = fuller }
     }
 
     if left.disturbance == before { return }
@@ -161,10 +160,8 @@ pub fn strike(
   forecasts = forecast.for_chain(chain, season)
   struck = agreed.parcels.filter(parcel => numbers.has(agreed.number_of(parcel)))
   lanes = Set.of(struck.map(parcel => parcel.lane))
-  var left = Remainder(agreed, limits)
-  for parcel in struck { left.hold(forecasts, parcel.lane, parcel.lines) }
-  left = mend(forecasts, lanes, left)
-  restore(forecasts, lanes, edit left)
+  var left = mend(forecasts, Remainder(forecasts, agreed, limits, lanes))
+  restore(forecasts, edit left)
 
   held = List.filled_by(chain.stores.size, store => left.held_from(store)).flat_map(each => each)
   reduced =

@@ -60,9 +60,13 @@ fn Mender.jolt(edit self, weights: [F64], edit rng: random.Rng) {
   }
 }
 
+// Holding back this many typical lines is as bad as changing a parcel.
+const lines_per_change = 4.0
+
 // Less is better. `pack` is the garments of a typical line.
 fn Mender.strain(self, weights: [F64], pack: F64) -> F64 {
-  var total = F64(@left.disturbance.parcels) + F64(@left.disturbance.garments) / pack / 4.0
+  var total =
+    F64(@left.disturbance.parcels) + F64(@left.disturbance.garments) / pack / lines_per_change
   if @left.is_sound() { return total }
   for store, weight in weights {
     packs = F64(@imbalance(store)) / pack
@@ -72,7 +76,14 @@ fn Mender.strain(self, weights: [F64], pack: F64) -> F64 {
   total
 }
 
+const jolts_per_line = 2
 const max_jolts = 1000
+
+// A jolt is often kept if it adds about this much strain.
+const temperature = 0.7
+
+// What a store's imbalance weighs at first, and at the least.
+const least_weight = 2.0
 
 // Once there's a sound remainder, it stops after this many jolts that find none better.
 const patience = 200
@@ -84,9 +95,9 @@ fn wander(start: Mender, seed: Int) -> Remainder? {
   lines = start.left.inbound.sum(parcels => parcels.sum(parcel => parcel.agreed.lines.size))
   garments = start.left.inbound.sum(parcels => parcels.sum(parcel => parcel.agreed.garments()))
   pack = F64(garments) / F64(lines)
-  var mender = copy start, weights = start.links.map(_ => 2.0), rng = random.new(seed)
+  var mender = copy start, weights = start.links.map(_ => least_weight), rng = random.new(seed)
   var best: Remainder? = none, found_at = 0
-  for turn in 0..min(2 * lines, max_jolts) {
+  for turn in 0..min(jolts_per_line * lines, max_jolts) {
     if best is not none and turn > found_at + patience { break }
     var jolted = copy mender
     jolted.jolt(weights, edit rng)
@@ -96,11 +107,11 @@ fn wander(start: Mender, seed: Int) -> Remainder? {
     }
 
     rise = jolted.strain(weights, pack) - mender.strain(weights, pack)
-    if rise <= 0.0 or rng.chance((-rise / 0.7).exp()) { mender = jolted }
+    if rise <= 0.0 or rng.chance((-rise / temperature).exp()) { mender = jolted }
     is_sound = mender.left.is_sound()
     for store, edit weight in weights {
       is_at_fault = not is_sound and mender.imbalance(store) > 0
-      weight = if is_at_fault { weight * 1.03 } else { max(weight * 0.99, 2.0) }
+      weight = if is_at_fault { weight * 1.03 } else { max(weight * 0.99, least_weight) }
     }
   }
 

@@ -57,6 +57,9 @@ fn Mender.refresh(edit self, store: Int) {
 // `merit` is how much the chain's excess falls, for what that disturbs.
 data Passage { garments: Int, links: List<Link>, merit: F64 }
 
+// Changing one more parcel is as bad as making a path this much longer.
+const links_per_change = 4
+
 // Returns the best way to pass just this many garments from `start`, if one lowers the excess.
 fn Mender.best_passage(self, start: Int, garments: Int) -> Passage? {
   relief = min(garments, @left.ledger.excess(start))
@@ -73,7 +76,7 @@ fn Mender.best_passage(self, start: Int, garments: Int) -> Passage? {
 
     for link in @links[store] {
       parcels = @menu(link).cost(link.action.held(garments)) else continue
-      further = cost + 1 + 4 * max(parcels, 0)
+      further = cost + 1 + links_per_change * max(parcels, 0)
       if link.to == start or (reached.get(link.to) is some(known) and known.0 <= further) {
         continue
       }
@@ -131,13 +134,15 @@ fn Mender.descend(edit self) {
   while @left.ledger.stores_over().any(store => @pass_on(store)) {}
 }
 
-// Returns a sound remainder, if it finds one.
+const walks = 4
+
+// Returns a sound remainder, if it finds one. Where paths alone get stuck, it tries random walks.
 pub fn mend(forecasts: [Forecast], start: Remainder) -> Remainder? {
   var mender = Mender(forecasts, start)
   mender.descend()
   if mender.left.is_sound() { return mender.left }
   parallel
-    .filled_by(4, seed => wander(mender, seed))
+    .filled_by(walks, seed => wander(mender, seed))
     .filter_map(each => each)
     .min_by(left => left.disturbance)
 }

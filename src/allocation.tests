@@ -1,5 +1,5 @@
 import ./helpers { chain_of }
-import ./input
+import ./input/input
 
 // Store 0 has five smalls, of which two are reserved. Store 1 has four larges, and store 2 nothing.
 fn tee() -> Style {

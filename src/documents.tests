@@ -1,5 +1,5 @@
 import ./helpers { month, random_chain }
-import ./input
+import ./input/input
 import ./search/proposal { propose }
 
 fn styles_file(chain: Chain) -> Text {

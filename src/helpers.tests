@@ -1,8 +1,8 @@
 import random
 import ./chain { Chain, Count, Item, Lane, Money, Rate, Stock, Style }
 import ./demand { Season }
-import ./input
 import ./limits { Limit, Limits }
+import ./input/input
 
 pub const month = Season { sales_weeks: 4, weeks_left: 4, broken_pace: 50 }
 

@@ -6,10 +6,11 @@ import system
 import ./chain { Chain, Money }
 import ./demand { Percent, Season, Weeks }
 import ./documents { Document }
-import ./input { Amount, ParcelNumbers }
 import ./limits { Limits }
 import ./report
 import ./fitting/fitting
+import ./input/arguments { Amount, ParcelNumbers }
+import ./input/input
 import ./search/proposal
 import ./striking/striking
 
@@ -126,7 +127,7 @@ fn main() -> u8 {
   var proposed = fitting.within_limits(chain, season, options.max_parcels, limits, unlimited)
   var profit_before_striking: Money? = none
   if not options.strike.is_empty() {
-    numbers = input.parcel_numbers(options.strike, proposed.parcels.size) catch e {
+    numbers = arguments.parcel_numbers(options.strike, proposed.parcels.size) catch e {
       return report_error(2, "the plan has no parcel {e.numeral}")
     }
 

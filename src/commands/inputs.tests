@@ -1,7 +1,7 @@
 // Runs the command on each kind of input that changes a small plan.
 import server/scenarios { CommandResult }
-import ../input
 import ../main { files_of, run_on, with_tool }
+import ../input/input
 
 // Leeds has the smalls that York lacks.
 fn coats(costs: Str = "*,*,9.50,0.40") -> input.Files {

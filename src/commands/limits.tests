@@ -1,7 +1,7 @@
 // Runs the command with --limits.
 import server/scenarios { CommandResult, read_file, run_command, write_file }
-import ../input
 import ../main { files_of, run_limited, weeks, with_tool, workload_heading }
+import ../input/input
 
 // Leeds's shirts would sell best at Bath, and its coats at York.
 fn two_keepers() -> input.Files {

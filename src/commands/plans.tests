@@ -1,7 +1,7 @@
 // Runs the command for the best plan, with or without a least profit.
 import server/scenarios { CommandResult }
-import ../input
 import ../main { files_of, run_on, with_tool }
+import ../input/input
 
 // Either Leeds or Hull could complete York's run.
 fn rivals() -> input.Files {

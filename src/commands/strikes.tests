@@ -1,7 +1,7 @@
 // Runs the command with --strike.
 import server/scenarios { CommandResult, read_file }
-import ../input
 import ../main { files_of, run_limited, run_on, with_tool }
+import ../input/input
 
 // Leeds sends parcels 1 and 3, and York sends parcel 2. None relies on another.
 fn three_parcels() -> input.Files {

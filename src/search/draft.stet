@@ -1,6 +1,6 @@
 // One style's plan while the search is working on it: who keeps the style, who gives it up, and
 // what would be earned by sending a keeper some more.
-part revisions, sharing
+part credits, gluts, revisions
 
 import ../allocation { Pack }
 import ../chain { Chain, Count, Lane, Money, Style }

@@ -1,4 +1,6 @@
-import ./helpers
+import ../chain { Lane }
+import ../helpers
+import ./arguments { Amount }
 
 fn files(
   styles: Str = "Tee,30,10,S|M|L,S|M",

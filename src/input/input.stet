@@ -2,8 +2,9 @@
 // refused, since a plan that's built on a typo would send real garments to the wrong place.
 import csv
 import unicode
-import ./chain { Chain, Count, Item, Lane, Price, Rate, Stock, Style, max_garments }
-import ./limits { Limit, Limits }
+import ../chain { Chain, Count, Item, Lane, Price, Rate, Stock, Style, max_garments }
+import ../limits { Limit, Limits }
+import ./tariffs { Tariff, rates_for }
 
 // The text of each input file.
 pub data Files { styles: Text, stock: Text, sales: Text, costs: Text }
@@ -30,67 +31,7 @@ SaleRow is csv.Csv
 CostRow is csv.Csv
 LimitRow is csv.Csv
 
-const cell_options = csv.RecordOptions { trim_cells: true }
-
-// An option's amount, which has the form and limits of a cost in costs.csv. It's read as a cell,
-// since the command line would take forms that a cell doesn't, such as 1e2.
-pub data Amount { price: Price }
-data AmountRow { price: Price }
-
-AmountRow is csv.Csv
-
-pub Amount is Shown {
-  fn text(self) -> Text { @price.text() }
-}
-
-pub Amount is FromText {
-  misfit = "must be a number from 0 to 100,000,000, with at most 2 decimal places"
-
-  fn read(text: Str) -> Amount? {
-    var sheet = csv.Writer.for_programs(',')
-    sheet.write_row(["price"])
-    sheet.write_row([text])
-    rows = csv.decode<AmountRow>(sheet.take_text(), ',', cell_options) catch _ { return none }
-    rows.first().map(row => Amount { price: row.price })
-  }
-}
-
-// An option's parcel numbers, without leading zeros. They stay as text because one that's too large
-// for an Int is still just a parcel that the plan doesn't have.
-pub data ParcelNumbers { numerals: List<Text> }
-
-pub ParcelNumbers is Shown {
-  fn text(self) -> Text { @numerals.join(",") }
-}
-
-pub ParcelNumbers is FromText {
-  misfit = "must be whole numbers from 1, separated by commas"
-
-  fn read(text: Str) -> ParcelNumbers? {
-    var numerals = List<Text>()
-    for part in text.split(',') {
-      numeral = part[part.bytes.skip(0, "0")..]
-      if numeral.is_empty() or not numeral.bytes.all(byte => byte.is_digit()) { return none }
-      numerals.push(numeral)
-    }
-
-    ParcelNumbers { numerals }
-  }
-}
-
-pub data NoSuchParcel { numeral: Text }
-
-// Returns all of the numbers that were given, or fails with the lowest that's above `parcel_count`.
-pub fn parcel_numbers(given: [ParcelNumbers], parcel_count: Int) -> Set<Int> {
-  var numbers = Set<Int>()
-  for numeral in given.flat_map(each => each.numerals).sorted_by(each => (each.size, each[..])) {
-    number = numeral.to_int() else fail NoSuchParcel { numeral }
-    if number > parcel_count { fail NoSuchParcel { numeral } }
-    _ = numbers.add(number)
-  }
-
-  numbers
-}
+pub const cell_options = csv.RecordOptions { trim_cells: true }
 
 // What's wrong with the row that is being read.
 type BadRow { message: Text }
@@ -256,98 +197,11 @@ fn Builder.read_sales(edit self, text: Str) {
   }
 }
 
-// A row of costs.csv either gives a rate or says that no parcel may go that way.
-type Tariff = open(Rate) | closed
-
 fn parse_tariff(row: CostRow) -> Tariff {
   match (row.per_parcel, row.per_garment) {
     (some(per_parcel), some(per_garment)) => :open(Rate { per_parcel, per_garment })
     (none, none) => :closed
     else => fail BadRow { message: "give both costs, or neither to forbid these parcels" }
-  }
-}
-
-fn dearer(a: Tariff, b: Tariff) -> Tariff {
-  (:open(first), :open(second)) = (a, b) else return :closed
-  :open(Rate {
-    per_parcel: max(first.per_parcel, second.per_parcel),
-    per_garment: max(first.per_garment, second.per_garment),
-  })
-}
-
-// The most exact row applies. A key of none stands for every store.
-fn tariff_for(tariffs: Map<(Int?, Int?), Tariff>, lane: Lane) -> Tariff {
-  claim follows(if result is :open(rate) { rate } else { none }, rows_for(tariffs, lane))
-
-  if tariffs.get((lane.from, lane.to)) is some(exact) { return exact }
-  match (tariffs.get((lane.from, none)), tariffs.get((none, lane.to))) {
-    (some(outward), some(inward)) => dearer(outward, inward)
-    (some(only), none) | (none, some(only)) => only
-    (none, none) => tariffs.get((none, none)) else :closed
-  }
-}
-
-// The rows that apply to a lane: its own, or else those for either of its stores, or else `*,*`.
-spec fn rows_for(tariffs: Map<(Int?, Int?), Tariff>, lane: Lane) -> [Tariff] {
-  if tariffs.get((lane.from, lane.to)) is some(exact) { return [exact] }
-  match (tariffs.get((lane.from, none)), tariffs.get((none, lane.to)), tariffs.get((none, none))) {
-    (some(outward), some(inward), _) => [outward, inward]
-    (some(only), none, _) | (none, some(only), _) | (none, none, some(only)) => [only]
-    (none, none, none) => []
-  }
-}
-
-// There's a rate just if some row applies and none forbids it. Each cost is the rows' highest.
-spec fn follows(rate: Rate?, rows: [Tariff]) -> Bool {
-  charged = rate else return rows.is_empty() or rows.has(:closed)
-  rows.all(
-    row => row is :open(given)
-      and given.per_parcel <= charged.per_parcel
-      and given.per_garment <= charged.per_garment
-  )
-    and rows.any(row => row is :open(given) and given.per_parcel == charged.per_parcel)
-    and rows.any(row => row is :open(given) and given.per_garment == charged.per_garment)
-}
-
-fn rates_for(tariffs: Map<(Int?, Int?), Tariff>, store_count: Size) -> Map<Lane, Rate> {
-  claim every lane: Lane {
-    if 0 <= lane.from < store_count and 0 <= lane.to < store_count and lane.from != lane.to {
-      follows(result.get(lane), rows_for(tariffs, lane))
-    } else {
-      not result.has(lane)
-    }
-  }
-
-  var rates = Map<Lane, Rate>()
-  for from in 0..store_count {
-    for to in 0..store_count {
-      invariant has_rates_before(rates, tariffs, store_count, from, to)
-
-      lane = Lane { from, to }
-      if from != to and tariff_for(tariffs, lane) is :open(rate) { rates[lane] = rate }
-    }
-  }
-
-  rates
-}
-
-// Says that the lanes before this one are done, and that no other has a rate.
-spec fn has_rates_before(
-  rates: Map<Lane, Rate>,
-  tariffs: Map<(Int?, Int?), Tariff>,
-  store_count: Int,
-  from: Int,
-  to: Int,
-) -> Bool {
-  every lane: Lane {
-    is_done = 0 <= lane.from
-      and 0 <= lane.to < store_count
-      and (lane.from < from or (lane.from == from and lane.to < to))
-    if is_done and lane.from != lane.to {
-      follows(rates.get(lane), rows_for(tariffs, lane))
-    } else {
-      not rates.has(lane)
-    }
   }
 }
 

@@ -1,8 +1,8 @@
 // The rules about stock, from the side of the stores that pack and unpack the parcels. These say
 // nothing about how the plan was booked, and follow from Plan's and Allocation's claims.
-import ./allocation { Pack, received, sent }
-import ./parcels { Line, Parcel, copies }
-import ./plan { Plan }
+import ../allocation { Pack, received, sent }
+import ../parcels { Line, Parcel, copies }
+import ../plan { Plan }
 
 // The parcel's packs of this style.
 spec fn packs_in(parcel: Parcel, style: Int) -> [Pack] {

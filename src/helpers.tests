@@ -1,10 +1,13 @@
 import random
-import ./chain { Chain, Count, Item, Lane, Money, Rate, Stock, Style }
+import ./chain { Chain, Count, Item, Lane, Money, Price, Rate, Stock, Style }
 import ./demand { Season }
 import ./limits { Limit, Limits }
 import ./input/input
 
 pub const month = Season { sales_weeks: 4, weeks_left: 4, broken_pace: 50 }
+
+// This is small enough that a random chain's plan usually keeps some of its parcels.
+pub type LeastProfit = Price where it <= 60
 
 // Puts a header above each file's rows.
 pub fn files(styles: Str, stock: Str, sales: Str, costs: Str) -> input.Files {
@@ -31,6 +34,15 @@ pub fn chain_of(lines: [Str], costs: Str = "*,*,5,0") -> Chain {
 
   input.parse(files(styles.keys().join("\n"), stock, sales, costs)) catch e { panic("{e.message}") }
 }
+
+// Leeds's T-shirts need both parcels, and its hats need only York's.
+pub const partners: List<Str> = [
+  "Leeds Tee 3,0,0 3,0,0",
+  "York Tee 0,2,0 0,0,0",
+  "Hull Tee 0,0,3 0,0,0",
+  "Leeds Hat 3,3,0 3,3,0",
+  "York Hat 0,0,1 0,0,0",
+]
 
 // A small chain late in its season, in which most runs are broken and many repairs only just pay.
 pub fn random_chain(seed: Int, max_stores: Int = 7, max_styles: Int = 4) -> Chain {

@@ -140,8 +140,6 @@ pub fn Plan.without(
 
 pub fn Plan.number_of(self, parcel: Parcel) -> Int { @numbers[parcel.lane] }
 
-pub fn Plan.profit(self) -> Money { @parcels.sum(parcel => parcel.profit()) }
-
 pub fn Plan.cost(self) -> Money { @parcels.sum(parcel => parcel.cost()) }
 
 pub fn Plan.whole_profit(self) -> Money { @gain - @cost() }

@@ -1,11 +1,11 @@
 import ../chain { Lane, Money, Price }
 import ../exhaustive
 import ../helpers {
-  Load, chain_of, cramped_limits, deep_chain, is_allowed, month, random_chain, random_limits,
-  subsets,
+  LeastProfit, Load, chain_of, cramped_limits, deep_chain, is_allowed, month, random_chain,
+  random_limits, subsets,
 }
 import ../model { Market, has_core_sizes }
-import ../parcels { Parcel }
+import ../stocktake { expect_nothing_left, leftovers, lines_of, loads_of }
 import ../search/proposal
 
 fn fit(chain: Chain, limits: [Limits], max_parcels: Int? = none, min_profit: Price = 0) -> Plan {
@@ -18,15 +18,8 @@ fn fit(chain: Chain, limits: [Limits], max_parcels: Int? = none, min_profit: Pri
   )
 }
 
-fn loads_of(parcels: [Parcel]) -> List<Load> {
-  parcels.map(parcel => Load {
-    lane: parcel.lane,
-    garments: parcel.lines.sum(line => line.pack.counts.sum(count => Int(count))),
-  })
-}
-
 fn expect_rules_kept(fitted: Plan, limits: [Limits], max_parcels: Int?, min_profit: Price) {
-  expect is_allowed(loads_of(fitted.parcels), limits)
+  expect is_allowed(loads_of(lines_of(fitted)), limits)
   expect fitted.parcels.size <= (max_parcels else fitted.parcels.size)
   for parcel in fitted.parcels {
     expect parcel.profit() > 0 and parcel.profit() >= min_profit
@@ -35,8 +28,6 @@ fn expect_rules_kept(fitted: Plan, limits: [Limits], max_parcels: Int?, min_prof
     }
   }
 }
-
-type LeastProfit = Price where it <= 60
 
 test "a plan keeps the limits, and a store that gives up a style sends all of it" (
   seed: Int,
@@ -81,61 +72,21 @@ test "a parcel carries two styles that fill its space, and not a denser one that
   expect fit(chain, limits).parcels.map(parcel => parcel.lines) == [whole.lines[1..]]
 }
 
-// What a store's whole broken run would add at another, less handling.
-data Leftover { style: Int, garments: Int, profit: Money }
-
-// Returns one for each style that the plan leaves alone at both of the lane's stores.
-fn leftovers(market: Market, made: Plan, lane: Lane) -> List<Leftover> {
-  var found = List<Leftover>()
-  for at, style in market.chain.styles {
-    (given, held) = (style.free_at(lane.from), style.free_at(lane.to))
-    allocation = made.allocations[at]
-    if given != allocation.free_at(lane.from) or held != allocation.free_at(lane.to) { continue }
-    if given.sum() == 0 or held.sum() + style.sold_at(lane.to) == 0 { continue }
-    joined = List.filled_by(held.size, size => held[size] + given[size])
-    if has_core_sizes(style, given) or not has_core_sizes(style, joined) { continue }
-    gain = market.worth(at, lane.to, joined)
-      - market.worth(at, lane.to, held)
-      - market.worth(at, lane.from, given)
-    profit = gain - market.chain.rates[lane].per_garment * given.sum()
-    found.push(Leftover { style: at, garments: given.sum(), profit })
-  }
-
-  found
-}
-
-fn expect_nothing_left(seed: Int, max_parcels: Int?, min_profit: Price) {
+fn expect_nothing_fits(seed: Int, max_parcels: Int?, min_profit: Price) {
   chain = random_chain(seed, max_styles: 6)
-  (limits, market) = (random_limits(seed, chain), Market(chain, month))
+  limits = random_limits(seed, chain)
   fitted = fit(chain, limits, max_parcels, min_profit)
-  loads = loads_of(fitted.parcels)
-  for lane, rate in chain.rates {
-    for added in subsets(leftovers(market, fitted, lane))[1..] {
-      if not is_allowed(
-        loads + [Load { lane, garments: added.sum(each => each.garments) }],
-        limits,
-      ) {
-        continue
-      }
-
-      profit = added.sum(each => each.profit)
-      if loads.any(load => load.lane == lane) {
-        expect profit <= 0
-      } else if loads.size != max_parcels {
-        expect profit <= rate.per_parcel or profit - rate.per_parcel < min_profit
-      }
-    }
-  }
+  expect_nothing_left(Market(chain, month), fitted, max_parcels, min_profit, limits)
 }
 
 test "no styles that a plan leaves alone would both fit and pay" (seed: Int, least: LeastProfit) {
   limit: Int? = each(none, 3)
-  expect_nothing_left(seed, limit, each(0, least))
+  expect_nothing_fits(seed, limit, each(0, least))
 }
 
 test "nor would they in these chains, since a miss is too rare to leave to chance" {
   for seed in 0..200 {
-    expect_nothing_left(seed, none, Money(max(seed % 40 - 20, 0)))
+    expect_nothing_fits(seed, none, Money(max(seed % 40 - 20, 0)))
   }
 }
 
@@ -143,7 +94,7 @@ test "nor would they in these chains, since a miss is too rare to leave to chanc
 fn could_swap(market: Market, empty: Plan, limits: [Limits]) -> Bool {
   market.chain.rates.any((lane, _) => {
     back = Lane { from: lane.to, to: lane.from }
-    [there, home] = [lane, back].map(way => leftovers(market, empty, way).filter(run => {
+    [there, home] = [lane, back].map(way => leftovers(market, [], way).filter(run => {
       profit = run.profit - market.chain.rates[way].per_parcel
       profit > 0 and profit >= empty.min_profit
     })) else panic("there are two ways")
@@ -212,7 +163,7 @@ test "over many small chains, a plan earns nearly what an exhaustive search does
   for seed in 0..2400 {
     chain = random_chain(seed, max_stores: 4, max_styles: 5)
     limits = random_limits(seed, chain)
-    if is_allowed(loads_of(proposal.propose(chain, month).parcels), limits) { continue }
+    if is_allowed(loads_of(lines_of(proposal.propose(chain, month))), limits) { continue }
     best = exhaustive.best_profit(chain, limits)
     found += min(fit(chain, limits).whole_profit(), best)
     possible += best

@@ -3,10 +3,11 @@ import ../allocation { Allocation, Pack }
 import ../chain { Count, Lane, Money, Style }
 import ../exhaustive
 import ../gains { whole_gain }
-import ../helpers { chain_of, month, random_chain, scattered_chain }
+import ../helpers { LeastProfit, chain_of, month, random_chain, scattered_chain }
 import ../limits { Limits }
 import ../model { Market, has_core_sizes }
 import ../parcels { Line, Parcel }
+import ../stocktake { chain_worth, expect_nothing_left, lines_of, run_after, total_profit }
 
 test "a parcel that would ride on its partner's gain isn't proposed" {
   // The run gains 13.95 in all, which would cover both parcels, but Hull's share is 6.98.
@@ -22,55 +23,26 @@ test "a new plan's parcels are numbered from 1" (seed: Int) {
   for at, parcel in plan.parcels { expect plan.number_of(parcel) == at + 1 }
 }
 
-// The unreserved garments, by style, store and size, once the pickers have sent these parcels.
-fn free_after(chain: Chain, sent: [Parcel]) -> List<List<List<Int>>> {
-  var free = chain.styles.map(style => List.filled_by(chain.stores.size, store => {
-    style.items.map(item => Int(item.stock[store].on_hand - item.stock[store].reserved))
-  }))
-
-  for parcel in sent {
-    for line in parcel.lines {
-      for size, count in line.pack.counts {
-        free[line.style][parcel.lane.from][size] -= count
-        free[line.style][parcel.lane.to][size] += count
-      }
-    }
-  }
-
-  free
-}
-
-// This is small enough that a random chain's plan usually keeps some of its parcels.
-type LeastProfit = Price where it <= 60
-
 test "the parcels keep the rules about stock" (seed: Int, least: LeastProfit) {
   chain = random_chain(seed)
   plan = propose(chain, month, min_profit: each(0, least))
-  before = free_after(chain, [])
-  after = free_after(chain, plan.parcels)
+  sent = lines_of(plan)
+  expect plan.parcels.all(parcel => parcel.lines.all(line => line.pack.lane == parcel.lane))
   for at, style in chain.styles {
     carrying = plan.parcels.filter(parcel => parcel.lines.any(line => line.style == at))
-    for store, counts in after[at] {
+    for store in 0..chain.stores.size {
+      counts = run_after(chain, sent, at, store)
       sends = carrying.any(parcel => parcel.lane.from == store)
       receives = carrying.any(parcel => parcel.lane.to == store)
       expect not (sends and receives)
       expect counts.all(count => count >= 0)
       expect counts == plan.allocations[at].free_at(store)
       if sends { expect counts.sum() == 0 }
-      if receives or has_core_sizes(style, before[at][store]) {
+      if receives or has_core_sizes(style, run_after(chain, [], at, store)) {
         expect has_core_sizes(style, counts)
       }
     }
   }
-}
-
-fn chain_worth(market: Market, sent: [Parcel]) -> Money {
-  var total: Money = 0
-  for style, by_store in free_after(market.chain, sent) {
-    for store, counts in by_store { total += market.worth(style, store, counts) }
-  }
-
-  total
 }
 
 test "each parcel pays its lane's cost, and no gain is overstated" (
@@ -81,8 +53,9 @@ test "each parcel pays its lane's cost, and no gain is overstated" (
   chain = random_chain(seed)
   market = Market(chain, season)
   min_profit: Price = each(0, least)
-  proposed = propose(chain, season, min_profit: min_profit).parcels
-  with_all = chain_worth(market, proposed)
+  plan = propose(chain, season, min_profit: min_profit)
+  (proposed, sent) = (plan.parcels, lines_of(plan))
+  with_all = chain_worth(market, sent)
   expect proposed.sum(parcel => parcel.gain()) <= with_all - chain_worth(market, [])
   for parcel in proposed {
     rate = chain.rates.get(parcel.lane) else panic("a parcel went where none may go")
@@ -91,7 +64,7 @@ test "each parcel pays its lane's cost, and no gain is overstated" (
     expect parcel.gain() >= rate.per_parcel + rate.per_garment * garments + min_profit
     expect parcel.lines.all(line => line.pack.garments() > 0)
 
-    others = proposed.filter(other => other.lane != parcel.lane)
+    others = sent.filter(line => line.pack.lane != parcel.lane)
     expect parcel.gain() <= with_all - chain_worth(market, others)
   }
 }
@@ -104,25 +77,21 @@ test "the whole plan's gain is what it adds to the chain's forecast" (
   chain = random_chain(seed)
   market = Market(chain, season)
   plan = propose(chain, season, min_profit: each(0, least))
-  expect plan.gain == chain_worth(market, plan.parcels) - chain_worth(market, [])
+  expect plan.gain == chain_worth(market, lines_of(plan)) - chain_worth(market, [])
 }
 
 // Returns what the chain would lose if this parcel went without this style.
-fn loss_without(market: Market, sent: [Parcel], lane: Lane, style: Int) -> Money {
-  lighter = sent.map(parcel => Parcel {
-    ..parcel,
-    lines: parcel.lines.filter(line => parcel.lane != lane or line.style != style),
-  })
-
+fn loss_without(market: Market, sent: [Line], lane: Lane, style: Int) -> Money {
+  lighter = sent.filter(line => line.pack.lane != lane or line.style != style)
   chain_worth(market, sent) - chain_worth(market, lighter)
 }
 
 // Checks the gains of the lines that bring one style to one keeper.
-fn expect_fair_shares(market: Market, sent: [Parcel], lines: [Line]) {
+fn expect_fair_shares(market: Market, sent: [Line], lines: [Line]) {
   (style, keeper) = (lines[0].style, lines[0].pack.lane.to)
   losses = lines.map(line => loss_without(market, sent, line.pack.lane, style))
-  together = market.worth(style, keeper, free_after(market.chain, sent)[style][keeper])
-    - market.worth(style, keeper, free_after(market.chain, [])[style][keeper])
+  together = market.worth(style, keeper, run_after(market.chain, sent, style, keeper))
+    - market.worth(style, keeper, run_after(market.chain, [], style, keeper))
     - lines.sum(line => market.worth(style, line.pack.lane.from, line.pack.counts.map(n => Int(n))))
   expect lines.sum(line => line.gain) == min(losses.sum(), together)
 
@@ -141,9 +110,8 @@ test "a pack gains all that would be lost without it, less its part of what's co
     chain = random_chain(seed)
     season = Season { sales_weeks: 4, weeks_left: 1 + seed % 9, broken_pace: 20 + seed % 7 * 10 }
     market = Market(chain, season)
-    sent = propose(chain, season).parcels
-    lines = sent.flat_map(parcel => parcel.lines)
-    for _, rivals in lines.group_by(line => (line.style, line.pack.lane.to)) {
+    sent = lines_of(propose(chain, season))
+    for _, rivals in sent.group_by(line => (line.style, line.pack.lane.to)) {
       expect_fair_shares(market, sent, rivals)
       if rivals.size == 1 { alone += 1 } else { shared += 1 }
     }
@@ -166,56 +134,28 @@ test "a parcel that pays by itself is proposed, even if it didn't as part of a s
     == [(Lane { from: 2, to: 1 }, Money(0.91))]
 }
 
-// Returns what a store's broken runs would earn in another's ranges, less handling. It counts only
-// the styles that the plan leaves alone at both stores, so no other parcel's gain would change.
-fn left_to_earn(market: Market, sent: [Parcel], lane: Lane) -> Money {
-  (before, after) = (free_after(market.chain, []), free_after(market.chain, sent))
-  var total: Money = 0
-  for at, style in market.chain.styles {
-    (given, held) = (before[at][lane.from], before[at][lane.to])
-    if given != after[at][lane.from] or held != after[at][lane.to] { continue }
-    if held.sum() == 0 and style.items.all(item => item.sold[lane.to] == 0) { continue }
-    joined = List.filled_by(held.size, size => held[size] + given[size])
-    if has_core_sizes(style, given) or not has_core_sizes(style, joined) { continue }
-    gain = market.worth(at, lane.to, joined)
-      - market.worth(at, lane.to, held)
-      - market.worth(at, lane.from, given)
-    total += max(gain - market.chain.rates[lane].per_garment * given.sum(), 0)
-  }
-
-  total
-}
-
-fn expect_nothing_left(chain: Chain, season: Season, max_parcels: Int?, min_profit: Price = 0) {
-  market = Market(chain, season)
-  sent = propose(chain, season, max_parcels, min_profit).parcels
-  for lane, rate in chain.rates {
-    if sent.any(parcel => parcel.lane == lane) {
-      expect left_to_earn(market, sent, lane) == 0
-    } else if sent.size != max_parcels {
-      profit = left_to_earn(market, sent, lane) - rate.per_parcel
-      expect profit <= 0 or profit < min_profit
-    }
-  }
+fn expect_nothing_pays(chain: Chain, season: Season, max_parcels: Int?, min_profit: Price = 0) {
+  proposed = propose(chain, season, max_parcels, min_profit)
+  expect_nothing_left(Market(chain, season), proposed, max_parcels, min_profit)
 }
 
 test "what a plan leaves alone wouldn't pay to send" (seed: Int, season: Season) {
   limit: Int? = each(none, 3)
-  expect_nothing_left(random_chain(seed), season, limit)
+  expect_nothing_pays(random_chain(seed), season, limit)
 }
 
 test "nor would it in these chains, since a miss is too rare to leave to chance" {
-  for seed in 0..300 { expect_nothing_left(random_chain(seed), month, none) }
+  for seed in 0..300 { expect_nothing_pays(random_chain(seed), month, none) }
 }
 
 test "nor would it make the least profit" (seed: Int, season: Season, least: LeastProfit) {
   limit: Int? = each(none, 3)
-  expect_nothing_left(random_chain(seed), season, limit, least)
+  expect_nothing_pays(random_chain(seed), season, limit, least)
 }
 
 test "nor would it make the least profit in these chains" {
   for seed in 0..300 {
-    expect_nothing_left(random_chain(seed), month, none, Money(seed % 60))
+    expect_nothing_pays(random_chain(seed), month, none, Money(seed % 60))
   }
 }
 
@@ -234,16 +174,14 @@ test "a style goes by a parcel that remains, when its own misses the least profi
   expect parcel.lines.map(line => line.pack.counts) == [[0, 0, 2], [0, 0, 6]]
 }
 
-fn whole_profit(plan: Plan) -> Money { plan.gain - plan.parcels.sum(parcel => parcel.cost()) }
-
 test "over many small chains, a least profit that a plan already meets costs almost nothing" {
   var without: Money = 0, with_least: Money = 0
   for seed in 0..300 {
     chain = random_chain(seed)
     plan = propose(chain, month)
     worst = plan.parcels.last() else continue
-    without += whole_profit(plan)
-    with_least += whole_profit(propose(chain, month, min_profit: worst.profit()))
+    without += plan.whole_profit()
+    with_least += propose(chain, month, min_profit: worst.profit()).whole_profit()
   }
 
   expect without > 1000
@@ -268,68 +206,11 @@ test "a limit on parcels is never passed" (seed: Int, least: LeastProfit) {
   expect propose(random_chain(seed), month, limit, each(0, least)).parcels.size <= limit
 }
 
-// One way to plan a style: the lanes that it uses, and its gain less handling.
-data Choice { lanes: List<Lane>, profit: Money }
-
-// Tries every way for each store to keep the style or to send all of it to one other store.
-fn every_choice(chain: Chain, forecast: Forecast, opening: [List<Int>]) -> List<Choice> {
-  style = forecast.style
-  stores = chain.stores.size
-  var choices = List<Choice>()
-  for code in 0..stores.pow(stores) {
-    targets = List.filled_by(stores, store => code / stores.pow(store) % stores)
-    lanes = List
-      .filled_by(stores, from => Lane { from, to: targets[from] })
-      .filter(lane => lane.from != lane.to)
-    if not lanes.all(lane => chain.rates.has(lane)) { continue }
-
-    var closing = copy opening, profit: Money = 0
-    for lane in lanes {
-      for size, count in opening[lane.from] {
-        closing[lane.from][size] -= count
-        closing[lane.to][size] += count
-        profit -= chain.rates[lane].per_garment * count
-      }
-    }
-
-    is_allowed = lanes.all(
-      lane => targets[lane.to] == lane.to
-        and not has_core_sizes(style, opening[lane.from])
-        and has_core_sizes(style, closing[lane.to])
-        and opening[lane.to].sum() + style.items.sum(item => Int(item.sold[lane.to])) > 0
-    )
-    if not is_allowed { continue }
-    for store in 0..stores {
-      profit += forecast.worth(store, closing[store]) - forecast.worth(store, opening[store])
-    }
-
-    choices.push(Choice { lanes, profit })
-  }
-
-  choices
-}
-
-// This can't split a style as the search can, but nor does it ask each parcel to pay for itself.
-fn exhaustive_profit(chain: Chain) -> Money {
-  opening = free_after(chain, [])
-  var plans: List<Choice> = [Choice { lanes: [], profit: 0 }]
-  for style, each_forecast in forecast.for_chain(chain, month) {
-    choices = every_choice(chain, each_forecast, opening[style])
-    plans = plans.flat_map(so_far => choices.map(choice => {
-      Choice { lanes: so_far.lanes + choice.lanes, profit: so_far.profit + choice.profit }
-    }))
-  }
-
-  profits = plans.map(
-    plan => plan.profit - Set.of(plan.lanes).keys().sum(lane => chain.rates[lane].per_parcel)
-  )
-  profits.max() else panic("moving nothing is always allowed")
-}
-
+// The exhaustive search can't split a style as this one can, but nor does each parcel have to pay.
 test "over many small chains, the search earns nearly what an exhaustive one does" {
   chains = List.filled_by(300, seed => random_chain(seed, max_stores: 4, max_styles: 3))
-  found = chains.sum(chain => propose(chain, month).profit())
-  possible = chains.sum(chain => exhaustive_profit(chain))
+  found = chains.sum(chain => total_profit(propose(chain, month)))
+  possible = chains.sum(chain => exhaustive.best_pooled_profit(chain))
   expect possible > 1000
   expect found * 100 >= possible * 98
 }

@@ -1,22 +1,14 @@
 import ../forecast
-import ../helpers { chain_of, month }
+import ../helpers { chain_of, month, partners }
 import ../plan
+import ../stocktake { total_profit }
 import ../search/proposal { propose }
-
-// Leeds's T-shirts need both parcels, and its hats need only York's.
-const lines: List<Str> = [
-  "Leeds Tee 3,0,0 3,0,0",
-  "York Tee 0,2,0 0,0,0",
-  "Hull Tee 0,0,3 0,0,0",
-  "Leeds Hat 3,3,0 3,3,0",
-  "York Hat 0,0,1 0,0,0",
-]
 
 const from_york = Lane { from: 1, to: 0 }
 
 // Returns the plan, and what's left without Hull's parcel.
 fn without_hull(york_cost: Str) -> (Plan, Remainder) {
-  chain = chain_of(lines, "York,Leeds,{york_cost},0\nHull,Leeds,1,0")
+  chain = chain_of(partners, "York,Leeds,{york_cost},0\nHull,Leeds,1,0")
   agreed = propose(chain, month)
   hull = agreed.parcels.first_where(parcel => parcel.lane.from == 2) else panic("Hull sends one")
   forecasts = forecast.for_chain(chain, month)
@@ -32,7 +24,7 @@ test "a line is held back with the one that it needed to complete a run" {
   expect left.held_from(0).map(line => line.style) == [0, 0]
   expect left.losers.is_empty()
   expect left.disturbance
-    == Disturbance { parcels: 3, garments: 5, lost_profit: agreed.profit() - parcel.profit() }
+    == Disturbance { parcels: 3, garments: 5, lost_profit: total_profit(agreed) - parcel.profit() }
 }
 
 test "a parcel is a loser once what's left of it only covers its cost" {
@@ -42,7 +34,7 @@ test "a parcel is a loser once what's left of it only covers its cost" {
 }
 
 test "a struck parcel disturbs as one that's held back does, but its lines can't be restored" {
-  chain = chain_of(lines, "York,Leeds,1,0\nHull,Leeds,1,0")
+  chain = chain_of(partners, "York,Leeds,1,0\nHull,Leeds,1,0")
   (agreed, held) = without_hull("1")
   struck = Set.of([Lane { from: 2, to: 0 }])
   left = Remainder(forecast.for_chain(chain, month), agreed, List.filled(3, Limits {}), struck)

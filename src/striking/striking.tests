@@ -2,12 +2,13 @@ import random
 import ../allocation { Allocation }
 import ../chain { Lane, Money, Price }
 import ../helpers {
-  Load, chain_of, cramped_limits, deep_chain, is_allowed, month, random_chain, random_limits,
-  subsets,
+  Load, chain_of, cramped_limits, deep_chain, is_allowed, month, partners, random_chain,
+  random_limits, subsets,
 }
 import ../limits { Limit }
 import ../model { Market, has_core_sizes }
 import ../parcels { Line, Parcel }
+import ../stocktake { chain_worth, lines_of, loads_of, run_after, total_profit }
 import ../fitting/fitting
 import ../search/draft { Draft, Source }
 import ../search/proposal { propose }
@@ -21,15 +22,6 @@ fn left_of(chain: Chain, numbers: [Int], min_profit: Price = 0) -> List<(Int, Li
   left.parcels.map(parcel => (left.number_of(parcel), parcel.lines.map(line => line.style)))
 }
 
-// Leeds's T-shirts need both parcels, and its hats need only York's.
-const partners: List<Str> = [
-  "Leeds Tee 3,0,0 3,0,0",
-  "York Tee 0,2,0 0,0,0",
-  "Hull Tee 0,0,3 0,0,0",
-  "Leeds Hat 3,3,0 3,3,0",
-  "York Hat 0,0,1 0,0,0",
-]
-
 test "a parcel goes without the style that needed a struck one" {
   chain = chain_of(partners, "*,Leeds,1,0")
   expect left_of(chain, []) == [(1, [0, 1]), (2, [0])]
@@ -39,7 +31,7 @@ test "a parcel goes without the style that needed a struck one" {
 
 test "a parcel stays at home if what's left of it misses the least profit" {
   chain = chain_of(partners, "*,Leeds,1,0")
-  profit = strike(chain, month, no_limits(chain), propose(chain, month), Set.of([2])).profit()
+  profit = total_profit(strike(chain, month, no_limits(chain), propose(chain, month), Set.of([2])))
   dearer = chain_of(partners, "York,Leeds,{profit - 9},0\nHull,Leeds,1,0")
   expect left_of(dearer, [], 11).size == 2
   york = propose(dearer, month).numbers[Lane { from: 1, to: 0 }]
@@ -138,34 +130,7 @@ fn random_trial(seed: Int, min_profit: Price, has_limits: Bool) -> Trial {
   }
 }
 
-// The store's unreserved garments of the style, once these lines have gone.
-fn run_after(chain: Chain, sent: [Line], style: Int, store: Int) -> List<Int> {
-  var counts = chain.styles[style].items.map(
-    item => Int(item.stock[store].on_hand - item.stock[store].reserved)
-  )
-  for line in sent.filter(line => line.style == style) {
-    for size, count in line.pack.counts {
-      if line.pack.lane.from == store { counts[size] -= count }
-      if line.pack.lane.to == store { counts[size] += count }
-    }
-  }
-
-  counts
-}
-
-fn chain_worth(market: Market, sent: [Line]) -> Money {
-  var total: Money = 0
-  for style in 0..market.chain.styles.size {
-    for store in 0..market.chain.stores.size {
-      total += market.worth(style, store, run_after(market.chain, sent, style, store))
-    }
-  }
-
-  total
-}
-
-fn lines_of(made: Plan) -> List<Line> { made.parcels.flat_map(parcel => parcel.lines) }
-
+// A strike needs a plan with several parcels, so this is lower than other tests' least profit.
 type LeastProfit = Price where it <= 30
 
 test "what's left is part of the agreed plan, under the same numbers" (
@@ -188,10 +153,7 @@ test "what's left keeps the rules, and no gain is overstated" (seed: Int, least:
   min_profit: Price = each(0, least)
   Trial { market, limits, left, .. } = random_trial(seed, min_profit, each(false, true))
   sent = lines_of(left)
-  expect is_allowed(
-    sent.map(line => Load { lane: line.pack.lane, garments: line.pack.garments() }),
-    limits,
-  )
+  expect is_allowed(loads_of(sent), limits)
   with_all = chain_worth(market, sent)
   expect left.gain == with_all - chain_worth(market, [])
   for parcel in left.parcels {
@@ -235,8 +197,7 @@ test "where no store has room and few parcels go, a strike doesn't unravel the p
 // Returns whether just these lines could go. It books them afresh, as a new plan would be.
 fn is_possible(trial: Trial, forecasts: [Forecast], sent: [Line]) -> Bool {
   chain = trial.market.chain
-  loads = sent.map(line => Load { lane: line.pack.lane, garments: line.pack.garments() })
-  if not is_allowed(loads, trial.limits) { return false }
+  if not is_allowed(loads_of(sent), trial.limits) { return false }
   var allocations = List<Allocation>()
   for at, style in chain.styles {
     packs = sent.filter(line => line.style == at).map(line => line.pack)

@@ -142,11 +142,11 @@ The proofs start from the chain as it was read, and end at the plan, before it's
 - The estimate of demand and what a garment is worth. They match figures worked out by hand and a separate plain version, but haven't been compared with real sales.
 - That each parcel gets its fair share of a gain, to the cent, and never more than the chain would lose without it. These tests value stock by the plain version.
 - That a store which gives up a style sends all that isn't reserved, apart from what a strike keeps at home.
-- That the summary and the written files say what the plan does. test/auditor.py works the stock, decisions, costs and workloads out again from the input and picks.csv, and sets every line of every pick list beside them.
+- That the summary and the written files say what the plan does. test/helpers/auditor.py works the stock, decisions, costs and workloads out again from the input and picks.csv, and sets every line of every pick list beside them.
 - That the search finds good plans, and passes the checks above. Over 300 small chains it earns at least 98% of what an exhaustive search of unsplit transfers does. Setting a least profit that its plan already meets loses at most 0.5%, over 300 such chains together.
 - That no parcel is left out which would pay and make the least profit by itself, with whole broken runs of styles that the plan leaves alone at both of its stores, unless `--max-parcels` has been reached. With `--limits`, that covers each single style, and any set of them, that would still fit the limits. Nor is such a style left out of a parcel that's going, if it would pay there. None of this covers `--strike`.
 - That a parcel's space goes to the styles that earn most. Among whole runs between two stores that no other transfer of the style involves, the choice is exact, unless there are over 200,000 close combinations to weigh. Styles that are split, or that need another parcel, are chosen greedily.
-- That plans within limits are good and quick. Over the small chains above they earn at least 99% of the exhaustive search's profit. test/limits.py and slow/limits.py check the time, and the profit that's kept on 60 stores with 300 styles. On chains of up to 20 stores with deep stock, test/room.py and slow/room.py check that more room earns at least 90% of what less did.
+- That plans within limits are good and quick. Over the small chains above they earn at least 99% of the exhaustive search's profit. test/limits.py and slow/limits.py check the time, and the profit that's kept on 60 stores with 300 styles. On chains of up to 20 stores with deep stock, test/room.py and slow/more_room.py check that more room earns at least 90% of what less did.
 - That a plan earns at least 90% of one that's known to exist, on drawn chains with scattered stock, with depots' piles, and with one store's limit on top of a least profit.
 - That a plan is never empty where two stores could swap one whole run each, and that a strike never leaves nothing where two could swap one agreed run each. Hundreds of small chains with little room are tried for every such swap.
 - That a strike disturbs little, and that the numbers which are struck and printed are those of the agreed plan, in its order. Nothing else that's held back could go, whether it's one style of a parcel, all that a parcel lost, or all of a style for one store. Of over 500 strikes on small plans that forced a change, at least 99% changed as few parcels and garments as an exhaustive search. Large plans have no such measure, but test/strike.py audits some and limits how many parcels change. Where no store has room, test/cramped_strike.py checks that one strike leaves at least 90% of what two do, and slow/strikes.py that no single strike empties either of two plans.

@@ -5,7 +5,8 @@ import os
 import sys
 
 sys.path.insert(0, os.path.join(os.path.dirname(__file__), "..", "test"))
-from auditor import audit, make_chain
+from helpers.chains import make_chain
+from helpers.checks import run_and_audit
 
 make_chain("large", stores=60, styles=300, price=30, counts=[0, 0, 1, 2], rate=(12, "0.50"))
 for options, row, least_share in [
@@ -17,4 +18,4 @@ for options, row, least_share in [
     ("--max-parcels 10", ["", "", 0], 0.5),
     ("--min-profit 300", [5, 200, 20], 0.45),
 ]:
-    audit("large", f"--sales-weeks 4 --weeks-left 8 {options}", {"*": row}, least_share)
+    run_and_audit("large", f"--sales-weeks 4 --weeks-left 8 {options}", {"*": row}, least_share)

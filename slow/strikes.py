@@ -5,7 +5,8 @@ import os
 import sys
 
 sys.path.insert(0, os.path.join(os.path.dirname(__file__), "..", "test"))
-from auditor import make_chain, outcome
+from helpers.chains import make_chain
+from helpers.program import outcome
 
 for stores, styles, counts, parcels in [(20, 30, [0, 0, 5, 12], 5), (30, 100, [0, 0, 1, 2], 2)]:
     folder, limits = f"chain-{stores}", {"*": [parcels, "", 0]}

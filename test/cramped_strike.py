@@ -1,6 +1,8 @@
 #!/usr/bin/env python3
 # Checks what one strike leaves where no store has room, so that parcels balance to the garment.
-from auditor import expect_near, make_chain, outcome
+from helpers.chains import make_chain
+from helpers.checks import expect_near
+from helpers.program import outcome
 
 rate = (12, "0.50")
 make_chain("deep", 20, 30, 30, [0, 0, 5, 12], rate)

@@ -1,6 +1,7 @@
 #!/usr/bin/env python3
 # Checks the profit where a depot has far more of a size than any one shop could sell.
-from auditor import expect_near, write_chain
+from helpers.chains import write_chain
+from helpers.checks import expect_near
 
 shops = [f"shop{n}" for n in range(1, 41)]
 

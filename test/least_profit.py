@@ -3,7 +3,10 @@
 import shutil
 import tempfile
 
-from auditor import expect_near, make_chain, outcome, read
+from helpers.chains import make_chain
+from helpers.checks import expect_near
+from helpers.program import outcome
+from helpers.sheets import read
 
 make_chain("thin", 60, 300, price=30, counts=[0] * 9 + [1], rate=(12, "0.50"))
 expect_near(21400.61, "thin", "--min-profit 150", {"store 0": ["", 75, ""]})

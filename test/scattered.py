@@ -1,6 +1,8 @@
 #!/usr/bin/env python3
 # Checks the profit where stock is so scattered that a run takes several parcels.
-from auditor import expect_near, make_chain, outcome
+from helpers.chains import make_chain
+from helpers.checks import expect_near
+from helpers.program import outcome
 
 for per_parcel, possible in [(22, 1013.43), (20, 1479.12), (18, 1621.54), (15, 2526.14)]:
     folder = f"thin-{per_parcel}"

@@ -3,8 +3,10 @@
 import collections
 import tempfile
 
-from auditor import (audit_plan, column, make_chain, make_valuable_chain, make_varied_chain, read,
-                     run, whole_profit, write_limits)
+from helpers.auditor import audit_plan
+from helpers.chains import make_chain, make_valuable_chain, make_varied_chain, write_limits
+from helpers.program import run, whole_profit
+from helpers.sheets import column, read
 
 
 def picks_in(plan):

@@ -5,7 +5,7 @@ import os
 import sys
 
 sys.path.insert(0, os.path.join(os.path.dirname(__file__), "..", "test"))
-from auditor import expect_room_to_help
+from room import expect_room_to_help
 
 for seed in [3, 4]:
     expect_room_to_help(seed)

@@ -1,96 +1,11 @@
-# Makes chains for the scripts, runs the built program on them, and audits what it writes.
+# Audits a plan's summary and folder against the input files, as a merchandiser would.
 import collections
-import csv
 import itertools
 import os
-import random
 import re
-import subprocess
-import tempfile
 from decimal import Decimal
 
-SIZES = ["XS", "S", "M", "L", "XL", "XXL"]
-CORE_SIZES = ["S", "M", "L"]
-
-
-def write(path, header, rows):
-    with open(path, "w", newline="", encoding="utf-8") as file:
-        csv.writer(file).writerows([header.split(","), *rows])
-
-
-def read(path):
-    with open(path, newline="", encoding="utf-8-sig") as file:
-        return list(csv.DictReader(file))
-
-
-def write_chain(folder, styles, stock, sales, costs):
-    os.mkdir(folder)
-    write(f"{folder}/styles.csv", "style,price,clearance_price,sizes,core_sizes", styles)
-    write(f"{folder}/stock.csv", "store,style,size,on_hand,reserved", stock)
-    write(f"{folder}/sales.csv", "store,style,size,sold", sales)
-    write(f"{folder}/costs.csv", "from,to,per_parcel,per_garment", costs)
-
-
-def make_chain(folder, stores, styles, price, counts, rate, seed=1):
-    rng = random.Random(seed)
-    names = [f"style {n}" for n in range(styles)]
-    stock, sales = [], []
-    for store in range(stores):
-        for style in names:
-            for size in SIZES:
-                key = [f"store {store}", style, size]
-                on_hand = rng.choice(counts)
-                stock.append([*key, on_hand, int(on_hand > 0 and rng.random() < 0.1)])
-                sales.append([*key, rng.choice(counts)])
-
-    rows = [[name, price, 0, "|".join(SIZES), "|".join(CORE_SIZES)] for name in names]
-    write_chain(folder, rows, stock, sales, [["*", "*", *rate]])
-
-
-# Here no two styles, lanes or reservations need be alike, so a mix-up between two of them shows.
-def make_varied_chain(folder):
-    rng = random.Random(2)
-    stores = [f"store {n}" for n in range(15)]
-    styles, stock, sales = [], [], []
-    for n in range(60):
-        sizes = rng.sample(SIZES, rng.randint(2, 6))
-        core_sizes = rng.sample(sizes, rng.randint(1, len(sizes)))
-        style = f'Robe "{n}", écrue'
-        styles.append([style, rng.randint(20, 90), "9.99", "|".join(sizes), "|".join(core_sizes)])
-        for key in itertools.product(stores, [style], sizes):
-            on_hand = rng.choice([0, 0, 1, 3, 7])
-            stock.append([*key, on_hand, rng.choice([0, 0, rng.randint(0, on_hand)])])
-            sales.append([*key, rng.choice([0, 0, 1, 4])])
-
-    costs = [["*", "*", "15", "0.75"]]
-    for ends in itertools.permutations([*stores, "*"], 2):
-        rate = [rng.randint(0, 30), Decimal(rng.randint(0, 150)) / 100]
-        costs += rng.choices([[], [[*ends, *rate]], [[*ends, "", ""]]], [6, 3, 1])[0]
-
-    rng.shuffle(stock)
-    write_chain(folder, styles, stock, sales, costs)
-
-
-# Store 0 sells every size of each style, and has 100,000 of a hundred sizes at the highest price.
-# `gaps` says how many more sizes each style has. The 120 other stores have one of those each, so
-# with few gaps they're rivals, and with many they're partners. Returns the folder.
-def make_valuable_chain(gaps):
-    styles, stock, sales = [], [], []
-    for style, gap_count in enumerate(gaps):
-        sizes = [f"size {n}" for n in range(gap_count + 100)]
-        styles.append([style, 100_000_000, 0, "|".join(sizes), "|".join(sizes)])
-        stock += [["store 0", style, size, 100_000, 0] for size in sizes[gap_count:]]
-        stock += [[f"store {n + 1}", style, sizes[n % gap_count], 1, 0] for n in range(120)]
-        sales += [["store 0", style, size, 100_000] for size in sizes]
-
-    folder = f"{tempfile.mkdtemp(dir='.')}/valuable"
-    write_chain(folder, styles, stock, sales, costs=[["*", "store 0", 1, 0]])
-    return folder
-
-
-def column(path, name):
-    return collections.Counter(
-        {(row["store"], row["style"], row["size"]): int(row[name]) for row in read(path)})
+from .sheets import column, read
 
 
 def table_cells(line):
@@ -184,88 +99,6 @@ def audit_summary(summary, parcels, broken):
     assert gain >= Decimal(total("expected_gain")), whole
     assert (cost, profit) == (Decimal(total("cost")), gain - cost), whole
     assert runs == [f"Broken runs: {broken[0]} before, {broken[1]} after"]
-
-
-# Returns the summary and the processor time, which a busy machine stretches less than the clock's.
-def run(*args):
-    start = os.times().children_user
-    summary = subprocess.check_output([os.environ["PROGRAM"], *args], encoding="utf-8")
-    return summary, os.times().children_user - start
-
-
-def whole_profit(summary):
-    return re.search(r"Whole plan: .* profit (\S+)", summary)[1]
-
-
-# Returns the number of parcels and the whole plan's profit, which is 0 if there's no plan.
-def outcome(folder, options="", limits=None):
-    args = [folder, *f"--sales-weeks 4 --weeks-left 8 {options}".split()]
-    if limits:
-        write_limits(limits)
-        args += ["--limits", "limits.csv"]
-
-    summary, _ = run(*args)
-    parcels = len(re.findall(r"^ *\d+  ", summary, re.MULTILINE))
-    return parcels, float(whole_profit(summary)) if parcels else 0
-
-
-# `possible` is the profit of a plan that's known to keep every rule. Returns the one found.
-def expect_near(possible, folder, options="", limits=None):
-    _, profit = outcome(folder, options, limits)
-    assert profit >= 0.9 * possible, f"{folder} {options} {limits}: {profit}, against {possible}"
-    return profit
-
-
-# A plan for less room keeps the limits of any more, so it shows what's possible.
-def expect_room_to_help(seed):
-    for stores, styles, counts, parcels in [
-        (6, 10, [0, 0, 20, 50], ""),
-        (10, 10, [0, 0, 10, 25], 3),
-        (8, 8, [0, 0, 50, 300], ""),
-        (12, 20, [0, 0, 5, 12], 3),
-    ]:
-        folder, possible = f"chain-{seed}-{stores}", 0
-        make_chain(folder, stores, styles, 30, counts, (12, "0.50"), seed)
-        for room in [0, 1, 3, 10, 60]:
-            limits = {"*": [parcels, "", room]}
-            possible = max(possible, expect_near(possible, folder, limits=limits))
-
-
-def write_limits(limits):
-    write("limits.csv", "store,max_parcels,max_garments,room",
-          [[store, *row] for store, row in limits.items()])
-
-
-# Checks the time, and that the plan keeps `least_share` of the profit without limits. Returns the
-# summary, less the line about that profit.
-def run_with_limits(args, plan, limits, least_share):
-    write_limits(limits)
-    unlimited, usual_time = run(*args)
-    summary, time = run(*args, "--out", plan, "--limits", "limits.csv")
-    if time > 3 * usual_time + 0.5:  # The machine may have slowed down between the two runs.
-        usual_time, time = run(*args)[1], run(*args, "--limits", "limits.csv")[1]
-    assert time <= 3 * usual_time + 0.5, f"{args} took {time:.2f} s, against {usual_time:.2f} s"
-
-    *above, without, runs = summary.splitlines()
-    assert without == f"Without limits: profit {whole_profit(unlimited)}", without
-    share = float(whole_profit(summary)) / float(whole_profit(unlimited))
-    assert share >= least_share, f"{args} with {limits} keeps only {share:.1%}"
-    return "\n".join([*above, runs])
-
-
-# Returns how many parcels the plan has. `limits` has a row for each store's name, or for "*".
-def audit(folder, options, limits=None, least_share=0):
-    plan = f"{tempfile.mkdtemp(dir='.')}/plan"
-    args = [folder, *options.split()]
-    if limits:
-        summary = run_with_limits(args, plan, limits, least_share)
-    else:
-        summary, _ = run(*args, "--out", plan)
-
-    parcels = audit_plan(folder, plan, summary, options, limits or {}, collections.Counter())
-    profits = [Decimal(parcel["profit"]) for parcel in parcels]
-    assert profits == sorted(profits, reverse=True), "the best parcel isn't first"
-    return len(parcels)
 
 
 # Returns the rows of parcels.csv. `held` has the garments that a strike keeps at home, by store and

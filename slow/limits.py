@@ -5,10 +5,11 @@ import os
 import sys
 
 sys.path.insert(0, os.path.join(os.path.dirname(__file__), "..", "test"))
-from helpers.chains import make_chain
+from helpers.chains import USUAL_LIMITS, USUAL_SEASON, make_large_chain
 from helpers.checks import run_and_audit
 
-make_chain("large", stores=60, styles=300, price=30, counts=[0, 0, 1, 2], rate=(12, "0.50"))
+# The best shares aren't known. Each floor is a little below what the search keeps.
+make_large_chain("large")
 for options, row, least_share in [
     ("", [5, "", ""], 0.8),
     ("", ["", 200, ""], 0.6),
@@ -16,6 +17,6 @@ for options, row, least_share in [
     ("", [1, "", 0], 0.2),
     ("--max-parcels 300", ["", "", 20], 0.95),
     ("--max-parcels 10", ["", "", 0], 0.5),
-    ("--min-profit 300", [5, 200, 20], 0.45),
+    ("--min-profit 300", USUAL_LIMITS["*"], 0.45),
 ]:
-    run_and_audit("large", f"--sales-weeks 4 --weeks-left 8 {options}", {"*": row}, least_share)
+    run_and_audit("large", f"{USUAL_SEASON} {options}", {"*": row}, least_share)

@@ -1,14 +1,15 @@
 #!/usr/bin/env python3
 # Checks what one strike leaves where no store has room, so that parcels balance to the garment.
-from helpers.chains import make_chain
+from helpers.chains import make_chain, make_cramped_chains
 from helpers.checks import expect_near
 from helpers.program import outcome
 
-rate = (12, "0.50")
-make_chain("deep", 20, 30, 30, [0, 0, 5, 12], rate)
-expect_near(76961.54, "deep", "--strike 1", {"*": [5, "", 0]})
-make_chain("shallow", 30, 100, 30, [0, 0, 1, 2], rate)
-expect_near(1267.97, "shallow", "--strike 23", {"*": [2, "", 0]})
+(deep, deep_limits), (shallow, shallow_limits) = make_cramped_chains()
+
+# Each of these strikes once left nothing. The first figure is what striking parcel 12 as well then
+# left. The second is what parts of parcels 12 and 22 earned, which keep every rule by themselves.
+expect_near(76961.54, deep, "--strike 1", deep_limits)
+expect_near(1267.97, shallow, "--strike 23", shallow_limits)
 
 # Whatever two strikes leave would do for either one. slow/strikes.py tries every single strike.
 for seed, (stores, styles, counts, parcels) in enumerate([
@@ -18,7 +19,7 @@ for seed, (stores, styles, counts, parcels) in enumerate([
     (20, 100, [0, 0, 1, 2], 3),
 ], start=2):
     folder, limits = f"chain-{seed}", {"*": [parcels, "", 0]}
-    make_chain(folder, stores, styles, 30, counts, rate, seed)
+    make_chain(folder, stores, styles, counts, seed)
     for pair in [(1, 12), (2, 30), (5, 20)]:
         _, possible = outcome(folder, f"--strike {pair[0]},{pair[1]}", limits)
         for number in pair:

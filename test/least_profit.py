@@ -3,12 +3,14 @@
 import shutil
 import tempfile
 
-from helpers.chains import make_chain
+from helpers.chains import make_thin_chain
 from helpers.checks import expect_near
 from helpers.program import outcome
 from helpers.sheets import read
 
-make_chain("thin", 60, 300, price=30, counts=[0] * 9 + [1], rate=(12, "0.50"))
+# This limit once cancelled a plan in which store 0 sent 76 garments. The figure is what that plan
+# earned with one of the store's parcels struck, which keeps the limit.
+make_thin_chain("thin")
 expect_near(21400.61, "thin", "--min-profit 150", {"store 0": ["", 75, ""]})
 
 # Striking the worst parcel from a store, or to it, leaves a plan that keeps a slightly lower limit.
@@ -20,7 +22,7 @@ for seed, (stores, styles, gaps, per_parcel, least) in enumerate([
     (30, 150, 9, 90, 0),
 ], start=2):
     folder, options = f"chain-{seed}", f"--min-profit {least}"
-    make_chain(folder, stores, styles, 30, [0] * gaps + [1], (per_parcel, "0.50"), seed)
+    make_thin_chain(folder, stores, styles, gaps, seed=seed, per_parcel=per_parcel)
     plan = f"{tempfile.mkdtemp(dir='.')}/plan"
     outcome(folder, f"{options} --out {plan}")
     parcels = read(f"{plan}/parcels.csv")

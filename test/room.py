@@ -13,21 +13,22 @@ def expect_room_to_help(seed):
         (12, 20, [0, 0, 5, 12], 3),
     ]:
         folder, possible = f"chain-{seed}-{stores}", 0
-        make_chain(folder, stores, styles, 30, counts, (12, "0.50"), seed)
+        make_chain(folder, stores, styles, counts, seed)
         for room in [0, 1, 3, 10, 60]:
             limits = {"*": [parcels, "", room]}
             possible = max(possible, expect_near(possible, folder, limits=limits))
 
 
 if __name__ == "__main__":
-    rate = (12, "0.50")
-    for name, (stores, counts, parcels, rooms, possible) in enumerate([
+    # On these chains, more room once gave a far worse plan or none. Each figure is what the first
+    # of its rooms earned then, and that plan keeps the limits of the others.
+    for stores, counts, parcels, rooms, possible in [
         (6, [0, 0, 20, 50], "", [1, 2, 3], 22793.71),
         (10, [0, 0, 10, 25], 3, [0, 1], 26248.45),
         (20, [0, 0, 50, 300], "", [10, 20], 816369.49),
-    ]):
-        make_chain(f"review-{name}", stores, 10, 30, counts, rate)
+    ]:
+        make_chain(f"known-{stores}", stores, 10, counts)
         for room in rooms:
-            expect_near(possible, f"review-{name}", limits={"*": [parcels, "", room]})
+            expect_near(possible, f"known-{stores}", limits={"*": [parcels, "", room]})
 
     expect_room_to_help(seed=2)  # slow/more_room.py draws more.

@@ -4,7 +4,9 @@ import collections
 import tempfile
 
 from helpers.auditor import audit_plan
-from helpers.chains import make_chain, make_valuable_chain, make_varied_chain, write_limits
+from helpers.chains import (USUAL_LIMITS, USUAL_SEASON, VALUABLE_SEASON, VARIED_LIMITS,
+                            VARIED_SEASON, make_chain, make_cramped_chains, make_valuable_chain,
+                            make_varied_chain, write_limits)
 from helpers.program import run, whole_profit
 from helpers.sheets import column, read
 
@@ -53,21 +55,19 @@ def audit_strikes(folder, options, limits, strikes):
         audit_plan(folder, plan, summary, options, limits, held)
 
 
-season = "--sales-weeks 4 --weeks-left 8"
-make_chain("chain", stores=30, styles=100, price=30, counts=[0, 0, 1, 2], rate=(12, "0.50"))
-audit_strikes("chain", season, {}, [([1], 0), ([180], 0), (range(1, 300, 4), 0)])
-audit_strikes("chain", f"{season} --min-profit 300", {}, [([2, 5], 0)])
-audit_strikes("chain", season, {"*": [5, 200, 20]}, [([1], 5)])
-audit_strikes("chain", season, {"*": ["", "", 0]}, [([1], 20), (range(1, 300, 4), 25)])
+# The fewest changes aren't known for plans this large, so the bounds leave the search some slack.
+make_chain("chain", stores=30, styles=100)
+audit_strikes("chain", USUAL_SEASON, {}, [([1], 0), ([180], 0), (range(1, 300, 4), 0)])
+audit_strikes("chain", f"{USUAL_SEASON} --min-profit 300", {}, [([2, 5], 0)])
+audit_strikes("chain", USUAL_SEASON, USUAL_LIMITS, [([1], 5)])
+audit_strikes("chain", USUAL_SEASON, {"*": ["", "", 0]}, [([1], 20), (range(1, 300, 4), 25)])
 
 make_varied_chain("varied")
-mixed = {"*": [4, 60, 5], "store 3": [0, "", ""], "store 7": ["", 10, 0], "store 9": ["", "", ""]}
-audit_strikes("varied", "--sales-weeks 6 --weeks-left 9", mixed, [([1], 10), ([2, 5, 9], 10)])
+audit_strikes("varied", VARIED_SEASON, VARIED_LIMITS, [([1], 10), ([2, 5, 9], 10)])
 
 # Each of the other parcels may claim a whole run again, and every sum still has to fit.
-valuable = make_valuable_chain([1, 7])
-audit_strikes(valuable, "--sales-weeks 1 --weeks-left 1 --broken-pace 1", {}, [([1], 0)])
+audit_strikes(make_valuable_chain([1, 7]), VALUABLE_SEASON, {}, [([1], 0)])
 
 # Here parcels have to balance to the garment, so an excess is passed along paths.
-make_chain("deep", stores=20, styles=30, price=30, counts=[0, 0, 5, 12], rate=(12, "0.50"))
-audit_strikes("deep", season, {"*": [5, "", 0]}, [([1], 50), ([40], 25)])
+(deep, deep_limits), _ = make_cramped_chains()
+audit_strikes(deep, USUAL_SEASON, deep_limits, [([1], 50), ([40], 25)])

@@ -10,6 +10,17 @@ from .sheets import write
 SIZES = ["XS", "S", "M", "L", "XL", "XXL"]
 CORE_SIZES = ["S", "M", "L"]
 
+# The options for each kind of chain.
+USUAL_SEASON = "--sales-weeks 4 --weeks-left 8"
+VARIED_SEASON = "--sales-weeks 6 --weeks-left 9"
+EXTREME_SEASON = "--sales-weeks 1 --weeks-left 52 --broken-pace 1"
+VALUABLE_SEASON = "--sales-weeks 1 --weeks-left 1 --broken-pace 1"
+
+# Limits have a row of max_parcels, max_garments and room for each store's name, or for "*".
+USUAL_LIMITS = {"*": [5, 200, 20]}
+VARIED_LIMITS = {
+    "*": [4, 60, 5], "store 3": [0, "", ""], "store 7": ["", 10, 0], "store 9": ["", "", ""]}
+
 
 def write_chain(folder, styles, stock, sales, costs):
     os.mkdir(folder)
@@ -24,7 +35,9 @@ def write_limits(limits):
           [[store, *row] for store, row in limits.items()])
 
 
-def make_chain(folder, stores, styles, price, counts, rate, seed=1):
+# Each count of stock and of sales is drawn from `counts`.
+def make_chain(folder, stores, styles, counts=(0, 0, 1, 2), seed=1,
+               price=30, per_parcel=12, per_garment="0.50"):
     rng = random.Random(seed)
     names = [f"style {n}" for n in range(styles)]
     stock, sales = [], []
@@ -37,7 +50,29 @@ def make_chain(folder, stores, styles, price, counts, rate, seed=1):
                 sales.append([*key, rng.choice(counts)])
 
     rows = [[name, price, 0, "|".join(SIZES), "|".join(CORE_SIZES)] for name in names]
-    write_chain(folder, rows, stock, sales, [["*", "*", *rate]])
+    write_chain(folder, rows, stock, sales, [["*", "*", per_parcel, per_garment]])
+
+
+def make_large_chain(folder):
+    make_chain(folder, stores=60, styles=300)
+
+
+# Only one size in `gaps` + 1 has a garment, so a run takes several parcels.
+def make_thin_chain(folder, stores=60, styles=300, gaps=9, **others):
+    make_chain(folder, stores, styles, [0] * gaps + [1], **others)
+
+
+# It has the largest counts, price and parcel cost that the program accepts.
+def make_extreme_chain(folder):
+    make_chain(folder, stores=6, styles=2, counts=[0, 100_000],
+               price=100_000_000, per_parcel=100_000_000, per_garment=1_000_000)
+
+
+# Returns the folder and the limits of two plans whose parcels have to balance to the garment.
+def make_cramped_chains():
+    make_chain("deep", stores=20, styles=30, counts=[0, 0, 5, 12])
+    make_chain("shallow", stores=30, styles=100)
+    return ("deep", {"*": [5, "", 0]}), ("shallow", {"*": [2, "", 0]})
 
 
 # Here no two styles, lanes or reservations need be alike, so a mix-up between two of them shows.

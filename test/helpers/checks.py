@@ -8,15 +8,16 @@ from .chains import write_limits
 from .program import outcome, run, whole_profit
 
 
-# `possible` is the profit of a plan that's known to keep every rule. Returns the one found.
+# `possible` is the profit of a plan that's known to keep every rule. The owner asks for 90% of that,
+# and not for the best plan. Returns the profit that's found.
 def expect_near(possible, folder, options="", limits=None):
     _, profit = outcome(folder, options, limits)
     assert profit >= 0.9 * possible, f"{folder} {options} {limits}: {profit}, against {possible}"
     return profit
 
 
-# Checks the time, and that the plan keeps `least_share` of the profit without limits. Returns the
-# summary, less the line about that profit.
+# Checks that limits take at most three times as long, as README.md says, and that the plan keeps
+# `least_share` of the profit without them. Returns the summary, less the line about that profit.
 def run_with_limits(args, plan, limits, least_share):
     write_limits(limits)
     unlimited, usual_time = run(*args)
@@ -32,7 +33,7 @@ def run_with_limits(args, plan, limits, least_share):
     return "\n".join([*above, runs])
 
 
-# Returns how many parcels the plan has. `limits` has a row for each store's name, or for "*".
+# Returns how many parcels the plan has.
 def run_and_audit(folder, options, limits=None, least_share=0):
     plan = f"{tempfile.mkdtemp(dir='.')}/plan"
     args = [folder, *options.split()]

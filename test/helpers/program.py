@@ -1,16 +1,30 @@
 # Runs the built program, whose path is in PROGRAM.
 import os
 import re
+import resource
 import subprocess
 
-from .chains import write_limits
+from .chains import USUAL_SEASON, write_limits
 
 
-# Returns the summary and the processor time, which a busy machine stretches less than the clock's.
-def run(*args):
+# Returns how the run ended and its processor time, which a busy machine stretches less than the
+# clock's. The program is killed if it takes more than `max_seconds` of that.
+def try_run(*args, max_seconds=None):
+    def set_limit():
+        if max_seconds:
+            resource.setrlimit(resource.RLIMIT_CPU, (max_seconds, max_seconds))
+
     start = os.times().children_user
-    summary = subprocess.check_output([os.environ["PROGRAM"], *args], encoding="utf-8")
-    return summary, os.times().children_user - start
+    result = subprocess.run([os.environ["PROGRAM"], *args],
+                            capture_output=True, encoding="utf-8", preexec_fn=set_limit)
+    return result, os.times().children_user - start
+
+
+# Returns the summary and the processor time of a run that has to succeed.
+def run(*args):
+    result, time = try_run(*args)
+    assert result.returncode == 0, (args, result.returncode, result.stderr)
+    return result.stdout, time
 
 
 def whole_profit(summary):
@@ -19,7 +33,7 @@ def whole_profit(summary):
 
 # Returns the number of parcels and the whole plan's profit, which is 0 if there's no plan.
 def outcome(folder, options="", limits=None):
-    args = [folder, *f"--sales-weeks 4 --weeks-left 8 {options}".split()]
+    args = [folder, *f"{USUAL_SEASON} {options}".split()]
     if limits:
         write_limits(limits)
         args += ["--limits", "limits.csv"]

@@ -5,10 +5,6 @@ import ./chain { Chain, Lane, Money, Price }
 import ./forecast { Forecast, is_for }
 import ./gains { chain_gain, whole_gain }
 import ./parcels { Parcel, are_parts_of, earn_their_gains, holds_exactly, makes, promised }
-import ./search/draft { Draft }
-import ./search/gathering
-import ./search/greedy
-import ./search/network { Network }
 
 // The parcels are in the order of their `numbers`, which they're given best first when the plan is
 // made. `gain` is the whole plan's.

@@ -4,11 +4,9 @@
 import parallel
 import random
 import ../chain { Chain, Lane, Money, max_garments }
-import ../forecast { Forecast }
 import ../ledger { Flow, Ledger }
 import ../search/accounts { Accounts }
 import ../search/draft { Draft, Outlet, Revision, Source }
-import ../search/network { Network }
 import ../search/sketch { Sketch }
 
 // A typical pack's garments, and its profit in cents.

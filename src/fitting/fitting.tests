@@ -2,9 +2,9 @@ import ../chain { Lane, Money, Price }
 import ../exhaustive
 import ../helpers {
   LeastProfit, Load, chain_of, cramped_limits, deep_chain, is_allowed, month, random_chain,
-  random_limits, subsets,
+  random_limits,
 }
-import ../model { Market, has_core_sizes }
+import ../model { Market }
 import ../stocktake { expect_nothing_left, leftovers, lines_of, loads_of }
 import ../search/proposal
 

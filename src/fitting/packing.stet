@@ -4,12 +4,9 @@
 // Those can't change what any other pack gains, so every parcel that paid still does.
 import parallel
 import ../chain { Lane, Money }
-import ../forecast { Forecast }
-import ../search/draft { Draft, Revision }
+import ../search/draft { Revision }
 import ../search/knapsack { Piece, garments_in, profit_in }
-import ../search/network { Network }
 import ../search/sketch { Sketch }
-import ./trimming
 
 // Better contents for the parcel on one of `keeper`'s routes, which is given by its position.
 data Repacking { keeper: Int, route: Int, revisions: List<(Int, Revision)>, profit: Money }

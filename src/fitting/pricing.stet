@@ -2,12 +2,9 @@
 // store may be over its limits meanwhile, which lets it find parcels that make room for each other.
 import parallel
 import ../chain { Chain, Lane, Money, Price, max_garments }
-import ../forecast { Forecast }
 import ../ledger { Ledger }
 import ../limits { Limit }
-import ../search/draft { Draft }
 import ../search/greedy
-import ../search/network { Network }
 import ../search/sketch { Sketch }
 import ./trimming
 

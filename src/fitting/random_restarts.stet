@@ -1,11 +1,8 @@
 // Disturbs a plan at random, so that the search may settle on a better one. In a small chain, one
 // style or parcel is much of the plan, and prices can't tell which few would fit together.
 import random
-import ../forecast { Forecast }
 import ../search/draft { Draft }
-import ../search/network { Network }
 import ../search/sketch { Sketch }
-import ./trimming
 
 const chance_to_use_route = 0.6
 const chance_to_ban_lane = 0.3

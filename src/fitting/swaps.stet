@@ -3,13 +3,10 @@
 // them. Like repacking, this moves only lone packs.
 import parallel
 import ../chain { Lane, Money }
-import ../forecast { Forecast }
 import ../ledger { Flow, Ledger }
-import ../search/draft { Draft }
 import ../search/knapsack { Piece }
-import ../search/network { Network, Route }
+import ../search/network { Route }
 import ../search/sketch { Sketch }
-import ./trimming
 
 // A run that could go along a lane.
 data Run { style: Int, lane: Lane, piece: Piece }

@@ -4,11 +4,9 @@ part trim_by_relays
 
 import parallel
 import ../chain { Lane, Money }
-import ../forecast { Forecast }
 import ../ledger { Flow, Ledger }
 import ../search/accounts { Accounts }
-import ../search/draft { Draft, Effect, Outlet, Revision, Source }
-import ../search/network { Network }
+import ../search/draft { Outlet, Revision, Source }
 import ../search/sketch { Sketch }
 
 // Empties and bans lanes until every parcel is worth sending, and closes the empty ones.

@@ -2,7 +2,7 @@
 // refused, since a plan that's built on a typo would send real garments to the wrong place.
 import csv
 import unicode
-import ../chain { Chain, Count, Item, Lane, Price, Rate, Stock, Style, max_garments }
+import ../chain { Chain, Count, Item, Price, Rate, Stock, Style, max_garments }
 import ../limits { Limit, Limits }
 import ./tariffs { Tariff, rates_for }
 

@@ -2,8 +2,7 @@
 // booking a plan to find out.
 import parallel
 import ../chain { Lane, Money, Price }
-import ../forecast { Forecast }
-import ./draft { Credit, Draft }
+import ./draft { Credit }
 import ./network { Network }
 import ./sketch { Sketch }
 

@@ -3,13 +3,11 @@
 // It's a greedy search, which `complete` runs from some start. There's always one from nothing.
 // Each `Restart` then gives it a start that it couldn't have reached, where the chain calls for
 // one.
-import ../chain { Chain, Money, Price }
+import ../chain { Chain, Price }
 import ../demand { Season }
-import ../forecast { Forecast, is_for }
-import ../limits { Limits }
+import ../forecast
 import ../plan { Plan }
 import ./brief { Brief }
-import ./draft { Draft }
 import ./fraction { Fraction }
 import ./gathering
 import ./greedy

@@ -1,12 +1,12 @@
 import random
 import ../allocation { Allocation, Pack }
-import ../chain { Count, Lane, Money, Style }
+import ../chain { Count, Lane, Money }
 import ../exhaustive
 import ../gains { whole_gain }
 import ../helpers { LeastProfit, chain_of, month, random_chain, scattered_chain }
 import ../limits { Limits }
 import ../model { Market, has_core_sizes }
-import ../parcels { Line, Parcel }
+import ../parcels { Line }
 import ../stocktake { chain_worth, expect_nothing_left, lines_of, run_after, total_profit }
 
 test "a parcel that would ride on its partner's gain isn't proposed" {

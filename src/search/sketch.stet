@@ -1,6 +1,5 @@
 // A plan in progress. Every search works on one of these, and it's booked as a Plan at the end.
 import parallel
-import ../allocation { Pack }
 import ../chain { Lane, Money }
 import ../forecast { Forecast }
 import ./draft { Credit, Draft, Effect, Move, Revision }

@@ -1,6 +1,5 @@
 import ../forecast
 import ../helpers { chain_of, month, partners }
-import ../plan
 import ../stocktake { total_profit }
 import ../search/proposal { propose }
 

@@ -1,16 +1,14 @@
 // Takes parcels out of an agreed plan. The others may have relied on them, to complete a run, to
 // pay or to make room, so this looks for the least that has to be held back as well.
-import ../chain { Chain, Lane }
+import ../chain { Chain }
 import ../demand { Season }
 import ../forecast { Forecast }
-import ../ledger { Flow }
 import ../limits { Limits, are_kept, keeps_limits }
 import ../parcels { are_parts_of }
 import ../plan { Plan }
-import ./cuts { next_cuts }
 import ./mend_by_cuts
 import ./mend_by_paths
-import ./remainder { Disturbance, Remainder }
+import ./remainder { Remainder }
 import ./restoring { restore_needless }
 
 // Returns a sound remainder. Paths can't unravel a plan, but may find nothing. Cuts always find

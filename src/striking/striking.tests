@@ -2,8 +2,8 @@ import random
 import ../allocation { Allocation }
 import ../chain { Lane, Money, Price }
 import ../helpers {
-  Load, chain_of, cramped_limits, deep_chain, is_allowed, month, partners, random_chain,
-  random_limits, subsets,
+  chain_of, cramped_limits, deep_chain, is_allowed, month, partners, random_chain, random_limits,
+  subsets,
 }
 import ../limits { Limit }
 import ../model { Market, has_core_sizes }

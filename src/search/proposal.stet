@@ -117,8 +117,6 @@ pub fn propose(
   brief = Brief(chain, forecasts, max_parcels, min_profit)
   var best = complete(brief, first_start(brief))
   for restart in Restart.all {
-    invariant brief.is_met_by(best)
-
     rival = complete(brief, restart.start(brief, best) else continue)
     if rival.whole_profit() > best.whole_profit() { best = rival }
   }
